@@ -1,0 +1,84 @@
+// Fixed-point geometry. No float is used while a game runs, so it's the same on every computer.
+import math { tau }
+
+// Lengths are in 1,024ths of a millimetre.
+pub const mm = 1024
+
+// The length of a direction vector.
+pub const unit = 1 << 14
+
+// A place or a displacement. x runs toward the machine's end, and y runs down the page.
+pub data Point { x: Int, y: Int }
+
+// Degrees clockwise from the x axis.
+pub type Angle = Int where 0 <= it < 360
+
+pub const zero = Point { x: 0, y: 0 }
+
+const directions: List<Point> = List.filled_by(360, degrees => {
+  radians = tau * F64(degrees) / 360.0
+  Point { x: fixed(radians.cos()), y: fixed(radians.sin()) }
+})
+
+fn fixed(fraction: F64) -> Int {
+  (fraction * F64(unit)).round().to_int() else panic("a sine is between -1 and 1")
+}
+
+pub fn millimetres(x: Int, y: Int) -> Point { Point { x: x * mm, y: y * mm } }
+
+pub fn Point.plus(self, other: Point) -> Point { Point { x: @x + other.x, y: @y + other.y } }
+pub fn Point.minus(self, other: Point) -> Point { Point { x: @x - other.x, y: @y - other.y } }
+pub fn Point.dot(self, other: Point) -> Int { @x * other.x + @y * other.y }
+pub fn Point.length(self) -> Int { @dot(self).isqrt() }
+pub fn Point.quarter_turn(self) -> Point { Point { x: -@y, y: @x } }
+
+// Rounds toward zero, so that neither end of the rink is favoured.
+pub inline fn Point.scaled(self, times: Int, over: Int) -> Point {
+  require over > 0
+
+  Point { x: @x * times / over, y: @y * times / over }
+}
+
+pub fn Point.is_within(self, distance: Int, other: Point) -> Bool {
+  gap = @minus(other)
+  gap.dot(gap) < distance * distance
+}
+
+// Shortens the vector if it's longer than the limit.
+pub inline fn Point.at_most(self, limit: Int) -> Point {
+  if @dot(self) <= limit * limit { self } else { @scaled(limit, @length() + 1) }
+}
+
+pub fn direction(angle: Angle) -> Point { directions[angle] }
+
+pub fn turned(angle: Angle, degrees: Int) -> Angle { (angle + degrees).floor_mod(360) }
+
+// Returns the shorter turn from one angle to another, which is negative if it's anticlockwise.
+pub fn turn_between(from: Angle, to: Angle) -> Int {
+  claim -180 <= result < 180 and turned(from, result) == to
+
+  (to - from + 180).floor_mod(360) - 180
+}
+
+// Returns the vector's angle, to within a degree, by a binary search of its half of the circle.
+pub fn Point.bearing(self) -> Angle {
+  first = if @y >= 0 { 0 } else { 180 }
+  passed = directions[first + 1..first + 180].partition_point(way => @dot(way.quarter_turn()) >= 0)
+  first + passed
+}
+
+expect direction(0) == Point { x: unit, y: 0 } and direction(270) == Point { x: 0, y: -unit }
+expect turn_between(350, 10) == 20 and turn_between(10, 350) == -20
+expect millimetres(30, 40).length() == 50 * mm
+
+test "a direction's bearing is its angle" {
+  for angle in 0..360 {
+    expect turn_between(angle, direction(angle).bearing()).abs() <= 1
+  }
+}
+
+test "a vector is only shortened if it's too long" (x: i16, y: i16, limit: u16) {
+  vector = Point { x, y }
+  expect vector.at_most(limit).length() <= limit
+  if vector.length() < limit { expect vector.at_most(limit) == vector }
+}

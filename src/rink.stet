@@ -1,0 +1,87 @@
+// The rink: boards with round corners, and two nets with ice behind them.
+import ./geometry { Point, mm, unit }
+
+pub const length = 1024 * mm
+pub const width = 512 * mm
+pub const centre = Point { x: length / 2, y: width / 2 }
+pub const puck_radius = 12 * mm
+
+const corner_radius = 112 * mm
+
+// These are measured from centre ice.
+pub const goal_line = 384 * mm
+const net_back = 424 * mm
+const net_side = 60 * mm
+
+// The script plays the home side, which defends the left net.
+pub type Side = home | machine
+
+// How far something has sunk into an obstacle, and the direction that leads out of it.
+pub data Overlap { depth: Int, outward: Point }
+
+// Returns the middle of the goal mouth that this side defends.
+pub fn Side.net(self) -> Point {
+  Point { ..centre, x: if self is :home { centre.x - goal_line } else { centre.x + goal_line } }
+}
+
+// Whether a disc here is inside the boards and clear of both nets.
+pub fn has_room(at: Point, radius: Int) -> Bool {
+  past_corner(at).is_within(corner_radius - radius + 1, geometry.zero)
+    and not from_net(at).is_within(radius, geometry.zero)
+}
+
+// Whether no board or net is within `margin` of this point. It may say no for a point that's clear.
+pub inline fn is_open_ice(at: Point, margin: Int) -> Bool {
+  offset = folded(at)
+  offset.x < goal_line - margin and offset.y < centre.y - margin
+}
+
+// Returns who scores if the puck's centre makes this short move. It has to go in from the front.
+pub fn scorer(from: Point, to: Point) -> Side? {
+  is_goal = folded(from).x < goal_line <= folded(to).x and folded(to).y < net_side
+  if not is_goal { none } else if to.x < centre.x { :machine } else { :home }
+}
+
+// Returns the puck's overlap with the boards or a net. It's none if the puck's centre is inside a
+// net, since no direction then leads out.
+pub fn puck_overlap(at: Point) -> Overlap? {
+  corner = past_corner(at)
+  if not corner.is_within(corner_radius - puck_radius + 1, geometry.zero) {
+    distance = corner.length()
+    depth = distance - (corner_radius - puck_radius)
+    return Overlap { depth, outward: unfolded(corner, at).scaled(-unit, distance) }
+  }
+
+  gap = from_net(at)
+  if gap == geometry.zero or not gap.is_within(puck_radius, geometry.zero) { return none }
+  distance = gap.length()
+  Overlap { depth: puck_radius - distance, outward: unfolded(gap, at).scaled(unit, distance) }
+}
+
+// The rink's four quarters are alike, so each question is answered in one of them.
+fn folded(at: Point) -> Point {
+  Point { x: (at.x - centre.x).abs(), y: (at.y - centre.y).abs() }
+}
+
+fn unfolded(vector: Point, at: Point) -> Point {
+  Point {
+    x: if at.x < centre.x { -vector.x } else { vector.x },
+    y: if at.y < centre.y { -vector.y } else { vector.y },
+  }
+}
+
+// The boards are everywhere one corner radius from a rectangle. This is the offset from that.
+fn past_corner(at: Point) -> Point {
+  offset = folded(at)
+  Point {
+    x: max(offset.x - (centre.x - corner_radius), 0),
+    y: max(offset.y - (centre.y - corner_radius), 0),
+  }
+}
+
+// The offset from the nearest part of a net. From the front that's a post, as the mouth is open.
+fn from_net(at: Point) -> Point {
+  offset = folded(at)
+  if offset.x < goal_line { return offset.minus(Point { x: goal_line, y: net_side }) }
+  Point { x: max(offset.x - net_back, 0), y: max(offset.y - net_side, 0) }
+}
