@@ -1,0 +1,48 @@
+import ./geometry { millimetres }
+
+fn complaint(text: Str) -> Text {
+  _ = parse(text) catch e { return "{e.line_number else 0}: {e.message}" }
+  "accepted"
+}
+
+test "a rod for both sides is turned half way round for the machine" {
+  layout = parse("# a comment\n\nboth wing stick 40 slot 500,60 800,60 # another\r\n")
+  expect layout.home[0].name == "wing" and layout.home[0].stick == 40 * mm
+  expect layout.home[0].slot.track[0] == millimetres(500, 60)
+  expect layout.machine[0].slot.track[0] == millimetres(524, 452)
+  expect layout.machine[0].slot.track[300] == millimetres(224, 452)
+  expect layout.starting_lineup().machine == [Player { position: 150, angle: 180 }]
+}
+
+test "the sides may differ" {
+  layout = parse("""
+    home a stick 10 slot 300,99
+    home b stick 150 slot 400,99
+    machine a stick 50 slot 700,99
+    """)
+  expect layout.team(:home).size == 2 and layout.team(:machine).size == 1
+}
+
+test "a mistake is reported with its line" {
+  expect complaint("\nboth a stick 40 slot")
+    == "2: expected SIDE NAME stick LENGTH slot X,Y X,Y ..."
+  expect complaint("away a stick 40 slot 300,99")
+    == "1: the side has to be home, machine or both, not 'away'"
+  expect complaint("both a stick 151 slot 300,99")
+    == "1: a stick's length has to be a whole number from 10 to 150, not '151'"
+  expect complaint("both a stick 40 slot 300") == "1: expected X,Y, not '300'"
+  expect complaint("both a stick 40 slot 300,513")
+    == "1: y has to be a whole number from 0 to 512, not '513'"
+  expect complaint("both a stick 40 slot 300,99\nmachine a stick 40 slot 400,99")
+    == "2: that side already has a rod called a"
+  expect complaint("both a\u{1b} stick 40 slot 300,99")
+    == "1: a rod's name can't have control characters"
+  expect complaint("home a stick 40 slot 300,99") == "0: each side needs at least one rod"
+}
+
+test "a slot can't run into the boards, or through a net between its corners" {
+  expect complaint("both a stick 40 slot 300,20 300,0")
+    == "1: a would hit the boards or a net at 300,9"
+  expect complaint("both a stick 40 slot 100,100 100,400")
+    == "1: a would hit the boards or a net at 100,187"
+}

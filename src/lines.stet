@@ -1,0 +1,24 @@
+// What table files and scripts have in common: lines of words, with comments after a #.
+
+// What's wrong with a line.
+pub data Mistake { message: Text }
+
+pub data FileError { line_number: Int?, message: Text }
+
+// Passes on the words of each line that has any, and adds the line's number to a mistake.
+pub fn each_line(text: Str, handle: fn([Str]) fails Mistake) {
+  for index, line in text.lines() {
+    words = line.cut('#').0.words().list()
+    if words.is_empty() { continue }
+    handle(words) catch mistake {
+      fail FileError { line_number: index + 1, message: mistake.message }
+    }
+  }
+}
+
+pub fn number(word: Str, what: Str, low: Int, high: Int) -> Int {
+  claim if succeeds { low <= result <= high }
+
+  if word.to_int() is some(value) and low <= value <= high { return value }
+  fail Mistake { message: "{what} has to be a whole number from {low} to {high}, not '{word}'" }
+}

@@ -1,0 +1,98 @@
+// A slot in the ice, and the player that slides and spins in it.
+import ./geometry { Angle, Point, mm }
+
+// The most that a rod can move in one tick, in millimetres and in degrees.
+pub const max_slide = 8
+pub const max_spin = 16
+
+pub type Slide = Int where -max_slide <= it <= max_slide
+pub type Spin = Int where -max_spin <= it <= max_spin
+
+// What's done to a rod in one tick.
+pub data Push { slide: Slide = 0, spin: Spin = 0 }
+
+// A player has no coordinates of its own, only a position in its slot's track. `motion` is how it
+// really moved in the last tick.
+pub data Player { position: Size, angle: Angle, motion: Push = Push {} }
+
+// Where a rod is being taken.
+pub data Pose { position: Size, angle: Angle }
+
+// A slot runs in straight lines from corner to corner. The track has a point about every
+// millimetre.
+pub type Slot { corners: List<Point>, pub readonly track: List<Point> } where track.size > 0
+  claim every point in @track { is_on_line(@corners, point) }
+
+spec fn is_on_line(corners: [Point], point: Point) -> Bool {
+  corners.has(point) or any i in 1..corners.size { is_between(corners[i - 1], corners[i], point) }
+}
+
+// The point is in the box that the two ends span, and on the line through them but for rounding.
+spec fn is_between(a: Point, b: Point, point: Point) -> Bool {
+  cross = (b.x - a.x) * (point.y - a.y) - (b.y - a.y) * (point.x - a.x)
+  min(a.x, b.x) <= point.x <= max(a.x, b.x)
+    and min(a.y, b.y) <= point.y <= max(a.y, b.y)
+    and cross.abs() <= (b.x - a.x).abs() + (b.y - a.y).abs()
+}
+
+pub fn Slot.new(take corners: List<Point>) -> Slot {
+  require corners.size > 0
+  claim result.corners == old corners
+
+  var track: List<Point> = [corners[0]]
+  for i in 1..corners.size {
+    steps = corners[i].minus(corners[i - 1]).length().ceil_div(mm)
+    for step in 1..=steps {
+      track.push(part_way(corners[i - 1], corners[i], step, steps))
+    }
+  }
+
+  Slot { corners, track }
+}
+
+fn part_way(a: Point, b: Point, step: Int, steps: Int) -> Point {
+  require 0 < step <= steps
+  claim is_between(a, b, result)
+
+  proof rounding_is_small(b.x - a.x, b.y - a.y, step, steps)
+  a.plus(b.minus(a).scaled(step, steps))
+}
+
+// Scaled up by `steps`, the cross product depends only on the two remainders.
+proof fn rounding_is_small(x: Int, y: Int, step: Int, steps: Int) {
+  require 0 < step <= steps
+  claim (x * (y * step / steps) - y * (x * step / steps)).abs() <= x.abs() + y.abs()
+
+  spec x_left = x * step % steps
+  spec y_left = y * step % steps
+  spec cross = x * (y * step / steps) - y * (x * step / steps)
+  prove cross * steps == y * x_left - x * y_left
+  prove (y * x_left).abs() <= y.abs() * steps
+  prove (x * y_left).abs() <= x.abs() * steps
+  prove cross.abs() * steps <= (x.abs() + y.abs()) * steps
+}
+
+pub fn Slot.last_position(self) -> Size { @track.size - 1 }
+
+// Returns the player after a push. A rod that's pushed past the end of its slot stops there.
+pub fn Slot.moved(self, player: Player, push: Push) -> Player {
+  require player.position < @track.size
+  claim result.position < @track.size
+  claim result.position == player.position + result.motion.slide
+  claim if 0 <= player.position + push.slide < @track.size { result.motion == push }
+
+  position = (player.position + push.slide).clamp(0, @last_position())
+  Player {
+    position,
+    angle: geometry.turned(player.angle, push.spin),
+    motion: Push { slide: position - player.position, spin: push.spin },
+  }
+}
+
+// Returns the push that takes the player toward a pose as quickly as a rod can move.
+pub fn Player.push_toward(self, pose: Pose) -> Push {
+  Push {
+    slide: (pose.position - @position).clamp(-max_slide, max_slide),
+    spin: geometry.turn_between(@angle, pose.angle).clamp(-max_spin, max_spin),
+  }
+}
