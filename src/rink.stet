@@ -30,6 +30,8 @@ pub fn has_room(at: Point, radius: Int) -> Bool {
     and not from_net(at).is_within(radius, geometry.zero)
 }
 
+pub fn is_in_net(at: Point) -> Bool { from_net(at) == geometry.zero }
+
 // Whether no board or net is within `margin` of this point. It may say no for a point that's clear.
 pub inline fn is_open_ice(at: Point, margin: Int) -> Bool {
   offset = folded(at)
