@@ -1,0 +1,162 @@
+// How the puck slides and bounces. The game and the machine's planner both run this.
+import ./geometry { Point, mm, unit, zero }
+import ./layout { Layout, Lineup, Rod, blade_radius, body_radius }
+import ./rink { Overlap, Side }
+import ./slot { Player }
+
+pub const ticks_per_second = 100
+
+// A tick is split up so that the puck never moves as far as its own radius at once, and can't jump
+// over a stick or a post.
+const substeps = 4
+const max_speed = 6 * mm
+const max_substep = 9 * mm
+
+// This is the speed that's lost in each tick, which comes to 0.9 m/s each second.
+const friction = 23
+
+// These are the percentages of its speed that the puck keeps in a head-on bounce.
+const board_bounce = 70
+const player_bounce = 45
+
+// This is a little more than rounding can lose when the puck is moved out of an obstacle.
+const clearance = 4
+
+// The velocity is how far it moves in a substep.
+pub data Puck { at: Point, velocity: Point = zero }
+
+pub data RodId { side: Side, index: Size }
+
+// What happened to the puck in a tick. If several players touched it, this has the last.
+pub data Outcome { scorer: Side? = none, touched_by: RodId? = none }
+
+pub fn Puck.is_stopped(self) -> Bool { @velocity == zero }
+
+// Returns how many millimetres it's moving in a second.
+pub fn Puck.speed(self) -> Int { @velocity.length() * substeps * ticks_per_second / mm }
+
+// Runs one tick, in which the players have made the moves that brought them to this lineup.
+pub fn Puck.advance(edit self, layout: Layout, lineup: Lineup) -> Outcome {
+  // The puck only leaves the ice by going into a goal.
+  claim if rink.has_room(old @at, rink.puck_radius) and result.scorer is none {
+    rink.has_room(@at, rink.puck_radius)
+  }
+
+  @slow_down()
+
+  // With nothing nearby, a whole tick is one addition.
+  end = @at.plus(@velocity.scaled(substeps, 1))
+  travel = substeps * max(@velocity.x.abs(), @velocity.y.abs())
+  if rink.is_open_ice(@at, rink.puck_radius)
+      and rink.is_open_ice(end, rink.puck_radius)
+      and not is_any_near(layout.home, lineup.home, @at, travel)
+      and not is_any_near(layout.machine, lineup.machine, @at, travel) {
+    @at = end
+    return Outcome {}
+  }
+
+  var outcome = Outcome {}
+  for substeps_left in reverse 0..substeps {
+    invariant if rink.has_room(old @at, rink.puck_radius) { rink.has_room(@at, rink.puck_radius) }
+    invariant outcome.scorer is none
+
+    from = @at
+    @at = @at.plus(@velocity)
+    if @meet_team(layout.home, lineup.home, substeps_left) is some(index) {
+      outcome.touched_by = RodId { side: :home, index }
+    }
+
+    if @meet_team(layout.machine, lineup.machine, substeps_left) is some(index) {
+      outcome.touched_by = RodId { side: :machine, index }
+    }
+
+    outcome.scorer = @meet_rink(from)
+    if outcome.scorer is not none { break }
+  }
+
+  outcome
+}
+
+fn Puck.slow_down(edit self) {
+  speed = @velocity.length()
+  @velocity = if speed <= friction { zero } else { @velocity.scaled(speed - friction, speed) }
+}
+
+// Whether the player's stick might touch a puck that's within `margin` of a point in this tick.
+inline fn is_near(rod: Rod, player: Player, point: Point, margin: Int) -> Bool {
+  gap = point.minus(rod.slot.track[player.position])
+  max(gap.x.abs(), gap.y.abs()) <= rod.reach() + (slot.max_slide + 1) * mm + margin
+}
+
+inline fn is_any_near(rods: [Rod], players: [Player], point: Point, margin: Int) -> Bool {
+  for index, rod in rods {
+    if is_near(rod, players[index], point, margin) { return true }
+  }
+
+  false
+}
+
+// Returns the last of these players to hit the puck.
+inline fn Puck.meet_team(edit self, rods: [Rod], players: [Player], substeps_left: Int) -> Size? {
+  var last: Size? = none
+  for index, rod in rods {
+    player = players[index]
+    if is_near(rod, player, @at, 0) and @meet_player(rod, player, substeps_left) { last = index }
+  }
+
+  last
+}
+
+// Returns whether the player's body or stick hit the puck.
+fn Puck.meet_player(edit self, rod: Rod, player: Player, substeps_left: Int) -> Bool {
+  motion = player.motion
+  track = rod.slot.track[..]
+  offset = @at.minus(track[player.position - motion.slide * substeps_left / substeps])
+  stick = geometry.direction(geometry.turned(player.angle, -motion.spin * substeps_left / substeps))
+
+  along = (offset.dot(stick) / unit).clamp(0, rod.stick)
+  from_blade = offset.minus(stick.scaled(along, unit))
+  on_body = overlap(offset, body_radius, stick)
+  contact = on_body else overlap(from_blade, blade_radius, stick) else return false
+
+  var surface = track[player.position].minus(track[player.position - motion.slide])
+  if on_body is none {
+    // A degree is 71/4068 of a radian.
+    surface = surface.plus(stick.quarter_turn().scaled(along * motion.spin * 71, 4068 * unit))
+  }
+
+  @bounce(contact, surface.scaled(1, substeps), player_bounce)
+}
+
+// `gap` leads from the middle of a round obstacle to the middle of the puck.
+inline fn overlap(gap: Point, radius: Int, stick: Point) -> Overlap? {
+  limit = radius + rink.puck_radius
+  if not gap.is_within(limit, zero) { return none }
+  distance = gap.length()
+  outward = if distance == 0 { stick.quarter_turn() } else { gap.scaled(unit, distance) }
+  Overlap { depth: limit - distance, outward }
+}
+
+// Ends a substep that began at `from`, and returns who scored.
+fn Puck.meet_rink(edit self, from: Point) -> Side? {
+  claim result is not none or @at == from or rink.has_room(@at, rink.puck_radius)
+
+  @velocity = @velocity.at_most(max_speed)
+  @at = from.plus(@at.minus(from).at_most(max_substep))
+  if rink.scorer(from, @at) is some(side) { return side }
+  if rink.puck_overlap(@at) is some(contact) { _ = @bounce(contact, zero, board_bounce) }
+
+  // If it's been squeezed into something, it stays where it was, and the stick rides over it.
+  if not rink.has_room(@at, rink.puck_radius) { self = Puck { at: from } }
+  none
+}
+
+// Moves the puck out of an obstacle whose surface has this velocity. Returns whether they collided,
+// which they don't if they were already moving apart.
+fn Puck.bounce(edit self, contact: Overlap, surface: Point, percent: Int) -> Bool {
+  @at = @at.plus(contact.outward.scaled(contact.depth + clearance, unit))
+  closing = surface.minus(@velocity).dot(contact.outward) / unit
+  if closing <= 0 { return false }
+  @velocity = @velocity.plus(contact.outward.scaled(closing * (100 + percent), 100 * unit))
+  true
+}
