@@ -1,0 +1,62 @@
+// Both slots have positions from 0 to 100, and the players start at 50.
+const two_rods = "both a stick 40 slot 300,100 400,100\nboth b stick 40 slot 300,200 400,200"
+
+// Returns each home player's position and angle after this many ticks.
+fn after(ticks: Int, text: Str) -> List<(Int, Int)> {
+  rods = layout.parse(two_rods)
+  var script = parse(text, rods.home), players = rods.starting_lineup().home
+  for _ in 0..ticks { script.play(rods.home, edit players) }
+  players.map(player => (Int(player.position), Int(player.angle)))
+}
+
+fn complaint(text: Str) -> Text {
+  rods = layout.parse(two_rods)
+  _ = parse(text, rods.home) catch e { return "{e.line_number else 0}: {e.message}" }
+  "accepted"
+}
+
+test "an empty script moves nothing" { expect after(10, "") == [(50, 0), (50, 0)] }
+
+test "a movement starts on time, keeps to its speed and stops when it's done" {
+  text = "0.1 a slide 90\n0.1 a spin -100\n0.05 b slide 0 speed 2\n0 b face 270 speed 1"
+  expect after(10, text) == [(50, 0), (40, 340)]
+  expect after(11, text) == [(58, 344), (38, 338)]
+  expect after(99, text) == [(90, 260), (0, 270)]
+}
+
+test "a later movement replaces an unfinished one, and on a tie the later line wins" {
+  expect after(99, "0 a spin 9000\n0.02 a spin 5\n0 b slide 10\n0 b slide 70")
+    == [(50, 37), (70, 0)]
+}
+
+test "a repeat starts the script again" {
+  expect after(150, "repeat 0.5\n0 a spin 10") == [(50, 30), (50, 0)]
+  expect after(151, "repeat 0.5\n0 a spin 10") == [(50, 40), (50, 0)]
+}
+
+test "the largest spins and far-off times are fine" {
+  expect after(1, "0 a spin -9223372036854775808\n90000000000000000 b spin 1")
+    == [(50, 344), (50, 0)]
+}
+
+test "a mistake is reported" {
+  expect complaint("\n0 c spin 1") == "2: the home side has no rod called c"
+  expect complaint("0 a spin") == "1: expected SECONDS ROD slide|spin|face AMOUNT [speed N]"
+  expect complaint("0 a jump 1") == "1: a movement has to be slide, spin or face, not 'jump'"
+  expect complaint("0 a spin x") == "1: a spin has to be a whole number of degrees, not 'x'"
+  expect complaint("0 a slide 101")
+    == "1: a slide has to be a whole number from 0 to 100, not '101'"
+  expect complaint("0 a face 360")
+    == "1: an angle has to be a whole number from 0 to 359, not '360'"
+  expect complaint("0 a spin 1 speed 0")
+    == "1: a speed has to be a whole number from 1 to 8, not '0'"
+  expect complaint("repeat 1\nrepeat 2") == "2: there's already a repeat"
+  for text in ["repeat 0", "repeat 1\n1 a spin 1"] {
+    expect complaint(text) == "0: the repeat has to come after the start and after every movement"
+  }
+
+  for time in ["-1", "1.", ".5", "0.001", "1.-5", "9223372036854775807"] {
+    expect complaint("{time} a spin 1")
+      == "1: expected seconds with up to two decimal places, not '{time}'"
+  }
+}
