@@ -1,0 +1,100 @@
+// The referee, who drops the puck, stops play and keeps the score.
+import random
+import ./geometry { Point, mm, unit }
+import ./layout { Layout, Lineup, Rod }
+import ./puck { Puck, RodId, ticks_per_second }
+import ./rink { Side }
+
+const face_off_ticks = ticks_per_second
+
+// The puck is frozen if it stays this near one spot for this long.
+const frozen_distance = 40 * mm
+const frozen_ticks = 4 * ticks_per_second
+
+pub data Score { home: Int = 0, machine: Int = 0 }
+
+// Every call but the drop stops play for a face-off. Each of those says where the puck was.
+pub type Call = drop | goal(Side) | dead_puck(Point) | frozen_puck(Point)
+
+pub data Report { call: Call? = none, touched_by: RodId? = none }
+
+pub type Referee {
+  pub readonly score: Score = Score {},
+  pub readonly puck: Puck? = none,  // There's none while the players line up for a face-off.
+  rng: random.Rng,
+  spot: Point = rink.centre,
+  waited: Int = 0,  // the ticks since the whistle, or since the puck came to `spot`
+}
+
+pub fn Referee.new(seed: Int) -> Referee { Referee { rng: random.new(seed) } }
+
+// No stick can touch a puck here, wherever its player slides and however it spins.
+pub spec fn is_beyond_reach(layout: Layout, at: Point) -> Bool {
+  (every rod in layout.home { misses(rod, at) }) and every rod in layout.machine { misses(rod, at) }
+}
+
+spec fn misses(rod: Rod, at: Point) -> Bool {
+  // The blade is 3 mm thick on each side, and the puck's radius is 12 mm.
+  limit = rod.stick + 15 * mm
+  every point in rod.slot.track {
+    (point.x - at.x) * (point.x - at.x) + (point.y - at.y) * (point.y - at.y) >= limit * limit
+  }
+}
+
+// Runs one tick of play, in which the players have made the moves that brought them to this lineup.
+pub fn Referee.run_tick(edit self, layout: Layout, lineup: Lineup) -> Report {
+  // Play never goes on with the puck stopped beyond everyone's reach.
+  claim if old @puck is not none and @puck is some(puck) {
+    not (puck.velocity == geometry.zero and is_beyond_reach(layout, puck.at))
+  }
+
+  claim if result.call is some(:dead_puck(at)) { is_beyond_reach(layout, at) }
+
+  // Only a goal changes the score, and by one.
+  claim @score.home == old @score.home + Int(result.call == :goal(:home))
+  claim @score.machine == old @score.machine + Int(result.call == :goal(:machine))
+
+  // Every stoppage brings a face-off, and the puck is dropped when the wait for it is over.
+  claim if result.call is some(call) and call is not :drop { @puck is none and @waited == 0 }
+  claim if old @puck is none {
+    if old @waited + 1 >= face_off_ticks { @puck is not none } else { @waited == old @waited + 1 }
+  }
+
+  @waited += 1
+  some(before) = @puck else return @prepare_face_off()
+  var puck = copy before
+  outcome = puck.advance(layout, lineup)
+  if not puck.at.is_within(frozen_distance, @spot) { (@spot, @waited) = (puck.at, 0) }
+
+  call = stoppage(layout, puck, outcome.scorer, @waited)
+  if call is none { @puck = puck } else { (@puck, @waited) = (none, 0) }
+  if call == :goal(:home) { @score.home += 1 }
+  if call == :goal(:machine) { @score.machine += 1 }
+  Report { call, touched_by: outcome.touched_by }
+}
+
+fn stoppage(layout: Layout, puck: Puck, scorer: Side?, ticks_in_one_spot: Int) -> Call? {
+  if scorer is some(side) { return :goal(side) }
+  if puck.is_stopped()
+      and not can_reach(layout.home, puck.at)
+      and not can_reach(layout.machine, puck.at) {
+    return :dead_puck(puck.at)
+  }
+
+  if ticks_in_one_spot >= frozen_ticks { :frozen_puck(puck.at) } else { none }
+}
+
+// This measures to the puck itself, since a reach mask is only right at the centres of its cells.
+fn can_reach(team: [Rod], at: Point) -> Bool {
+  claim result == not every rod in team { misses(rod, at) }
+
+  team.any(rod => rod.slot.track.any(point => point.is_within(rod.reach(), at)))
+}
+
+// The puck lands at centre ice, and skids a little way in a direction that nobody can foresee.
+fn Referee.prepare_face_off(edit self) -> Report {
+  if @waited < face_off_ticks { return Report {} }
+  velocity = geometry.direction(@rng.below(360)).scaled(@rng.between(mm / 4, 3 * mm / 4), unit)
+  (@puck, @spot, @waited) = (Puck { at: rink.centre, velocity }, rink.centre, 0)
+  Report { call: :drop }
+}
