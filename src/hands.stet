@@ -1,0 +1,84 @@
+// The machine's two hands. Whatever it plans, this is the only way that it can move a rod.
+import ./layout { Rod }
+import ./slot { Player, Push }
+
+// What the planner wants of one hand in one tick.
+pub data Order { rod: Size, push: Push = Push {} }
+
+// What one hand did in one tick. The order is there if the hand was on its rod, and carried it out.
+pub data HandMove { place: Int, order: Order? = none }
+
+pub type Action = [HandMove; 2]
+
+pub type Travel = Int where it >= 1
+
+// The handles are in a row, `travel` ticks apart. A place is measured in ticks from the first one.
+pub type Hands { pub readonly travel: Travel, pub readonly places: [Int; 2] }
+
+pub fn Hands.new(travel: Travel, first_rod: Size, second_rod: Size) -> Hands {
+  Hands { travel, places: [first_rod * travel, second_rod * travel] }
+}
+
+pub fn Hands.at_rest(self) -> Action {
+  [HandMove { place: @places[0] }, HandMove { place: @places[1] }]
+}
+
+pub fn Hands.ticks_to_reach(self, hand: Int, rod: Size) -> Int {
+  require 0 <= hand < 2
+
+  (rod * @travel - @places[hand]).abs()
+}
+
+// A hand that isn't on its rod moves toward it. If both are on one rod, only the first pushes it.
+pub fn Hands.obey(edit self, orders: [Order; 2]) -> Action {
+  claim @travel == old @travel
+  claim every hand in 0..2 {
+    result[hand].place == @places[hand] and (@places[hand] - old @places[hand]).abs() <= 1
+  }
+
+  // A hand only pushes a rod if it spends the whole tick on that rod's handle.
+  claim every hand in 0..2 {
+    if result[hand].order is some(order) {
+      order == orders[hand] and old @places[hand] == @places[hand] == order.rod * @travel
+    }
+  }
+
+  first = move_hand(@places[0], @travel, orders[0])
+  var second = move_hand(@places[1], @travel, orders[1])
+  if first.order is not none and orders[0].rod == orders[1].rod { second.order = none }
+  @places = [first.place, second.place]
+  [first, second]
+}
+
+fn move_hand(place: Int, travel: Travel, order: Order) -> HandMove {
+  distance = order.rod * travel - place
+  if distance == 0 {
+    HandMove { place, order }
+  } else {
+    HandMove { place: place + distance.sign() }
+  }
+}
+
+pub spec fn holds(action: Action, rod: Int) -> Bool {
+  action[0].order?.rod == rod or action[1].order?.rod == rod
+}
+
+pub spec fn has_moved(before: Player, after: Player) -> Bool {
+  after.position != before.position or after.angle != before.angle or after.motion != Push {}
+}
+
+// Moves the machine's players through one tick.
+pub fn apply(action: Action, rods: [Rod], edit players: [Player]) {
+  // A rod that no hand is holding stands still.
+  claim every rod in 0..players.size {
+    if has_moved(old players[rod], players[rod]) { holds(action, rod) }
+  }
+
+  for edit player in players { player.motion = Push {} }
+  if action[0].order is some(order) { push_rod(order, rods, edit players) }
+  if action[1].order is some(order) { push_rod(order, rods, edit players) }
+}
+
+inline fn push_rod(order: Order, rods: [Rod], edit players: [Player]) {
+  players[order.rod] = rods[order.rod].slot.moved(players[order.rod], order.push)
+}
