@@ -5,6 +5,8 @@ import ./geometry { Angle, Point, mm }
 pub const max_slide = 8
 pub const max_spin = 16
 
+const samples = 24
+
 pub type Slide = Int where -max_slide <= it <= max_slide
 pub type Spin = Int where -max_spin <= it <= max_spin
 
@@ -73,6 +75,25 @@ proof fn rounding_is_small(x: Int, y: Int, step: Int, steps: Int) {
 }
 
 pub fn Slot.last_position(self) -> Size { @track.size - 1 }
+
+// Returns the position that's about the nearest to a point. It takes a coarse look and then a fine
+// one, so that a long slot costs no more than a short one.
+pub fn Slot.nearest(self, point: Point) -> Size {
+  stride = @track.size.ceil_div(samples)
+  coarse = @nearest_sample(point, 0, @track.size, stride)
+  from = max(coarse - stride, 0)
+  @nearest_sample(point, from, min(coarse + stride + 1, @track.size), stride.ceil_div(samples / 2))
+}
+
+fn Slot.nearest_sample(self, point: Point, from: Size, to: Size, stride: Int) -> Size {
+  var best = from, least = Int.max_value()
+  for position in from..to by stride {
+    gap = @track[position].minus(point)
+    if gap.dot(gap) < least { (best, least) = (position, gap.dot(gap)) }
+  }
+
+  best
+}
 
 // Returns the player after a push. A rod that's pushed past the end of its slot stops there.
 pub fn Slot.moved(self, player: Player, push: Push) -> Player {

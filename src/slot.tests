@@ -29,3 +29,9 @@ test "pushing toward a pose gets there" (from: Angle, to: Angle, position: u8) {
   for _ in 0..12 { player = slot.moved(player, player.push_toward(pose)) }
   expect player.position == pose.position and player.angle == to
 }
+
+test "the nearest position is found" {
+  expect bent().nearest(millimetres(0, 0)) == 0 and bent().nearest(millimetres(500, 500)) == 150
+  expect bent().nearest(millimetres(133, 20)) == 33
+  expect Slot([millimetres(9, 9)]).nearest(millimetres(50, 50)) == 0
+}

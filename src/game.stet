@@ -1,0 +1,57 @@
+// A whole game, one tick at a time.
+import ./hands { Action }
+import ./layout { Layout, Lineup }
+import ./machine { Machine, Skill }
+import ./referee { Referee, Report }
+import ./reflex
+import ./script { Script }
+
+pub type Game {
+  pub readonly layout: Layout,
+  pub readonly lineup: Lineup,
+  pub readonly referee: Referee,
+  pub readonly machine: Machine,
+  pub readonly ticks_played: Int = 0,
+  script: Script,
+}
+
+// What happened in a tick.
+pub data Tick { action: Action, report: Report }
+
+pub fn Game.new(take layout: Layout, take script: Script, skill: Skill, seed: Int) -> Game {
+  claim result.machine.reflex.ticks == skill.reaction
+
+  lineup = layout.starting_lineup()
+  machine = Machine(layout, skill)
+  Game { layout, lineup, referee: Referee(seed), machine, script }
+}
+
+pub fn Game.run_tick(edit self) -> Tick {
+  // Of any three of the machine's rods, at least one stands still.
+  claim every a in 0..@lineup.machine.size {
+    every b in 0..a {
+      every c in 0..b {
+        not [a, b, c].all(rod => has_moved(old @lineup, @lineup, rod))
+      }
+    }
+  }
+
+  // Its rods are only moved by an action that was settled a whole reaction time ago.
+  claim every rod in 0..@lineup.machine.size {
+    if has_moved(old @lineup, @lineup, rod) { hands.holds(result.action, rod) }
+  }
+
+  claim if @machine.reflex.ticks > 0 { result.action == (old @machine.reflex).upcoming(0) }
+  claim reflex.has_moved_up(old @machine.reflex, @machine.reflex)
+
+  action = @machine.act(@layout, @referee.puck)
+  hands.apply(action, @layout.machine, edit @lineup.machine)
+  @script.play(@layout.home, edit @lineup.home)
+  @ticks_played += 1
+  Tick { action, report: @referee.run_tick(@layout, @lineup) }
+}
+
+spec fn has_moved(before: Lineup, after: Lineup, rod: Int) -> Bool {
+  0 <= rod < min(before.machine.size, after.machine.size)
+    and hands.has_moved(before.machine[rod], after.machine[rod])
+}
