@@ -5,6 +5,8 @@ const files = [
   ("small", "both centre stick 56 slot 400,256 700,256\n"),
   ("broken", "# a table\nboth centre stick 5 slot 400,256\n"),
   ("empty", ""),
+  ("spinner", "0 centre slide 25\n0 centre spin 99999\n"),
+  ("stranger", "0 goalie spin 90\n"),
 ]
 
 fn with_tool(scene: fn()) {
@@ -27,6 +29,39 @@ test "a bad table is refused" with scenarios {
     expect run_command("map empty") == refusal("empty: each side needs at least one rod")
     expect run_command("map broken")
       == refusal("broken:2: a stick's length has to be a whole number from 10 to 150, not '5'")
+  })
+}
+
+test "a bad script or setting is refused" with scenarios {
+  with_tool(() => {
+    expect run_command("play small stranger")
+      == refusal("stranger:1: the home side has no rod called goalie")
+    for option in ["--reaction=-1s", "--hand-time 0s", "--length 0s", "--length soon"] {
+      expect run_command("play small empty {option}")
+        is CommandResult { exit_code: 2, stdout: "", .. }
+    }
+  })
+}
+
+// The machine is too slow to move here, so these replays don't depend on how it plans.
+test "a replay has the map, each stoppage and the score" with scenarios {
+  with_tool(() => {
+    expect run_command("play small spinner --reaction 1h --length 14s")
+      == CommandResult { stdout: "{small_map}\n{spinner_game}" }
+  })
+}
+
+test "--ticks adds a line for each tick, and a time is rounded up to whole ticks" with scenarios {
+  with_tool(() => {
+    expect run_command("play small spinner --reaction 1h --length 11ms --ticks").stdout
+      == small_map + """
+
+        tick 1 puck - hands 0 0 home 542,256,16 machine 474,256,180
+        tick 2 puck - hands 0 0 home 534,256,32 machine 474,256,180
+
+        Final score: home 0, machine 0
+
+        """
   })
 }
 
@@ -59,5 +94,23 @@ const small_map = """
   +----------------------------------------------------------------+
   H home   M machine   = net   # unreachable   : partly unreachable
   Nobody can reach 85.3% of the ice.
+
+  """
+
+const spinner_game = """
+  0:01.00  face-off
+  0:02.40  the puck stops beyond everyone's reach at 957,26: still home 0, machine 0
+  0:03.40  face-off
+  0:04.95  the puck stops beyond everyone's reach at 996,196: still home 0, machine 0
+  0:05.95  face-off
+  0:07.33  the puck stops beyond everyone's reach at 926,166: still home 0, machine 0
+  0:08.33  face-off
+  0:09.83  the puck stops beyond everyone's reach at 943,129: still home 0, machine 0
+  0:10.83  face-off
+  0:11.36  GOAL for home, by centre: home 1, machine 0
+  0:12.36  face-off
+  0:13.63  the puck stops beyond everyone's reach at 924,71: still home 1, machine 0
+
+  Final score: home 1, machine 0
 
   """

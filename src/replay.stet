@@ -1,0 +1,88 @@
+// A game's replay as text: the map, what happened, and if it's wanted, where everything was.
+import io
+import ./game { Game, Tick }
+import ./geometry { Point, mm }
+import ./ice_map
+import ./layout { Layout, Rod }
+import ./puck { RodId, ticks_per_second }
+import ./referee { Call, Score }
+import ./rink { Side }
+import ./slot { Player }
+
+// Puts a game into words as it's played.
+pub type Commentator { last_touch: RodId? = none }
+
+pub fn Commentator.new() -> Commentator { Commentator {} }
+
+// Returns a line about the tick that was just played, if anything happened that's worth one.
+pub fn Commentator.remark(edit self, game: Game, tick: Tick) -> Text? {
+  @last_touch = tick.report.touched_by else @last_touch
+  call = try tick.report.call
+  words = @describe(call, game)
+  @last_touch = none
+  "{clock(game.ticks_played)}  {words}"
+}
+
+fn Commentator.describe(self, call: Call, game: Game) -> Text {
+  score = scoreline(game.referee.score)
+  match call {
+    :drop => "face-off"
+    :goal(side) => "GOAL for {side.name}{@credit(side, game.layout)}: {score}"
+    :dead_puck(at) => "the puck stops beyond everyone's reach at {place(at)}: still {score}"
+    :frozen_puck(at) => "the puck is frozen at {place(at)}: still {score}"
+  }
+}
+
+fn Commentator.credit(self, scorer: Side, layout: Layout) -> Text {
+  touch = @last_touch else return ""
+  name = layout.team(touch.side)[touch.index].name
+  if touch.side == scorer { ", by {name}" } else { ", off {touch.side.name} {name}" }
+}
+
+pub fn scoreline(score: Score) -> Text { "home {score.home}, machine {score.machine}" }
+
+pub fn clock(ticks: Int) -> Text {
+  seconds = ticks / ticks_per_second
+  "{seconds / 60}:{(seconds % 60).zero_pad(2)}.{(ticks % ticks_per_second).zero_pad(2)}"
+}
+
+// Plays the game for this many ticks, and writes it out as it goes.
+pub fn write(edit game: Game, ticks: Int, has_positions: Bool, add: fn([u8]) fails io.Error) {
+  add("{ice_map.draw(game.layout)}\n")
+  var commentator = Commentator(), line = ""
+  for _ in 0..ticks {
+    tick = game.run_tick()
+    if has_positions {
+      line.clear()
+      add_positions(edit line, game, tick)
+      add(line)
+    }
+
+    if commentator.remark(game, tick) is some(remark) { add("{remark}\n") }
+  }
+
+  add("\nFinal score: {scoreline(game.referee.score)}\n")
+}
+
+fn add_positions(edit line: Text, game: Game, tick: Tick) {
+  line.add("tick {game.ticks_played} puck ")
+  if game.referee.puck is some(puck) { line.add(place(puck.at)) } else { line.add("-") }
+  line.add(" hands {tick.action[0].place} {tick.action[1].place} home")
+  add_players(edit line, game.layout.home, game.lineup.home)
+  line.add(" machine")
+  add_players(edit line, game.layout.machine, game.lineup.machine)
+  line.add("\n")
+}
+
+fn add_players(edit line: Text, rods: [Rod], players: [Player]) {
+  for index, player in players {
+    at = rods[index].slot.track[player.position]
+    line.add(" {whole_mm(at.x)},{whole_mm(at.y)},{player.angle}")
+  }
+}
+
+fn place(at: Point) -> Text { "{whole_mm(at.x)},{whole_mm(at.y)}" }
+
+fn whole_mm(length: Int) -> Int { (length + mm / 2) / mm }
+
+expect clock(0) == "0:00.00" and clock(6105) == "1:01.05"
