@@ -16,13 +16,14 @@ pub type Game {
 }
 
 // What happened in a tick.
-pub data Tick { action: Action, report: Report }
+pub data Tick { action: Action, steps: Int, report: Report }
 
 pub fn Game.new(take layout: Layout, take script: Script, skill: Skill, seed: Int) -> Game {
   claim result.machine.reflex.ticks == skill.reaction
+  claim result.machine.planner.budget == skill.budget
 
   lineup = layout.starting_lineup()
-  machine = Machine(layout, skill)
+  machine = Machine(layout, skill, seed)
   Game { layout, lineup, referee: Referee(seed), machine, script }
 }
 
@@ -44,11 +45,14 @@ pub fn Game.run_tick(edit self) -> Tick {
   claim if @machine.reflex.ticks > 0 { result.action == (old @machine.reflex).upcoming(0) }
   claim reflex.has_moved_up(old @machine.reflex, @machine.reflex)
 
-  action = @machine.act(@layout, @referee.puck)
-  hands.apply(action, @layout.machine, edit @lineup.machine)
+  claim result.steps <= @machine.planner.budget
+  claim @machine.planner.budget == old @machine.planner.budget
+
+  turn = @machine.act(@layout, @ticks_played, @referee.puck, @lineup)
+  hands.apply(turn.action, @layout.machine, edit @lineup.machine)
   @script.play(@layout.home, edit @lineup.home)
   @ticks_played += 1
-  Tick { action, report: @referee.run_tick(@layout, @lineup) }
+  Tick { action: turn.action, steps: turn.steps, report: @referee.run_tick(@layout, @lineup) }
 }
 
 spec fn has_moved(before: Lineup, after: Lineup, rod: Int) -> Bool {

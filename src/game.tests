@@ -27,7 +27,7 @@ test "two hands, at their set speed, could have made all the machine's moves" (
   travel: Travel,
   seed: u8,
 ) {
-  var game = classic_game(beginner.utf8_lossy(), Skill { reaction, travel }, seed)
+  var game = classic_game(beginner.utf8_lossy(), Skill { reaction, travel, budget: 60 }, seed)
   var last_moved: List<Int?> = List.filled(6, none), total = 0
   for tick in 0..500 {
     moved = game.moved_rods()
@@ -53,7 +53,7 @@ test "two hands, at their set speed, could have made all the machine's moves" (
 }
 
 test "the machine can't answer a move before its reaction time" (reaction: Reaction, seed: u8) {
-  skill = Skill { reaction, travel: 5 }
+  skill = Skill { reaction, travel: 5, budget: 60 }
   var quiet = classic_game("", skill, seed)
   var lively = classic_game("1.05 centre slide 0\n1.05 centre spin 5000", skill, seed)
   for _ in 0..105 + reaction + 1 {
@@ -63,7 +63,7 @@ test "the machine can't answer a move before its reaction time" (reaction: React
 }
 
 test "the machine's first move comes when its reaction time is up" (reaction: Reaction) {
-  var game = classic_game("", Skill { reaction, travel: 5 }, 1)
+  var game = classic_game("", Skill { reaction, travel: 5, budget: 60 }, 1)
   for _ in 0..reaction { expect game.moved_rods().is_empty() }
   expect not game.moved_rods().is_empty()
 }

@@ -1,25 +1,54 @@
-// What each of the machine's hands is trying to do, over the next second or so.
+// What the machine's hands are trying to do, over the next second or so.
 import ./geometry { Point, mm }
 import ./hands { Action, Hands, Order }
 import ./layout { Rod }
 import ./rink { Side }
-import ./slot { Player, Pose }
+import ./slot { Player, Pose, Push }
 
 // A covering player keeps this far from the puck, so as not to bump it.
 const cover_gap = 55 * mm
 
+pub type Hand = Int where 0 <= it < 2
+
 // A hand goes to the rod, and brings it to the pose.
 pub data Job { rod: Size, pose: Pose }
 
-pub type Jobs = [Job; 2]
+// From tick `start` until tick `end`, one hand swings its rod out of its pose. Then it holds still.
+pub data Stroke { hand: Hand, start: Int, end: Int, push: Push }
 
-fn Job.order(self, player: Player) -> Order { Order { rod: @rod, push: player.push_toward(@pose) } }
+pub data Plan { jobs: [Job; 2], stroke: Stroke? = none }
 
-// Works at the jobs for one tick, and returns what the hands did.
-pub fn work(jobs: Jobs, rods: [Rod], edit pair: Hands, edit players: [Player]) -> Action {
-  action = pair.obey([jobs[0].order(players[jobs[0].rod]), jobs[1].order(players[jobs[1].rod])])
+// Follows the plan for one tick, and returns what the hands did.
+pub fn Plan.follow(
+  self,
+  tick: Int,
+  rods: [Rod],
+  edit pair: Hands,
+  edit players: [Player],
+) -> Action {
+  action = pair.obey([@order(0, tick, players), @order(1, tick, players)])
   hands.apply(action, rods, edit players)
   action
+}
+
+fn Plan.order(self, hand: Hand, tick: Int, players: [Player]) -> Order {
+  job = @jobs[hand]
+  if @stroke is some(stroke) and stroke.hand == hand and tick >= stroke.start {
+    return Order { rod: job.rod, push: if tick < stroke.end { stroke.push } else { Push {} } }
+  }
+
+  Order { rod: job.rod, push: players[job.rod].push_toward(job.pose) }
+}
+
+// Returns the rod that makes the stroke.
+pub fn Plan.striker(self) -> Size? { @stroke.map(stroke => @jobs[stroke.hand].rod) }
+
+// Returns this plan with a new stroke. If the other hand was after the same rod, they trade jobs.
+pub fn Plan.with_stroke(self, job: Job, stroke: Stroke) -> Plan {
+  var jobs = @jobs
+  if jobs[1 - stroke.hand].rod == job.rod { jobs.swap(0, 1) }
+  jobs[stroke.hand] = job
+  Plan { jobs, stroke }
 }
 
 // The goalie is whichever rod can get nearest to the net, whatever it's called.
@@ -36,16 +65,21 @@ fn nearest_rod(rods: [Rod], point: Point, avoid: Size?) -> Size {
   best
 }
 
-// With nothing better to do, one hand minds the net and the other follows the puck.
-pub fn covering(rods: [Rod], pair: Hands, puck: Point) -> Jobs {
+// With nothing better to do, one hand minds the net and the other goes where the puck is heading.
+pub fn covering(rods: [Rod], pair: Hands, puck: Point, heading_for: Point) -> Plan {
   keeper = goalie(rods)
-  chaser = nearest_rod(rods, puck, keeper)
+  chaser = nearest_rod(rods, heading_for, keeper)
   net = Side.machine.net()
   guard = block(rods, keeper, net.plus(puck.minus(net).at_most(cover_gap)))
-  chase = block(rods, chaser, puck.plus(net.minus(puck).at_most(cover_gap)))
+  chase = wait_for(rods, chaser, heading_for)
   straight = max(pair.ticks_to_reach(0, keeper), pair.ticks_to_reach(1, chaser))
   crossed = max(pair.ticks_to_reach(1, keeper), pair.ticks_to_reach(0, chaser))
-  if straight <= crossed { [guard, chase] } else { [chase, guard] }
+  Plan { jobs: if straight <= crossed { [guard, chase] } else { [chase, guard] } }
+}
+
+// Waits for the puck at a point, on the side of it that's nearer the machine's own net.
+fn wait_for(rods: [Rod], rod: Size, point: Point) -> Job {
+  block(rods, rod, point.plus(Side.machine.net().minus(point).at_most(cover_gap)))
 }
 
 // Stands as near to a point as it can, with its stick across the ice toward the middle.

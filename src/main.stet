@@ -7,6 +7,7 @@ import ./ice_map
 import ./layout { Layout }
 import ./lines { FileError }
 import ./machine { Skill }
+import ./planner { Budget }
 import ./puck { ticks_per_second }
 import ./replay
 import ./script
@@ -24,6 +25,7 @@ type Span = Duration where it > 0s, "has to be more than 0s"
 data Play {
   reaction: Wait = 400ms,   // the machine's reaction time
   hand_time: Span = 150ms,  // how long its hand takes from one rod to the next
+  budget: Budget = 300,     // how many steps it may plan in a tick
   length: Span = 120s,      // how long the game lasts
   seed: Int = 1,            // chooses how the face-offs fall
   ticks: Bool,              // also print where everything is in every tick
@@ -55,7 +57,12 @@ fn to_ticks(time: Duration) -> Int {
 fn play(table_file: cli.File, script_file: cli.File, options: Play) {
   rods = load_layout(table_file)
   moves = load(script_file, text => script.parse(text, rods.home))
-  skill = Skill { reaction: to_ticks(options.reaction), travel: to_ticks(options.hand_time) }
+  skill = Skill {
+    reaction: to_ticks(options.reaction),
+    travel: to_ticks(options.hand_time),
+    budget: options.budget,
+  }
+
   var game = Game(rods, moves, skill, options.seed)
   io.with_stdout(add => replay.write(edit game, to_ticks(options.length), options.ticks, add))
 }

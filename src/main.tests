@@ -56,8 +56,8 @@ test "--ticks adds a line for each tick, and a time is rounded up to whole ticks
     expect run_command("play small spinner --reaction 1h --length 11ms --ticks").stdout
       == small_map + """
 
-        tick 1 puck - hands 0 0 home 542,256,16 machine 474,256,180
-        tick 2 puck - hands 0 0 home 534,256,32 machine 474,256,180
+        tick 1 puck - hands 0 0 steps 1 home 542,256,16 machine 474,256,180
+        tick 2 puck - hands 0 0 steps 0 home 534,256,32 machine 474,256,180
 
         Final score: home 0, machine 0
 

@@ -67,7 +67,7 @@ pub fn write(edit game: Game, ticks: Int, has_positions: Bool, add: fn([u8]) fai
 fn add_positions(edit line: Text, game: Game, tick: Tick) {
   line.add("tick {game.ticks_played} puck ")
   if game.referee.puck is some(puck) { line.add(place(puck.at)) } else { line.add("-") }
-  line.add(" hands {tick.action[0].place} {tick.action[1].place} home")
+  line.add(" hands {tick.action[0].place} {tick.action[1].place} steps {tick.steps} home")
   add_players(edit line, game.layout.home, game.lineup.home)
   line.add(" machine")
   add_players(edit line, game.layout.machine, game.lineup.machine)

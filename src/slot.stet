@@ -117,3 +117,11 @@ pub fn Player.push_toward(self, pose: Pose) -> Push {
     spin: geometry.turn_between(@angle, pose.angle).clamp(-max_spin, max_spin),
   }
 }
+
+// Returns how many ticks of `push_toward` it takes to get to a pose.
+pub fn Player.ticks_to(self, pose: Pose) -> Int {
+  max(
+    (pose.position - @position).abs().ceil_div(max_slide),
+    geometry.turn_between(@angle, pose.angle).abs().ceil_div(max_spin),
+  )
+}

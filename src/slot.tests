@@ -26,7 +26,7 @@ test "pushing toward a pose gets there" (from: Angle, to: Angle, position: u8) {
   slot = bent()
   pose = Pose { position: position % 151, angle: to }
   var player = Player { position: 75, angle: from }
-  for _ in 0..12 { player = slot.moved(player, player.push_toward(pose)) }
+  for _ in 0..player.ticks_to(pose) { player = slot.moved(player, player.push_toward(pose)) }
   expect player.position == pose.position and player.angle == to
 }
 

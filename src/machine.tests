@@ -1,0 +1,52 @@
+import ./geometry { millimetres }
+import ./rink { Side }
+
+type SmallBudget = Int where 1 <= it <= 40
+
+const sharp = Skill { reaction: 10, travel: 5, budget: 300 }
+
+// The home player is out of the way in a corner. The machine has a goalie and these other rods.
+fn table_with(machine_rods: Str) -> Layout {
+  layout.parse(
+    "home idle stick 10 slot 950,70\nmachine goalie stick 20 slot 872,212 872,300\n{machine_rods}"
+  )
+}
+
+data Rally { scorer: Side? = none, most_steps: Int = 0 }
+
+// Leaves the machine alone with the puck, until there's a goal or the time is up.
+fn rally(rods: Layout, skill: Skill, seed: Int, take puck: Puck, ticks: Int) -> Rally {
+  var machine = Machine(rods, skill, seed), lineup = rods.starting_lineup(), seen = Rally {}
+  for tick in 0..ticks {
+    turn = machine.act(rods, tick, puck, lineup)
+    hands.apply(turn.action, rods.machine, edit lineup.machine)
+    seen.most_steps = max(seen.most_steps, turn.steps)
+    seen.scorer = puck.advance(rods, lineup).scorer
+    if seen.scorer is not none { break }
+  }
+
+  seen
+}
+
+test "it scores on an empty net" {
+  rods = table_with("machine centre stick 56 slot 250,256 550,256")
+  for seed in 0..10 {
+    expect rally(rods, sharp, seed, Puck { at: millimetres(300, 290) }, 200).scorer == :machine
+  }
+}
+
+test "it saves a shot, unless its reaction is too slow" {
+  rods = table_with("")
+  shot = Puck { at: millimetres(400, 215), velocity: millimetres(3, 0) }
+  expect rally(rods, sharp, 1, shot, 150).scorer is none
+  expect rally(rods, Skill { ..sharp, reaction: 60 }, 1, shot, 150).scorer == :home
+}
+
+test "it uses its whole budget and no more, however small that is" (
+  budget: SmallBudget,
+  reaction: u8,
+) {
+  rods = table_with("machine centre stick 56 slot 250,256 550,256")
+  skill = Skill { reaction, travel: 5, budget }
+  expect rally(rods, skill, 1, Puck { at: millimetres(300, 290) }, 300).most_steps == budget
+}
