@@ -2,8 +2,11 @@
 import ./layout { Rod }
 import ./slot { Player, Push }
 
-// What the planner wants of one hand in one tick.
-pub data Order { rod: Size, push: Push = Push {} }
+// What a stroke is meant to be. A pass names the rod that it's for.
+pub type Intent = shot | pass(Size)
+
+// What the planner wants of one hand in one tick. The intent is only for the replay.
+pub data Order { rod: Size, push: Push = Push {}, intent: Intent? = none }
 
 // What one hand did in one tick. The order is there if the hand was on its rod, and carried it out.
 pub data HandMove { place: Int, order: Order? = none }

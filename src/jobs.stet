@@ -1,6 +1,6 @@
 // What the machine's hands are trying to do, over the next second or so.
 import ./geometry { Point, mm }
-import ./hands { Action, Hands, Order }
+import ./hands { Action, Hands, Intent, Order }
 import ./layout { Rod }
 import ./rink { Side }
 import ./slot { Player, Pose, Push }
@@ -14,7 +14,7 @@ pub type Hand = Int where 0 <= it < 2
 pub data Job { rod: Size, pose: Pose }
 
 // From tick `start` until tick `end`, one hand swings its rod out of its pose. Then it holds still.
-pub data Stroke { hand: Hand, start: Int, end: Int, push: Push }
+pub data Stroke { hand: Hand, start: Int, end: Int, push: Push, intent: Intent? = none }
 
 pub data Plan { jobs: [Job; 2], stroke: Stroke? = none }
 
@@ -34,10 +34,27 @@ pub fn Plan.follow(
 fn Plan.order(self, hand: Hand, tick: Int, players: [Player]) -> Order {
   job = @jobs[hand]
   if @stroke is some(stroke) and stroke.hand == hand and tick >= stroke.start {
-    return Order { rod: job.rod, push: if tick < stroke.end { stroke.push } else { Push {} } }
+    if tick >= stroke.end { return Order { rod: job.rod } }
+    return Order { rod: job.rod, push: stroke.push, intent: stroke.intent }
   }
 
   Order { rod: job.rod, push: players[job.rod].push_toward(job.pose) }
+}
+
+// Whether each hand that has no stroke to make has brought its rod to its pose.
+pub fn Plan.is_in_position(self, players: [Player]) -> Bool {
+  [0, 1].all(
+    hand => @stroke?.hand == hand or players[@jobs[hand].rod].ticks_to(@jobs[hand].pose) == 0
+  )
+}
+
+// Returns a plan in which the hands go to the same rods as in this one, but don't move them.
+pub fn Plan.standing_still(self, players: [Player]) -> Plan {
+  Plan { jobs: [stay(@jobs[0].rod, players), stay(@jobs[1].rod, players)] }
+}
+
+fn stay(rod: Size, players: [Player]) -> Job {
+  Job { rod, pose: Pose { position: players[rod].position, angle: players[rod].angle } }
 }
 
 // Returns the rod that makes the stroke.
@@ -49,6 +66,15 @@ pub fn Plan.with_stroke(self, job: Job, stroke: Stroke) -> Plan {
   if jobs[1 - stroke.hand].rod == job.rod { jobs.swap(0, 1) }
   jobs[stroke.hand] = job
   Plan { jobs, stroke }
+}
+
+// Records what the stroke turned out to be in its trial, which left the puck at a point. For a
+// pass, the other hand sets off for the receiver at once, even if that leaves the net unguarded.
+pub fn Plan.with_intent(self, intent: Intent?, rods: [Rod], puck: Point) -> Plan {
+  stroke = @stroke else return self
+  var jobs = @jobs
+  if intent is some(:pass(receiver)) { jobs[1 - stroke.hand] = wait_for(rods, receiver, puck) }
+  Plan { jobs, stroke: Stroke { ..stroke, intent } }
 }
 
 // The goalie is whichever rod can get nearest to the net, whatever it's called.

@@ -1,4 +1,5 @@
 import ./geometry { millimetres }
+import ./hands { Intent }
 import ./rink { Side }
 
 type SmallBudget = Int where 1 <= it <= 40
@@ -12,7 +13,7 @@ fn table_with(machine_rods: Str) -> Layout {
   )
 }
 
-data Rally { scorer: Side? = none, most_steps: Int = 0 }
+data Rally { scorer: Side? = none, most_steps: Int = 0, strokes: List<(Int, Intent?)> = [] }
 
 // Leaves the machine alone with the puck, until there's a goal or the time is up.
 fn rally(rods: Layout, skill: Skill, seed: Int, take puck: Puck, ticks: Int) -> Rally {
@@ -21,7 +22,14 @@ fn rally(rods: Layout, skill: Skill, seed: Int, take puck: Puck, ticks: Int) -> 
     turn = machine.act(rods, tick, puck, lineup)
     hands.apply(turn.action, rods.machine, edit lineup.machine)
     seen.most_steps = max(seen.most_steps, turn.steps)
-    seen.scorer = puck.advance(rods, lineup).scorer
+    outcome = puck.advance(rods, lineup)
+    for move in turn.action {
+      if move.order is some(order) and outcome.touched_by?.index == order.rod {
+        seen.strokes.push_unique((order.rod, order.intent))
+      }
+    }
+
+    seen.scorer = outcome.scorer
     if seen.scorer is not none { break }
   }
 
@@ -33,6 +41,23 @@ test "it scores on an empty net" {
   for seed in 0..10 {
     expect rally(rods, sharp, seed, Puck { at: millimetres(300, 290) }, 200).scorer == :machine
   }
+}
+
+test "from deep in its own end, it passes to a winger who then scores" {
+  rods = table_with("""
+    machine defence stick 22 slot 900,60 900,160
+    machine wing stick 56 slot 700,100 200,100
+    """)
+
+  // The search is random, and now and then it finds a long shot off the boards instead.
+  rallies =
+    List.filled_by(20, seed => rally(rods, sharp, seed, Puck { at: millimetres(874, 145) }, 600))
+  expect rallies.all(seen => seen.scorer == :machine)
+  by_passing = rallies.count(seen => {
+    seen.strokes.any(stroke => stroke.1 == :pass(2)) and seen.strokes.has((2, :shot))
+  })
+
+  expect by_passing > 10
 }
 
 test "it saves a shot, unless its reaction is too slow" {

@@ -17,7 +17,7 @@ import ./trial { Masks, Rated, Scene, Trial }
 const shortest_round = 6
 
 // A small budget makes the rounds longer, so that there's time for about this many trials in each.
-const fewest_trials = 6
+const fewest_trials = 8
 
 // A new plan has to be this many points better, so that the hands don't dither between two.
 const margin = 15
@@ -31,7 +31,8 @@ pub data View { tick: Int, puck: Puck?, lineup: read Lineup, reflex: read Reflex
 type Phase =
   | looking
   | catching_up(queue_end: Int)
-  | forecasting(Trial)  // trying the plan that it has, and noting the puck's path
+  | forecasting(Trial)  // standing still, and noting the puck's path
+  | trying_cover(Trial)
   | proposing
   | trying(Trial)
   | resting
@@ -103,6 +104,7 @@ fn Planner.step(edit self, layout: Layout, view: View) {
     :looking => @look(layout, view)
     :catching_up(queue_end) => @catch_up(layout, view, queue_end)
     :forecasting(run) => @extend_forecast(layout, run)
+    :trying_cover(run) => @extend_cover(layout, run)
     :proposing => @propose(layout)
     :trying(run) => @extend_trial(layout, run)
     :resting => {}
@@ -137,7 +139,7 @@ fn Planner.catch_up(edit self, layout: Layout, view: View, queue_end: Int) {
   @start.set(@scene.tick, @scene.puck, @scene.lineup, @scene.hands)
   @base = jobs.covering(layout.machine, @scene.hands, @scene.puck.at, @best.puck)
   @forecast.size = 0
-  @phase = :forecasting(Trial { plan: @base, start: @due })
+  @phase = :forecasting(Trial { plan: @base.standing_still(@scene.lineup.machine), start: @due })
 }
 
 fn Planner.extend_forecast(edit self, layout: Layout, take run: Trial) {
@@ -149,19 +151,34 @@ fn Planner.extend_forecast(edit self, layout: Layout, take run: Trial) {
 
   @best = rated
   @forecast.ends_at_rest = @scene.puck.is_stopped()
-  if @plan.stroke is some(stroke) and stroke.end > @due { return @begin_trial(@plan) }
+  @phase = :trying_cover(@begin_trial(@base))
+}
+
+fn Planner.extend_cover(edit self, layout: Layout, take run: Trial) {
+  rated = run.advance(edit @scene, layout, @masks) else {
+    @phase = :trying_cover(run)
+    return
+  }
+
+  // It only stands still if covering would knock the puck somewhere worse.
+  if rated.points >= @best.points - margin { @best = rated }
+  if @plan.stroke is some(stroke) and stroke.end > @due {
+    @phase = :trying(@begin_trial(@plan))
+    return
+  }
+
   has_chance = @forecast.path[..@forecast.size].any(point => @masks.machine.has(point))
   @phase = if has_chance { :proposing } else { :resting }
 }
 
 fn Planner.propose(edit self, layout: Layout) {
-  proposal = strokes.propose(@base, @start, @forecast, layout.machine, @masks.rods, edit @rng)
-  if proposal is some(plan) { @begin_trial(plan) }
+  proposal = strokes.propose(@base, @start, @forecast, layout.machine, @masks.sticks, edit @rng)
+  if proposal is some(plan) { @phase = :trying(@begin_trial(plan)) }
 }
 
-fn Planner.begin_trial(edit self, plan: Plan) {
+fn Planner.begin_trial(edit self, plan: Plan) -> Trial {
   @scene.set(@start.tick, @start.puck, @start.lineup, @start.hands)
-  @phase = :trying(Trial { plan, start: @due })
+  Trial { plan, start: @due }
 }
 
 fn Planner.extend_trial(edit self, layout: Layout, take run: Trial) {

@@ -32,9 +32,6 @@ pub data Outcome { scorer: Side? = none, touched_by: RodId? = none }
 
 pub fn Puck.is_stopped(self) -> Bool { @velocity == zero }
 
-// Returns how many millimetres it's moving in a second.
-pub fn Puck.speed(self) -> Int { @velocity.length() * substeps * ticks_per_second / mm }
-
 // Runs one tick, in which the players have made the moves that brought them to this lineup.
 pub fn Puck.advance(edit self, layout: Layout, lineup: Lineup) -> Outcome {
   // The puck only leaves the ice by going into a goal.

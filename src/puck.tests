@@ -9,6 +9,9 @@ fn open_table() -> Layout {
   layout.parse("home a stick 50 slot 300,80\nmachine a stick 50 slot 700,80")
 }
 
+// Returns how many millimetres it's moving in a second.
+fn Puck.speed(self) -> Int { @velocity.length() * substeps * ticks_per_second / mm }
+
 // Lets the puck go until it stops or scores. Its velocity is in millimetres a substep.
 fn shoot(from: Point, x: Int, y: Int) -> (Puck, Outcome) {
   rods = open_table()

@@ -28,17 +28,18 @@ pub fn Mask.without(self, other: Mask) -> Mask {
   rest
 }
 
-// Sweeps a disc along the rod's slot.
-pub fn of_rod(rod: Rod) -> Mask {
+// Sweeps a disc along the rod's slot. With a margin, it leaves out that much at the edge.
+pub fn of_rod(rod: Rod, margin: Int = 0) -> Mask {
   var mask = Mask {}
-  for point in rod.slot.track { mask.add_disc(point, rod.reach()) }
+  for point in rod.slot.track { mask.add_disc(point, rod.reach() - margin) }
   mask
 }
 
-pub fn of_team(team: [Rod]) -> Mask {
+pub fn of_team(team: [Rod], margin: Int = 0) -> Mask {
   var mask = Mask {}
   for rod in team {
-    for point in rod.slot.track { mask.add_disc(point, rod.reach()) }
+    part = of_rod(rod, margin)
+    for column in 0..columns { mask.words[column] |= part.words[column] }
   }
 
   mask

@@ -10,17 +10,39 @@ import ./rink { Side }
 import ./slot { Player }
 
 // Puts a game into words as it's played.
-pub type Commentator { last_touch: RodId? = none }
+pub type Commentator { last_touch: RodId? = none, has_told_stroke: Bool = false }
 
 pub fn Commentator.new() -> Commentator { Commentator {} }
 
 // Returns a line about the tick that was just played, if anything happened that's worth one.
 pub fn Commentator.remark(edit self, game: Game, tick: Tick) -> Text? {
   @last_touch = tick.report.touched_by else @last_touch
-  call = try tick.report.call
-  words = @describe(call, game)
-  @last_touch = none
+  words = try @describe_tick(game, tick)
   "{clock(game.ticks_played)}  {words}"
+}
+
+fn Commentator.describe_tick(edit self, game: Game, tick: Tick) -> Text? {
+  if tick.report.call is some(call) {
+    words = @describe(call, game)
+    @last_touch = none
+    return words
+  }
+
+  // A stick may touch the puck several times in one stroke.
+  if tick.action.all(move => move.order?.intent is none) { @has_told_stroke = false }
+  if @has_told_stroke { return none }
+  words = try describe_stroke(game.layout.machine, tick)
+  @has_told_stroke = true
+  words
+}
+
+fn describe_stroke(rods: [Rod], tick: Tick) -> Text? {
+  some(RodId { side: :machine, index }) = tick.report.touched_by else return none
+  move = try tick.action.first_where(each => each.order?.rod == index)
+  match try move.order?.intent {
+    :shot => "machine {rods[index].name} shoots"
+    :pass(receiver) => "machine {rods[index].name} passes to {rods[receiver].name}"
+  }
 }
 
 fn Commentator.describe(self, call: Call, game: Game) -> Text {

@@ -11,7 +11,7 @@ import ./trial { Scene }
 const backswing = 55
 const full_swing = 120
 
-// The puck's path if the machine keeps to its plan, with a point for the start of each tick.
+// The puck's path if the machine stands still, with a point for the start of each tick.
 pub data Forecast {
   path: [Point; trial.horizon] = [geometry.zero; trial.horizon],
   size: Size = 0,

@@ -1,18 +1,25 @@
 // The machine's imagination: a copy of the table, on which it tries a plan and rates the result.
 import ./geometry { Point, mm }
-import ./hands { Action, Hands }
+import ./hands { Action, Hands, Intent }
 import ./jobs { Plan }
-import ./layout { Layout, Lineup }
+import ./layout { Layout, Lineup, Rod }
 import ./puck { Outcome, Puck, RodId }
 import ./reach { Mask }
 import ./rink { Side }
 
-// A trial follows the puck for this many ticks after its stroke, or its start if it has none.
+// The machine looks for chances to hit the puck up to this many ticks ahead.
 pub const horizon = 100
+
+// A trial follows the puck until it stops, which nearly always takes fewer ticks than this.
+const longest_slide = 200
 
 // A rating is in points. Moving the puck a millimetre toward the home net is worth about one.
 const goal_points = 3000
+const scoring_spot_points = 400
 const possession_points = 200
+const pass_points = 200
+const miss_cost = 2 * goal_points
+const dead_puck_cost = 800
 const idleness_cost = 400
 const waiting_cost = 4   // for each tick before the stroke
 const exposure_cost = 4  // for each tick that a home player could cut the puck off
@@ -20,14 +27,27 @@ const exposure_cost = 4  // for each tick that a home player could cut the puck 
 // The best place to have the puck, a little way in front of the home net.
 const scoring_spot = Side.home.net().plus(geometry.millimetres(120, 0))
 
-// What each of the machine's sticks can reach, and what each side can.
-pub data Masks { rods: List<Mask>, machine: Mask, home: Mask }
+// A stick can barely play a puck at the very edge of its reach, so the machine doesn't leave it
+// there.
+const edge = 10 * mm
+
+pub data Masks {
+  sticks: List<Mask>,     // what each of the machine's sticks can touch
+  machine: Mask,          // what any of them can
+  receivers: List<Mask>,  // where each can take a pass
+  playable: Mask,         // where any can
+  home: Mask,
+  goalie: Size,
+}
 
 pub fn Masks.new(layout: Layout) -> Masks {
   Masks {
-    rods: layout.machine.map(rod => reach.of_rod(rod)),
+    sticks: layout.machine.map(rod => reach.of_rod(rod)),
     machine: reach.of_team(layout.machine),
+    receivers: layout.machine.map(rod => reach.of_rod(rod, edge)),
+    playable: reach.of_team(layout.machine, edge),
     home: reach.of_team(layout.home),
+    goalie: jobs.goalie(layout.machine),
   }
 }
 
@@ -62,48 +82,67 @@ pub data Trial { plan: Plan, start: Int, has_struck: Bool = false, exposed_ticks
 // Runs one tick of the trial, and returns the rating if that's the end of it.
 pub fn Trial.advance(edit self, edit scene: Scene, layout: Layout, masks: Masks) -> Rated? {
   outcome = scene.run_plan(layout, @plan)
-  if outcome.touched_by is some(RodId { side: :machine, index }) and index == @plan.striker() {
-    @has_struck = true
+  puck = scene.puck.at
+  if masks.home.has(puck) { @exposed_ticks += 1 }
+  if outcome.scorer == :home {
+    return @rated(-@goal_worth(scene.tick), none, layout.machine, puck)
   }
 
-  if outcome.scorer is some(side) { return @rate_goal(side, scene) }
-  if masks.home.has(scene.puck.at) { @exposed_ticks += 1 }
-
+  // Bumping the puck while getting ready doesn't count as the stroke, even if it goes in.
   stroke_end = @plan.stroke?.end else @start
-  if scene.tick < stroke_end { return none }
-  if @plan.stroke is not none and not @has_struck {
-    return Rated { plan: @plan, points: -2 * goal_points, puck: scene.puck.at }
+  if @plan.stroke is some(stroke) and not @has_struck {
+    @has_struck = scene.tick > stroke.start
+      and outcome.touched_by == RodId { side: :machine, index: @plan.jobs[stroke.hand].rod }
+    if not @has_struck and (scene.tick >= stroke_end or outcome.scorer is not none) {
+      return @rated(-miss_cost, none, layout.machine, puck)
+    }
   }
 
-  if scene.puck.is_stopped() or scene.tick >= stroke_end + horizon {
-    return @rate_position(scene.puck.at, masks)
+  if outcome.scorer == :machine {
+    return @rated(@goal_worth(scene.tick), :shot, layout.machine, puck)
+  }
+
+  if scene.tick < stroke_end { return none }
+  is_over = scene.puck.is_stopped() and @plan.is_in_position(scene.lineup.machine)
+  if not is_over and scene.tick < stroke_end + longest_slide { return none }
+  pass: Intent? = @receiver(scene.puck, masks).map(rod => Intent.pass(rod))
+  points = @position_points(scene.puck, masks) + if pass is none { 0 } else { pass_points }
+  @rated(points, pass, layout.machine, puck)
+}
+
+fn Trial.rated(self, points: Int, intent: Intent?, rods: [Rod], puck: Point) -> Rated {
+  Rated { plan: @plan.with_intent(intent, rods, puck), points, puck }
+}
+
+// A stroke is a pass if the puck stops out of the striker's reach and in a teammate's.
+// Leaving it by the machine's own net earns nothing.
+fn Trial.receiver(self, puck: Puck, masks: Masks) -> Size? {
+  striker = try @plan.striker()
+  if not puck.is_stopped() or masks.sticks[striker].has(puck.at) { return none }
+  for rod, mask in masks.receivers {
+    if rod != masks.goalie and mask.has(puck.at) { return rod }
   }
 
   none
 }
 
 // It's better to score early and to concede late, since less can go wrong and more can go right.
-fn Trial.rate_goal(self, scorer: Side, scene: Scene) -> Rated {
-  worth = goal_points - waiting_cost * (scene.tick - @start + @exposed_ticks)
-  Rated {
-    plan: @plan,
-    points: if scorer is :machine { worth } else { -worth },
-    puck: scene.puck.at,
-  }
+fn Trial.goal_worth(self, tick: Int) -> Int {
+  goal_points - waiting_cost * (tick - @start + @exposed_ticks)
 }
 
-fn Trial.rate_position(self, puck: Point, masks: Masks) -> Rated {
-  wait = if @plan.stroke is some(stroke) {
-    waiting_cost * (stroke.start - @start)
-  } else {
-    idleness_cost
-  }
+fn Trial.position_points(self, puck: Puck, masks: Masks) -> Int {
+  (is_ours, is_theirs) = (masks.playable.has(puck.at), masks.home.has(puck.at))
 
-  possession = Int(masks.machine.has(puck)) - Int(masks.home.has(puck))
-  points = 400
-    - puck.minus(scoring_spot).length() / mm
+  // A face-off might suit the machine, but it's no fun to play someone who kills the puck.
+  if puck.is_stopped() and not is_ours and not is_theirs { return -dead_puck_cost }
+
+  distance = puck.at.minus(scoring_spot).length() / mm
+  possession = Int(is_ours) - Int(is_theirs)
+  wait = @plan.stroke.map(stroke => waiting_cost * (stroke.start - @start)) else idleness_cost
+  scoring_spot_points
+    - distance
     + possession_points * possession
     - exposure_cost * @exposed_ticks
     - wait
-  Rated { plan: @plan, points, puck }
 }
