@@ -1,10 +1,11 @@
 // A whole game, one tick at a time.
 import ./hands { Action }
 import ./layout { Layout, Lineup }
-import ./machine { Machine, Skill }
+import ./machine { Machine }
 import ./referee { Referee, Report }
 import ./reflex
 import ./script { Script }
+import ./skill { Skill }
 
 pub type Game {
   pub readonly layout: Layout,

@@ -27,7 +27,8 @@ test "two hands, at their set speed, could have made all the machine's moves" (
   travel: Travel,
   seed: u8,
 ) {
-  var game = classic_game(beginner.utf8_lossy(), Skill { reaction, travel, budget: 60 }, seed)
+  var game =
+    classic_game(beginner.utf8_lossy(), Skill { reaction, travel, budget: 60, blur: 10 }, seed)
   var last_moved: List<Int?> = List.filled(6, none), total = 0
   for tick in 0..500 {
     moved = game.moved_rods()

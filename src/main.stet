@@ -2,15 +2,18 @@
 import cli
 import io
 import system
+import tasks
 import ./game { Game }
 import ./ice_map
 import ./layout { Layout }
 import ./lines { FileError }
-import ./machine { Skill }
-import ./planner { Budget }
 import ./puck { ticks_per_second }
-import ./replay
+import ./replay { Commentator }
+import ./screen { Screen }
 import ./script
+import ./skill { Budget, Level, Skill }
+
+const ticks_per_frame = 3
 
 // Table hockey against a machine that has only two hands.
 data Options { command: Command }
@@ -23,16 +26,18 @@ type Wait = Duration where it >= 0s, "can't be negative"
 type Span = Duration where it > 0s, "has to be more than 0s"
 
 data Play {
-  reaction: Wait = 400ms,   // the machine's reaction time
-  hand_time: Span = 150ms,  // how long its hand takes from one rod to the next
-  budget: Budget = 300,     // how many steps it may plan in a tick
-  length: Span = 120s,      // how long the game lasts
-  seed: Int = 1,            // chooses how the face-offs fall
-  ticks: Bool,              // also print where everything is in every tick
-}
+  level: Level = :easy,  // how good the machine is
+  reaction: Wait?,       // its reaction time, in place of the level's
+  hand_time: Span?,      // how long its hand takes from one rod to the next
+  budget: Budget?,       // how many steps it may plan in a tick
+  length: Span = 120s,   // how long the game lasts
+  seed: Int = 1,         // chooses how the face-offs fall
+  ticks: Bool,           // also print where everything is in every tick
+  watch: Bool,           // show the game on the terminal as it's played
+} where not (ticks and watch), "--ticks and --watch can't be used together"
 
 Options is cli.Cli { command as "COMMAND" }
-Play is cli.Cli
+Play is cli.Cli { level as "--level" }
 
 // Holds the message for the user.
 data BadInput { message: Text }
@@ -54,17 +59,48 @@ fn to_ticks(time: Duration) -> Int {
   time.micros().ceil_div(1_000_000 / ticks_per_second)
 }
 
+fn Play.skill(self) -> Skill {
+  usual = @level.skill
+  Skill {
+    ..usual,
+    reaction: @reaction.map(time => to_ticks(time)) else usual.reaction,
+    travel: @hand_time.map(time => to_ticks(time)) else usual.travel,
+    budget: @budget else usual.budget,
+  }
+}
+
 fn play(table_file: cli.File, script_file: cli.File, options: Play) {
   rods = load_layout(table_file)
   moves = load(script_file, text => script.parse(text, rods.home))
-  skill = Skill {
-    reaction: to_ticks(options.reaction),
-    travel: to_ticks(options.hand_time),
-    budget: options.budget,
+  var game = Game(rods, moves, options.skill(), options.seed)
+  ticks = to_ticks(options.length)
+  if options.watch { return watch(edit game, ticks) }
+  io.with_stdout(add => replay.write(edit game, ticks, options.ticks, add))
+}
+
+fn watch(edit game: Game, ticks: Int) {
+  (columns, rows) = if Terminal.size(:output) is :ok(across, down) {
+    (across, down)
+  } else {
+    (80, 24)
   }
 
-  var game = Game(rods, moves, skill, options.seed)
-  io.with_stdout(add => replay.write(edit game, to_ticks(options.length), options.ticks, add))
+  display = Screen(game.layout, columns, rows)
+  var commentator = Commentator(), remark = ""
+  began = Clock.monotonic()
+  io.write_stdout(screen.clear)
+  for played in 1..=ticks {
+    tick = game.run_tick()
+    if commentator.remark(game, tick) is some(latest) { remark = latest }
+    if played == ticks {
+      remark = "Final score: {replay.scoreline(game.referee.score)}"
+    }
+
+    if played % ticks_per_frame == 0 or played == ticks {
+      _ = tasks.sleep(began + 1s * played / ticks_per_second - Clock.monotonic())
+      io.write_stdout(display.frame(game, tick, remark))
+    }
+  }
 }
 
 fn run(command: Command) {

@@ -36,7 +36,10 @@ test "a bad script or setting is refused" with scenarios {
   with_tool(() => {
     expect run_command("play small stranger")
       == refusal("stranger:1: the home side has no rod called goalie")
-    for option in ["--reaction=-1s", "--hand-time 0s", "--length 0s", "--length soon"] {
+    for option in [
+      "--reaction=-1s", "--hand-time 0s", "--length 0s", "--length soon", "--budget 0",
+      "--level pro", "--ticks --watch",
+    ] {
       expect run_command("play small empty {option}")
         is CommandResult { exit_code: 2, stdout: "", .. }
     }
@@ -62,6 +65,27 @@ test "--ticks adds a line for each tick, and a time is rounded up to whole ticks
         Final score: home 0, machine 0
 
         """
+  })
+}
+
+test "an option replaces just its own part of the level, and is never rounded down" {
+  options = cli.parse<Play>("play", ["--level", "medium", "--reaction", "301ms", "--budget", "7"])
+  expect options.skill() == Skill { reaction: 31, travel: 25, budget: 7, power: 12, blur: 15 }
+  expect cli.parse<Play>("play", ["--hand-time", "1ms"]).skill()
+    == Skill { ..Level.easy.skill, travel: 1 }
+}
+
+test "--watch shows the same game, in real time, on 24 rows" with scenarios {
+  with_tool(() => {
+    began = Clock.monotonic()
+    shown = run_command("play small spinner --reaction 1h --length 12s --watch")
+    expect 12s <= Clock.monotonic() - began < 13s
+    expect shown.exit_code == 0 and shown.stdout.contains("0:11.36  GOAL for home, by centre")
+    frames = shown.stdout.split_text("\u{1b}[H").list()
+    expect frames.size == 1 + 400
+    last = frames[400].lines()
+    expect last.size == 23 and last[1].count("▀") == 80
+    expect last[22] == "Final score: home 1, machine 0\u{1b}[K"
   })
 }
 

@@ -10,6 +10,7 @@ import ./layout { Layout, Lineup }
 import ./puck { Puck }
 import ./reflex { Reflex }
 import ./rink
+import ./skill { Budget, Power, Skill }
 import ./slot { Push }
 import ./strokes { Forecast }
 import ./trial { Masks, Rated, Scene, Trial }
@@ -21,9 +22,6 @@ const fewest_trials = 8
 
 // A new plan has to be this many points better, so that the hands don't dither between two.
 const margin = 15
-
-// How many steps the planner may take in one tick. A step runs the puck for at most one tick.
-pub type Budget = Int where it >= 1
 
 // What the machine knows as a tick begins. The hands are as they'll be after the queued actions.
 pub data View { tick: Int, puck: Puck?, lineup: read Lineup, reflex: read Reflex, hands: Hands }
@@ -40,8 +38,9 @@ type Phase =
 pub type Planner {
   pub readonly budget: Budget,
   pub readonly plan: Plan,  // the one that the hands are following
-  best: Rated,              // the one that they'll follow from tick `due`
-  base: Plan,               // the one that this round's proposals are changes to
+  power: Power,
+  best: Rated,  // the one that they'll follow from tick `due`
+  base: Plan,   // the one that this round's proposals are changes to
   due: Int = 0,
   phase: Phase = :resting,
   start: Scene,  // tick `due`, where each trial begins
@@ -51,8 +50,8 @@ pub type Planner {
   rng: random.Rng,
 }
 
-pub fn Planner.new(layout: Layout, pair: Hands, budget: Budget, seed: Int) -> Planner {
-  claim result.budget == budget
+pub fn Planner.new(layout: Layout, pair: Hands, skill: Skill, seed: Int) -> Planner {
+  claim result.budget == skill.budget
 
   plan = jobs.covering(layout.machine, pair, rink.centre, rink.centre)
   scene = Scene {
@@ -63,7 +62,8 @@ pub fn Planner.new(layout: Layout, pair: Hands, budget: Budget, seed: Int) -> Pl
   }
 
   Planner {
-    budget,
+    budget: skill.budget,
+    power: skill.power,
     plan,
     best: Rated { plan, points: 0, puck: rink.centre },
     base: plan,
@@ -172,7 +172,8 @@ fn Planner.extend_cover(edit self, layout: Layout, take run: Trial) {
 }
 
 fn Planner.propose(edit self, layout: Layout) {
-  proposal = strokes.propose(@base, @start, @forecast, layout.machine, @masks.sticks, edit @rng)
+  proposal =
+    strokes.propose(@base, @start, @forecast, layout.machine, @masks.sticks, @power, edit @rng)
   if proposal is some(plan) { @phase = :trying(@begin_trial(plan)) }
 }
 

@@ -26,8 +26,11 @@ pub fn Side.net(self) -> Point {
 
 // Whether a disc here is inside the boards and clear of both nets.
 pub fn has_room(at: Point, radius: Int) -> Bool {
+  is_inside_boards(at, radius) and not from_net(at).is_within(radius, geometry.zero)
+}
+
+pub fn is_inside_boards(at: Point, radius: Int) -> Bool {
   past_corner(at).is_within(corner_radius - radius + 1, geometry.zero)
-    and not from_net(at).is_within(radius, geometry.zero)
 }
 
 pub fn is_in_net(at: Point) -> Bool { from_net(at) == geometry.zero }

@@ -4,12 +4,16 @@ import ./geometry { Point, mm }
 import ./jobs { Job, Plan, Stroke }
 import ./layout { Rod }
 import ./reach { Mask }
+import ./skill { Power }
 import ./slot { Pose, Push }
 import ./trial { Scene }
 
 // The degrees that a stick swings before it gets to the puck, and in all.
 const backswing = 55
 const full_swing = 120
+
+// In degrees a tick.
+const softest_swing = 4
 
 // The puck's path if the machine stands still, with a point for the start of each tick.
 pub data Forecast {
@@ -32,6 +36,7 @@ pub fn propose(
   forecast: Forecast,
   rods: [Rod],
   masks: [Mask],
+  power: Power,
   edit rng: random.Rng,
 ) -> Plan? {
   moment = rng.below(forecast.size)
@@ -39,8 +44,9 @@ pub fn propose(
   rod = try reaching_rod(masks, target, rng.below(rods.size))
   position = try stance(rods[rod], target, edit rng)
 
-  speed = rng.between(slot.max_spin / 4, slot.max_spin + 4)
-  spin = min(speed, slot.max_spin) * (2 * rng.below(2) - 1)
+  // A swing at full power is tried more often than any one softer swing.
+  speed = min(rng.between(softest_swing, power + power / 4), power)
+  spin = if rng.below(2) == 0 { speed } else { -speed }
   bearing = target.minus(rods[rod].slot.track[position]).bearing()
   pose = Pose { position, angle: geometry.turned(bearing, -backswing * spin.sign()) }
 
@@ -51,7 +57,7 @@ pub fn propose(
   if ready > (if is_waiting { trial.horizon } else { on_time }) { return none }
 
   begin = start.tick + max(ready, on_time)
-  slide = if rng.below(2) == 0 { 0 } else { rng.between(-slot.max_slide, slot.max_slide) }
+  slide = if rng.below(2) == 0 { 0 } else { rng.between(-power / 2, power / 2) }
   end = begin + full_swing.ceil_div(spin.abs())
   base.with_stroke(
     Job { rod, pose },

@@ -1,0 +1,139 @@
+// Draws a game on a colour terminal. Each character holds two square pixels, one above the other.
+import ./game { Game, Tick }
+import ./geometry { Point, mm, unit }
+import ./hands { Action, HandMove }
+import ./layout { Layout, Rod }
+import ./reach
+import ./replay
+import ./rink
+import ./slot { Player }
+
+pub const clear = "\u{1b}[2J"
+
+// The rows of text around the rink, and one for the cursor.
+const text_rows = 4
+const narrowest = 32
+const widest = 160
+
+// The codes are from the terminal's palette of 256 colours.
+table Colour  | code: Int {
+  boards      | 238
+  ice         | 231
+  unreachable | 222
+  marking     | 217
+  groove      | 252
+  net         | 245
+  home        | 28
+  machine     | 68
+  held        | 196
+  puck        | 16
+}
+
+type Picture { width: Int, pixels: List<Colour> }
+
+pub type Screen { background: Picture }
+
+// Makes the rink as large as fits in a terminal of this size.
+pub fn Screen.new(layout: Layout, columns: Int, rows: Int) -> Screen {
+  width = min(columns, 4 * (rows - text_rows)).clamp(narrowest, widest) / 4 * 4
+  var background = Picture { width, pixels: List.filled(width * width / 2, Colour.ice) }
+  dead = reach.unreachable_ice(layout)
+  for index in 0..background.pixels.size {
+    at = background.middle_of(index % width, index / width)
+    background.pixels[index] = if dead.has(at) {
+      :unreachable
+    } else {
+      paint(at, rink.length / width)
+    }
+  }
+
+  for side in rink.Side.all {
+    for rod in layout.team(side) {
+      for point in rod.slot.track { background.dot(point, :groove) }
+    }
+  }
+
+  Screen { background }
+}
+
+// The lines that are painted on the ice are one pixel wide.
+fn paint(at: Point, pixel_size: Int) -> Colour {
+  if not rink.is_inside_boards(at, 0) { return :boards }
+  if rink.is_in_net(at) { return :net }
+  from_centre = (at.x - rink.centre.x).abs()
+  is_line = from_centre < pixel_size or rink.goal_line - pixel_size < from_centre <= rink.goal_line
+  if is_line { :marking } else { :ice }
+}
+
+// Returns what to print to draw the game over the last frame.
+pub fn Screen.frame(self, game: Game, tick: Tick, remark: Str) -> Text {
+  var picture = copy @background
+  for index, player in game.lineup.home { picture.player(game.layout.home[index], player, :home) }
+  for index, player in game.lineup.machine {
+    is_held = tick.action.any(move => move.order?.rod == index)
+    picture.player(game.layout.machine[index], player, if is_held { :held } else { :machine })
+  }
+
+  if game.referee.puck is some(puck) { picture.disc(puck.at, rink.puck_radius, :puck) }
+
+  var text = "\u{1b}[H"
+  @add_line(edit text, "{replay.clock(game.ticks_played)}  {replay.scoreline(game.referee.score)}")
+  picture.add_to(edit text)
+  @add_line(edit text, hands_line(game, tick.action))
+  @add_line(edit text, remark)
+  text
+}
+
+fn Screen.add_line(self, edit text: Text, line: Str) {
+  text.add("{line.first_bytes(@background.width - 1)}\u{1b}[K\n")
+}
+
+fn hands_line(game: Game, action: Action) -> Text {
+  rods = game.layout.machine[..]
+  "machine's hands: {whereabouts(action[0], rods).pad_end(16)} {whereabouts(action[1], rods)}"
+}
+
+fn whereabouts(move: HandMove, rods: [Rod]) -> Str {
+  if move.order is some(order) { rods[order.rod].name } else { "..." }
+}
+
+fn Picture.middle_of(self, column: Int, row: Int) -> Point {
+  Point { x: 2 * column + 1, y: 2 * row + 1 }.scaled(rink.length, 2 * @width)
+}
+
+// A stick may reach over the boards, and so out of the picture.
+fn Picture.dot(edit self, at: Point, colour: Colour) {
+  if 0 <= at.x < rink.length and 0 <= at.y < rink.width {
+    @pixels[at.y * @width / rink.length * @width + at.x * @width / rink.length] = colour
+  }
+}
+
+// A pixel is filled if the disc's inner part touches it, so a disc never vanishes between pixels.
+fn Picture.disc(edit self, centre: Point, radius: Int, colour: Colour) {
+  @dot(centre, colour)
+  for angle in 0..360 by 30 {
+    @dot(centre.plus(geometry.direction(angle).scaled(radius * 2 / 3, unit)), colour)
+  }
+}
+
+fn Picture.player(edit self, rod: Rod, player: Player, colour: Colour) {
+  at = rod.slot.track[player.position]
+  @disc(at, layout.body_radius, colour)
+  for along in 0..=rod.stick by 2 * mm {
+    @dot(at.plus(geometry.direction(player.angle).scaled(along, unit)), colour)
+  }
+}
+
+fn Picture.add_to(self, edit text: Text) {
+  for top in 0..@pixels.size by 2 * @width {
+    var last: (Colour, Colour)? = none
+    for index in top..top + @width {
+      pair = (@pixels[index], @pixels[index + @width])
+      if pair != last { text.add("\u{1b}[38;5;{pair.0.code};48;5;{pair.1.code}m") }
+      last = pair
+      text.add("▀")
+    }
+
+    text.add("\u{1b}[0m\n")
+  }
+}
