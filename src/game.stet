@@ -1,6 +1,6 @@
 // A whole game, one tick at a time.
 import ./hands { Action }
-import ./layout { Layout, Lineup }
+import ./layout { Layout, Lineup, are_in_slots }
 import ./machine { Machine }
 import ./referee { Referee, Report }
 import ./reflex
@@ -15,6 +15,7 @@ pub type Game {
   pub readonly ticks_played: Int = 0,
   script: Script,
 }
+  claim are_in_slots(@layout.home, @lineup.home) and are_in_slots(@layout.machine, @lineup.machine)
 
 // What happened in a tick.
 pub data Tick { action: Action, steps: Int, report: Report }

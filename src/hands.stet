@@ -72,6 +72,8 @@ pub spec fn has_moved(before: Player, after: Player) -> Bool {
 
 // Moves the machine's players through one tick.
 pub fn apply(action: Action, rods: [Rod], edit players: [Player]) {
+  claim if layout.are_in_slots(rods, old players) { layout.are_in_slots(rods, players) }
+
   // A rod that no hand is holding stands still.
   claim every rod in 0..players.size {
     if has_moved(old players[rod], players[rod]) { holds(action, rod) }

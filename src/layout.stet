@@ -24,6 +24,12 @@ pub data Layout { home: Team, machine: Team }
 // Every player on the table, in the same order as the rods.
 pub data Lineup { home: List<Player>, machine: List<Player> }
 
+// Each rod has a player, who's at a point of that rod's track.
+pub spec fn are_in_slots(rods: [Rod], players: [Player]) -> Bool {
+  players.size == rods.size
+    and every index in 0..rods.size { players[index].position < rods[index].slot.track.size }
+}
+
 // The stick can touch a puck whose centre is less than this far from the player's.
 pub fn Rod.reach(self) -> Int { @stick + blade_radius + rink.puck_radius }
 
@@ -33,6 +39,8 @@ pub fn Layout.team(self, side: Side) -> [Rod] {
 
 // Players start halfway along their slots, with their sticks toward the other end.
 pub fn Layout.starting_lineup(self) -> Lineup {
+  claim are_in_slots(@home, result.home) and are_in_slots(@machine, result.machine)
+
   Lineup {
     home: @home.map(rod => Player { position: rod.slot.last_position() / 2, angle: 0 }),
     machine: @machine.map(rod => Player { position: rod.slot.last_position() / 2, angle: 180 }),

@@ -77,6 +77,8 @@ pub fn Planner.new(layout: Layout, pair: Hands, skill: Skill, seed: Int) -> Plan
 // Does one tick's planning, and returns how many steps it took.
 pub fn Planner.think(edit self, layout: Layout, view: View) -> Int {
   claim 0 <= result <= @budget and @budget == old @budget
+  claim Planner.step.calls.size == result
+  claim never allocates
 
   takes_effect = view.tick + view.reflex.ticks
   if takes_effect >= @due {
@@ -87,6 +89,8 @@ pub fn Planner.think(edit self, layout: Layout, view: View) -> Int {
 
   var steps = 0
   while steps < @budget and @phase is not :resting {
+    invariant Planner.step.calls.size == steps and 0 <= steps <= @budget == old @budget
+
     @step(layout, view)
     steps += 1
   }
@@ -100,6 +104,8 @@ fn round_length(budget: Budget, reaction: Size) -> Int {
 }
 
 fn Planner.step(edit self, layout: Layout, view: View) {
+  claim Puck.advance.calls.size <= 1 and @budget == old @budget
+
   match @phase {
     :looking => @look(layout, view)
     :catching_up(queue_end) => @catch_up(layout, view, queue_end)

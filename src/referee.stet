@@ -25,6 +25,7 @@ pub type Referee {
   spot: Point = rink.centre,
   waited: Int = 0,  // the ticks since the whistle, or since the puck came to `spot`
 }
+  claim if @puck is some(puck) { rink.has_room(puck.at, rink.puck_radius) }
 
 pub fn Referee.new(seed: Int) -> Referee { Referee { rng: random.new(seed) } }
 
