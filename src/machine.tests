@@ -75,3 +75,9 @@ test "it uses its whole budget and no more, however small that is" (
   skill = Skill { reaction, travel: 5, budget }
   expect rally(rods, skill, 1, Puck { at: millimetres(300, 290) }, 300).most_steps == budget
 }
+
+test "a search ends even if its budget doesn't" {
+  rods = table_with("machine centre stick 56 slot 250,256 550,256")
+  skill = Skill { ..sharp, budget: Int.max_value() }
+  expect rally(rods, skill, 1, Puck { at: millimetres(300, 290) }, 12).most_steps < 1_000_000
+}

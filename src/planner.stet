@@ -20,6 +20,9 @@ const shortest_round = 6
 // A small budget makes the rounds longer, so that there's time for about this many trials in each.
 const fewest_trials = 8
 
+// After this many in a round it has seen enough, so that even a huge budget lets the game go on.
+const most_proposals = 1000
+
 // A new plan has to be this many points better, so that the hands don't dither between two.
 const margin = 15
 
@@ -42,6 +45,7 @@ pub type Planner {
   best: Rated,  // the one that they'll follow from tick `due`
   base: Plan,   // the one that this round's proposals are changes to
   due: Int = 0,
+  proposals: Int = 0,
   phase: Phase = :resting,
   start: Scene,  // tick `due`, where each trial begins
   scene: Scene,
@@ -84,7 +88,7 @@ pub fn Planner.think(edit self, layout: Layout, view: View) -> Int {
   if takes_effect >= @due {
     @plan = @best.plan
     @due = takes_effect + round_length(@budget, view.reflex.ticks)
-    @phase = :looking
+    (@phase, @proposals) = (:looking, 0)
   }
 
   var steps = 0
@@ -178,6 +182,12 @@ fn Planner.extend_cover(edit self, layout: Layout, take run: Trial) {
 }
 
 fn Planner.propose(edit self, layout: Layout) {
+  if @proposals == most_proposals {
+    @phase = :resting
+    return
+  }
+
+  @proposals += 1
   proposal =
     strokes.propose(@base, @start, @forecast, layout.machine, @masks.sticks, @power, edit @rng)
   if proposal is some(plan) { @phase = :trying(@begin_trial(plan)) }
