@@ -68,3 +68,48 @@ test "the machine's first move comes when its reaction time is up" (reaction: Re
   for _ in 0..reaction { expect game.moved_rods().is_empty() }
   expect not game.moved_rods().is_empty()
 }
+
+type X = Int where 10 <= it <= 1014
+type Y = Int where 10 <= it <= 502
+type Stick = Int where 10 <= it <= 150
+data OddRod { stick: Stick, x: X, y: Y, to_x: X, to_y: Y }
+
+// Slots that cross or share their ice, sticks that sweep through the nets, and a single rod.
+test "the rules hold on any table" (
+  odd: [OddRod; 3],
+  reaction: Reaction,
+  travel: Travel,
+  seed: u8,
+) {
+  var text = "both centre stick 56 slot 470,270 560,250\n", moves = "0 centre spin 99999\n"
+  for index, rod in odd {
+    line = "both r{index} stick {rod.stick} slot {rod.x},{rod.y} {rod.to_x},{rod.to_y}\n"
+    _ = layout.parse(line) catch _ { continue }  // It runs into a corner or a net.
+    text.add(line)
+    moves.add("0 r{index} spin -99999\n1 r{index} slide 0\n2 r{index} slide 100\n")
+  }
+
+  rods = layout.parse(text)
+  skill = Skill { reaction, travel, budget: 50, blur: 30 }
+  var game = Game(rods, script.parse(moves, rods.home), skill, seed)
+  for _ in 0..400 {
+    expect game.moved_rods().size <= 2
+    if game.referee.puck is some(puck) {
+      expect 12 <= puck.at.x / 1024 <= 1012 and 12 <= puck.at.y / 1024 <= 500
+    }
+  }
+}
+
+test "a damaged table or script is refused or played, and never panics" (
+  is_table: Bool,
+  position: u16,
+  new_byte: u8,
+) {
+  var table_text = copy classic, script_text = copy beginner
+  edit damaged = if is_table { table_text } else { script_text }
+  damaged[damaged.size - 1 - Int(position) % damaged.size] = new_byte
+  rods = layout.parse(table_text.utf8_lossy()) catch _ { return }
+  var moves = script.parse(script_text.utf8_lossy(), rods.home) catch _ { return }
+  var players = rods.starting_lineup().home
+  for _ in 0..320 { moves.play(rods.home, edit players) }
+}

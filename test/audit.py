@@ -1,0 +1,106 @@
+#!/usr/bin/env python3
+"""Plays whole games with the built program, and checks the rules from their replays alone."""
+import math
+import os
+import re
+import subprocess
+
+PROJECT = os.path.join(os.path.dirname(os.path.abspath(__file__)), "..")
+CLASSIC = os.path.join(PROJECT, "tables", "classic.txt")
+BEGINNER = os.path.join(PROJECT, "scripts", "beginner.txt")
+
+# A replay gives places to the nearest millimetre.
+ROUNDING = 0.75
+
+
+def point(word):
+    return tuple(int(part) for part in word.split(","))
+
+
+def read_table(path):
+    """Returns each side's (stick, corners) pairs. Every rod in these tables is for both sides."""
+    home = []
+    for line in open(path):
+        if words := line.split("#")[0].split():
+            home.append((int(words[3]), [point(word) for word in words[5:]]))
+    return home, [(stick, [(1024 - x, 512 - y) for x, y in corners]) for stick, corners in home]
+
+
+def distance_to_slot(x, y, corners):
+    def to_segment(a, b):
+        dx, dy = b[0] - a[0], b[1] - a[1]
+        along = max(0, min(1, ((x - a[0]) * dx + (y - a[1]) * dy) / (dx * dx + dy * dy)))
+        return math.hypot(x - a[0] - along * dx, y - a[1] - along * dy)
+
+    return min(to_segment(a, b) for a, b in zip(corners, corners[1:]))
+
+
+def play(table, script, *options):
+    command = [os.environ["PROGRAM"], "play", table, script, *options]
+    return subprocess.run(command, check=True, capture_output=True, text=True).stdout
+
+
+def audit(table, script, seconds, reaction, travel, budget):
+    """Returns how many dead pucks there were. The reaction and the travel are in ticks."""
+    home, machine = read_table(table)
+    replay = play(table, script, "--ticks", "--length", f"{seconds}s", "--budget", str(budget),
+                  "--reaction", f"{reaction}0ms", "--hand-time", f"{travel}0ms")
+    tick, before, goals, dead_pucks, drop_due = 0, None, {"home": 0, "machine": 0}, 0, 100
+    for line in replay.splitlines():
+        words = line.split()
+        if line.startswith("tick "):
+            tick += 1
+            hands = [int(words[5]), int(words[6])]
+            players = [point(word) for word in words[10:] if word != "machine"]
+            assert int(words[8]) <= budget, line
+            for (x, y, _), (_, corners) in zip(players, home + machine, strict=True):
+                assert distance_to_slot(x, y, corners) <= ROUNDING, line
+
+            now = players[len(home):]
+            if before:
+                moved = [rod for rod in range(len(now)) if now[rod] != before[0][rod]]
+                assert len(moved) <= 2 and (tick > reaction or not moved), line
+                assert all(abs(a - b) <= 1 for a, b in zip(hands, before[1])), line
+                for rod in moved:
+                    assert any(a == b == rod * travel for a, b in zip(hands, before[1])), line
+            before = now, hands
+            assert drop_due is None or tick <= drop_due, line
+        elif line.endswith("face-off"):
+            assert tick == drop_due, line
+            drop_due = None
+        elif score := re.search(r"home (\d+), machine (\d+)$", line):
+            drop_due = tick + 100
+            if words[1] == "GOAL":
+                goals[words[3].rstrip(",:")] += 1
+            assert (int(score[1]), int(score[2])) == (goals["home"], goals["machine"]), line
+            if dead := re.search(r"beyond everyone's reach at (\d+,\d+)", line):
+                dead_pucks += 1
+                for stick, corners in home + machine:
+                    assert distance_to_slot(*point(dead[1]), corners) >= stick + 15 - ROUNDING, line
+
+    assert tick == 100 * seconds
+    return dead_pucks
+
+
+audit(CLASSIC, BEGINNER, 120, reaction=80, travel=40, budget=20)
+audit(CLASSIC, BEGINNER, 120, reaction=1, travel=1, budget=400)
+
+# Most of this table's ice is out of reach.
+with open("sparse", "w") as file:
+    file.write("both centre stick 56 slot 400,270 700,240\n")
+with open("spinner", "w") as file:
+    file.write("0 centre slide 25\n0 centre spin 9999999\n")
+assert audit("sparse", "spinner", 120, reaction=30, travel=10, budget=100) >= 10
+
+# A crowded table, with 100 rods a side.
+with open("crowded", "w") as file:
+    for rod in range(100):
+        x, y = 200 + 60 * (rod % 10), 40 + 45 * (rod // 10)
+        file.write(f"both {rod or 'centre'} stick 12 slot {x},{y} {x + 30},{y}\n")
+audit("crowded", "spinner", 10, reaction=30, travel=2, budget=400)
+
+# An hour's game is the same each time, and another seed gives another game.
+hour = play(CLASSIC, BEGINNER, "--length", "1h")
+assert hour == play(CLASSIC, BEGINNER, "--length", "1h")
+assert hour != play(CLASSIC, BEGINNER, "--length", "1h", "--seed", "2")
+assert " passes to " in hour and " shoots" in hour
