@@ -17,3 +17,23 @@
 5. A puck that stops beyond everyone's reach brings a face-off, and only a goal changes the score.
 6. The machine never plans for more than its budget in one tick.
 7. A child can beat the easy machine.
+
+## Other rules
+- A game lasts two minutes unless `--length` says otherwise. The clock never stops, and a tie stands.
+- A face-off takes one second, and is at centre ice. The players stay where they are and may move
+  meanwhile. The puck skids a little way as it's dropped, in a direction that the seed chooses.
+- A goal is the puck's centre crossing the goal line from the front. The net is 120 mm wide, and the
+  puck can be played behind it.
+- A rod slides at most 8 mm and spins at most 16° in a tick. Times on the command line are rounded up
+  to whole ticks.
+- Players start halfway along their slots, with their sticks toward the other end. Both of the
+  machine's hands start on its goalie, which is its rod that gets nearest to its net.
+- Slots may cross. Players and sticks touch only the puck, and pass through each other, the nets and
+  the boards. The limit on a stick's length keeps its tip from jumping over the puck.
+- The map judges each 8 mm square by its centre, and the referee measures to the puck itself. So at
+  the very edge of a stick's reach, they can differ.
+- In a script, lines may come in any order. A new slide replaces an unfinished one, and a new spin or
+  face replaces an unfinished turn. Of two at the same time, the later line wins.
+- The machine plans as if the home players will stand still, and tries not to leave the puck on
+  unreachable ice. A pass or a shot in the replay is what it meant, and may not come off.
+- On a very small budget it plans seldom, and on a budget of 1 it only lines up for face-offs.
