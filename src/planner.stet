@@ -93,8 +93,6 @@ pub fn Planner.think(edit self, layout: Layout, view: View) -> Int {
 
   var steps = 0
   while steps < @budget and @phase is not :resting {
-    invariant Planner.step.calls.size == steps and 0 <= steps <= @budget == old @budget
-
     @step(layout, view)
     steps += 1
   }

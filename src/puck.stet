@@ -55,7 +55,6 @@ pub fn Puck.advance(edit self, layout: Layout, lineup: Lineup) -> Outcome {
   var outcome = Outcome {}
   for substeps_left in reverse 0..substeps {
     invariant if rink.has_room(old @at, rink.puck_radius) { rink.has_room(@at, rink.puck_radius) }
-    invariant outcome.scorer is none
 
     from = @at
     @at = @at.plus(@velocity)

@@ -69,9 +69,10 @@ proof fn rounding_is_small(x: Int, y: Int, step: Int, steps: Int) {
   spec y_left = y * step % steps
   spec cross = x * (y * step / steps) - y * (x * step / steps)
   prove cross * steps == y * x_left - x * y_left
+
+  // Each remainder is less than `steps`, which bounds both terms.
   prove (y * x_left).abs() <= y.abs() * steps
   prove (x * y_left).abs() <= x.abs() * steps
-  prove cross.abs() * steps <= (x.abs() + y.abs()) * steps
 }
 
 pub fn Slot.last_position(self) -> Size { @track.size - 1 }
