@@ -1,5 +1,6 @@
 import random
 import ./geometry { millimetres }
+import ./plain_puck
 import ./slot { Push }
 
 const classic: [u8] = embed "../tables/classic.txt"
@@ -62,27 +63,6 @@ test "the fastest shot doesn't pass through a stick" {
   }
 }
 
-// The plain version takes every substep, and tries the puck against every player.
-fn Puck.advance_plainly(edit self, rods: Layout, lineup: Lineup) -> Outcome {
-  @slow_down()
-  var outcome = Outcome {}
-  for substeps_left in [3, 2, 1, 0] {
-    from = @at
-    @at = @at.plus(@velocity)
-    for side in Side.all {
-      for index, rod in rods.team(side) {
-        player = if side is :home { lineup.home[index] } else { lineup.machine[index] }
-        if @meet_player(rod, player, substeps_left) { outcome.touched_by = RodId { side, index } }
-      }
-    }
-
-    outcome.scorer = @meet_rink(from)
-    if outcome.scorer is not none { break }
-  }
-
-  outcome
-}
-
 fn flail(edit rng: random.Rng, rods: [Rod], edit players: [Player]) {
   for index, rod in rods {
     if rng.below(10) == 0 {
@@ -104,7 +84,7 @@ test "among flailing players, the short cuts change nothing and the puck stays o
     flail(edit rng, rods.machine, edit lineup.machine)
     var plain = copy puck
     outcome = puck.advance(rods, lineup)
-    expect outcome == plain.advance_plainly(rods, lineup)
+    expect outcome == plain_puck.advance(edit plain, rods, lineup)
     expect puck == plain
     if outcome.scorer is not none { return }
     expect rink.has_room(puck.at, rink.puck_radius) and puck.speed() <= 2400
