@@ -26,9 +26,14 @@ pub fn Plan.follow(
   edit pair: Hands,
   edit players: [Player],
 ) -> Action {
-  action = pair.obey([@order(0, tick, players), @order(1, tick, players)])
+  action = @action(tick, edit pair, players)
   hands.apply(action, rods, edit players)
   action
+}
+
+// Moves just the hands for one tick, and returns what they're to do to the rods.
+pub inline fn Plan.action(self, tick: Int, edit pair: Hands, players: [Player]) -> Action {
+  pair.obey([@order(0, tick, players), @order(1, tick, players)])
 }
 
 fn Plan.order(self, hand: Hand, tick: Int, players: [Player]) -> Order {

@@ -11,9 +11,9 @@ import ./puck { Puck }
 import ./reflex { Reflex }
 import ./rink
 import ./skill { Budget, Power, Skill }
-import ./slot { Push }
 import ./strokes { Forecast }
-import ./trial { Masks, Rated, Scene, Trial }
+import ./trial { Masks, Rated, Start, Trial }
+import ./scene { Scene }
 
 const shortest_round = 6
 
@@ -47,7 +47,7 @@ pub type Planner {
   due: Int = 0,
   proposals: Int = 0,
   phase: Phase = :resting,
-  start: Scene,  // tick `due`, where each trial begins
+  start: Start,  // tick `due`, where each trial begins
   scene: Scene,
   forecast: Forecast = Forecast {},
   masks: Masks,
@@ -58,7 +58,8 @@ pub fn Planner.new(layout: Layout, pair: Hands, skill: Skill, seed: Int) -> Plan
   claim result.budget == skill.budget
 
   plan = jobs.covering(layout.machine, pair, rink.centre, rink.centre)
-  scene = Scene {
+  masks = Masks(layout)
+  start = Start {
     tick: 0,
     puck: Puck { at: rink.centre },
     lineup: layout.starting_lineup(),
@@ -71,9 +72,9 @@ pub fn Planner.new(layout: Layout, pair: Hands, skill: Skill, seed: Int) -> Plan
     plan,
     best: Rated { plan, points: 0, puck: rink.centre },
     base: plan,
-    start: scene,
-    scene,
-    masks: Masks(layout),
+    start,
+    scene: Scene(layout, masks.home),
+    masks,
     rng: random.stream(seed, 1),
   }
 }
@@ -106,7 +107,7 @@ fn round_length(budget: Budget, reaction: Size) -> Int {
 }
 
 fn Planner.step(edit self, layout: Layout, view: View) {
-  claim Puck.advance.calls.size <= 1 and @budget == old @budget
+  claim Scene.run_action.calls.size <= 1 and @budget == old @budget
 
   match @phase {
     :looking => @look(layout, view)
@@ -122,8 +123,8 @@ fn Planner.step(edit self, layout: Layout, view: View) {
 // This runs a tick too, so that even on a budget of one the scene keeps up with the queue.
 fn Planner.look(edit self, layout: Layout, view: View) {
   puck = view.puck else return @await_face_off(layout, view.hands)
-  @scene.set(view.tick, puck, view.lineup, view.hands)
-  for edit player in @scene.lineup.home { player.motion = Push {} }
+  (@scene.tick, @scene.puck, @start.hands) = (view.tick, puck, view.hands)
+  @scene.line_up(layout, view.lineup)
   @catch_up(layout, view, view.tick + view.reflex.ticks)
 }
 
@@ -134,20 +135,26 @@ fn Planner.await_face_off(edit self, layout: Layout, pair: Hands) {
 }
 
 fn Planner.catch_up(edit self, layout: Layout, view: View, queue_end: Int) {
-  outcome = if @scene.tick < queue_end {
-    @scene.run_action(layout, view.reflex.upcoming(@scene.tick - view.tick))
+  action = if @scene.tick < queue_end {
+    view.reflex.upcoming(@scene.tick - view.tick)
   } else {
-    @scene.run_plan(layout, @plan)
+    @plan.action(@scene.tick, edit @start.hands, @scene.lineup.machine)
   }
 
-  if outcome.scorer is not none { return @await_face_off(layout, @scene.hands) }
+  outcome = @scene.run_action(layout, action)
+  if outcome.scorer is not none { return @await_face_off(layout, @start.hands) }
   @phase = :catching_up(queue_end)
   if @scene.tick < @due { return }
 
-  @start.set(@scene.tick, @scene.puck, @scene.lineup, @scene.hands)
-  @base = jobs.covering(layout.machine, @scene.hands, @scene.puck.at, @best.puck)
+  (@start.tick, @start.puck) = (@scene.tick, @scene.puck)
+  @start.lineup.machine[..].copy_from(@scene.lineup.machine)
+  @base = jobs.covering(layout.machine, @start.hands, @scene.puck.at, @best.puck)
   @forecast.size = 0
-  @phase = :forecasting(Trial { plan: @base.standing_still(@scene.lineup.machine), start: @due })
+  @phase = :forecasting(Trial {
+    plan: @base.standing_still(@scene.lineup.machine),
+    start: @due,
+    hands: @start.hands,
+  })
 }
 
 fn Planner.extend_forecast(edit self, layout: Layout, take run: Trial) {
@@ -159,7 +166,7 @@ fn Planner.extend_forecast(edit self, layout: Layout, take run: Trial) {
 
   @best = rated
   @forecast.ends_at_rest = @scene.puck.is_stopped()
-  @phase = :trying_cover(@begin_trial(@base))
+  @phase = :trying_cover(@begin_trial(layout, @base))
 }
 
 fn Planner.extend_cover(edit self, layout: Layout, take run: Trial) {
@@ -171,7 +178,7 @@ fn Planner.extend_cover(edit self, layout: Layout, take run: Trial) {
   // It only stands still if covering would knock the puck somewhere worse.
   if rated.points >= @best.points - margin { @best = rated }
   if @plan.stroke is some(stroke) and stroke.end > @due {
-    @phase = :trying(@begin_trial(@plan))
+    @phase = :trying(@begin_trial(layout, @plan))
     return
   }
 
@@ -188,12 +195,13 @@ fn Planner.propose(edit self, layout: Layout) {
   @proposals += 1
   proposal =
     strokes.propose(@base, @start, @forecast, layout.machine, @masks.sticks, @power, edit @rng)
-  if proposal is some(plan) { @phase = :trying(@begin_trial(plan)) }
+  if proposal is some(plan) { @phase = :trying(@begin_trial(layout, plan)) }
 }
 
-fn Planner.begin_trial(edit self, plan: Plan) -> Trial {
-  @scene.set(@start.tick, @start.puck, @start.lineup, @start.hands)
-  Trial { plan, start: @due }
+fn Planner.begin_trial(edit self, layout: Layout, plan: Plan) -> Trial {
+  (@scene.tick, @scene.puck) = (@start.tick, @start.puck)
+  for rod, player in @start.lineup.machine { @scene.stand(layout, rod, player) }
+  Trial { plan, start: @due, hands: @start.hands }
 }
 
 fn Planner.extend_trial(edit self, layout: Layout, take run: Trial) {

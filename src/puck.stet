@@ -8,7 +8,7 @@ pub const ticks_per_second = 100
 
 // A tick is split up so that the puck never moves as far as its own radius at once, and can't jump
 // over a stick or a post.
-const substeps = 4
+pub const substeps = 4
 const max_speed = 6 * mm
 const max_substep = 9 * mm
 
@@ -73,9 +73,60 @@ pub fn Puck.advance(edit self, layout: Layout, lineup: Lineup) -> Outcome {
   outcome
 }
 
-fn Puck.slow_down(edit self) {
-  speed = @velocity.length()
-  @velocity = if speed <= friction { zero } else { @velocity.scaled(speed - friction, speed) }
+// For each speed, the share of it that friction leaves, in 2^32ths. It's rounded up, so that a
+// product with it comes out just as a division by the speed would.
+const kept_shares: List<u32> = List.filled_by(max_speed + 1, speed => kept_share(speed))
+
+fn kept_share(speed: Int) -> u32 {
+  if speed <= friction { 0 } else { u32(((speed - friction) << 32) / speed + 1) }
+}
+
+pub inline fn Puck.slow_down(edit self) {
+  @velocity = @velocity.scaled(kept_shares[@velocity.length()], 1 << 32)
+}
+
+type Component = Int where -max_speed <= it <= max_speed
+type Speed = Int where 0 <= it <= max_speed
+
+// A velocity that nothing but friction changes, from tick to tick.
+pub type Glide {
+  pub readonly x: Component,
+  pub readonly y: Component,
+  pub readonly speed: Speed,
+  share: u32,
+  x_bias: u32,  // These make a shift round toward zero.
+  y_bias: u32,
+}
+
+pub inline fn Glide.new(velocity: Point) -> Glide {
+  speed = velocity.length()
+  Glide {
+    x: velocity.x,
+    y: velocity.y,
+    speed,
+    share: kept_shares[speed],
+    x_bias: if velocity.x < 0 { u32.max_value() } else { 0 },
+    y_bias: if velocity.y < 0 { u32.max_value() } else { 0 },
+  }
+}
+
+// Does what `Puck.slow_down` does, with no square root. Rounding takes less than 1.5 off the speed,
+// so the new one is the first of three whose square fits.
+pub inline fn Glide.slow_down(edit self) {
+  @x = (@x * Int(@share) + Int(@x_bias)) >> 32
+  @y = (@y * Int(@share) + Int(@y_bias)) >> 32
+  square = @x * @x + @y * @y
+  high = max(@speed - friction, 0)
+  (middle, low) = (max(high - 1, 0), max(high - 2, 0))
+  @speed = if square >= high * high {
+    high
+  } else if square >= middle * middle {
+    middle
+  } else {
+    low
+  }
+
+  @share = kept_shares[@speed]
 }
 
 // Whether the player's stick might touch a puck that's within `margin` of a point in this tick.
@@ -97,14 +148,19 @@ inline fn Puck.meet_team(edit self, rods: [Rod], players: [Player], substeps_lef
   var last: Size? = none
   for index, rod in rods {
     player = players[index]
-    if is_near(rod, player, @at, 0) and @meet_player(rod, player, substeps_left) { last = index }
+    if is_near(rod, player, @at, 0) and @meet_player(rod, player, substeps_left) is :hit {
+      last = index
+    }
   }
 
   last
 }
 
-// Returns whether the player's body or stick hit the puck.
-fn Puck.meet_player(edit self, rod: Rod, player: Player, substeps_left: Int) -> Bool {
+// A puck is only nudged if it was already moving away.
+pub type Meeting = missed | nudged | hit
+
+// Runs the player's body and stick into the puck.
+pub fn Puck.meet_player(edit self, rod: Rod, player: Player, substeps_left: Int) -> Meeting {
   motion = player.motion
   track = rod.slot.track[..]
   offset = @at.minus(track[player.position - motion.slide * substeps_left / substeps])
@@ -113,7 +169,7 @@ fn Puck.meet_player(edit self, rod: Rod, player: Player, substeps_left: Int) -> 
   along = (offset.dot(stick) / unit).clamp(0, rod.stick)
   from_blade = offset.minus(stick.scaled(along, unit))
   on_body = overlap(offset, body_radius, stick)
-  contact = on_body else overlap(from_blade, blade_radius, stick) else return false
+  contact = on_body else overlap(from_blade, blade_radius, stick) else return :missed
 
   var surface = track[player.position].minus(track[player.position - motion.slide])
   if on_body is none {
@@ -121,7 +177,7 @@ fn Puck.meet_player(edit self, rod: Rod, player: Player, substeps_left: Int) -> 
     surface = surface.plus(stick.quarter_turn().scaled(along * motion.spin * 71, 4068 * unit))
   }
 
-  @bounce(contact, surface.scaled(1, substeps), player_bounce)
+  if @bounce(contact, surface.scaled(1, substeps), player_bounce) { :hit } else { :nudged }
 }
 
 // `gap` leads from the middle of a round obstacle to the middle of the puck.
@@ -134,7 +190,7 @@ inline fn overlap(gap: Point, radius: Int, stick: Point) -> Overlap? {
 }
 
 // Ends a substep that began at `from`, and returns who scored.
-fn Puck.meet_rink(edit self, from: Point) -> Side? {
+pub fn Puck.meet_rink(edit self, from: Point) -> Side? {
   claim result is not none or @at == from or rink.has_room(@at, rink.puck_radius)
 
   @velocity = @velocity.at_most(max_speed)

@@ -6,12 +6,12 @@ pub const width = 512 * mm
 pub const centre = Point { x: length / 2, y: width / 2 }
 pub const puck_radius = 12 * mm
 
-const corner_radius = 112 * mm
+pub const corner_radius = 112 * mm
 
 // These are measured from centre ice.
 pub const goal_line = 384 * mm
-const net_back = 424 * mm
-const net_side = 60 * mm
+pub const net_back = 424 * mm
+pub const net_side = 60 * mm
 
 // The script plays the home side, which defends the left net.
 pub type Side = home | machine

@@ -6,7 +6,7 @@ import ./layout { Rod }
 import ./reach { Mask }
 import ./skill { Power }
 import ./slot { Pose, Push }
-import ./trial { Scene }
+import ./trial { Start }
 
 // The degrees that a stick swings before it gets to the puck, and in all.
 const backswing = 55
@@ -32,7 +32,7 @@ pub fn Forecast.add(edit self, point: Point) {
 // if a hand can have that stick ready in time.
 pub fn propose(
   base: Plan,
-  start: Scene,
+  start: Start,
   forecast: Forecast,
   rods: [Rod],
   masks: [Mask],

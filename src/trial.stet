@@ -6,6 +6,7 @@ import ./layout { Layout, Lineup, Rod }
 import ./puck { Outcome, Puck, RodId }
 import ./reach { Mask }
 import ./rink { Side }
+import ./scene { Scene }
 
 // The machine looks for chances to hit the puck up to this many ticks ahead.
 pub const horizon = 100
@@ -51,37 +52,23 @@ pub fn Masks.new(layout: Layout) -> Masks {
   }
 }
 
-// The table as the machine expects it to be when a tick begins. The home players stand still.
-pub data Scene { tick: Int, puck: Puck, lineup: Lineup, hands: Hands }
-
-// This reuses the lists, so that planning doesn't allocate.
-pub fn Scene.set(edit self, tick: Int, puck: Puck, lineup: Lineup, pair: Hands) {
-  (@tick, @puck, @hands) = (tick, puck, pair)
-  @lineup.home[..].copy_from(lineup.home)
-  @lineup.machine[..].copy_from(lineup.machine)
-}
-
-// Runs a tick whose action is already settled. The hands are set to where such actions leave them.
-pub fn Scene.run_action(edit self, layout: Layout, action: Action) -> Outcome {
-  hands.apply(action, layout.machine, edit @lineup.machine)
-  @tick += 1
-  @puck.advance(layout, @lineup)
-}
-
-pub fn Scene.run_plan(edit self, layout: Layout, plan: Plan) -> Outcome {
-  _ = plan.follow(@tick, layout.machine, edit @hands, edit @lineup.machine)
-  @tick += 1
-  @puck.advance(layout, @lineup)
-}
+// The table as it stands when a trial begins.
+pub data Start { tick: Int, puck: Puck, lineup: Lineup, hands: Hands }
 
 // A plan, how good it looks, and where it leaves the puck.
 pub data Rated { plan: Plan, points: Int, puck: Point }
 
-pub data Trial { plan: Plan, start: Int, has_struck: Bool = false, exposed_ticks: Int = 0 }
+pub data Trial {
+  plan: Plan,
+  start: Int,
+  hands: Hands,
+  has_struck: Bool = false,
+  exposed_ticks: Int = 0,
+}
 
 // Runs one tick of the trial, and returns the rating if that's the end of it.
 pub fn Trial.advance(edit self, edit scene: Scene, layout: Layout, masks: Masks) -> Rated? {
-  outcome = scene.run_plan(layout, @plan)
+  outcome = scene.run_action(layout, @plan.action(scene.tick, edit @hands, scene.lineup.machine))
   puck = scene.puck.at
   if masks.home.has(puck) { @exposed_ticks += 1 }
   if outcome.scorer == :home {
