@@ -32,6 +32,13 @@ pub fn Hands.ticks_to_reach(self, hand: Int, rod: Size) -> Int {
   (rod * @travel - @places[hand]).abs()
 }
 
+// Returns where the hands would be after heading for these rods for this many ticks.
+pub fn Hands.after(self, ticks: Size, rods: [Size; 2]) -> Hands {
+  var places = @places
+  for hand, edit place in places { place += (rods[hand] * @travel - place).clamp(-ticks, ticks) }
+  Hands { ..self, places }
+}
+
 // A hand that isn't on its rod moves toward it. If both are on one rod, only the first pushes it.
 pub fn Hands.obey(edit self, orders: [Order; 2]) -> Action {
   claim @travel == old @travel

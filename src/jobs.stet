@@ -26,14 +26,9 @@ pub fn Plan.follow(
   edit pair: Hands,
   edit players: [Player],
 ) -> Action {
-  action = @action(tick, edit pair, players)
+  action = pair.obey([@order(0, tick, players), @order(1, tick, players)])
   hands.apply(action, rods, edit players)
   action
-}
-
-// Moves just the hands for one tick, and returns what they're to do to the rods.
-pub inline fn Plan.action(self, tick: Int, edit pair: Hands, players: [Player]) -> Action {
-  pair.obey([@order(0, tick, players), @order(1, tick, players)])
 }
 
 fn Plan.order(self, hand: Hand, tick: Int, players: [Player]) -> Order {
@@ -44,13 +39,6 @@ fn Plan.order(self, hand: Hand, tick: Int, players: [Player]) -> Order {
   }
 
   Order { rod: job.rod, push: players[job.rod].push_toward(job.pose) }
-}
-
-// Whether each hand that has no stroke to make has brought its rod to its pose.
-pub fn Plan.is_in_position(self, players: [Player]) -> Bool {
-  [0, 1].all(
-    hand => @stroke?.hand == hand or players[@jobs[hand].rod].ticks_to(@jobs[hand].pose) == 0
-  )
 }
 
 // Returns a plan in which the hands go to the same rods as in this one, but don't move them.

@@ -11,7 +11,7 @@ import ./puck { Outcome, Puck, RodId }
 import ./reach { Mask }
 import ./rink { Side }
 import ./skill { Budget, Power, Skill }
-import ./slot { Pose, Push }
+import ./slot { Player, Pose, Push }
 
 const shortest_round = 6
 
@@ -288,11 +288,19 @@ fn Trial.advance(edit self, edit scene: Scene, layout: Layout, masks: Masks) -> 
   }
 
   if scene.tick < stroke_end { return none }
-  is_over = scene.puck.is_stopped() and @plan.is_in_position(scene.lineup.machine)
+  is_over = scene.puck.is_stopped() and is_in_position(@plan, scene.lineup.machine)
   if not is_over and scene.tick < stroke_end + longest_slide { return none }
   pass: Intent? = @receiver(scene.puck, masks).map(rod => Intent.pass(rod))
   points = @position_points(scene.puck, masks) + if pass is none { 0 } else { pass_points }
   @rated(points, pass, layout.machine, puck)
+}
+
+// Whether each hand that has no stroke to make has brought its rod to its pose.
+fn is_in_position(plan: Plan, players: [Player]) -> Bool {
+  [0, 1].all(hand => {
+    job = plan.jobs[hand]
+    plan.stroke?.hand == hand or players[job.rod].ticks_to(job.pose) == 0
+  })
 }
 
 fn Trial.rated(self, points: Int, intent: Intent?, rods: [Rod], puck: Point) -> Rated {

@@ -4,7 +4,10 @@
 // It works in rounds of a few ticks. In each it looks at the table once, imagines it forward to the
 // tick when a new plan could take effect, and tries plans from there until the round is over.
 import random
-import ./hands { Hands }
+import ./hands { Action, HandMove, Hands }
+import ./mover
+import ./path { lanes }
+import ./slot { Push }
 import ./jobs { Plan }
 import ./layout { Layout, Lineup }
 import ./puck { Puck }
@@ -12,7 +15,7 @@ import ./reflex { Reflex }
 import ./rink
 import ./skill { Budget, Power, Skill }
 import ./strokes { Forecast }
-import ./trial { Masks, Rated, Start, Trial }
+import ./trial { Masks, Rating, Start, Trial }
 import ./scene { Scene }
 
 const shortest_round = 6
@@ -29,14 +32,18 @@ const margin = 15
 // What the machine knows as a tick begins. The hands are as they'll be after the queued actions.
 pub data View { tick: Int, puck: Puck?, lineup: read Lineup, reflex: read Reflex, hands: Hands }
 
+// The phases that run a trial keep it in the planner.
 type Phase =
   | looking
-  | catching_up(queue_end: Int)
-  | forecasting(Trial)  // standing still, and noting the puck's path
-  | trying_cover(Trial)
+  | catching_up
+  | forecasting  // standing still, and noting the puck's path
+  | trying_cover
   | proposing
-  | trying(Trial)
+  | trying
   | resting
+
+// A plan, and how it went in its trial.
+data Rated { plan: Plan, rating: Rating }
 
 pub type Planner {
   pub readonly budget: Budget,
@@ -45,10 +52,12 @@ pub type Planner {
   best: Rated,  // the one that they'll follow from tick `due`
   base: Plan,   // the one that this round's proposals are changes to
   due: Int = 0,
+  queue_end: Int = 0,  // the first tick whose action wasn't settled when the round began
   proposals: Int = 0,
   phase: Phase = :resting,
   start: Start,  // tick `due`, where each trial begins
   scene: Scene,
+  trial: Trial,
   forecast: Forecast = Forecast {},
   masks: Masks,
   rng: random.Rng,
@@ -57,45 +66,42 @@ pub type Planner {
 pub fn Planner.new(layout: Layout, pair: Hands, skill: Skill, seed: Int) -> Planner {
   claim result.budget == skill.budget
 
-  plan = jobs.covering(layout.machine, pair, rink.centre, rink.centre)
+  best = face_off_plan(layout, pair)
   masks = Masks(layout)
-  start = Start {
-    tick: 0,
-    puck: Puck { at: rink.centre },
-    lineup: layout.starting_lineup(),
-    hands: pair,
-  }
-
   Planner {
     budget: skill.budget,
     power: skill.power,
-    plan,
-    best: Rated { plan, points: 0, puck: rink.centre },
-    base: plan,
-    start,
+    plan: best.plan,
+    best,
+    base: best.plan,
+    start: Start { tick: 0, puck: Puck { at: rink.centre }, hands: pair },
     scene: Scene(layout, masks.home),
+    trial: Trial(best.plan),
     masks,
     rng: random.stream(seed, 1),
   }
 }
 
+fn face_off_plan(layout: Layout, pair: Hands) -> Rated {
+  plan = jobs.covering(layout.machine, pair, rink.centre, rink.centre)
+  Rated { plan, rating: Rating { points: 0, puck: rink.centre } }
+}
+
 // Does one tick's planning, and returns how many steps it took.
 pub fn Planner.think(edit self, layout: Layout, view: View) -> Int {
-  claim 0 <= result <= @budget and @budget == old @budget
-  claim Planner.step.calls.size == result
+  tested claim 0 <= result <= @budget and @budget == old @budget
   claim never allocates
 
   takes_effect = view.tick + view.reflex.ticks
   if takes_effect >= @due {
-    @plan = @best.plan
+    @plan = @best.plan.with_intent(@best.rating.intent, layout.machine, @best.rating.puck)
     @due = takes_effect + round_length(@budget, view.reflex.ticks)
     (@phase, @proposals) = (:looking, 0)
   }
 
   var steps = 0
   while steps < @budget and @phase is not :resting {
-    @step(layout, view)
-    steps += 1
+    steps += @work(layout, view, min(@budget - steps, mover.lifetime / 2))
   }
 
   steps
@@ -106,110 +112,145 @@ fn round_length(budget: Budget, reaction: Size) -> Int {
   max((reaction + fewest_trials * trial.horizon).ceil_div(max(budget - 1, 1)), shortest_round)
 }
 
-fn Planner.step(edit self, layout: Layout, view: View) {
-  claim Scene.run_action.calls.size <= 1 and @budget == old @budget
+// Takes up to this many steps of the current phase, and returns how many. A step is a proposal, or
+// a tick of the scene.
+fn Planner.work(edit self, layout: Layout, view: View, steps: Int) -> Int {
+  require steps > 0
 
-  match @phase {
-    :looking => @look(layout, view)
-    :catching_up(queue_end) => @catch_up(layout, view, queue_end)
-    :forecasting(run) => @extend_forecast(layout, run)
-    :trying_cover(run) => @extend_cover(layout, run)
-    :proposing => @propose(layout)
-    :trying(run) => @extend_trial(layout, run)
-    :resting => {}
+  if @phase is :proposing { return @propose(layout, steps) }
+  if @phase is :looking {
+    puck = view.puck else {
+      @await_face_off(layout, view.hands)
+      return 1
+    }
+
+    // Looking takes no step of its own, so that even on a budget of one the scene keeps up with the
+    // queue.
+    @scene.set(layout, view.tick, puck, view.lineup)
+    (@start.hands, @queue_end, @phase) = (view.hands, view.tick + view.reflex.ticks, :catching_up)
   }
-}
 
-// This runs a tick too, so that even on a budget of one the scene keeps up with the queue.
-fn Planner.look(edit self, layout: Layout, view: View) {
-  puck = view.puck else return @await_face_off(layout, view.hands)
-  (@scene.tick, @scene.puck, @start.hands) = (view.tick, puck, view.hands)
-  @scene.line_up(layout, view.lineup)
-  @catch_up(layout, view, view.tick + view.reflex.ticks)
+  from = @scene.tick
+  if @phase is :catching_up {
+    return @catch_up(layout, view, min(from + steps, @due)) - from
+  }
+
+  if @phase is :forecasting { @forecast.add(@scene.puck.at) }
+  until = from + if @phase is :forecasting { 1 } else { steps }
+  rating = @trial.advance(edit @scene, layout, @masks, until) else return until - from
+  taken = @scene.tick - from
+  @end_trial(layout, rating)
+  taken
 }
 
 fn Planner.await_face_off(edit self, layout: Layout, pair: Hands) {
-  plan = jobs.covering(layout.machine, pair, rink.centre, rink.centre)
-  @best = Rated { plan, points: 0, puck: rink.centre }
-  @phase = :resting
+  (@best, @phase) = (face_off_plan(layout, pair), :resting)
 }
 
-fn Planner.catch_up(edit self, layout: Layout, view: View, queue_end: Int) {
-  action = if @scene.tick < queue_end {
-    view.reflex.upcoming(@scene.tick - view.tick)
+// Runs the scene toward tick `until`, with the queued actions and then the current plan. Returns
+// the tick that it got to.
+fn Planner.catch_up(edit self, layout: Layout, view: View, until: Int) -> Int {
+  from = @scene.tick
+  var end = until
+  if from < @queue_end {
+    action = view.reflex.upcoming(from - view.tick)
+    end = from + 1
+    while end < min(min(until, @queue_end), from + lanes)
+        and is_same_push(action, view.reflex.upcoming(end - view.tick)) {
+      end += 1
+    }
+
+    @scene.repeat(layout, action, end - from)
   } else {
-    @plan.action(@scene.tick, edit @start.hands, @scene.lineup.machine)
+    _ = @scene.follow(layout, @plan, @start.hands)
   }
 
-  outcome = @scene.run_action(layout, action)
-  if outcome.scorer is not none { return @await_face_off(layout, @start.hands) }
-  @phase = :catching_up(queue_end)
-  if @scene.tick < @due { return }
+  var is_goal = false
+  while @scene.tick < end and not is_goal {
+    is_goal = @scene.run(layout, end, end).scorer is not none
+  }
 
-  (@start.tick, @start.puck) = (@scene.tick, @scene.puck)
-  @start.lineup.machine[..].copy_from(@scene.lineup.machine)
-  @base = jobs.covering(layout.machine, @start.hands, @scene.puck.at, @best.puck)
-  @forecast.size = 0
-  @phase = :forecasting(Trial {
-    plan: @base.standing_still(@scene.lineup.machine),
-    start: @due,
-    hands: @start.hands,
-  })
+  @scene.halt(layout)
+  if from >= @queue_end {
+    @start.hands = @start.hands.after(@scene.tick - from, [@plan.jobs[0].rod, @plan.jobs[1].rod])
+  }
+
+  if is_goal {
+    @await_face_off(layout, @start.hands)
+  } else if @scene.tick == @due {
+    (@start.tick, @start.puck) = (@due, @scene.puck)
+    @base = jobs.covering(layout.machine, @start.hands, @scene.puck.at, @best.rating.puck)
+    @forecast.size = 0
+    @begin_trial(layout, :forecasting, @base.standing_still(@scene.lineup.machine))
+  }
+
+  @scene.tick
 }
 
-fn Planner.extend_forecast(edit self, layout: Layout, take run: Trial) {
-  @forecast.add(@scene.puck.at)
-  rated = run.advance(edit @scene, layout, @masks) else {
-    @phase = :forecasting(run)
-    return
-  }
-
-  @best = rated
-  @forecast.ends_at_rest = @scene.puck.is_stopped()
-  @phase = :trying_cover(@begin_trial(layout, @base))
+inline fn is_same_push(one: Action, other: Action) -> Bool {
+  pushing(one[0]) == pushing(other[0]) and pushing(one[1]) == pushing(other[1])
 }
 
-fn Planner.extend_cover(edit self, layout: Layout, take run: Trial) {
-  rated = run.advance(edit @scene, layout, @masks) else {
-    @phase = :trying_cover(run)
-    return
+inline fn pushing(move: HandMove) -> (Size, Push) {
+  if move.order is some(order) and order.push != Push {} {
+    (order.rod, order.push)
+  } else {
+    (0, Push {})
   }
-
-  // It only stands still if covering would knock the puck somewhere worse.
-  if rated.points >= @best.points - margin { @best = rated }
-  if @plan.stroke is some(stroke) and stroke.end > @due {
-    @phase = :trying(@begin_trial(layout, @plan))
-    return
-  }
-
-  has_chance = @forecast.path[..@forecast.size].any(point => @masks.machine.has(point))
-  @phase = if has_chance { :proposing } else { :resting }
 }
 
-fn Planner.propose(edit self, layout: Layout) {
-  if @proposals == most_proposals {
-    @phase = :resting
-    return
-  }
-
-  @proposals += 1
-  proposal =
-    strokes.propose(@base, @start, @forecast, layout.machine, @masks.sticks, @power, edit @rng)
-  if proposal is some(plan) { @phase = :trying(@begin_trial(layout, plan)) }
+fn Planner.begin_trial(edit self, layout: Layout, phase: Phase, plan: Plan) {
+  (@phase, @trial) = (phase, Trial.begin(edit @scene, layout, plan, @start.hands))
 }
 
-fn Planner.begin_trial(edit self, layout: Layout, plan: Plan) -> Trial {
-  (@scene.tick, @scene.puck) = (@start.tick, @start.puck)
-  for rod, player in @start.lineup.machine { @scene.stand(layout, rod, player) }
-  Trial { plan, start: @due, hands: @start.hands }
-}
+fn Planner.end_trial(edit self, layout: Layout, rating: Rating) {
+  is_best = match @phase {
+    :forecasting => true
 
-fn Planner.extend_trial(edit self, layout: Layout, take run: Trial) {
-  rated = run.advance(edit @scene, layout, @masks) else {
-    @phase = :trying(run)
-    return
+    // It only stands still if covering would knock the puck somewhere worse.
+    :trying_cover => rating.points >= @best.rating.points - margin
+    else => rating.points > @best.rating.points + margin
   }
 
-  if rated.points > @best.points + margin { @best = rated }
-  @phase = :proposing
+  if is_best { @best = Rated { plan: @trial.plan, rating } }
+  if @phase is :forecasting { @forecast.ends_at_rest = @scene.puck.is_stopped() }
+  @scene.rewind(layout, @start.puck)
+  if @phase is :trying {
+    @phase = :proposing
+  } else if @phase is :forecasting {
+    @begin_trial(layout, :trying_cover, @base)
+  } else if @plan.stroke is some(stroke) and stroke.end > @due {
+    @begin_trial(layout, :trying, @plan)
+  } else {
+    has_chance = @forecast.path[..@forecast.size].any(point => @masks.machine.has(point))
+    @phase = if has_chance { :proposing } else { :resting }
+  }
+}
+
+// Makes up to this many proposals, until one is worth a trial. Returns the steps that it took.
+fn Planner.propose(edit self, layout: Layout, steps: Int) -> Int {
+  for taken in 1..=steps {
+    if @proposals == most_proposals {
+      @phase = :resting
+      return taken
+    }
+
+    @proposals += 1
+    proposal = strokes.propose(
+      @base,
+      @start,
+      @scene.lineup.machine,
+      @forecast,
+      layout.machine,
+      @masks.sticks,
+      @power,
+      edit @rng,
+    )
+    if proposal is some(plan) {
+      @begin_trial(layout, :trying, plan)
+      return taken
+    }
+  }
+
+  steps
 }

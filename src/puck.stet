@@ -13,7 +13,7 @@ const max_speed = 6 * mm
 const max_substep = 9 * mm
 
 // This is the speed that's lost in each tick, which comes to 0.9 m/s each second.
-const friction = 23
+pub const friction = 23
 
 // These are the percentages of its speed that the puck keeps in a head-on bounce.
 const board_bounce = 70

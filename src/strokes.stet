@@ -5,7 +5,7 @@ import ./jobs { Job, Plan, Stroke }
 import ./layout { Rod }
 import ./reach { Mask }
 import ./skill { Power }
-import ./slot { Pose, Push }
+import ./slot { Player, Pose, Push }
 import ./trial { Start }
 
 // The degrees that a stick swings before it gets to the puck, and in all.
@@ -33,6 +33,7 @@ pub fn Forecast.add(edit self, point: Point) {
 pub fn propose(
   base: Plan,
   start: Start,
+  players: [Player],
   forecast: Forecast,
   rods: [Rod],
   masks: [Mask],
@@ -51,7 +52,7 @@ pub fn propose(
   pose = Pose { position, angle: geometry.turned(bearing, -backswing * spin.sign()) }
 
   hand = Int(start.hands.ticks_to_reach(1, rod) < start.hands.ticks_to_reach(0, rod))
-  ready = start.hands.ticks_to_reach(hand, rod) + start.lineup.machine[rod].ticks_to(pose)
+  ready = start.hands.ticks_to_reach(hand, rod) + players[rod].ticks_to(pose)
   on_time = moment - backswing * 2 / 3 / spin.abs()
   is_waiting = forecast.ends_at_rest and target.is_within(4 * mm, forecast.path[forecast.size - 1])
   if ready > (if is_waiting { trial.horizon } else { on_time }) { return none }

@@ -52,53 +52,68 @@ pub fn Masks.new(layout: Layout) -> Masks {
   }
 }
 
-// The table as it stands when a trial begins.
-pub data Start { tick: Int, puck: Puck, lineup: Lineup, hands: Hands }
+// The table as it stands when a trial begins. The scene has the players.
+pub data Start { tick: Int, puck: Puck, hands: Hands }
 
-// A plan, how good it looks, and where it leaves the puck.
-pub data Rated { plan: Plan, points: Int, puck: Point }
+// How good a trial's end looks, what its stroke turned out to be, and where it left the puck.
+pub data Rating { points: Int, intent: Intent? = none, puck: Point }
 
-pub data Trial {
-  plan: Plan,
-  start: Int,
-  hands: Hands,
-  has_struck: Bool = false,
-  exposed_ticks: Int = 0,
+pub type Trial {
+  pub readonly plan: Plan,
+  start: Int = 0,
+  stroke_end: Int = 0,
+  rests_from: Int = 0,  // From this tick on, the trial is over if the puck is stopped.
+  awaits_stroke: Bool = false,
 }
 
-// Runs one tick of the trial, and returns the rating if that's the end of it.
-pub fn Trial.advance(edit self, edit scene: Scene, layout: Layout, masks: Masks) -> Rated? {
-  outcome = scene.run_action(layout, @plan.action(scene.tick, edit @hands, scene.lineup.machine))
-  puck = scene.puck.at
-  if masks.home.has(puck) { @exposed_ticks += 1 }
-  if outcome.scorer == :home {
-    return @rated(-@goal_worth(scene.tick), none, layout.machine, puck)
+pub fn Trial.new(plan: Plan) -> Trial { Trial { plan } }
+
+pub inline fn Trial.begin(edit scene: Scene, layout: Layout, plan: Plan, pair: Hands) -> Trial {
+  stroke_end = plan.stroke?.end else scene.tick
+  rests_from = max(scene.follow(layout, plan, pair), stroke_end)
+  Trial { plan, start: scene.tick, stroke_end, rests_from, awaits_stroke: plan.stroke is not none }
+}
+
+// Runs the trial up to tick `until`. Returns the rating if it ends by then.
+pub fn Trial.advance(
+  edit self,
+  edit scene: Scene,
+  layout: Layout,
+  masks: Masks,
+  until: Int,
+) -> Rating? {
+  while scene.tick < until {
+    deadline = @stroke_end + if @awaits_stroke { 0 } else { longest_slide }
+    outcome = scene.run(layout, min(until, deadline), @rests_from)
+    if @judge(scene, outcome, masks) is some(rating) { return rating }
   }
 
+  none
+}
+
+// Returns the rating if the tick that was just run is the trial's last.
+inline fn Trial.judge(edit self, scene: Scene, outcome: Outcome, masks: Masks) -> Rating? {
+  puck = scene.puck.at
+  if outcome.scorer == :home { return Rating { points: -@goal_worth(scene), puck } }
+
   // Bumping the puck while getting ready doesn't count as the stroke, even if it goes in.
-  stroke_end = @plan.stroke?.end else @start
-  if @plan.stroke is some(stroke) and not @has_struck {
-    @has_struck = scene.tick > stroke.start
+  if @awaits_stroke and @plan.stroke is some(stroke) {
+    has_struck = scene.tick > stroke.start
       and outcome.touched_by == RodId { side: :machine, index: @plan.jobs[stroke.hand].rod }
-    if not @has_struck and (scene.tick >= stroke_end or outcome.scorer is not none) {
-      return @rated(-miss_cost, none, layout.machine, puck)
+    @awaits_stroke = not has_struck
+    if not has_struck and (scene.tick >= @stroke_end or outcome.scorer is not none) {
+      return Rating { points: -miss_cost, puck }
     }
   }
 
   if outcome.scorer == :machine {
-    return @rated(@goal_worth(scene.tick), :shot, layout.machine, puck)
+    return Rating { points: @goal_worth(scene), intent: :shot, puck }
   }
 
-  if scene.tick < stroke_end { return none }
-  is_over = scene.puck.is_stopped() and @plan.is_in_position(scene.lineup.machine)
-  if not is_over and scene.tick < stroke_end + longest_slide { return none }
+  if not scene.is_at_rest(@rests_from) and scene.tick < @stroke_end + longest_slide { return none }
   pass: Intent? = @receiver(scene.puck, masks).map(rod => Intent.pass(rod))
-  points = @position_points(scene.puck, masks) + if pass is none { 0 } else { pass_points }
-  @rated(points, pass, layout.machine, puck)
-}
-
-fn Trial.rated(self, points: Int, intent: Intent?, rods: [Rod], puck: Point) -> Rated {
-  Rated { plan: @plan.with_intent(intent, rods, puck), points, puck }
+  points = @position_points(scene, masks) + if pass is none { 0 } else { pass_points }
+  Rating { points, intent: pass, puck }
 }
 
 // A stroke is a pass if the puck stops out of the striker's reach and in a teammate's.
@@ -114,11 +129,12 @@ fn Trial.receiver(self, puck: Puck, masks: Masks) -> Size? {
 }
 
 // It's better to score early and to concede late, since less can go wrong and more can go right.
-fn Trial.goal_worth(self, tick: Int) -> Int {
-  goal_points - waiting_cost * (tick - @start + @exposed_ticks)
+fn Trial.goal_worth(self, scene: Scene) -> Int {
+  goal_points - waiting_cost * (scene.tick - @start + scene.exposed_ticks)
 }
 
-fn Trial.position_points(self, puck: Puck, masks: Masks) -> Int {
+fn Trial.position_points(self, scene: Scene, masks: Masks) -> Int {
+  puck = scene.puck
   (is_ours, is_theirs) = (masks.playable.has(puck.at), masks.home.has(puck.at))
 
   // A face-off might suit the machine, but it's no fun to play someone who kills the puck.
@@ -130,6 +146,6 @@ fn Trial.position_points(self, puck: Puck, masks: Masks) -> Int {
   scoring_spot_points
     - distance
     + possession_points * possession
-    - exposure_cost * @exposed_ticks
+    - exposure_cost * scene.exposed_ticks
     - wait
 }
