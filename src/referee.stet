@@ -18,12 +18,16 @@ pub type Call = drop | goal(Side) | dead_puck(Point) | frozen_puck(Point)
 
 pub data Report { call: Call? = none, touched_by: RodId? = none }
 
+// A point of a rod's track.
+data Reacher { rod: RodId, position: Size }
+
 pub type Referee {
   pub readonly score: Score = Score {},
   pub readonly puck: Puck? = none,  // There's none while the players line up for a face-off.
   rng: random.Rng,
   spot: Point = rink.centre,
-  waited: Int = 0,  // the ticks since the whistle, or since the puck came to `spot`
+  reacher: Reacher? = none,  // who last reached a stopped puck, and is tried first
+  waited: Int = 0,           // the ticks since the whistle, or since the puck came to `spot`
 }
   claim if @puck is some(puck) { rink.has_room(puck.at, rink.puck_radius) }
 
@@ -67,29 +71,47 @@ pub fn Referee.run_tick(edit self, layout: Layout, lineup: Lineup) -> Report {
   outcome = puck.advance(layout, lineup)
   if not puck.at.is_within(frozen_distance, @spot) { (@spot, @waited) = (puck.at, 0) }
 
-  call = stoppage(layout, puck, outcome.scorer, @waited)
+  is_dead = puck.is_stopped() and not can_reach(layout, puck.at, edit @reacher)
+  call = stoppage(puck.at, outcome.scorer, is_dead, @waited)
   if call is none { @puck = puck } else { (@puck, @waited) = (none, 0) }
   if call == :goal(:home) { @score.home += 1 }
   if call == :goal(:machine) { @score.machine += 1 }
   Report { call, touched_by: outcome.touched_by }
 }
 
-fn stoppage(layout: Layout, puck: Puck, scorer: Side?, ticks_in_one_spot: Int) -> Call? {
+fn stoppage(at: Point, scorer: Side?, is_dead: Bool, ticks_in_one_spot: Int) -> Call? {
   if scorer is some(side) { return :goal(side) }
-  if puck.is_stopped()
-      and not can_reach(layout.home, puck.at)
-      and not can_reach(layout.machine, puck.at) {
-    return :dead_puck(puck.at)
-  }
-
-  if ticks_in_one_spot >= frozen_ticks { :frozen_puck(puck.at) } else { none }
+  if is_dead { return :dead_puck(at) }
+  if ticks_in_one_spot >= frozen_ticks { :frozen_puck(at) } else { none }
 }
 
 // This measures to the puck itself, since a reach mask is only right at the centres of its cells.
-fn can_reach(team: [Rod], at: Point) -> Bool {
-  claim result == not every rod in team { misses(rod, at) }
+// A puck may lie still for hundreds of ticks, so the last answer saves a search in all but the
+// first.
+fn can_reach(layout: Layout, at: Point, edit last: Reacher?) -> Bool {
+  claim result == not is_beyond_reach(layout, at)
 
-  team.any(rod => rod.slot.track.any(point => point.is_within(rod.reach(), at)))
+  if last is some(reacher)
+      and layout.team(reacher.rod.side).get(reacher.rod.index) is some(rod)
+      and rod.slot.track.get(reacher.position) is some(point)
+      and point.is_within(rod.reach(), at) {
+    return true
+  }
+
+  last = find_reacher(layout.home, :home, at) else find_reacher(layout.machine, :machine, at)
+  last is not none
+}
+
+fn find_reacher(team: [Rod], side: Side, at: Point) -> Reacher? {
+  claim (result is none) == every rod in team { misses(rod, at) }
+
+  for index, rod in team {
+    if rod.slot.track.find_where(point => point.is_within(rod.reach(), at)) is some(position) {
+      return Reacher { rod: RodId { side, index }, position }
+    }
+  }
+
+  none
 }
 
 // The puck lands at centre ice, and skids a little way in a direction that nobody can foresee.
