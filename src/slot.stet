@@ -1,11 +1,10 @@
 // A slot in the ice, and the player that slides and spins in it.
 import ./geometry { Angle, Point, mm }
+import ./nearest { Finder }
 
 // The most that a rod can move in one tick, in millimetres and in degrees.
 pub const max_slide = 8
 pub const max_spin = 16
-
-const samples = 24
 
 pub type Slide = Int where -max_slide <= it <= max_slide
 pub type Spin = Int where -max_spin <= it <= max_spin
@@ -22,7 +21,8 @@ pub data Pose { position: Size, angle: Angle }
 
 // A slot runs in straight lines from corner to corner. The track has a point about every
 // millimetre.
-pub type Slot { corners: List<Point>, pub readonly track: List<Point> } where track.size > 0
+pub type Slot { corners: List<Point>, pub readonly track: List<Point>, finder: Box<Finder> }
+  where track.size > 0
   claim every point in @track { is_on_line(@corners, point) }
 
 spec fn is_on_line(corners: [Point], point: Point) -> Bool {
@@ -49,7 +49,7 @@ pub fn Slot.new(take corners: List<Point>) -> Slot {
     }
   }
 
-  Slot { corners, track }
+  Slot { corners, finder: Box.of(Finder(track)), track }
 }
 
 fn part_way(a: Point, b: Point, step: Int, steps: Int) -> Point {
@@ -77,24 +77,8 @@ proof fn rounding_is_small(x: Int, y: Int, step: Int, steps: Int) {
 
 pub fn Slot.last_position(self) -> Size { @track.size - 1 }
 
-// Returns the position that's about the nearest to a point. It takes a coarse look and then a fine
-// one, so that a long slot costs no more than a short one.
-pub fn Slot.nearest(self, point: Point) -> Size {
-  stride = @track.size.ceil_div(samples)
-  coarse = @nearest_sample(point, 0, @track.size, stride)
-  from = max(coarse - stride, 0)
-  @nearest_sample(point, from, min(coarse + stride + 1, @track.size), stride.ceil_div(samples / 2))
-}
-
-fn Slot.nearest_sample(self, point: Point, from: Size, to: Size, stride: Int) -> Size {
-  var best = from, least = Int.max_value()
-  for position in from..to by stride {
-    gap = @track[position].minus(point)
-    if gap.dot(gap) < least { (best, least) = (position, gap.dot(gap)) }
-  }
-
-  best
-}
+// Returns the position that's about the nearest to a point.
+pub fn Slot.nearest(self, point: Point) -> Size { @finder.nearest(point) }
 
 // Returns the player after a push. A rod that's pushed past the end of its slot stops there.
 pub fn Slot.moved(self, player: Player, push: Push) -> Player {

@@ -1,3 +1,4 @@
+import random
 import ./geometry { millimetres }
 
 fn bent() -> Slot {
@@ -34,4 +35,38 @@ test "the nearest position is found" {
   expect bent().nearest(millimetres(0, 0)) == 0 and bent().nearest(millimetres(500, 500)) == 150
   expect bent().nearest(millimetres(133, 20)) == 33
   expect Slot([millimetres(9, 9)]).nearest(millimetres(50, 50)) == 0
+}
+
+fn plain_nearest(track: [Point], point: Point) -> Int {
+  stride = track.size.ceil_div(24)
+  coarse = plain_look(track, point, 0, track.size, stride)
+  to = min(coarse + stride + 1, track.size)
+  plain_look(track, point, max(coarse - stride, 0), to, stride.ceil_div(12))
+}
+
+fn plain_look(track: [Point], point: Point, from: Int, to: Int, stride: Int) -> Int {
+  var best = from, least = Int.max_value()
+  for position in from..to by stride {
+    gap = track[position].minus(point)
+    if gap.dot(gap) < least { (best, least) = (position, gap.dot(gap)) }
+  }
+
+  best
+}
+
+// Whole millimetres, and slots that double back, make for many ties.
+test "the vector search for the nearest position agrees with a plain one" (seed: u32) {
+  var rng = random.new(seed)
+  size = [3, 40, 512][rng.below(3)]
+  var corners = List<Point>()
+  for _ in 0..rng.between(1, 4) {
+    corners.push(millimetres(rng.below(2 * size), size * rng.below(2)))
+  }
+
+  slot = Slot(corners)
+  for _ in 0..50 {
+    grain = if rng.below(2) == 0 { mm / 2 } else { 1 }
+    point = Point { x: rng.below(2 * size * mm) / grain * grain, y: rng.below(size * mm) }
+    expect slot.nearest(point) == plain_nearest(slot.track, point)
+  }
 }
