@@ -1,4 +1,4 @@
-// Fixed-point geometry. No float is used while a game runs, so it's the same on every computer.
+// Fixed-point geometry. No answer depends on how floats round, so a game is the same everywhere.
 import math { tau }
 
 // Lengths are in 1,024ths of a millimetre.
@@ -60,11 +60,18 @@ pub fn turn_between(from: Angle, to: Angle) -> Int {
   (to - from + 180).floor_mod(360) - 180
 }
 
-// Returns the vector's angle, to within a degree, by a binary search of its half of the circle.
+// Returns the vector's angle, to within a degree. That's the last direction in its half of the
+// circle that it isn't anticlockwise from.
 pub fn Point.bearing(self) -> Angle {
-  first = if @y >= 0 { 0 } else { 180 }
-  passed = directions[first + 1..first + 180].partition_point(way => @dot(way.quarter_turn()) >= 0)
-  first + passed
+  first = 180 * Int(@y < 0)
+  if self == zero { return 179 }
+
+  // This guess is out by less than a quarter of a degree, so the answer is one of two.
+  (across, down) = (F32(if @y < 0 { -@x } else { @x }), F32(@y.abs()))
+  lean = (across.abs() - down) / (across.abs() + down)
+  from_upright = 45.0 + lean * (45.0 + 15.64 * (1.0 - lean.abs()))
+  guess = first + (90.5 - from_upright.copysign(across)).to_int_clamped(1, 179)
+  guess - Int(@dot(directions[guess].quarter_turn()) < 0)
 }
 
 expect direction(0) == Point { x: unit, y: 0 } and direction(270) == Point { x: 0, y: -unit }
@@ -74,6 +81,19 @@ expect millimetres(30, 40).length() == 50 * mm
 test "a direction's bearing is its angle" {
   for angle in 0..360 {
     expect turn_between(angle, direction(angle).bearing()).abs() <= 1
+  }
+}
+
+test "a bearing is what a plain search finds" (x: i16, y: i16, angle: Angle) {
+  for vector in [
+    Point { x, y },
+    Point { x: x % 2, y: y % 2 },
+    direction(angle),
+    Point { x, y: y % 2 },
+  ] {
+    first = if vector.y >= 0 { 0 } else { 180 }
+    ways = directions[first + 1..first + 180]
+    expect vector.bearing() == first + ways.count(way => vector.dot(way.quarter_turn()) >= 0)
   }
 }
 

@@ -58,7 +58,7 @@ pub type Planner {
   start: Start,  // tick `due`, where each trial begins
   scene: Scene,
   trial: Trial,
-  forecast: Forecast = Forecast {},
+  forecast: Forecast = Forecast(),
   masks: Masks,
   rng: random.Rng,
 }
@@ -180,7 +180,7 @@ fn Planner.catch_up(edit self, layout: Layout, view: View, until: Int) -> Int {
   } else if @scene.tick == @due {
     (@start.tick, @start.puck) = (@due, @scene.puck)
     @base = jobs.covering(layout.machine, @start.hands, @scene.puck.at, @best.rating.puck)
-    @forecast.size = 0
+    @forecast.clear()
     @begin_trial(layout, :forecasting, @base.standing_still(@scene.lineup.machine))
   }
 
@@ -222,8 +222,7 @@ fn Planner.end_trial(edit self, layout: Layout, rating: Rating) {
   } else if @plan.stroke is some(stroke) and stroke.end > @due {
     @begin_trial(layout, :trying, @plan)
   } else {
-    has_chance = @forecast.path[..@forecast.size].any(point => @masks.machine.has(point))
-    @phase = if has_chance { :proposing } else { :resting }
+    @phase = if @forecast.crosses(@masks.machine) { :proposing } else { :resting }
   }
 }
 
@@ -240,7 +239,7 @@ fn Planner.propose(edit self, layout: Layout, steps: Int) -> Int {
       @base,
       @start,
       @scene.lineup.machine,
-      @forecast,
+      edit @forecast,
       layout.machine,
       @masks.sticks,
       @power,

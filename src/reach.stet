@@ -4,9 +4,12 @@ import ./layout { Layout, Rod }
 import ./rink
 
 // The rink is 128 cells long and 64 wide, so one word holds a whole column.
-pub const cell_size = 8 * mm
+const cell_bits = 13
+pub const cell_size = 1 << cell_bits
 pub const columns = rink.length / cell_size
 pub const rows = 64
+
+expect cell_size == 8 * mm
 
 // A set of cells. A cell stands for a puck at its centre.
 pub type Mask { words: [u64; columns] = [0; columns] }
@@ -17,7 +20,7 @@ pub fn cell_centre(column: Int, row: Int) -> Point {
 
 // The point has to be inside the rink.
 pub inline fn Mask.has(self, point: Point) -> Bool {
-  (@words[point.x / cell_size] >> (point.y / cell_size)) & 1 == 1
+  (@words[point.x >> cell_bits] >> (point.y >> cell_bits)) & 1 == 1
 }
 
 pub fn Mask.count(self) -> Int { @words.sum(word => word.count_ones()) }

@@ -15,12 +15,30 @@ const full_swing = 120
 // In degrees a tick.
 const softest_swing = 4
 
+// A rod, and the position in its slot that's nearest to some point.
+data Approach { rod: Size = 0, position: Size = 0 }
+
+// The sticks that reach one point of the forecast. It's worked out when a proposal first needs it.
+data Chance {
+  first: Approach = Approach {},  // by the first of those rods
+  other: Approach = Approach {},  // by whichever other one was last asked about
+  last_rod: Size = 0,
+}
+
+type Survey = unknown | out_of_reach | in_reach
+
 // The puck's path if the machine stands still, with a point for the start of each tick.
-pub data Forecast {
+pub type Forecast {
   path: [Point; trial.horizon] = [geometry.zero; trial.horizon],
   size: Size = 0,
-  ends_at_rest: Bool = false,
+  pub ends_at_rest: Bool = false,
+  surveys: [Survey; trial.horizon] = [:unknown; trial.horizon],
+  chances: [Chance; trial.horizon] = [Chance {}; trial.horizon],
 }
+
+pub fn Forecast.new() -> Forecast { Forecast {} }
+
+pub fn Forecast.clear(edit self) { (@size, @surveys) = (0, [:unknown; trial.horizon]) }
 
 pub fn Forecast.add(edit self, point: Point) {
   if @size == trial.horizon { return }
@@ -28,13 +46,15 @@ pub fn Forecast.add(edit self, point: Point) {
   @size += 1
 }
 
+pub fn Forecast.crosses(self, mask: Mask) -> Bool { @path[..@size].any(point => mask.has(point)) }
+
 // Picks a point of the forecast, and a stick that reaches it. Returns a plan to hit the puck there,
 // if a hand can have that stick ready in time.
-pub fn propose(
+pub inline fn propose(
   base: Plan,
   start: Start,
   players: [Player],
-  forecast: Forecast,
+  edit forecast: Forecast,
   rods: [Rod],
   masks: [Mask],
   power: Power,
@@ -42,43 +62,81 @@ pub fn propose(
 ) -> Plan? {
   moment = rng.below(forecast.size)
   target = forecast.path[moment]
-  rod = try reaching_rod(masks, target, rng.below(rods.size))
-  position = try stance(rods[rod], target, edit rng)
+  approach = try forecast.approach(moment, rods, masks, rng.below(rods.size))
+  rod = approach.rod
+  position = try stance(rods[rod], approach.position, target, edit rng)
 
   // A swing at full power is tried more often than any one softer swing.
   speed = min(rng.between(softest_swing, power + power / 4), power)
-  spin = if rng.below(2) == 0 { speed } else { -speed }
-  bearing = target.minus(rods[rod].slot.track[position]).bearing()
-  pose = Pose { position, angle: geometry.turned(bearing, -backswing * spin.sign()) }
+  way = 1 - 2 * rng.below(2)
 
   hand = Int(start.hands.ticks_to_reach(1, rod) < start.hands.ticks_to_reach(0, rod))
-  ready = start.hands.ticks_to_reach(hand, rod) + players[rod].ticks_to(pose)
-  on_time = moment - backswing * 2 / 3 / spin.abs()
-  is_waiting = forecast.ends_at_rest and target.is_within(4 * mm, forecast.path[forecast.size - 1])
-  if ready > (if is_waiting { trial.horizon } else { on_time }) { return none }
+  arrival = start.hands.ticks_to_reach(hand, rod)
+  on_time = moment - backswing * 2 / 3 / speed
+  is_waiting = forecast.ends_at_rest & target.is_within(4 * mm, forecast.path[forecast.size - 1])
+  latest = if is_waiting { trial.horizon } else { on_time }
+
+  // Most proposals that are too late would be so even if the stick had no turning to do.
+  if arrival + (position - players[rod].position).abs().ceil_div(slot.max_slide) > latest {
+    return none
+  }
+
+  bearing = target.minus(rods[rod].slot.track[position]).bearing()
+  pose = Pose { position, angle: geometry.turned(bearing, -backswing * way) }
+  ready = arrival + players[rod].ticks_to(pose)
+  if ready > latest { return none }
 
   begin = start.tick + max(ready, on_time)
   slide = if rng.below(2) == 0 { 0 } else { rng.between(-power / 2, power / 2) }
-  end = begin + full_swing.ceil_div(spin.abs())
+  end = begin + full_swing.ceil_div(speed)
   base.with_stroke(
     Job { rod, pose },
-    Stroke { hand, start: begin, end, push: Push { slide, spin } },
+    Stroke { hand, start: begin, end, push: Push { slide, spin: way * speed } },
   )
 }
 
-// Searches round from `first`, so that where sticks share some ice, each of them gets tried.
-fn reaching_rod(masks: [Mask], target: Point, first: Size) -> Size? {
-  for offset in 0..masks.size {
-    rod = (first + offset) % masks.size
-    if masks[rod].has(target) { return rod }
+// Searches round from rod `from`, so that where sticks share some ice, each of them gets tried.
+inline fn Forecast.approach(
+  edit self,
+  moment: Size,
+  rods: [Rod],
+  masks: [Mask],
+  from: Size,
+) -> Approach? {
+  if @surveys[moment] is :unknown { @survey(moment, rods, masks) }
+  if @surveys[moment] is :out_of_reach { return none }
+  edit chance = @chances[moment]
+  if (from <= chance.first.rod) | (from > chance.last_rod) { return chance.first }
+
+  var rod = from
+  while not masks[rod].has(@path[moment]) { rod += 1 }
+  if chance.other.rod != rod {
+    chance.other = Approach { rod, position: rods[rod].slot.nearest(@path[moment]) }
   }
 
-  none
+  chance.other
+}
+
+fn Forecast.survey(edit self, moment: Size, rods: [Rod], masks: [Mask]) {
+  target = @path[moment]
+  var first_rod = masks.size, last_rod = 0
+  for rod, mask in masks {
+    reaches = mask.has(target)
+    first_rod = min(first_rod, if reaches { rod } else { masks.size })
+    last_rod = if reaches { rod } else { last_rod }
+  }
+
+  if first_rod == masks.size {
+    @surveys[moment] = :out_of_reach
+    return
+  }
+
+  first = Approach { rod: first_rod, position: rods[first_rod].slot.nearest(target) }
+  (@surveys[moment], @chances[moment]) = (:in_reach, Chance { first, other: first, last_rod })
 }
 
 // Picks somewhere in the slot to hit the target from. Each place sends the puck a different way.
-fn stance(rod: Rod, target: Point, edit rng: random.Rng) -> Size? {
-  nearest = rod.slot.nearest(target)
+inline fn stance(rod: Rod, nearest: Size, target: Point, edit rng: random.Rng) -> Size? {
   spread = rod.reach() / mm
   position = rng.between(max(nearest - spread, 0), min(nearest + spread, rod.slot.last_position()))
   if rod.slot.track[position].is_within(rod.reach(), target) { position } else { none }
