@@ -3,16 +3,20 @@
 import masks
 import cpu/simd
 import ./geometry { Point, mm, unit }
-import ./path { Lanes, Path, lanes, least }
+import ./path { Lanes, Path, Substeps, lanes, least }
+import ./puck { substeps }
 import ./slot { Player, Pose, Push, Slot, max_slide, max_spin }
 
 // A mover is good for this many ticks, so anything that comes later is as good as never.
 pub const lifetime = 512
 const farthest = max_slide * lifetime
 
-pub type Ticks = Int where 0 <= it <= lifetime
-type Offset = Int where -farthest <= it <= farthest
-type Turn = Int where -180 <= it <= 180
+// Sixteen-bit numbers make for quicker vector code.
+pub type Ticks = i16 where 0 <= it <= lifetime
+type Offset = i16 where -farthest <= it <= farthest
+type Turn = i16 where -180 <= it <= 180
+type Slide = i16 where -max_slide <= it <= max_slide
+type Spin = i16 where -max_spin <= it <= max_spin
 
 // From tick `arrival`, the player heads for its pose. From `swing_start` until `swing_end`, it gets
 // the same push in each tick. The ticks count from the mover's start, and the offsets from
@@ -25,11 +29,22 @@ pub type Mover {
   pose_turn: Turn = 0,
   swing_start: Ticks = 0,
   swing_end: Ticks = 0,
-  push: Push = Push {},
+  slide: Slide = 0,
+  spin: Spin = 0,
   lowest: Offset = 0,  // the ends of the slot
   highest: Offset = 0,
   pub readonly settles: Ticks = 0,  // It's still from this tick on.
 }
+
+// Where a mover is after each of 16 ticks, and how it moved in that tick.
+pub type Moves {
+  offset: [i16; lanes] = [0; lanes],
+  turn: [i16; lanes] = [0; lanes],
+  slide: [i16; lanes] = [0; lanes],
+  spin: [i16; lanes] = [0; lanes],
+}
+
+pub fn Moves.new() -> Moves { Moves {} }
 
 pub fn Mover.still(rod: Size, origin: Player) -> Mover { Mover { rod, origin } }
 
@@ -41,20 +56,20 @@ pub inline fn Mover.heading_for(
   arrival: Int,
   deadline: Int,
 ) -> Mover {
-  start = within_lifetime(arrival)
-  ticks = max(within_lifetime(deadline) - start, 0)
+  start = Int(within_lifetime(arrival))
+  ticks = max(Int(within_lifetime(deadline)) - start, 0)
   offset = (pose.position - origin.position).clamp(-max_slide * ticks, max_slide * ticks)
   turn = geometry.turn_between(origin.angle, pose.angle).clamp(-max_spin * ticks, max_spin * ticks)
   needed = max(offset.abs().ceil_div(max_slide), turn.abs().ceil_div(max_spin))
   Mover {
     rod,
     origin,
-    arrival: start,
-    pose_offset: offset,
-    pose_turn: turn,
-    lowest: min(offset, 0),
-    highest: max(offset, 0),
-    settles: if needed == 0 { 0 } else { start + needed },
+    arrival: i16(start),
+    pose_offset: i16(offset),
+    pose_turn: i16(turn),
+    lowest: i16(min(offset, 0)),
+    highest: i16(max(offset, 0)),
+    settles: i16(if needed == 0 { 0 } else { start + needed }),
   }
 }
 
@@ -62,40 +77,51 @@ pub inline fn Mover.heading_for(
 pub inline fn Mover.swing(edit self, slot: Slot, push: Push, start: Int, end: Int) {
   @swing_start = max(within_lifetime(start), @arrival)
   @swing_end = max(within_lifetime(end), @swing_start)
-  @push = push
-  @lowest = max(-@origin.position, -farthest)
-  @highest = min(slot.last_position() - @origin.position, farthest)
+  (@slide, @spin) = (i16(push.slide), i16(push.spin))
+  @lowest = i16(max(-@origin.position, -farthest))
+  @highest = i16(min(slot.last_position() - @origin.position, farthest))
   @settles = @swing_end
 }
 
-inline fn within_lifetime(ticks: Int) -> Ticks { ticks.clamp(0, lifetime) }
+inline fn within_lifetime(ticks: Int) -> Ticks { i16(ticks.clamp(0, lifetime)) }
 
-type LaneTicks = i32 where 0 <= it <= lifetime + lanes
+type LaneTicks = i16 where 0 <= it <= lifetime + lanes
 
-// How far the player has slid and turned after this many ticks. It's in i32s to fill a vector.
-inline fn Mover.progress(self, ticks: LaneTicks) -> (i32, i32) {
-  heading = max(ticks - i32(@arrival), 0)
-  swinging = max(min(ticks, i32(@swing_end)) - i32(@swing_start), 0)
-  to_pose = min(max(i32(@pose_offset), -max_slide * heading), max_slide * heading)
-  turn = min(max(i32(@pose_turn), -max_spin * heading), max_spin * heading)
-  offset = min(max(to_pose + i32(@push.slide) * swinging, i32(@lowest)), i32(@highest))
-  (offset, turn + i32(@push.spin) * swinging)
+// How far the player has slid and turned after this many ticks.
+inline fn Mover.progress(self, ticks: LaneTicks) -> (i16, i16) {
+  heading = max(ticks - @arrival, 0)
+  swinging = max(min(ticks, @swing_end) - @swing_start, 0)
+  (most_slide, most_spin) = (max_slide * heading, max_spin * heading)
+  to_pose = min(max(@pose_offset, -most_slide), most_slide)
+  turn = min(max(@pose_turn, -most_spin), most_spin)
+  (min(max(to_pose + @slide * swinging, @lowest), @highest), turn + @spin * swinging)
 }
 
 // Returns the player standing where it is after this many ticks.
-pub inline fn Mover.after(self, ticks: Ticks) -> Player {
-  (offset, turn) = @progress(i32(ticks))
+pub inline fn Mover.after(self, ticks: Int) -> Player {
+  (offset, turn) = @progress(i16(ticks))
   Player { position: @origin.position + offset, angle: geometry.turned(@origin.angle, turn) }
 }
 
-// Returns the player as this tick leaves it, with its motion in the tick.
-pub inline fn Mover.during(self, tick: Ticks) -> Player {
-  (last_offset, last_turn) = @progress(i32(tick))
-  (offset, turn) = @progress(i32(tick) + 1)
+// Returns its moves in the 16 ticks from `now`.
+pub inline fn Mover.moves(self, now: Ticks) -> Moves {
+  var moves = Moves {}
+  for k in 0..lanes {
+    (last_offset, last_turn) = @progress(now + i16(k))
+    (offset, turn) = @progress(now + i16(k) + 1)
+    (moves.offset[k], moves.turn[k]) = (offset, turn)
+    (moves.slide[k], moves.spin[k]) = (offset - last_offset, turn - last_turn)
+  }
+
+  moves
+}
+
+// Returns the player as one of those ticks leaves it.
+pub inline fn Mover.during(self, moves: Moves, tick: Int) -> Player {
   Player {
-    position: @origin.position + offset,
-    angle: geometry.turned(@origin.angle, turn),
-    motion: Push { slide: offset - last_offset, spin: turn - last_turn },
+    position: @origin.position + moves.offset[tick],
+    angle: geometry.turned(@origin.angle, moves.turn[tick]),
+    motion: Push { slide: moves.slide[tick], spin: moves.spin[tick] },
   }
 }
 
@@ -117,41 +143,76 @@ const packed_directions: List<Packed> = List.filled_by(3 * 360, degrees => {
 inline fn low_half(pair: Packed) -> F32 { F32(i32(pair & 0xffff)) }
 inline fn high_half(pair: Packed) -> F32 { F32(i32(pair >> 16)) }
 
-// Returns the ticks of the path in which the player might touch the puck. The path begins at `now`.
-pub inline fn Mover.near_path(self, track: [Packed], stick: Int, now: Ticks, ahead: Path) -> Lanes {
+// The part of the player that the puck might touch: a body at a place, with a stick that points one
+// way. The margins allow for how far they move.
+inline fn is_near(
+  place: Packed,
+  way: Packed,
+  stick: F32,
+  x: F32,
+  y: F32,
+  margin: F32,
+  spun: F32,
+) -> Bool {
+  across = low_half(place).mul_add(F32(-place_step), x)
+  down = high_half(place).mul_add(F32(-place_step), y)
+  cos = low_half(way).mul_add(1.0 / F32(unit), -1.0)
+  sin = high_half(way).mul_add(1.0 / F32(unit), -1.0)
+  blade_margin =
+    (spun * radians_per_degree).mul_add(least(across.abs() + down.abs(), stick), margin)
+  path.is_near_player(across, down, cos, sin, stick, margin, blade_margin)
+}
+
+const radians_per_degree = F32(0.0175)
+
+// Returns the ticks of the path in which these moves might touch the puck.
+pub inline fn Mover.near_path(
+  self,
+  moves: Moves,
+  track: [Packed],
+  stick: Int,
+  ahead: Path,
+) -> Lanes {
   simd.enable_gathers()
   stretch = track[@origin.position + @lowest..=@origin.position + @highest]
   var position = [i32(0); lanes], angle = [i32(0); lanes]
   var slid = [F32(0); lanes], spun = [F32(0); lanes]
   for k in 0..lanes {
-    (last_offset, last_turn) = @progress(i32(now) + i32(k))
-    (offset, turn) = @progress(i32(now) + i32(k) + 1)
-
     // The substeps cover the last three quarters of the move. This is the middle of that, and how
     // far they are from it.
-    (slide, spin) = (offset - last_offset, turn - last_turn)
-    position[k] = offset - ((3 * slide + 4) >> 3) - i32(@lowest)
-    angle[k] = i32(@origin.angle) + 360 + turn - ((3 * spin + 4) >> 3)
-    slid[k] = F32((3 * slide.abs() + 4) >> 3)
-    spun[k] = F32((3 * spin.abs() + 4) >> 3)
+    (slide, spin) = (moves.slide[k], moves.spin[k])
+    position[k] = i32(moves.offset[k] - three_eighths(slide) - @lowest)
+    angle[k] = i32(i16(@origin.angle + 360) + moves.turn[k] - three_eighths(spin))
+    (slid[k], spun[k]) =
+      (F32(i32(three_eighths(max(slide, -slide)))), F32(i32(three_eighths(max(spin, -spin)))))
   }
 
   var places = [Packed(0); lanes], ways = [Packed(0); lanes]
   for k in 0..lanes { places[k] = stretch[Int(position[k])] }
   for k in 0..lanes { ways[k] = packed_directions[Int(angle[k])] }
-
-  length = F32(stick)
   masks.bitmask_x16(k => {
-    x = low_half(places[k]).mul_add(F32(-place_step), ahead.x[k])
-    y = high_half(places[k]).mul_add(F32(-place_step), ahead.y[k])
-    cos = low_half(ways[k]).mul_add(1.0 / F32(unit), -1.0)
-    sin = high_half(ways[k]).mul_add(1.0 / F32(unit), -1.0)
-
     // Neighbouring points of a track can be a little over a millimetre apart.
     margin = slid[k].mul_add(F32(mm + 3), ahead.margin[k])
-    arc = spun[k] * least(x.abs() + y.abs(), length)
-    path.is_near_player(x, y, cos, sin, length, margin, arc.mul_add(radians_per_degree, margin))
+    is_near(places[k], ways[k], F32(stick), ahead.x[k], ahead.y[k], margin, spun[k])
   })
 }
 
-const radians_per_degree = F32(0.0175)
+inline fn three_eighths(amount: i16) -> i16 { (3 * amount + 4) >> 3 }
+
+// Returns the substeps of one tick in which a player might touch the puck.
+pub inline fn near_substeps(player: Player, track: [Packed], stick: Int, ends: Substeps) -> Lanes {
+  var places = [Packed(0); substeps], ways = [Packed(0); substeps]
+  for k in 0..substeps {
+    left = substeps - 1 - k
+    places[k] = track[player.position - player.motion.slide * left / substeps]
+    ways[k] = packed_directions[player.angle + 360 - player.motion.spin * left / substeps]
+  }
+
+  var found: u32 = 0
+  for k in 0..substeps {
+    may_touch = is_near(places[k], ways[k], F32(stick), ends.x[k], ends.y[k], 0.0, 0.0)
+    found |= if may_touch { u32(1) << k } else { 0 }
+  }
+
+  u16(found)
+}

@@ -12,7 +12,6 @@ pub type Group {
   sin: Row = [0.0; lanes],
   stick: Row = [0.0; lanes],
   standing: Lanes = 0,
-  pub readonly moving: Lanes = 0,  // the players who aren't where their lanes say
 }
 
 // The players are numbered from 0, and each group has 16 of them.
@@ -31,14 +30,12 @@ pub inline fn Obstacles.place(edit self, number: Size, rod: Rod, player: Player)
   (group.x[lane], group.y[lane], group.stick[lane]) = (F32(at.x), F32(at.y), F32(rod.stick))
   (group.cos[lane], group.sin[lane]) = (F32(stick.x) / F32(unit), F32(stick.y) / F32(unit))
   group.standing |= u16(1) << lane
-  group.moving &= ~(u16(1) << lane)
 }
 
-// Says that a player is on the move.
+// Says that a player is on the move, and leaves it out.
 pub inline fn Obstacles.lift(edit self, number: Size) {
   edit group = @groups[number / lanes]
   group.standing &= ~(u16(1) << (number % lanes))
-  group.moving |= u16(1) << (number % lanes)
 }
 
 // Returns the ticks of the ray's path in which the puck might touch a standing player.
@@ -81,8 +78,7 @@ inline fn shortfall(middle: F32, tip: F32) -> F32 {
 }
 
 // Returns the standing players who might touch a puck that's here.
-pub inline fn Group.near(self, at: Point) -> Lanes {
-  (x, y) = (F32(at.x), F32(at.y))
+pub inline fn Group.near(self, x: F32, y: F32) -> Lanes {
   @standing & masks.bitmask_x16(k => {
     path.is_near_player(x - @x[k], y - @y[k], @cos[k], @sin[k], @stick[k], 0.0, 0.0)
   })

@@ -5,7 +5,7 @@
 import masks
 import ./geometry { Point, mm }
 import ./layout { blade_radius, body_radius }
-import ./puck { Puck, friction }
+import ./puck { Glide, friction, substeps }
 import ./rink
 
 pub const lanes = 16
@@ -32,23 +32,25 @@ pub const most_drift = drift * F32(lanes * (lanes + 1))
 pub data Path { x: Row = [0.0; lanes], y: Row = [0.0; lanes], margin: Row = [0.0; lanes] }
 
 // The line that the puck follows if it touches nothing. `cos` and `sin` are its direction.
-pub data Ray { x: F32, y: F32, cos: F32, sin: F32, speed: F32 }
+pub data Ray { x: F32, y: F32, cos: F32, sin: F32, speed: F32, moving_ticks: F32 }
 
-pub inline fn Ray.new(puck: Puck) -> Ray {
-  (x, y) = (F32(puck.velocity.x), F32(puck.velocity.y))
-  speed = x.mul_add(x, y * y).sqrt()
+pub inline fn Ray.new(at: Point, velocity: Point) -> Ray {
+  // A puck that's stopped may as well point along the rink.
+  (x, y) = (F32(velocity.x) + 0.001, F32(velocity.y))
+  speed = squared(x, y).sqrt()
   Ray {
-    x: F32(puck.at.x),
-    y: F32(puck.at.y),
-    cos: if speed == 0.0 { 1.0 } else { x / speed },
-    sin: y / most(speed, 1.0),
+    x: F32(at.x),
+    y: F32(at.y),
+    cos: x / speed,
+    sin: y / speed,
     speed,
+    moving_ticks: (speed * (1.0 / F32(friction))).floor(),
   }
 }
 
 // How far the puck slides in this many ticks.
 pub inline fn Ray.distance(self, ticks: F32) -> F32 {
-  moving = least(ticks, (@speed * (1.0 / F32(friction))).floor())
+  moving = least(ticks, @moving_ticks)
   moving * moving.mul_add(F32(-2 * friction), @speed.mul_add(4.0, F32(-2 * friction)))
 }
 
@@ -68,22 +70,48 @@ pub inline fn Ray.path(self) -> Path {
 
 // Returns the ticks in which the puck might touch the boards, or touch or enter a net.
 pub inline fn Path.near_rink(self) -> Lanes {
-  masks.bitmask_x16(k => {
-    (x, y) = ((@x[k] - F32(rink.centre.x)).abs(), (@y[k] - F32(rink.centre.y)).abs())
-    gap = @margin[k] + F32(rink.puck_radius + slack)
-    past_corner = squared(
-      most(x - F32(rink.centre.x - rink.corner_radius), 0.0),
-      most(y - F32(rink.centre.y - rink.corner_radius), 0.0),
-    )
+  masks.bitmask_x16(k => is_near_rink(@x[k], @y[k], @margin[k]))
+}
 
-    from_net = squared(
-      x - least(most(x, F32(rink.goal_line)), F32(rink.net_back)),
-      most(y - F32(rink.net_side), 0.0),
-    )
+// Where each substep of one tick leaves the puck.
+pub data Substeps { x: [F32; substeps] = [0.0; substeps], y: [F32; substeps] = [0.0; substeps] }
 
-    room = F32(rink.corner_radius) - gap
-    (past_corner > room * room) | (from_net < gap * gap)
-  })
+// The puck is at this point as substep `first` begins.
+pub inline fn Substeps.new(at: Point, velocity: Point, first: Int) -> Substeps {
+  (x, y) = (F32(at.x - first * velocity.x), F32(at.y - first * velocity.y))
+  var ends = Substeps {}
+  for k in 0..substeps {
+    ends.x[k] = F32(velocity.x).mul_add(F32(k + 1), x)
+    ends.y[k] = F32(velocity.y).mul_add(F32(k + 1), y)
+  }
+
+  ends
+}
+
+pub inline fn Substeps.near_rink(self) -> Lanes {
+  var found: u32 = 0
+  for k in 0..substeps {
+    found |= if is_near_rink(@x[k], @y[k], 0.0) { u32(1) << k } else { 0 }
+  }
+
+  u16(found)
+}
+
+inline fn is_near_rink(at_x: F32, at_y: F32, margin: F32) -> Bool {
+  (x, y) = ((at_x - F32(rink.centre.x)).abs(), (at_y - F32(rink.centre.y)).abs())
+  gap = margin + F32(rink.puck_radius + slack)
+  past_corner = squared(
+    most(x - F32(rink.centre.x - rink.corner_radius), 0.0),
+    most(y - F32(rink.centre.y - rink.corner_radius), 0.0),
+  )
+
+  from_net = squared(
+    x - least(most(x, F32(rink.goal_line)), F32(rink.net_back)),
+    most(y - F32(rink.net_side), 0.0),
+  )
+
+  room = F32(rink.corner_radius) - gap
+  (past_corner > room * room) | (from_net < gap * gap)
 }
 
 // Whether a puck at x,y from a player might touch the body, or a stick that points along cos,sin.

@@ -135,7 +135,7 @@ fn Planner.work(edit self, layout: Layout, view: View, steps: Int) -> Int {
     return @catch_up(layout, view, min(from + steps, @due)) - from
   }
 
-  if @phase is :forecasting { @forecast.add(@scene.puck.at) }
+  if @phase is :forecasting { @forecast.add(@scene.puck().at) }
   until = from + if @phase is :forecasting { 1 } else { steps }
   rating = @trial.advance(edit @scene, layout, @masks, until) else return until - from
   taken = @scene.tick - from
@@ -178,8 +178,8 @@ fn Planner.catch_up(edit self, layout: Layout, view: View, until: Int) -> Int {
   if is_goal {
     @await_face_off(layout, @start.hands)
   } else if @scene.tick == @due {
-    (@start.tick, @start.puck) = (@due, @scene.puck)
-    @base = jobs.covering(layout.machine, @start.hands, @scene.puck.at, @best.rating.puck)
+    (@start.tick, @start.puck) = (@due, @scene.puck())
+    @base = jobs.covering(layout.machine, @start.hands, @scene.puck().at, @best.rating.puck)
     @forecast.clear()
     @begin_trial(layout, :forecasting, @base.standing_still(@scene.lineup.machine))
   }
@@ -213,7 +213,7 @@ fn Planner.end_trial(edit self, layout: Layout, rating: Rating) {
   }
 
   if is_best { @best = Rated { plan: @trial.plan, rating } }
-  if @phase is :forecasting { @forecast.ends_at_rest = @scene.puck.is_stopped() }
+  if @phase is :forecasting { @forecast.ends_at_rest = @scene.puck().is_stopped() }
   @scene.rewind(layout, @start.puck)
   if @phase is :trying {
     @phase = :proposing

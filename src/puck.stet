@@ -110,6 +110,8 @@ pub inline fn Glide.new(velocity: Point) -> Glide {
   }
 }
 
+pub inline fn Glide.velocity(self) -> Point { Point { x: @x, y: @y } }
+
 // Does what `Puck.slow_down` does, with no square root. Rounding takes less than 1.5 off the speed,
 // so the new one is the first of three whose square fits.
 pub inline fn Glide.slow_down(edit self) {
@@ -130,7 +132,7 @@ pub inline fn Glide.slow_down(edit self) {
 }
 
 // Whether the player's stick might touch a puck that's within `margin` of a point in this tick.
-inline fn is_near(rod: Rod, player: Player, point: Point, margin: Int) -> Bool {
+pub inline fn is_near(rod: Rod, player: Player, point: Point, margin: Int) -> Bool {
   gap = point.minus(rod.slot.track[player.position])
   max(gap.x.abs(), gap.y.abs()) <= rod.reach() + (slot.max_slide + 1) * mm + margin
 }

@@ -8,9 +8,9 @@ import ./geometry { Point }
 import ./hands { Action, Hands }
 import ./jobs { Hand, Plan }
 import ./layout { Layout, Lineup }
-import ./mover { Mover, Packed, Ticks }
+import ./mover { Mover, Moves, Packed }
 import ./obstacles { Obstacles }
-import ./path { Lanes, Path, Ray, lanes }
+import ./path { Lanes, Path, Ray, Substeps, lanes }
 import ./puck { Glide, Outcome, Puck, RodId, substeps }
 import ./reach { Mask }
 import ./rink
@@ -19,12 +19,14 @@ import ./slot { Player, Push }
 // This is the table as a tick begins.
 pub type Scene {
   pub readonly tick: Int = 0,
-  pub readonly puck: Puck = Puck { at: rink.centre },
+  at: Point = rink.centre,  // the puck
+  glide: Glide = Glide(geometry.zero),
   // how many have ended with the puck in a home player's reach
-  pub readonly exposed_ticks: Int = 0,
+  exposure: Int = 0,  // one less than `exposed_ticks` if the puck is in a home player's reach now
   pub readonly lineup: Lineup,  // It can be out of date for a player who's moving.
   obstacles: Obstacles,
   movers: [Mover; 2],
+  moves: [Moves; 2] = [Moves(); 2],  // from the last look ahead
   is_moving: [Bool; 2] = [false; 2],
   movers_start: Int = 0,
   tracks: List<List<Packed>>,
@@ -42,9 +44,17 @@ pub fn Scene.new(layout: Layout, home_reach: Mask) -> Scene {
   }
 }
 
+pub inline fn Scene.puck(self) -> Puck { Puck { at: @at, velocity: @glide.velocity() } }
+
+inline fn Scene.put(edit self, puck: Puck) { (@at, @glide) = (puck.at, Glide(puck.velocity)) }
+
+// How many ticks of following the plan have ended with the puck in a home player's reach.
+pub inline fn Scene.exposed_ticks(self) -> Int { @exposure + Int(@home_reach.has(@at)) }
+
 // Copies the real table, with all the players standing still.
 pub fn Scene.set(edit self, layout: Layout, tick: Int, puck: Puck, lineup: Lineup) {
-  (@tick, @puck, @is_moving) = (tick, puck, [false; 2])
+  (@tick, @is_moving) = (tick, [false; 2])
+  @put(puck)
   for index, player in lineup.home {
     @lineup.home[index] = Player { ..player, motion: Push {} }
     @obstacles.place(index, layout.home[index], player)
@@ -76,7 +86,7 @@ pub fn Scene.repeat(edit self, layout: Layout, action: Action, ticks: Int) {
 // Has the hands follow a plan, from where they are now. Returns the tick from which each hand that
 // has no stroke to make has brought its rod to its pose.
 pub fn Scene.follow(edit self, layout: Layout, plan: Plan, pair: Hands) -> Int {
-  (@movers_start, @exposed_ticks) = (@tick, 0)
+  (@movers_start, @exposure) = (@tick, -Int(@home_reach.has(@at)))
   var settles = 0
   for hand, job in plan.jobs {
     origin = @lineup.machine[job.rod]
@@ -92,7 +102,7 @@ pub fn Scene.follow(edit self, layout: Layout, plan: Plan, pair: Hands) -> Int {
     } else {
       @movers[hand] = Mover.heading_for(job.rod, origin, job.pose, arrival, mover.lifetime)
       is_too_far = arrival >= mover.lifetime and origin.ticks_to(job.pose) > 0
-      settles = max(settles, if is_too_far { mover.lifetime } else { @movers[hand].settles })
+      settles = max(settles, if is_too_far { mover.lifetime } else { Int(@movers[hand].settles) })
     }
 
     if @movers[hand].settles > 0 { @start_moving(hand) }
@@ -124,11 +134,12 @@ pub fn Scene.rewind(edit self, layout: Layout, puck: Puck) {
     if @movers[hand].settles > 0 { @stand(layout, @movers[hand].rod, @movers[hand].origin) }
   }
 
-  (@tick, @puck, @is_moving) = (@movers_start, puck, [false; 2])
+  (@tick, @is_moving) = (@movers_start, [false; 2])
+  @put(puck)
 }
 
 // Whether the puck is stopped, and it's at least this tick.
-pub inline fn Scene.is_at_rest(self, from: Int) -> Bool { @puck.is_stopped() & (@tick >= from) }
+pub inline fn Scene.is_at_rest(self, from: Int) -> Bool { (@glide.speed == 0) & (@tick >= from) }
 
 // Runs at least one tick, and goes on to tick `until`. It leaves off early after a goal or a touch
 // by the machine, and returns what happened in that tick. It also leaves off when it `is_at_rest`.
@@ -136,95 +147,188 @@ pub simd fn Scene.run(edit self, layout: Layout, until: Int, rests_from: Int) ->
   require @tick < until
 
   loop {
-    ray = Ray(@puck)
-    ahead = ray.path()
-    now = @tick - @movers_start
-    var swiped: Lanes = 0
-    for hand in 0..2 {
-      if not @is_moving[hand] { continue }
-      if now >= @movers[hand].settles {
-        @settle(layout, hand)
-      } else {
-        rod = @movers[hand].rod
-        swiped |= @movers[hand].near_path(@tracks[rod], layout.machine[rod].stick, now, ahead)
+    first = @tick
+    (threats, swipes) = @look_ahead(layout)
+    last = min(until, first + lanes)
+    loop {
+      // It slides through the next tick that's in doubt, and takes that back if the puck touched.
+      doubtful = @tick + (threats >> (@tick - first)).trailing_zeros()
+      @slide(min(doubtful + 1, last) - @tick, rests_from)
+      if @tick > doubtful {
+        lane = doubtful - first
+        from = @at.minus(@glide.velocity().scaled(substeps, 1))
+        watched = [(swipes[0] >> lane) & 1 == 1, (swipes[1] >> lane) & 1 == 1]
+        touch = @first_touch(layout, Substeps(from, @glide.velocity(), 0), 0, lane, watched)
+        if substep_of(touch) < substeps {
+          outcome = @collide(layout, from, touch, lane)
+          is_news = outcome.scorer is not none or outcome.touched_by?.side == :machine
+          if is_news or @tick == until or @is_at_rest(rests_from) { return outcome }
+          break
+        }
       }
-    }
 
-    clear_ticks = (swiped | ahead.near_rink() | @obstacles.near_path(ray, ahead)).trailing_zeros()
-    if clear_ticks > 0 {
-      @slide(min(clear_ticks, until - @tick), rests_from)
       if @tick == until or @is_at_rest(rests_from) { return Outcome {} }
-      if clear_ticks == lanes { continue }
+      if @tick == last { break }
     }
-
-    outcome = @run_tick(layout, (swiped >> clear_ticks) & 1 == 1)
-    is_news = outcome.scorer is not none or outcome.touched_by?.side == :machine
-    if is_news or @tick == until or @is_at_rest(rests_from) { return outcome }
   }
+}
+
+// Returns which of the next 16 ticks the puck might touch something in, and which it might touch
+// each mover in.
+inline fn Scene.look_ahead(edit self, layout: Layout) -> (Lanes, [Lanes; 2]) {
+  now = @tick - @movers_start
+  for hand in 0..2 {
+    if @is_moving[hand] & (now >= @movers[hand].settles) { @settle(layout, hand) }
+  }
+
+  ray = Ray(@at, @glide.velocity())
+  ahead = ray.path()
+  var swipes = [Lanes(0); 2]
+  for hand in 0..2 {
+    if @is_moving[hand] {
+      rod = @movers[hand].rod
+      moves = @movers[hand].moves(i16(now))
+      @moves[hand] = moves
+      swipes[hand] = @movers[hand].near_path(moves, @tracks[rod], layout.machine[rod].stick, ahead)
+    }
+  }
+
+  (swipes[0] | swipes[1] | ahead.near_rink() | @obstacles.near_path(ray, ahead), swipes)
 }
 
 // Runs this many ticks in which the puck touches nothing, or fewer if it comes to rest.
 fn Scene.slide(edit self, ticks: Int, rests_from: Int) {
   hint.no_inline()
-  var glide = Glide(@puck.velocity), at = @puck.at, left = ticks, exposed_ticks = 0
+  var glide = copy @glide, at = @at, left = ticks, exposure = 0
   while left > 0 and glide.speed > 0 {
+    exposure += Int(@home_reach.has(at))
     glide.slow_down()
     at = Point { x: at.x + substeps * glide.x, y: at.y + substeps * glide.y }
-    exposed_ticks += Int(@home_reach.has(at))
     left -= 1
   }
 
-  @puck = Puck { at, velocity: Point { x: glide.x, y: glide.y } }
+  (@at, @glide) = (at, glide)
   @tick += ticks - left
-  idle_ticks = min(left, max(rests_from - @tick, Int(left == ticks)))
-  @tick += idle_ticks
-  @exposed_ticks += exposed_ticks + idle_ticks * Int(@home_reach.has(at))
+  @exposure += exposure
+  if left > 0 {
+    idle_ticks = min(left, max(rests_from - @tick, Int(left == ticks)))
+    @tick += idle_ticks
+    @exposure += idle_ticks * Int(@home_reach.has(at))
+  }
 }
 
-// Runs one tick in substeps. Unless it `may_be_swiped`, no moving player is in the puck's way.
-simd fn Scene.run_tick(edit self, layout: Layout, may_be_swiped: Bool) -> Outcome {
+// A substep in which the puck might touch something. Touches are ordered as they happen.
+type Touch = Int
+
+// What's touched is a player's number, or this. The puck meets the rink after the players.
+const the_rink = (1 << 56) - 1
+
+inline fn touch_at(substep: Int, number: Size) -> Touch { (substep << 56) + number }
+inline fn substep_of(touch: Touch) -> Int { touch >> 56 }
+inline fn number_of(touch: Touch) -> Size { touch & the_rink }
+
+// Returns the first touch from substep `first` on, by the rink, a standing player or a watched
+// mover.
+inline fn Scene.first_touch(
+  self,
+  layout: Layout,
+  ends: Substeps,
+  first: Int,
+  lane: Int,
+  watched: [Bool; 2],
+) -> Touch {
+  var touch = earliest(ends.near_rink(), first, the_rink)
+  for index, group in @obstacles.groups {
+    var near: u64 = 0
+    for k in 0..substeps { near |= u64(group.near(ends.x[k], ends.y[k])) << (k * lanes) }
+    bit = (near >> (first * lanes)).trailing_zeros() + first * lanes
+    touch = min(touch, touch_at(bit / lanes, index * lanes + bit % lanes))
+  }
+
+  for hand in 0..2 {
+    if watched[hand] {
+      rod = @movers[hand].rod
+      player = @movers[hand].during(@moves[hand], lane)
+      near = mover.near_substeps(player, @tracks[rod], layout.machine[rod].stick, ends)
+      touch = min(touch, earliest(near, first, layout.home.size + rod))
+    }
+  }
+
+  touch
+}
+
+inline fn earliest(near: Lanes, first: Int, number: Size) -> Touch {
+  touch_at(first + (near >> first).trailing_zeros(), number)
+}
+
+// Runs the last tick again from its start, in substeps. It passes over those that touch nothing.
+simd fn Scene.collide(edit self, layout: Layout, start: Point, first: Touch, lane: Int) -> Outcome {
   hint.no_inline()
   for hand in 0..2 {
     if @is_moving[hand] {
-      @lineup.machine[@movers[hand].rod] = @movers[hand].during(@tick - @movers_start)
+      @lineup.machine[@movers[hand].rod] = @movers[hand].during(@moves[hand], lane)
     }
   }
 
-  var puck = copy @puck, outcome = Outcome {}
-  var watched: Lanes = if may_be_swiped { 0xffff } else { 0 }
-  puck.slow_down()
-  for substeps_left in reverse 0..substeps {
-    from = puck.at
+  var puck = Puck { at: start, velocity: @glide.velocity() }, outcome = Outcome {}
+  var touch = first, done = 0
+  loop {
+    from = puck.at.plus(puck.velocity.scaled(substep_of(touch) - done, 1))
     puck.at = from.plus(puck.velocity)
-    var is_disturbed = false
-    for index, group in @obstacles.groups {
-      var near = group.near(puck.at) | (group.moving & watched)
-      while near != 0 {
-        lane = near.trailing_zeros()
-        near &= near - 1
-        id = rod_id(layout, index * lanes + lane)
-        player = if id.side is :home { @lineup.home[id.index] } else { @lineup.machine[id.index] }
-        meeting = puck.meet_player(layout.team(id.side)[id.index], player, substeps_left)
-        if meeting is :missed { continue }
-        if meeting is :hit { outcome.touched_by = id }
-
-        // The puck has moved, so the later players need another look.
-        (is_disturbed, watched) = (true, 0xffff)
-        near = (group.near(puck.at) | group.moving) & (u16(0xfffe) <<% lane)
+    var number = number_of(touch)
+    while number != the_rink {
+      id = rod_id(layout, number)
+      player = if id.side is :home { @lineup.home[id.index] } else { @lineup.machine[id.index] }
+      if puck.meet_player(layout.team(id.side)[id.index], player, substeps - 1 - substep_of(touch))
+          is :hit {
+        outcome.touched_by = id
       }
+
+      number = @next_near(layout, puck.at, number)
     }
 
-    if is_disturbed or not rink.has_room(puck.at, rink.puck_radius) {
-      watched = 0xffff
-      outcome.scorer = puck.meet_rink(from)
-      if outcome.scorer is not none { break }
+    outcome.scorer = puck.meet_rink(from)
+    done = substep_of(touch) + 1
+    if done == substeps or outcome.scorer is not none { break }
+
+    travel = (substeps - done) * max(puck.velocity.x.abs(), puck.velocity.y.abs())
+    watched = [
+      @is_mover_near(layout, 0, puck.at, travel),
+      @is_mover_near(layout, 1, puck.at, travel),
+    ]
+    touch = @first_touch(layout, Substeps(puck.at, puck.velocity, done), done, lane, watched)
+    if substep_of(touch) >= substeps {
+      puck.at = puck.at.plus(puck.velocity.scaled(substeps - done, 1))
+      break
     }
   }
 
-  @puck = puck
-  @tick += 1
-  @exposed_ticks += Int(@home_reach.has(puck.at))
+  @put(puck)
   outcome
+}
+
+// Returns the first player after this one who might touch a puck that's here, or else the rink.
+inline fn Scene.next_near(self, layout: Layout, at: Point, after: Size) -> Size {
+  var next = the_rink
+  for hand in 0..2 {
+    number = layout.home.size + @movers[hand].rod
+    if number > after and @is_mover_near(layout, hand, at, 0) { next = min(next, number) }
+  }
+
+  for index in after / lanes..@obstacles.groups.size {
+    passed = max(after + 1 - index * lanes, 0)
+    near = u32(@obstacles.groups[index].near(F32(at.x), F32(at.y))) >> passed
+    if near != 0 {
+      return min(next, index * lanes + passed + near.trailing_zeros())
+    }
+  }
+
+  next
+}
+
+inline fn Scene.is_mover_near(self, layout: Layout, hand: Hand, at: Point, margin: Int) -> Bool {
+  rod = @movers[hand].rod
+  @is_moving[hand] and puck.is_near(layout.machine[rod], @lineup.machine[rod], at, margin)
 }
 
 // The obstacles have the home players and then the machine's, which is the order that they meet the

@@ -93,7 +93,7 @@ pub fn Trial.advance(
 
 // Returns the rating if the tick that was just run is the trial's last.
 inline fn Trial.judge(edit self, scene: Scene, outcome: Outcome, masks: Masks) -> Rating? {
-  puck = scene.puck.at
+  puck = scene.puck().at
   if outcome.scorer == :home { return Rating { points: -@goal_worth(scene), puck } }
 
   // Bumping the puck while getting ready doesn't count as the stroke, even if it goes in.
@@ -111,7 +111,7 @@ inline fn Trial.judge(edit self, scene: Scene, outcome: Outcome, masks: Masks) -
   }
 
   if not scene.is_at_rest(@rests_from) and scene.tick < @stroke_end + longest_slide { return none }
-  pass: Intent? = @receiver(scene.puck, masks).map(rod => Intent.pass(rod))
+  pass: Intent? = @receiver(scene.puck(), masks).map(rod => Intent.pass(rod))
   points = @position_points(scene, masks) + if pass is none { 0 } else { pass_points }
   Rating { points, intent: pass, puck }
 }
@@ -130,11 +130,11 @@ fn Trial.receiver(self, puck: Puck, masks: Masks) -> Size? {
 
 // It's better to score early and to concede late, since less can go wrong and more can go right.
 fn Trial.goal_worth(self, scene: Scene) -> Int {
-  goal_points - waiting_cost * (scene.tick - @start + scene.exposed_ticks)
+  goal_points - waiting_cost * (scene.tick - @start + scene.exposed_ticks())
 }
 
 fn Trial.position_points(self, scene: Scene, masks: Masks) -> Int {
-  puck = scene.puck
+  puck = scene.puck()
   (is_ours, is_theirs) = (masks.playable.has(puck.at), masks.home.has(puck.at))
 
   // A face-off might suit the machine, but it's no fun to play someone who kills the puck.
@@ -146,6 +146,6 @@ fn Trial.position_points(self, scene: Scene, masks: Masks) -> Int {
   scoring_spot_points
     - distance
     + possession_points * possession
-    - exposure_cost * scene.exposed_ticks
+    - exposure_cost * scene.exposed_ticks()
     - wait
 }
