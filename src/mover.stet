@@ -24,7 +24,9 @@ type Spin = i16 where -max_spin <= it <= max_spin
 pub type Mover {
   pub readonly rod: Size,
   pub readonly origin: Player,
-  pub readonly arrival: Ticks = 0,
+  // Before this tick it stands still, and a touch can't be a stroke.
+  pub readonly starts: Ticks = 0,
+  arrival: Ticks = 0,
   pose_offset: Offset = 0,
   pose_turn: Turn = 0,
   swing_start: Ticks = 0,
@@ -64,6 +66,7 @@ pub inline fn Mover.heading_for(
   Mover {
     rod,
     origin,
+    starts: i16(start),
     arrival: i16(start),
     pose_offset: i16(offset),
     pose_turn: i16(turn),
@@ -75,6 +78,7 @@ pub inline fn Mover.heading_for(
 
 // Adds a swing, of less than half a turn unless that's all that the mover does.
 pub inline fn Mover.swing(edit self, slot: Slot, push: Push, start: Int, end: Int) {
+  @starts = min(@starts, within_lifetime(start))
   @swing_start = max(within_lifetime(start), @arrival)
   @swing_end = max(within_lifetime(end), @swing_start)
   (@slide, @spin) = (i16(push.slide), i16(push.spin))

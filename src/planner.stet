@@ -135,9 +135,7 @@ fn Planner.work(edit self, layout: Layout, view: View, steps: Int) -> Int {
     return @catch_up(layout, view, min(from + steps, @due)) - from
   }
 
-  if @phase is :forecasting { @forecast.add(@scene.puck().at) }
-  until = from + if @phase is :forecasting { 1 } else { steps }
-  rating = @trial.advance(edit @scene, layout, @masks, until) else return until - from
+  rating = @trial.advance(edit @scene, layout, @masks, from + steps) else return steps
   taken = @scene.tick - from
   @end_trial(layout, rating)
   taken
@@ -180,7 +178,6 @@ fn Planner.catch_up(edit self, layout: Layout, view: View, until: Int) -> Int {
   } else if @scene.tick == @due {
     (@start.tick, @start.puck) = (@due, @scene.puck())
     @base = jobs.covering(layout.machine, @start.hands, @scene.puck().at, @best.rating.puck)
-    @forecast.clear()
     @begin_trial(layout, :forecasting, @base.standing_still(@scene.lineup.machine))
   }
 
@@ -201,6 +198,11 @@ inline fn pushing(move: HandMove) -> (Size, Push) {
 
 fn Planner.begin_trial(edit self, layout: Layout, phase: Phase, plan: Plan) {
   (@phase, @trial) = (phase, Trial.begin(edit @scene, layout, plan, @start.hands))
+  if phase is :forecasting {
+    @scene.mark_trail()
+  } else {
+    @scene.join_trail(layout, @trial.deadline() - @due)
+  }
 }
 
 fn Planner.end_trial(edit self, layout: Layout, rating: Rating) {
@@ -213,7 +215,7 @@ fn Planner.end_trial(edit self, layout: Layout, rating: Rating) {
   }
 
   if is_best { @best = Rated { plan: @trial.plan, rating } }
-  if @phase is :forecasting { @forecast.ends_at_rest = @scene.puck().is_stopped() }
+  if @phase is :forecasting { @forecast.set(@start.puck.at, @scene.trail) }
   @scene.rewind(layout, @start.puck)
   if @phase is :trying {
     @phase = :proposing

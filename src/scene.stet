@@ -4,6 +4,7 @@
 // nothing, so it looks ahead for those, slides the puck through them in a tight loop, and only
 // takes substeps in the rest.
 import hint
+import cpu/simd512
 import ./geometry { Point }
 import ./hands { Action, Hands }
 import ./jobs { Hand, Plan }
@@ -14,6 +15,7 @@ import ./path { Lanes, Path, Ray, Substeps, lanes }
 import ./puck { Glide, Outcome, Puck, RodId, substeps }
 import ./reach { Mask }
 import ./rink
+import ./trail { Bounds, Mark, Trail }
 import ./slot { Player, Push }
 
 // This is the table as a tick begins.
@@ -29,6 +31,9 @@ pub type Scene {
   moves: [Moves; 2] = [Moves(); 2],  // from the last look ahead
   is_moving: [Bool; 2] = [false; 2],
   movers_start: Int = 0,
+  pub readonly trail: Trail = Trail(),
+  is_marking: Bool = false,
+  on_trail_until: Int = 0,
   tracks: List<List<Packed>>,
   home_reach: Mask,
 }
@@ -53,7 +58,7 @@ pub inline fn Scene.exposed_ticks(self) -> Int { @exposure + Int(@home_reach.has
 
 // Copies the real table, with all the players standing still.
 pub fn Scene.set(edit self, layout: Layout, tick: Int, puck: Puck, lineup: Lineup) {
-  (@tick, @is_moving) = (tick, [false; 2])
+  (@tick, @is_moving, @is_marking, @on_trail_until) = (tick, [false; 2], false, tick)
   @put(puck)
   for index, player in lineup.home {
     @lineup.home[index] = Player { ..player, motion: Push {} }
@@ -111,6 +116,39 @@ pub fn Scene.follow(edit self, layout: Layout, plan: Plan, pair: Hands) -> Int {
   @tick + settles
 }
 
+// Marks the puck's trail from here until the scene is rewound. The plan has to stand still.
+pub fn Scene.mark_trail(edit self) {
+  @trail.clear()
+  @is_marking = true
+}
+
+// Has the puck keep to the trail, for up to this many ticks, while the plan can't have changed it.
+pub simd fn Scene.join_trail(edit self, layout: Layout, most_ticks: Int) {
+  simd512.enable()
+
+  // The trail's last tick may be a goal, which has to be run in order to be reported.
+  var ticks = min(most_ticks, @trail.size - 1)
+  for hand in 0..2 {
+    if not @is_moving[hand] { continue }
+    moving = @movers[hand]
+    (track, stick) = (@tracks[moving.rod], layout.machine[moving.rod].stick)
+    var now = Int(moving.starts) / lanes * lanes
+    while now < ticks {
+      swipes = moving.near_path(moving.moves(i16(now)), track, stick, @trail.paths[now / lanes])
+      passed = max(moving.starts - now, 0)
+      doubts = (swipes | @trail.bumps[now / lanes]) >> passed
+      if doubts != 0 {
+        ticks = min(ticks, now + passed + doubts.trailing_zeros())
+        break
+      }
+
+      now += lanes
+    }
+  }
+
+  @on_trail_until = @tick + ticks
+}
+
 inline fn Scene.start_moving(edit self, hand: Hand) {
   @is_moving[hand] = true
   @obstacles.lift(@lineup.home.size + @movers[hand].rod)
@@ -134,7 +172,7 @@ pub fn Scene.rewind(edit self, layout: Layout, puck: Puck) {
     if @movers[hand].settles > 0 { @stand(layout, @movers[hand].rod, @movers[hand].origin) }
   }
 
-  (@tick, @is_moving) = (@movers_start, [false; 2])
+  (@tick, @is_moving, @is_marking) = (@movers_start, [false; 2], false)
   @put(puck)
 }
 
@@ -146,6 +184,14 @@ pub inline fn Scene.is_at_rest(self, from: Int) -> Bool { (@glide.speed == 0) & 
 pub simd fn Scene.run(edit self, layout: Layout, until: Int, rests_from: Int) -> Outcome {
   require @tick < until
 
+  if @tick < @on_trail_until {
+    @tick = min(until, @on_trail_until)
+    mark = @trail.marks[@tick - @movers_start - 1]
+    @put(mark.puck)
+    @exposure = mark.exposure
+    if @tick == until { return Outcome {} }
+  }
+
   loop {
     first = @tick
     (threats, swipes) = @look_ahead(layout)
@@ -153,7 +199,8 @@ pub simd fn Scene.run(edit self, layout: Layout, until: Int, rests_from: Int) ->
     loop {
       // It slides through the next tick that's in doubt, and takes that back if the puck touched.
       doubtful = @tick + (threats >> (@tick - first)).trailing_zeros()
-      @slide(min(doubtful + 1, last) - @tick, rests_from)
+      ticks = min(doubtful + 1, last) - @tick
+      if @is_marking { @slide_and_mark(ticks) } else { @slide(ticks, rests_from) }
       if @tick > doubtful {
         lane = doubtful - first
         from = @at.minus(@glide.velocity().scaled(substeps, 1))
@@ -217,6 +264,19 @@ fn Scene.slide(edit self, ticks: Int, rests_from: Int) {
   }
 }
 
+// The same, but it marks the trail, and goes no further once the puck has stopped.
+fn Scene.slide_and_mark(edit self, ticks: Int) {
+  hint.no_inline()
+  for _ in 0..ticks {
+    @exposure += Int(@home_reach.has(@at))
+    @glide.slow_down()
+    @at = @at.plus(@glide.velocity().scaled(substeps, 1))
+    @tick += 1
+    @trail.add_slide(Mark { puck: @puck(), exposure: @exposure }, @glide.speed)
+    if @glide.speed == 0 { return }
+  }
+}
+
 // A substep in which the puck might touch something. Touches are ordered as they happen.
 type Touch = Int
 
@@ -264,6 +324,7 @@ inline fn earliest(near: Lanes, first: Int, number: Size) -> Touch {
 // Runs the last tick again from its start, in substeps. It passes over those that touch nothing.
 simd fn Scene.collide(edit self, layout: Layout, start: Point, first: Touch, lane: Int) -> Outcome {
   hint.no_inline()
+  simd512.enable()
   for hand in 0..2 {
     if @is_moving[hand] {
       @lineup.machine[@movers[hand].rod] = @movers[hand].during(@moves[hand], lane)
@@ -272,9 +333,11 @@ simd fn Scene.collide(edit self, layout: Layout, start: Point, first: Touch, lan
 
   var puck = Puck { at: start, velocity: @glide.velocity() }, outcome = Outcome {}
   var touch = first, done = 0
+  var box = Bounds.around(start.plus(puck.velocity)), is_bump = false
   loop {
     from = puck.at.plus(puck.velocity.scaled(substep_of(touch) - done, 1))
     puck.at = from.plus(puck.velocity)
+    if @is_marking { box.include(puck.at) }
     var number = number_of(touch)
     while number != the_rink {
       id = rod_id(layout, number)
@@ -284,10 +347,16 @@ simd fn Scene.collide(edit self, layout: Layout, start: Point, first: Touch, lan
         outcome.touched_by = id
       }
 
+      if @is_marking {
+        box.include(puck.at)
+        is_bump |= id.side is :machine
+      }
+
       number = @next_near(layout, puck.at, number)
     }
 
     outcome.scorer = puck.meet_rink(from)
+    if @is_marking { box.include(puck.at) }
     done = substep_of(touch) + 1
     if done == substeps or outcome.scorer is not none { break }
 
@@ -304,6 +373,11 @@ simd fn Scene.collide(edit self, layout: Layout, start: Point, first: Touch, lan
   }
 
   @put(puck)
+  if @is_marking {
+    box.include(puck.at)
+    @trail.correct(Mark { puck, exposure: @exposure }, box, is_bump)
+  }
+
   outcome
 }
 

@@ -6,6 +6,7 @@ import ./layout { Rod }
 import ./reach { Mask }
 import ./skill { Power }
 import ./slot { Player, Pose, Push }
+import ./trail { Trail }
 import ./trial { Start }
 
 // The degrees that a stick swings before it gets to the puck, and in all.
@@ -31,19 +32,20 @@ type Survey = unknown | out_of_reach | in_reach
 pub type Forecast {
   path: [Point; trial.horizon] = [geometry.zero; trial.horizon],
   size: Size = 0,
-  pub ends_at_rest: Bool = false,
+  ends_at_rest: Bool = false,
   surveys: [Survey; trial.horizon] = [:unknown; trial.horizon],
   chances: [Chance; trial.horizon] = [Chance {}; trial.horizon],
 }
 
 pub fn Forecast.new() -> Forecast { Forecast {} }
 
-pub fn Forecast.clear(edit self) { (@size, @surveys) = (0, [:unknown; trial.horizon]) }
-
-pub fn Forecast.add(edit self, point: Point) {
-  if @size == trial.horizon { return }
-  @path[@size] = point
-  @size += 1
+// The puck began at `start`, and has left this trail.
+pub fn Forecast.set(edit self, start: Point, trail: Trail) {
+  @size = min(trail.size, trial.horizon)
+  @path[0] = start
+  for moment in 1..@size { @path[moment] = trail.marks[moment - 1].puck.at }
+  @ends_at_rest = trail.marks[trail.size - 1].puck.is_stopped()
+  @surveys = [:unknown; trial.horizon]
 }
 
 pub fn Forecast.crosses(self, mask: Mask) -> Bool { @path[..@size].any(point => mask.has(point)) }

@@ -74,6 +74,11 @@ pub inline fn Trial.begin(edit scene: Scene, layout: Layout, plan: Plan, pair: H
   Trial { plan, start: scene.tick, stroke_end, rests_from, awaits_stroke: plan.stroke is not none }
 }
 
+// The tick at which the trial ends, unless the stroke meets the puck first.
+pub fn Trial.deadline(self) -> Int {
+  @stroke_end + if @awaits_stroke { 0 } else { longest_slide }
+}
+
 // Runs the trial up to tick `until`. Returns the rating if it ends by then.
 pub fn Trial.advance(
   edit self,
@@ -83,8 +88,7 @@ pub fn Trial.advance(
   until: Int,
 ) -> Rating? {
   while scene.tick < until {
-    deadline = @stroke_end + if @awaits_stroke { 0 } else { longest_slide }
-    outcome = scene.run(layout, min(until, deadline), @rests_from)
+    outcome = scene.run(layout, min(until, @deadline()), @rests_from)
     if @judge(scene, outcome, masks) is some(rating) { return rating }
   }
 
