@@ -10,11 +10,10 @@ const symbol_height = 4
 const map_width = reach.columns / symbol_width
 const map_height = reach.rows / symbol_height
 
-pub fn draw(layout: Layout) -> Text {
-  ice = reach.ice()
-  dead = reach.unreachable_ice(layout)
+// `dead` is the ice that nobody can reach.
+pub fn draw(layout: Layout, dead: Mask) -> Text {
   var symbols = List.filled_by(map_width * map_height, index => {
-    ice_symbol(ice, dead, index % map_width, index / map_width)
+    ice_symbol(dead, index % map_width, index / map_width)
   })
 
   for rod in layout.home {
@@ -32,7 +31,7 @@ pub fn draw(layout: Layout) -> Text {
   text.add("H home   M machine   = net   # unreachable   : partly unreachable\n")
 
   // This rounds up, so that 0.0% means that there's none.
-  tenths = (1000 * dead.count()).ceil_div(ice.count())
+  tenths = (1000 * dead.count()).ceil_div(reach.ice.count())
   text.add("Nobody can reach {tenths / 10}.{tenths % 10}% of the ice.\n")
   text
 }
@@ -41,19 +40,16 @@ fn index_of(point: Point) -> Int {
   point.y * map_height / rink.width * map_width + point.x * map_width / rink.length
 }
 
-fn ice_symbol(ice: Mask, dead: Mask, across: Int, down: Int) -> u8 {
-  var ice_cells = 0, dead_cells = 0, net_cells = 0
-  for column in across * symbol_width..(across + 1) * symbol_width {
-    for row in down * symbol_height..(down + 1) * symbol_height {
-      cell = reach.cell_centre(column, row)
-      ice_cells += Int(ice.has(cell))
-      dead_cells += Int(dead.has(cell))
-      net_cells += Int(rink.is_in_net(cell))
-    }
-  }
-
+fn ice_symbol(dead: Mask, across: Int, down: Int) -> u8 {
+  (first_column, first_row) = (across * symbol_width, down * symbol_height)
+  ice_cells = reach.ice.count_in(first_column, first_row, symbol_width, symbol_height)
+  dead_cells = dead.count_in(first_column, first_row, symbol_width, symbol_height)
   if ice_cells == 0 {
-    return if net_cells > 0 { '=' } else { ' ' }
+    return if reach.nets.count_in(first_column, first_row, symbol_width, symbol_height) > 0 {
+      '='
+    } else {
+      ' '
+    }
   }
 
   if dead_cells == 0 { '.' } else if dead_cells < ice_cells { ':' } else { '#' }

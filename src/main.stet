@@ -12,6 +12,7 @@ import ./replay { Commentator }
 import ./screen { Screen }
 import ./script
 import ./skill { Budget, Level, Skill }
+import ./reach
 
 const ticks_per_frame = 3
 
@@ -69,6 +70,10 @@ fn Play.skill(self) -> Skill {
   }
 }
 
+fn show_map(rods: Layout) {
+  io.with_stdout(add => add(ice_map.draw(rods, reach.unreachable_ice(rods))))
+}
+
 fn play(table_file: cli.File, script_file: cli.File, options: Play) {
   rods = load_layout(table_file)
   moves = load(script_file, text => script.parse(text, rods.home))
@@ -105,7 +110,7 @@ fn watch(edit game: Game, ticks: Int) {
 
 fn run(command: Command) {
   match command {
-    :map(table_file) => io.with_stdout(add => add(ice_map.draw(load_layout(table_file))))
+    :map(table_file) => show_map(load_layout(table_file))
     :play(table_file, script_file, options) => play(table_file, script_file, options)
   }
 }

@@ -230,7 +230,7 @@ fn Masks.new(layout: Layout) -> Masks {
     sticks: layout.machine.map(rod => reach.of_rod(rod)),
     machine: reach.of_team(layout.machine),
     receivers: layout.machine.map(rod => reach.of_rod(rod, edge)),
-    playable: reach.of_team(layout.machine, edge),
+    playable: reach.union(layout.machine.map(rod => reach.of_rod(rod, edge))),
     home: reach.of_team(layout.home),
     goalie: jobs.goalie(layout.machine),
   }

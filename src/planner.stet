@@ -59,7 +59,7 @@ pub type Planner {
   scene: Scene,
   trial: Trial,
   forecast: Forecast = Forecast(),
-  masks: Masks,
+  pub readonly masks: Masks,
   rng: random.Rng,
 }
 

@@ -1,4 +1,5 @@
 // Bit masks of the ice that each stick can reach, which are worked out once before a game.
+import cpu/simd512
 import ./geometry { Point, mm }
 import ./layout { Layout, Rod }
 import ./rink
@@ -25,37 +26,52 @@ pub inline fn Mask.has(self, point: Point) -> Bool {
 
 pub fn Mask.count(self) -> Int { @words.sum(word => word.count_ones()) }
 
+// Counts the cells in a rectangle.
+pub inline fn Mask.count_in(self, column: Int, row: Int, width: Int, height: Int) -> Int {
+  @words[column..column + width].sum(
+    word => ((word >> row) & ((u64(1) << height) - 1)).count_ones()
+  )
+}
+
 pub fn Mask.without(self, other: Mask) -> Mask {
   var rest = Mask {}
   for column in 0..columns { rest.words[column] = @words[column] & ~other.words[column] }
   rest
 }
 
+pub fn union(masks: [Mask]) -> Mask {
+  var all = Mask {}
+  for mask in masks { all.add(mask) }
+  all
+}
+
+fn Mask.add(edit self, other: Mask) {
+  for column in 0..columns { @words[column] |= other.words[column] }
+}
+
 // Sweeps a disc along the rod's slot. With a margin, it leaves out that much at the edge.
-pub fn of_rod(rod: Rod, margin: Int = 0) -> Mask {
+pub simd fn of_rod(rod: Rod, margin: Int = 0) -> Mask {
+  simd512.enable()
   var mask = Mask {}
   for point in rod.slot.track { mask.add_disc(point, rod.reach() - margin) }
   mask
 }
 
-pub fn of_team(team: [Rod], margin: Int = 0) -> Mask {
+pub fn of_team(team: [Rod]) -> Mask {
   var mask = Mask {}
-  for rod in team {
-    part = of_rod(rod, margin)
-    for column in 0..columns { mask.words[column] |= part.words[column] }
-  }
-
+  for rod in team { mask.add(of_rod(rod)) }
   mask
 }
 
 // Everywhere that the puck can lie.
-pub fn ice() -> Mask {
+pub const ice: Mask = cells_where(at => rink.has_room(at, rink.puck_radius))
+pub const nets: Mask = cells_where(at => rink.is_in_net(at))
+
+fn cells_where(is_in: fn(Point) -> Bool) -> Mask {
   var mask = Mask {}
   for column in 0..columns {
     for row in 0..rows {
-      if rink.has_room(cell_centre(column, row), rink.puck_radius) {
-        mask.words[column] |= u64(1) << row
-      }
+      if is_in(cell_centre(column, row)) { mask.words[column] |= u64(1) << row }
     }
   }
 
@@ -63,24 +79,28 @@ pub fn ice() -> Mask {
 }
 
 pub fn unreachable_ice(layout: Layout) -> Mask {
-  ice().without(of_team(layout.home)).without(of_team(layout.machine))
+  ice.without(of_team(layout.home)).without(of_team(layout.machine))
 }
 
-// A disc covers one run of bits in each column, so it takes a square root and an OR for each.
-fn Mask.add_disc(edit self, centre: Point, radius: Int) {
-  (left, right) = cells_near(centre.x, radius - 1, columns)
-  for column in left..right {
-    across = cell_centre(column, 0).x - centre.x
-    (top, bottom) = cells_near(centre.y, (radius * radius - across * across - 1).isqrt(), rows)
-    if top < bottom {
-      @words[column] |= (u64.max_value() >> (rows - (bottom - top))) << top
+// A disc covers one run of bits in each column, so it takes a square root and an OR for each. It
+// does eight columns at once. A root that isn't whole is much further from a whole number than an
+// F64 can be out by, so this finds just the cells whose centres are less than the radius away.
+inline fn Mask.add_disc(edit self, centre: Point, radius: Int) {
+  (left, right) = (max(centre.x - radius, 0), min(centre.x + radius, rink.length - 1))
+  limit = F64(radius * radius - 1)
+  middle_row = F64(centre.y - cell_size / 2) / F64(cell_size)
+  for block in left / (8 * cell_size)..=right / (8 * cell_size) {
+    edit words = @words[8 * block..8 * block + 8]
+    first_across = F64(cell_centre(8 * block, 0).x - centre.x)
+    for k in 0..8 {
+      across = first_across + F64(k * cell_size)
+      room = limit - across * across
+      half_height = room.abs().sqrt() / F64(cell_size)
+      top = (middle_row - half_height).ceil().to_int_clamped(0, rows - 1)
+      bottom = (middle_row + half_height).floor().to_int_clamped(0, rows - 1)
+      run = (u64.max_value() <<% top) & (u64.max_value() >> (rows - 1 - bottom))
+      is_on_rink = (middle_row + half_height >= 0.0) & (middle_row - half_height <= F64(rows - 1))
+      words[k] |= if (room >= 0.0) & is_on_rink { run } else { 0 }
     }
   }
-}
-
-// Returns the range of cells along one axis whose centres are at most `distance` from `middle`.
-fn cells_near(middle: Int, distance: Int, count: Int) -> (Int, Int) {
-  first = (middle - distance - cell_size / 2 + cell_size - 1).floor_div(cell_size)
-  last = (middle + distance - cell_size / 2).floor_div(cell_size)
-  (max(first, 0), min(last + 1, count))
 }

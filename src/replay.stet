@@ -70,7 +70,7 @@ pub fn clock(ticks: Int) -> Text {
 
 // Plays the game for this many ticks, and writes it out as it goes.
 pub fn write(edit game: Game, ticks: Int, has_positions: Bool, add: fn([u8]) fails io.Error) {
-  add("{ice_map.draw(game.layout)}\n")
+  add("{ice_map.draw(game.layout, game.machine.planner.masks.unreachable_ice())}\n")
   var commentator = Commentator(), line = ""
   for _ in 0..ticks {
     tick = game.run_tick()

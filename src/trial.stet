@@ -42,15 +42,19 @@ pub data Masks {
 }
 
 pub fn Masks.new(layout: Layout) -> Masks {
+  sticks = layout.machine.map(rod => reach.of_rod(rod))
+  receivers = layout.machine.map(rod => reach.of_rod(rod, edge))
   Masks {
-    sticks: layout.machine.map(rod => reach.of_rod(rod)),
-    machine: reach.of_team(layout.machine),
-    receivers: layout.machine.map(rod => reach.of_rod(rod, edge)),
-    playable: reach.of_team(layout.machine, edge),
+    machine: reach.union(sticks),
+    sticks,
+    playable: reach.union(receivers),
+    receivers,
     home: reach.of_team(layout.home),
     goalie: jobs.goalie(layout.machine),
   }
 }
+
+pub fn Masks.unreachable_ice(self) -> Mask { reach.ice.without(@home).without(@machine) }
 
 // The table as it stands when a trial begins. The scene has the players.
 pub data Start { tick: Int, puck: Puck, hands: Hands }
