@@ -29,8 +29,15 @@ pub fn millimetres(x: Int, y: Int) -> Point { Point { x: x * mm, y: y * mm } }
 pub fn Point.plus(self, other: Point) -> Point { Point { x: @x + other.x, y: @y + other.y } }
 pub fn Point.minus(self, other: Point) -> Point { Point { x: @x - other.x, y: @y - other.y } }
 pub fn Point.dot(self, other: Point) -> Int { @x * other.x + @y * other.y }
-pub fn Point.length(self) -> Int { @dot(self).isqrt() }
 pub fn Point.quarter_turn(self) -> Point { Point { x: -@y, y: @x } }
+
+// Rounds down. A float's root is exact enough for that below 2^52, and a rink's square is below
+// 2^41.
+pub inline fn Point.length(self) -> Int {
+  require @dot(self) < 1 << 52
+
+  F64(@dot(self)).sqrt().to_int() else panic("a square root is a number")
+}
 
 // Rounds toward zero, so that neither end of the rink is favoured.
 pub inline fn Point.scaled(self, times: Int, over: Int) -> Point {
@@ -51,13 +58,19 @@ pub inline fn Point.at_most(self, limit: Int) -> Point {
 
 pub fn direction(angle: Angle) -> Point { directions[angle] }
 
-pub fn turned(angle: Angle, degrees: Int) -> Angle { (angle + degrees).floor_mod(360) }
+pub inline fn turned(angle: Angle, degrees: Int) -> Angle {
+  require -360 <= degrees <= 360
+
+  sum = angle + degrees
+  sum + 360 * (Int(sum < 0) - Int(sum >= 360))
+}
 
 // Returns the shorter turn from one angle to another, which is negative if it's anticlockwise.
 pub fn turn_between(from: Angle, to: Angle) -> Int {
   claim -180 <= result < 180 and turned(from, result) == to
 
-  (to - from + 180).floor_mod(360) - 180
+  turn = to - from
+  turn + 360 * (Int(turn < -180) - Int(turn >= 180))
 }
 
 // Returns the vector's angle, to within a degree. That's the last direction in its half of the

@@ -1,5 +1,6 @@
 // How one of the machine's players moves while its hand follows a plan, as a formula of the time.
 // It gives just what `Plan.follow` would, without going through the ticks before.
+import arrays
 import masks
 import cpu/simd
 import ./geometry { Point, mm, unit }
@@ -203,13 +204,19 @@ pub inline fn Mover.near_path(
 
 inline fn three_eighths(amount: i16) -> i16 { (3 * amount + 4) >> 3 }
 
+// How much of a slide or a spin is still to come after each substep, from the most negative up.
+const to_come: List<[i8; substeps]> = List.filled_by(2 * max_spin + 1, index => {
+  arrays.map([3, 2, 1, 0], left => i8((index - max_spin) * left / substeps))
+})
+
 // Returns the substeps of one tick in which a player might touch the puck.
 pub inline fn near_substeps(player: Player, track: [Packed], stick: Int, ends: Substeps) -> Lanes {
   var places = [Packed(0); substeps], ways = [Packed(0); substeps]
+  (slides, spins) =
+    (to_come[player.motion.slide + max_spin], to_come[player.motion.spin + max_spin])
   for k in 0..substeps {
-    left = substeps - 1 - k
-    places[k] = track[player.position - player.motion.slide * left / substeps]
-    ways[k] = packed_directions[player.angle + 360 - player.motion.spin * left / substeps]
+    places[k] = track[player.position - slides[k]]
+    ways[k] = packed_directions[player.angle + 360 - spins[k]]
   }
 
   var found: u32 = 0

@@ -25,32 +25,25 @@ pub const body_gap = F32(body_radius + rink.puck_radius + slack)
 
 // Rounding bends the puck's velocity by less than 2.5 a tick, and it moves by four velocities in
 // each. So after n ticks it's within `drift * n * (n + 1)` of where exact friction would leave it.
-const drift = F32(5)
+const drift = F32(6)
 pub const most_drift = drift * F32(lanes * (lanes + 1))
 
 // In each tick, every substep leaves the puck within `margin` of x,y.
 pub data Path { x: Row = [0.0; lanes], y: Row = [0.0; lanes], margin: Row = [0.0; lanes] }
 
 // The line that the puck follows if it touches nothing. `cos` and `sin` are its direction.
-pub data Ray { x: F32, y: F32, cos: F32, sin: F32, speed: F32, moving_ticks: F32 }
+pub data Ray { x: F32, y: F32, cos: F32, sin: F32, speed: F32 }
 
 pub inline fn Ray.new(at: Point, velocity: Point) -> Ray {
   // A puck that's stopped may as well point along the rink.
   (x, y) = (F32(velocity.x) + 0.001, F32(velocity.y))
   speed = squared(x, y).sqrt()
-  Ray {
-    x: F32(at.x),
-    y: F32(at.y),
-    cos: x / speed,
-    sin: y / speed,
-    speed,
-    moving_ticks: (speed * (1.0 / F32(friction))).floor(),
-  }
+  Ray { x: F32(at.x), y: F32(at.y), cos: x / speed, sin: y / speed, speed }
 }
 
 // How far the puck slides in this many ticks.
 pub inline fn Ray.distance(self, ticks: F32) -> F32 {
-  moving = least(ticks, @moving_ticks)
+  moving = least(ticks, @speed * (1.0 / F32(friction)))
   moving * moving.mul_add(F32(-2 * friction), @speed.mul_add(4.0, F32(-2 * friction)))
 }
 

@@ -93,7 +93,6 @@ pub type Glide {
   pub readonly x: Component,
   pub readonly y: Component,
   pub readonly speed: Speed,
-  share: u32,
   x_bias: u32,  // These make a shift round toward zero.
   y_bias: u32,
 }
@@ -104,7 +103,6 @@ pub inline fn Glide.new(velocity: Point) -> Glide {
     x: velocity.x,
     y: velocity.y,
     speed,
-    share: kept_shares[speed],
     x_bias: if velocity.x < 0 { u32.max_value() } else { 0 },
     y_bias: if velocity.y < 0 { u32.max_value() } else { 0 },
   }
@@ -112,23 +110,20 @@ pub inline fn Glide.new(velocity: Point) -> Glide {
 
 pub inline fn Glide.velocity(self) -> Point { Point { x: @x, y: @y } }
 
-// Does what `Puck.slow_down` does, with no square root. Rounding takes less than 1.5 off the speed,
-// so the new one is the first of three whose square fits.
+// Does what `Puck.slow_down` does, with no square root. Rounding takes less than 1.5 more off the
+// speed than friction does, so the new one is the first of three whose square fits.
 pub inline fn Glide.slow_down(edit self) {
-  @x = (@x * Int(@share) + Int(@x_bias)) >> 32
-  @y = (@y * Int(@share) + Int(@y_bias)) >> 32
-  square = @x * @x + @y * @y
-  high = max(@speed - friction, 0)
-  (middle, low) = (max(high - 1, 0), max(high - 2, 0))
-  @speed = if square >= high * high {
-    high
-  } else if square >= middle * middle {
-    middle
-  } else {
-    low
+  if @speed <= friction {
+    (@x, @y, @speed) = (0, 0, 0)
+    return
   }
 
-  @share = kept_shares[@speed]
+  share = Int(kept_shares[@speed])
+  @x = (@x * share + Int(@x_bias)) >> 32
+  @y = (@y * share + Int(@y_bias)) >> 32
+  high = @speed - friction
+  spare = @x * @x + @y * @y - high * high
+  @speed = high + (spare >> 63) + ((spare + 2 * high - 1) >> 63)
 }
 
 // Whether the player's stick might touch a puck that's within `margin` of a point in this tick.

@@ -244,21 +244,24 @@ inline fn Scene.look_ahead(edit self, layout: Layout) -> (Lanes, [Lanes; 2]) {
 }
 
 // Runs this many ticks in which the puck touches nothing, or fewer if it comes to rest.
-fn Scene.slide(edit self, ticks: Int, rests_from: Int) {
+simd fn Scene.slide(edit self, ticks: Int, rests_from: Int) {
   hint.no_inline()
   var glide = copy @glide, at = @at, left = ticks, exposure = 0
-  while left > 0 and glide.speed > 0 {
+  while glide.speed > puck.friction {
     exposure += Int(@home_reach.has(at))
     glide.slow_down()
     at = Point { x: at.x + substeps * glide.x, y: at.y + substeps * glide.y }
     left -= 1
+    if left == 0 { break }
   }
 
   (@at, @glide) = (at, glide)
   @tick += ticks - left
   @exposure += exposure
   if left > 0 {
-    idle_ticks = min(left, max(rests_from - @tick, Int(left == ticks)))
+    // It's stopped already, or it stops in the next tick without moving.
+    idle_ticks = min(left, max(rests_from - @tick, Int(left == ticks or glide.speed > 0)))
+    @glide.slow_down()
     @tick += idle_ticks
     @exposure += idle_ticks * Int(@home_reach.has(at))
   }
