@@ -164,11 +164,9 @@ inline fn is_near(
   cos = low_half(way).mul_add(1.0 / F32(unit), -1.0)
   sin = high_half(way).mul_add(1.0 / F32(unit), -1.0)
   blade_margin =
-    (spun * radians_per_degree).mul_add(least(across.abs() + down.abs(), stick), margin)
+    (spun * path.radians_per_degree).mul_add(least(across.abs() + down.abs(), stick), margin)
   path.is_near_player(across, down, cos, sin, stick, margin, blade_margin)
 }
-
-const radians_per_degree = F32(0.0175)
 
 // Returns the ticks of the path in which these moves might touch the puck.
 pub inline fn Mover.near_path(

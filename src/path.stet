@@ -23,6 +23,9 @@ pub const slack = mm / 16
 pub const blade_gap = F32(blade_radius + rink.puck_radius + slack)
 pub const body_gap = F32(body_radius + rink.puck_radius + slack)
 
+// This is rounded up.
+pub const radians_per_degree = F32(0.0175)
+
 // Rounding bends the puck's velocity by less than 2.5 a tick, and it moves by four velocities in
 // each. So after n ticks it's within `drift * n * (n + 1)` of where exact friction would leave it.
 const drift = F32(6)

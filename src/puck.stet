@@ -1,6 +1,7 @@
 // How the puck slides and bounces. The game and the machine's planner both run this.
 import ./geometry { Point, mm, unit, zero }
 import ./layout { Layout, Lineup, Rod, blade_radius, body_radius }
+import ./path
 import ./rink { Overlap, Side }
 import ./slot { Player }
 
@@ -41,13 +42,16 @@ pub fn Puck.advance(edit self, layout: Layout, lineup: Lineup) -> Outcome {
 
   @slow_down()
 
+  // Until the puck is disturbed, only the players who are near its path need a look.
+  var home = near_path(layout.home, lineup.home, self)
+  var machine = near_path(layout.machine, lineup.machine, self)
+
   // With nothing nearby, a whole tick is one addition.
   end = @at.plus(@velocity.scaled(substeps, 1))
-  travel = substeps * max(@velocity.x.abs(), @velocity.y.abs())
-  if rink.is_open_ice(@at, rink.puck_radius)
-      and rink.is_open_ice(end, rink.puck_radius)
-      and not is_any_near(layout.home, lineup.home, @at, travel)
-      and not is_any_near(layout.machine, lineup.machine, @at, travel) {
+  if home.is_empty()
+      and machine.is_empty()
+      and rink.is_open_ice(@at, rink.puck_radius)
+      and rink.is_open_ice(end, rink.puck_radius) {
     @at = end
     return Outcome {}
   }
@@ -57,17 +61,22 @@ pub fn Puck.advance(edit self, layout: Layout, lineup: Lineup) -> Outcome {
     invariant if rink.has_room(old @at, rink.puck_radius) { rink.has_room(@at, rink.puck_radius) }
 
     from = @at
-    @at = @at.plus(@velocity)
-    if @meet_team(layout.home, lineup.home, substeps_left) is some(index) {
+    free = Puck { at: from.plus(@velocity), velocity: @velocity }
+    self = free
+    if @meet_team(layout.home, lineup.home, home, substeps_left) is some(index) {
       outcome.touched_by = RodId { side: :home, index }
     }
 
-    if @meet_team(layout.machine, lineup.machine, substeps_left) is some(index) {
+    if self != free { machine = everyone(layout.machine) }
+    if @meet_team(layout.machine, lineup.machine, machine, substeps_left) is some(index) {
       outcome.touched_by = RodId { side: :machine, index }
     }
 
-    outcome.scorer = @meet_rink(from)
-    if outcome.scorer is not none { break }
+    if self != free or not rink.has_room(@at, rink.puck_radius) {
+      outcome.scorer = @meet_rink(from)
+      if outcome.scorer is not none { break }
+      (home, machine) = (everyone(layout.home), everyone(layout.machine))
+    }
   }
 
   outcome
@@ -132,22 +141,57 @@ pub inline fn is_near(rod: Rod, player: Player, point: Point, margin: Int) -> Bo
   max(gap.x.abs(), gap.y.abs()) <= rod.reach() + (slot.max_slide + 1) * mm + margin
 }
 
-inline fn is_any_near(rods: [Rod], players: [Player], point: Point, margin: Int) -> Bool {
+// The rods from `first` up to `end`.
+data Rods { first: Size, end: Size }
+
+inline fn Rods.is_empty(self) -> Bool { @first >= @end }
+inline fn everyone(rods: [Rod]) -> Rods { Rods { first: 0, end: rods.size } }
+
+// Returns a run of rods that has all those that might touch the puck if it slides freely for a
+// tick.
+inline fn near_path(rods: [Rod], players: [Player], puck: Puck) -> Rods {
+  // The substeps end from one to four velocities away.
+  middle = puck.at.plus(puck.velocity.scaled(5, 2))
+  margin = 3 * (puck.velocity.x.abs() + puck.velocity.y.abs()) / 2 + 2
+  var near = Rods { first: rods.size, end: 0 }
   for index, rod in rods {
-    if is_near(rod, players[index], point, margin) { return true }
+    if is_near(rod, players[index], middle, margin)
+        and may_touch(rod, players[index], middle, margin) {
+      near = Rods { first: min(near.first, index), end: index + 1 }
+    }
   }
 
-  false
+  near
 }
 
-// Returns the last of these players to hit the puck.
-inline fn Puck.meet_team(edit self, rods: [Rod], players: [Player], substeps_left: Int) -> Size? {
-  var last: Size? = none
-  for index, rod in rods {
-    player = players[index]
-    if is_near(rod, player, @at, 0) and @meet_player(rod, player, substeps_left) is :hit {
-      last = index
+// A closer look than `is_near`, which allows for where the stick points.
+fn may_touch(rod: Rod, player: Player, point: Point, margin: Int) -> Bool {
+  offset = point.minus(rod.slot.track[player.position])
+  stick = geometry.direction(player.angle)
+  slid = F32(margin + player.motion.slide.abs() * mm)
+  swung = F32(player.motion.spin.abs() * rod.stick) * (0.75 * path.radians_per_degree)
+  (cos, sin) = (F32(stick.x) / F32(unit), F32(stick.y) / F32(unit))
+  path.is_near_player(F32(offset.x), F32(offset.y), cos, sin, F32(rod.stick), slid, slid + swung)
+}
+
+// Returns the last of these players to hit the puck. Once one has moved it, all the later ones
+// count.
+inline fn Puck.meet_team(
+  edit self,
+  rods: [Rod],
+  players: [Player],
+  near: Rods,
+  substeps_left: Int,
+) -> Size? {
+  var last: Size? = none, index = near.first, end = near.end
+  while index < end {
+    if is_near(rods[index], players[index], @at, 0) {
+      meeting = @meet_player(rods[index], players[index], substeps_left)
+      if meeting is :hit { last = index }
+      if meeting is not :missed { end = rods.size }
     }
+
+    index += 1
   }
 
   last
