@@ -4,7 +4,8 @@ import arrays
 import masks
 import cpu/simd
 import ./geometry { Point, mm, unit }
-import ./path { Lanes, Path, Substeps, lanes, least }
+import ./layout { Rod }
+import ./path { Circle, Lanes, Path, Substeps, lanes, least }
 import ./puck { substeps }
 import ./slot { Player, Pose, Push, Slot, max_slide, max_spin }
 
@@ -106,6 +107,15 @@ inline fn Mover.progress(self, ticks: LaneTicks) -> (i16, i16) {
 pub inline fn Mover.after(self, ticks: Int) -> Player {
   (offset, turn) = @progress(i16(ticks))
   Player { position: @origin.position + offset, angle: geometry.turned(@origin.angle, turn) }
+}
+
+// Returns a circle that the puck has to be in for this player ever to touch it.
+pub inline fn Mover.range(self, rod: Rod) -> Circle {
+  last = (@pose_offset + @slide * (@swing_end - @swing_start)).clamp(@lowest, @highest)
+  (low, high) = (Int(min(min(@pose_offset, last), 0)), Int(max(max(@pose_offset, last), 0)))
+  middle = rod.slot.track[@origin.position + ((low + high) >> 1)]
+  radius = ((high - low + 1) >> 1) * (mm + 3) + rod.reach() + path.slack
+  Circle { x: F32(middle.x), y: F32(middle.y), radius: F32(radius) }
 }
 
 // Returns its moves in the 16 ticks from `now`.

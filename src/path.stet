@@ -69,6 +69,16 @@ pub inline fn Path.near_rink(self) -> Lanes {
   masks.bitmask_x16(k => is_near_rink(@x[k], @y[k], @margin[k]))
 }
 
+pub data Circle { x: F32 = 0.0, y: F32 = 0.0, radius: F32 = 0.0 }
+
+// Whether the puck's middle might be inside the circle in any tick.
+pub inline fn Path.enters(self, circle: Circle) -> Bool {
+  masks.bitmask_x16(k => {
+    limit = circle.radius + @margin[k]
+    squared(@x[k] - circle.x, @y[k] - circle.y) < limit * limit
+  }) != 0
+}
+
 // Where each substep of one tick leaves the puck.
 pub data Substeps { x: [F32; substeps] = [0.0; substeps], y: [F32; substeps] = [0.0; substeps] }
 

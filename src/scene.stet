@@ -11,7 +11,7 @@ import ./jobs { Hand, Plan }
 import ./layout { Layout, Lineup }
 import ./mover { Mover, Moves, Packed }
 import ./obstacles { Obstacles }
-import ./path { Lanes, Path, Ray, Substeps, lanes }
+import ./path { Circle, Lanes, Path, Ray, Substeps, lanes }
 import ./puck { Glide, Outcome, Puck, RodId, substeps }
 import ./reach { Mask }
 import ./rink
@@ -29,6 +29,7 @@ pub type Scene {
   obstacles: Obstacles,
   movers: [Mover; 2],
   moves: [Moves; 2] = [Moves(); 2],  // from the last look ahead
+  ranges: [Circle; 2] = [Circle {}; 2],
   is_moving: [Bool; 2] = [false; 2],
   movers_start: Int = 0,
   pub readonly trail: Trail = Trail(),
@@ -83,7 +84,7 @@ pub fn Scene.repeat(edit self, layout: Layout, action: Action, ticks: Int) {
     if move.order is some(order) and order.push != Push {} {
       @movers[hand] = Mover.still(order.rod, @lineup.machine[order.rod])
       @movers[hand].swing(layout.machine[order.rod].slot, order.push, 0, ticks)
-      @start_moving(hand)
+      @start_moving(layout, hand)
     }
   }
 }
@@ -110,7 +111,7 @@ pub fn Scene.follow(edit self, layout: Layout, plan: Plan, pair: Hands) -> Int {
       settles = max(settles, if is_too_far { mover.lifetime } else { Int(@movers[hand].settles) })
     }
 
-    if @movers[hand].settles > 0 { @start_moving(hand) }
+    if @movers[hand].settles > 0 { @start_moving(layout, hand) }
   }
 
   @tick + settles
@@ -134,7 +135,13 @@ pub simd fn Scene.join_trail(edit self, layout: Layout, most_ticks: Int) {
     (track, stick) = (@tracks[moving.rod], layout.machine[moving.rod].stick)
     var now = Int(moving.starts) / lanes * lanes
     while now < ticks {
-      swipes = moving.near_path(moving.moves(i16(now)), track, stick, @trail.paths[now / lanes])
+      ahead = @trail.paths[now / lanes]
+      swipes = if ahead.enters(@ranges[hand]) {
+        moving.near_path(moving.moves(i16(now)), track, stick, ahead)
+      } else {
+        0
+      }
+
       passed = max(moving.starts - now, 0)
       doubts = (swipes | @trail.bumps[now / lanes]) >> passed
       if doubts != 0 {
@@ -149,7 +156,8 @@ pub simd fn Scene.join_trail(edit self, layout: Layout, most_ticks: Int) {
   @on_trail_until = @tick + ticks
 }
 
-inline fn Scene.start_moving(edit self, hand: Hand) {
+inline fn Scene.start_moving(edit self, layout: Layout, hand: Hand) {
+  @ranges[hand] = @movers[hand].range(layout.machine[@movers[hand].rod])
   @is_moving[hand] = true
   @obstacles.lift(@lineup.home.size + @movers[hand].rod)
 }
@@ -194,18 +202,18 @@ pub simd fn Scene.run(edit self, layout: Layout, until: Int, rests_from: Int) ->
 
   loop {
     first = @tick
-    (threats, swipes) = @look_ahead(layout)
+    doubts = @look_ahead(layout)
     last = min(until, first + lanes)
     loop {
       // It slides through the next tick that's in doubt, and takes that back if the puck touched.
-      doubtful = @tick + (threats >> (@tick - first)).trailing_zeros()
+      doubtful = @tick + (doubts.all >> (@tick - first)).trailing_zeros()
       ticks = min(doubtful + 1, last) - @tick
       if @is_marking { @slide_and_mark(ticks) } else { @slide(ticks, rests_from) }
       if @tick > doubtful {
         lane = doubtful - first
         from = @at.minus(@glide.velocity().scaled(substeps, 1))
-        watched = [(swipes[0] >> lane) & 1 == 1, (swipes[1] >> lane) & 1 == 1]
-        touch = @first_touch(layout, Substeps(from, @glide.velocity(), 0), 0, lane, watched)
+        touch =
+          @first_touch(layout, Substeps(from, @glide.velocity(), 0), 0, lane, doubts.in_tick(lane))
         if substep_of(touch) < substeps {
           outcome = @collide(layout, from, touch, lane)
           is_news = outcome.scorer is not none or outcome.touched_by?.side == :machine
@@ -220,9 +228,21 @@ pub simd fn Scene.run(edit self, layout: Layout, until: Int, rests_from: Int) ->
   }
 }
 
-// Returns which of the next 16 ticks the puck might touch something in, and which it might touch
-// each mover in.
-inline fn Scene.look_ahead(edit self, layout: Layout) -> (Lanes, [Lanes; 2]) {
+// The ticks in which the puck might touch anything at all, a standing player, and each mover.
+data Doubts { all: Lanes, standing: Lanes, movers: [Lanes; 2] }
+
+// Which of the players need a closer look.
+data Suspects { standing: Bool, movers: [Bool; 2] }
+
+inline fn Doubts.in_tick(self, lane: Int) -> Suspects {
+  Suspects {
+    standing: (@standing >> lane) & 1 == 1,
+    movers: [(@movers[0] >> lane) & 1 == 1, (@movers[1] >> lane) & 1 == 1],
+  }
+}
+
+// Looks at the next 16 ticks.
+inline fn Scene.look_ahead(edit self, layout: Layout) -> Doubts {
   now = @tick - @movers_start
   for hand in 0..2 {
     if @is_moving[hand] & (now >= @movers[hand].settles) { @settle(layout, hand) }
@@ -236,11 +256,13 @@ inline fn Scene.look_ahead(edit self, layout: Layout) -> (Lanes, [Lanes; 2]) {
       rod = @movers[hand].rod
       moves = @movers[hand].moves(i16(now))
       @moves[hand] = moves
+      if not ahead.enters(@ranges[hand]) { continue }
       swipes[hand] = @movers[hand].near_path(moves, @tracks[rod], layout.machine[rod].stick, ahead)
     }
   }
 
-  (swipes[0] | swipes[1] | ahead.near_rink() | @obstacles.near_path(ray, ahead), swipes)
+  standing = @obstacles.near_path(ray, ahead)
+  Doubts { all: swipes[0] | swipes[1] | standing | ahead.near_rink(), standing, movers: swipes }
 }
 
 // Runs this many ticks in which the puck touches nothing, or fewer if it comes to rest.
@@ -290,18 +312,18 @@ inline fn touch_at(substep: Int, number: Size) -> Touch { (substep << 56) + numb
 inline fn substep_of(touch: Touch) -> Int { touch >> 56 }
 inline fn number_of(touch: Touch) -> Size { touch & the_rink }
 
-// Returns the first touch from substep `first` on, by the rink, a standing player or a watched
-// mover.
+// Returns the first touch from substep `first` on, by the rink or a suspect.
 inline fn Scene.first_touch(
   self,
   layout: Layout,
   ends: Substeps,
   first: Int,
   lane: Int,
-  watched: [Bool; 2],
+  suspects: Suspects,
 ) -> Touch {
   var touch = earliest(ends.near_rink(), first, the_rink)
   for index, group in @obstacles.groups {
+    if not suspects.standing { break }
     var near: u64 = 0
     for k in 0..substeps { near |= u64(group.near(ends.x[k], ends.y[k])) << (k * lanes) }
     bit = (near >> (first * lanes)).trailing_zeros() + first * lanes
@@ -309,7 +331,7 @@ inline fn Scene.first_touch(
   }
 
   for hand in 0..2 {
-    if watched[hand] {
+    if suspects.movers[hand] {
       rod = @movers[hand].rod
       player = @movers[hand].during(@moves[hand], lane)
       near = mover.near_substeps(player, @tracks[rod], layout.machine[rod].stick, ends)
@@ -364,11 +386,15 @@ simd fn Scene.collide(edit self, layout: Layout, start: Point, first: Touch, lan
     if done == substeps or outcome.scorer is not none { break }
 
     travel = (substeps - done) * max(puck.velocity.x.abs(), puck.velocity.y.abs())
-    watched = [
+    movers = [
       @is_mover_near(layout, 0, puck.at, travel),
       @is_mover_near(layout, 1, puck.at, travel),
     ]
-    touch = @first_touch(layout, Substeps(puck.at, puck.velocity, done), done, lane, watched)
+    touch = @first_touch(layout, Substeps(puck.at, puck.velocity, done), done, lane, Suspects {
+      standing: true,
+      movers,
+    })
+
     if substep_of(touch) >= substeps {
       puck.at = puck.at.plus(puck.velocity.scaled(substeps - done, 1))
       break
