@@ -77,16 +77,16 @@ pub fn goalie(rods: [Rod]) -> Size { nearest_rod(rods, Side.machine.net(), none)
 fn nearest_rod(rods: [Rod], point: Point, avoid: Size?) -> Size {
   var best = 0, least = Int.max_value()
   for index, rod in rods {
+    if index == avoid { continue }
     gap = rod.slot.track[rod.slot.nearest(point)].minus(point)
-    if index != avoid and gap.dot(gap) < least { (best, least) = (index, gap.dot(gap)) }
+    if gap.dot(gap) < least { (best, least) = (index, gap.dot(gap)) }
   }
 
   best
 }
 
 // With nothing better to do, one hand minds the net and the other goes where the puck is heading.
-pub fn covering(rods: [Rod], pair: Hands, puck: Point, heading_for: Point) -> Plan {
-  keeper = goalie(rods)
+pub fn covering(rods: [Rod], keeper: Size, pair: Hands, puck: Point, heading_for: Point) -> Plan {
   chaser = nearest_rod(rods, heading_for, keeper)
   net = Side.machine.net()
   guard = block(rods, keeper, net.plus(puck.minus(net).at_most(cover_gap)))

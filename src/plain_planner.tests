@@ -50,7 +50,7 @@ pub type Planner {
 }
 
 pub fn Planner.new(layout: Layout, pair: Hands, skill: Skill, seed: Int) -> Planner {
-  plan = jobs.covering(layout.machine, pair, rink.centre, rink.centre)
+  plan = jobs.covering(layout.machine, jobs.goalie(layout.machine), pair, rink.centre, rink.centre)
   scene = Scene {
     tick: 0,
     puck: Puck { at: rink.centre },
@@ -115,7 +115,7 @@ fn Planner.look(edit self, layout: Layout, view: View) {
 }
 
 fn Planner.await_face_off(edit self, layout: Layout, pair: Hands) {
-  plan = jobs.covering(layout.machine, pair, rink.centre, rink.centre)
+  plan = jobs.covering(layout.machine, jobs.goalie(layout.machine), pair, rink.centre, rink.centre)
   @best = Rated { plan, points: 0, puck: rink.centre }
   @phase = :resting
 }
@@ -132,7 +132,13 @@ fn Planner.catch_up(edit self, layout: Layout, view: View, queue_end: Int) {
   if @scene.tick < @due { return }
 
   @start.set(@scene.tick, @scene.puck, @scene.lineup, @scene.hands)
-  @base = jobs.covering(layout.machine, @scene.hands, @scene.puck.at, @best.puck)
+  @base = jobs.covering(
+    layout.machine,
+    jobs.goalie(layout.machine),
+    @scene.hands,
+    @scene.puck.at,
+    @best.puck,
+  )
   @forecast.size = 0
   @phase = :forecasting(Trial { plan: @base.standing_still(@scene.lineup.machine), start: @due })
 }

@@ -66,8 +66,8 @@ pub type Planner {
 pub fn Planner.new(layout: Layout, pair: Hands, skill: Skill, seed: Int) -> Planner {
   claim result.budget == skill.budget
 
-  best = face_off_plan(layout, pair)
   masks = Masks(layout)
+  best = face_off_plan(layout, masks.goalie, pair)
   Planner {
     budget: skill.budget,
     power: skill.power,
@@ -82,8 +82,8 @@ pub fn Planner.new(layout: Layout, pair: Hands, skill: Skill, seed: Int) -> Plan
   }
 }
 
-fn face_off_plan(layout: Layout, pair: Hands) -> Rated {
-  plan = jobs.covering(layout.machine, pair, rink.centre, rink.centre)
+fn face_off_plan(layout: Layout, keeper: Size, pair: Hands) -> Rated {
+  plan = jobs.covering(layout.machine, keeper, pair, rink.centre, rink.centre)
   Rated { plan, rating: Rating { points: 0, puck: rink.centre } }
 }
 
@@ -142,7 +142,7 @@ fn Planner.work(edit self, layout: Layout, view: View, steps: Int) -> Int {
 }
 
 fn Planner.await_face_off(edit self, layout: Layout, pair: Hands) {
-  (@best, @phase) = (face_off_plan(layout, pair), :resting)
+  (@best, @phase) = (face_off_plan(layout, @masks.goalie, pair), :resting)
 }
 
 // Runs the scene toward tick `until`, with the queued actions and then the current plan. Returns
@@ -177,7 +177,13 @@ fn Planner.catch_up(edit self, layout: Layout, view: View, until: Int) -> Int {
     @await_face_off(layout, @start.hands)
   } else if @scene.tick == @due {
     (@start.tick, @start.puck) = (@due, @scene.puck())
-    @base = jobs.covering(layout.machine, @start.hands, @scene.puck().at, @best.rating.puck)
+    @base = jobs.covering(
+      layout.machine,
+      @masks.goalie,
+      @start.hands,
+      @scene.puck().at,
+      @best.rating.puck,
+    )
     @begin_trial(layout, :forecasting, @base.standing_still(@scene.lineup.machine))
   }
 
@@ -215,7 +221,7 @@ fn Planner.end_trial(edit self, layout: Layout, rating: Rating) {
   }
 
   if is_best { @best = Rated { plan: @trial.plan, rating } }
-  if @phase is :forecasting { @forecast.set(@start.puck.at, @scene.trail) }
+  if @phase is :forecasting { @forecast.set(@start.puck.at, @scene.trail, @masks.machine) }
   @scene.rewind(layout, @start.puck)
   if @phase is :trying {
     @phase = :proposing
@@ -224,34 +230,29 @@ fn Planner.end_trial(edit self, layout: Layout, rating: Rating) {
   } else if @plan.stroke is some(stroke) and stroke.end > @due {
     @begin_trial(layout, :trying, @plan)
   } else {
-    @phase = if @forecast.crosses(@masks.machine) { :proposing } else { :resting }
+    @phase = if @forecast.has_chance() { :proposing } else { :resting }
   }
 }
 
 // Makes up to this many proposals, until one is worth a trial. Returns the steps that it took.
 fn Planner.propose(edit self, layout: Layout, steps: Int) -> Int {
-  for taken in 1..=steps {
-    if @proposals == most_proposals {
-      @phase = :resting
-      return taken
-    }
-
-    @proposals += 1
-    proposal = strokes.propose(
-      @base,
-      @start,
-      @scene.lineup.machine,
-      edit @forecast,
-      layout.machine,
-      @masks.sticks,
-      @power,
-      edit @rng,
-    )
-    if proposal is some(plan) {
-      @begin_trial(layout, :trying, plan)
-      return taken
-    }
+  if @proposals == most_proposals {
+    @phase = :resting
+    return 1
   }
 
-  steps
+  most = min(steps, most_proposals - @proposals)
+  (taken, proposal) = @forecast.propose(
+    most,
+    @base,
+    @start,
+    @scene.lineup.machine,
+    layout.machine,
+    @masks.sticks,
+    @power,
+    edit @rng,
+  )
+  @proposals += taken
+  if proposal is some(plan) { @begin_trial(layout, :trying, plan) }
+  taken
 }

@@ -26,46 +26,74 @@ data Chance {
   last_rod: Size = 0,
 }
 
-type Survey = unknown | out_of_reach | in_reach
+type Survey = out_of_reach | in_reach | studied
 
 // The puck's path if the machine stands still, with a point for the start of each tick.
 pub type Forecast {
   path: [Point; trial.horizon] = [geometry.zero; trial.horizon],
   size: Size = 0,
   ends_at_rest: Bool = false,
-  surveys: [Survey; trial.horizon] = [:unknown; trial.horizon],
+  surveys: [Survey; trial.horizon] = [:out_of_reach; trial.horizon],
   chances: [Chance; trial.horizon] = [Chance {}; trial.horizon],
 }
 
 pub fn Forecast.new() -> Forecast { Forecast {} }
 
-// The puck began at `start`, and has left this trail.
-pub fn Forecast.set(edit self, start: Point, trail: Trail) {
+// The puck began at `start`, and has left this trail. `reach` is where the machine can touch it.
+pub fn Forecast.set(edit self, start: Point, trail: Trail, reach: Mask) {
   @size = min(trail.size, trial.horizon)
-  @path[0] = start
-  for moment in 1..@size { @path[moment] = trail.marks[moment - 1].puck.at }
   @ends_at_rest = trail.marks[trail.size - 1].puck.is_stopped()
-  @surveys = [:unknown; trial.horizon]
+  for moment in 0..@size {
+    @path[moment] = if moment == 0 { start } else { trail.marks[moment - 1].puck.at }
+    @surveys[moment] = if reach.has(@path[moment]) { :in_reach } else { :out_of_reach }
+  }
 }
 
-pub fn Forecast.crosses(self, mask: Mask) -> Bool { @path[..@size].any(point => mask.has(point)) }
+pub fn Forecast.has_chance(self) -> Bool { @surveys[..@size].has(:in_reach) }
 
-// Picks a point of the forecast, and a stick that reaches it. Returns a plan to hit the puck there,
-// if a hand can have that stick ready in time.
-pub inline fn propose(
+// Makes up to this many proposals, until one is worth a trial. Returns how many it made.
+pub fn Forecast.propose(
+  edit self,
+  most: Int,
   base: Plan,
   start: Start,
   players: [Player],
-  edit forecast: Forecast,
   rods: [Rod],
   masks: [Mask],
   power: Power,
   edit rng: random.Rng,
-) -> Plan? {
-  moment = rng.below(forecast.size)
-  target = forecast.path[moment]
-  approach = try forecast.approach(moment, rods, masks, rng.below(rods.size))
-  rod = approach.rod
+) -> (Int, Plan?) {
+  require most > 0
+
+  // A copy stays in registers.
+  var draws = copy rng, made = 0, plan: Plan? = none
+  while made < most {
+    made += 1
+    (moment, first_rod) = (draws.below(@size), draws.below(rods.size))
+    if @surveys[moment] is :out_of_reach { continue }
+    approach = @approach(moment, rods, masks, first_rod)
+    if @stroke(moment, approach, start, players, rods, power, edit draws) is some((job, stroke)) {
+      plan = base.with_stroke(job, stroke)
+      break
+    }
+  }
+
+  rng = draws
+  (made, plan)
+}
+
+// Returns a way to hit the puck at this moment, if a hand can have the stick ready in time.
+inline fn Forecast.stroke(
+  self,
+  moment: Size,
+  approach: Approach,
+  start: Start,
+  players: [Player],
+  rods: [Rod],
+  power: Power,
+  edit rng: random.Rng,
+) -> (Job, Stroke)? {
+  (target, rod) = (@path[moment], approach.rod)
   position = try stance(rods[rod], approach.position, target, edit rng)
 
   // A swing at full power is tried more often than any one softer swing.
@@ -75,7 +103,7 @@ pub inline fn propose(
   hand = Int(start.hands.ticks_to_reach(1, rod) < start.hands.ticks_to_reach(0, rod))
   arrival = start.hands.ticks_to_reach(hand, rod)
   on_time = moment - backswing * 2 / 3 / speed
-  is_waiting = forecast.ends_at_rest & target.is_within(4 * mm, forecast.path[forecast.size - 1])
+  is_waiting = @ends_at_rest & target.is_within(4 * mm, @path[@size - 1])
   latest = if is_waiting { trial.horizon } else { on_time }
 
   // Most proposals that are too late would be so even if the stick had no turning to do.
@@ -91,10 +119,7 @@ pub inline fn propose(
   begin = start.tick + max(ready, on_time)
   slide = if rng.below(2) == 0 { 0 } else { rng.between(-power / 2, power / 2) }
   end = begin + full_swing.ceil_div(speed)
-  base.with_stroke(
-    Job { rod, pose },
-    Stroke { hand, start: begin, end, push: Push { slide, spin: way * speed } },
-  )
+  (Job { rod, pose }, Stroke { hand, start: begin, end, push: Push { slide, spin: way * speed } })
 }
 
 // Searches round from rod `from`, so that where sticks share some ice, each of them gets tried.
@@ -104,9 +129,8 @@ inline fn Forecast.approach(
   rods: [Rod],
   masks: [Mask],
   from: Size,
-) -> Approach? {
-  if @surveys[moment] is :unknown { @survey(moment, rods, masks) }
-  if @surveys[moment] is :out_of_reach { return none }
+) -> Approach {
+  if @surveys[moment] is :in_reach { @study(moment, rods, masks) }
   edit chance = @chances[moment]
   if (from <= chance.first.rod) | (from > chance.last_rod) { return chance.first }
 
@@ -119,7 +143,7 @@ inline fn Forecast.approach(
   chance.other
 }
 
-fn Forecast.survey(edit self, moment: Size, rods: [Rod], masks: [Mask]) {
+fn Forecast.study(edit self, moment: Size, rods: [Rod], masks: [Mask]) {
   target = @path[moment]
   var first_rod = masks.size, last_rod = 0
   for rod, mask in masks {
@@ -128,13 +152,8 @@ fn Forecast.survey(edit self, moment: Size, rods: [Rod], masks: [Mask]) {
     last_rod = if reaches { rod } else { last_rod }
   }
 
-  if first_rod == masks.size {
-    @surveys[moment] = :out_of_reach
-    return
-  }
-
   first = Approach { rod: first_rod, position: rods[first_rod].slot.nearest(target) }
-  (@surveys[moment], @chances[moment]) = (:in_reach, Chance { first, other: first, last_rod })
+  (@surveys[moment], @chances[moment]) = (:studied, Chance { first, other: first, last_rod })
 }
 
 // Picks somewhere in the slot to hit the target from. Each place sends the puck a different way.
