@@ -71,7 +71,7 @@ pub fn clock(ticks: Int) -> Text {
 // Plays the game for this many ticks, and writes it out as it goes.
 pub fn write(edit game: Game, ticks: Int, has_positions: Bool, add: fn([u8]) fails io.Error) {
   add("{ice_map.draw(game.layout, game.machine.planner.masks.unreachable_ice())}\n")
-  var commentator = Commentator(), line = ""
+  var commentator = Commentator(), line = List<u8>()
   for _ in 0..ticks {
     tick = game.run_tick()
     if has_positions {
@@ -86,20 +86,54 @@ pub fn write(edit game: Game, ticks: Int, has_positions: Bool, add: fn([u8]) fai
   add("\nFinal score: {scoreline(game.referee.score)}\n")
 }
 
-fn add_positions(edit line: Text, game: Game, tick: Tick) {
-  line.add("tick {game.ticks_played} puck ")
-  if game.referee.puck is some(puck) { line.add(place(puck.at)) } else { line.add("-") }
-  line.add(" hands {tick.action[0].place} {tick.action[1].place} steps {tick.steps} home")
+fn add_positions(edit line: List<u8>, game: Game, tick: Tick) {
+  line.extend("tick ")
+  line.extend_number(game.ticks_played, 10)
+  if game.referee.puck is some(puck) {
+    line.extend(" puck")
+    add_number(edit line, ' ', whole_mm(puck.at.x))
+    add_number(edit line, ',', whole_mm(puck.at.y))
+  } else {
+    line.extend(" puck -")
+  }
+
+  line.extend(" hands")
+  add_number(edit line, ' ', tick.action[0].place)
+  add_number(edit line, ' ', tick.action[1].place)
+  line.extend(" steps")
+  add_number(edit line, ' ', tick.steps)
+  line.extend(" home")
   add_players(edit line, game.layout.home, game.lineup.home)
-  line.add(" machine")
+  line.extend(" machine")
   add_players(edit line, game.layout.machine, game.lineup.machine)
-  line.add("\n")
+  line.push('\n')
 }
 
-fn add_players(edit line: Text, rods: [Rod], players: [Player]) {
+fn add_players(edit line: List<u8>, rods: [Rod], players: [Player]) {
   for index, player in players {
     at = rods[index].slot.track[player.position]
-    line.add(" {whole_mm(at.x)},{whole_mm(at.y)},{player.angle}")
+    add_number(edit line, ' ', whole_mm(at.x))
+    add_number(edit line, ',', whole_mm(at.y))
+    add_number(edit line, ',', player.angle)
+  }
+}
+
+// The digits of each number up to the rink's length, from the second byte on. The top byte has how
+// many bytes that takes, with the first.
+const numerals: List<u64> = List.filled_by(rink.length / mm + 1, number => {
+  digits = "{number}"
+  (digits.bytes.load_le64_padded() << 8) | (u64(digits.size + 1) << 56)
+})
+
+// Adds a separator and a number. For a small one, that's a single store, of which it keeps a part.
+inline fn add_number(edit line: List<u8>, separator: u8, number: Int) {
+  if numerals.get(number) is some(numeral) {
+    end = line.size + Int(numeral >> 56)
+    line.put_le64(numeral | u64(separator))
+    line.truncate(end)
+  } else {
+    line.push(separator)
+    line.extend_number(number, 10)
   }
 }
 
