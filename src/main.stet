@@ -2,7 +2,6 @@
 import cli
 import io
 import system
-import tasks
 import ./game { Game }
 import ./ice_map
 import ./layout { Layout }
@@ -102,7 +101,8 @@ fn watch(edit game: Game, ticks: Int) {
     }
 
     if played % ticks_per_frame == 0 or played == ticks {
-      _ = tasks.sleep(began + 1s * played / ticks_per_second - Clock.monotonic())
+      // `tasks.sleep` would link the runtime for tasks, which more than doubles the memory in use.
+      _ = Timer.sleep(began + 1s * played / ticks_per_second - Clock.monotonic())
       io.write_stdout(display.frame(game, tick, remark))
     }
   }
