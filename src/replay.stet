@@ -68,21 +68,25 @@ pub fn clock(ticks: Int) -> Text {
   "{seconds / 60}:{(seconds % 60).zero_pad(2)}.{(ticks % ticks_per_second).zero_pad(2)}"
 }
 
+// Positions are written about this many bytes at a time, which saves calls to the system.
+const batch_bytes = 30_000
+
 // Plays the game for this many ticks, and writes it out as it goes.
 pub fn write(edit game: Game, ticks: Int, has_positions: Bool, add: fn([u8]) fails io.Error) {
   add("{ice_map.draw(game.layout, game.machine.planner.masks.unreachable_ice())}\n")
-  var commentator = Commentator(), line = List<u8>()
+  var commentator = Commentator(), lines = List<u8>()
+  lines.reserve(batch_bytes + 1024)
   for _ in 0..ticks {
     tick = game.run_tick()
-    if has_positions {
-      line.clear()
-      add_positions(edit line, game, tick)
-      add(line)
+    if has_positions { add_positions(edit lines, game, tick) }
+    if commentator.remark(game, tick) is some(remark) { lines.extend("{remark}\n") }
+    if lines.size > (if has_positions { batch_bytes } else { 0 }) {
+      add(lines)
+      lines.clear()
     }
-
-    if commentator.remark(game, tick) is some(remark) { add("{remark}\n") }
   }
 
+  add(lines)
   add("\nFinal score: {scoreline(game.referee.score)}\n")
 }
 
