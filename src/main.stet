@@ -7,11 +7,11 @@ import ./ice_map
 import ./layout { Layout }
 import ./lines { FileError }
 import ./puck { ticks_per_second }
+import ./reach
 import ./replay { Commentator }
 import ./screen { Screen }
 import ./script
 import ./skill { Budget, Level, Skill }
-import ./reach
 
 const ticks_per_frame = 3
 

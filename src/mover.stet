@@ -4,9 +4,9 @@ import arrays
 import masks
 import cpu/simd
 import ./geometry { Point, mm, unit }
+import ./glide { substeps }
 import ./layout { Rod }
 import ./path { Circle, Lanes, Path, Substeps, lanes, least }
-import ./puck { substeps }
 import ./slot { Player, Pose, Push, Slot, max_slide, max_spin }
 
 // A mover is good for this many ticks, so anything that comes later is as good as never.
@@ -158,8 +158,8 @@ const packed_directions: List<Packed> = List.filled_by(3 * 360, degrees => {
 inline fn low_half(pair: Packed) -> F32 { F32(i32(pair & 0xffff)) }
 inline fn high_half(pair: Packed) -> F32 { F32(i32(pair >> 16)) }
 
-// The part of the player that the puck might touch: a body at a place, with a stick that points one
-// way. The margins allow for how far they move.
+// Whether a puck within `margin` of x,y might touch a player at a place, whose stick points within
+// `spun` degrees of one way.
 inline fn is_near(
   place: Packed,
   way: Packed,

@@ -4,8 +4,8 @@
 // what then happens is worked out in fixed point. So a game is the same on every computer.
 import masks
 import ./geometry { Point, mm }
+import ./glide { friction, substeps }
 import ./layout { blade_radius, body_radius }
-import ./puck { Glide, friction, substeps }
 import ./rink
 
 pub const lanes = 16
@@ -44,7 +44,7 @@ pub inline fn Ray.new(at: Point, velocity: Point) -> Ray {
   Ray { x: F32(at.x), y: F32(at.y), cos: x / speed, sin: y / speed, speed }
 }
 
-// How far the puck slides in this many ticks.
+// How far the puck slides in this many ticks. If it stops sooner, this is up to 12 too long.
 pub inline fn Ray.distance(self, ticks: F32) -> F32 {
   moving = least(ticks, @speed * (1.0 / F32(friction)))
   moving * moving.mul_add(F32(-2 * friction), @speed.mul_add(4.0, F32(-2 * friction)))

@@ -5,18 +5,18 @@
 // tick when a new plan could take effect, and tries plans from there until the round is over.
 import random
 import ./hands { Action, HandMove, Hands }
-import ./mover
-import ./path { lanes }
-import ./slot { Push }
 import ./jobs { Plan }
 import ./layout { Layout, Lineup }
+import ./mover
+import ./path { lanes }
 import ./puck { Puck }
 import ./reflex { Reflex }
 import ./rink
+import ./scene { Scene }
 import ./skill { Budget, Power, Skill }
+import ./slot { Push }
 import ./strokes { Forecast }
 import ./trial { Masks, Rating, Start, Trial }
-import ./scene { Scene }
 
 const shortest_round = 6
 
@@ -29,10 +29,12 @@ const most_proposals = 1000
 // A new plan has to be this many points better, so that the hands don't dither between two.
 const margin = 15
 
+// Catching up starts its movers afresh after this many steps, so that it never outlives them.
+const longest_stint = mover.lifetime / 2
+
 // What the machine knows as a tick begins. The hands are as they'll be after the queued actions.
 pub data View { tick: Int, puck: Puck?, lineup: read Lineup, reflex: read Reflex, hands: Hands }
 
-// The phases that run a trial keep it in the planner.
 type Phase =
   | looking
   | catching_up
@@ -101,7 +103,7 @@ pub fn Planner.think(edit self, layout: Layout, view: View) -> Int {
 
   var steps = 0
   while steps < @budget and @phase is not :resting {
-    steps += @work(layout, view, min(@budget - steps, mover.lifetime / 2))
+    steps += @work(layout, view, min(@budget - steps, longest_stint))
   }
 
   steps

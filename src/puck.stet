@@ -1,5 +1,6 @@
 // How the puck slides and bounces. The game and the machine's planner both run this.
 import ./geometry { Point, mm, unit, zero }
+import ./glide { max_speed, substeps }
 import ./layout { Layout, Lineup, Rod, blade_radius, body_radius }
 import ./path
 import ./rink { Overlap, Side }
@@ -7,14 +8,8 @@ import ./slot { Player }
 
 pub const ticks_per_second = 100
 
-// A tick is split up so that the puck never moves as far as its own radius at once, and can't jump
-// over a stick or a post.
-pub const substeps = 4
-const max_speed = 6 * mm
+// However hard it's pushed, the puck moves no further than this in a substep.
 const max_substep = 9 * mm
-
-// This is the speed that's lost in each tick, which comes to 0.9 m/s each second.
-pub const friction = 23
 
 // These are the percentages of its speed that the puck keeps in a head-on bounce.
 const board_bounce = 70
@@ -40,7 +35,7 @@ pub fn Puck.advance(edit self, layout: Layout, lineup: Lineup) -> Outcome {
     rink.has_room(@at, rink.puck_radius)
   }
 
-  @slow_down()
+  @velocity = glide.slowed(@velocity)
 
   // Until the puck is disturbed, only the players who are near its path need a look.
   var home = near_path(layout.home, lineup.home, self)
@@ -80,59 +75,6 @@ pub fn Puck.advance(edit self, layout: Layout, lineup: Lineup) -> Outcome {
   }
 
   outcome
-}
-
-// For each speed, the share of it that friction leaves, in 2^32ths. It's rounded up, so that a
-// product with it comes out just as a division by the speed would.
-const kept_shares: List<u32> = List.filled_by(max_speed + 1, speed => kept_share(speed))
-
-fn kept_share(speed: Int) -> u32 {
-  if speed <= friction { 0 } else { u32(((speed - friction) << 32) / speed + 1) }
-}
-
-pub inline fn Puck.slow_down(edit self) {
-  @velocity = @velocity.scaled(kept_shares[@velocity.length()], 1 << 32)
-}
-
-type Component = Int where -max_speed <= it <= max_speed
-type Speed = Int where 0 <= it <= max_speed
-
-// A velocity that nothing but friction changes, from tick to tick.
-pub type Glide {
-  pub readonly x: Component,
-  pub readonly y: Component,
-  pub readonly speed: Speed,
-  x_bias: u32,  // These make a shift round toward zero.
-  y_bias: u32,
-}
-
-pub inline fn Glide.new(velocity: Point) -> Glide {
-  speed = velocity.length()
-  Glide {
-    x: velocity.x,
-    y: velocity.y,
-    speed,
-    x_bias: if velocity.x < 0 { u32.max_value() } else { 0 },
-    y_bias: if velocity.y < 0 { u32.max_value() } else { 0 },
-  }
-}
-
-pub inline fn Glide.velocity(self) -> Point { Point { x: @x, y: @y } }
-
-// Does what `Puck.slow_down` does, with no square root. Rounding takes less than 1.5 more off the
-// speed than friction does, so the new one is the first of three whose square fits.
-pub inline fn Glide.slow_down(edit self) {
-  if @speed <= friction {
-    (@x, @y, @speed) = (0, 0, 0)
-    return
-  }
-
-  share = Int(kept_shares[@speed])
-  @x = (@x * share + Int(@x_bias)) >> 32
-  @y = (@y * share + Int(@y_bias)) >> 32
-  high = @speed - friction
-  spare = @x * @x + @y * @y - high * high
-  @speed = high + (spare >> 63) + ((spare + 2 * high - 1) >> 63)
 }
 
 // Whether the player's stick might touch a puck that's within `margin` of a point in this tick.

@@ -90,18 +90,3 @@ test "among flailing players, the short cuts change nothing and the puck stays o
     expect rink.has_room(puck.at, rink.puck_radius) and puck.speed() <= 2400
   }
 }
-
-test "a glide slows down as the plain puck does, until it stops" {
-  for angle in 0..360 by 7 {
-    for speed in [6143, 1000 + angle, 24, 23] {
-      var plain = Puck { at: zero, velocity: geometry.direction(angle).scaled(speed, unit) }
-      var glide = Glide(plain.velocity)
-      while not plain.is_stopped() {
-        plain_puck.slow_down(edit plain)
-        glide.slow_down()
-        expect Point { x: glide.x, y: glide.y } == plain.velocity
-        expect glide.speed == plain.velocity.length()
-      }
-    }
-  }
-}
