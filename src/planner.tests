@@ -1,3 +1,4 @@
+import ./odd_tables
 import ./plain_planner
 import ./referee { Referee }
 import ./script
@@ -31,34 +32,15 @@ test "on the classic table, it plans as the plain planner does" {
   compare_with_plain(classic.utf8_lossy(), beginner.utf8_lossy(), level.skill, 7, 1500)
 }
 
-// A rod that's near centre ice is sure to get the puck. Others may go anywhere, and bend.
-fn any_rod(edit rng: random.Rng, side: Str, name: Str, spread: Int) -> Text {
-  loop {
-    stick = if rng.below(4) == 0 { rng.between(10, 150) } else { rng.between(20, 60) }
-    var corners = ""
-    for _ in 0..rng.between(1, 4) {
-      corners.add(
-        " {512 + rng.between(-2 * spread, 2 * spread)},{256 + rng.between(-spread, spread)}"
-      )
-    }
-
-    _ = layout.parse("both {name} stick {stick} slot{corners}") catch _ { continue }
-    return "{side} {name} stick {stick} slot{corners}\n"
-  }
-}
-
 test "on any table and at any skill, it plans as the plain planner does" (seed: u32) {
   set_time_limit(120s)
-  var rng = random.new(seed), table_text = "", script_text = "repeat 2\n"
-  most_rods = [1, 3, 6, 20][rng.below(4)]
-  for rod in 0..rng.between(1, most_rods) {
-    table_text.add(any_rod(edit rng, "home", "r{rod}", if rod == 0 { 50 } else { 250 }))
-    script_text.add("0 r{rod} spin {rng.between(-3000, 3000)}\n")
-    script_text.add("0 r{rod} slide {rng.below(50)}\n1 r{rod} slide {rng.between(50, 100)}\n")
-  }
-
-  for rod in 0..rng.between(1, most_rods) {
-    table_text.add(any_rod(edit rng, "machine", "r{rod}", if rod == 0 { 50 } else { 250 }))
+  var rng = random.new(seed), script_text = "repeat 2\n"
+  table_text = odd_tables.any_table(edit rng)
+  for rod in layout.parse(table_text).home {
+    script_text.add("0 {rod.name} spin {rng.between(-3000, 3000)}\n")
+    script_text.add(
+      "0 {rod.name} slide {rng.below(50)}\n1 {rod.name} slide {rng.between(50, 100)}\n"
+    )
   }
 
   skill = Skill {

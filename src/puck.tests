@@ -1,5 +1,6 @@
 import random
 import ./geometry { millimetres }
+import ./odd_tables
 import ./plain_puck
 import ./slot { Push }
 
@@ -75,9 +76,12 @@ fn flail(edit rng: random.Rng, rods: [Rod], edit players: [Player]) {
 
 test "among flailing players, the short cuts change nothing and the puck stays on the ice" (
   seed: u32,
+  is_classic: Bool,
 ) {
-  rods = layout.parse(classic.utf8_lossy())
-  var rng = random.new(seed), lineup = rods.starting_lineup()
+  var rng = random.new(seed)
+  rods =
+    layout.parse(if is_classic { classic.utf8_lossy() } else { odd_tables.any_table(edit rng) })
+  var lineup = rods.starting_lineup()
   var puck = Puck { at: rink.centre, velocity: millimetres(rng.between(-4, 4), rng.between(-4, 4)) }
   for _ in 0..400 {
     flail(edit rng, rods.home, edit lineup.home)

@@ -1,0 +1,32 @@
+// Generates tables for the tests that compare the fast code with the plain.
+import random
+import ./layout
+
+// Each side has from one rod to more than a vector holds. They're called r0, r1 and so on.
+pub fn any_table(edit rng: random.Rng) -> Text {
+  most_rods = [1, 3, 6, 20][rng.below(4)]
+  var text = ""
+  for side in ["home", "machine"] {
+    for rod in 0..rng.between(1, most_rods) {
+      text.add(any_rod(edit rng, side, "r{rod}", if rod == 0 { 50 } else { 250 }))
+    }
+  }
+
+  text
+}
+
+// A rod that's near centre ice is sure to get the puck. Others may go anywhere, and bend.
+fn any_rod(edit rng: random.Rng, side: Str, name: Str, spread: Int) -> Text {
+  loop {
+    stick = if rng.below(4) == 0 { rng.between(10, 150) } else { rng.between(20, 60) }
+    var corners = ""
+    for _ in 0..rng.between(1, 4) {
+      corners.add(
+        " {512 + rng.between(-2 * spread, 2 * spread)},{256 + rng.between(-spread, spread)}"
+      )
+    }
+
+    _ = layout.parse("both {name} stick {stick} slot{corners}") catch _ { continue }
+    return "{side} {name} stick {stick} slot{corners}\n"
+  }
+}
