@@ -91,7 +91,7 @@ fn face_off_plan(layout: Layout, keeper: Size, pair: Hands) -> Rated {
 
 // Does one tick's planning, and returns how many steps it took.
 pub fn Planner.think(edit self, layout: Layout, view: View) -> Int {
-  tested claim 0 <= result <= @budget and @budget == old @budget
+  claim 0 <= result <= @budget and @budget == old @budget
   claim never allocates
 
   takes_effect = view.tick + view.reflex.ticks
@@ -118,6 +118,7 @@ fn round_length(budget: Budget, reaction: Size) -> Int {
 // a tick of the scene.
 fn Planner.work(edit self, layout: Layout, view: View, steps: Int) -> Int {
   require steps > 0
+  claim 0 <= result <= steps and @budget == old @budget
 
   if @phase is :proposing { return @propose(layout, steps) }
   if @phase is :looking {
@@ -150,6 +151,9 @@ fn Planner.await_face_off(edit self, layout: Layout, pair: Hands) {
 // Runs the scene toward tick `until`, with the queued actions and then the current plan. Returns
 // the tick that it got to.
 fn Planner.catch_up(edit self, layout: Layout, view: View, until: Int) -> Int {
+  require @scene.tick < until
+  claim old @scene.tick <= result <= until and @budget == old @budget
+
   from = @scene.tick
   var end = until
   if from < @queue_end {
@@ -238,6 +242,9 @@ fn Planner.end_trial(edit self, layout: Layout, rating: Rating) {
 
 // Makes up to this many proposals, until one is worth a trial. Returns the steps that it took.
 fn Planner.propose(edit self, layout: Layout, steps: Int) -> Int {
+  require steps > 0
+  claim 0 <= result <= steps and @budget == old @budget
+
   if @proposals == most_proposals {
     @phase = :resting
     return 1

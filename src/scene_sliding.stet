@@ -5,6 +5,7 @@ part of scene
 // by the machine, and returns what happened in that tick. It also leaves off when it `is_at_rest`.
 pub simd fn Scene.run(edit self, layout: Layout, until: Int, rests_from: Int) -> Outcome {
   require @tick < until
+  claim old @tick <= @tick <= until
 
   if @tick < @on_trail_until {
     @tick = min(until, @on_trail_until)
@@ -81,6 +82,9 @@ inline fn Scene.look_ahead(edit self, layout: Layout) -> Doubts {
 
 // Runs this many ticks in which the puck touches nothing, or fewer if it comes to rest.
 simd fn Scene.slide(edit self, ticks: Int, rests_from: Int) {
+  require ticks > 0
+  claim old @tick <= @tick <= old @tick + ticks
+
   hint.no_inline()
   var glide = copy @glide, at = @at, left = ticks, exposure = 0
   while glide.speed > friction {
@@ -105,6 +109,9 @@ simd fn Scene.slide(edit self, ticks: Int, rests_from: Int) {
 
 // The same, but it marks the trail, and goes no further once the puck has stopped.
 fn Scene.slide_and_mark(edit self, ticks: Int) {
+  require ticks > 0
+  claim old @tick <= @tick <= old @tick + ticks
+
   hint.no_inline()
   for _ in 0..ticks {
     @exposure += Int(@home_reach.has(@at))

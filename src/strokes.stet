@@ -64,6 +64,7 @@ pub fn Forecast.propose(
   edit rng: random.Rng,
 ) -> (Int, Plan?) {
   require most > 0
+  claim 0 <= result.0 <= most
 
   // A copy stays in registers.
   var draws = copy rng, made = 0, plan: Plan? = none

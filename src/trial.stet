@@ -91,6 +91,10 @@ pub fn Trial.advance(
   masks: Masks,
   until: Int,
 ) -> Rating? {
+  require scene.tick <= until
+  claim old scene.tick <= scene.tick <= until
+  claim if result is none { scene.tick == until }
+
   while scene.tick < until {
     outcome = scene.run(layout, min(until, @deadline()), @rests_from)
     if @judge(scene, outcome, masks) is some(rating) { return rating }
