@@ -27,9 +27,13 @@ many ticks each hand is from the first rod, the planning steps used, and each pl
 | hard | 250ms | 120ms | 400 | 16° a tick | 0 mm |
 
 It looks the puck's path up in a bit mask of each stick's reach, and tries strokes in short
-fixed-point simulations. A step is at most one tick of one of those, and takes about 0.2 µs on the
+fixed-point simulations. A step is at most one tick of one of those, and takes about 25 ns on the
 classic table. In 100 games there, a simulated child who just chases the puck and spins won 65 and
 lost 20 against easy, and won 31 and lost 48 against medium.
+
+Most ticks of a simulation touch nothing, so vector code looks 16 ticks ahead and rules those out.
+It uses floats with room to spare, and every bounce is still worked out in fixed point.
+slow/season.sh plays the 151 games that the program is timed on, in about 5 s and under 1 MB.
 
 ## A table
 
@@ -64,8 +68,9 @@ Each line starts one movement of a home rod, at a time in seconds.
 - Play never goes on with the puck stopped beyond everyone's reach, and a puck is never called
   unreachable if a stick can reach it. Every stoppage brings a face-off. Only a goal call changes
   the score, and by one.
-- Planning takes no more steps in a tick than its budget, a step runs the puck for at most one tick,
-  and planning never allocates.
+- Planning counts no more steps in a tick than its budget, a simulation never runs past the tick
+  that it's told to stop at, and planning never allocates. That each simulated tick is counted as a
+  step is only tested.
 - A puck in play is never in the boards or a net. Near those, this is checked on every move, and a
   puck that would be squeezed into one stays where it was.
 
@@ -74,6 +79,7 @@ These are about runs that don't panic. Nothing proves that there's no panic.
 ## What's only tested
 
 Reading tables and scripts, the puck's bounces, what counts as a goal, the reach masks and the map,
-how well the machine plays, that a child can beat it, and the replay. The masks and the puck's short
-cuts are compared with plain versions. test/audit.py checks the rules again from the built program's
-replays.
+how well the machine plays, that a child can beat it, and the replay. The masks, the puck's short
+cuts, the machine's simulations and its whole planner are compared with plain versions, on generated
+tables too. test/audit.py checks the rules again from the built program's replays, and
+test/replays.py checks that some whole games haven't changed.
