@@ -1,6 +1,5 @@
 // How one of the machine's players moves while its hand follows a plan, as a formula of the time.
 // It gives just what `Plan.follow` would, without going through the ticks before.
-import arrays
 import masks
 import cpu/simd
 import ./geometry { Point, mm, unit }
@@ -214,7 +213,8 @@ inline fn three_eighths(amount: i16) -> i16 { (3 * amount + 4) >> 3 }
 
 // How much of a slide or a spin is still to come after each substep, from the most negative up.
 const to_come: List<[i8; substeps]> = List.filled_by(2 * max_spin + 1, index => {
-  arrays.map([3, 2, 1, 0], left => i8((index - max_spin) * left / substeps))
+  amount = index - max_spin
+  [i8(amount * 3 / substeps), i8(amount * 2 / substeps), i8(amount / substeps), 0]
 })
 
 // Returns the substeps of one tick in which a player might touch the puck.

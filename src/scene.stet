@@ -5,7 +5,6 @@
 // takes substeps in the rest.
 part scene_sliding, scene_touching
 
-import hint
 import cpu/simd512
 import ./geometry { Point }
 import ./glide { Glide, friction, substeps }

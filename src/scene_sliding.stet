@@ -85,7 +85,6 @@ simd fn Scene.slide(edit self, ticks: Int, rests_from: Int) {
   require ticks > 0
   claim old @tick <= @tick <= old @tick + ticks
 
-  hint.no_inline()
   var glide = copy @glide, at = @at, left = ticks, exposure = 0
   while glide.speed > friction {
     exposure += Int(@home_reach.has(at))
@@ -112,7 +111,6 @@ fn Scene.slide_and_mark(edit self, ticks: Int) {
   require ticks > 0
   claim old @tick <= @tick <= old @tick + ticks
 
-  hint.no_inline()
   for _ in 0..ticks {
     @exposure += Int(@home_reach.has(@at))
     @glide.slow_down()

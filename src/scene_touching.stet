@@ -47,7 +47,6 @@ inline fn earliest(near: Lanes, first: Int, number: Size) -> Touch {
 
 // Runs the last tick again from its start, in substeps. It passes over those that touch nothing.
 simd fn Scene.collide(edit self, layout: Layout, start: Point, first: Touch, lane: Int) -> Outcome {
-  hint.no_inline()
   simd512.enable()
   for hand in 0..2 {
     if @is_moving[hand] {
