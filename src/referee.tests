@@ -14,6 +14,8 @@ fn Referee.next_call(edit self) -> (Call, Int) {
 }
 
 fn in_play(x: Int, y: Int, velocity: Point = geometry.zero) -> Referee {
+  require rink.has_room(millimetres(x, y), rink.puck_radius)
+
   at = millimetres(x, y)
   Referee {
     ..Referee(1),
