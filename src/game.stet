@@ -2,6 +2,7 @@
 import ./hands { Action }
 import ./layout { Layout, Lineup, are_in_slots }
 import ./machine { Machine }
+import ./planner
 import ./referee { Referee, Report }
 import ./reflex
 import ./script { Script }
@@ -47,7 +48,8 @@ pub fn Game.run_tick(edit self) -> Tick {
   claim if @machine.reflex.ticks > 0 { result.action == (old @machine.reflex).upcoming(0) }
   claim reflex.has_moved_up(old @machine.reflex, @machine.reflex)
 
-  claim result.steps <= @machine.planner.budget
+  // It simulates no more ticks, and makes no more proposals, than its budget has steps.
+  claim result.steps <= @machine.planner.budget and planner.is_paid_for(result.steps)
   claim @machine.planner.budget == old @machine.planner.budget
 
   turn = @machine.act(@layout, @ticks_played, @referee.puck, @lineup)

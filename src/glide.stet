@@ -47,13 +47,12 @@ pub inline fn Glide.new(velocity: Point) -> Glide {
 
 pub inline fn Glide.velocity(self) -> Point { Point { x: @x, y: @y } }
 
+pub inline fn Glide.stop(edit self) { (@x, @y, @speed) = (0, 0, 0) }
+
 // Does what `slowed` does, with no square root. Rounding takes less than 1.5 more off the
 // speed than friction does, so the new one is the first of three whose square fits.
 pub inline fn Glide.slow_down(edit self) {
-  if @speed <= friction {
-    (@x, @y, @speed) = (0, 0, 0)
-    return
-  }
+  if @speed <= friction { return @stop() }
 
   share = Int(kept_shares[@speed])
   @x = (@x * share + Int(@x_bias)) >> 32

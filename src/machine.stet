@@ -50,6 +50,7 @@ pub fn Machine.act(edit self, layout: Layout, tick: Int, puck: Puck?, lineup: Li
   claim if @reflex.ticks > 0 { result.action == (old @reflex).upcoming(0) }
 
   claim result.steps <= @planner.budget and @planner.budget == old @planner.budget
+  claim planner.is_paid_for(result.steps)
 
   seen = @eyes.see(tick, puck)
   steps = @planner.think(layout, View { tick, puck: seen, lineup, reflex: @reflex, hands: @hands })

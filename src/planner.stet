@@ -4,6 +4,7 @@
 // It works in rounds of a few ticks. In each it looks at the table once, imagines it forward to the
 // tick when a new plan could take effect, and tries plans from there until the round is over.
 import random
+import ./glide
 import ./hands { Action, HandMove, Hands }
 import ./jobs { Plan }
 import ./layout { Layout, Lineup }
@@ -89,10 +90,23 @@ fn face_off_plan(layout: Layout, keeper: Size, pair: Hands) -> Rated {
   Rated { plan, rating: Rating { points: 0, puck: rink.centre } }
 }
 
+// These steps pay for all the planning so far: one for each proposal, and one for each tick that
+// was simulated. It counts the calls that do the work, and trusts no counter.
+pub spec fn is_paid_for(steps: Int) -> Bool {
+  scene.has_worked_at_most(steps - Forecast.propose_one.calls.size)
+}
+
 // Does one tick's planning, and returns how many steps it took.
 pub fn Planner.think(edit self, layout: Layout, view: View) -> Int {
   claim 0 <= result <= @budget and @budget == old @budget
+  claim is_paid_for(result)
   claim never allocates
+
+  // It has no other way to simulate the puck, or to think up a stroke.
+  claim never uses glide.slowed
+  claim never uses Puck.meet_player except [Scene.collide]
+  claim never uses Puck.meet_rink except [Scene.collide]
+  claim never uses Forecast.stroke except [Forecast.propose_one]
 
   takes_effect = view.tick + view.reflex.ticks
   if takes_effect >= @due {
@@ -118,7 +132,8 @@ fn round_length(budget: Budget, reaction: Size) -> Int {
 // a tick of the scene.
 fn Planner.work(edit self, layout: Layout, view: View, steps: Int) -> Int {
   require steps > 0
-  claim 0 <= result <= steps and @budget == old @budget
+  claim 0 < result <= steps and @budget == old @budget
+  claim is_paid_for(result)
 
   if @phase is :proposing { return @propose(layout, steps) }
   if @phase is :looking {
@@ -152,7 +167,8 @@ fn Planner.await_face_off(edit self, layout: Layout, pair: Hands) {
 // the tick that it got to.
 fn Planner.catch_up(edit self, layout: Layout, view: View, until: Int) -> Int {
   require @scene.tick < until
-  claim old @scene.tick <= result <= until and @budget == old @budget
+  claim old @scene.tick < result <= until and @budget == old @budget
+  claim is_paid_for(result - old @scene.tick)
 
   from = @scene.tick
   var end = until
@@ -243,7 +259,8 @@ fn Planner.end_trial(edit self, layout: Layout, rating: Rating) {
 // Makes up to this many proposals, until one is worth a trial. Returns the steps that it took.
 fn Planner.propose(edit self, layout: Layout, steps: Int) -> Int {
   require steps > 0
-  claim 0 <= result <= steps and @budget == old @budget
+  claim 0 < result <= steps and @budget == old @budget
+  claim is_paid_for(result)
 
   if @proposals == most_proposals {
     @phase = :resting

@@ -1,11 +1,20 @@
 // Runs the scene through the ticks in which the puck touches nothing.
 part of scene
 
+// The scene has done no more than this many ticks' work. In a tick it may look ahead, slide the
+// puck, and run that slide again in substeps.
+pub spec fn has_worked_at_most(ticks: Int) -> Bool {
+  Scene.look_ahead.calls.size <= ticks
+    and Glide.slow_down.calls.size <= ticks
+    and Scene.collide.calls.size <= ticks
+}
+
 // Runs at least one tick, and goes on to tick `until`. It leaves off early after a goal or a touch
 // by the machine, and returns what happened in that tick. It also leaves off when it `is_at_rest`.
 pub simd fn Scene.run(edit self, layout: Layout, until: Int, rests_from: Int) -> Outcome {
   require @tick < until
-  claim old @tick <= @tick <= until
+  claim old @tick < @tick <= until
+  claim has_worked_at_most(@tick - old @tick)
 
   if @tick < @on_trail_until {
     @tick = min(until, @on_trail_until)
@@ -16,10 +25,17 @@ pub simd fn Scene.run(edit self, layout: Layout, until: Int, rests_from: Int) ->
   }
 
   loop {
+    invariant old @tick <= @tick < until and has_worked_at_most(@tick - old @tick)
+
     first = @tick
     doubts = @look_ahead(layout)
     last = min(until, first + lanes)
     loop {
+      invariant first <= @tick < last
+      invariant Scene.look_ahead.calls.size <= first + 1 - old @tick
+      invariant Glide.slow_down.calls.size <= @tick - old @tick
+      invariant Scene.collide.calls.size <= @tick - old @tick
+
       // It slides through the next tick that's in doubt, and takes that back if the puck touched.
       doubtful = @tick + (doubts.all >> (@tick - first)).trailing_zeros()
       ticks = min(doubtful + 1, last) - @tick
@@ -83,7 +99,8 @@ inline fn Scene.look_ahead(edit self, layout: Layout) -> Doubts {
 // Runs this many ticks in which the puck touches nothing, or fewer if it comes to rest.
 simd fn Scene.slide(edit self, ticks: Int, rests_from: Int) {
   require ticks > 0
-  claim old @tick <= @tick <= old @tick + ticks
+  claim old @tick < @tick <= old @tick + ticks
+  claim Glide.slow_down.calls.size <= @tick - old @tick
 
   var glide = copy @glide, at = @at, left = ticks, exposure = 0
   while glide.speed > friction {
@@ -100,7 +117,7 @@ simd fn Scene.slide(edit self, ticks: Int, rests_from: Int) {
   if left > 0 {
     // It's stopped already, or it stops in the next tick without moving.
     idle_ticks = min(left, max(rests_from - @tick, Int(left == ticks or glide.speed > 0)))
-    @glide.slow_down()
+    @glide.stop()
     @tick += idle_ticks
     @exposure += idle_ticks * Int(@home_reach.has(at))
   }
@@ -109,7 +126,8 @@ simd fn Scene.slide(edit self, ticks: Int, rests_from: Int) {
 // The same, but it marks the trail, and goes no further once the puck has stopped.
 fn Scene.slide_and_mark(edit self, ticks: Int) {
   require ticks > 0
-  claim old @tick <= @tick <= old @tick + ticks
+  claim old @tick < @tick <= old @tick + ticks
+  claim Glide.slow_down.calls.size <= @tick - old @tick
 
   for _ in 0..ticks {
     @exposure += Int(@home_reach.has(@at))

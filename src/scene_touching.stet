@@ -20,6 +20,8 @@ inline fn Scene.first_touch(
   lane: Int,
   suspects: Suspects,
 ) -> Touch {
+  claim substep_of(result) >= first
+
   var touch = earliest(ends.near_rink(), first, the_rink)
   for index, group in @obstacles.groups {
     if not suspects.standing { break }
@@ -47,6 +49,9 @@ inline fn earliest(near: Lanes, first: Int, number: Size) -> Touch {
 
 // Runs the last tick again from its start, in substeps. It passes over those that touch nothing.
 simd fn Scene.collide(edit self, layout: Layout, start: Point, first: Touch, lane: Int) -> Outcome {
+  proved require 0 <= substep_of(first) < substeps
+  claim Puck.meet_rink.calls.size <= substeps
+
   simd512.enable()
   for hand in 0..2 {
     if @is_moving[hand] {
@@ -58,6 +63,8 @@ simd fn Scene.collide(edit self, layout: Layout, start: Point, first: Touch, lan
   var touch = first, done = 0
   var box = Bounds.around(start.plus(puck.velocity)), is_bump = false
   loop {
+    invariant Puck.meet_rink.calls.size <= substep_of(touch) < substeps
+
     from = puck.at.plus(puck.velocity.scaled(substep_of(touch) - done, 1))
     puck.at = from.plus(puck.velocity)
     if @is_marking { box.include(puck.at) }

@@ -64,16 +64,13 @@ pub fn Forecast.propose(
   edit rng: random.Rng,
 ) -> (Int, Plan?) {
   require most > 0
-  claim 0 <= result.0 <= most
+  claim 0 < result.0 <= most and Forecast.propose_one.calls.size == result.0
 
   // A copy stays in registers.
   var draws = copy rng, made = 0, plan: Plan? = none
   while made < most {
     made += 1
-    (moment, first_rod) = (draws.below(@size), draws.below(rods.size))
-    if @surveys[moment] is :out_of_reach { continue }
-    approach = @approach(moment, rods, masks, first_rod)
-    if @stroke(moment, approach, start, players, rods, power, edit draws) is some((job, stroke)) {
+    if @propose_one(start, players, rods, masks, power, edit draws) is some((job, stroke)) {
       plan = base.with_stroke(job, stroke)
       break
     }
@@ -81,6 +78,24 @@ pub fn Forecast.propose(
 
   rng = draws
   (made, plan)
+}
+
+// Picks a moment of the forecast, and a stick that reaches the puck then.
+inline fn Forecast.propose_one(
+  edit self,
+  start: Start,
+  players: [Player],
+  rods: [Rod],
+  masks: [Mask],
+  power: Power,
+  edit rng: random.Rng,
+) -> (Job, Stroke)? {
+  claim Forecast.stroke.calls.size <= 1
+
+  (moment, first_rod) = (rng.below(@size), rng.below(rods.size))
+  if @surveys[moment] is :out_of_reach { return none }
+  approach = @approach(moment, rods, masks, first_rod)
+  @stroke(moment, approach, start, players, rods, power, edit rng)
 }
 
 // Returns a way to hit the puck at this moment, if a hand can have the stick ready in time.

@@ -6,7 +6,7 @@ import ./layout { Layout, Lineup, Rod }
 import ./puck { Outcome, Puck, RodId }
 import ./reach { Mask }
 import ./rink { Side }
-import ./scene { Scene }
+import ./scene { Scene, has_worked_at_most }
 
 // The machine looks for chances to hit the puck up to this many ticks ahead.
 pub const horizon = 100
@@ -93,7 +93,8 @@ pub fn Trial.advance(
 ) -> Rating? {
   require scene.tick <= until
   claim old scene.tick <= scene.tick <= until
-  claim if result is none { scene.tick == until }
+  claim if result is none { scene.tick == until } else { old scene.tick < scene.tick }
+  claim has_worked_at_most(scene.tick - old scene.tick)
 
   while scene.tick < until {
     outcome = scene.run(layout, min(until, @deadline()), @rests_from)
