@@ -1,5 +1,5 @@
 // A whole game, one tick at a time.
-import ./hands { Action }
+import ./hands { Action, HandMove }
 import ./layout { Layout, Lineup, are_in_slots }
 import ./machine { Machine }
 import ./planner
@@ -15,14 +15,31 @@ pub type Game {
   pub readonly machine: Machine,
   pub readonly ticks_played: Int = 0,
   script: Script,
+  last_holds: ProofOnly<[Hold?; 2]> = proof_only([none, none]),
 }
   claim are_in_slots(@layout.home, @lineup.home) and are_in_slots(@layout.machine, @lineup.machine)
+
+  // A hand is no further from the last rod that it held than it has had the time to go.
+  claim every hand in 0..2 {
+    if @last_holds[hand] is some(hold) {
+      (@machine.last_action[hand].place - hold.rod * @machine.hands.travel).abs()
+        <= @ticks_played - hold.tick
+    }
+  }
+
+// The rod that one of the machine's hands held, and how many ticks had been played when it let go.
+data Hold { rod: Size, tick: Int }
+
+spec fn latest_hold(earlier: Hold?, move: HandMove, tick: Int) -> Hold? {
+  if move.order is some(order) { Hold { rod: order.rod, tick } } else { earlier }
+}
 
 // What happened in a tick.
 pub data Tick { action: Action, steps: Int, report: Report }
 
 pub fn Game.new(take layout: Layout, take script: Script, skill: Skill, seed: Int) -> Game {
   claim result.machine.reflex.ticks == skill.reaction
+  claim result.machine.hands.travel == skill.travel
   claim result.machine.planner.budget == skill.budget
 
   lineup = layout.starting_lineup()
@@ -48,6 +65,22 @@ pub fn Game.run_tick(edit self) -> Tick {
   claim if @machine.reflex.ticks > 0 { result.action == (old @machine.reflex).upcoming(0) }
   claim reflex.has_moved_up(old @machine.reflex, @machine.reflex)
 
+  // Each hand makes one move, from where the last tick left it.
+  claim hands.can_follow(old @machine.last_action, result.action, @machine.hands.travel)
+  claim @machine.last_action == result.action and @machine.hands.travel == old @machine.hands.travel
+
+  // So between holding one rod and another, it spends the hand time for each handle on the way.
+  claim every hand in 0..2 {
+    if result.action[hand].order is some(order) and (old @last_holds)[hand] is some(hold) {
+      old @ticks_played - hold.tick >= (order.rod - hold.rod).abs() * @machine.hands.travel
+    }
+  }
+
+  claim @ticks_played == old @ticks_played + 1
+  claim every hand in 0..2 {
+    @last_holds[hand] == latest_hold((old @last_holds)[hand], result.action[hand], @ticks_played)
+  }
+
   // It simulates no more ticks, and makes no more proposals, than its budget has steps.
   claim result.steps <= @machine.planner.budget and planner.is_paid_for(result.steps)
   claim @machine.planner.budget == old @machine.planner.budget
@@ -56,6 +89,13 @@ pub fn Game.run_tick(edit self) -> Tick {
   hands.apply(turn.action, @layout.machine, edit @lineup.machine)
   @script.play(@layout.home, edit @lineup.home)
   @ticks_played += 1
+  @last_holds = proof_only(
+    [
+      latest_hold(@last_holds[0], turn.action[0], @ticks_played),
+      latest_hold(@last_holds[1], turn.action[1], @ticks_played),
+    ]
+  )
+
   Tick { action: turn.action, steps: turn.steps, report: @referee.run_tick(@layout, @lineup) }
 }
 

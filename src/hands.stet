@@ -39,6 +39,21 @@ pub fn Hands.after(self, ticks: Size, rods: [Size; 2]) -> Hands {
   Hands { ..self, places }
 }
 
+// Two hands can do one of these actions in the tick after the other. Each covers at most one tick's
+// distance, and only pushes a rod if it spends the whole tick on that rod's handle.
+pub spec fn can_follow(before: Action, after: Action, travel: Int) -> Bool {
+  has_one_hand_to_a_rod(after) and every hand in 0..2 {
+    (after[hand].place - before[hand].place).abs() <= 1
+      and if after[hand].order is some(order) {
+        before[hand].place == after[hand].place == order.rod * travel
+      }
+  }
+}
+
+pub spec fn has_one_hand_to_a_rod(action: Action) -> Bool {
+  action[0].order is none or action[0].order?.rod != action[1].order?.rod
+}
+
 // A hand that isn't on its rod moves toward it. If both are on one rod, only the first pushes it.
 pub fn Hands.obey(edit self, orders: [Order; 2]) -> Action {
   claim @travel == old @travel
@@ -52,6 +67,8 @@ pub fn Hands.obey(edit self, orders: [Order; 2]) -> Action {
       order == orders[hand] and old @places[hand] == @places[hand] == order.rod * @travel
     }
   }
+
+  claim has_one_hand_to_a_rod(result)
 
   first = move_hand(@places[0], @travel, orders[0])
   var second = move_hand(@places[1], @travel, orders[1])

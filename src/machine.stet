@@ -24,13 +24,31 @@ pub data Turn { action: Action, steps: Int }
 pub type Machine {
   pub readonly reflex: Reflex,
   pub readonly planner: Planner,
-  hands: Hands,
+  pub readonly hands: Hands,
+  pub readonly last_action: ProofOnly<Action>,  // the one that last came out of the queue
   players: List<Player>,
   eyes: Eyes,
+}
+  // The queued actions carry on from that one, and lead to where the hands will be.
+  claim every wait in 0..@reflex.ticks {
+    hands.can_follow(
+      action_before(wait, @last_action, @reflex),
+      @reflex.upcoming(wait),
+      @hands.travel,
+    )
+  }
+
+  claim every hand in 0..2 {
+    action_before(@reflex.ticks, @last_action, @reflex)[hand].place == @hands.places[hand]
+  }
+
+spec fn action_before(wait: Int, last: Action, queue: Reflex) -> Action {
+  if 0 < wait <= queue.ticks { queue.upcoming(wait - 1) } else { last }
 }
 
 pub fn Machine.new(layout: Layout, skill: Skill, seed: Int) -> Machine {
   claim result.reflex.ticks == skill.reaction and result.planner.budget == skill.budget
+  claim result.hands.travel == skill.travel
 
   keeper = jobs.goalie(layout.machine)
   pair = Hands(skill.travel, keeper, keeper)
@@ -38,6 +56,7 @@ pub fn Machine.new(layout: Layout, skill: Skill, seed: Int) -> Machine {
     reflex: Reflex(skill.reaction, pair.at_rest()),
     planner: Planner(layout, pair, skill, seed),
     hands: pair,
+    last_action: proof_only(pair.at_rest()),
     players: layout.starting_lineup().machine,
     eyes: Eyes { blur: skill.blur, rng: random.stream(seed, 2) },
   }
@@ -49,13 +68,18 @@ pub fn Machine.act(edit self, layout: Layout, tick: Int, puck: Puck?, lineup: Li
   claim reflex.has_moved_up(old @reflex, @reflex)
   claim if @reflex.ticks > 0 { result.action == (old @reflex).upcoming(0) }
 
+  claim hands.can_follow(old @last_action, result.action, @hands.travel)
+  claim @last_action == result.action and @hands.travel == old @hands.travel
+
   claim result.steps <= @planner.budget and @planner.budget == old @planner.budget
   claim planner.is_paid_for(result.steps)
 
   seen = @eyes.see(tick, puck)
   steps = @planner.think(layout, View { tick, puck: seen, lineup, reflex: @reflex, hands: @hands })
   decided = @planner.plan.follow(tick + @reflex.ticks, layout.machine, edit @hands, edit @players)
-  Turn { action: @reflex.pass(decided), steps }
+  action = @reflex.pass(decided)
+  @last_action = proof_only(action)
+  Turn { action, steps }
 }
 
 // A machine that saw perfectly would place its shots better than any child, however slow it was.
