@@ -1,6 +1,6 @@
 // A whole game, one tick at a time.
 import ./hands { Action, HandMove }
-import ./layout { Layout, Lineup, are_in_slots }
+import ./layout { Layout, Lineup, are_in_slots, are_one_tick_apart }
 import ./machine { Machine }
 import ./planner
 import ./referee { Referee, Report }
@@ -13,11 +13,18 @@ pub type Game {
   pub readonly lineup: Lineup,
   pub readonly referee: Referee,
   pub readonly machine: Machine,
-  pub readonly ticks_played: Int = 0,
+  pub readonly ticks_played: Size = 0,
   script: Script,
   last_holds: ProofOnly<[Hold?; 2]> = proof_only([none, none]),
 }
   claim are_in_slots(@layout.home, @lineup.home) and are_in_slots(@layout.machine, @lineup.machine)
+
+  // What's left of the first reaction time has no moves in it.
+  claim every wait in 0..@machine.reflex.ticks {
+    if @ticks_played + wait < @machine.reflex.ticks {
+      hands.is_idle(@machine.reflex.upcoming(wait))
+    }
+  }
 
   // A hand is no further from the last rod that it held than it has had the time to go.
   claim every hand in 0..2 {
@@ -64,6 +71,15 @@ pub fn Game.run_tick(edit self) -> Tick {
 
   claim if @machine.reflex.ticks > 0 { result.action == (old @machine.reflex).upcoming(0) }
   claim reflex.has_moved_up(old @machine.reflex, @machine.reflex)
+
+  // So it moves nothing at all until a game is a reaction time old.
+  claim if old @ticks_played < @machine.reflex.ticks {
+    every rod in 0..@lineup.machine.size { not has_moved(old @lineup, @lineup, rod) }
+  }
+
+  // No player of either side jumps along its slot, or gets two pushes in a tick.
+  claim are_one_tick_apart(old @lineup.home, @lineup.home)
+  claim are_one_tick_apart(old @lineup.machine, @lineup.machine)
 
   // Each hand makes one move, from where the last tick left it.
   claim hands.can_follow(old @machine.last_action, result.action, @machine.hands.travel)

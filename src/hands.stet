@@ -86,6 +86,8 @@ fn move_hand(place: Int, travel: Travel, order: Order) -> HandMove {
   }
 }
 
+pub spec fn is_idle(action: Action) -> Bool { action[0].order is none and action[1].order is none }
+
 pub spec fn holds(action: Action, rod: Int) -> Bool {
   action[0].order?.rod == rod or action[1].order?.rod == rod
 }
@@ -97,6 +99,8 @@ pub spec fn has_moved(before: Player, after: Player) -> Bool {
 // Moves the machine's players through one tick.
 pub fn apply(action: Action, rods: [Rod], edit players: [Player]) {
   claim if layout.are_in_slots(rods, old players) { layout.are_in_slots(rods, players) }
+
+  claim if has_one_hand_to_a_rod(action) { layout.are_one_tick_apart(old players, players) }
 
   // A rod that no hand is holding stands still.
   claim every rod in 0..players.size {

@@ -30,6 +30,12 @@ pub spec fn are_in_slots(rods: [Rod], players: [Player]) -> Bool {
     and every index in 0..rods.size { players[index].position < rods[index].slot.track.size }
 }
 
+// Each player has made one tick's move.
+pub spec fn are_one_tick_apart(before: [Player], after: [Player]) -> Bool {
+  after.size == before.size
+    and every index in 0..before.size { slot.is_one_tick_apart(before[index], after[index]) }
+}
+
 // The stick can touch a puck whose centre is less than this far from the player's.
 pub fn Rod.reach(self) -> Int { @stick + blade_radius + rink.puck_radius }
 

@@ -49,6 +49,7 @@ spec fn action_before(wait: Int, last: Action, queue: Reflex) -> Action {
 pub fn Machine.new(layout: Layout, skill: Skill, seed: Int) -> Machine {
   claim result.reflex.ticks == skill.reaction and result.planner.budget == skill.budget
   claim result.hands.travel == skill.travel
+  claim every wait in 0..skill.reaction { hands.is_idle(result.reflex.upcoming(wait)) }
 
   keeper = jobs.goalie(layout.machine)
   pair = Hands(skill.travel, keeper, keeper)

@@ -103,6 +103,7 @@ fn to_ticks(word: Str) -> Int? {
 // Moves the home players through the next tick.
 pub fn Script.play(edit self, rods: [Rod], edit players: [Player]) {
   claim if layout.are_in_slots(rods, old players) { layout.are_in_slots(rods, players) }
+  claim if players.size == rods.size { layout.are_one_tick_apart(old players, players) }
 
   while @cues.get(@next_cue) is some(cue) and cue.tick == @tick {
     @progress[cue.rod].begin(cue, players[cue.rod])

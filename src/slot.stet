@@ -80,11 +80,19 @@ pub fn Slot.last_position(self) -> Size { @track.size - 1 }
 // Returns the position that's about the nearest to a point.
 pub fn Slot.nearest(self, point: Point) -> Size { @finder.nearest(point) }
 
+// The player has slid at most 8 mm and spun at most 16°, and its `motion` says truly how far.
+pub spec fn is_one_tick_apart(before: Player, after: Player) -> Bool {
+  after.motion.slide.abs() <= 8
+    and after.motion.spin.abs() <= 16
+    and after.position == before.position + after.motion.slide
+    and after.angle == (before.angle + after.motion.spin).floor_mod(360)
+}
+
 // Returns the player after a push. A rod that's pushed past the end of its slot stops there.
 pub fn Slot.moved(self, player: Player, push: Push) -> Player {
   require player.position < @track.size
   claim result.position < @track.size
-  claim result.position == player.position + result.motion.slide
+  claim is_one_tick_apart(player, result)
   claim if 0 <= player.position + push.slide < @track.size { result.motion == push }
 
   position = (player.position + push.slide).clamp(0, @last_position())
