@@ -19,6 +19,8 @@ pub type Game {
 }
   claim are_in_slots(@layout.home, @lineup.home) and are_in_slots(@layout.machine, @lineup.machine)
 
+  claim every method { @limits() == (old self).limits() }
+
   // What's left of the first reaction time has no moves in it.
   claim every wait in 0..@machine.reflex.ticks {
     if @ticks_played + wait < @machine.reflex.ticks {
@@ -34,6 +36,17 @@ pub type Game {
     }
   }
 
+// What holds the machine back. The other claims in this file say how each of them does.
+pub spec data Limits { reaction: Int, travel: Int, budget: Int }
+
+pub spec fn Game.limits(self) -> Limits {
+  Limits {
+    reaction: @machine.reflex.ticks,
+    travel: @machine.hands.travel,
+    budget: @machine.planner.budget,
+  }
+}
+
 // The rod that one of the machine's hands held, and how many ticks had been played when it let go.
 data Hold { rod: Size, tick: Int }
 
@@ -45,9 +58,8 @@ spec fn latest_hold(earlier: Hold?, move: HandMove, tick: Int) -> Hold? {
 pub data Tick { action: Action, steps: Int, report: Report }
 
 pub fn Game.new(take layout: Layout, take script: Script, skill: Skill, seed: Int) -> Game {
-  claim result.machine.reflex.ticks == skill.reaction
-  claim result.machine.hands.travel == skill.travel
-  claim result.machine.planner.budget == skill.budget
+  claim result.limits()
+    == Limits { reaction: skill.reaction, travel: skill.travel, budget: skill.budget }
 
   lineup = layout.starting_lineup()
   machine = Machine(layout, skill, seed)
@@ -83,7 +95,7 @@ pub fn Game.run_tick(edit self) -> Tick {
 
   // Each hand makes one move, from where the last tick left it.
   claim hands.can_follow(old @machine.last_action, result.action, @machine.hands.travel)
-  claim @machine.last_action == result.action and @machine.hands.travel == old @machine.hands.travel
+  claim @machine.last_action == result.action
 
   // So between holding one rod and another, it spends the hand time for each handle on the way.
   claim every hand in 0..2 {
@@ -99,7 +111,6 @@ pub fn Game.run_tick(edit self) -> Tick {
 
   // It simulates no more ticks, and makes no more proposals, than its budget has steps.
   claim result.steps <= @machine.planner.budget and planner.is_paid_for(result.steps)
-  claim @machine.planner.budget == old @machine.planner.budget
 
   turn = @machine.act(@layout, @ticks_played, @referee.puck, @lineup)
   hands.apply(turn.action, @layout.machine, edit @lineup.machine)

@@ -2,10 +2,11 @@
 import cli
 import io
 import system
-import ./game { Game }
+import ./game { Game, Limits }
 import ./ice_map
 import ./layout { Layout }
 import ./lines { FileError }
+import ./machine { Machine }
 import ./puck { ticks_per_second }
 import ./reach
 import ./replay { Commentator }
@@ -38,6 +39,30 @@ data Play {
 
 Options is cli.Cli { command as "COMMAND" }
 Play is cli.Cli { level as "--level" }
+
+// Every tick is played with the reaction time, hand time and budget that the command line asked
+// for.
+claim before Game.run_tick(game) {
+  any cli.read<Options>(_, _, _, _, _) returned options {
+    options.command is :play(_, _, asked) and are_as_asked(game.limits(), asked)
+  }
+}
+
+// The machine has no other way to think or to act.
+claim never uses Machine.act except [Game.run_tick]
+
+spec fn are_as_asked(limits: Limits, asked: Play) -> Bool {
+  usual = asked.level.skill
+  is_ticks_of(limits.reaction, asked.reaction, usual.reaction)
+    and is_ticks_of(limits.travel, asked.hand_time, usual.travel)
+    and limits.budget == (asked.budget else usual.budget)
+}
+
+// These are the fewest hundredths of a second that last for the time, if one was given.
+spec fn is_ticks_of(ticks: Int, given: Duration?, usual: Int) -> Bool {
+  time = given else return ticks == usual
+  ticks * 10_000 >= time.micros() > (ticks - 1) * 10_000
+}
 
 // Holds the message for the user.
 data BadInput { message: Text }

@@ -68,11 +68,24 @@ test "--ticks adds a line for each tick, and a time is rounded up to whole ticks
   })
 }
 
+fn skill_for(options: Str) -> Skill { cli.parse<Play>("play", options.words().list()).skill() }
+
 test "an option replaces just its own part of the level, and is never rounded down" {
   options = cli.parse<Play>("play", ["--level", "medium", "--reaction", "301ms", "--budget", "7"])
   expect options.skill() == Skill { reaction: 31, travel: 25, budget: 7, power: 12, blur: 15 }
   expect cli.parse<Play>("play", ["--hand-time", "1ms"]).skill()
     == Skill { ..Level.easy.skill, travel: 1 }
+}
+
+test "each level is as README.md gives it, and easy is the default" {
+  (level, settings, power, blur) = each(
+    ("", "--reaction 800ms --hand-time 400ms --budget 20", 6, 30),
+    ("--level easy", "--reaction 800ms --hand-time 400ms --budget 20", 6, 30),
+    ("--level medium", "--reaction 500ms --hand-time 250ms --budget 60", 12, 15),
+    ("--level hard", "--reaction 250ms --hand-time 120ms --budget 400", 16, 0),
+  )
+
+  expect skill_for(level) == Skill { ..skill_for(settings), power, blur }
 }
 
 test "--watch shows the same game, in real time, on 24 rows" with scenarios {
