@@ -29,7 +29,8 @@
 - Players start halfway along their slots, with their sticks toward the other end. Both of the
   machine's hands start on its goalie, which is its rod that gets nearest to its net.
 - Slots may cross. Players and sticks touch only the puck, and pass through each other, the nets and
-  the boards. The limit on a stick's length keeps its tip from jumping over the puck.
+  the boards. A stick doesn't pass through the puck, unless the puck is squeezed against the
+  boards, a net or another player, and then it rides over it.
 - The map judges each 8 mm square by its centre, and the referee measures to the puck itself. So at
   the very edge of a stick's reach, they can differ.
 - In a script, lines may come in any order. A new slide replaces an unfinished one, and a new spin or

@@ -2,7 +2,7 @@
 import ./geometry { Point, mm }
 
 // A tick is split up so that the puck never moves as far as its own radius at once, and can't jump
-// over a stick or a post.
+// over a post or a stick that's standing still.
 pub const substeps = 4
 pub const max_speed = 6 * mm
 

@@ -9,6 +9,8 @@ import ./slot { Player }
 const substeps = 4
 const max_speed = 6 * mm
 const max_substep = 9 * mm
+const max_sweep = 12 * mm - 64
+const long_stick = 100 * mm
 const friction = 23
 const board_bounce = 70
 const player_bounce = 45
@@ -19,17 +21,18 @@ pub fn advance(edit puck: Puck, rods: Layout, lineup: Lineup) -> Outcome {
   var outcome = Outcome {}
   for substeps_left in reverse 0..substeps {
     from = puck.at
+    var limit = max_substep
     puck.at = puck.at.plus(puck.velocity)
     for side in Side.all {
       for index, rod in rods.team(side) {
         player = if side is :home { lineup.home[index] } else { lineup.machine[index] }
-        if meet_player(edit puck, rod, player, substeps_left) {
+        if meet_player(edit puck, rod, player, substeps_left, from, edit limit) {
           outcome.touched_by = RodId { side, index }
         }
       }
     }
 
-    outcome.scorer = meet_rink(edit puck, from)
+    outcome.scorer = meet_rink(edit puck, from, limit)
     if outcome.scorer is not none { break }
   }
 
@@ -45,8 +48,15 @@ pub fn slow_down(edit puck: Puck) {
   }
 }
 
-// Returns whether the player's body or stick hit the puck.
-fn meet_player(edit puck: Puck, rod: Rod, player: Player, substeps_left: Int) -> Bool {
+// Returns whether the player's body or stick hit the puck, which began the substep at `from`.
+fn meet_player(
+  edit puck: Puck,
+  rod: Rod,
+  player: Player,
+  substeps_left: Int,
+  from: Point,
+  edit limit: Int,
+) -> Bool {
   motion = player.motion
   track = rod.slot.track[..]
   offset = puck.at.minus(track[player.position - motion.slide * substeps_left / substeps])
@@ -55,7 +65,23 @@ fn meet_player(edit puck: Puck, rod: Rod, player: Player, substeps_left: Int) ->
   along = (offset.dot(stick) / unit).clamp(0, rod.stick)
   from_blade = offset.minus(stick.scaled(along, unit))
   on_body = overlap(offset, body_radius, stick)
-  contact = on_body else overlap(from_blade, blade_radius, stick) else return false
+  var contact = on_body else overlap(from_blade, blade_radius, stick) else return false
+
+  // A long stick may sweep the puck further. If its blade is at the puck's middle or past it, the
+  // puck goes back the way that it came.
+  if on_body is none and rod.stick > long_stick {
+    limit = max_sweep
+    earlier = substeps_left + 1
+    old_offset = from.minus(track[player.position - motion.slide * earlier / substeps])
+    old_stick = geometry.direction(geometry.turned(player.angle, -motion.spin * earlier / substeps))
+    old_along = (old_offset.dot(old_stick) / unit).clamp(0, rod.stick)
+    way_back = old_offset.minus(old_stick.scaled(old_along, unit))
+    if way_back != zero {
+      outward = way_back.scaled(unit, way_back.length())
+      depth = blade_radius + rink.puck_radius - from_blade.dot(outward) / unit
+      if depth > rink.puck_radius { contact = Overlap { depth, outward } }
+    }
+  }
 
   var surface = track[player.position].minus(track[player.position - motion.slide])
   if on_body is none {
@@ -76,9 +102,9 @@ fn overlap(gap: Point, radius: Int, stick: Point) -> Overlap? {
 }
 
 // Ends a substep that began at `from`, and returns who scored.
-fn meet_rink(edit puck: Puck, from: Point) -> Side? {
+fn meet_rink(edit puck: Puck, from: Point, limit: Int) -> Side? {
   puck.velocity = puck.velocity.at_most(max_speed)
-  puck.at = from.plus(puck.at.minus(from).at_most(max_substep))
+  puck.at = from.plus(puck.at.minus(from).at_most(limit))
   if rink.scorer(from, puck.at) is some(side) { return side }
   if rink.puck_overlap(puck.at) is some(contact) {
     _ = bounce(edit puck, contact, zero, board_bounce)

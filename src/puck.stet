@@ -11,6 +11,11 @@ pub const ticks_per_second = 100
 // However hard it's pushed, the puck moves no further than this in a substep.
 const max_substep = 9 * mm
 
+// The blade of a stick that's longer than this can move further than that, so it may sweep the puck
+// further too. That's still less than the puck's radius, so that it can't be swept through a post.
+const long_stick = 100 * mm
+const max_sweep = rink.puck_radius - mm / 16
+
 // These are the percentages of its speed that the puck keeps in a head-on bounce.
 const board_bounce = 70
 const player_bounce = 45
@@ -20,6 +25,10 @@ const clearance = 4
 
 // The velocity is how far it moves in a substep.
 pub data Puck { at: Point, velocity: Point = zero }
+
+// A quarter of a tick: where the puck began it, how many more the tick has, and whether a long
+// stick has touched the puck in it.
+pub data Substep { from: Point, left: Int, is_swept: Bool = false }
 
 pub data RodId { side: Side, index: Size }
 
@@ -52,23 +61,23 @@ pub fn Puck.advance(edit self, layout: Layout, lineup: Lineup) -> Outcome {
   }
 
   var outcome = Outcome {}
-  for substeps_left in reverse 0..substeps {
+  for left in reverse 0..substeps {
     invariant if rink.has_room(old @at, rink.puck_radius) { rink.has_room(@at, rink.puck_radius) }
 
-    from = @at
-    free = Puck { at: from.plus(@velocity), velocity: @velocity }
+    var substep = Substep { from: @at, left }
+    free = Puck { at: @at.plus(@velocity), velocity: @velocity }
     self = free
-    if @meet_team(layout.home, lineup.home, home, substeps_left) is some(index) {
+    if @meet_team(layout.home, lineup.home, home, edit substep) is some(index) {
       outcome.touched_by = RodId { side: :home, index }
     }
 
     if self != free { machine = everyone(layout.machine) }
-    if @meet_team(layout.machine, lineup.machine, machine, substeps_left) is some(index) {
+    if @meet_team(layout.machine, lineup.machine, machine, edit substep) is some(index) {
       outcome.touched_by = RodId { side: :machine, index }
     }
 
     if self != free or not rink.has_room(@at, rink.puck_radius) {
-      outcome.scorer = @meet_rink(from)
+      outcome.scorer = @meet_rink(substep)
       if outcome.scorer is not none { break }
       (home, machine) = (everyone(layout.home), everyone(layout.machine))
     }
@@ -123,12 +132,12 @@ inline fn Puck.meet_team(
   rods: [Rod],
   players: [Player],
   near: Rods,
-  substeps_left: Int,
+  edit substep: Substep,
 ) -> Size? {
   var last: Size? = none, index = near.first, end = near.end
   while index < end {
     if is_near(rods[index], players[index], @at, 0) {
-      meeting = @meet_player(rods[index], players[index], substeps_left)
+      meeting = @meet_player(rods[index], players[index], edit substep)
       if meeting is :hit { last = index }
       if meeting is not :missed { end = rods.size }
     }
@@ -143,16 +152,19 @@ inline fn Puck.meet_team(
 pub type Meeting = missed | nudged | hit
 
 // Runs the player's body and stick into the puck.
-pub fn Puck.meet_player(edit self, rod: Rod, player: Player, substeps_left: Int) -> Meeting {
+pub fn Puck.meet_player(edit self, rod: Rod, player: Player, edit substep: Substep) -> Meeting {
+  claim substep.from == old substep.from
+
   motion = player.motion
   track = rod.slot.track[..]
-  offset = @at.minus(track[player.position - motion.slide * substeps_left / substeps])
-  stick = geometry.direction(geometry.turned(player.angle, -motion.spin * substeps_left / substeps))
-
-  along = (offset.dot(stick) / unit).clamp(0, rod.stick)
-  from_blade = offset.minus(stick.scaled(along, unit))
+  Bearings { offset, stick, along, from_blade } = bearings(@at, rod, player, substep.left)
   on_body = overlap(offset, body_radius, stick)
-  contact = on_body else overlap(from_blade, blade_radius, stick) else return :missed
+  var contact = on_body else overlap(from_blade, blade_radius, stick) else return :missed
+  if rod.stick > long_stick and on_body is none {
+    substep.is_swept = true
+    came_from = bearings(substep.from, rod, player, substep.left + 1).from_blade
+    contact = deep_overlap(came_from, from_blade) else contact
+  }
 
   var surface = track[player.position].minus(track[player.position - motion.slide])
   if on_body is none {
@@ -161,6 +173,28 @@ pub fn Puck.meet_player(edit self, rod: Rod, player: Player, substeps_left: Int)
   }
 
   if @bounce(contact, surface.scaled(1, substeps), player_bounce) { :hit } else { :nudged }
+}
+
+// Where a point is from a player's middle, which way the stick points, how far along that the point
+// is, and where it is from there.
+data Bearings { offset: Point, stick: Point, along: Int, from_blade: Point }
+
+// This is for when the player has this many substeps of its move still to make.
+inline fn bearings(at: Point, rod: Rod, player: Player, left: Int) -> Bearings {
+  offset = at.minus(rod.slot.track[player.position - player.motion.slide * left / substeps])
+  stick = geometry.direction(geometry.turned(player.angle, -player.motion.spin * left / substeps))
+  along = (offset.dot(stick) / unit).clamp(0, rod.stick)
+  Bearings { offset, stick, along, from_blade: offset.minus(stick.scaled(along, unit)) }
+}
+
+// In one substep, a long stick's blade can get to the puck's middle or past it. The nearest way out
+// would then be on the far side, so the puck goes back the way that it came.
+fn deep_overlap(came_from: Point, from_blade: Point) -> Overlap? {
+  if came_from == zero { return none }
+  outward = came_from.scaled(unit, came_from.length())
+  distance = from_blade.dot(outward) / unit
+  if distance >= blade_radius { return none }
+  Overlap { depth: blade_radius + rink.puck_radius - distance, outward }
 }
 
 // `gap` leads from the middle of a round obstacle to the middle of the puck.
@@ -172,12 +206,13 @@ inline fn overlap(gap: Point, radius: Int, stick: Point) -> Overlap? {
   Overlap { depth: limit - distance, outward }
 }
 
-// Ends a substep that began at `from`, and returns who scored.
-pub fn Puck.meet_rink(edit self, from: Point) -> Side? {
-  claim result is not none or @at == from or rink.has_room(@at, rink.puck_radius)
+// Ends a substep, and returns who scored.
+pub fn Puck.meet_rink(edit self, substep: Substep) -> Side? {
+  claim result is not none or @at == substep.from or rink.has_room(@at, rink.puck_radius)
 
+  from = substep.from
   @velocity = @velocity.at_most(max_speed)
-  @at = from.plus(@at.minus(from).at_most(max_substep))
+  @at = from.plus(@at.minus(from).at_most(if substep.is_swept { max_sweep } else { max_substep }))
   if rink.scorer(from, @at) is some(side) { return side }
   if rink.puck_overlap(@at) is some(contact) { _ = @bounce(contact, zero, board_bounce) }
 

@@ -64,6 +64,77 @@ test "the fastest shot doesn't pass through a stick" {
   }
 }
 
+// Returns how far a point is along the stick's line and across it, with this many substeps of the
+// player's move still to come.
+fn seen_from_stick(at: Point, rod: Rod, player: Player, left: Int) -> Point {
+  offset = at.minus(rod.slot.track[player.position - player.motion.slide * left / 4])
+  stick = geometry.direction(geometry.turned(player.angle, -player.motion.spin * left / 4))
+  Point { x: offset.dot(stick) / unit, y: offset.dot(stick.quarter_turn()) / unit }
+}
+
+// Whether the straight way between two such points goes through a stick of this length.
+fn crosses_stick(from: Point, to: Point, stick: Int) -> Bool {
+  (from.y > 0) != (to.y > 0) and 0 <= from.x + (to.x - from.x) * from.y / (from.y - to.y) <= stick
+}
+
+// Runs a tick with one player on open ice, a substep at a time. Returns whether it hit the puck.
+fn Puck.expect_no_jump(edit self, rods: Layout, lineup: Lineup) -> Bool {
+  (rod, player) = (rods.home[0], lineup.home[0])
+  var stepped = Puck { ..self, velocity: glide.slowed(@velocity) }
+  for left in reverse 0..4 {
+    var substep = Substep { from: stepped.at, left }
+    stepped.at = stepped.at.plus(stepped.velocity)
+    _ = stepped.meet_player(rod, player, edit substep)
+    if stepped.meet_rink(substep) is not none { break }
+    before = seen_from_stick(substep.from, rod, player, left + 1)
+    expect not crosses_stick(before, seen_from_stick(stepped.at, rod, player, left), rod.stick)
+  }
+
+  outcome = @advance(rods, lineup)
+  expect self == stepped
+  outcome.touched_by is not none
+}
+
+// Swings a stick at a thousand pucks, which start ahead of it and between two distances along it.
+// Most swings are at the fastest spin and slide, and most pucks are still or at their fastest.
+fn swing_at_pucks(stick: Int, nearest: Int, farthest: Int, seed: Int) {
+  rods = layout.parse("home a stick {stick} slot 472,256 552,256\nmachine a stick 10 slot 60,60")
+  var rng = random.new(seed), hits = 0
+  for _ in 0..1000 {
+    way = 1 - 2 * rng.below(2)
+    push = Push {
+      slide: [-8, 8, rng.between(-8, 8)][rng.below(3)],
+      spin: way * min(rng.below(48), 16),
+    }
+
+    var lineup = rods.starting_lineup()
+    lineup.home[0].angle = rng.below(360)
+    along = geometry.direction(lineup.home[0].angle)
+    at = rink.centre
+      .plus(along.scaled(rng.between(nearest * mm, farthest * mm), unit))
+      .plus(along.quarter_turn().scaled(way * rng.between(22 * mm, 60 * mm), unit))
+
+    speed = [0, max_speed - 1, max_speed - 1, rng.below(max_speed)][rng.below(4)]
+    var puck = Puck { at, velocity: geometry.direction(rng.below(360)).scaled(speed, unit) }
+    var was_hit = false
+    for _ in 0..5 {
+      lineup.home[0] = rods.home[0].slot.moved(lineup.home[0], push)
+      was_hit |= puck.expect_no_jump(rods, lineup)
+    }
+
+    hits += Int(was_hit)
+  }
+
+  expect hits > 50
+}
+
+// The end of a long stick used to pass through about one in ten of the pucks that it met.
+test "the end of a stick doesn't pass through the puck, at any length, spin and slide" {
+  for stick in [56, 100, 101, 120, 135, 150] {
+    for seed in 0..10 { swing_at_pucks(stick, stick - 20, stick + 15, seed) }
+  }
+}
+
 fn flail(edit rng: random.Rng, rods: [Rod], edit players: [Player]) {
   for index, rod in rods {
     if rng.below(10) == 0 {

@@ -14,7 +14,7 @@ import ./layout { Layout, Lineup }
 import ./mover { Mover, Moves, Packed }
 import ./obstacles { Obstacles }
 import ./path { Circle, Lanes, Path, Ray, Substeps, lanes }
-import ./puck { Outcome, Puck, RodId }
+import ./puck { Outcome, Puck, RodId, Substep }
 import ./reach { Mask }
 import ./rink
 import ./slot { Player, Push }

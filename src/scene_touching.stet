@@ -66,14 +66,14 @@ simd fn Scene.collide(edit self, layout: Layout, start: Point, first: Touch, lan
     invariant Puck.meet_rink.calls.size <= substep_of(touch) < substeps
 
     from = puck.at.plus(puck.velocity.scaled(substep_of(touch) - done, 1))
+    var substep = Substep { from, left: substeps - 1 - substep_of(touch) }
     puck.at = from.plus(puck.velocity)
     if @is_marking { box.include(puck.at) }
     var number = number_of(touch)
     while number != the_rink {
       id = rod_id(layout, number)
       player = if id.side is :home { @lineup.home[id.index] } else { @lineup.machine[id.index] }
-      if puck.meet_player(layout.team(id.side)[id.index], player, substeps - 1 - substep_of(touch))
-          is :hit {
+      if puck.meet_player(layout.team(id.side)[id.index], player, edit substep) is :hit {
         outcome.touched_by = id
       }
 
@@ -85,7 +85,7 @@ simd fn Scene.collide(edit self, layout: Layout, start: Point, first: Touch, lan
       number = @next_near(layout, puck.at, number)
     }
 
-    outcome.scorer = puck.meet_rink(from)
+    outcome.scorer = puck.meet_rink(substep)
     if @is_marking { box.include(puck.at) }
     done = substep_of(touch) + 1
     if done == substeps or outcome.scorer is not none { break }

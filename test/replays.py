@@ -1,5 +1,5 @@
 #!/usr/bin/env python3
-"""Checks that the built program still plays the very same games that it did before it was tuned."""
+"""Checks that the built program still plays the very same games. Only a change of rules may alter one."""
 import hashlib
 import os
 import subprocess
@@ -29,7 +29,7 @@ GAMES = [
     ("b89932101153", CLASSIC, BEGINNER, "--level hard --hand-time 100000h"),
     ("7ccb9e5ea8a3", CLASSIC, BEGINNER, "--level hard --reaction 3s --hand-time 1ms"),
     ("53d31d43085b", "single", "spinner", "--level hard"),
-    ("84b02a07fbc5", "long", "spinner", "--level hard"),
+    ("407ab7add04b", "long", "spinner", "--level hard"),
     ("6c9342ccd69e", "crowded", "spinner", "--level hard --length 30s"),
 ]
 
