@@ -67,10 +67,10 @@ fn meet_player(
   on_body = overlap(offset, body_radius, stick)
   var contact = on_body else overlap(from_blade, blade_radius, stick) else return false
 
-  // A long stick may sweep the puck further. If its blade is at the puck's middle or past it, the
+  // A long stick may sweep the puck further. If any blade is at the puck's middle or past it, the
   // puck goes back the way that it came.
-  if on_body is none and rod.stick > long_stick {
-    limit = max_sweep
+  if on_body is none {
+    if rod.stick > long_stick { limit = max_sweep }
     earlier = substeps_left + 1
     old_offset = from.minus(track[player.position - motion.slide * earlier / substeps])
     old_stick = geometry.direction(geometry.turned(player.angle, -motion.spin * earlier / substeps))

@@ -160,8 +160,8 @@ pub fn Puck.meet_player(edit self, rod: Rod, player: Player, edit substep: Subst
   Bearings { offset, stick, along, from_blade } = bearings(@at, rod, player, substep.left)
   on_body = overlap(offset, body_radius, stick)
   var contact = on_body else overlap(from_blade, blade_radius, stick) else return :missed
-  if rod.stick > long_stick and on_body is none {
-    substep.is_swept = true
+  if on_body is none {
+    substep.is_swept |= rod.stick > long_stick
     came_from = bearings(substep.from, rod, player, substep.left + 1).from_blade
     contact = deep_overlap(came_from, from_blade) else contact
   }
@@ -187,10 +187,15 @@ inline fn bearings(at: Point, rod: Rod, player: Player, left: Int) -> Bearings {
   Bearings { offset, stick, along, from_blade: offset.minus(stick.scaled(along, unit)) }
 }
 
-// In one substep, a long stick's blade can get to the puck's middle or past it. The nearest way out
-// would then be on the far side, so the puck goes back the way that it came.
-fn deep_overlap(came_from: Point, from_blade: Point) -> Overlap? {
-  if came_from == zero { return none }
+// In one substep, a blade can get to the puck's middle or past it, if it's long or the puck has
+// just glanced off the body. The nearest way out may then be on the far side, so the puck goes back
+// the way that it came.
+inline fn deep_overlap(came_from: Point, from_blade: Point) -> Overlap? {
+  // Nearly every touch is plainly shallow, and needs no square root. This length is never too
+  // short.
+  rough_length = came_from.x.abs() + came_from.y.abs()
+  if from_blade.dot(came_from) >= (blade_radius + clearance) * rough_length { return none }
+
   outward = came_from.scaled(unit, came_from.length())
   distance = from_blade.dot(outward) / unit
   if distance >= blade_radius { return none }

@@ -135,6 +135,17 @@ test "the end of a stick doesn't pass through the puck, at any length, spin and 
   }
 }
 
+// A fast puck that grazed the body used to slip through the stick beside it.
+test "the root of a stick doesn't pass through the puck" {
+  for seed in 0..30 { swing_at_pucks(56, 0, 30, seed) }
+}
+
+type Stick = Int where 10 <= it <= 150
+
+test "no part of any stick passes through the puck" (stick: Stick, seed: u32) {
+  swing_at_pucks(stick, 0, stick + 15, seed)
+}
+
 fn flail(edit rng: random.Rng, rods: [Rod], edit players: [Player]) {
   for index, rod in rods {
     if rng.below(10) == 0 {

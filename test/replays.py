@@ -20,15 +20,15 @@ FILES = {
 
 # Each digest is of a replay with every tick's positions and planning steps.
 GAMES = [
-    ("20a6da154f7f", CLASSIC, BEGINNER, "--level easy --length 10m"),
-    ("b3258520ecd0", CLASSIC, BEGINNER, "--level medium --length 10m"),
-    ("f4b53232d5c0", CLASSIC, BEGINNER, "--level hard --length 10m"),
+    ("ccd250122253", CLASSIC, BEGINNER, "--level easy --length 10m"),
+    ("37ef5f21096d", CLASSIC, BEGINNER, "--level medium --length 10m"),
+    ("dd7c02b03e2e", CLASSIC, BEGINNER, "--level hard --length 10m"),
     ("bbc05bc88b85", CLASSIC, BEGINNER, "--budget 1"),
-    ("d72b777dbc3c", CLASSIC, BEGINNER, "--budget 2 --reaction 0s"),
+    ("80159a3cadfc", CLASSIC, BEGINNER, "--budget 2 --reaction 0s"),
     ("79a5f67f8d9f", CLASSIC, BEGINNER, "--budget 99999999 --length 10s"),
     ("b89932101153", CLASSIC, BEGINNER, "--level hard --hand-time 100000h"),
-    ("7ccb9e5ea8a3", CLASSIC, BEGINNER, "--level hard --reaction 3s --hand-time 1ms"),
-    ("53d31d43085b", "single", "spinner", "--level hard"),
+    ("6d3077ec85a5", CLASSIC, BEGINNER, "--level hard --reaction 3s --hand-time 1ms"),
+    ("94069a9580ba", "single", "spinner", "--level hard"),
     ("407ab7add04b", "long", "spinner", "--level hard"),
     ("6c9342ccd69e", "crowded", "spinner", "--level hard --length 30s"),
 ]
