@@ -1,10 +1,13 @@
 // A whole game, one tick at a time.
+import ./geometry
 import ./hands { Action, HandMove }
 import ./layout { Layout, Lineup, are_in_slots, are_one_tick_apart }
 import ./machine { Machine }
 import ./planner
+import ./puck { Puck }
 import ./referee { Referee, Report }
 import ./reflex
+import ./rink
 import ./script { Script }
 import ./skill { Skill }
 
@@ -19,7 +22,9 @@ pub type Game {
 }
   claim are_in_slots(@layout.home, @lineup.home) and are_in_slots(@layout.machine, @lineup.machine)
 
-  claim every method { @limits() == (old self).limits() }
+  claim every method {
+    @limits() == (old self).limits() and identical(@layout, old @layout)
+  }
 
   // What's left of the first reaction time has no moves in it.
   claim every wait in 0..@machine.reflex.ticks {
@@ -107,6 +112,17 @@ pub fn Game.run_tick(edit self) -> Tick {
   claim @ticks_played == old @ticks_played + 1
   claim every hand in 0..2 {
     @last_holds[hand] == latest_hold((old @last_holds)[hand], result.action[hand], @ticks_played)
+  }
+
+  // The score changes only when the puck goes into a net, and then by one, for the other side.
+  claim Puck.advance.calls.size <= 1
+  claim @referee.score.home == old @referee.score.home + Int(referee.has_gone_in(:home))
+  claim @referee.score.machine == old @referee.score.machine + Int(referee.has_gone_in(:machine))
+
+  // Play never goes on with the puck off the ice, or stopped beyond everyone's reach.
+  claim if old @referee.puck is not none and @referee.puck is some(puck) {
+    rink.is_on_ice(puck.at)
+      and not (puck.velocity == geometry.zero and referee.is_beyond_reach(@layout, puck.at))
   }
 
   // It simulates no more ticks, and makes no more proposals, than its budget has steps.

@@ -34,14 +34,24 @@ pub fn Point.quarter_turn(self) -> Point { Point { x: -@y, y: @x } }
 // Rounds down. A float's root is exact enough for that below 2^52, and a rink's square is below
 // 2^41.
 pub inline fn Point.length(self) -> Int {
-  require @dot(self) < 1 << 52
+  claim @x.abs() <= result + 1 and @y.abs() <= result + 1
 
-  F64(@dot(self)).sqrt().to_int() else panic("a square root is a number")
+  root(@dot(self))
+}
+
+inline fn root(square: Int) -> Int {
+  require square < 1 << 52
+  claim if square >= 0 { result >= 0 and square < (result + 2) * (result + 2) }
+
+  F64(square).sqrt().to_int() else panic("a square root is a number")
 }
 
 // Rounds toward zero, so that neither end of the rink is favoured.
 pub inline fn Point.scaled(self, times: Int, over: Int) -> Point {
   require over > 0
+  claim if times >= 0 and @x.abs() <= over and @y.abs() <= over {
+    result.x.abs() <= times and result.y.abs() <= times
+  }
 
   Point { x: @x * times / over, y: @y * times / over }
 }
@@ -53,6 +63,8 @@ pub fn Point.is_within(self, distance: Int, other: Point) -> Bool {
 
 // Shortens the vector if it's longer than the limit.
 pub inline fn Point.at_most(self, limit: Int) -> Point {
+  claim if limit >= 0 { result.x.abs() <= limit and result.y.abs() <= limit }
+
   if @dot(self) <= limit * limit { self } else { @scaled(limit, @length() + 1) }
 }
 

@@ -44,6 +44,12 @@ pub fn Puck.advance(edit self, layout: Layout, lineup: Lineup) -> Outcome {
     rink.has_room(@at, rink.puck_radius)
   }
 
+  // A side scores exactly when the tick ends with the puck in the other's net.
+  claim if rink.is_on_ice(old @at) {
+    (result.scorer is not none or rink.is_on_ice(@at))
+      and every side: Side { (result.scorer == side) == rink.is_in_goal(side, @at) }
+  }
+
   @velocity = glide.slowed(@velocity)
 
   // Until the puck is disturbed, only the players who are near its path need a look.
@@ -63,6 +69,7 @@ pub fn Puck.advance(edit self, layout: Layout, lineup: Lineup) -> Outcome {
   var outcome = Outcome {}
   for left in reverse 0..substeps {
     invariant if rink.has_room(old @at, rink.puck_radius) { rink.has_room(@at, rink.puck_radius) }
+    invariant if rink.is_on_ice(old @at) { rink.is_on_ice(@at) }
 
     var substep = Substep { from: @at, left }
     free = Puck { at: @at.plus(@velocity), velocity: @velocity }
@@ -214,6 +221,19 @@ inline fn overlap(gap: Point, radius: Int, stick: Point) -> Overlap? {
 // Ends a substep, and returns who scored.
 pub fn Puck.meet_rink(edit self, substep: Substep) -> Side? {
   claim result is not none or @at == substep.from or rink.has_room(@at, rink.puck_radius)
+  claim result is not none or @at == substep.from or rink.is_on_ice(@at)
+
+  // A goal is the puck's middle crossing the line from the front, and every such move is one.
+  claim if result is some(side) {
+    rink.crosses_goal_line(side, substep.from, @at) and rink.is_in_goal(side, @at)
+  }
+
+  claim every side: Side {
+    if (old @at).is_within(max_substep, substep.from)
+        and rink.crosses_goal_line(side, substep.from, old @at) {
+      result == side
+    }
+  }
 
   from = substep.from
   @velocity = @velocity.at_most(max_speed)

@@ -30,6 +30,7 @@ pub type Referee {
   waited: Int = 0,           // the ticks since the whistle, or since the puck came to `spot`
 }
   claim if @puck is some(puck) { rink.has_room(puck.at, rink.puck_radius) }
+  claim if @puck is some(puck) { rink.is_on_ice(puck.at) }
 
 pub fn Referee.new(seed: Int) -> Referee { Referee { rng: random.new(seed) } }
 
@@ -46,6 +47,11 @@ spec fn misses(rod: Rod, at: Point) -> Bool {
   }
 }
 
+// The puck has been moved into the net that this side shoots at.
+pub spec fn has_gone_in(scorer: Side) -> Bool {
+  any Puck.advance(puck, _, _) returned _ { rink.is_in_goal(scorer, puck.at) }
+}
+
 // Runs one tick of play, in which the players have made the moves that brought them to this lineup.
 pub fn Referee.run_tick(edit self, layout: Layout, lineup: Lineup) -> Report {
   // Play never goes on with the puck stopped beyond everyone's reach.
@@ -55,14 +61,23 @@ pub fn Referee.run_tick(edit self, layout: Layout, lineup: Lineup) -> Report {
 
   claim if result.call is some(:dead_puck(at)) { is_beyond_reach(layout, at) }
 
+  // A goal is called if, and only if, the puck has gone into a net.
+  claim (result.call == :goal(:home)) == has_gone_in(:home)
+  claim (result.call == :goal(:machine)) == has_gone_in(:machine)
+
   // Only a goal changes the score, and by one.
   claim @score.home == old @score.home + Int(result.call == :goal(:home))
   claim @score.machine == old @score.machine + Int(result.call == :goal(:machine))
 
-  // Every stoppage brings a face-off, and the puck is dropped when the wait for it is over.
+  // Every stoppage brings a face-off, and a second later the puck is dropped at centre ice.
   claim if result.call is some(call) and call is not :drop { @puck is none and @waited == 0 }
+  claim if old @puck is not none and result.call is none { @puck is not none }
   claim if old @puck is none {
-    if old @waited + 1 >= face_off_ticks { @puck is not none } else { @waited == old @waited + 1 }
+    if old @waited + 1 >= 100 {
+      @puck?.at == geometry.millimetres(512, 256)
+    } else {
+      @puck is none and @waited == old @waited + 1
+    }
   }
 
   @waited += 1

@@ -24,8 +24,33 @@ pub fn Side.net(self) -> Point {
   Point { ..centre, x: if self is :home { centre.x - goal_line } else { centre.x + goal_line } }
 }
 
+// The next three give the rink in millimetres, and share nothing with the code that they judge.
+
+// The point is inside the net that this side shoots at, which is 120 mm wide and 40 mm deep.
+pub spec fn is_in_goal(scorer: Side, at: Point) -> Bool {
+  196 * mm < at.y < 316 * mm
+    and if scorer is :home { 896 * mm <= at.x <= 936 * mm } else { 88 * mm <= at.x <= 128 * mm }
+}
+
+// The move starts in front of the goal lines, and ends on or over this side's, between the posts.
+pub spec fn crosses_goal_line(scorer: Side, from: Point, to: Point) -> Bool {
+  128 * mm < from.x < 896 * mm
+    and 196 * mm < to.y < 316 * mm
+    and if scorer is :home { to.x >= 896 * mm } else { to.x <= 128 * mm }
+}
+
+// A puck here is in neither net, and isn't in the boards at the sides or the ends.
+pub spec fn is_on_ice(at: Point) -> Bool {
+  12 * mm <= at.x <= 1012 * mm
+    and 12 * mm <= at.y <= 500 * mm
+    and not is_in_goal(:home, at)
+    and not is_in_goal(:machine, at)
+}
+
 // Whether a disc here is inside the boards and clear of both nets.
 pub fn has_room(at: Point, radius: Int) -> Bool {
+  claim if result and radius == puck_radius { is_on_ice(at) }
+
   is_inside_boards(at, radius) and not from_net(at).is_within(radius, geometry.zero)
 }
 
@@ -43,6 +68,8 @@ pub inline fn is_open_ice(at: Point, margin: Int) -> Bool {
 
 // Returns who scores if the puck's centre makes this short move. It has to go in from the front.
 pub fn scorer(from: Point, to: Point) -> Side? {
+  claim every side: Side { (result == side) == crosses_goal_line(side, from, to) }
+
   is_goal = folded(from).x < goal_line <= folded(to).x and folded(to).y < net_side
   if not is_goal { none } else if to.x < centre.x { :machine } else { :home }
 }
