@@ -7,9 +7,12 @@ import ./geometry { Point, mm, unit }
 import ./glide { max_speed }
 import ./hands { Hands }
 import ./jobs { Job, Plan, Stroke }
-import ./layout { Layout, Lineup }
+import ./layout { Layout, Lineup, Rod }
+import ./mover
+import ./obstacles { Obstacles }
+import ./path { Substeps }
 import ./plain_puck
-import ./puck { Puck }
+import ./puck { Puck, Substep }
 import ./reach
 import ./rink
 import ./scene { Scene }
@@ -18,13 +21,17 @@ import ./slot { Player, Pose, Push }
 // The machine's only rod follows the plan for some ticks, and the puck starts with this velocity.
 data Play { lineup: Lineup, plan: Plan, ticks: Int, velocity: Point }
 
-// Returns a number up to `most` either way. Half of them are at one of the limits.
+// Returns a number up to `most` either way, and usually 0 or one of the limits.
 fn any_amount(edit rng: random.Rng, most: Int) -> Int {
-  rng.between(-2 * most, 2 * most).clamp(-most, most)
+  [0, -most, most, rng.between(-most, most)][rng.below(4)]
 }
 
 fn any_vector(edit rng: random.Rng, longest: Int) -> Point {
   Point { x: rng.between(-longest, longest), y: rng.between(-longest, longest) }.at_most(longest)
+}
+
+fn anywhere(edit rng: random.Rng) -> Point {
+  Point { x: rng.below(rink.length), y: rng.below(rink.width) }
 }
 
 // Each side has one rod, whose slot may run in any direction.
@@ -38,11 +45,16 @@ fn any_pose(edit rng: random.Rng, rods: Layout) -> Pose {
   Pose { position: rng.below(rods.machine[0].slot.track.size), angle: rng.below(360) }
 }
 
+fn any_player(edit rng: random.Rng, rods: Layout) -> Player {
+  pose = any_pose(edit rng, rods)
+  Player { position: pose.position, angle: pose.angle }
+}
+
 fn any_play(edit rng: random.Rng, rods: Layout, most_ticks: Int) -> Play {
-  start = any_pose(edit rng, rods)
-  player = Player { position: start.position, angle: start.angle }
+  player = any_player(edit rng, rods)
+  start = Pose { position: player.position, angle: player.angle }
   job = Job { rod: 0, pose: if rng.below(2) == 0 { start } else { any_pose(edit rng, rods) } }
-  push = Push { slide: any_amount(edit rng, 8), spin: any_amount(edit rng, 16) * rng.below(2) }
+  push = Push { slide: any_amount(edit rng, 8), spin: any_amount(edit rng, 16) }
   begin = rng.below(most_ticks)
   stroke = Stroke { hand: 0, start: begin, end: begin + rng.between(1, 11), push }
   Play {
@@ -51,6 +63,13 @@ fn any_play(edit rng: random.Rng, rods: Layout, most_ticks: Int) -> Play {
     ticks: min(rng.between(1, 2 * most_ticks), most_ticks),
     velocity: any_vector(edit rng, [0, 400, 2000, max_speed][rng.below(4)]),
   }
+}
+
+// Returns a start from which the puck is likely to pass the machine's player.
+fn Play.near_machine(self, edit rng: random.Rng, rods: Layout) -> Point {
+  rod = rods.machine[0]
+  rod.slot.track[@lineup.machine[0].position].plus(any_vector(edit rng, rod.reach() + 20 * mm))
+    .minus(@velocity.scaled(rng.below(4 * @ticks), 1))
 }
 
 fn Play.standing_still(self) -> Play {
@@ -85,17 +104,18 @@ fn Play.slide(self, at: Point) -> Puck {
   puck
 }
 
+fn is_on_ice(at: Point) -> Bool { rink.has_room(at, rink.puck_radius) }
+
 // Returns a place on the ice where `is_touch` holds, and which is within a 1,024th of a millimetre
-// of one where it doesn't. It's none if it finds no such pair near this point.
-fn edge(edit rng: random.Rng, near: Point, is_touch: fn(Point) -> Bool) -> Point? {
-  var touch = near.plus(any_vector(edit rng, 150 * mm))
+// of one where it doesn't. It searches from `touch`, and is none if that isn't one or it finds no
+// miss.
+fn edge(edit rng: random.Rng, take touch: Point, is_touch: fn(Point) -> Bool) -> Point? {
   var miss = touch.plus(any_vector(edit rng, 200 * mm))
-  if not [touch, miss].all(at => rink.has_room(at, rink.puck_radius)) { return none }
-  if is_touch(miss) { (touch, miss) = (miss, touch) }
-  if is_touch(miss) or not is_touch(touch) { return none }
+  if not is_on_ice(touch) or not is_on_ice(miss) { return none }
+  if not is_touch(touch) or is_touch(miss) { return none }
   while not touch.is_within(2, miss) {
     middle = touch.plus(miss).scaled(1, 2)
-    if not rink.has_room(middle, rink.puck_radius) { return none }
+    if not is_on_ice(middle) { return none }
     if is_touch(middle) { touch = middle } else { miss = middle }
   }
 
@@ -107,7 +127,7 @@ fn Scene.run_to(edit self, rods: Layout, until: Int) {
 }
 
 const tables = 40
-const edges_a_table = 150
+const edges_a_table = 200
 
 test "a puck that barely touches a player or the rink goes where the plain physics takes it" {
   set_time_limit(120s)
@@ -116,8 +136,8 @@ test "a puck that barely touches a player or the rink goes where the plain physi
     rods = any_table(edit rng)
     var scene = Scene(rods, reach.of_team(rods.home)), edges = 0
     while edges < edges_a_table {
-      play = any_play(edit rng, rods, 16)
-      near = geometry.millimetres(rng.below(1024), rng.below(512))
+      play = any_play(edit rng, rods, if edges % 3 == 0 { 1 } else { 16 })
+      near = if edges % 2 == 0 { play.near_machine(edit rng, rods) } else { anywhere(edit rng) }
       at = edge(edit rng, near, at => play.run(rods, at) != play.slide(at)) else continue
       edges += 1
 
@@ -138,7 +158,7 @@ test "a trial leaves the trail in time for a move that barely changes the puck's
     while edges < edges_a_table {
       play = any_play(edit rng, rods, 20)
       still = play.standing_still()
-      near = rods.machine[0].slot.track[play.lineup.machine[0].position]
+      near = play.near_machine(edit rng, rods)
       at = edge(edit rng, near, at => play.run(rods, at) != still.run(rods, at)) else continue
       edges += 1
 
@@ -154,5 +174,55 @@ test "a trial leaves the trail in time for a move that barely changes the puck's
       scene.run_to(rods, play.ticks)
       expect scene.puck() == play.run(rods, at)
     }
+  }
+}
+
+// Returns the substeps of a still puck at each of some points a 64th of a millimetre from this one.
+fn all_around(at: Point) -> List<Substeps> {
+  List.filled_by(12, hour => {
+    Substeps(at.plus(geometry.direction(30 * hour).scaled(mm / 64, unit)), geometry.zero, 0)
+  })
+}
+
+fn is_touching(at: Point, rod: Rod, player: Player) -> Bool {
+  var puck = Puck { at }, substep = Substep { from: at, left: 0 }
+  puck.meet_player(rod, player, edit substep) is not :missed
+}
+
+// A search can't be sure to find the worst rounding, so the next two ask for some slack to spare.
+test "the floats still see a touch of a player from a little further off" {
+  var rng = random.new(3)
+  for _ in 0..tables {
+    rods = any_table(edit rng)
+    rod = rods.machine[0]
+    track = mover.packed_track(rod.slot)
+    var standing = Obstacles(1), edges = 0
+    while edges < edges_a_table {
+      player = any_player(edit rng, rods)
+      near = rod.slot.track[player.position].plus(any_vector(edit rng, rod.reach()))
+      at = edge(edit rng, near, at => is_touching(at, rod, player)) else continue
+      edges += 1
+
+      standing.place(0, rod, player)
+      for ends in all_around(at) {
+        expect standing.groups[0].near(ends.x[0], ends.y[0]) == 1
+        expect mover.near_substeps(player, track, rod.stick, ends) == 0b1111
+      }
+    }
+  }
+}
+
+test "the floats still see a touch of the boards or a net from a little further off" {
+  var rng = random.new(4)
+  for _ in 0..20_000 {
+    var touch = anywhere(edit rng)
+    var miss = touch.plus(any_vector(edit rng, 100 * mm))
+    if is_on_ice(touch) or not is_on_ice(miss) { continue }
+    while not touch.is_within(2, miss) {
+      middle = touch.plus(miss).scaled(1, 2)
+      if is_on_ice(middle) { miss = middle } else { touch = middle }
+    }
+
+    for ends in all_around(touch) { expect ends.near_rink() == 0b1111 }
   }
 }

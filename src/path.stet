@@ -17,6 +17,7 @@ pub type Row = [F32; lanes]
 pub type Lanes = u16
 
 // This is about twice what floats, and the rounding in the puck's own physics, can be out by.
+// grazes.tests checks that there's some to spare.
 pub const slack = mm / 16
 
 // The puck can only touch a blade or a body whose middle is this near to its own.
@@ -28,6 +29,7 @@ pub const radians_per_degree = F32(0.0175)
 
 // Rounding bends the puck's velocity by less than 2.5 a tick, and it moves by four velocities in
 // each. So after n ticks it's within `drift * n * (n + 1)` of where exact friction would leave it.
+// test/every_velocity.stet checks that.
 const drift = F32(6)
 pub const most_drift = drift * F32(lanes * (lanes + 1))
 

@@ -56,3 +56,48 @@ test "whatever the hands do, the puck goes just where the plain physics takes it
     }
   }
 }
+
+// Runs a tick a substep at a time, and returns each place where a player could have met the puck.
+fn places_met(take puck: Puck, rods: Layout, lineup: Lineup) -> List<Point> {
+  var places = List<Point>()
+  puck.velocity = glide.slowed(puck.velocity)
+  for left in reverse 0..substeps {
+    var substep = Substep { from: puck.at, left }
+    puck.at = puck.at.plus(puck.velocity)
+    for index, player in lineup.home {
+      _ = puck.meet_player(rods.home[index], player, edit substep)
+    }
+
+    for index, player in lineup.machine {
+      places.push(puck.at)
+      _ = puck.meet_player(rods.machine[index], player, edit substep)
+    }
+
+    places.push(puck.at)
+    if puck.meet_rink(substep) is not none { break }
+  }
+
+  places
+}
+
+test "in each tick of a trail, the puck keeps within the margin, however it bounces" (seed: u32) {
+  var rng = random.new(seed)
+  rods = layout.parse(odd_tables.any_table(edit rng))
+  lineup = rods.starting_lineup()
+  var scene = Scene(rods, reach.of_team(rods.home))
+  for _ in 0..10 {
+    var puck = any_puck(edit rng, rods, lineup)
+    scene.set(rods, 0, puck, lineup)
+    scene.mark_trail()
+    while scene.tick < 40 and scene.run(rods, 40, 40).scorer is none {}
+    for tick in 0..scene.tick {
+      (block, lane) = (scene.trail.paths[tick / lanes], tick % lanes)
+      for place in places_met(puck, rods, lineup) {
+        (x, y) = (F32(place.x) - block.x[lane], F32(place.y) - block.y[lane])
+        expect (x * x + y * y).sqrt() <= block.margin[lane]
+      }
+
+      puck = scene.trail.marks[tick].puck
+    }
+  }
+}
