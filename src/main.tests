@@ -102,6 +102,15 @@ test "--watch shows the same game, in real time, on 24 rows" with scenarios {
   })
 }
 
+test "--watch fits its frames to the terminal" with scenarios {
+  with_tool(() => {
+    process = start_command("play small spinner --length 10ms --watch", has_terminal: true)
+    process.resize(120, 50)
+    expect process.wait_for_exit(1m) == 0
+    expect process.terminal_output().count("▀") == 120 * 30
+  })
+}
+
 test "a reader that goes away ends the tool with 141" with scenarios {
   with_tool(() => {
     process = start_command("map small")

@@ -1,0 +1,196 @@
+import random
+import ./hands { Order }
+import ./odd_tables
+import ./referee { Report }
+import ./script
+import ./skill { Level }
+
+const two_rods =
+  "both goalie stick 20 slot 152,212 152,300\nboth wing stick 100 slot 450,100 850,100"
+
+// A frame as a terminal would show it. Each pixel is a letter for its colour.
+data Shown { top: Text, pixels: List<Text>, hands: Text, remark: Text }
+
+// In the terminal's palette, 28 is green, 68 is blue, 196 is red, 222 is yellow and 16 is black.
+table letter_for(code: Str) -> Str {
+  "238" => " "
+  "231" => "."
+  "222" => "y"
+  "217" => "|"
+  "252" => "-"
+  "245" => "="
+  "28"  => "G"
+  "68"  => "B"
+  "196" => "R"
+  "16"  => "@"
+  else  => "?"
+}
+
+fn read_frame(frame: Str) -> Shown {
+  lines = (frame.strip_prefix("\u{1b}[H") else panic("a frame starts at the top left")).lines()
+  var pixels = List<Text>()
+  for line in lines[1..lines.size - 2] {
+    expect line.ends_with("\u{1b}[0m")
+    var upper = "", lower = ""
+    for run in line.split_text("\u{1b}[38;5;").list()[1..] {
+      codes = run.cut('m').0.split(';').list()
+      upper.add(letter_for(codes[0]).repeat(run.count("▀")))
+      lower.add(letter_for(codes[3]).repeat(run.count("▀")))
+    }
+
+    pixels.append([upper, lower])
+  }
+
+  Shown {
+    top: words_of(lines[0]),
+    pixels,
+    hands: words_of(lines[lines.size - 2]),
+    remark: words_of(lines[lines.size - 1]),
+  }
+}
+
+fn words_of(line: Str) -> Text {
+  line.strip_suffix("\u{1b}[K") else panic("a line wipes out the rest of the last frame's")
+}
+
+// Returns the pixel that a point of the rink is in.
+fn Shown.at(self, point: Point) -> u8 {
+  width = @pixels[0].size
+  @pixels[point.y * width / (1024 * mm)][point.x * width / (1024 * mm)]
+}
+
+fn new_game(table_text: Str, script_text: Str, seed: Int) -> Game {
+  rods = layout.parse(table_text)
+  Game(rods, script.parse(script_text, rods.home), Level.hard.skill, seed)
+}
+
+// The first hand is on its way somewhere, and the second may be holding a rod.
+fn holding(rod: Size?) -> Tick {
+  Tick {
+    action: [
+      HandMove { place: 1 },
+      HandMove { place: 0, order: rod.map(held => Order { rod: held }) },
+    ],
+    steps: 0,
+    report: Report {},
+  }
+}
+
+test "a frame shows the rink, the slots, the unreachable ice and each player's stick" {
+  game = new_game(two_rods, "", 1)
+  shown = read_frame(Screen(game.layout, 64, 24).frame(game, holding(1), "a remark"))
+  expect shown.top == "0:00.00  home 0, machine 0" and shown.remark == "a remark"
+  expect shown.hands == "machine's hands: ...              wing"
+  expect shown.pixels.map(row => "[{row}]").join("\n") == opening
+}
+
+test "a rod is only red while a hand holds it" {
+  game = new_game(two_rods, "", 1)
+  (goalie, wing) = (geometry.millimetres(872, 256), geometry.millimetres(374, 412))
+  for (held, colours) in [(none, "BB"), (some(0), "RB"), (some(1), "BR")] {
+    shown = read_frame(Screen(game.layout, 80, 24).frame(game, holding(held), ""))
+    expect [shown.at(goalie), shown.at(wing)] == colours.bytes
+  }
+}
+
+test "the rink is as large as fits, from 32 columns to 160, and a long line is cut short" {
+  (columns, rows, width) = each(
+    (80, 24, 80),
+    (80, 23, 76),
+    (83, 99, 80),
+    (200, 24, 80),
+    (999, 999, 160),
+    (32, 12, 32),
+    (0, 0, 32),
+  )
+
+  game = new_game(two_rods, "", 1)
+  shown = read_frame(Screen(game.layout, columns, rows).frame(game, holding(none), "é".repeat(99)))
+  expect shown.pixels.size == width / 2 and shown.pixels.all(row => row.size == width)
+  expect shown.remark == "é".repeat(width / 2 - 1)
+}
+
+test "a stick that reaches over the boards is cut off, and doesn't come back on the other side" {
+  (x, y) = each((512, 20), (512, 492), (20, 256), (1004, 256))
+  table_text = "home a stick 150 slot {x},{y}\nmachine a stick 10 slot 512,256"
+  var game = new_game(table_text, "0 a spin 360", 1)
+  display = Screen(game.layout, 64, 24)
+  for _ in 0..23 {
+    tick = game.run_tick()
+    for row, pixels in read_frame(display.frame(game, tick, "")).pixels {
+      for column, pixel in pixels.bytes {
+        if pixel == 'G' {
+          expect (16 * column - x).abs() < 170 and (16 * row - y).abs() < 170
+        }
+      }
+    }
+  }
+}
+
+type Columns = Int where 32 <= it <= 200
+type Rows = Int where 12 <= it <= 60
+
+// Sticks may reach out of the picture, and players may hide each other.
+test "on any table, each frame fits the terminal and shows the puck and the players where they are" (
+  seed: u32,
+  columns: Columns,
+  rows: Rows,
+) {
+  var rng = random.new(seed)
+  var game = new_game(odd_tables.any_table(edit rng), "0 r0 spin 99999\n0.5 r0 slide 0", seed)
+  display = Screen(game.layout, columns, rows)
+  for _ in 0..8 {
+    for _ in 0..24 { _ = game.run_tick() }
+    tick = game.run_tick()
+    frame = display.frame(game, tick, "")
+    shown = read_frame(frame)
+    expect frame.count("\n") < rows and shown.pixels[0].size <= columns
+    expect shown.top.size < columns and shown.hands.size < columns
+
+    // The puck is drawn over the players, and there's none before a face-off.
+    expect shown.pixels.any(row => row.has('@')) == (game.referee.puck is not none)
+    if game.referee.puck is some(puck) { expect shown.at(puck.at) == '@' }
+    for index, player in game.lineup.home {
+      expect "GBR@".has(shown.at(game.layout.home[index].slot.track[player.position]))
+    }
+
+    for index, player in game.lineup.machine {
+      expect "BR@".has(shown.at(game.layout.machine[index].slot.track[player.position]))
+    }
+  }
+}
+
+const opening = """
+  [    ...yyyyyyyyyyyyyyyy........||......................|....    ]
+  [   yyyyyyyyyyyyyyyyyyy.........||......................|..yy.   ]
+  [  yyyyyyyyyyyyyyyyyyyy.........||......................|...yy.  ]
+  [ yyyyyyyyyyyyyyyyyyyy..........||......................|....yy. ]
+  [.yyyyyyyyyyyyyyyyyyyy..........||......................|....yyy.]
+  [.yyyyyyyyyyyyyyyyyyyy..........||.......G..............|....yyy.]
+  [.yyyyyyyyyyyyyyyyyyyy.......------------GGGGGGG-------.|....yyy.]
+  [yyyyyyyyyyyyyyyyyyyyy..........||......................|....yyy.]
+  [yyyyyyyyyyyyyyyyyyyyy..........||......................|....yyy.]
+  [yyyyyyyyyyyyyyyyyyyyyy.........||......................|...yyyy.]
+  [yyyyyyyyyyyyyyyyyyyyyy.........||......................|..yyyyy.]
+  [yyyyy...|..yyyyyyyyyyyy........||......................|...yyyy.]
+  [yyyyy===|..yyyyyyyyyyyyyy......||......................|===yyyy.]
+  [yyyyy===|-.yyyyyyyyyyyyyyyyyyyyyyyyyyyyyyyyyyyyyyyyy..-|===yyyy.]
+  [yyyyy===|-.yyyyyyyyyyyyyyyyyyyyyyyyyyyyyyyyyyyyyyyyy..-|===yyyy.]
+  [yyyyy===|G.yyyyyyyyyyyyyyyyyyyyyyyyyyyyyyyyyyyyyyyyy..B|===yyyy.]
+  [yyyyy===|GGyyyyyyyyyyyyyyyyyyyyyyyyyyyyyyyyyyyyyyyyy.BB|===yyyy.]
+  [yyyyy===|-.yyyyyyyyyyyyyyyyyyyyyyyyyyyyyyyyyyyyyyyyy..-|===yyyy.]
+  [yyyyy===|-.....................||....yyyyyyyyyyyyyyy..-|===yyyy.]
+  [yyyyy===|......................||.......yyyyyyyyyyyy...|===yyyy.]
+  [yyyyy...|......................||........yyyyyyyyyyyy..yyyyyyyy.]
+  [yyyyy...|......................||.........yyyyyyyyyyyyyyyyyyyyy.]
+  [yyyy....|......................||.........yyyyyyyyyyyyyyyyyyyyy.]
+  [yyyy....|......................||..........yyyyyyyyyyyyyyyyyyyy.]
+  [yyyy....|......................||..........yyyyyyyyyyyyyyyyyyyy.]
+  [.yy.....|.-------RRRRRRR------------.......yyyyyyyyyyyyyyyyyyyy.]
+  [.yyy....|..............R.......||..........yyyyyyyyyyyyyyyyyyyy.]
+  [.yyy....|......................||..........yyyyyyyyyyyyyyyyyyy..]
+  [ .yy....|......................||.........yyyyyyyyyyyyyyyyyyyy. ]
+  [  .yy...|......................||.........yyyyyyyyyyyyyyyyyyy.  ]
+  [   .y...|......................||........yyyyyyyyyyyyyyyyyy..   ]
+  [    ....|......................||......................|....    ]
+  """
