@@ -146,6 +146,34 @@ test "no part of any stick passes through the puck" (stick: Stick, seed: u32) {
   swing_at_pucks(stick, 0, stick + 15, seed)
 }
 
+test "the longest stick can't sweep the puck into the boards, or through the side or back of a net" {
+  // Each player's stick drives the puck into one of those, at the fastest spin.
+  (player_at, puck_at, spin) = each(
+    ("512,130", millimetres(600, 40), -16),
+    ("780,160", millimetres(916, 170), 16),
+    ("970,120", millimetres(960, 256), 16),
+  )
+
+  rods = layout.parse("home a stick 150 slot {player_at}\nmachine a stick 10 slot 60,60")
+  for angle in 0..16 {
+    var lineup = rods.starting_lineup(), puck = Puck { at: puck_at }, was_hit = false
+    lineup.home[0].angle = geometry.turned(
+      puck_at.minus(rods.home[0].slot.track[0]).bearing(),
+      -2 * spin - angle * spin.sign(),
+    )
+    for _ in 0..6 {
+      lineup.home[0] = rods.home[0].slot.moved(lineup.home[0], Push { spin })
+      var plain = copy puck
+      outcome = puck.advance(rods, lineup)
+      expect outcome == plain_puck.advance(edit plain, rods, lineup) and puck == plain
+      expect outcome.scorer is none and rink.has_room(puck.at, rink.puck_radius)
+      was_hit |= outcome.touched_by is not none
+    }
+
+    expect was_hit
+  }
+}
+
 fn flail(edit rng: random.Rng, rods: [Rod], edit players: [Player]) {
   for index, rod in rods {
     if rng.below(10) == 0 {

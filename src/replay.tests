@@ -37,3 +37,12 @@ test "a goal is credited to the last touch since the face-off" {
   expect remarks([stroke(none, 1), whistle(:goal(:home))])
     == ["GOAL for home, off machine b: home 0, machine 0"]
 }
+
+test "a stoppage says why, and where the puck was" {
+  at = geometry.millimetres(300, 154)
+  expect remarks([whistle(:dead_puck(at)), whistle(:frozen_puck(at)), whistle(:drop)]) == [
+    "the puck stops beyond everyone's reach at 300,154: still home 0, machine 0",
+    "the puck is frozen at 300,154: still home 0, machine 0",
+    "face-off",
+  ]
+}

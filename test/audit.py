@@ -46,10 +46,12 @@ def audit(table, script, seconds, reaction, travel, budget):
     replay = play(table, script, "--ticks", "--length", f"{seconds}s", "--budget", str(budget),
                   "--reaction", f"{reaction}0ms", "--hand-time", f"{travel}0ms")
     tick, before, goals, dead_pucks, drop_due = 0, None, {"home": 0, "machine": 0}, 0, 100
+    puck = None
     for line in replay.splitlines():
         words = line.split()
         if line.startswith("tick "):
             tick += 1
+            last_puck, puck = puck, None if words[3] == "-" else point(words[3])
             hands = [int(words[5]), int(words[6])]
             players = [point(word) for word in words[10:] if word != "machine"]
             assert int(words[8]) <= budget, line
@@ -71,7 +73,12 @@ def audit(table, script, seconds, reaction, travel, budget):
         elif score := re.search(r"home (\d+), machine (\d+)$", line):
             drop_due = tick + 100
             if words[1] == "GOAL":
-                goals[words[3].rstrip(",:")] += 1
+                side = words[3].rstrip(",:")
+                goals[side] += 1
+
+                # A tick earlier, the puck was within four substeps of the other side's goal mouth.
+                mouth = [(x, y) for x in [896 if side == "home" else 128] for y in [196, 316]]
+                assert distance_to_slot(*last_puck, mouth) <= 4 * 12, line
             assert (int(score[1]), int(score[2])) == (goals["home"], goals["machine"]), line
             if dead := re.search(r"beyond everyone's reach at (\d+,\d+)", line):
                 dead_pucks += 1
