@@ -22,6 +22,7 @@ pub type Game {
 }
   claim are_in_slots(@layout.home, @lineup.home) and are_in_slots(@layout.machine, @lineup.machine)
 
+  // Neither the table nor the machine's limits ever change.
   claim every method {
     @limits() == (old self).limits() and identical(@layout, old @layout)
   }
@@ -124,6 +125,10 @@ pub fn Game.run_tick(edit self) -> Tick {
     rink.is_on_ice(puck.at)
       and not (puck.velocity == geometry.zero and referee.is_beyond_reach(@layout, puck.at))
   }
+
+  // The referee sees every tick, so its second's wait for a face-off is a second of this game.
+  claim Referee.run_tick.calls.size == 1 and Referee.run_tick returned result.report
+  claim if result.report.call is some(:dead_puck(at)) { referee.is_beyond_reach(@layout, at) }
 
   // It simulates no more ticks, and makes no more proposals, than its budget has steps.
   claim result.steps <= @machine.planner.budget and planner.is_paid_for(result.steps)

@@ -50,6 +50,13 @@ pub fn Puck.advance(edit self, layout: Layout, lineup: Lineup) -> Outcome {
       and every side: Side { (result.scorer == side) == rink.is_in_goal(side, @at) }
   }
 
+  // And it got there over the goal line, in one substep from the ice in front.
+  claim if rink.is_on_ice(old @at) and result.scorer is some(side) {
+    any Puck.meet_rink(_, substep) returned _ {
+      rink.is_on_ice(substep.from) and rink.crosses_goal_line(side, substep.from, @at)
+    }
+  }
+
   @velocity = glide.slowed(@velocity)
 
   // Until the puck is disturbed, only the players who are near its path need a look.
