@@ -58,28 +58,46 @@ Each line starts one movement of a home rod, at a time in seconds.
 
 ## What's proved
 
-- The machine never moves more than two rods in a tick, and only rods that its hands hold.
-- Each move of a hand covers at most one tick's distance, and it only pushes a rod whose handle it
-  was already on. That a hand gets just one move a tick is only tested.
-- What the machine does in a tick was settled a whole reaction time before, and nothing that it has
-  seen since can change it.
-- Every player is always at a point of its slot's track, and every such point is on the slot's
-  lines, but for rounding.
-- Play never goes on with the puck stopped beyond everyone's reach, and a puck is never called
-  unreachable if a stick can reach it. Every stoppage brings a face-off. Only a goal call changes
-  the score, and by one.
-- Planning counts no more steps in a tick than its budget, a simulation never runs past the tick
-  that it's told to stop at, and planning never allocates. That each simulated tick is counted as a
-  step is only tested.
-- A puck in play is never in the boards or a net. Near those, this is checked on every move, and a
-  puck that would be squeezed into one stays where it was.
+These hold in every tick of the game that `play` plays. They're about runs that don't panic, and
+nothing proves that there's no panic.
 
-These are about runs that don't panic. Nothing proves that there's no panic.
+- **The settings.** The machine has the reaction time, hand time and budget that the options give,
+  or else the level's. Times are rounded up to whole ticks. Reading the options, and the levels'
+  numbers, are only tested.
+- **Two hands.** The machine never moves more than two rods in a tick, and only rods that its hands
+  hold. Each hand makes one move in a tick, and only pushes a rod whose handle it was already on. So
+  between one rod and another, it spends the hand time for each handle on the way.
+- **Reaction.** What the machine does in a tick was settled a whole reaction time before, and
+  nothing that it has seen since can change it. It moves no rod until the game is that old.
+- **Slots.** Every player is always at a point of its slot's track, and every such point is on the
+  slot's lines, but for rounding. In a tick, a player moves at most 8 points along and spins at most
+  16°. That the points are a millimetre apart is only tested.
+- **Goals.** The score changes only when the puck's centre goes into a net, and then always, by one,
+  for the side that shoots at that net. It can only get in over the goal line, from the front and
+  between the posts.
+- **Face-offs.** Play never goes on with the puck stopped beyond everyone's reach, and a puck is
+  never called unreachable if a stick can reach it. Every stoppage brings a face-off at centre ice,
+  a second later. When a puck counts as frozen is only tested.
+- **The puck.** In play it's never in the boards or a net. Near those, this is checked on every
+  move, and a puck that would be squeezed into one stays where it was. That the check has the round
+  corners and the puck's distance from a net right is only tested.
+- **The budget.** In a tick, the proposals that the machine makes and the ticks that it simulates
+  come to no more than the steps that it counts, and those to no more than its budget. The proof
+  counts the calls that do that work. For each step there's at most one look ahead, one tick's slide
+  and four substeps, and planning never allocates. Setting a trial up and rating it take no step,
+  and the proof says nothing about how long those or a step take.
 
 ## What's only tested
 
-Reading tables and scripts, the puck's bounces, what counts as a goal, the reach masks and the map,
-how well the machine plays, that a child can beat it, and the replay. The masks, the puck's short
-cuts, the machine's simulations and its whole planner are compared with plain versions, on generated
-tables too. test/audit.py checks the rules again from the built program's replays, and
-test/replays.py checks that some whole games haven't changed.
+Reading tables and scripts, the puck's bounces, the reach masks and the map, how well the machine
+plays, that a child can beat it, the replay, and the drawing for `--watch`.
+
+- **A stick doesn't pass through the puck** on open ice. That's tried from its root to its end, up
+  to the longest stick at the fastest spin and slide.
+- **The short cuts change nothing.** The masks, the puck's short cuts, the machine's simulations and
+  its whole planner are compared with plain versions, on generated tables too.
+- **The floats' margins are wide enough.** src/grazes.tests searches for the very edge between a
+  touch and a miss, and makes the comparison there. test/every_velocity.stet checks the allowance
+  for rounding in a slide on every velocity, counting mirror images as one.
+- test/audit.py checks the rules again from the built program's replays, and test/replays.py checks
+  that some whole games haven't changed.
