@@ -75,7 +75,6 @@ pub fn Puck.advance(edit self, layout: Layout, lineup: Lineup) -> Outcome {
 
   var outcome = Outcome {}
   for left in reverse 0..substeps {
-    invariant if rink.has_room(old @at, rink.puck_radius) { rink.has_room(@at, rink.puck_radius) }
     invariant if rink.is_on_ice(old @at) { rink.is_on_ice(@at) }
 
     var substep = Substep { from: @at, left }

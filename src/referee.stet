@@ -84,6 +84,9 @@ pub fn Referee.run_tick(edit self, layout: Layout, lineup: Lineup) -> Report {
   some(before) = @puck else return @prepare_face_off()
   var puck = copy before
   outcome = puck.advance(layout, lineup)
+
+  // Only a goal takes the puck off the ice, and that stops play.
+  prove if outcome.scorer is none { rink.has_room(puck.at, rink.puck_radius) }
   if not puck.at.is_within(frozen_distance, @spot) { (@spot, @waited) = (puck.at, 0) }
 
   is_dead = puck.is_stopped() and not can_reach(layout, puck.at, edit @reacher)

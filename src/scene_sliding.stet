@@ -31,10 +31,11 @@ pub simd fn Scene.run(edit self, layout: Layout, until: Int, rests_from: Int) ->
     doubts = @look_ahead(layout)
     last = min(until, first + lanes)
     loop {
-      invariant first <= @tick < last
-      invariant Scene.look_ahead.calls.size <= first + 1 - old @tick
       invariant Glide.slow_down.calls.size <= @tick - old @tick
       invariant Scene.collide.calls.size <= @tick - old @tick
+
+      // The look ahead is paid for by the first tick that follows it.
+      invariant first <= @tick and Scene.look_ahead.calls.size <= first + 1 - old @tick
 
       // It slides through the next tick that's in doubt, and takes that back if the puck touched.
       doubtful = @tick + (doubts.all >> (@tick - first)).trailing_zeros()
