@@ -35,7 +35,10 @@ pub simd fn Scene.run(edit self, layout: Layout, until: Int, rests_from: Int) ->
       invariant Scene.collide.calls.size <= @tick - old @tick
 
       // The look ahead is paid for by the first tick that follows it.
-      invariant first <= @tick and Scene.look_ahead.calls.size <= first + 1 - old @tick
+      invariant Scene.look_ahead.calls.size <= first + 1 - old @tick
+
+      // No claim needs this, but without it the season takes about 6% longer.
+      invariant first <= @tick < last
 
       // It slides through the next tick that's in doubt, and takes that back if the puck touched.
       doubtful = @tick + (doubts.all >> (@tick - first)).trailing_zeros()
