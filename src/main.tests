@@ -3,6 +3,7 @@ import server/scenarios { CommandResult, run_command, start_command }
 
 const files = [
   ("small", "both centre stick 56 slot 400,256 700,256\n"),
+  ("strip", "both a stick 150 slot 20,88 1004,88\n"),
   ("broken", "# a table\nboth centre stick 5 slot 400,256\n"),
   ("empty", ""),
   ("spinner", "0 centre slide 25\n0 centre spin 99999\n"),
@@ -20,6 +21,16 @@ fn refusal(message: Str) -> CommandResult {
 test "the map shows the slots and the unreachable ice" with scenarios {
   with_tool(() => {
     expect run_command("map small") == CommandResult { stdout: small_map }
+  })
+}
+
+// Each side reaches to within 3 mm of the middle, all the way along the rink.
+test "the map shows a strip of unreachable ice that's only 6 mm wide" with scenarios {
+  with_tool(() => {
+    replay = run_command("play strip empty --reaction 1h").stdout
+    expect replay.contains("the puck stops beyond everyone's reach")
+    expect not replay.contains("Nobody can reach 0.0%")
+    for row in replay.lines()[8..10] { expect row.contains(":".repeat(46)) }
   })
 }
 
