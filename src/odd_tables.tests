@@ -1,6 +1,8 @@
-// Generates tables for the tests that compare the fast code with the plain.
+// Generates tables, and places on them, for the tests that compare the fast code with the plain.
 import random
-import ./layout
+import ./geometry { Point, mm, unit }
+import ./layout { Layout }
+import ./rink { Side }
 
 // Each side has from one rod to more than a vector holds. They're called r0, r1 and so on.
 pub fn any_table(edit rng: random.Rng) -> Text {
@@ -29,4 +31,20 @@ fn any_rod(edit rng: random.Rng, side: Str, name: Str, spread: Int) -> Text {
     _ = layout.parse("both {name} stick {stick} slot{corners}") catch _ { continue }
     return "{side} {name} stick {stick} slot{corners}\n"
   }
+}
+
+// Returns a place that one player just fails to reach. Another may, and it may be off the ice.
+pub fn just_out_of_reach(edit rng: random.Rng, rods: Layout) -> Point {
+  team = rods.team(Side.all[rng.below(2)])
+  rod = team[rng.below(team.size)]
+  distance = rod.stick + 15 * mm + rng.below(mm)
+  rod.slot.track[rng.below(rod.slot.track.size)]
+    .plus(geometry.direction(rng.below(360)).scaled(distance, unit))
+}
+
+// Whether no stick could touch a puck here, if each were this much shorter.
+pub fn is_out_of_reach(rods: Layout, at: Point, shortening: Int) -> Bool {
+  Side.all.all(side => rods.team(side).all(rod => {
+    not rod.slot.track.any(point => point.is_within(rod.stick + 15 * mm - shortening, at))
+  }))
 }

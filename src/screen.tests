@@ -160,6 +160,21 @@ test "on any table, each frame fits the terminal and shows the puck and the play
   }
 }
 
+test "on any table, ice that's out of reach is yellow, unless a slot or a player hides it" (
+  seed: u32,
+  columns: Columns,
+) {
+  var rng = random.new(seed)
+  game = new_game(odd_tables.any_table(edit rng), "", seed)
+  shown = read_frame(Screen(game.layout, columns, 60).frame(game, holding(none), ""))
+  for _ in 0..100 {
+    at = odd_tables.just_out_of_reach(edit rng, game.layout)
+    if rink.has_room(at, rink.puck_radius) and odd_tables.is_out_of_reach(game.layout, at, 0) {
+      expect "y-GB".has(shown.at(at))
+    }
+  }
+}
+
 const opening = """
   [    ...yyyyyyyyyyyyyyyy........||......................|....    ]
   [   yyyyyyyyyyyyyyyyyyy.........||......................|..yy.   ]
