@@ -31,8 +31,9 @@
 - Slots may cross. Players and sticks touch only the puck, and pass through each other, the nets and
   the boards. A stick doesn't pass through the puck, unless the puck is squeezed against the
   boards, a net or another player, and then it rides over it.
-- The map judges each 8 mm square by its centre, and the referee measures to the puck itself. So at
-  the very edge of a stick's reach, they can differ.
+- The map shows all the unreachable ice, however thin, unless a slot's letter is over it. Its
+  percentage counts each square millimetre that has any, and is rounded up, so 0.0% means that there's
+  none. In `--watch`, a pixel that has any is yellow.
 - In a script, lines may come in any order. A new slide replaces an unfinished one, and a new spin or
   face replaces an unfinished turn. Of two at the same time, the later line wins.
 - The machine plans as if the home players will stand still, and tries not to leave the puck on

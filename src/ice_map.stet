@@ -1,21 +1,28 @@
 // Draws the slots and the unreachable ice as text.
-import ./geometry { Point }
+import ./geometry { Point, mm }
 import ./layout { Layout }
-import ./reach { Mask }
 import ./rink
+import ./survey { Square }
 
-// A character is about twice as tall as it's wide. These are in cells.
-const symbol_width = 2
-const symbol_height = 4
-const map_width = reach.columns / symbol_width
-const map_height = reach.rows / symbol_height
+// A character is about twice as tall as it's wide.
+const symbol_width = 16 * mm
+const symbol_height = 32 * mm
+const map_width = rink.length / symbol_width
+const map_height = rink.width / symbol_height
 
-// `dead` is the ice that nobody can reach.
-pub fn draw(layout: Layout, dead: Mask) -> Text {
-  var symbols = List.filled_by(map_width * map_height, index => {
-    ice_symbol(dead, index % map_width, index / map_width)
-  })
+// How much ice each symbol stands for.
+const ice_areas: List<Int> = measure_ice()
 
+fn measure_ice() -> List<Int> {
+  var areas = List.filled(map_width * map_height, 0)
+  survey.each_ice_patch(patch => add_area(edit areas, patch))
+  areas
+}
+
+pub fn draw(layout: Layout) -> Text {
+  var dead_areas = List.filled(ice_areas.size, 0)
+  survey.each_unreachable_patch(layout, patch => add_area(edit dead_areas, patch))
+  var symbols = List.filled_by(dead_areas.size, index => ice_symbol(index, dead_areas[index]))
   for rod in layout.home {
     for point in rod.slot.track { symbols[index_of(point)] = 'H' }
   }
@@ -31,26 +38,27 @@ pub fn draw(layout: Layout, dead: Mask) -> Text {
   text.add("H home   M machine   = net   # unreachable   : partly unreachable\n")
 
   // This rounds up, so that 0.0% means that there's none.
-  tenths = (1000 * dead.count()).ceil_div(reach.ice.count())
+  tenths = (1000 * dead_areas.sum()).ceil_div(ice_areas.sum())
   text.add("Nobody can reach {tenths / 10}.{tenths % 10}% of the ice.\n")
   text
 }
 
-fn index_of(point: Point) -> Int {
-  point.y * map_height / rink.width * map_width + point.x * map_width / rink.length
+fn index_of(point: Point) -> Int { point.y / symbol_height * map_width + point.x / symbol_width }
+
+// No patch lies across two symbols.
+fn add_area(edit areas: [Int], patch: Square) {
+  areas[index_of(patch.top_left)] += patch.size * patch.size
 }
 
-fn ice_symbol(dead: Mask, across: Int, down: Int) -> u8 {
-  (first_column, first_row) = (across * symbol_width, down * symbol_height)
-  ice_cells = reach.ice.count_in(first_column, first_row, symbol_width, symbol_height)
-  dead_cells = dead.count_in(first_column, first_row, symbol_width, symbol_height)
-  if ice_cells == 0 {
-    return if reach.nets.count_in(first_column, first_row, symbol_width, symbol_height) > 0 {
-      '='
-    } else {
-      ' '
+fn ice_symbol(index: Int, dead_area: Int) -> u8 {
+  if ice_areas[index] == 0 {
+    middle = Point {
+      x: index % map_width * symbol_width + symbol_width / 2,
+      y: index / map_width * symbol_height + symbol_height / 2,
     }
+
+    return if rink.is_in_net(middle) { '=' } else { ' ' }
   }
 
-  if dead_cells == 0 { '.' } else if dead_cells < ice_cells { ':' } else { '#' }
+  if dead_area == 0 { '.' } else if dead_area < ice_areas[index] { ':' } else { '#' }
 }

@@ -1,10 +1,7 @@
 import random
-import ./geometry { mm }
 import ./odd_tables
 
-fn map_of(rods: Layout) -> List<Text> {
-  draw(rods, reach.unreachable_ice(rods)).lines().map(line => "{line}")
-}
+fn map_of(rods: Layout) -> List<Text> { draw(rods).lines().map(line => "{line}") }
 
 fn symbol_at(map: [Text], at: Point) -> u8 { map[1 + at.y / (32 * mm)][1 + at.x / (16 * mm)] }
 

@@ -8,7 +8,6 @@ import ./layout { Layout }
 import ./lines { FileError }
 import ./machine { Machine }
 import ./puck { ticks_per_second }
-import ./reach
 import ./replay { Commentator }
 import ./screen { Screen }
 import ./script
@@ -94,9 +93,7 @@ fn Play.skill(self) -> Skill {
   }
 }
 
-fn show_map(rods: Layout) {
-  io.with_stdout(add => add(ice_map.draw(rods, reach.unreachable_ice(rods))))
-}
+fn show_map(rods: Layout) { io.with_stdout(add => add(ice_map.draw(rods))) }
 
 fn play(table_file: cli.File, script_file: cli.File, options: Play) {
   rods = load_layout(table_file)

@@ -134,23 +134,23 @@ const small_map = """
   +----------------------------------------------------------------+
   |   ##########################################################   |
   | ############################################################## |
-  | ############################################################## |
   |################################################################|
   |################################################################|
-  |###################::::::::::::::::::::::::::###################|
-  |#####===########::............................::########===#####|
-  |#####===########................................########===#####|
-  |#####===########....MMMMMMMMMMMMMMMMMMMMHHHH....########===#####|
-  |#####===########::............................::########===#####|
-  |###################::::::::::::::::::::::::::###################|
+  |################################################################|
+  |##################::::::::::::::::::::::::::::##################|
+  |#####===########:::..........................:::########===#####|
+  |#####===#######::..............................::#######===#####|
+  |#####===#######::...MMMMMMMMMMMMMMMMMMMMHHHH...::#######===#####|
+  |#####===########:::..........................:::########===#####|
+  |##################::::::::::::::::::::::::::::##################|
   |################################################################|
   |################################################################|
-  | ############################################################## |
+  |################################################################|
   | ############################################################## |
   |   ##########################################################   |
   +----------------------------------------------------------------+
   H home   M machine   = net   # unreachable   : partly unreachable
-  Nobody can reach 85.3% of the ice.
+  Nobody can reach 85.4% of the ice.
 
   """
 

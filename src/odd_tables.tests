@@ -38,8 +38,9 @@ pub fn just_out_of_reach(edit rng: random.Rng, rods: Layout) -> Point {
   team = rods.team(Side.all[rng.below(2)])
   rod = team[rng.below(team.size)]
   distance = rod.stick + 15 * mm + rng.below(mm)
-  rod.slot.track[rng.below(rod.slot.track.size)]
-    .plus(geometry.direction(rng.below(360)).scaled(distance, unit))
+  rod.slot.track[rng.below(rod.slot.track.size)].plus(
+    geometry.direction(rng.below(360)).scaled(distance, unit)
+  )
 }
 
 // Whether no stick could touch a puck here, if each were this much shorter.

@@ -62,7 +62,7 @@ pub type Planner {
   scene: Scene,
   trial: Trial,
   forecast: Forecast = Forecast(),
-  pub readonly masks: Masks,
+  masks: Masks,
   rng: random.Rng,
 }
 

@@ -1,42 +1,27 @@
 // Bit masks of the ice that each stick can reach, which are worked out once before a game.
 import cpu/simd512
 import ./geometry { Point, mm }
-import ./layout { Layout, Rod }
+import ./layout { Rod }
 import ./rink
 
 // The rink is 128 cells long and 64 wide, so one word holds a whole column.
 const cell_bits = 13
-pub const cell_size = 1 << cell_bits
-pub const columns = rink.length / cell_size
-pub const rows = 64
+const cell_size = 1 << cell_bits
+const columns = rink.length / cell_size
+const rows = 64
 
 expect cell_size == 8 * mm
 
 // A set of cells. A cell stands for a puck at its centre.
 pub type Mask { words: [u64; columns] = [0; columns] }
 
-pub fn cell_centre(column: Int, row: Int) -> Point {
+fn cell_centre(column: Int, row: Int) -> Point {
   Point { x: column * cell_size + cell_size / 2, y: row * cell_size + cell_size / 2 }
 }
 
 // The point has to be inside the rink.
 pub inline fn Mask.has(self, point: Point) -> Bool {
   (@words[point.x >> cell_bits] >> (point.y >> cell_bits)) & 1 == 1
-}
-
-pub fn Mask.count(self) -> Int { @words.sum(word => word.count_ones()) }
-
-// Counts the cells in a rectangle.
-pub inline fn Mask.count_in(self, column: Int, row: Int, width: Int, height: Int) -> Int {
-  @words[column..column + width].sum(
-    word => ((word >> row) & ((u64(1) << height) - 1)).count_ones()
-  )
-}
-
-pub fn Mask.without(self, other: Mask) -> Mask {
-  var rest = Mask {}
-  for column in 0..columns { rest.words[column] = @words[column] & ~other.words[column] }
-  rest
 }
 
 pub fn union(masks: [Mask]) -> Mask {
@@ -61,25 +46,6 @@ pub fn of_team(team: [Rod]) -> Mask {
   var mask = Mask {}
   for rod in team { mask.add(of_rod(rod)) }
   mask
-}
-
-// Everywhere that the puck can lie.
-pub const ice: Mask = cells_where(at => rink.has_room(at, rink.puck_radius))
-pub const nets: Mask = cells_where(at => rink.is_in_net(at))
-
-fn cells_where(is_in: fn(Point) -> Bool) -> Mask {
-  var mask = Mask {}
-  for column in 0..columns {
-    for row in 0..rows {
-      if is_in(cell_centre(column, row)) { mask.words[column] |= u64(1) << row }
-    }
-  }
-
-  mask
-}
-
-pub fn unreachable_ice(layout: Layout) -> Mask {
-  ice.without(of_team(layout.home)).without(of_team(layout.machine))
 }
 
 // A disc covers one run of bits in each column, so it takes a square root and an OR for each. It

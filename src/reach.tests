@@ -30,15 +30,3 @@ test "a mask has just the cells that the stick reaches" (
     }
   }
 }
-
-test "ice that either side reaches isn't unreachable" {
-  dead = unreachable_ice(layout.parse("both a stick 40 slot 300,100 400,100"))
-  expect dead.has(rink.centre) and dead.has(millimetres(350, 160))
-  expect not dead.has(millimetres(350, 150)) and not dead.has(millimetres(674, 362))
-  expect not dead.has(millimetres(4, 4)) and not dead.has(millimetres(108, 256))
-}
-
-test "long sticks can leave no ice unreachable" {
-  covered = layout.parse("both a stick 150 slot 60,128 964,128")
-  expect unreachable_ice(covered).count() == 0
-}

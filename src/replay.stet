@@ -73,7 +73,7 @@ const batch_bytes = 30_000
 
 // Plays the game for this many ticks, and writes it out as it goes.
 pub fn write(edit game: Game, ticks: Int, has_positions: Bool, add: fn([u8]) fails io.Error) {
-  add("{ice_map.draw(game.layout, game.machine.planner.masks.unreachable_ice())}\n")
+  add("{ice_map.draw(game.layout)}\n")
   var commentator = Commentator(), lines = List<u8>()
   lines.reserve(batch_bytes + 1024)
   for _ in 0..ticks {

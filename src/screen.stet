@@ -3,10 +3,10 @@ import ./game { Game, Tick }
 import ./geometry { Point, mm, unit }
 import ./hands { Action, HandMove }
 import ./layout { Layout, Rod }
-import ./reach
 import ./replay
 import ./rink
 import ./slot { Player }
+import ./survey { Square }
 
 pub const clear = "\u{1b}[2J"
 
@@ -37,16 +37,12 @@ pub type Screen { background: Picture }
 pub fn Screen.new(layout: Layout, columns: Int, rows: Int) -> Screen {
   width = min(columns, 4 * (rows - text_rows)).clamp(narrowest, widest) / 4 * 4
   var background = Picture { width, pixels: List.filled(width * width / 2, Colour.ice) }
-  dead = reach.unreachable_ice(layout)
   for index in 0..background.pixels.size {
     at = background.middle_of(index % width, index / width)
-    background.pixels[index] = if dead.has(at) {
-      :unreachable
-    } else {
-      paint(at, rink.length / width)
-    }
+    background.pixels[index] = paint(at, rink.length / width)
   }
 
+  survey.each_unreachable_patch(layout, patch => background.fill(patch, :unreachable))
   for side in rink.Side.all {
     for rod in layout.team(side) {
       for point in rod.slot.track { background.dot(point, :groove) }
@@ -104,7 +100,18 @@ fn Picture.middle_of(self, column: Int, row: Int) -> Point {
 // A stick may reach over the boards, and so out of the picture.
 fn Picture.dot(edit self, at: Point, colour: Colour) {
   if 0 <= at.x < rink.length and 0 <= at.y < rink.width {
-    @pixels[at.y * @width / rink.length * @width + at.x * @width / rink.length] = colour
+    @pixels[@pixel_at(at.y) * @width + @pixel_at(at.x)] = colour
+  }
+}
+
+// Returns the column or the row that's this far from the left or the top.
+fn Picture.pixel_at(self, distance: Int) -> Int { distance * @width / rink.length }
+
+// Fills every pixel that has any of the square in it, so that a thin strip doesn't vanish.
+fn Picture.fill(edit self, square: Square, colour: Colour) {
+  (low, high) = (square.top_left, square.bottom_right())
+  for row in @pixel_at(low.y)..=@pixel_at(high.y) {
+    for column in @pixel_at(low.x)..=@pixel_at(high.x) { @pixels[row * @width + column] = colour }
   }
 }
 

@@ -176,36 +176,36 @@ test "on any table, ice that's out of reach is yellow, unless a slot or a player
 }
 
 const opening = """
-  [    ...yyyyyyyyyyyyyyyy........||......................|....    ]
-  [   yyyyyyyyyyyyyyyyyyy.........||......................|..yy.   ]
-  [  yyyyyyyyyyyyyyyyyyyy.........||......................|...yy.  ]
-  [ yyyyyyyyyyyyyyyyyyyy..........||......................|....yy. ]
-  [.yyyyyyyyyyyyyyyyyyyy..........||......................|....yyy.]
-  [.yyyyyyyyyyyyyyyyyyyy..........||.......G..............|....yyy.]
-  [.yyyyyyyyyyyyyyyyyyyy.......------------GGGGGGG-------.|....yyy.]
-  [yyyyyyyyyyyyyyyyyyyyy..........||......................|....yyy.]
-  [yyyyyyyyyyyyyyyyyyyyy..........||......................|....yyy.]
-  [yyyyyyyyyyyyyyyyyyyyyy.........||......................|...yyyy.]
-  [yyyyyyyyyyyyyyyyyyyyyy.........||......................|..yyyyy.]
-  [yyyyy...|..yyyyyyyyyyyy........||......................|...yyyy.]
-  [yyyyy===|..yyyyyyyyyyyyyy......||......................|===yyyy.]
-  [yyyyy===|-.yyyyyyyyyyyyyyyyyyyyyyyyyyyyyyyyyyyyyyyyy..-|===yyyy.]
-  [yyyyy===|-.yyyyyyyyyyyyyyyyyyyyyyyyyyyyyyyyyyyyyyyyy..-|===yyyy.]
-  [yyyyy===|G.yyyyyyyyyyyyyyyyyyyyyyyyyyyyyyyyyyyyyyyyy..B|===yyyy.]
-  [yyyyy===|GGyyyyyyyyyyyyyyyyyyyyyyyyyyyyyyyyyyyyyyyyy.BB|===yyyy.]
-  [yyyyy===|-.yyyyyyyyyyyyyyyyyyyyyyyyyyyyyyyyyyyyyyyyy..-|===yyyy.]
-  [yyyyy===|-.....................||....yyyyyyyyyyyyyyy..-|===yyyy.]
-  [yyyyy===|......................||.......yyyyyyyyyyyy...|===yyyy.]
-  [yyyyy...|......................||........yyyyyyyyyyyy..yyyyyyyy.]
-  [yyyyy...|......................||.........yyyyyyyyyyyyyyyyyyyyy.]
-  [yyyy....|......................||.........yyyyyyyyyyyyyyyyyyyyy.]
-  [yyyy....|......................||..........yyyyyyyyyyyyyyyyyyyy.]
-  [yyyy....|......................||..........yyyyyyyyyyyyyyyyyyyy.]
-  [.yy.....|.-------RRRRRRR------------.......yyyyyyyyyyyyyyyyyyyy.]
-  [.yyy....|..............R.......||..........yyyyyyyyyyyyyyyyyyyy.]
-  [.yyy....|......................||..........yyyyyyyyyyyyyyyyyyy..]
-  [ .yy....|......................||.........yyyyyyyyyyyyyyyyyyyy. ]
-  [  .yy...|......................||.........yyyyyyyyyyyyyyyyyyy.  ]
-  [   .y...|......................||........yyyyyyyyyyyyyyyyyy..   ]
-  [    ....|......................||......................|....    ]
+  [    .yyyyyyyyyyyyyyyyyyy.......||......................|.yy.    ]
+  [   yyyyyyyyyyyyyyyyyyyyy.......||......................|..yyy   ]
+  [  yyyyyyyyyyyyyyyyyyyyy........||......................|..yyyy  ]
+  [ yyyyyyyyyyyyyyyyyyyyy.........||......................|...yyyy ]
+  [.yyyyyyyyyyyyyyyyyyyyy.........||......................|...yyyy.]
+  [yyyyyyyyyyyyyyyyyyyyyy.........||.......G..............|....yyyy]
+  [yyyyyyyyyyyyyyyyyyyyy.......------------GGGGGGG-------.|....yyyy]
+  [yyyyyyyyyyyyyyyyyyyyyy.........||......................|....yyyy]
+  [yyyyyyyyyyyyyyyyyyyyyy.........||......................|...yyyyy]
+  [yyyyyyyyyyyyyyyyyyyyyy.........||......................|...yyyyy]
+  [yyyyyyyyyyyyyyyyyyyyyyy........||......................|..yyyyyy]
+  [yyyyyyyyyyyyyyyyyyyyyyyy.......||......................|..yyyyyy]
+  [yyyyy===|..yyyyyyyyyyyyyyy.....||......................|===yyyyy]
+  [yyyyy===|-.yyyyyyyyyyyyyyyyyyyyyyyyyyyyyyyyyyyyyyyyyy.-|===yyyyy]
+  [yyyyy===|-.yyyyyyyyyyyyyyyyyyyyyyyyyyyyyyyyyyyyyyyyyy.-|===yyyyy]
+  [yyyyy===|G.yyyyyyyyyyyyyyyyyyyyyyyyyyyyyyyyyyyyyyyyyy.B|===yyyyy]
+  [yyyyy===|GGyyyyyyyyyyyyyyyyyyyyyyyyyyyyyyyyyyyyyyyyyyBB|===yyyyy]
+  [yyyyy===|-.yyyyyyyyyyyyyyyyyyyyyyyyyyyyyyyyyyyyyyyyyy.-|===yyyyy]
+  [yyyyy===|-.yyyyyyyyyyyyyyyyyyyyyyyyyyyyyyyyyyyyyyyyyy.-|===yyyyy]
+  [yyyyy===|......................||.....yyyyyyyyyyyyyyy..|===yyyyy]
+  [yyyyyy..|......................||.......yyyyyyyyyyyyyyyyyyyyyyyy]
+  [yyyyyy..|......................||........yyyyyyyyyyyyyyyyyyyyyyy]
+  [yyyyy...|......................||.........yyyyyyyyyyyyyyyyyyyyyy]
+  [yyyyy...|......................||.........yyyyyyyyyyyyyyyyyyyyyy]
+  [yyyy....|......................||.........yyyyyyyyyyyyyyyyyyyyyy]
+  [yyyy....|.-------RRRRRRR------------.......yyyyyyyyyyyyyyyyyyyyy]
+  [yyyy....|..............R.......||.........yyyyyyyyyyyyyyyyyyyyyy]
+  [.yyyy...|......................||.........yyyyyyyyyyyyyyyyyyyyy.]
+  [ yyyy...|......................||.........yyyyyyyyyyyyyyyyyyyyy ]
+  [  yyyy..|......................||........yyyyyyyyyyyyyyyyyyyyy  ]
+  [   yyy..|......................||.......yyyyyyyyyyyyyyyyyyyyy   ]
+  [    .yy.|......................||.......yyyyyyyyyyyyyyyyyyy.    ]
   """

@@ -54,8 +54,6 @@ pub fn Masks.new(layout: Layout) -> Masks {
   }
 }
 
-pub fn Masks.unreachable_ice(self) -> Mask { reach.ice.without(@home).without(@machine) }
-
 // The table as it stands when a trial begins. The scene has the players.
 pub data Start { tick: Int, puck: Puck, hands: Hands }
 

@@ -20,17 +20,17 @@ FILES = {
 
 # Each digest is of a replay with every tick's positions and planning steps.
 GAMES = [
-    ("ccd250122253", CLASSIC, BEGINNER, "--level easy --length 10m"),
-    ("37ef5f21096d", CLASSIC, BEGINNER, "--level medium --length 10m"),
-    ("dd7c02b03e2e", CLASSIC, BEGINNER, "--level hard --length 10m"),
-    ("bbc05bc88b85", CLASSIC, BEGINNER, "--budget 1"),
-    ("80159a3cadfc", CLASSIC, BEGINNER, "--budget 2 --reaction 0s"),
-    ("79a5f67f8d9f", CLASSIC, BEGINNER, "--budget 99999999 --length 10s"),
-    ("b89932101153", CLASSIC, BEGINNER, "--level hard --hand-time 100000h"),
-    ("6d3077ec85a5", CLASSIC, BEGINNER, "--level hard --reaction 3s --hand-time 1ms"),
-    ("94069a9580ba", "single", "spinner", "--level hard"),
-    ("407ab7add04b", "long", "spinner", "--level hard"),
-    ("6c9342ccd69e", "crowded", "spinner", "--level hard --length 30s"),
+    ("aa030a61370d", CLASSIC, BEGINNER, "--level easy --length 10m"),
+    ("bf9c00fed734", CLASSIC, BEGINNER, "--level medium --length 10m"),
+    ("141f0e33c3d8", CLASSIC, BEGINNER, "--level hard --length 10m"),
+    ("301678343f83", CLASSIC, BEGINNER, "--budget 1"),
+    ("6fe1dc7b1ba3", CLASSIC, BEGINNER, "--budget 2 --reaction 0s"),
+    ("6ca8afd841a0", CLASSIC, BEGINNER, "--budget 99999999 --length 10s"),
+    ("39826a6ce790", CLASSIC, BEGINNER, "--level hard --hand-time 100000h"),
+    ("8e441ab19355", CLASSIC, BEGINNER, "--level hard --reaction 3s --hand-time 1ms"),
+    ("656f8f426716", "single", "spinner", "--level hard"),
+    ("65849ac93a12", "long", "spinner", "--level hard"),
+    ("a1374cf70f5c", "crowded", "spinner", "--level hard --length 30s"),
 ]
 
 for name, text in FILES.items():
