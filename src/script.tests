@@ -39,6 +39,18 @@ test "the largest spins and far-off times are fine" {
     == [(50, 344), (50, 0)]
 }
 
+// The slot goes 141 mm on the slant, with a corner at each millimetre across, and then 141 mm
+// level.
+test "halfway along a slot is its middle, even if a part of it is drawn point by point" {
+  slant = List.filled_by(101, step => "{200 + step},{100 + step}").join(" ")
+  rods = layout.parse("both a stick 20 slot {slant} 441,200")
+  (track, middle) = (rods.home[0].slot.track[..], geometry.millimetres(300, 200))
+  var script = parse("0 a slide 0\n1 a slide 50", rods.home), players = rods.starting_lineup().home
+  expect track[players[0].position].is_within(2 * geometry.mm, middle)
+  for _ in 0..200 { script.play(rods.home, edit players) }
+  expect track[players[0].position].is_within(2 * geometry.mm, middle)
+}
+
 test "a mistake is reported" {
   expect complaint("\n0 c spin 1") == "2: the home side has no rod called c"
   expect complaint("0 a spin") == "1: expected SECONDS ROD slide|spin|face AMOUNT [speed N]"
