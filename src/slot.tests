@@ -12,6 +12,47 @@ test "the track passes through each corner, a millimetre at a time" {
   expect track[125] == millimetres(215, 120) and track[150] == millimetres(230, 140)
 }
 
+fn apart(a: Point, b: Point) -> F64 { F64(b.minus(a).dot(b.minus(a))).sqrt() }
+
+// Returns the point that's this far along the lines, or else their end.
+fn walk(corners: [Point], distance: F64) -> Point {
+  var left = distance
+  for i in 1..corners.size {
+    (a, b) = (corners[i - 1], corners[i])
+    if left < apart(a, b) {
+      return a.plus(
+        b.minus(a).scaled((left / apart(a, b) * 1e9).to_int_clamped(0, 1 << 30), 1_000_000_000)
+      )
+    }
+
+    left -= apart(a, b)
+  }
+
+  corners[corners.size - 1]
+}
+
+test "however a slot is drawn, its points are evenly spaced along it, a millimetre apart" (
+  seed: u32,
+) {
+  var rng = random.new(seed), corners: List<Point> = [millimetres(500, 250)], length = 0.0
+  for i in 0..rng.between(1, 40) {
+    most = [1, 3, 10, 100][rng.below(4)]
+    corners.push(corners[i].plus(millimetres(rng.between(-most, most), rng.between(-most, most))))
+    length += apart(corners[i], corners[i + 1])
+  }
+
+  track = Slot(corners).track
+  steps = track.size - 1
+  expect -0.05 < F64(steps) - length / F64(mm) < 1.0
+  expect track[0] == corners[0] and track[steps] == corners[corners.size - 1]
+  for step in 1..=steps {
+    expect track[step].is_within(mm / 16, walk(corners, length * F64(step) / F64(steps)))
+
+    // The planner's margins allow for this much.
+    expect track[step].is_within(mm + 3, track[step - 1])
+  }
+}
+
 test "a slot may be a single point, or name a corner twice" {
   expect Slot([millimetres(9, 9)]).track.size == 1
   expect Slot([millimetres(9, 9), millimetres(9, 9), millimetres(9, 11)]).track.size == 3
