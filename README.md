@@ -28,8 +28,8 @@ many ticks each hand is from the first rod, the planning steps used, and each pl
 
 It looks the puck's path up in a bit mask of each stick's reach, and tries strokes in short
 fixed-point simulations. A step is at most one tick of one of those, and takes about 25 ns on the
-classic table. In 100 games there, a simulated child who just chases the puck and spins won 69 and
-lost 18 against easy, and won 35 and lost 49 against medium.
+classic table. In 2,000 games there, a simulated child who just chases the puck and spins won 57% and
+lost 22% against easy, and won 28% and lost 54% against medium.
 
 Most ticks of a simulation touch nothing, so vector code looks 16 ticks ahead and rules those out.
 It uses floats with room to spare, and every bounce is still worked out in fixed point.

@@ -19,8 +19,8 @@ pub data Player { position: Size, angle: Angle, motion: Push = Push {} }
 // Where a rod is being taken.
 pub data Pose { position: Size, angle: Angle }
 
-// A slot runs in straight lines from corner to corner. The track has a point about every
-// millimetre.
+// A slot runs in straight lines from corner to corner. The track's points are evenly spaced along
+// the whole of that, about a millimetre apart, so a corner may fall between two of them.
 pub type Slot { corners: List<Point>, pub readonly track: List<Point>, finder: Box<Finder> }
   where track.size > 0
   claim every point in @track { is_on_line(@corners, point) }
@@ -41,38 +41,44 @@ pub fn Slot.new(take corners: List<Point>) -> Slot {
   require corners.size > 0
   claim result.corners == old corners
 
-  var track: List<Point> = [corners[0]]
-  for i in 1..corners.size {
-    steps = corners[i].minus(corners[i - 1]).length().ceil_div(mm)
-    for step in 1..=steps {
-      track.push(part_way(corners[i - 1], corners[i], step, steps))
+  lengths = List.filled_by(corners.size - 1, i => corners[i + 1].minus(corners[i]).length())
+  total = lengths.sum()
+  steps = total.ceil_div(mm)
+  var track: List<Point> = [corners[0]], to_corner = 0
+  for i, length in lengths {
+    while track.size <= steps {
+      along = track.size * total / steps - to_corner
+      if along > length { break }
+      track.push(part_way(corners[i], corners[i + 1], along, length))
     }
+
+    to_corner += length
   }
 
   Slot { corners, finder: Box.of(Finder(track)), track }
 }
 
-fn part_way(a: Point, b: Point, step: Int, steps: Int) -> Point {
-  require 0 < step <= steps
+fn part_way(a: Point, b: Point, along: Int, length: Int) -> Point {
+  require 0 < along <= length
   claim is_between(a, b, result)
 
-  proof rounding_is_small(b.x - a.x, b.y - a.y, step, steps)
-  a.plus(b.minus(a).scaled(step, steps))
+  proof rounding_is_small(b.x - a.x, b.y - a.y, along, length)
+  a.plus(b.minus(a).scaled(along, length))
 }
 
-// Scaled up by `steps`, the cross product depends only on the two remainders.
-proof fn rounding_is_small(x: Int, y: Int, step: Int, steps: Int) {
-  require 0 < step <= steps
-  claim (x * (y * step / steps) - y * (x * step / steps)).abs() <= x.abs() + y.abs()
+// Scaled up by `length`, the cross product depends only on the two remainders.
+proof fn rounding_is_small(x: Int, y: Int, along: Int, length: Int) {
+  require 0 < along <= length
+  claim (x * (y * along / length) - y * (x * along / length)).abs() <= x.abs() + y.abs()
 
-  spec x_left = x * step % steps
-  spec y_left = y * step % steps
-  spec cross = x * (y * step / steps) - y * (x * step / steps)
-  prove cross * steps == y * x_left - x * y_left
+  spec x_left = x * along % length
+  spec y_left = y * along % length
+  spec cross = x * (y * along / length) - y * (x * along / length)
+  prove cross * length == y * x_left - x * y_left
 
-  // Each remainder is less than `steps`, which bounds both terms.
-  prove (y * x_left).abs() <= y.abs() * steps
-  prove (x * y_left).abs() <= x.abs() * steps
+  // Each remainder is less than `length`, which bounds both terms.
+  prove (y * x_left).abs() <= y.abs() * length
+  prove (x * y_left).abs() <= x.abs() * length
 }
 
 pub fn Slot.last_position(self) -> Size { @track.size - 1 }

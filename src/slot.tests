@@ -5,7 +5,7 @@ fn bent() -> Slot {
   Slot([millimetres(100, 100), millimetres(200, 100), millimetres(230, 140)])
 }
 
-test "the track passes through each corner, a millimetre at a time" {
+test "the track follows the slot round a corner, a millimetre at a time" {
   track = bent().track
   expect track.size == 151
   expect track[0] == millimetres(100, 100) and track[100] == millimetres(200, 100)

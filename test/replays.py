@@ -20,16 +20,16 @@ FILES = {
 
 # Each digest is of a replay with every tick's positions and planning steps.
 GAMES = [
-    ("aa030a61370d", CLASSIC, BEGINNER, "--level easy --length 10m"),
-    ("bf9c00fed734", CLASSIC, BEGINNER, "--level medium --length 10m"),
-    ("141f0e33c3d8", CLASSIC, BEGINNER, "--level hard --length 10m"),
-    ("301678343f83", CLASSIC, BEGINNER, "--budget 1"),
-    ("6fe1dc7b1ba3", CLASSIC, BEGINNER, "--budget 2 --reaction 0s"),
-    ("6ca8afd841a0", CLASSIC, BEGINNER, "--budget 99999999 --length 10s"),
-    ("39826a6ce790", CLASSIC, BEGINNER, "--level hard --hand-time 100000h"),
-    ("8e441ab19355", CLASSIC, BEGINNER, "--level hard --reaction 3s --hand-time 1ms"),
-    ("656f8f426716", "single", "spinner", "--level hard"),
-    ("65849ac93a12", "long", "spinner", "--level hard"),
+    ("b0d3f7e1735d", CLASSIC, BEGINNER, "--level easy --length 10m"),
+    ("13fe00068a02", CLASSIC, BEGINNER, "--level medium --length 10m"),
+    ("cd4b8056ba2e", CLASSIC, BEGINNER, "--level hard --length 10m"),
+    ("98103317c1d6", CLASSIC, BEGINNER, "--budget 1"),
+    ("4470478484ba", CLASSIC, BEGINNER, "--budget 2 --reaction 0s"),
+    ("030f71f49c26", CLASSIC, BEGINNER, "--budget 99999999 --length 10s"),
+    ("7b3c2f18b3ff", CLASSIC, BEGINNER, "--level hard --hand-time 100000h"),
+    ("aa575740a407", CLASSIC, BEGINNER, "--level hard --reaction 3s --hand-time 1ms"),
+    ("45380a86a290", "single", "spinner", "--level hard"),
+    ("2cba59e54140", "long", "spinner", "--level hard"),
     ("a1374cf70f5c", "crowded", "spinner", "--level hard --length 30s"),
 ]
 
