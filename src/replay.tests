@@ -31,6 +31,11 @@ test "a stroke is told once, and only if it meets the puck" {
     == ["machine a passes to b", "machine a shoots"]
 }
 
+test "a shot is told, even if it follows a pass with no pause" {
+  expect remarks([stroke(:pass(1), 0), stroke(:shot, none), stroke(:shot, 0), stroke(:shot, 0)])
+    == ["machine a passes to b", "machine a shoots"]
+}
+
 test "a goal is credited to the last touch since the face-off" {
   expect remarks([stroke(none, 1), whistle(:goal(:machine)), whistle(:goal(:home))])
     == ["GOAL for machine, by b: home 0, machine 0", "GOAL for home: home 0, machine 0"]
