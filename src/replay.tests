@@ -1,3 +1,4 @@
+import random
 import ./hands { HandMove, Intent, Order }
 import ./referee { Report }
 import ./script
@@ -34,6 +35,34 @@ test "a stroke is told once, and only if it meets the puck" {
 test "a shot is told, even if it follows a pass with no pause" {
   expect remarks([stroke(:pass(1), 0), stroke(:shot, none), stroke(:shot, 0), stroke(:shot, 0)])
     == ["machine a passes to b", "machine a shoots"]
+}
+
+test "whenever a stroke meets the puck, it's the last one told, and it's told only once" (
+  seed: u32,
+) {
+  var rng = random.new(seed), ticks = List<Tick>()
+  for _ in 0..8 {
+    // A rod keeps to one purpose for a few ticks, and then either rod takes up another.
+    rod = rng.below(2)
+    (intent, words) = [
+      (some(Intent.shot), "shoots"),
+      (some(Intent.pass(1 - rod)), "passes to {["b", "a"][rod]}"),
+      (none, ""),
+    ][rng.below(3)]
+
+    told_before = remarks(ticks).size
+    for _ in 0..rng.between(1, 4) {
+      is_touch = rng.below(2) == 0
+      var tick = stroke(none, if is_touch { rod } else { none })
+      tick.action[rod] = HandMove { place: 0, order: Order { rod, intent } }
+      ticks.push(tick)
+      said = remarks(ticks)
+      expect said.size <= told_before + 1
+      if is_touch and intent is not none {
+        expect said.last() == "machine {["a", "b"][rod]} {words}"
+      }
+    }
+  }
 }
 
 test "a goal is credited to the last touch since the face-off" {
