@@ -37,5 +37,7 @@
 - In a script, lines may come in any order. A new slide replaces an unfinished one, and a new spin or
   face replaces an unfinished turn. Of two at the same time, the later line wins.
 - The machine plans as if the home players will stand still, and tries not to leave the puck on
-  unreachable ice. A pass or a shot in the replay is what it meant, and may not come off.
+  unreachable ice. A pass or a shot in the replay is what it meant, and may not come off. If it
+  changes its mind in mid-swing and meets the puck again, the replay has both. A tick with a whistle
+  has only the whistle.
 - On a very small budget it plans seldom, and on a budget of 1 it only lines up for face-offs.

@@ -9,8 +9,8 @@ a small budget. You get a replay, and a map of the ice that nobody can reach.
     ./rodhockey play tables/classic.txt scripts/beginner.txt
     ./rodhockey play tables/classic.txt scripts/beginner.txt --level hard --length 20s --watch
 
-`play` prints the map, each pass, shot, goal and face-off, and the score. The same files, options
-and `--seed` always give the same game. A bad file or option exits with 2.
+`play` prints the map, the machine's passes and shots, each goal and face-off, and the score. The
+same files, options and `--seed` always give the same game. A bad file or option exits with 2.
 
 `--watch` shows the game in real time on a colour terminal instead. Home is green, the machine is
 blue, a rod that it's holding is red, and unreachable ice is yellow.

@@ -10,7 +10,7 @@ import ./rink { Side }
 import ./slot { Player }
 
 // Puts a game into words as it's played.
-pub type Commentator { last_touch: RodId? = none, has_told_stroke: Bool = false }
+pub type Commentator { last_touch: RodId? = none, told_stroke: Text? = none }
 
 pub fn Commentator.new() -> Commentator { Commentator {} }
 
@@ -28,11 +28,11 @@ fn Commentator.describe_tick(edit self, game: Game, tick: Tick) -> Text? {
     return words
   }
 
-  // A stick may touch the puck several times in one stroke.
-  if tick.action.all(move => move.order?.intent is none) { @has_told_stroke = false }
-  if @has_told_stroke { return none }
+  // A stick may touch the puck several times in one stroke, and another may follow with no pause.
+  if tick.action.all(move => move.order?.intent is none) { @told_stroke = none }
   words = try describe_stroke(game.layout.machine, tick)
-  @has_told_stroke = true
+  if @told_stroke == words { return none }
+  @told_stroke = words
   words
 }
 

@@ -22,7 +22,7 @@ FILES = {
 GAMES = [
     ("b0d3f7e1735d", CLASSIC, BEGINNER, "--level easy --length 10m"),
     ("13fe00068a02", CLASSIC, BEGINNER, "--level medium --length 10m"),
-    ("cd4b8056ba2e", CLASSIC, BEGINNER, "--level hard --length 10m"),
+    ("65db08a1826b", CLASSIC, BEGINNER, "--level hard --length 10m"),
     ("98103317c1d6", CLASSIC, BEGINNER, "--budget 1"),
     ("4470478484ba", CLASSIC, BEGINNER, "--budget 2 --reaction 0s"),
     ("030f71f49c26", CLASSIC, BEGINNER, "--budget 99999999 --length 10s"),
