@@ -87,6 +87,7 @@ pub fn Game.run_tick(edit self) -> Tick {
     if has_moved(old @lineup, @lineup, rod) { hands.holds(result.action, rod) }
   }
 
+  claim hands.is_carried_out(result.action, @layout.machine, old @lineup.machine, @lineup.machine)
   claim if @machine.reflex.ticks > 0 { result.action == (old @machine.reflex).upcoming(0) }
   claim reflex.has_moved_up(old @machine.reflex, @machine.reflex)
 

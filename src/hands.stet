@@ -96,11 +96,26 @@ pub spec fn has_moved(before: Player, after: Player) -> Bool {
   after.position != before.position or after.angle != before.angle or after.motion != Push {}
 }
 
+// Each rod that a hand held has moved just as it was pushed, but for stopping at its slot's end.
+pub spec fn is_carried_out(action: Action, rods: [Rod], before: [Player], after: [Player]) -> Bool {
+  every hand in 0..2 {
+    if action[hand].order is some(Order { rod, push, .. }) {
+      rod < min(rods.size, min(before.size, after.size))
+        and after[rod].angle == (before[rod].angle + push.spin).floor_mod(360)
+        and after[rod].position
+          == (before[rod].position + push.slide).clamp(0, rods[rod].slot.track.size - 1)
+    }
+  }
+}
+
 // Moves the machine's players through one tick.
 pub fn apply(action: Action, rods: [Rod], edit players: [Player]) {
   claim if layout.are_in_slots(rods, old players) { layout.are_in_slots(rods, players) }
 
-  claim if has_one_hand_to_a_rod(action) { layout.are_one_tick_apart(old players, players) }
+  claim if has_one_hand_to_a_rod(action) {
+    layout.are_one_tick_apart(old players, players)
+      and is_carried_out(action, rods, old players, players)
+  }
 
   // A rod that no hand is holding stands still.
   claim every rod in 0..players.size {
