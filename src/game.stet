@@ -129,7 +129,10 @@ pub fn Game.run_tick(edit self) -> Tick {
 
   // The referee sees every tick, so its second's wait for a face-off is a second of this game.
   claim Referee.run_tick.calls.size == 1 and Referee.run_tick returned result.report
-  claim if result.report.call is some(:dead_puck(at)) { referee.is_beyond_reach(@layout, at) }
+  claim every at: geometry.Point {
+    (result.report.call == :dead_puck(at))
+      == (referee.has_stopped_at(at) and referee.is_beyond_reach(@layout, at))
+  }
 
   // It simulates no more ticks, and makes no more proposals, than its budget has steps.
   claim result.steps <= @machine.planner.budget and planner.is_paid_for(result.steps)

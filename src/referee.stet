@@ -52,6 +52,13 @@ pub spec fn has_gone_in(scorer: Side) -> Bool {
   any Puck.advance(puck, _, _) returned _ { rink.is_in_goal(scorer, puck.at) }
 }
 
+// The puck has been moved, and has come to a stop here without going into a net.
+pub spec fn has_stopped_at(at: Point) -> Bool {
+  any Puck.advance(puck, _, _) returned outcome {
+    puck.at == at and puck.velocity == geometry.zero and outcome.scorer is none
+  }
+}
+
 // Runs one tick of play, in which the players have made the moves that brought them to this lineup.
 pub fn Referee.run_tick(edit self, layout: Layout, lineup: Lineup) -> Report {
   // Play never goes on with the puck stopped beyond everyone's reach.
@@ -59,7 +66,19 @@ pub fn Referee.run_tick(edit self, layout: Layout, lineup: Lineup) -> Report {
     not (puck.velocity == geometry.zero and is_beyond_reach(layout, puck.at))
   }
 
-  claim if result.call is some(:dead_puck(at)) { is_beyond_reach(layout, at) }
+  // A puck is called dead if, and only if, it has stopped beyond everyone's reach.
+  claim if result.call is some(:dead_puck(at)) {
+    has_stopped_at(at) and is_beyond_reach(layout, at)
+  }
+
+  claim every at: Point {
+    if has_stopped_at(at) and is_beyond_reach(layout, at) { result.call == :dead_puck(at) }
+  }
+
+  // The referee never touches a puck that's in play.
+  claim if old @puck is not none and @puck is some(now) {
+    any Puck.advance(puck, _, _) returned _ { puck == now }
+  }
 
   // A goal is called if, and only if, the puck has gone into a net.
   claim (result.call == :goal(:home)) == has_gone_in(:home)
