@@ -78,9 +78,9 @@ nothing proves that there's no panic.
 - **Face-offs.** Play never goes on with the puck stopped beyond everyone's reach, and a puck is
   never called unreachable if a stick can reach it. Every stoppage brings a face-off at centre ice,
   a second later. When a puck counts as frozen is only tested.
-- **The puck.** In play it's never in the boards or a net. Near those, this is checked on every
-  move, and a puck that would be squeezed into one stays where it was. That the check has the round
-  corners and the puck's distance from a net right is only tested.
+- **The puck.** In play, no part of it is ever in the boards or in a net's frame, and its centre
+  isn't in a net. Near those, this is checked on every move, and a puck that would be squeezed into
+  one stays where it was.
 - **The budget.** In a tick, the proposals that the machine makes and the ticks that it simulates
   come to no more than the steps that it counts, and those to no more than its budget. The proof
   counts the calls that do that work. For each step there's at most one look ahead, one tick's slide

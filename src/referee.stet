@@ -31,6 +31,7 @@ pub type Referee {
 }
   claim if @puck is some(puck) { rink.has_room(puck.at, rink.puck_radius) }
   claim if @puck is some(puck) { rink.is_on_ice(puck.at) }
+  claim if @puck is some(puck) { rink.is_clear_of_corners_and_frames(puck.at) }
 
 pub fn Referee.new(seed: Int) -> Referee { Referee { rng: random.new(seed) } }
 

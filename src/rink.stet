@@ -24,7 +24,7 @@ pub fn Side.net(self) -> Point {
   Point { ..centre, x: if self is :home { centre.x - goal_line } else { centre.x + goal_line } }
 }
 
-// The next three give the rink in millimetres, and share nothing with the code that they judge.
+// These specs give the rink in millimetres, and share nothing with the code that they judge.
 
 // The point is inside the net that this side shoots at, which is 120 mm wide and 40 mm deep.
 pub spec fn is_in_goal(scorer: Side, at: Point) -> Bool {
@@ -47,9 +47,27 @@ pub spec fn is_on_ice(at: Point) -> Bool {
     and not is_in_goal(:machine, at)
 }
 
+// A puck here overlaps no round corner of the boards, and no part of either net's frame.
+pub spec fn is_clear_of_corners_and_frames(at: Point) -> Bool {
+  (x, y) = ((at.x - 512 * mm).abs() - 400 * mm, (at.y - 256 * mm).abs() - 144 * mm)
+  (if x > 0 and y > 0 { x * x + y * y < (100 * mm + 1) * (100 * mm + 1) }) and every point: Point {
+    if is_on_frame(point) {
+      (at.x - point.x) * (at.x - point.x) + (at.y - point.y) * (at.y - point.y) >= 144 * mm * mm
+    }
+  }
+}
+
+// A net's frame is its two sides, which end at the posts, and its back.
+spec fn is_on_frame(at: Point) -> Bool {
+  ((88 * mm <= at.x <= 128 * mm or 896 * mm <= at.x <= 936 * mm)
+      and (at.y == 196 * mm or at.y == 316 * mm))
+    or ((at.x == 88 * mm or at.x == 936 * mm) and 196 * mm <= at.y <= 316 * mm)
+}
+
 // Whether a disc here is inside the boards and clear of both nets.
 pub fn has_room(at: Point, radius: Int) -> Bool {
   claim if result and radius == puck_radius { is_on_ice(at) }
+  claim if result and radius == puck_radius { is_clear_of_corners_and_frames(at) }
 
   is_inside_boards(at, radius) and not from_net(at).is_within(radius, geometry.zero)
 }
