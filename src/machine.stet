@@ -4,6 +4,7 @@
 // the next one happens. It doesn't know what the home side will do meanwhile.
 import random
 import ./geometry { Point, mm, unit }
+import ./glide
 import ./hands { Action, Hands }
 import ./jobs
 import ./layout { Layout, Lineup }
@@ -11,8 +12,10 @@ import ./planner { Planner, View }
 import ./puck { Puck }
 import ./reflex { Reflex }
 import ./rink
+import ./scene { Scene }
 import ./skill { Skill }
 import ./slot { Player }
+import ./strokes { Forecast }
 
 // It keeps to one misjudgement for this many ticks, which is long enough to act on it.
 const glance_ticks = 150
@@ -74,6 +77,12 @@ pub fn Machine.act(edit self, layout: Layout, tick: Int, puck: Puck?, lineup: Li
 
   claim result.steps <= @planner.budget and @planner.budget == old @planner.budget
   claim planner.is_paid_for(result.steps)
+
+  // It has no other way to simulate the puck, or to think up a stroke.
+  claim never uses glide.slowed
+  claim never uses Puck.meet_player except [Scene.collide]
+  claim never uses Puck.meet_rink except [Scene.collide]
+  claim never uses Forecast.stroke except [Forecast.propose_one]
 
   seen = @eyes.see(tick, puck)
   steps = @planner.think(layout, View { tick, puck: seen, lineup, reflex: @reflex, hands: @hands })

@@ -4,7 +4,6 @@
 // It works in rounds of a few ticks. In each it looks at the table once, imagines it forward to the
 // tick when a new plan could take effect, and tries plans from there until the round is over.
 import random
-import ./glide
 import ./hands { Action, HandMove, Hands }
 import ./jobs { Plan }
 import ./layout { Layout, Lineup }
@@ -101,12 +100,6 @@ pub fn Planner.think(edit self, layout: Layout, view: View) -> Int {
   claim 0 <= result <= @budget and @budget == old @budget
   claim is_paid_for(result)
   claim never allocates
-
-  // It has no other way to simulate the puck, or to think up a stroke.
-  claim never uses glide.slowed
-  claim never uses Puck.meet_player except [Scene.collide]
-  claim never uses Puck.meet_rink except [Scene.collide]
-  claim never uses Forecast.stroke except [Forecast.propose_one]
 
   takes_effect = view.tick + view.reflex.ticks
   if takes_effect >= @due {
