@@ -8,6 +8,14 @@
   may move all of its rods at once, as several children sharing a side would.
 - **Is the planning budget time or work?** It's work, counted in steps, so that a game replays the
   same on every computer.
+- **Should the machine go for every puck that it can reach?** A hand waits on the rod whose slot is
+  nearest the puck, whatever its stick's length, and goes no more than a second's way for a stroke.
+  So on a table with very unequal sticks, the easy machine may leave a puck until it's frozen, at
+  almost every face-off. It could choose the rod by its reach, which would make it stronger there.
+- **Should a squeezed puck stop a stick?** For now the stick rides over it, which happens about once
+  in five games on the classic table. The rod could jam, but a script would then fall behind.
+- **Should a table be refused if nobody can reach centre ice?** For now it's played, and the game is
+  nothing but face-offs. The map shows why.
 
 ## Rules that must always hold
 1. The machine never moves more than two rods at once.
@@ -40,4 +48,6 @@
   unreachable ice. A pass or a shot in the replay is what it meant, and may not come off. If it
   changes its mind in mid-swing and meets the puck again, the replay has both. A tick with a whistle
   has only the whistle.
+- `--watch` cuts a line of text off at the rink's width. The score is always whole on the top line.
+- Lines in a table or a script end with LF or CR LF. A lone CR doesn't end a line, or a comment.
 - On a very small budget it plans seldom, and on a budget of 1 it only lines up for face-offs.

@@ -33,7 +33,7 @@ lost 22% against easy, and won 28% and lost 54% against medium.
 
 Most ticks of a simulation touch nothing, so vector code looks 16 ticks ahead and rules those out.
 It uses floats with room to spare, and every bounce is still worked out in fixed point.
-slow/season.sh plays the 151 games that the program is timed on, in about 5 s and under 1 MB.
+slow/season.sh plays the 151 games that the program is timed on, in about 6 s and 1 MB.
 
 ## A table
 
@@ -45,7 +45,8 @@ rod, in the order of the handles, and `#` starts a comment.
     machine centre stick 40 slot 554,242 224,276
 
 `both` also gives the machine the same slot at the other end. A slot runs straight from each point to
-the next, and has to keep 10 mm from the boards and the nets. A stick is 10 to 150 mm long.
+the next, and has to keep 10 mm from the boards and the nets' frames, though it may run across a goal
+mouth. A stick is 10 to 150 mm long.
 
 ## A script
 
@@ -67,17 +68,18 @@ nothing proves that there's no panic.
 - **Two hands.** The machine never moves more than two rods in a tick, and only rods that its hands
   hold. Each hand makes one move in a tick, and only pushes a rod whose handle it was already on. So
   between one rod and another, it spends the hand time for each handle on the way.
-- **Reaction.** What the machine does in a tick was settled a whole reaction time before, and
-  nothing that it has seen since can change it. It moves no rod until the game is that old.
+- **Reaction.** Which rods the machine moves in a tick, and how far each slides and spins, was
+  settled a whole reaction time before. Nothing that it has seen since can change that. It moves no
+  rod until the game is that old.
 - **Slots.** Every player is always at a point of its slot's track, and every such point is on the
   slot's lines, but for rounding. In a tick, a player moves at most 8 points along and spins at most
   16°. That the points are a millimetre apart is only tested.
 - **Goals.** The score changes only when the puck's centre goes into a net, and then always, by one,
   for the side that shoots at that net. It can only get in over the goal line, from the front and
   between the posts.
-- **Face-offs.** Play never goes on with the puck stopped beyond everyone's reach, and a puck is
-  never called unreachable if a stick can reach it. Every stoppage brings a face-off at centre ice,
-  a second later. When a puck counts as frozen is only tested.
+- **Face-offs.** A puck is called unreachable in the very tick that it stops beyond everyone's reach,
+  and never while it's moving or a stick can reach it. Every stoppage brings a face-off at centre
+  ice, a second later. When a puck counts as frozen is only tested.
 - **The puck.** In play, no part of it is ever in the boards or in a net's frame, and its centre
   isn't in a net. Near those, this is checked on every move, and a puck that would be squeezed into
   one stays where it was.
@@ -94,6 +96,8 @@ plays, that a child can beat it, the replay, and the drawing for `--watch`.
 
 - **A stick doesn't pass through the puck** on open ice. That's tried from its root to its end, up
   to the longest stick at the fastest spin and slide.
+- **The map shows all the unreachable ice,** and so does `--watch`. That's tried at the very edge of
+  the sticks' reach on generated tables, and the percentage on strips of a known area.
 - **The short cuts change nothing.** The masks, the puck's short cuts, the machine's simulations and
   its whole planner are compared with plain versions, on generated tables too.
 - **The floats' margins are wide enough.** src/grazes.tests searches for the very edge between a
