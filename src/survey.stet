@@ -2,7 +2,6 @@
 // that, since a strip can run between the centres of their cells.
 //
 // It splits the rink into ever smaller squares, until each is all within reach or all beyond it.
-import arrays
 import ./geometry { Point, mm }
 import ./layout { Layout }
 import ./rink { Side }
@@ -116,8 +115,10 @@ fn Square.corners(self) -> [Point; 4] {
 }
 
 fn Square.quarters(self) -> [Square; 4] {
+  [@quarter(0, 0), @quarter(1, 0), @quarter(0, 1), @quarter(1, 1)]
+}
+
+fn Square.quarter(self, column: Int, row: Int) -> Square {
   size = @size / 2
-  arrays.map([(0, 0), (size, 0), (0, size), (size, size)], ((x, y)) => {
-    Square { top_left: @top_left.plus(Point { x, y }), size }
-  })
+  Square { top_left: @top_left.plus(Point { x: column * size, y: row * size }), size }
 }
