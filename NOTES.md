@@ -8,10 +8,6 @@
   may move all of its rods at once, as several children sharing a side would.
 - **Is the planning budget time or work?** It's work, counted in steps, so that a game replays the
   same on every computer.
-- **Should the machine go for every puck that it can reach?** A hand waits on the rod whose slot is
-  nearest the puck, whatever its stick's length, and goes no more than a second's way for a stroke.
-  So on a table with very unequal sticks, the easy machine may leave a puck until it's frozen, at
-  almost every face-off. It could choose the rod by its reach, which would make it stronger there.
 - **Should a squeezed puck stop a stick?** For now the stick rides over it, which happens about once
   in five games on the classic table. The rod could jam, but a script would then fall behind.
 - **Should a table be refused if nobody can reach centre ice?** For now it's played, and the game is
@@ -44,6 +40,12 @@
   none. In `--watch`, a pixel that has any is yellow.
 - In a script, lines may come in any order. A new slide replaces an unfinished one, and a new spin or
   face replaces an unfinished turn. Of two at the same time, the later line wins.
+- The hand that isn't minding the net waits on a rod whose stick reaches the place where the machine
+  expects the puck, which is centre ice before a face-off. Of several, it takes the one whose slot is
+  nearest, and if there's none, just the nearest slot. The first handle wins a tie, and it only takes
+  the goalie if there's no other rod. A hand goes no more than a second's way for a stroke.
+- The machine judges how near a slot is from a sample of its points, so it may misjudge a close call.
+  If its sticks but the goalie's are all one length, that alone chooses the rod to wait on.
 - The machine plans as if the home players will stand still, and tries not to leave the puck on
   unreachable ice. A pass or a shot in the replay is what it meant, and may not come off. If it
   changes its mind in mid-swing and meets the puck again, the replay has both. A tick with a whistle

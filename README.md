@@ -96,6 +96,8 @@ plays, that a child can beat it, the replay, and the drawing for `--watch`.
 
 - **A stick doesn't pass through the puck** on open ice. That's tried from its root to its end, up
   to the longest stick at the fastest spin and slide.
+- **The machine's free hand waits on a rod that reaches the puck,** if there is one. That's tried at
+  the very edge of the sticks' reach on generated tables. NOTES.md has the whole rule.
 - **The map shows all the unreachable ice,** and so does `--watch`. That's tried at the very edge of
   the sticks' reach on generated tables, and the percentage on strips of a known area.
 - **The short cuts change nothing.** The masks, the puck's short cuts, the machine's simulations and

@@ -71,13 +71,15 @@ pub fn Plan.with_intent(self, intent: Intent?, rods: [Rod], puck: Point) -> Plan
 }
 
 // The goalie is whichever rod can get nearest to the net, whatever it's called.
-pub fn goalie(rods: [Rod]) -> Size { nearest_rod(rods, Side.machine.net(), none) }
+pub fn goalie(rods: [Rod]) -> Size {
+  nearest_rod(rods, Side.machine.net(), _ => true) else panic("a side has a rod")
+}
 
-// Returns the rod that can get nearest to a point. It's only the one to avoid if there's no other.
-fn nearest_rod(rods: [Rod], point: Point, avoid: Size?) -> Size {
-  var best = 0, least = Int.max_value()
+// Of the rods that will do, returns the one that can get nearest to a point. The first wins a tie.
+fn nearest_rod(rods: [Rod], point: Point, will_do: fn(Size) -> Bool) -> Size? {
+  var best: Size? = none, least = Int.max_value()
   for index, rod in rods {
-    if index == avoid { continue }
+    if not will_do(index) { continue }
     gap = rod.slot.track[rod.slot.nearest(point)].minus(point)
     if gap.dot(gap) < least { (best, least) = (index, gap.dot(gap)) }
   }
@@ -85,9 +87,27 @@ fn nearest_rod(rods: [Rod], point: Point, avoid: Size?) -> Size {
   best
 }
 
+// Returns the nearest rod whose stick reaches a point, or else just the nearest. It's only the
+// goalie if there's no other.
+fn rod_to_chase(rods: [Rod], keeper: Size, point: Point) -> Size {
+  nearest = nearest_rod(rods, point, index => index != keeper) else return keeper
+
+  // Among sticks of one length, distance alone decides, even where `Slot.nearest` is a little out.
+  if are_all_as_long(rods, keeper, rods[nearest].stick) { return nearest }
+  nearest_rod(rods, point, index => index != keeper and rods[index].reaches(point)) else nearest
+}
+
+fn are_all_as_long(rods: [Rod], keeper: Size, stick: Int) -> Bool {
+  for index, rod in rods {
+    if index != keeper and rod.stick != stick { return false }
+  }
+
+  true
+}
+
 // With nothing better to do, one hand minds the net and the other goes where the puck is heading.
 pub fn covering(rods: [Rod], keeper: Size, pair: Hands, puck: Point, heading_for: Point) -> Plan {
-  chaser = nearest_rod(rods, heading_for, keeper)
+  chaser = rod_to_chase(rods, keeper, heading_for)
   net = Side.machine.net()
   guard = block(rods, keeper, net.plus(puck.minus(net).at_most(cover_gap)))
   chase = wait_for(rods, chaser, heading_for)

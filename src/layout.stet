@@ -39,6 +39,8 @@ pub spec fn are_one_tick_apart(before: [Player], after: [Player]) -> Bool {
 // The stick can touch a puck whose centre is less than this far from the player's.
 pub fn Rod.reach(self) -> Int { @stick + blade_radius + rink.puck_radius }
 
+pub fn Rod.reaches(self, puck: Point) -> Bool { @slot.comes_within(@reach(), puck) }
+
 pub fn Layout.team(self, side: Side) -> [Rod] {
   if side is :home { @home } else { @machine }
 }

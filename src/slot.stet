@@ -86,6 +86,20 @@ pub fn Slot.last_position(self) -> Size { @track.size - 1 }
 // Returns the position that's about the nearest to a point.
 pub fn Slot.nearest(self, point: Point) -> Size { @finder.nearest(point) }
 
+// Whether any point of the track is less than this far from a point. Unlike `nearest`, it's exact.
+pub fn Slot.comes_within(self, distance: Int, point: Point) -> Bool {
+  var position = 0
+  while @track.get(position) is some(at) {
+    shortfall = at.minus(point).length() - distance
+    if shortfall < 0 { return true }
+
+    // The points are well under 2 mm apart, so those that this skips can't make up the shortfall.
+    position += 1 + shortfall / (2 * mm)
+  }
+
+  false
+}
+
 // The player has slid at most 8 mm and spun at most 16°, and its `motion` says truly how far.
 pub spec fn is_one_tick_apart(before: Player, after: Player) -> Bool {
   after.motion.slide.abs() <= 8

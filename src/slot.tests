@@ -111,3 +111,13 @@ test "the vector search for the nearest position agrees with a plain one" (seed:
     expect slot.nearest(point) == plain_nearest(slot.track, point)
   }
 }
+
+test "a slot comes within a distance just when its very nearest point does" (seed: u32) {
+  var rng = random.new(seed)
+  slot = Slot(List.filled_by(rng.between(1, 8), _ => millimetres(rng.below(1024), rng.below(512))))
+  for _ in 0..20 {
+    point = Point { x: rng.below(1024 * mm), y: rng.below(512 * mm) }
+    least = slot.track.map(at => at.minus(point).length()).min() else panic("a track has a point")
+    expect slot.comes_within(least + 1, point) and not slot.comes_within(least, point)
+  }
+}
