@@ -1,6 +1,9 @@
 // These tests run the real main on a simulated machine.
 import server/scenarios { CommandResult, run_command, start_command, write_file }
 
+const classic: [u8] = embed "../tables/classic.txt"
+const beginner: [u8] = embed "../scripts/beginner.txt"
+
 const files = [
   ("small", "both centre stick 56 slot 400,256 700,256\n"),
   ("strip", "both a stick 150 slot 20,88 1004,88\n"),
@@ -167,6 +170,19 @@ test "--watch fits its frames to the terminal" with scenarios {
     process.resize(120, 50)
     expect process.wait_for_exit(1m) == 0
     expect process.terminal_output().count("▀") == 120 * 30
+  })
+}
+
+test "--watch leaves the score off a remark that's too long for the terminal" with scenarios {
+  (columns, ending) = each((80, ""), (100, ": still home 0, machine 0"))
+  with_tool(() => {
+    write_file("classic", classic)
+    write_file("beginner", beginner)
+    process = start_command("play classic beginner --length 17.2s --watch", has_terminal: true)
+    process.resize(columns, 24)
+    expect process.wait_for_exit(1m) == 0
+    expect process.terminal_output().lines().filter(line => line.starts_with("0:17.07")).last()
+      == "0:17.07  the puck stops beyond everyone's reach at 505,148{ending}\u{1b}[K"
   })
 }
 
