@@ -1,7 +1,9 @@
 import random
-import ./hands { Order }
+import ./hands { Intent, Order }
 import ./odd_tables
-import ./referee { Report }
+import ./puck { RodId }
+import ./referee { Call, Report }
+import ./replay { Commentator }
 import ./script
 import ./skill { Level }
 
@@ -157,6 +159,66 @@ test "on any table, each frame fits the terminal and shows the puck and the play
     for index, player in game.lineup.machine {
       expect "BR@".has(shown.at(game.layout.machine[index].slot.track[player.position]))
     }
+  }
+}
+
+// A Chinese character takes two columns, and an accent that follows its letter takes none.
+const letters: List<Text> = ["a", ":", "é", "e\u{301}", "漢"]
+
+fn columns_of(line: Str) -> Int { line.char_count() + line.count("漢") - line.count("\u{301}") }
+
+// The line is shown whole if it fits. Otherwise as much of it is shown as leaves room for "...".
+fn expect_fitted(shown: Str, line: Str, room: Int) {
+  if columns_of(line) <= room {
+    expect shown == line
+    return
+  }
+
+  expect shown.ends_with("...")
+  kept = shown.trim_suffix("...")
+  expect line.starts_with(kept) and columns_of(shown) <= room
+  expect columns_of(shown) + columns_of("{line[kept.size..].char_list()[0]}") > room
+}
+
+test "on any terminal, each line of text fits, and loses only its score or ends in three dots" (
+  seed: u32,
+  columns: u8,
+  rows: Rows,
+) {
+  var rng = random.new(seed)
+  name = List.filled_by(rng.between(1, 50), _ => letters[rng.below(letters.size)]).join("")
+  game = new_game("both {name} stick 40 slot 300,100", "", 1)
+  display = Screen(game.layout, columns, rows)
+  at = geometry.millimetres(505, 148)
+  happenings: List<(Call?, Text, Text)> = [
+    (:drop, "face-off", ""),
+    (:goal(:machine), "GOAL for machine, by {name}", ": home 0, machine 0"),
+    (:goal(:home), "GOAL for home, off machine {name}", ": home 0, machine 0"),
+    (
+      :dead_puck(at),
+      "the puck stops beyond everyone's reach at 505,148",
+      ": still home 0, machine 0",
+    ),
+    (:frozen_puck(at), "the puck is frozen at 505,148", ": still home 0, machine 0"),
+    (none, "machine {name} passes to {name}", ""),
+  ]
+
+  for (call, words, score) in happenings {
+    var tick = holding(none), commentator = Commentator()
+    tick.action[1].order = Order { rod: 0, intent: Intent.pass(0) }
+    tick.report = Report { call, touched_by: RodId { side: :machine, index: 0 } }
+    remark = commentator.remark(game, tick) else panic("each of these is worth a remark")
+    shown = read_frame(display.frame(game, tick, remark))
+
+    room = max(Int(columns), shown.pixels[0].size) - 1
+    whole = "0:00.00  {words}{score}"
+    expect_fitted(
+      shown.remark,
+      if columns_of(whole) <= room { whole } else { "0:00.00  {words}" },
+      room,
+    )
+    expect_fitted(shown.hands, "machine's hands: ...              {name}", room)
+    expect_fitted(shown.top, "0:00.00  home 0, machine 0", room)
   }
 }
 
