@@ -50,6 +50,9 @@
   unreachable ice. A pass or a shot in the replay is what it meant, and may not come off. If it
   changes its mind in mid-swing and meets the puck again, the replay has both. A tick with a whistle
   has only the whistle.
-- `--watch` cuts a line of text off at the rink's width. The score is always whole on the top line.
+- In `--watch`, a line of text may use one column less than the terminal has, or than the rink has if
+  that's wider. A remark that's too long first loses its closing score, even "Final score", since the
+  top line has it. Any line that's still too long is cut to fit, and ends in `...`. A wide character
+  counts as two columns. The text follows a terminal that's resized, but the rink keeps its size.
 - Lines in a table or a script end with LF or CR LF. A lone CR doesn't end a line, or a comment.
 - On a very small budget it plans seldom, and on a budget of 1 it only lines up for face-offs.

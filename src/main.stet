@@ -8,7 +8,7 @@ import ./layout { Layout }
 import ./lines { FileError }
 import ./machine { Machine }
 import ./puck { ticks_per_second }
-import ./replay { Commentator }
+import ./replay { Commentator, Remark }
 import ./screen { Screen }
 import ./script
 import ./skill { Budget, Level, Skill }
@@ -104,28 +104,24 @@ fn play(table_file: cli.File, script_file: cli.File, options: Play) {
   io.with_stdout(add => replay.write(edit game, ticks, options.ticks, add))
 }
 
-fn watch(edit game: Game, ticks: Int) {
-  (columns, rows) = if Terminal.size(:output) is :ok(across, down) {
-    (across, down)
-  } else {
-    (80, 24)
-  }
+fn terminal_size() -> (Int, Int) {
+  if Terminal.size(:output) is :ok(columns, rows) { (columns, rows) } else { (80, 24) }
+}
 
+fn watch(edit game: Game, ticks: Int) {
+  (columns, rows) = terminal_size()
   display = Screen(game.layout, columns, rows)
-  var commentator = Commentator(), remark = ""
+  var commentator = Commentator(), remark = Remark { words: "" }
   began = Clock.monotonic()
   io.write_stdout(screen.clear)
   for played in 1..=ticks {
     tick = game.run_tick()
     if commentator.remark(game, tick) is some(latest) { remark = latest }
-    if played == ticks {
-      remark = "Final score: {replay.scoreline(game.referee.score)}"
-    }
-
+    if played == ticks { remark = replay.final_remark(game.referee.score) }
     if played % ticks_per_frame == 0 or played == ticks {
       // `tasks.sleep` would link the runtime for tasks, which more than doubles the memory in use.
       _ = Timer.sleep(began + 1s * played / ticks_per_second - Clock.monotonic())
-      io.write_stdout(display.frame(game, tick, remark))
+      io.write_stdout(display.frame(game, tick, remark, terminal_size().0))
     }
   }
 }

@@ -9,23 +9,34 @@ import ./referee { Call, Score }
 import ./rink { Side }
 import ./slot { Player }
 
+// A line about the game, which may close with the score.
+pub data Remark { words: Text, score: Text? = none }
+
+pub fn Remark.in_full(self) -> Text {
+  if @score is some(score) { "{@words}: {score}" } else { @words }
+}
+
+pub fn final_remark(score: Score) -> Remark {
+  Remark { words: "Final score", score: scoreline(score) }
+}
+
 // Puts a game into words as it's played.
 pub type Commentator { last_touch: RodId? = none, told_stroke: Text? = none }
 
 pub fn Commentator.new() -> Commentator { Commentator {} }
 
 // Returns a line about the tick that was just played, if anything happened that's worth one.
-pub fn Commentator.remark(edit self, game: Game, tick: Tick) -> Text? {
+pub fn Commentator.remark(edit self, game: Game, tick: Tick) -> Remark? {
   @last_touch = tick.report.touched_by else @last_touch
-  words = try @describe_tick(game, tick)
-  "{clock(game.ticks_played)}  {words}"
+  said = try @describe_tick(game, tick)
+  Remark { ..said, words: "{clock(game.ticks_played)}  {said.words}" }
 }
 
-fn Commentator.describe_tick(edit self, game: Game, tick: Tick) -> Text? {
+fn Commentator.describe_tick(edit self, game: Game, tick: Tick) -> Remark? {
   if tick.report.call is some(call) {
-    words = @describe(call, game)
+    said = @describe(call, game)
     @last_touch = none
-    return words
+    return said
   }
 
   // A stick may touch the puck several times in one stroke, and another may follow with no pause.
@@ -33,7 +44,7 @@ fn Commentator.describe_tick(edit self, game: Game, tick: Tick) -> Text? {
   words = try describe_stroke(game.layout.machine, tick)
   if @told_stroke == words { return none }
   @told_stroke = words
-  words
+  Remark { words }
 }
 
 fn describe_stroke(rods: [Rod], tick: Tick) -> Text? {
@@ -45,13 +56,19 @@ fn describe_stroke(rods: [Rod], tick: Tick) -> Text? {
   }
 }
 
-fn Commentator.describe(self, call: Call, game: Game) -> Text {
+fn Commentator.describe(self, call: Call, game: Game) -> Remark {
   score = scoreline(game.referee.score)
   match call {
-    :drop => "face-off"
-    :goal(side) => "GOAL for {side.name}{@credit(side, game.layout)}: {score}"
-    :dead_puck(at) => "the puck stops beyond everyone's reach at {place(at)}: still {score}"
-    :frozen_puck(at) => "the puck is frozen at {place(at)}: still {score}"
+    :drop => Remark { words: "face-off" }
+    :goal(side) => Remark { words: "GOAL for {side.name}{@credit(side, game.layout)}", score }
+    :dead_puck(at) => Remark {
+      words: "the puck stops beyond everyone's reach at {place(at)}",
+      score: "still {score}",
+    }
+    :frozen_puck(at) => Remark {
+      words: "the puck is frozen at {place(at)}",
+      score: "still {score}",
+    }
   }
 }
 
@@ -79,7 +96,7 @@ pub fn write(edit game: Game, ticks: Int, has_positions: Bool, add: fn([u8]) fai
   for _ in 0..ticks {
     tick = game.run_tick()
     if has_positions { add_positions(edit lines, game, tick) }
-    if commentator.remark(game, tick) is some(remark) { lines.extend("{remark}\n") }
+    if commentator.remark(game, tick) is some(remark) { lines.extend("{remark.in_full()}\n") }
     if lines.size > (if has_positions { batch_bytes } else { 0 }) {
       add(lines)
       lines.clear()
@@ -87,7 +104,7 @@ pub fn write(edit game: Game, ticks: Int, has_positions: Bool, add: fn([u8]) fai
   }
 
   add(lines)
-  add("\nFinal score: {scoreline(game.referee.score)}\n")
+  add("\n{final_remark(game.referee.score).in_full()}\n")
 }
 
 fn add_positions(edit line: List<u8>, game: Game, tick: Tick) {

@@ -20,7 +20,9 @@ fn remarks(ticks: [Tick]) -> List<Text> {
   still = Game(rods, script.parse("", rods.home), Level.easy.skill, 1)
   var commentator = Commentator(), said = List<Text>()
   for tick in ticks {
-    if commentator.remark(still, tick) is some(line) { said.push(line.trim_prefix("0:00.00  ")) }
+    if commentator.remark(still, tick) is some(line) {
+      said.push(line.in_full().trim_prefix("0:00.00  "))
+    }
   }
 
   said

@@ -1,9 +1,10 @@
 // Draws a game on a colour terminal. Each character holds two square pixels, one above the other.
+import unicode
 import ./game { Game, Tick }
 import ./geometry { Point, mm, unit }
 import ./hands { Action, HandMove }
 import ./layout { Layout, Rod }
-import ./replay
+import ./replay { Remark }
 import ./rink
 import ./slot { Player }
 import ./survey { Square }
@@ -61,8 +62,8 @@ fn paint(at: Point, pixel_size: Int) -> Colour {
   if is_line { :marking } else { :ice }
 }
 
-// Returns what to print to draw the game over the last frame.
-pub fn Screen.frame(self, game: Game, tick: Tick, remark: Str) -> Text {
+// Returns what to print to draw the game over the last frame, on a terminal that's now this wide.
+pub fn Screen.frame(self, game: Game, tick: Tick, remark: Remark, columns: Int) -> Text {
   var picture = copy @background
   for index, player in game.lineup.home { picture.player(game.layout.home[index], player, :home) }
   for index, player in game.lineup.machine {
@@ -72,16 +73,27 @@ pub fn Screen.frame(self, game: Game, tick: Tick, remark: Str) -> Text {
 
   if game.referee.puck is some(puck) { picture.disc(puck.at, rink.puck_radius, :puck) }
 
+  room = max(columns, picture.width) - 1
   var text = "\u{1b}[H"
-  @add_line(edit text, "{replay.clock(game.ticks_played)}  {replay.scoreline(game.referee.score)}")
+  add_line(edit text, top_line(game), room)
   picture.add_to(edit text)
-  @add_line(edit text, hands_line(game, tick.action))
-  @add_line(edit text, remark)
+  add_line(edit text, hands_line(game, tick.action), room)
+  add_line(edit text, remark_line(remark, room), room)
   text
 }
 
-fn Screen.add_line(self, edit text: Text, line: Str) {
-  text.add("{line.first_bytes(@background.width - 1)}\u{1b}[K\n")
+fn add_line(edit text: Text, line: Str, room: Int) {
+  text.add("{unicode.truncate(line, room, "...")}\u{1b}[K\n")
+}
+
+fn top_line(game: Game) -> Text {
+  "{replay.clock(game.ticks_played)}  {replay.scoreline(game.referee.score)}"
+}
+
+// The score is the first thing to go, since the top line has it too.
+fn remark_line(remark: Remark, room: Int) -> Text {
+  whole = remark.in_full()
+  if unicode.display_width(whole) <= room { whole } else { remark.words }
 }
 
 fn hands_line(game: Game, action: Action) -> Text {

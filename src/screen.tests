@@ -2,13 +2,15 @@ import random
 import ./hands { Intent, Order }
 import ./odd_tables
 import ./puck { RodId }
-import ./referee { Call, Report }
+import ./referee { Call, Report, Score }
 import ./replay { Commentator }
 import ./script
 import ./skill { Level }
 
 const two_rods =
   "both goalie stick 20 slot 152,212 152,300\nboth wing stick 100 slot 450,100 850,100"
+
+const silence = Remark { words: "" }
 
 // A frame as a terminal would show it. Each pixel is a letter for its colour.
 data Shown { top: Text, pixels: List<Text>, hands: Text, remark: Text }
@@ -80,7 +82,9 @@ fn holding(rod: Size?) -> Tick {
 
 test "a frame shows the rink, the slots, the unreachable ice and each player's stick" {
   game = new_game(two_rods, "", 1)
-  shown = read_frame(Screen(game.layout, 64, 24).frame(game, holding(1), "a remark"))
+  shown = read_frame(
+    Screen(game.layout, 64, 24).frame(game, holding(1), Remark { words: "a remark" }, 64)
+  )
   expect shown.top == "0:00.00  home 0, machine 0" and shown.remark == "a remark"
   expect shown.hands == "machine's hands: ...              wing"
   expect shown.pixels.map(row => "[{row}]").join("\n") == opening
@@ -90,7 +94,7 @@ test "a rod is only red while a hand holds it" {
   game = new_game(two_rods, "", 1)
   (goalie, wing) = (geometry.millimetres(872, 256), geometry.millimetres(374, 412))
   for (held, colours) in [(none, "BB"), (some(0), "RB"), (some(1), "BR")] {
-    shown = read_frame(Screen(game.layout, 80, 24).frame(game, holding(held), ""))
+    shown = read_frame(Screen(game.layout, 80, 24).frame(game, holding(held), silence, 80))
     expect [shown.at(goalie), shown.at(wing)] == colours.bytes
   }
 }
@@ -107,9 +111,10 @@ test "the rink is as large as fits, from 32 columns to 160, and a long line is c
   )
 
   game = new_game(two_rods, "", 1)
-  shown = read_frame(Screen(game.layout, columns, rows).frame(game, holding(none), "é".repeat(99)))
+  remark = Remark { words: "é".repeat(999) }
+  shown = read_frame(Screen(game.layout, columns, rows).frame(game, holding(none), remark, columns))
   expect shown.pixels.size == width / 2 and shown.pixels.all(row => row.size == width)
-  expect shown.remark == "é".repeat(width / 2 - 1)
+  expect shown.remark == "é".repeat(max(columns, width) - 4) + "..."
 }
 
 test "a stick that reaches over the boards is cut off, and doesn't come back on the other side" {
@@ -119,7 +124,7 @@ test "a stick that reaches over the boards is cut off, and doesn't come back on 
   display = Screen(game.layout, 64, 24)
   for _ in 0..23 {
     tick = game.run_tick()
-    for row, pixels in read_frame(display.frame(game, tick, "")).pixels {
+    for row, pixels in read_frame(display.frame(game, tick, silence, 64)).pixels {
       for column, pixel in pixels.bytes {
         if pixel == 'G' {
           expect (16 * column - x).abs() < 170 and (16 * row - y).abs() < 170
@@ -144,7 +149,7 @@ test "on any table, each frame fits the terminal and shows the puck and the play
   for _ in 0..8 {
     for _ in 0..24 { _ = game.run_tick() }
     tick = game.run_tick()
-    frame = display.frame(game, tick, "")
+    frame = display.frame(game, tick, silence, columns)
     shown = read_frame(frame)
     expect frame.count("\n") < rows and shown.pixels[0].size <= columns
     expect shown.top.size < columns and shown.hands.size < columns
@@ -208,7 +213,7 @@ test "on any terminal, each line of text fits, and loses only its score or ends 
     tick.action[1].order = Order { rod: 0, intent: Intent.pass(0) }
     tick.report = Report { call, touched_by: RodId { side: :machine, index: 0 } }
     remark = commentator.remark(game, tick) else panic("each of these is worth a remark")
-    shown = read_frame(display.frame(game, tick, remark))
+    shown = read_frame(display.frame(game, tick, remark, columns))
 
     room = max(Int(columns), shown.pixels[0].size) - 1
     whole = "0:00.00  {words}{score}"
@@ -222,13 +227,21 @@ test "on any terminal, each line of text fits, and loses only its score or ends 
   }
 }
 
+test "a final score that's a column too long is left to the top line" {
+  (columns, line) = each((33, "Final score: home 10, machine 10"), (32, "Final score"))
+  game = new_game(two_rods, "", 1)
+  remark = replay.final_remark(Score { home: 10, machine: 10 })
+  frame = Screen(game.layout, columns, 24).frame(game, holding(none), remark, columns)
+  expect read_frame(frame).remark == line
+}
+
 test "on any table, ice that's out of reach is yellow, unless a slot or a player hides it" (
   seed: u32,
   columns: Columns,
 ) {
   var rng = random.new(seed)
   game = new_game(odd_tables.any_table(edit rng), "", seed)
-  shown = read_frame(Screen(game.layout, columns, 60).frame(game, holding(none), ""))
+  shown = read_frame(Screen(game.layout, columns, 60).frame(game, holding(none), silence, columns))
   for _ in 0..100 {
     at = odd_tables.just_out_of_reach(edit rng, game.layout)
     if rink.has_room(at, rink.puck_radius) and odd_tables.is_out_of_reach(game.layout, at, 0) {
