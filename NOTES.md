@@ -54,5 +54,6 @@
   that's wider. A remark that's too long first loses its closing score, even "Final score", since the
   top line has it. Any line that's still too long is cut to fit, and ends in `...`. A wide character
   counts as two columns. The text follows a terminal that's resized, but the rink keeps its size.
-- Lines in a table or a script end with LF or CR LF. A lone CR doesn't end a line, or a comment.
+- In a table or a script, LF, CR LF and a lone CR each end one line, and any comment on it. They may
+  be mixed, and the line numbers in errors count them all alike.
 - On a very small budget it plans seldom, and on a budget of 1 it only lines up for face-offs.

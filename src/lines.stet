@@ -1,4 +1,5 @@
 // What table files and scripts have in common: lines of words, with comments after a #.
+// A line ends with LF, CR LF or CR.
 
 // What's wrong with a line.
 pub data Mistake { message: Text }
@@ -7,7 +8,7 @@ pub data FileError { line_number: Int?, message: Text }
 
 // Passes on the words of each line that has any, and adds the line's number to a mistake.
 pub fn each_line(text: Str, handle: fn([Str]) fails Mistake) {
-  for index, line in text.lines() {
+  for index, line in text.replace("\r\n", "\n").replace("\r", "\n").lines() {
     words = line.cut('#').0.words().list()
     if words.is_empty() { continue }
     handle(words) catch mistake {
