@@ -1,17 +1,7 @@
 # Notes
 
 ## Open questions
-- **What if the puck stops within reach, and nobody plays it?** SPEC.md only covers a puck beyond
-  everyone's reach, but a script can't see the puck, so the game would stall. For now, a puck that
-  stays in one small patch of ice for four seconds also brings a face-off, with the score unchanged.
-- **Does the scripted side have only two hands too?** SPEC.md limits just the machine, so a script
-  may move all of its rods at once, as several children sharing a side would.
-- **Is the planning budget time or work?** It's work, counted in steps, so that a game replays the
-  same on every computer.
-- **Should a squeezed puck stop a stick?** For now the stick rides over it, which happens about once
-  in five games on the classic table. The rod could jam, but a script would then fall behind.
-- **Should a table be refused if nobody can reach centre ice?** For now it's played, and the game is
-  nothing but face-offs. The map shows why.
+None.
 
 ## Rules that must always hold
 1. The machine never moves more than two rods at once.
@@ -21,11 +11,17 @@
 5. A puck that stops beyond everyone's reach brings a face-off, and only a goal changes the score.
 6. The machine never plans for more than its budget in one tick.
 7. A child can beat the easy machine.
+8. A table or a script gives the same answer whether its lines end in LF, CR LF or CR.
+9. In `--watch`, a line of text is never cut in mid-word without `...`, and never wraps on a terminal
+   of 32 columns or more.
 
 ## Other rules
 - A game lasts two minutes unless `--length` says otherwise. The clock never stops, and a tie stands.
 - A face-off takes one second, and is at centre ice. The players stay where they are and may move
   meanwhile. The puck skids a little way as it's dropped, in a direction that the seed chooses.
+- A puck that stays in one small patch of ice for four seconds is frozen. That brings a face-off too,
+  with the score unchanged.
+- A table where nobody reaches centre ice is played, and the game is nothing but face-offs.
 - A goal is the puck's centre crossing the goal line from the front. The net is 120 mm wide, and the
   puck can be played behind it.
 - A rod slides at most 8 mm and spins at most 16° in a tick. Times on the command line are rounded up
@@ -34,10 +30,12 @@
   machine's hands start on its goalie, which is its rod that gets nearest to its net.
 - Slots may cross. Players and sticks touch only the puck, and pass through each other, the nets and
   the boards. A stick doesn't pass through the puck, unless the puck is squeezed against the
-  boards, a net or another player, and then it rides over it.
+  boards, a net or another player.
+- A stick rides over a squeezed puck, and its rod doesn't jam.
 - The map shows all the unreachable ice, however thin, unless a slot's letter is over it. Its
   percentage counts each square millimetre that has any, and is rounded up, so 0.0% means that there's
   none. In `--watch`, a pixel that has any is yellow.
+- A script isn't limited to two hands, and may move all of its rods at once.
 - In a script, lines may come in any order. A new slide replaces an unfinished one, and a new spin or
   face replaces an unfinished turn. Of two at the same time, the later line wins.
 - The hand that isn't minding the net waits on a rod whose stick reaches the place where the machine
@@ -56,4 +54,5 @@
   counts as two columns. The text follows a terminal that's resized, but the rink keeps its size.
 - In a table or a script, LF, CR LF and a lone CR each end one line, and any comment on it. They may
   be mixed, and the line numbers in errors count them all alike.
+- The planning budget is counted in steps and not time, so a game is the same on every computer.
 - On a very small budget it plans seldom, and on a budget of 1 it only lines up for face-offs.
