@@ -48,10 +48,11 @@ None.
   unreachable ice. A pass or a shot in the replay is what it meant, and may not come off. If it
   changes its mind in mid-swing and meets the puck again, the replay has both. A tick with a whistle
   has only the whistle.
-- In `--watch`, a line of text may use one column less than the terminal has, or than the rink has if
-  that's wider. A remark that's too long first loses its closing score, even "Final score", since the
-  top line has it. Any line that's still too long is cut to fit, and ends in `...`. A wide character
-  counts as two columns. The text follows a terminal that's resized, but the rink keeps its size.
+- In `--watch`, a line of text may use one column less than the terminal has, or than the rink has on
+  a terminal of under 32. A remark that's too long first loses its closing score, even "Final score",
+  since the top line has it. Any line that's still too long is cut to fit, and ends in `...`. A wide
+  character counts as two columns. The text follows a terminal that's resized, but the rink keeps
+  its size.
 - In a table or a script, LF, CR LF and a lone CR each end one line, and any comment on it. They may
   be mixed, and the line numbers in errors count them all alike.
 - The planning budget is counted in steps and not time, so a game is the same on every computer.

@@ -224,20 +224,21 @@ test "--watch leaves the score off a remark that's too long for the terminal" wi
 }
 
 test "--watch keeps its text within a terminal that's made narrower in mid-game" with scenarios {
+  (columns, ending) = each((80, " reach at 957,26"), (50, " reac..."))
   with_tool(() => {
     command = "play small spinner --reaction 1h --length 3.3s --watch"
     process = start_command(command, has_terminal: true)
     process.resize(100, 24)
     expect process.wait_for_exit(2800ms) is none
-    process.resize(80, 24)
+    process.resize(columns, 24)
     expect process.wait_for_exit(1m) == 0
-    remark = "0:02.40  the puck stops beyond everyone's reach at 957,26"
+    remark = "0:02.40  the puck stops beyond everyone's"
     shown = process.terminal_output()
       .lines()
       .filter(line => line.starts_with(remark))
       .map(line => "{line}")
-    expect shown.first() == "{remark}: still home 0, machine 0\u{1b}[K"
-    expect shown.last() == "{remark}\u{1b}[K"
+    expect shown.first() == "{remark} reach at 957,26: still home 0, machine 0\u{1b}[K"
+    expect shown.last() == "{remark}{ending}\u{1b}[K"
   })
 }
 

@@ -73,7 +73,7 @@ pub fn Screen.frame(self, game: Game, tick: Tick, remark: Remark, columns: Int) 
 
   if game.referee.puck is some(puck) { picture.disc(puck.at, rink.puck_radius, :puck) }
 
-  room = max(columns, picture.width) - 1
+  room = max(columns, narrowest) - 1
   var text = "\u{1b}[H"
   add_line(edit text, top_line(game), room)
   picture.add_to(edit text)
