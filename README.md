@@ -96,8 +96,11 @@ plays, that a child can beat it, the replay, and the drawing for `--watch`.
 
 - **A stick doesn't pass through the puck** on open ice. That's tried from its root to its end, up
   to the longest stick at the fastest spin and slide.
-- **The machine's free hand waits on a rod that reaches the puck,** if there is one. That's tried at
-  the very edge of the sticks' reach on generated tables. NOTES.md has the whole rule.
+- **The machine's free hand goes to a rod that reaches the puck,** as NOTES.md sets out. That's tried
+  at the very edge of the sticks' reach on generated tables.
+- **Lines may end in LF, CR LF or CR,** in a table or a script. That's tried on generated mixes.
+- **The text in `--watch` fits the terminal,** and a line that's cut ends in `...`. That's tried on
+  each kind of remark, at generated widths, and with rods' names in wide characters.
 - **The map shows all the unreachable ice,** and so does `--watch`. That's tried at the very edge of
   the sticks' reach on generated tables, and the percentage on strips of a known area.
 - **The short cuts change nothing.** The masks, the puck's short cuts, the machine's simulations and
