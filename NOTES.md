@@ -11,9 +11,14 @@ None.
 5. A puck that stops beyond everyone's reach brings a face-off, and only a goal changes the score.
 6. The machine never plans for more than its budget in one tick.
 7. A child can beat the easy machine.
-8. A table or a script gives the same answer whether its lines end in LF, CR LF or CR.
-9. In `--watch`, a line of text is never cut in mid-word without `...`, and never wraps on a terminal
-   of 32 columns or more.
+8. A table, a script or a file of keys gives the same answer whether its lines end in LF, CR LF or CR.
+9. In `--watch` and `live`, a line of text is never cut in mid-word without `...`, and never wraps on
+   a terminal of 32 columns or more.
+10. `play`, given a recording and the options on its first line, plays the very same game, tick for
+    tick.
+11. In `live`, the machine has the same limits as in `play`, and gains nothing from a pause or a stall.
+12. On the classic table, a simulated child who is 0.4 s behind the puck, and presses at most five keys
+    a second, beats easy more often than she loses.
 
 ## Other rules
 - A game lasts two minutes unless `--length` says otherwise. The clock never stops, and a tie stands.
@@ -57,3 +62,29 @@ None.
   be mixed, and the line numbers in errors count them all alike.
 - The planning budget is counted in steps and not time, so a game is the same on every computer.
 - On a very small budget it plans seldom, and on a budget of 1 it only lines up for face-offs.
+
+## Other rules of `live`
+- Your rod is chosen before each tick, by where the puck is, or by centre ice if there's none. It's
+  the home rod, goalie included, with the nearest slot among those whose sticks reach that place, or
+  among all if none does. The first handle wins a tie.
+- Home's goalie is its rod that gets nearest to the middle of its own goal mouth. For this and for your
+  rod, a slot is measured at every place where its player can stand, as reach is.
+- Each key starts one script movement in the next tick, so a rod that you lose finishes its movement.
+- Each rod has a target, at first 50. An arrow changes it by 10, within 0 to 100, and starts a slide to
+  it. If it can't change, nothing happens. Right and Down head for the end of the slot whose x + y is
+  greater, or its last point on a tie.
+- The game starts paused. A pause drops every key but Space, Q and Ctrl-C. A key that came just before
+  the pause acts in the first tick after it. One that came after the last tick isn't recorded.
+- Letters work in either case. Other keys do nothing, and that includes an arrow with Shift, and any
+  key with Alt or Ctrl but Ctrl-C.
+- After a pause, or a stall of over 0.1 s, the game goes on at its usual pace from where it was. It
+  does catch up after a shorter delay.
+- A signal to stop, or a terminal that closes, ends the game as Q does. So does Ctrl-C with `--keys`.
+- A recording's first line has all six settings as played, so its length is the ticks that were played.
+  Its movements are in the order pressed.
+- `--record` makes its file, empty, before the game, and exits with 2 if it's there already or can't be
+  made. It fills it when the game ends. A game that ends before its first tick has no recording, and
+  leaves no file. If the recording can't be written then, `live` says so and exits with 3.
+- In a file of keys, lines may come in any order, and those with one time act in the file's order. The
+  earliest `q` ends the game at its time. Keys at or after the end do nothing, but a mistake in one is
+  still refused.
