@@ -100,6 +100,17 @@ pub fn Slot.comes_within(self, distance: Int, point: Point) -> Bool {
   false
 }
 
+// Returns the square of the distance to the track's nearest point. It's exact too.
+pub fn Slot.squared_distance(self, point: Point) -> Int {
+  var least = Int.max_value()
+  for at in @track {
+    gap = at.minus(point)
+    least = min(least, gap.dot(gap))
+  }
+
+  least
+}
+
 // The player has slid at most 8 mm and spun at most 16°, and its `motion` says truly how far.
 pub spec fn is_one_tick_apart(before: Player, after: Player) -> Bool {
   after.motion.slide.abs() <= 8
