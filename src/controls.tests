@@ -1,6 +1,5 @@
 import random
 import ./geometry { millimetres, mm }
-import ./layout { Rod }
 import ./odd_tables
 
 fn home_team(lines: Str) -> Team { layout.parse("{lines}\nmachine a stick 10 slot 950,70").home }
@@ -62,4 +61,50 @@ test "on any table, your rod and the goalie are what a plain search finds" (seed
     expect your_rod(rods.home, at)
       == (plain_nearest(rods.home, at, true) else plain_nearest(rods.home, at, false))
   }
+}
+
+// Returns what each key starts while the first rod is yours.
+fn movements(table_text: Str, keys: [Key]) -> List<Text> {
+  rods = home_team(table_text)
+  var controls = Controls(rods)
+  keys.map(key => controls.press(key, rods, 0) else "nothing")
+}
+
+const wing_and_keeper =
+  "home wing stick 56 slot 400,60 600,60\nhome keeper stick 20 slot 152,212 152,300"
+
+test "the letters spin your rod, Left and Right slide it, and Up and Down slide the goalie" {
+  expect movements(wing_and_keeper, [:x, :z, :s, :a, :left, :down, :down, :right, :up]) == [
+    "wing spin 360",
+    "wing spin -360",
+    "wing spin 30 speed 2",
+    "wing spin -30 speed 2",
+    "wing slide 40",
+    "keeper slide 60",
+    "keeper slide 70",
+    "wing slide 50",
+    "keeper slide 60",
+  ]
+}
+
+test "an arrow does nothing at the end of a slot" {
+  (key, back, last, after) = each((Key.left, Key.right, 0, 10), (Key.right, Key.left, 100, 90))
+  expect movements(wing_and_keeper, [key, key, key, key, key, key, back])[4..]
+    == ["wing slide {last}", "nothing", "wing slide {after}"]
+}
+
+test "Right and Down head for the end whose x + y is greater, or the last point on a tie" {
+  (corners, target) = each(
+    ("300,300 401,200", 60),
+    ("401,200 300,300", 40),
+    ("300,300 399,200", 40),
+    ("300,300 400,200", 60),
+    ("400,200 300,300", 60),
+    ("300,300 700,400 299,300", 40),
+    ("300,300", 60),
+  )
+
+  // A goalie that's your rod too has only one target.
+  expect movements("home solo stick 10 slot {corners}", [:right, :up, :down, :left])
+    == ["solo slide {target}", "solo slide 50", "solo slide {target}", "solo slide 50"]
 }
