@@ -33,7 +33,7 @@ lost 22% against easy, and won 28% and lost 54% against medium.
 
 Most ticks of a simulation touch nothing, so vector code looks 16 ticks ahead and rules those out.
 It uses floats with room to spare, and every bounce is still worked out in fixed point.
-slow/season.sh plays the 151 games that the program is timed on, in about 6 s and 1 MB.
+slow/season.sh plays the 151 games that the program is timed on, in about 6 s and 3 MB.
 
 ## A table
 

@@ -72,6 +72,11 @@ pub fn Game.new(take layout: Layout, take script: Script, skill: Skill, seed: In
   Game { layout, lineup, referee: Referee(seed), machine, script }
 }
 
+// Starts a home rod's movement in the next tick, and returns its line of the script.
+pub fn Game.add_movement(edit self, movement: Str) -> Text {
+  @script.append(movement, @layout.home)
+}
+
 pub fn Game.run_tick(edit self) -> Tick {
   // Of any three of the machine's rods, at least one stands still.
   claim every a in 0..@lineup.machine.size {

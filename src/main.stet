@@ -1,11 +1,15 @@
 // The command line. This is the only module that reads files or prints.
 import cli
 import io
+import sockets
 import system
+import tasks
 import ./game { Game, Limits }
 import ./ice_map
+import ./key_file { KeyFile }
 import ./layout { Layout }
 import ./lines { FileError }
+import ./live { LiveGame }
 import ./machine { Machine }
 import ./puck { ticks_per_second }
 import ./replay { Commentator, Remark }
@@ -15,12 +19,16 @@ import ./skill { Budget, Level, Skill }
 
 const ticks_per_frame = 3
 
+// After a signal to stop, a live game has this long to save its recording.
+const grace = 5s
+
 // Table hockey against a machine that has only two hands.
 data Options { command: Command }
 
 type Command =
-  | map(table_file: cli.File)                                // show the ice that nobody can reach
+  | map(table_file: cli.File)  // show the ice that nobody can reach
   | play(table_file: cli.File, script_file: cli.File, Play)  // play a script against the machine
+  | live(table_file: cli.File, Live)  // play against the machine from the keyboard
 
 type Wait = Duration where it >= 0s, "can't be negative"
 type Span = Duration where it > 0s, "has to be more than 0s"
@@ -36,14 +44,31 @@ data Play {
   watch: Bool,           // show the game on the terminal as it's played
 } where not (ticks and watch), "--ticks and --watch can't be used together"
 
+// The first six are Play's, since cli can't share fields between two commands.
+data Live {
+  level: Level = :easy,  // how good the machine is
+  reaction: Wait?,       // its reaction time, in place of the level's
+  hand_time: Span?,      // how long its hand takes from one rod to the next
+  budget: Budget?,       // how many steps it may plan in a tick
+  length: Span = 120s,   // how long the game lasts
+  seed: Int = 1,         // chooses how the face-offs fall
+  record: cli.File?,     // save the game in this new file, as a script
+  keys: cli.File,        // take the keys from this file, and print the recording
+}
+
 Options is cli.Cli { command as "COMMAND" }
 Play is cli.Cli { level as "--level" }
+Live is cli.Cli { level as "--level" }
 
 // Every tick is played with the reaction time, hand time and budget that the command line asked
 // for.
 claim before Game.run_tick(game) {
   any cli.read<Options>(_, _, _, _, _) returned options {
-    options.command is :play(_, _, asked) and are_as_asked(game.limits(), asked)
+    match options.command {
+      :map(_) => false
+      :play(_, _, asked) => are_as_asked(game.limits(), asked)
+      :live(_, asked) => are_as_asked(game.limits(), asked.for_play())
+    }
   }
 }
 
@@ -93,6 +118,20 @@ fn Play.skill(self) -> Skill {
   }
 }
 
+// Returns the options that set up the same game in `play`.
+fn Live.for_play(self) -> Play {
+  Play {
+    level: @level,
+    reaction: @reaction,
+    hand_time: @hand_time,
+    budget: @budget,
+    length: @length,
+    seed: @seed,
+    ticks: false,
+    watch: false,
+  }
+}
+
 fn show_map(rods: Layout) { io.with_stdout(add => add(ice_map.draw(rods))) }
 
 fn play(table_file: cli.File, script_file: cli.File, options: Play) {
@@ -119,10 +158,52 @@ fn watch(edit game: Game, ticks: Int) {
     if commentator.remark(game, tick) is some(latest) { remark = latest }
     if played == ticks { remark = replay.final_remark(game.referee.score) }
     if played % ticks_per_frame == 0 or played == ticks {
-      // `tasks.sleep` would link the runtime for tasks, which more than doubles the memory in use.
       _ = Timer.sleep(began + 1s * played / ticks_per_second - Clock.monotonic())
       io.write_stdout(display.frame(game, tick, remark, terminal_size().0))
     }
+  }
+}
+
+fn play_live(table_file: cli.File, options: Live) {
+  var game =
+    LiveGame(load_layout(table_file), options.level, options.for_play().skill(), options.seed)
+  keys = load(options.keys, text => key_file.parse(text))
+  record = options.record?.path()
+  _ = sockets.until_signal([:int, :term, :hup, :quit], grace, () => {
+    if record is some(path) {
+      _ = io.create_new(path, none) catch e { fail BadInput { message: "{e.unquoted()}" } }
+    }
+
+    play_keys(edit game, keys, to_ticks(options.length))
+    as_cleanup(() => finish(game.recording(), record))
+  })
+}
+
+fn play_keys(edit game: LiveGame, take keys: KeyFile, ticks: Int) {
+  for tick in 0..min(ticks, keys.quit_tick else ticks) {
+    _ = game.run_tick(keys.keys_due(tick))
+    if tick % ticks_per_second == 0 and not tasks.yield_now() { return }
+  }
+}
+
+// A file that can't be saved doesn't stop the printing, nor the other way round.
+fn finish(recording: Text?, record: Path?) {
+  if record is some(path) {
+    keep(recording, path) catch e {
+      io.write_stdout(recording else "") catch _ {}
+      fail e
+    }
+  }
+
+  io.write_stdout(recording else "")
+}
+
+// The file was made before the game, and is still empty.
+fn keep(recording: Text?, path: Path) {
+  text = recording else return io.remove(path)
+  io.save(path, text) catch e {
+    io.remove(path) catch _ {}  // `e` is the failure to report.
+    fail e
   }
 }
 
@@ -130,6 +211,7 @@ fn run(command: Command) {
   match command {
     :map(table_file) => show_map(load_layout(table_file))
     :play(table_file, script_file, options) => play(table_file, script_file, options)
+    :live(table_file, options) => play_live(table_file, options)
   }
 }
 

@@ -35,6 +35,10 @@ pub type Script {
   next_cue: Size = 0,
 }
 
+pub fn empty(rods: [Rod]) -> Script {
+  Script { cues: [], period: none, progress: List.filled(rods.size, Progress {}) }
+}
+
 pub fn parse(text: Str, rods: [Rod]) -> Script {
   var cues = List<Cue>(), period: Int? = none
   lines.each_line(text, words => {
@@ -85,7 +89,7 @@ fn parse_movement(verb: Str, amount: Str, rod: Rod) -> Movement {
   }
 }
 
-fn parse_time(word: Str) -> Int {
+pub fn parse_time(word: Str) -> Int {
   to_ticks(word)
     else fail Mistake { message: "expected seconds with up to two decimal places, not '{word}'" }
 }
@@ -98,6 +102,17 @@ fn to_ticks(word: Str) -> Int? {
   seconds = try Int.of(try whole.parse_digits(10))
   hundredths = Int(try places.parse_digits(10)) * if places.size == 1 { 10 } else { 1 }
   (try seconds.checked_mul(ticks_per_second)).checked_add(hundredths)
+}
+
+// Adds a movement, such as "centre slide 80", that starts in the next tick. It's for a script
+// that's written as it's played, and reads the line as `parse` would. Returns that line.
+pub fn Script.append(edit self, movement: Str, rods: [Rod]) -> Text {
+  require @period is none
+
+  line = "{@tick / ticks_per_second}.{(@tick % ticks_per_second).zero_pad(2)} {movement}"
+  cue = parse_cue(line.words().list(), rods) catch _ { panic("the program wrote this line") }
+  @cues.push(cue)
+  line
 }
 
 // Moves the home players through the next tick.

@@ -1,0 +1,54 @@
+// A game whose home side is played by keys. They write its script as it goes, and that script is
+// the recording, so `play` can play the same game again.
+import ./controls { Controls, Key }
+import ./game { Game, Tick }
+import ./layout { Layout }
+import ./puck { ticks_per_second }
+import ./replay
+import ./script
+import ./skill { Level, Skill }
+
+pub type LiveGame {
+  pub readonly game: Game,
+  level: Level,
+  seed: Int,
+  controls: Controls,
+  movements: Text = "",
+}
+
+// The skill is the level's, apart from what the options can change.
+pub fn LiveGame.new(layout: Layout, level: Level, skill: Skill, seed: Int) -> LiveGame {
+  game = Game(layout, script.empty(layout.home), skill, seed)
+  LiveGame { game, level, seed, controls: Controls(layout.home) }
+}
+
+// Returns the rod that the keys will work in the next tick.
+pub fn LiveGame.your_rod(self) -> Size {
+  controls.your_rod(@game.layout.home, @game.referee.puck?.at)
+}
+
+// Plays a tick, with the keys that were pressed since the last one.
+pub fn LiveGame.run_tick(edit self, keys: [Key]) -> Tick {
+  if not keys.is_empty() {
+    yours = @your_rod()
+    for key in keys {
+      movement = @controls.press(key, @game.layout.home, yours) else continue
+      @movements.add("{@game.add_movement(movement)}\n")
+    }
+  }
+
+  @game.run_tick()
+}
+
+// Returns the game so far as a script. There's none before the first tick, since `play` has no game
+// that short.
+pub fn LiveGame.recording(self) -> Text? {
+  if @game.ticks_played == 0 { return none }
+  machine = @game.machine
+  "# --level {@level.name} --reaction {in_ms(machine.reflex.ticks)}"
+    + " --hand-time {in_ms(machine.hands.travel)} --budget {machine.planner.budget}"
+    + " --seed {@seed} --length {in_ms(@game.ticks_played)}\n"
+    + "{@movements}# {replay.final_remark(@game.referee.score).in_full()}\n"
+}
+
+fn in_ms(ticks: Int) -> Text { "{ticks * 1000 / ticks_per_second}ms" }

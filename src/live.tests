@@ -1,0 +1,60 @@
+import random
+import ./odd_tables
+
+fn easy_game(table_text: Str) -> LiveGame {
+  LiveGame(layout.parse(table_text), :easy, Level.easy.skill, 1)
+}
+
+test "a recording has the settings, each movement in the order pressed, and the score" {
+  var live = easy_game("both centre stick 56 slot 470,270 800,236")
+  expect live.recording() is none
+  for tick in 0..150 {
+    _ = live.run_tick(if tick == 20 { [:left] } else if tick == 105 { [:x, :a] } else { [] })
+  }
+
+  expect live.recording() == """
+    # --level easy --reaction 800ms --hand-time 400ms --budget 20 --seed 1 --length 1500ms
+    0.20 centre slide 40
+    1.05 centre spin 360
+    1.05 centre spin -30 speed 2
+    # Final score: home 0, machine 0
+
+    """
+}
+
+// The rods tie for centre ice, and with this seed the puck skids toward the upper one.
+test "a rod that you lose finishes its movement" {
+  var live = easy_game("""
+    home lower stick 10 slot 512,356
+    home upper stick 10 slot 512,156
+    machine far stick 10 slot 950,70
+    """)
+
+  for _ in 0..99 { _ = live.run_tick([]) }
+  expect live.your_rod() == 0
+  _ = live.run_tick([:s])
+  for _ in 0..3 { _ = live.run_tick([]) }
+  expect live.your_rod() == 1 and live.game.lineup.home[0].angle == 16
+  for _ in 0..20 { _ = live.run_tick([]) }
+  expect live.game.lineup.home.map(player => Int(player.angle)) == [30, 0]
+}
+
+test "on any table, the recording's script plays the same game, tick for tick" (
+  seed: u32,
+  level: Level,
+) {
+  var rng = random.new(seed)
+  rods = layout.parse(odd_tables.any_table(edit rng))
+  skill = Skill { ..level.skill, budget: 20 }
+  var live = LiveGame(rods, level, skill, seed)
+  played = List.filled_by(rng.between(1, 400), _ => {
+    keys = List.filled_by(max(rng.between(-12, 3), 0), _ => Key.all[rng.below(Key.all.size)])
+    (live.run_tick(keys), copy live.game.lineup, live.game.referee.puck)
+  })
+
+  recording = live.recording() else panic("a tick was played")
+  var again = Game(rods, script.parse(recording, rods.home), skill, seed)
+  for (tick, lineup, puck) in played {
+    expect again.run_tick() == tick and again.lineup == lineup and again.referee.puck == puck
+  }
+}
