@@ -11,10 +11,12 @@ import ./survey { Square }
 
 pub const clear = "\u{1b}[2J"
 
-// The rows of text around the rink, and one for the cursor.
+// The rows of text around the rink, and one for the cursor or the keys.
 const text_rows = 4
 const narrowest = 32
 const widest = 160
+
+const keys_line = "Left/Right slide  Up/Down goalie  Z/X spin  A/S turn  Space play/pause  Q quit"
 
 // The codes are from the terminal's palette of 256 colours.
 table Colour  | code: Int {
@@ -25,12 +27,16 @@ table Colour  | code: Int {
   groove      | 252
   net         | 245
   home        | 28
+  yours       | 201
   machine     | 68
   held        | 196
   puck        | 16
 }
 
 type Picture { width: Int, pixels: List<Colour> }
+
+// What a live game's screen shows as well.
+pub data Seat { your_rod: Size, is_paused: Bool }
 
 pub type Screen { background: Picture }
 
@@ -63,7 +69,14 @@ fn paint(at: Point, pixel_size: Int) -> Colour {
 }
 
 // Returns what to print to draw the game over the last frame, on a terminal that's now this wide.
-pub fn Screen.frame(self, game: Game, tick: Tick, remark: Remark, columns: Int) -> Text {
+pub fn Screen.frame(
+  self,
+  game: Game,
+  tick: Tick,
+  remark: Remark,
+  columns: Int,
+  seat: Seat? = none,
+) -> Text {
   var picture = copy @background
   for index, player in game.lineup.home { picture.player(game.layout.home[index], player, :home) }
   for index, player in game.lineup.machine {
@@ -71,19 +84,40 @@ pub fn Screen.frame(self, game: Game, tick: Tick, remark: Remark, columns: Int) 
     picture.player(game.layout.machine[index], player, if is_held { :held } else { :machine })
   }
 
+  // No other player ever hides yours.
+  if seat?.your_rod is some(rod) {
+    picture.player(game.layout.home[rod], game.lineup.home[rod], :yours)
+  }
+
   if game.referee.puck is some(puck) { picture.disc(puck.at, rink.puck_radius, :puck) }
 
   room = max(columns, narrowest) - 1
   var text = "\u{1b}[H"
-  add_line(edit text, top_line(game), room)
+  if seat is some(yours) {
+    add_seat_line(edit text, game, yours, room)
+  } else {
+    add_line(edit text, top_line(game), room)
+  }
+
   picture.add_to(edit text)
   add_line(edit text, hands_line(game, tick.action), room)
   add_line(edit text, remark_line(remark, room), room)
+
+  // The keys may be on the terminal's last row, where a line end would scroll it.
+  if seat is not none { text.add(fitted(keys_line, room)) }
   text
 }
 
-fn add_line(edit text: Text, line: Str, room: Int) {
-  text.add("{unicode.truncate(line, room, "...")}\u{1b}[K\n")
+fn fitted(line: Str, room: Int) -> Text { "{unicode.truncate(line, room, "...")}\u{1b}[K" }
+
+fn add_line(edit text: Text, line: Str, room: Int) { text.add("{fitted(line, room)}\n") }
+
+// The colour goes in once the line has been fitted, since it takes no columns.
+fn add_seat_line(edit text: Text, game: Game, seat: Seat, room: Int) {
+  state = if seat.is_paused { "  PAUSED" } else { "" }
+  line = "{top_line(game)}{state}  your rod: {game.layout.home[seat.your_rod].name}"
+  text.add(fitted(line, room).replace("your rod: ", "your rod: \u{1b}[38;5;{Colour.yours.code}m"))
+  text.add("\u{1b}[0m\n")
 }
 
 fn top_line(game: Game) -> Text {

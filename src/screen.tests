@@ -15,7 +15,8 @@ const silence = Remark { words: "" }
 // A frame as a terminal would show it. Each pixel is a letter for its colour.
 data Shown { top: Text, pixels: List<Text>, hands: Text, remark: Text }
 
-// In the terminal's palette, 28 is green, 68 is blue, 196 is red, 222 is yellow and 16 is black.
+// In the terminal's palette, 28 is green, 201 is magenta, 68 is blue, 196 is red, 222 is yellow and
+// 16 is black.
 table letter_for(code: Str) -> Str {
   "238" => " "
   "231" => "."
@@ -24,6 +25,7 @@ table letter_for(code: Str) -> Str {
   "252" => "-"
   "245" => "="
   "28"  => "G"
+  "201" => "M"
   "68"  => "B"
   "196" => "R"
   "16"  => "@"
@@ -248,6 +250,45 @@ test "on any table, ice that's out of reach is yellow, unless a slot or a player
       expect "y-GB".has(shown.at(at))
     }
   }
+}
+
+// Returns a live frame without its colour for the name, and without its keys, and then those keys.
+fn read_live_frame(frame: Str) -> (Shown, Text) {
+  (above, some(keys)) = frame.cut_last('\n') else panic("a frame has several lines")
+  plain = above.replace("your rod: \u{1b}[38;5;201m", "your rod: ").replace("[K\u{1b}[0m", "[K")
+  (read_frame(plain), words_of(keys))
+}
+
+test "a live frame has the keys, and your rod by name and in its own colour, in 80 by 24" {
+  (your_rod, is_paused, top, colours) =
+    each((0, true, "PAUSED  your rod: goalie", "MG"), (1, false, "your rod: wing", "GM"))
+
+  game = new_game(two_rods, "", 1)
+  frame = Screen(game.layout, 80, 24)
+    .frame(game, holding(none), silence, 80, Seat { your_rod, is_paused })
+  (shown, keys) = read_live_frame(frame)
+  expect frame.count("\n") == 23 and shown.pixels[0].size == 80
+  expect shown.top == "0:00.00  home 0, machine 0  {top}"
+    and frame.contains("your rod: \u{1b}[38;5;201m")
+  expect keys == "Left/Right slide  Up/Down goalie  Z/X spin  A/S turn  Space play/pause  Q quit"
+  expect [shown.at(geometry.millimetres(152, 256)), shown.at(geometry.millimetres(650, 100))]
+    == colours.bytes
+}
+
+test "on any terminal, a live frame fits, and your rod shows though others stand on it" (
+  seed: u32,
+  columns: Columns,
+  rows: Rows,
+) {
+  var rng = random.new(seed)
+  name = List.filled_by(rng.between(1, 50), _ => letters[rng.below(letters.size)]).join("")
+  game = new_game("both {name} stick 40 slot 512,256\nhome twin stick 40 slot 512,256", "", 1)
+  seat = Seat { your_rod: 0, is_paused: true }
+  frame = Screen(game.layout, columns, rows).frame(game, holding(none), silence, columns, seat)
+  (shown, keys) = read_live_frame(frame)
+  expect frame.count("\n") < rows and shown.at(rink.centre) == 'M'
+  expect_fitted(shown.top, "0:00.00  home 0, machine 0  PAUSED  your rod: {name}", columns - 1)
+  expect_fitted(keys, keys_line, columns - 1)
 }
 
 const opening = """
