@@ -4,6 +4,7 @@ import io
 import sockets
 import system
 import tasks
+import terminal
 import ./game { Game, Limits }
 import ./ice_map
 import ./key_file { KeyFile }
@@ -15,6 +16,7 @@ import ./puck { ticks_per_second }
 import ./replay { Commentator, Remark }
 import ./screen { Screen }
 import ./script
+import ./session { Session }
 import ./skill { Budget, Level, Skill }
 
 const ticks_per_frame = 3
@@ -53,7 +55,7 @@ data Live {
   length: Span = 120s,   // how long the game lasts
   seed: Int = 1,         // chooses how the face-offs fall
   record: cli.File?,     // save the game in this new file, as a script
-  keys: cli.File,        // take the keys from this file, and print the recording
+  keys: cli.File?,       // take the keys from this file, and print the recording
 }
 
 Options is cli.Cli { command as "COMMAND" }
@@ -167,15 +169,24 @@ fn watch(edit game: Game, ticks: Int) {
 fn play_live(table_file: cli.File, options: Live) {
   var game =
     LiveGame(load_layout(table_file), options.level, options.for_play().skill(), options.seed)
-  keys = load(options.keys, text => key_file.parse(text))
-  record = options.record?.path()
+  keys = options.keys.map(file => load(file, text => key_file.parse(text)))
+  if keys is none and not (Terminal.is_terminal(:input) and Terminal.is_terminal(:output)) {
+    fail BadInput { message: "live needs a terminal for its input and output, or else --keys" }
+  }
+
+  (record, ticks) = (options.record?.path(), to_ticks(options.length))
   _ = sockets.until_signal([:int, :term, :hup, :quit], grace, () => {
     if record is some(path) {
       _ = io.create_new(path, none) catch e { fail BadInput { message: "{e.unquoted()}" } }
     }
 
-    play_keys(edit game, keys, to_ticks(options.length))
-    as_cleanup(() => finish(game.recording(), record))
+    if keys is some(file) {
+      play_keys(edit game, file, ticks)
+    } else {
+      play_at_terminal(edit game, ticks)
+    }
+
+    as_cleanup(() => finish(game, record, keys is none))
   })
 }
 
@@ -186,16 +197,49 @@ fn play_keys(edit game: LiveGame, take keys: KeyFile, ticks: Int) {
   }
 }
 
+// A terminal that fails ends the game as Q does, so that it's still saved.
+fn play_at_terminal(edit live: LiveGame, ticks: Int) {
+  _ = terminal.full_screen(grace, window => play_in(window, edit live, ticks)) catch e {
+    if not tasks.is_canceled() { Log.line("rodhockey: the terminal failed: {e}") }
+  }
+}
+
+fn play_in(window: terminal.Screen, edit live: LiveGame, ticks: Int) {
+  (columns, rows) = window.size()
+  display = Screen(live.game.layout, columns, rows)
+  var session = Session(live.game, display, Clock.monotonic())
+  var drawn: (Int, Bool)? = none
+  while live.game.ticks_played < ticks and not session.has_quit {
+    due = (live.game.ticks_played / ticks_per_frame, session.pace.is_paused())
+    if drawn is none { io.write_stdout(screen.clear) }
+    if drawn != due { io.write_stdout(session.frame(live, window.size().0)) }
+    (input, is_resized) = tasks.limit_waits(session.time_to_wait(Clock.monotonic()), () => {
+      tasks.race(() => Stdin.read(4096), () => window.wait_for_resize())
+    })
+
+    if input is :closed | :failed(_) or tasks.is_canceled() { return }
+    drawn = if is_resized { none } else { due }
+    session.advance(edit live, if input is :ok(typed) { typed } else { [] }, Clock.monotonic())
+  }
+}
+
 // A file that can't be saved doesn't stop the printing, nor the other way round.
-fn finish(recording: Text?, record: Path?) {
+fn finish(live: LiveGame, record: Path?, is_at_terminal: Bool) {
   if record is some(path) {
-    keep(recording, path) catch e {
-      io.write_stdout(recording else "") catch _ {}
+    keep(live.recording(), path) catch e {
+      print_ending(live, is_at_terminal) catch _ {}  // `e` is the failure to report.
       fail e
     }
   }
 
-  io.write_stdout(recording else "")
+  print_ending(live, is_at_terminal)
+}
+
+fn print_ending(live: LiveGame, is_at_terminal: Bool) {
+  if not is_at_terminal { return io.write_stdout(live.recording() else "") }
+
+  // If the terminal has been closed, there's nobody to tell.
+  io.write_stdout("{replay.final_remark(live.game.referee.score).in_full()}\n") catch _ {}
 }
 
 // The file was made before the game, and is still empty.

@@ -1,5 +1,9 @@
 // These tests run the real main on a simulated machine.
-import server/scenarios { CommandResult, read_file, run_command, start_command, write_file }
+import tasks
+import extra/tui
+import server/scenarios {
+  HostProcess, main_host, CommandResult, read_file, run_command, start_command, write_file,
+}
 
 const classic: [u8] = embed "../tables/classic.txt"
 const beginner: [u8] = embed "../scripts/beginner.txt"
@@ -500,6 +504,143 @@ test "of two games that are given one file at once, just one is played" with sce
     )
     expect games.map(game => game.wait_for_exit(1m) else -1).sorted() == [0, 2]
     expect read_file("game") == games[0].stdout() + games[1].stdout()
+  })
+}
+
+fn screen_of(process: HostProcess) -> Text {
+  var pane = tui.Pane.new(80, 24, 0)
+  _ = pane.push(process.terminal_output().bytes)
+  pane.frame(0).text()
+}
+
+// Returns once the game is showing, paused.
+fn start_live(options: Str) -> HostProcess {
+  process = start_command("live {options}", has_terminal: true)
+  _ = tasks.sleep(1s)
+  process
+}
+
+// Types the keys, and then lets some time go by.
+fn press(process: HostProcess, keys: Str, time: Duration) {
+  process.type_text(keys)
+  _ = tasks.sleep(time)
+}
+
+fn recorded() -> List<Text> {
+  (read_file("game") else panic("there's a recording")).lines().map(line => "{line}")
+}
+
+test "live needs a terminal for both its input and its output" with scenarios {
+  with_tool(() => {
+    expect run_command("live small --record game")
+      == refusal("live needs a terminal for its input and output, or else --keys")
+    piped_in = start_command("live small --record game", piped_input: " ".bytes, has_terminal: true)
+    piped_out =
+      start_command("live small --record game", has_piped_output: true, has_terminal: true)
+    expect piped_in.wait_for_exit(1m) == 2 and piped_out.wait_for_exit(1m) == 2
+    expect read_file("game") is none
+  })
+}
+
+test "a live game starts paused, fills 80 by 24, and runs in real time to its end" with scenarios {
+  with_tool(() => {
+    process = start_live("small --length 1.5s --reaction 1h")
+    rows = screen_of(process).lines().map(line => "{line}")
+    expect rows.size == 24 and rows[0] == "0:00.00  home 0, machine 0  PAUSED  your rod: centre"
+    expect rows[1..21].all(row => row == "▀".repeat(80))
+    expect rows[22] == "Press Space to start" and rows[23].ends_with("Q quit")
+
+    press(process, " ", 1215ms)
+    expect screen_of(process).starts_with("0:01.20  home 0, machine 0  your rod: centre\n")
+    expect screen_of(process).lines()[22] == "0:01.00  face-off"
+    expect process.wait_for_exit(280ms) is none and process.wait_for_exit(20ms) == 0
+    expect screen_of(process).trim() == "Final score: home 0, machine 0"
+  })
+}
+
+test "a key acts in the next tick, and a pause drops the keys that are pressed in it"
+    with scenarios {
+  with_tool(() => {
+    process = start_live("small --record game")
+    press(process, "z ", 205ms)
+    press(process, "\u{1b}[DbX", 100ms)
+    press(process, "s a\u{1b}[D", 3s)
+    expect screen_of(process).starts_with("0:00.30  home 0, machine 0  PAUSED")
+    press(process, " ", 105ms)
+    press(process, "\u{1b}[D", 100ms)
+    press(process, "xq", 0s)
+    expect process.wait_for_exit(1s) == 0
+    expect recorded() == [
+      "# --level easy --reaction 800ms --hand-time 400ms --budget 20 --seed 1 --length 500ms",
+      "0.20 centre slide 40",
+      "0.20 centre spin 360",
+      "0.30 centre spin 30 speed 2",
+      "0.40 centre slide 30",
+      "# Final score: home 0, machine 0",
+    ]
+  })
+}
+
+test "a live game doesn't rush after a stall" with scenarios {
+  stall = each(110ms, 5s)
+  with_tool(() => {
+    process = start_live("small --record game")
+    press(process, " ", 205ms)
+    main_host().pause(stall)
+    _ = tasks.sleep(stall + 95ms)
+    press(process, "q", 0s)
+    expect process.wait_for_exit(1s) == 0 and recorded()[0].ends_with("--length 300ms")
+  })
+}
+
+test "however a live game ends, it's saved, and the screen gives way to the score" with scenarios {
+  ending = each("q", "Q", "\u{3}", "int", "term", "hup", "quit", "close")
+  (keys, has_begun) = each(("x", false), (" x", true))
+  is_paused = has_begun and each(false, true)
+  with_tool(() => {
+    process = start_live("small --record game")
+    press(process, keys, 105ms)
+    if is_paused { press(process, " ", 1s) }
+    match ending {
+      "int" => process.signal(:int)
+      "term" => process.signal(:term)
+      "hup" => process.signal(:hup)
+      "quit" => process.signal(:quit)
+      "close" => process.close_input()
+      else => process.type_text(ending)
+    }
+
+    expect process.wait_for_exit(1s) == 0
+    expect screen_of(process).trim() == "Final score: home 0, machine 0"
+    recording = """
+      # --level easy --reaction 800ms --hand-time 400ms --budget 20 --seed 1 --length 100ms
+      0.00 centre spin 360
+      # Final score: home 0, machine 0
+
+      """
+
+    expect read_file("game") == if has_begun { recording } else { none }
+  })
+}
+
+test "a recording that can't be written is reported, after the score" with scenarios {
+  with_tool(() => {
+    process = start_live("small --length 100ms --record game")
+    scenarios.set_disk_fault(:full)
+    press(process, " ", 0s)
+    expect process.wait_for_exit(1s) == 3 and read_file("game") is none
+    expect screen_of(process)
+      .starts_with("Final score: home 0, machine 0\nrodhockey: the output is incomplete")
+  })
+}
+
+test "a paused game's text follows a terminal that's resized" with scenarios {
+  with_tool(() => {
+    process = start_live("small")
+    process.resize(40, 24)
+    press(process, "", 1s)
+    expect process.terminal_output().ends_with("Left/Right slide  Up/Down goalie  Z/...\u{1b}[K")
+    press(process, "q", 1s)
   })
 }
 
