@@ -17,9 +17,9 @@ pub type LiveGame {
 }
 
 // The skill is the level's, apart from what the options can change.
-pub fn LiveGame.new(layout: Layout, level: Level, skill: Skill, seed: Int) -> LiveGame {
-  game = Game(layout, script.empty(layout.home), skill, seed)
-  LiveGame { game, level, seed, controls: Controls(layout.home) }
+pub fn LiveGame.new(take layout: Layout, level: Level, skill: Skill, seed: Int) -> LiveGame {
+  (moves, keys) = (script.empty(layout.home), Controls(layout.home))
+  LiveGame { game: Game(layout, moves, skill, seed), level, seed, controls: keys }
 }
 
 // Returns the rod that the keys will work in the next tick.

@@ -1,8 +1,13 @@
 import random
+import ./geometry { Point, mm }
 import ./odd_tables
+import ./referee { Score }
+import ./rink
 
-fn easy_game(table_text: Str) -> LiveGame {
-  LiveGame(layout.parse(table_text), :easy, Level.easy.skill, 1)
+const classic: [u8] = embed "../tables/classic.txt"
+
+fn easy_game(table_text: Str, seed: Int = 1) -> LiveGame {
+  LiveGame(layout.parse(table_text), :easy, Level.easy.skill, seed)
 }
 
 test "a recording has the settings, each movement in the order pressed, and the score" {
@@ -57,4 +62,46 @@ test "on any table, the recording's script plays the same game, tick for tick" (
   for (tick, lineup, puck) in played {
     expect again.run_tick() == tick and again.lineup == lineup and again.referee.puck == puck
   }
+}
+
+// What a child takes in from the screen: the puck or centre ice, and the rod that it gave her.
+data Glance { puck: Point, rod: Size }
+
+fn LiveGame.glance(self) -> Glance {
+  Glance { puck: @game.referee.puck?.at else rink.centre, rod: @your_rod() }
+}
+
+// She slides toward the puck, and once she's level with it, swings at it toward the other end.
+fn Glance.key(self, game: Game) -> Key {
+  slot = game.layout.home[@rod].slot
+  (at, wanted) = (slot.track[game.lineup.home[@rod].position], slot.track[slot.nearest(@puck)])
+  if at.is_within(40 * mm, wanted) {
+    return if @puck.y < at.y { :x } else { :z }
+  }
+
+  if wanted.x + wanted.y > at.x + at.y { :right } else { :left }
+}
+
+// She presses a key every 0.2 s, going by a glance that's 0.4 s old. She knows where she has put
+// her own players.
+fn child_against_easy(seed: Int) -> Score {
+  var live = easy_game(classic.utf8_lossy(), seed), glances = Deque<Glance>()
+  for _ in 0..120 * 5 {
+    glances.push_back(live.glance())
+    var keys = List<Key>()
+    if glances.size > 2 and glances.pop_front() is some(seen) { keys.push(seen.key(live.game)) }
+
+    _ = live.run_tick(keys)
+    for _ in 1..20 { _ = live.run_tick([]) }
+  }
+
+  live.game.referee.score
+}
+
+test "a child who's 0.4 s behind, at five keys a second, beats easy more often than she loses" {
+  set_time_limit(120s)
+  scores = List.filled_by(200, seed => child_against_easy(seed))
+  wins = scores.count(score => score.home > score.machine)
+  losses = scores.count(score => score.home < score.machine)
+  expect wins > losses
 }
