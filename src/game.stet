@@ -74,6 +74,8 @@ pub fn Game.new(take layout: Layout, take script: Script, skill: Skill, seed: In
 
 // Starts a home rod's movement in the next tick, and returns its line of the script.
 pub fn Game.add_movement(edit self, movement: Str) -> Text {
+  claim identical(self, Game { ..old self, script: @script })
+
   @script.append(movement, @layout.home)
 }
 

@@ -29,6 +29,10 @@ pub fn LiveGame.your_rod(self) -> Size {
 
 // Plays a tick, with the keys that were pressed since the last one.
 pub fn LiveGame.run_tick(edit self, keys: [Key]) -> Tick {
+  // The machine gets one turn for each tick of the game's clock, whatever is pressed.
+  claim Game.run_tick.calls.size == 1 and @game.ticks_played == old @game.ticks_played + 1
+  claim @game.limits() == (old self).game.limits()
+
   if not keys.is_empty() {
     yours = @your_rod()
     for key in keys {

@@ -77,6 +77,11 @@ claim before Game.run_tick(game) {
 // The machine has no other way to think or to act.
 claim never uses Machine.act except [Game.run_tick]
 
+// It only ever fills or removes a file that it has made itself, under a name that was free.
+claim before io.save(path, _, _) { io.create_new(path, _) returned _ }
+claim before io.remove(path, _) { io.create_new(path, _) returned _ }
+claim never uses files except [files.read, io.create_new, io.save, io.remove]
+
 spec fn are_as_asked(limits: Limits, asked: Play) -> Bool {
   usual = asked.level.skill
   is_ticks_of(limits.reaction, asked.reaction, usual.reaction)
@@ -122,6 +127,9 @@ fn Play.skill(self) -> Skill {
 
 // Returns the options that set up the same game in `play`.
 fn Live.for_play(self) -> Play {
+  claim result.level == @level and result.budget == @budget
+  claim result.reaction == @reaction and result.hand_time == @hand_time
+
   Play {
     level: @level,
     reaction: @reaction,

@@ -25,6 +25,11 @@ pub fn Pace.time_to_tick(self, now: MonotonicTime) -> Duration? {
 
 // Returns whether a tick is due, and if so, counts it as played.
 pub fn Pace.take_tick(edit self, now: MonotonicTime) -> Bool {
+  claim result == (old @last_due is some(due) and now - due >= 10ms)
+
+  // After a stall, the next tick is a whole tick's time away.
+  claim if old @last_due is some(due) and now - due > 100ms { @last_due == now }
+
   last = @last_due else return false
   if now - last < tick_time { return false }
   @last_due = if now - last > longest_delay { now } else { last + tick_time }

@@ -35,6 +35,10 @@ pub fn Session.time_to_wait(self, now: MonotonicTime) -> Duration {
 
 // Takes what has been typed, if anything, and then plays a tick if one is due.
 pub fn Session.advance(edit self, edit live: LiveGame, typed: [u8], now: MonotonicTime) {
+  // However long it has been, the machine gets at most one turn, and none in a pause.
+  claim Game.run_tick.calls.size == live.game.ticks_played - old live.game.ticks_played <= 1
+  claim if @pace.is_paused() { identical(live, old live) }
+
   for press in @keyboard.hear(typed, now) {
     match press {
       :move(key) => if not @pace.is_paused() { @keys.push(key) }
