@@ -1,7 +1,9 @@
 # Notes
 
 ## Open questions
-None.
+- Is rule 12's child 0.4 s behind only the puck, or behind her own players too? It's taken as the puck
+  and the rod that it gives her. A simple child who's late on both loses to easy a little more often
+  than she wins, and README.md has the numbers. Changing that would take other keys or an easier machine.
 
 ## Rules that must always hold
 1. The machine never moves more than two rods at once.
@@ -53,7 +55,7 @@ None.
   unreachable ice. A pass or a shot in the replay is what it meant, and may not come off. If it
   changes its mind in mid-swing and meets the puck again, the replay has both. A tick with a whistle
   has only the whistle.
-- In `--watch`, a line of text may use one column less than the terminal has, or than the rink has on
+- In `--watch` and `live`, a line of text may use one column less than the terminal has, or than the rink has on
   a terminal of under 32. A remark that's too long first loses its closing score, even "Final score",
   since the top line has it. Any line that's still too long is cut to fit, and ends in `...`. A wide
   character counts as two columns. The text follows a terminal that's resized, but the rink keeps
@@ -84,7 +86,8 @@ None.
   Its movements are in the order pressed.
 - `--record` makes its file, empty, before the game, and exits with 2 if it's there already or can't be
   made. It fills it when the game ends. A game that ends before its first tick has no recording, and
-  leaves no file. If the recording can't be written then, `live` says so and exits with 3.
+  leaves no file. If the recording can't be written then, `live` says so and exits with 3. A
+  program that's killed outright leaves the file empty.
 - In a file of keys, lines may come in any order, and those with one time act in the file's order. The
   earliest `q` ends the game at its time. Keys at or after the end do nothing, but a mistake in one is
   still refused.

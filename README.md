@@ -1,13 +1,15 @@
 # rodhockey
 
-Table hockey against a machine that has only two hands. You draw the slots and script the home
-side's rods. The machine has to move its hands from rod to rod, reacts late, and plans its passes on
-a small budget. You get a replay, and a map of the ice that nobody can reach.
+Table hockey against a machine that has only two hands. You draw the slots, and script the home
+side's rods or play them from the keyboard. The machine has to move its hands from rod to rod, reacts
+late, and plans its passes on a small budget. You get a replay, and a map of the ice that nobody can
+reach.
 
     stet build -o rodhockey
     ./rodhockey map tables/classic.txt
     ./rodhockey play tables/classic.txt scripts/beginner.txt
     ./rodhockey play tables/classic.txt scripts/beginner.txt --level hard --length 20s --watch
+    ./rodhockey live tables/classic.txt --record game.txt
 
 `play` prints the map, the machine's passes and shots, each goal and face-off, and the score. The
 same files, options and `--seed` always give the same game. A bad file or option exits with 2.
@@ -17,6 +19,41 @@ blue, a rod that it's holding is red, and unreachable ice is yellow.
 
 `--ticks` adds a line for every tick, which is a hundredth of a second. It has the puck's `x,y`, how
 many ticks each hand is from the first rod, the planning steps used, and each player's `x,y,angle`.
+
+## Playing live
+
+`live` takes `play`'s options, except `--ticks` and `--watch`. Its screen is as in `--watch`, and fits
+80 by 24. Your rod is magenta, and is named on the top line. It's the nearest one that reaches the
+puck, or else just the nearest. The game starts paused.
+
+| Key | What it does |
+|-|-|
+| Space | starts, pauses and resumes |
+| Left, Right | slide your rod a tenth of its slot |
+| Up, Down | slide the goalie, whichever rod you have |
+| X, Z | spin your rod once round, clockwise or anticlockwise |
+| S, A | turn it gently by 30°, clockwise or anticlockwise |
+| Q, Ctrl-C | end the game |
+
+`--record FILE` saves the game as a script, however early you end it. The file has to be new.
+
+    # --level easy --reaction 800ms --hand-time 400ms --budget 20 --seed 1 --length 1500ms
+    0.20 centre slide 40
+    1.05 centre spin -30 speed 2
+    # Final score: home 0, machine 0
+
+To see it again, give `play` the same table, and the options on its first line:
+
+    ./rodhockey play tables/classic.txt game.txt $(head -1 game.txt | cut -c3-) --watch
+
+`--keys FILE` plays with no terminal, at full speed, and prints only the recording. Each line is
+`SECONDS KEY`, and a key is `left`, `right`, `up`, `down`, `x`, `z`, `s`, `a` or `q`. Times and
+comments are as in a script.
+
+In 2,000 games on the classic table, a simulated child who sees the puck 0.4 s late and presses five
+keys a second won 45% and lost 33% against easy. She slides level with the puck and swings, and never
+uses Up or Down. She does know where she has put her own players. One who saw those 0.4 s late too
+won 32% and lost 41%.
 
 ## The machine
 
@@ -59,8 +96,8 @@ Each line starts one movement of a home rod, at a time in seconds.
 
 ## What's proved
 
-These hold in every tick of the game that `play` plays. They're about runs that don't panic, and
-nothing proves that there's no panic.
+These hold in every tick of a game that `play` or `live` plays. They're about runs that don't panic,
+and nothing proves that there's no panic.
 
 - **The settings.** The machine has the reaction time, hand time and budget that the options give,
   or else the level's. Times are rounded up to whole ticks. Reading the options, and the levels'
@@ -88,19 +125,32 @@ nothing proves that there's no panic.
   counts the calls that do that work. For each step there's at most one look ahead, one tick's slide
   and four substeps, and planning never allocates. Setting a trial up and rating it take no step,
   and the proof says nothing about how long those or a step take.
+- **Pauses and stalls.** In `live`, the machine gets one turn for each tick of the game's clock. Each
+  time that the keyboard has been looked at, at most one tick is played, and none in a pause. After a
+  delay of over 0.1 s, the next one isn't due for a hundredth of a second. That Space pauses, and that
+  the game keeps real time, are only tested.
+- **Your files.** The program only fills or removes a file under a name that was free, and that it took
+  itself earlier in that run. What it writes there is only tested.
 
 ## What's only tested
 
 Reading tables and scripts, the puck's bounces, the reach masks and the map, how well the machine
-plays, that a child can beat it, the replay, and the drawing for `--watch`.
+plays, that a child can beat it, the replay, the drawing for `--watch` and `live`, and `live`'s keys.
 
+- **A recording plays the very same game.** A key acts by adding its line to the game's script, and
+  those lines are the recording. The two games are compared tick for tick on generated tables and keys.
+- **Your rod and the goalie** are compared with a plain search, at the very edge of the sticks' reach.
+- **A child at the keys beats easy** more often than she loses, in 200 games.
+- **However `live` ends,** it saves the game, restores the terminal and prints the score. That's tried
+  with each key and signal, and test/live.py tries some on a real terminal, with a stall.
 - **A stick doesn't pass through the puck** on open ice. That's tried from its root to its end, up
   to the longest stick at the fastest spin and slide.
 - **The machine's free hand goes to a rod that reaches the puck,** as NOTES.md sets out. That's tried
   at the very edge of the sticks' reach on generated tables.
-- **Lines may end in LF, CR LF or CR,** in a table or a script. That's tried on generated mixes.
-- **The text in `--watch` fits the terminal,** and a line that's cut ends in `...`. That's tried on
-  each kind of remark, at generated widths, and with rods' names in wide characters.
+- **Lines may end in LF, CR LF or CR,** in a table, a script or a file of keys. That's tried on
+  generated mixes for the first two.
+- **The text in `--watch` and `live` fits the terminal,** and a line that's cut ends in `...`. That's
+  tried on each kind of remark, at generated widths, and with rods' names in wide characters.
 - **The map shows all the unreachable ice,** and so does `--watch`. That's tried at the very edge of
   the sticks' reach on generated tables, and the percentage on strips of a known area.
 - **The short cuts change nothing.** The masks, the puck's short cuts, the machine's simulations and

@@ -1,4 +1,4 @@
-// What table files and scripts have in common: lines of words, with comments after a #.
+// What tables, scripts and files of keys have in common: lines of words, with comments after a #.
 // A line ends with LF, CR LF or CR.
 
 // What's wrong with a line.
