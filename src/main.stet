@@ -207,6 +207,8 @@ fn play_keys(edit game: LiveGame, take keys: KeyFile, ticks: Int) {
 
 // A terminal that fails ends the game as Q does, so that it's still saved.
 fn play_at_terminal(edit live: LiveGame, ticks: Int) {
+  claim never uses Game.run_tick except [Session.advance]
+
   _ = terminal.full_screen(grace, window => play_in(window, edit live, ticks)) catch e {
     if not tasks.is_canceled() { Log.line("rodhockey: the terminal failed: {e}") }
   }

@@ -38,6 +38,7 @@ pub fn Session.advance(edit self, edit live: LiveGame, typed: [u8], now: Monoton
   // However long it has been, the machine gets at most one turn, and none in a pause.
   claim Game.run_tick.calls.size == live.game.ticks_played - old live.game.ticks_played <= 1
   claim if @pace.is_paused() { identical(live, old live) }
+  claim before LiveGame.run_tick(_, _) { Pace.take_tick returned true }
 
   for press in @keyboard.hear(typed, now) {
     match press {
