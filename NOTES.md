@@ -1,9 +1,7 @@
 # Notes
 
 ## Open questions
-- Is rule 12's child 0.4 s behind only the puck, or behind her own players too? It's taken as the puck
-  and the rod that it gives her. A simple child who's late on both loses to easy a little more often
-  than she wins, and README.md has the numbers. Changing that would take other keys or an easier machine.
+None.
 
 ## Rules that must always hold
 1. The machine never moves more than two rods at once.
@@ -20,12 +18,18 @@
     tick.
 11. In `live`, the machine has the same limits as in `play`, and gains nothing from a pause or a stall.
 12. On the classic table, a simulated child who is 0.4 s behind the puck, and presses at most five keys
-    a second, beats easy more often than she loses.
+    a second, beats easy more often than she loses. She's late on the puck and on the rod that it gives
+    her, but knows where her own players are.
+13. With `--line-up`, when the puck is dropped after a goal, every player is as it started the game.
+14. On the classic table, at each level's own settings, that face-off comes within five seconds of the
+    goal.
+15. Until its first goal, a game is the same with or without `--line-up`.
 
 ## Other rules
 - A game lasts two minutes unless `--length` says otherwise. The clock never stops, and a tie stands.
-- A face-off takes one second, and is at centre ice. The players stay where they are and may move
-  meanwhile. The puck skids a little way as it's dropped, in a direction that the seed chooses.
+- A face-off is at centre ice. Unless the teams are lining up, it takes one second, and the players
+  stay where they are and may move meanwhile. The puck skids a little way as it's dropped, in a
+  direction that the seed chooses.
 - A puck that stays in one small patch of ice for four seconds is frozen. That brings a face-off too,
   with the score unchanged.
 - A table where nobody reaches centre ice is played, and the game is nothing but face-offs.
@@ -63,7 +67,22 @@
 - In a table or a script, LF, CR LF and a lone CR each end one line, and any comment on it. They may
   be mixed, and the line numbers in errors count them all alike.
 - The planning budget is counted in steps and not time, so a game is the same on every computer.
-- On a very small budget it plans seldom, and on a budget of 1 it only lines up for face-offs.
+- On a very small budget it plans seldom, and on a budget of 1 it only gets ready for face-offs.
+
+## Other rules of `--line-up`
+- After a goal for either side, the teams line up: every player goes back to how it started the game.
+  The puck is dropped in the first tick that ends with them all back, even one that's still moving, but
+  no sooner than a second after the goal. The clock runs meanwhile, and the game may end first.
+- Home's players set off in the tick after the goal, as if each had `slide 50` and `face 0`, which
+  replace any unfinished movements.
+- A script's movement is skipped if it would start at or after the goal's time, and before the
+  face-off's. A `repeat` keeps its beat.
+- In `live`, keys that move rods do nothing for that same time, and every rod's target goes back to 50.
+- Rules 1 to 3 hold meanwhile. The machine carries on for a reaction time after the goal, and then puts
+  its rods back by hand, so a slow machine makes for a long wait. That needs no planning steps.
+- Its hands take the first and the last of the rods that are out of place, and work inward. Then they
+  go where they'd wait for any face-off, and keep the rods still until it has reacted to the drop.
+- Neither a recording nor a replay has any line for lining up.
 
 ## Other rules of `live`
 - Your rod is chosen before each tick, by where the puck is, or by centre ice if there's none. It's
@@ -83,7 +102,7 @@
   does catch up after a shorter delay.
 - A signal to stop, or a terminal that closes, ends the game as Q does. So does Ctrl-C with `--keys`.
 - A recording's first line has all six settings as played, so its length is the ticks that were played.
-  Its movements are in the order pressed.
+  It ends with `--line-up` if that was given. Its movements are in the order pressed.
 - `--record` makes its file, empty, before the game, and exits with 2 if it's there already or can't be
   made. It fills it when the game ends. A game that ends before its first tick has no recording, and
   leaves no file. If the recording can't be written then, `live` says so and exits with 3. A
