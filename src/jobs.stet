@@ -46,8 +46,19 @@ pub fn Plan.standing_still(self, players: [Player]) -> Plan {
   Plan { jobs: [stay(@jobs[0].rod, players), stay(@jobs[1].rod, players)] }
 }
 
-fn stay(rod: Size, players: [Player]) -> Job {
-  Job { rod, pose: Pose { position: players[rod].position, angle: players[rod].angle } }
+fn stay(rod: Size, players: [Player]) -> Job { Job { rod, pose: players[rod].pose() } }
+
+// Returns what to do in this plan's place, for one tick, while the teams line up. The hands work
+// inward from the outermost rods that are out of place, so they never have to pass each other.
+pub fn Plan.lining_up(self, rods: [Rod], pair: Hands, players: [Player]) -> Plan {
+  var first: Job? = none, last: Job? = none
+  for rod, player in players {
+    job = Job { rod, pose: rods[rod].starting_pose(:machine) }
+    if player.pose() != job.pose { (first, last) = (first else job, job) }
+  }
+
+  (some(low), some(high)) = (first, last) else return @standing_still(players)
+  Plan { jobs: if pair.places[0] <= pair.places[1] { [low, high] } else { [high, low] } }
 }
 
 // Returns the rod that makes the stroke.

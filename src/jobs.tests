@@ -2,6 +2,9 @@ import random
 import ./geometry { millimetres }
 import ./layout { Layout }
 import ./odd_tables
+import ./skill { Level }
+
+const classic: [u8] = embed "../tables/classic.txt"
 
 // Returns the rod that a hand waits on while the other minds the net.
 fn waiting_rod(rods: [Rod], expected_at: Point) -> Size {
@@ -81,4 +84,63 @@ test "a tie goes to the first handle, and the goalie is left to mind the net" {
   expect rods[waiting_rod(rods, rink.centre)].name == "upper"
   expect rods[waiting_rod(rods, millimetres(800, 256))].name == "short"
   expect waiting_rod(rods[..1], rink.centre) == 0
+}
+
+// Returns how many ticks the hands take to put every player back. None that's back may move again.
+fn ticks_to_line_up(rods: Layout, take pair: Hands, take players: List<Player>) -> Int {
+  start = rods.starting_lineup().machine.map(player => player.pose())
+  plan = covering(rods.machine, goalie(rods.machine), pair, rink.centre, rink.centre)
+  for tick in 0..100_000 {
+    before = players.map(player => player.pose())
+    if before == start { return tick }
+    _ = plan.lining_up(rods.machine, pair, players)
+      .follow(tick, rods.machine, edit pair, edit players)
+    for rod, pose in start {
+      if before[rod] == pose { expect players[rod].pose() == pose }
+    }
+  }
+
+  panic("the players never got back")
+}
+
+test "on any table, the hands put every player back, from wherever they are" (seed: u32) {
+  var rng = random.new(seed)
+  rods = layout.parse(odd_tables.any_table(edit rng))
+  var players = rods.starting_lineup().machine
+  for rod, edit player in players {
+    if rng.below(2) == 0 {
+      player.position = rng.below(rods.machine[rod].slot.track.size)
+    }
+
+    if rng.below(2) == 0 { player.angle = rng.below(360) }
+  }
+
+  (travel, count) = (rng.between(1, 12), players.size)
+  pair = Hands(travel, rng.below(count), rng.below(count))
+    .after(rng.below(travel), [rng.below(count), rng.below(count)])
+
+  // Even one hand alone could go to the first handle, and then work its way along.
+  expect ticks_to_line_up(rods, pair, players)
+    <= 2 * (count - 1) * travel + rods.machine.sum(rod => max(rod.slot.track.size.ceil_div(16), 12))
+}
+
+// This tries each choice of rods to be as far out of place as they can, from each pair of handles.
+test "on the classic table, each level reacts and puts its players back within five seconds" {
+  set_time_limit(120s)
+  (rods, skill) = (layout.parse(classic.utf8_lossy()), each(Level.all).skill)
+  for strays in 0..1 << 6 {
+    var players = rods.starting_lineup().machine
+    for rod, edit player in players {
+      if ((strays >> rod) & 1) == 1 {
+        player = Player { position: rods.machine[rod].slot.last_position(), angle: 0 }
+      }
+    }
+
+    for first in 0..6 {
+      for second in 0..6 {
+        pair = Hands(skill.travel, first, second)
+        expect skill.reaction + ticks_to_line_up(rods, pair, players) <= 500
+      }
+    }
+  }
 }

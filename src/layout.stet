@@ -4,7 +4,7 @@
 import ./geometry { Point, mm }
 import ./lines { FileError, Mistake }
 import ./rink { Side }
-import ./slot { Player, Slot }
+import ./slot { Player, Pose, Slot }
 
 pub const body_radius = 10 * mm
 pub const blade_radius = 3 * mm
@@ -46,12 +46,16 @@ pub fn Layout.team(self, side: Side) -> [Rod] {
 }
 
 // Players start halfway along their slots, with their sticks toward the other end.
+pub fn Rod.starting_pose(self, side: Side) -> Pose {
+  Pose { position: @slot.last_position() / 2, angle: if side is :home { 0 } else { 180 } }
+}
+
 pub fn Layout.starting_lineup(self) -> Lineup {
   claim are_in_slots(@home, result.home) and are_in_slots(@machine, result.machine)
 
   Lineup {
-    home: @home.map(rod => Player { position: rod.slot.last_position() / 2, angle: 0 }),
-    machine: @machine.map(rod => Player { position: rod.slot.last_position() / 2, angle: 180 }),
+    home: @home.map(rod => rod.starting_pose(:home).player()),
+    machine: @machine.map(rod => rod.starting_pose(:machine).player()),
   }
 }
 

@@ -67,7 +67,14 @@ pub fn Machine.new(layout: Layout, skill: Skill, seed: Int) -> Machine {
 }
 
 // Shows the machine the table as a tick begins.
-pub fn Machine.act(edit self, layout: Layout, tick: Int, puck: Puck?, lineup: Lineup) -> Turn {
+pub fn Machine.act(
+  edit self,
+  layout: Layout,
+  tick: Int,
+  puck: Puck?,
+  lineup: Lineup,
+  is_lining_up: Bool = false,
+) -> Turn {
   // Nothing that it sees can change what it does until its reaction time is up.
   claim reflex.has_moved_up(old @reflex, @reflex)
   claim if @reflex.ticks > 0 { result.action == (old @reflex).upcoming(0) }
@@ -86,7 +93,13 @@ pub fn Machine.act(edit self, layout: Layout, tick: Int, puck: Puck?, lineup: Li
 
   seen = @eyes.see(tick, puck)
   steps = @planner.think(layout, View { tick, puck: seen, lineup, reflex: @reflex, hands: @hands })
-  decided = @planner.plan.follow(tick + @reflex.ticks, layout.machine, edit @hands, edit @players)
+  plan = if is_lining_up {
+    @planner.plan.lining_up(layout.machine, @hands, @players)
+  } else {
+    @planner.plan
+  }
+
+  decided = plan.follow(tick + @reflex.ticks, layout.machine, edit @hands, edit @players)
   action = @reflex.pass(decided)
   @last_action = proof_only(action)
   Turn { action, steps }

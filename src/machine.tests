@@ -1,6 +1,7 @@
 import ./geometry { millimetres }
 import ./hands { Intent }
 import ./rink { Side }
+import ./slot { Pose }
 
 type SmallBudget = Int where 1 <= it <= 40
 
@@ -80,4 +81,24 @@ test "a search ends even if its budget doesn't" {
   rods = table_with("machine centre stick 56 slot 250,256 550,256")
   skill = Skill { ..sharp, budget: Int.max_value() }
   expect rally(rods, skill, 1, Puck { at: millimetres(300, 290) }, 12).most_steps < 1_000_000
+}
+
+test "it starts to line up a reaction time after it's told to, and then waits on its rods" (
+  reaction: u8,
+) {
+  rods = table_with("machine centre stick 56 slot 250,256 550,256")
+  var machine = Machine(rods, Skill { ..sharp, reaction }, 1), lineup = rods.starting_lineup()
+  var poses = List<List<Pose>>()
+  for tick in 0..500 {
+    turn = machine.act(rods, tick, none, lineup, is_lining_up: tick >= 100)
+    hands.apply(turn.action, rods.machine, edit lineup.machine)
+    poses.push(lineup.machine.map(player => player.pose()))
+  }
+
+  // It had got ready for a face-off, which took the centre 150 mm along, or 19 ticks.
+  start = rods.starting_lineup().machine.map(player => player.pose())
+  (ready, from) = (poses[50 + Int(reaction)], 100 + Int(reaction))
+  expect ready != start and poses[from - 1] == ready and poses[from] != ready
+  expect poses[from + 18..].all(now => now == start) and poses[from + 17] != start
+  expect machine.hands.places == [0, sharp.travel]
 }

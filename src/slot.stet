@@ -19,6 +19,9 @@ pub data Player { position: Size, angle: Angle, motion: Push = Push {} }
 // Where a rod is being taken.
 pub data Pose { position: Size, angle: Angle }
 
+pub fn Pose.player(self) -> Player { Player { position: @position, angle: @angle } }
+pub fn Player.pose(self) -> Pose { Pose { position: @position, angle: @angle } }
+
 // A slot runs in straight lines from corner to corner. The track's points are evenly spaced along
 // the whole of that, about a millimetre apart, so a corner may fall between two of them.
 pub type Slot { corners: List<Point>, pub readonly track: List<Point>, finder: Box<Finder> }
