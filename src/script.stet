@@ -7,7 +7,7 @@ import ./geometry { Angle }
 import ./layout { Rod }
 import ./lines { FileError, Mistake }
 import ./puck { ticks_per_second }
-import ./slot { Player, Push }
+import ./slot { Player, Pose, Push }
 
 const top_speed = 8
 
@@ -115,8 +115,9 @@ pub fn Script.append(edit self, movement: Str, rods: [Rod]) -> Text {
   line
 }
 
-// Moves the home players through the next tick.
-pub fn Script.play(edit self, rods: [Rod], edit players: [Player]) {
+// Moves the home players through the next tick. While they're lining up, the script keeps time,
+// but its own movements are dropped.
+pub fn Script.play(edit self, rods: [Rod], edit players: [Player], is_lining_up: Bool = false) {
   claim if layout.are_in_slots(rods, old players) { layout.are_in_slots(rods, players) }
   claim if players.size == rods.size { layout.are_one_tick_apart(old players, players) }
 
@@ -126,11 +127,22 @@ pub fn Script.play(edit self, rods: [Rod], edit players: [Player]) {
   }
 
   for index, rod in rods {
+    if is_lining_up {
+      @progress[index] = Progress.heading_for(rod.starting_pose(:home), players[index])
+    }
+
     players[index] = rod.slot.moved(players[index], @progress[index].next_push(players[index]))
   }
 
   @tick += 1
   if @tick == @period { (@tick, @next_cue) = (0, 0) }
+}
+
+fn Progress.heading_for(pose: Pose, player: Player) -> Progress {
+  Progress {
+    destination: pose.position,
+    degrees_left: geometry.turn_between(player.angle, pose.angle),
+  }
 }
 
 // A slide replaces any unfinished slide, and a turn any unfinished turn.

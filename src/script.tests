@@ -1,11 +1,15 @@
 // Both slots have positions from 0 to 100, and the players start at 50.
 const two_rods = "both a stick 40 slot 300,100 400,100\nboth b stick 40 slot 300,200 400,200"
 
-// Returns each home player's position and angle after this many ticks.
-fn after(ticks: Int, text: Str) -> List<(Int, Int)> {
+// Returns each home player's position and angle after this many ticks. They line up between the
+// times of the goal and the face-off.
+fn after(ticks: Int, text: Str, goal: Int = 0, face_off: Int = 0) -> List<(Int, Int)> {
   rods = layout.parse(two_rods)
   var script = parse(text, rods.home), players = rods.starting_lineup().home
-  for _ in 0..ticks { script.play(rods.home, edit players) }
+  for tick in 0..ticks {
+    script.play(rods.home, edit players, goal <= tick < face_off)
+  }
+
   players.map(player => (Int(player.position), Int(player.angle)))
 }
 
@@ -32,6 +36,38 @@ test "a later movement replaces an unfinished one, and on a tie the later line w
 test "a repeat starts the script again" {
   expect after(150, "repeat 0.5\n0 a spin 10") == [(50, 30), (50, 0)]
   expect after(151, "repeat 0.5\n0 a spin 10") == [(50, 40), (50, 0)]
+}
+
+type Percent = Int where 0 <= it <= 100
+
+test "lining up is a slide 50 and a face 0, in place of any unfinished movements" (
+  percent: Percent,
+  degrees: i16,
+  speed: Speed,
+) {
+  text = "0 a slide {percent} speed {speed}\n0 a spin {degrees} speed {speed}\n0 b face 180\n"
+  by_hand = text + "0.2 a slide 50\n0.2 a face 0\n0.2 b slide 50\n0.2 b face 0"
+  for ticks in 20..45 {
+    expect after(ticks, text, goal: 20, face_off: 40) == after(ticks, by_hand)
+  }
+}
+
+test "a movement is skipped from the goal's time until just before the face-off's" {
+  (time, expected) = each(
+    ("0.19", [(58, 16), (50, 0), (50, 0)]),
+    ("0.20", [(50, 0), (50, 0), (50, 0)]),
+    ("0.39", [(50, 0), (50, 0), (50, 0)]),
+    ("0.40", [(50, 0), (50, 0), (58, 16)]),
+  )
+
+  text = "{time} a slide 100\n{time} a spin 9000"
+  expect [20, 21, 41].map(ticks => after(ticks, text, goal: 20, face_off: 40)[0]) == expected
+}
+
+test "a repeat keeps its beat while the players line up" {
+  text = "repeat 0.5\n0.1 a spin 10"
+  expect after(160, text, goal: 30, face_off: 130) == [(50, 0), (50, 0)]
+  expect after(161, text, goal: 30, face_off: 130) == [(50, 10), (50, 0)]
 }
 
 test "the largest spins and far-off times are fine" {
