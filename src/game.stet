@@ -63,13 +63,19 @@ spec fn latest_hold(earlier: Hold?, move: HandMove, tick: Int) -> Hold? {
 // What happened in a tick.
 pub data Tick { action: Action, steps: Int, report: Report }
 
-pub fn Game.new(take layout: Layout, take script: Script, skill: Skill, seed: Int) -> Game {
+pub fn Game.new(
+  take layout: Layout,
+  take script: Script,
+  skill: Skill,
+  seed: Int,
+  lines_up: Bool = false,
+) -> Game {
   claim result.limits()
     == Limits { reaction: skill.reaction, travel: skill.travel, budget: skill.budget }
 
   lineup = layout.starting_lineup()
   machine = Machine(layout, skill, seed)
-  Game { layout, lineup, referee: Referee(seed), machine, script }
+  Game { layout, lineup, referee: Referee(seed, lines_up), machine, script }
 }
 
 // Starts a home rod's movement in the next tick, and returns its line of the script.
@@ -144,9 +150,9 @@ pub fn Game.run_tick(edit self) -> Tick {
   // It simulates no more ticks, and makes no more proposals, than its budget has steps.
   claim result.steps <= @machine.planner.budget and planner.is_paid_for(result.steps)
 
-  turn = @machine.act(@layout, @ticks_played, @referee.puck, @lineup)
+  turn = @machine.act(@layout, @ticks_played, @referee.puck, @lineup, @referee.is_lining_up)
   hands.apply(turn.action, @layout.machine, edit @lineup.machine)
-  @script.play(@layout.home, edit @lineup.home)
+  @script.play(@layout.home, edit @lineup.home, @referee.is_lining_up)
   @ticks_played += 1
   @last_holds = proof_only(
     [

@@ -59,6 +59,19 @@ pub fn Layout.starting_lineup(self) -> Lineup {
   }
 }
 
+// Whether every player is in its starting pose, even if it has only just got there.
+pub fn Layout.is_lined_up(self, lineup: Lineup) -> Bool {
+  is_back(@home, :home, lineup.home) and is_back(@machine, :machine, lineup.machine)
+}
+
+fn is_back(rods: [Rod], side: Side, players: [Player]) -> Bool {
+  for index, rod in rods {
+    if players[index].pose() != rod.starting_pose(side) { return false }
+  }
+
+  true
+}
+
 pub fn parse(text: Str) -> Layout {
   var home = List<Rod>(), machine = List<Rod>()
   lines.each_line(text, words => {

@@ -42,6 +42,7 @@ data Play {
   budget: Budget?,       // how many steps it may plan in a tick
   length: Span = 120s,   // how long the game lasts
   seed: Int = 1,         // chooses how the face-offs fall
+  line_up: Bool,         // after a goal, put every player back where it started
   ticks: Bool,           // also print where everything is in every tick
   watch: Bool,           // show the game on the terminal as it's played
 } where not (ticks and watch), "--ticks and --watch can't be used together"
@@ -137,6 +138,7 @@ fn Live.for_play(self) -> Play {
     budget: @budget,
     length: @length,
     seed: @seed,
+    line_up: false,
     ticks: false,
     watch: false,
   }
@@ -147,7 +149,7 @@ fn show_map(rods: Layout) { io.with_stdout(add => add(ice_map.draw(rods))) }
 fn play(table_file: cli.File, script_file: cli.File, options: Play) {
   rods = load_layout(table_file)
   moves = load(script_file, text => script.parse(text, rods.home))
-  var game = Game(rods, moves, options.skill(), options.seed)
+  var game = Game(rods, moves, options.skill(), options.seed, options.line_up)
   ticks = to_ticks(options.length)
   if options.watch { return watch(edit game, ticks) }
   io.with_stdout(add => replay.write(edit game, ticks, options.ticks, add))

@@ -507,6 +507,107 @@ test "of two games that are given one file at once, just one is played" with sce
   })
 }
 
+// Returns a replay's lines after the map.
+fn remarks(options: Str) -> List<Text> {
+  played = run_command("play {options}")
+  expect played.exit_code == 0
+  played.stdout.lines()[21..].filter(line => line != "").map(line => "{line}")
+}
+
+test "--line-up puts the players back after each goal, and a repeat keeps its beat" with scenarios {
+  with_tool(() => {
+    write_file("classic", classic)
+    write_file("beginner", beginner)
+    expect remarks("classic beginner --line-up --reaction 60s --seed 14 --length 20s") == [
+      "0:01.00  face-off",
+      "0:03.69  GOAL for home, by centre: home 1, machine 0",
+      "0:04.69  face-off",
+      "0:12.00  the puck is frozen at 435,469: still home 1, machine 0",
+      "0:13.00  face-off",
+      "0:16.05  GOAL for machine, off home centre: home 1, machine 1",
+      "0:17.05  face-off",
+      "Final score: home 1, machine 1",
+    ]
+  })
+}
+
+test "--line-up changes nothing in a game with no goal" with scenarios {
+  with_tool(() => {
+    write_file("classic", classic)
+    write_file("beginner", beginner)
+    expect remarks("classic beginner --line-up --seed 1 --length 25s") == [
+      "0:01.00  face-off",
+      "0:04.34  machine right-wing passes to centre",
+      "0:09.19  machine left-wing passes to centre",
+      "0:17.07  the puck stops beyond everyone's reach at 505,148: still home 0, machine 0",
+      "0:18.07  face-off",
+      "0:23.09  the puck is frozen at 453,173: still home 0, machine 0",
+      "0:24.09  face-off",
+      "Final score: home 0, machine 0",
+    ]
+  })
+}
+
+// With seed 98 and a machine that's too slow to move, this lets in a goal at 1.94 s.
+const own_goal = """
+  0.2 centre slide 20
+  1.3 centre spin -360
+  0.5 goalie slide 0
+  0.5 right-wing slide 100
+  1.0 left-defence spin 3600 speed 1
+
+  """
+
+const until_own_goal: List<Text> = [
+  "0:01.00  face-off",
+  "0:01.94  GOAL for machine, off home goalie: home 0, machine 1",
+]
+
+test "only --line-up skips the movements between a goal and its face-off" with scenarios {
+  with_tool(() => {
+    write_file("classic", classic)
+    write_file(
+      "script",
+      own_goal + """
+        1.94 centre spin 90
+        2.93 centre spin -70
+        2.94 centre slide 20
+        3.34 centre spin -360
+        """,
+    )
+
+    game = "classic script --reaction 60s --seed 98 --length 9s"
+    expect remarks("{game} --line-up")
+      == until_own_goal + [
+        "0:02.94  face-off",
+        "0:04.36  GOAL for machine, off home left-defence: home 0, machine 2",
+        "0:05.36  face-off",
+        "Final score: home 0, machine 2",
+      ]
+
+    expect remarks(game)
+      == until_own_goal + [
+        "0:02.94  face-off",
+        "0:08.33  the puck is frozen at 279,169: still home 0, machine 1",
+        "Final score: home 0, machine 1",
+      ]
+  })
+}
+
+test "the face-off waits for a player with a long way back, and the game may end first"
+    with scenarios {
+  with_tool(() => {
+    rover =
+      "home rover stick 10 slot 200,490 800,490 800,470 200,470 200,450 800,450 800,430 200,430"
+    write_file("table", "{classic.utf8_lossy()}{rover}")
+    write_file("script", "{own_goal}0 rover slide 0")
+    game = "table script --line-up --reaction 60s --seed 98"
+    expect remarks("{game} --length 3530ms")
+      == until_own_goal + ["0:03.48  face-off", "Final score: home 0, machine 1"]
+    expect remarks("{game} --length 3470ms") == until_own_goal + ["Final score: home 0, machine 1"]
+  })
+}
+
 fn screen_of(process: HostProcess) -> Text {
   var pane = tui.Pane.new(80, 24, 0)
   _ = pane.push(process.terminal_output().bytes)

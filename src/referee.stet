@@ -23,7 +23,9 @@ data Reacher { rod: RodId, position: Size }
 
 pub type Referee {
   pub readonly score: Score = Score {},
-  pub readonly puck: Puck? = none,  // There's none while the players line up for a face-off.
+  pub readonly puck: Puck? = none,  // There's none from a whistle until its face-off.
+  pub readonly lines_up: Bool,  // Whether the teams go back to how they started after each goal.
+  pub readonly is_lining_up: Bool = false,  // from such a goal until its face-off
   rng: random.Rng,
   spot: Point = rink.centre,
   reacher: Reacher? = none,  // who last reached a stopped puck, and is tried first
@@ -33,7 +35,9 @@ pub type Referee {
   claim if @puck is some(puck) { rink.is_on_ice(puck.at) }
   claim if @puck is some(puck) { rink.is_clear_of_corners_and_frames(puck.at) }
 
-pub fn Referee.new(seed: Int) -> Referee { Referee { rng: random.new(seed) } }
+pub fn Referee.new(seed: Int, lines_up: Bool = false) -> Referee {
+  Referee { lines_up, rng: random.new(seed) }
+}
 
 // No stick can touch a puck here, wherever its player slides and however it spins.
 pub spec fn is_beyond_reach(layout: Layout, at: Point) -> Bool {
@@ -89,11 +93,12 @@ pub fn Referee.run_tick(edit self, layout: Layout, lineup: Lineup) -> Report {
   claim @score.home == old @score.home + Int(result.call == :goal(:home))
   claim @score.machine == old @score.machine + Int(result.call == :goal(:machine))
 
-  // Every stoppage brings a face-off, and a second later the puck is dropped at centre ice.
+  // Every stoppage brings a face-off. The puck is dropped at centre ice a second later, or if the
+  // teams are lining up, as soon after that as they're all back.
   claim if result.call is some(call) and call is not :drop { @puck is none and @waited == 0 }
   claim if old @puck is not none and result.call is none { @puck is not none }
   claim if old @puck is none {
-    if old @waited + 1 >= 100 {
+    if old @waited + 1 >= 100 and (not old @is_lining_up or layout.is_lined_up(lineup)) {
       @puck?.at == geometry.millimetres(512, 256)
     } else {
       @puck is none and @waited == old @waited + 1
@@ -101,7 +106,7 @@ pub fn Referee.run_tick(edit self, layout: Layout, lineup: Lineup) -> Report {
   }
 
   @waited += 1
-  some(before) = @puck else return @prepare_face_off()
+  some(before) = @puck else return @prepare_face_off(layout, lineup)
   var puck = copy before
   outcome = puck.advance(layout, lineup)
 
@@ -114,6 +119,7 @@ pub fn Referee.run_tick(edit self, layout: Layout, lineup: Lineup) -> Report {
   if call is none { @puck = puck } else { (@puck, @waited) = (none, 0) }
   if call == :goal(:home) { @score.home += 1 }
   if call == :goal(:machine) { @score.machine += 1 }
+  @is_lining_up = @lines_up and outcome.scorer is not none
   Report { call, touched_by: outcome.touched_by }
 }
 
@@ -153,8 +159,10 @@ fn find_reacher(team: [Rod], side: Side, at: Point) -> Reacher? {
 }
 
 // The puck lands at centre ice, and skids a little way in a direction that nobody can foresee.
-fn Referee.prepare_face_off(edit self) -> Report {
+fn Referee.prepare_face_off(edit self, layout: Layout, lineup: Lineup) -> Report {
   if @waited < face_off_ticks { return Report {} }
+  if @is_lining_up and not layout.is_lined_up(lineup) { return Report {} }
+  @is_lining_up = false
   velocity = geometry.direction(@rng.below(360)).scaled(@rng.between(mm / 4, 3 * mm / 4), unit)
   (@puck, @spot, @waited) = (Puck { at: rink.centre, velocity }, rink.centre, 0)
   Report { call: :drop }

@@ -61,3 +61,35 @@ test "a goal counts once, for the side that shoots at that net" {
   expect referee.next_call().0 == :goal(:machine)
   expect referee.score == Score { home: 2, machine: 4 }
 }
+
+test "after a goal, the drop waits for a second and for each player's place and stick" {
+  rods = layout.parse("both post stick 40 slot 300,100 320,100")
+  (back_at, drop_at) = each((1, 100), (100, 100), (101, 101), (700, 700))
+  var astray = rods.starting_lineup()
+  edit player = if each(Side.all) is :home { astray.home[0] } else { astray.machine[0] }
+  if each(false, true) { player.position += 1 } else { player.angle += 1 }
+
+  var referee = Referee { ..in_play(170, 256, millimetres(-2, 0)), lines_up: true }
+  expect referee.next_call().0 == :goal(:machine)
+  for tick in 1..=drop_at {
+    expect referee.is_lining_up
+    report = referee.run_tick(rods, if tick < back_at { astray } else { rods.starting_lineup() })
+    expect (report.call == :drop) == (tick == drop_at)
+  }
+
+  expect not referee.is_lining_up
+}
+
+test "nobody lines up for the opening face-off, or for a dead or frozen puck" {
+  var referee = Referee { ..each(Referee(1), in_play(300, 155), in_play(300, 154)), lines_up: true }
+  if referee.puck is not none {
+    expect referee.next_call().0 is :dead_puck(_) | :frozen_puck(_)
+  }
+
+  var astray = two_posts().starting_lineup()
+  astray.home[0].angle = 90
+  for tick in 1..=100 {
+    expect not referee.is_lining_up
+    expect (referee.run_tick(two_posts(), astray).call == :drop) == (tick == 100)
+  }
+}
