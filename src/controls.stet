@@ -9,13 +9,20 @@ pub type Key = left | right | up | down | x | z | s | a
 // An arrow moves a rod's target by this much of its slot.
 const stride = 10
 
+// Each player starts this far along its slot.
+const halfway = 50
+
 type Percent = Int where 0 <= it <= 100
 
 // Each rod has a target, which is where its last slide was to.
 pub type Controls { goalie: Size, targets: List<Percent> }
 
 pub fn Controls.new(rods: Team) -> Controls {
-  Controls { goalie: goalie(rods), targets: List.filled(rods.size, 50) }
+  Controls { goalie: goalie(rods), targets: List.filled(rods.size, halfway) }
+}
+
+pub fn Controls.reset_targets(edit self) {
+  for edit target in @targets { target = halfway }
 }
 
 // Returns the movement that the key starts, as a script has it after the time.

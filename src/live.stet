@@ -17,9 +17,15 @@ pub type LiveGame {
 }
 
 // The skill is the level's, apart from what the options can change.
-pub fn LiveGame.new(take layout: Layout, level: Level, skill: Skill, seed: Int) -> LiveGame {
+pub fn LiveGame.new(
+  take layout: Layout,
+  level: Level,
+  skill: Skill,
+  seed: Int,
+  lines_up: Bool = false,
+) -> LiveGame {
   (moves, keys) = (script.empty(layout.home), Controls(layout.home))
-  LiveGame { game: Game(layout, moves, skill, seed), level, seed, controls: keys }
+  LiveGame { game: Game(layout, moves, skill, seed, lines_up), level, seed, controls: keys }
 }
 
 // Returns the rod that the keys will work in the next tick.
@@ -33,7 +39,9 @@ pub fn LiveGame.run_tick(edit self, keys: [Key]) -> Tick {
   claim Game.run_tick.calls.size == 1 and @game.ticks_played == old @game.ticks_played + 1
   claim @game.limits() == (old self).game.limits()
 
-  if not keys.is_empty() {
+  if @game.referee.is_lining_up {
+    @controls.reset_targets()
+  } else if not keys.is_empty() {
     yours = @your_rod()
     for key in keys {
       movement = @controls.press(key, @game.layout.home, yours) else continue
@@ -49,9 +57,10 @@ pub fn LiveGame.run_tick(edit self, keys: [Key]) -> Tick {
 pub fn LiveGame.recording(self) -> Text? {
   if @game.ticks_played == 0 { return none }
   machine = @game.machine
+  line_up = if @game.referee.lines_up { " --line-up" } else { "" }
   "# --level {@level.name} --reaction {in_ms(machine.reflex.ticks)}"
     + " --hand-time {in_ms(machine.hands.travel)} --budget {machine.planner.budget}"
-    + " --seed {@seed} --length {in_ms(@game.ticks_played)}\n"
+    + " --seed {@seed} --length {in_ms(@game.ticks_played)}{line_up}\n"
     + "{@movements}# {replay.final_remark(@game.referee.score).in_full()}\n"
 }
 

@@ -44,24 +44,45 @@ test "a rod that you lose finishes its movement" {
   expect live.game.lineup.home.map(player => Int(player.angle)) == [30, 0]
 }
 
+// Plays random keys, checks that the recording plays the same game, and returns the score.
+fn compare_with_recording(
+  rods: Layout,
+  level: Level,
+  seed: Int,
+  lines_up: Bool,
+  ticks: Int,
+) -> Score {
+  skill = Skill { ..level.skill, budget: 20 }
+  var rng = random.stream(seed, 3), live = LiveGame(rods, level, skill, seed, lines_up)
+  played = List.filled_by(ticks, _ => {
+    keys = List.filled_by(max(rng.between(-12, 3), 0), _ => Key.all[rng.below(Key.all.size)])
+    (live.run_tick(keys), copy live.game.lineup, live.game.referee.puck)
+  })
+
+  recording = live.recording() else panic("a tick was played")
+  var again = Game(rods, script.parse(recording, rods.home), skill, seed, lines_up)
+  for (tick, lineup, puck) in played {
+    expect again.run_tick() == tick and again.lineup == lineup and again.referee.puck == puck
+  }
+
+  again.referee.score
+}
+
 test "on any table, the recording's script plays the same game, tick for tick" (
   seed: u32,
   level: Level,
 ) {
   var rng = random.new(seed)
   rods = layout.parse(odd_tables.any_table(edit rng))
-  skill = Skill { ..level.skill, budget: 20 }
-  var live = LiveGame(rods, level, skill, seed)
-  played = List.filled_by(rng.between(1, 400), _ => {
-    keys = List.filled_by(max(rng.between(-12, 3), 0), _ => Key.all[rng.below(Key.all.size)])
-    (live.run_tick(keys), copy live.game.lineup, live.game.referee.puck)
-  })
+  _ = compare_with_recording(rods, level, seed, each(false, true), rng.between(1, 400))
+}
 
-  recording = live.recording() else panic("a tick was played")
-  var again = Game(rods, script.parse(recording, rods.home), skill, seed)
-  for (tick, lineup, puck) in played {
-    expect again.run_tick() == tick and again.lineup == lineup and again.referee.puck == puck
-  }
+// Few of those games are long enough for a goal.
+test "a recording plays the same game through many line-ups" {
+  rods = layout.parse(classic.utf8_lossy())
+  scores =
+    List.filled_by(18, seed => compare_with_recording(rods, Level.all[seed % 3], seed, true, 6000))
+  expect scores.sum(score => score.home) >= 3 and scores.sum(score => score.machine) >= 3
 }
 
 // What a child takes in from the screen: the puck or centre ice, and the rod that it gave her.

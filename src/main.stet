@@ -47,7 +47,7 @@ data Play {
   watch: Bool,           // show the game on the terminal as it's played
 } where not (ticks and watch), "--ticks and --watch can't be used together"
 
-// The first six are Play's, since cli can't share fields between two commands.
+// The first seven are Play's, since cli can't share fields between two commands.
 data Live {
   level: Level = :easy,  // how good the machine is
   reaction: Wait?,       // its reaction time, in place of the level's
@@ -55,6 +55,7 @@ data Live {
   budget: Budget?,       // how many steps it may plan in a tick
   length: Span = 120s,   // how long the game lasts
   seed: Int = 1,         // chooses how the face-offs fall
+  line_up: Bool,         // after a goal, put every player back where it started
   record: cli.File?,     // save the game in this new file, as a script
   keys: cli.File?,       // take the keys from this file, and print the recording
 }
@@ -138,7 +139,7 @@ fn Live.for_play(self) -> Play {
     budget: @budget,
     length: @length,
     seed: @seed,
-    line_up: false,
+    line_up: @line_up,
     ticks: false,
     watch: false,
   }
@@ -177,8 +178,13 @@ fn watch(edit game: Game, ticks: Int) {
 }
 
 fn play_live(table_file: cli.File, options: Live) {
-  var game =
-    LiveGame(load_layout(table_file), options.level, options.for_play().skill(), options.seed)
+  var game = LiveGame(
+    load_layout(table_file),
+    options.level,
+    options.for_play().skill(),
+    options.seed,
+    options.line_up,
+  )
   keys = options.keys.map(file => load(file, text => key_file.parse(text)))
   if keys is none and not (Terminal.is_terminal(:input) and Terminal.is_terminal(:output)) {
     fail BadInput { message: "live needs a terminal for its input and output, or else --keys" }

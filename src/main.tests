@@ -608,6 +608,69 @@ test "the face-off waits for a player with a long way back, and the game may end
   })
 }
 
+test "while the teams line up, live drops keys and resets the targets, and its recording replays"
+    with scenarios {
+  with_tool(() => {
+    write_file("classic", classic)
+    write_file(
+      "keys",
+      """
+        0.20 left
+        0.30 left
+        0.40 left
+        0.50 left
+        0.60 down
+        0.70 down
+        1.40 x
+        1.78 down
+        1.79 down
+        2.29 x
+        2.78 left
+        2.79 left
+        2.84 left
+        2.89 left
+        2.94 up
+        3.29 z
+        """,
+    )
+
+    played = run_command(
+      "live classic --keys keys --line-up --reaction 60s --seed 164 --length 7s --record game"
+    )
+    options = "--level easy --reaction 60000ms --hand-time 400ms --budget 20 --seed 164"
+      + " --length 7000ms --line-up"
+    expect played == CommandResult {
+      stdout: """
+        # {options}
+        0.20 centre slide 40
+        0.30 centre slide 30
+        0.40 centre slide 20
+        0.50 centre slide 10
+        0.60 goalie slide 60
+        0.70 goalie slide 70
+        1.40 centre spin 360
+        1.78 goalie slide 80
+        2.79 centre slide 40
+        2.84 centre slide 30
+        2.89 centre slide 20
+        2.94 goalie slide 40
+        3.29 centre spin -360
+        # Final score: home 1, machine 1
+
+        """,
+    }
+
+    expect remarks("classic game {options}") == [
+      "0:01.00  face-off",
+      "0:01.79  GOAL for home, off machine goalie: home 1, machine 0",
+      "0:02.79  face-off",
+      "0:03.92  GOAL for machine, off home centre: home 1, machine 1",
+      "0:04.92  face-off",
+      "Final score: home 1, machine 1",
+    ]
+  })
+}
+
 fn screen_of(process: HostProcess) -> Text {
   var pane = tui.Pane.new(80, 24, 0)
   _ = pane.push(process.terminal_output().bytes)
@@ -679,6 +742,25 @@ test "a key acts in the next tick, and a pause drops the keys that are pressed i
       "0.40 centre slide 30",
       "# Final score: home 0, machine 0",
     ]
+  })
+}
+
+test "Space, Q and Ctrl-C work while the teams line up" with scenarios {
+  ending = each("q", "\u{3}")
+  with_tool(() => {
+    write_file("classic", classic)
+    process = start_live("classic --line-up --reaction 60s --seed 164 --record game")
+    press(process, " ", 205ms)
+    for arrow in ["D", "D", "D", "D", "B", "B"] { press(process, "\u{1b}[{arrow}", 100ms) }
+    press(process, "", 600ms)
+    press(process, "x", 700ms)
+    press(process, "z ", 3s)
+    expect screen_of(process).starts_with("0:02.10  home 1, machine 0  PAUSED")
+    press(process, " ", 105ms)
+    press(process, ending, 0s)
+    expect process.wait_for_exit(1s) == 0
+    expect recorded()[0].ends_with("--length 2200ms --line-up")
+    expect recorded()[7..] == ["1.40 centre spin 360", "# Final score: home 1, machine 0"]
   })
 }
 
