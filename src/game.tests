@@ -1,12 +1,17 @@
+import random
+import ./odd_tables
+import ./referee { Score }
+import ./skill { Level }
+
 const classic: [u8] = embed "../tables/classic.txt"
 const beginner: [u8] = embed "../scripts/beginner.txt"
 
 type Reaction = Int where 0 <= it <= 60
 type Travel = Int where 1 <= it <= 20
 
-fn classic_game(script_text: Str, skill: Skill, seed: Int) -> Game {
+fn classic_game(script_text: Str, skill: Skill, seed: Int, lines_up: Bool = false) -> Game {
   rods = layout.parse(classic.utf8_lossy())
-  Game(rods, script.parse(script_text, rods.home), skill, seed)
+  Game(rods, script.parse(script_text, rods.home), skill, seed, lines_up)
 }
 
 // Returns which of the machine's rods look different after a tick.
@@ -112,4 +117,69 @@ test "a damaged table or script is refused or played, and never panics" (
   var moves = script.parse(script_text.utf8_lossy(), rods.home) catch _ { return }
   var players = rods.starting_lineup().home
   for _ in 0..320 { moves.play(rods.home, edit players) }
+}
+
+// Checks each tick from a goal to its face-off, and returns how many ticks those waits took.
+fn Game.waits_after_goals(edit self, ticks: Int) -> List<Int> {
+  start = (@lineup.home + @lineup.machine).map(player => player.pose())
+  var waits = List<Int>(), waited: Int? = none
+  for _ in 0..ticks {
+    call = @run_tick().report.call
+    if waited is some(before) {
+      are_back = (@lineup.home + @lineup.machine).map(player => player.pose()) == start
+      expect (call == :drop) == (are_back and before + 1 >= 100)
+      waited = if call == :drop { none } else { before + 1 }
+      if call == :drop { waits.push(before + 1) }
+    }
+
+    if call is some(:goal(_)) { waited = 0 }
+  }
+
+  // The last wait may not be over, but mustn't be overlooked if it never would be.
+  if waited is some(so_far) { waits.push(so_far) }
+  waits
+}
+
+test "at each level, everyone is back for a face-off within five seconds of each goal" {
+  set_time_limit(120s)
+  skill = each(Level.all).skill
+  var waits = List<Int>()
+  for seed in 0..10 {
+    var game = classic_game(beginner.utf8_lossy(), skill, seed, lines_up: true)
+    waits.append(game.waits_after_goals(6000))
+  }
+
+  expect waits.size >= 5 and waits.all(wait => wait <= 500) and waits.any(wait => wait > 100)
+}
+
+// Returns a game on a generated table, in which home's players never stop moving.
+fn odd_game(seed: Int, reaction: Reaction, travel: Travel, lines_up: Bool) -> Game {
+  var rng = random.new(seed), moves = "repeat 2\n"
+
+  // This stick sweeps the puck away from centre ice, which makes goals common enough to test.
+  rods = layout.parse("{odd_tables.any_table(edit rng)}home sweeper stick 90 slot 512,200 512,312")
+  for rod in rods.home {
+    moves.add("0 {rod.name} spin {rng.between(-3000, 3000)}\n")
+    moves.add("0 {rod.name} slide {rng.below(50)}\n1 {rod.name} slide {rng.between(50, 100)}\n")
+  }
+
+  Game(rods, script.parse(moves, rods.home), Skill { reaction, travel, budget: 20 }, seed, lines_up)
+}
+
+test "on any table, a game is the same until its first goal, and then the teams line up" (
+  seed: u32,
+  reaction: Reaction,
+  travel: Travel,
+) {
+  set_time_limit(120s)
+  var plain = odd_game(seed, reaction, travel, false)
+  var lining = odd_game(seed, reaction, travel, true), again = copy lining
+  while plain.ticks_played < 1500 and plain.referee.score == Score {} {
+    expect lining.run_tick() == plain.run_tick()
+    expect lining.lineup == plain.lineup and lining.referee.puck == plain.referee.puck
+  }
+
+  // The machine can't know of the goal, or of the lining up, before its reaction time.
+  for _ in 0..reaction { expect lining.run_tick().action == plain.run_tick().action }
+  _ = again.waits_after_goals(plain.ticks_played + 300)
 }

@@ -6,8 +6,8 @@ import ./rink
 
 const classic: [u8] = embed "../tables/classic.txt"
 
-fn easy_game(table_text: Str, seed: Int = 1) -> LiveGame {
-  LiveGame(layout.parse(table_text), :easy, Level.easy.skill, seed)
+fn easy_game(table_text: Str, seed: Int = 1, lines_up: Bool = false) -> LiveGame {
+  LiveGame(layout.parse(table_text), :easy, Level.easy.skill, seed, lines_up)
 }
 
 test "a recording has the settings, each movement in the order pressed, and the score" {
@@ -105,8 +105,8 @@ fn Glance.key(self, game: Game) -> Key {
 
 // She presses a key every 0.2 s, going by a glance that's 0.4 s old. She knows where she has put
 // her own players.
-fn child_against_easy(seed: Int) -> Score {
-  var live = easy_game(classic.utf8_lossy(), seed), glances = Deque<Glance>()
+fn child_against_easy(seed: Int, lines_up: Bool) -> Score {
+  var live = easy_game(classic.utf8_lossy(), seed, lines_up), glances = Deque<Glance>()
   for _ in 0..120 * 5 {
     glances.push_back(live.glance())
     var keys = List<Key>()
@@ -121,7 +121,8 @@ fn child_against_easy(seed: Int) -> Score {
 
 test "a child who's 0.4 s behind, at five keys a second, beats easy more often than she loses" {
   set_time_limit(120s)
-  scores = List.filled_by(200, seed => child_against_easy(seed))
+  lines_up = each(false, true)
+  scores = List.filled_by(200, seed => child_against_easy(seed, lines_up))
   wins = scores.count(score => score.home > score.machine)
   losses = scores.count(score => score.home < score.machine)
   expect wins > losses

@@ -40,13 +40,20 @@ def play(table, script, *options):
     return subprocess.run(command, check=True, capture_output=True, text=True).stdout
 
 
-def audit(table, script, seconds, reaction, travel, budget):
+def starting_players(table):
+    """Nobody moves in the first tick of a game with an empty script."""
+    open("empty", "w").close()
+    line = next(line for line in play(table, "empty", "--ticks", "--length", "10ms").splitlines() if "tick " in line)
+    return [point(word) for word in line.split()[10:] if word != "machine"]
+
+
+def audit(table, script, seconds, reaction, travel, budget, *options):
     """Returns how many dead pucks there were. The reaction and the travel are in ticks."""
     home, machine = read_table(table)
     replay = play(table, script, "--ticks", "--length", f"{seconds}s", "--budget", str(budget),
-                  "--reaction", f"{reaction}0ms", "--hand-time", f"{travel}0ms")
+                  "--reaction", f"{reaction}0ms", "--hand-time", f"{travel}0ms", *options)
     tick, before, goals, dead_pucks, drop_due = 0, None, {"home": 0, "machine": 0}, 0, 100
-    puck = None
+    puck, start, is_lining_up = None, starting_players(table), False
     for line in replay.splitlines():
         words = line.split()
         if line.startswith("tick "):
@@ -66,12 +73,17 @@ def audit(table, script, seconds, reaction, travel, budget):
                 for rod in moved:
                     assert any(a == b == rod * travel for a, b in zip(hands, before[1])), line
             before = now, hands
+
+            # The drop is put off for as long as anyone isn't back.
+            if is_lining_up and tick == drop_due and players != start:
+                drop_due += 1
             assert drop_due is None or tick <= drop_due, line
         elif line.endswith("face-off"):
             assert tick == drop_due, line
             drop_due = None
         elif score := re.search(r"home (\d+), machine (\d+)$", line):
             drop_due = tick + 100
+            is_lining_up = words[1] == "GOAL" and "--line-up" in options
             if words[1] == "GOAL":
                 side = words[3].rstrip(",:")
                 goals[side] += 1
@@ -91,6 +103,10 @@ def audit(table, script, seconds, reaction, travel, budget):
 
 audit(CLASSIC, BEGINNER, 120, reaction=80, travel=40, budget=20)
 audit(CLASSIC, BEGINNER, 120, reaction=1, travel=1, budget=400)
+
+# The machine has the same limits while the teams line up, even if it takes seconds to react.
+for reaction, travel, budget in [(80, 40, 20), (0, 1, 400), (300, 100, 1)]:
+    audit(CLASSIC, BEGINNER, 300, reaction, travel, budget, "--line-up")
 
 # Most of this table's ice is out of reach.
 with open("sparse", "w") as file:

@@ -82,6 +82,8 @@ with open("keys", "w") as file:
 printed = subprocess.check_output(
     [PROGRAM, "live", CLASSIC, "--keys", "keys", "--length", "1h", "--seed", "-7", "--record", "hour"], text=True)
 assert replayed("hour") == printed.splitlines()
+subprocess.check_output([PROGRAM, "live", CLASSIC, "--keys", "keys", "--length", "1h", "--line-up", "--record", "lined"])
+assert replayed("lined")[0].endswith(" --line-up")
 
 # Ctrl-C ends a game that would go on for days, and it's saved.
 with started("--keys", "keys", "--length", "100000h", "--record", "endless", stdout=subprocess.DEVNULL,
