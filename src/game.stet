@@ -1,11 +1,11 @@
 // A whole game, one tick at a time.
 import ./geometry
 import ./hands { Action, HandMove }
-import ./layout { Layout, Lineup, are_in_slots, are_one_tick_apart }
+import ./layout { Layout, Lineup, are_in_slots, are_one_tick_apart, is_as_started }
 import ./machine { Machine }
 import ./planner
 import ./puck { Puck }
-import ./referee { Referee, Report }
+import ./referee { Referee, Report, Score }
 import ./reflex
 import ./rink
 import ./script { Script }
@@ -22,10 +22,16 @@ pub type Game {
 }
   claim are_in_slots(@layout.home, @lineup.home) and are_in_slots(@layout.machine, @lineup.machine)
 
-  // Neither the table nor the machine's limits ever change.
+  // The table, the machine's limits and whether the teams line up never change.
   claim every method {
-    @limits() == (old self).limits() and identical(@layout, old @layout)
+    @limits() == (old self).limits()
+      and identical(@layout, old @layout)
+      and @referee.lines_up == old @referee.lines_up
   }
+
+  // Nobody lines up until there's been a goal.
+  claim @referee.score.home >= 0 and @referee.score.machine >= 0
+  claim if @referee.is_lining_up { @referee.score != Score {} }
 
   // What's left of the first reaction time has no moves in it.
   claim every wait in 0..@machine.reflex.ticks {
@@ -72,6 +78,7 @@ pub fn Game.new(
 ) -> Game {
   claim result.limits()
     == Limits { reaction: skill.reaction, travel: skill.travel, budget: skill.budget }
+  claim result.referee.lines_up == lines_up and is_as_started(result.layout, result.lineup)
 
   lineup = layout.starting_lineup()
   machine = Machine(layout, skill, seed)
@@ -145,6 +152,13 @@ pub fn Game.run_tick(edit self) -> Tick {
   claim every at: geometry.Point {
     (result.report.call == :dead_puck(at))
       == (referee.has_stopped_at(at) and referee.is_beyond_reach(@layout, at))
+  }
+
+  // If the teams are to line up, each goal starts that, and it only ends with a face-off at which
+  // every player is as it started the game. There's no puck until then.
+  claim if @referee.lines_up and @referee.score != old @referee.score { @referee.is_lining_up }
+  claim if old @referee.is_lining_up {
+    if @referee.puck is none { @referee.is_lining_up } else { is_as_started(@layout, @lineup) }
   }
 
   // It simulates no more ticks, and makes no more proposals, than its budget has steps.

@@ -36,6 +36,19 @@ pub spec fn are_one_tick_apart(before: [Player], after: [Player]) -> Bool {
     and every index in 0..before.size { slot.is_one_tick_apart(before[index], after[index]) }
 }
 
+// Every player is halfway along its slot, with its stick toward the other end.
+pub spec fn is_as_started(layout: Layout, lineup: Lineup) -> Bool {
+  are_halfway(layout.home, lineup.home, 0) and are_halfway(layout.machine, lineup.machine, 180)
+}
+
+spec fn are_halfway(rods: [Rod], players: [Player], angle: Int) -> Bool {
+  every index in 0..rods.size {
+    index < players.size
+      and players[index].position == (rods[index].slot.track.size - 1) / 2
+      and players[index].angle == angle
+  }
+}
+
 // The stick can touch a puck whose centre is less than this far from the player's.
 pub fn Rod.reach(self) -> Int { @stick + blade_radius + rink.puck_radius }
 
@@ -52,6 +65,7 @@ pub fn Rod.starting_pose(self, side: Side) -> Pose {
 
 pub fn Layout.starting_lineup(self) -> Lineup {
   claim are_in_slots(@home, result.home) and are_in_slots(@machine, result.machine)
+  claim is_as_started(self, result)
 
   Lineup {
     home: @home.map(rod => rod.starting_pose(:home).player()),
@@ -61,6 +75,8 @@ pub fn Layout.starting_lineup(self) -> Lineup {
 
 // Whether every player is in its starting pose, even if it has only just got there.
 pub fn Layout.is_lined_up(self, lineup: Lineup) -> Bool {
+  claim result == is_as_started(self, lineup)
+
   is_back(@home, :home, lineup.home) and is_back(@machine, :machine, lineup.machine)
 }
 

@@ -38,6 +38,12 @@ pub fn LiveGame.run_tick(edit self, keys: [Key]) -> Tick {
   // The machine gets one turn for each tick of the game's clock, whatever is pressed.
   claim Game.run_tick.calls.size == 1 and @game.ticks_played == old @game.ticks_played + 1
   claim @game.limits() == (old self).game.limits()
+  claim @game.referee.lines_up == old @game.referee.lines_up
+
+  // While the teams line up, no key starts a movement or gets into the recording.
+  claim if old @game.referee.is_lining_up {
+    Game.add_movement never called and @movements == old @movements
+  }
 
   if @game.referee.is_lining_up {
     @controls.reset_targets()

@@ -65,13 +65,15 @@ Play is cli.Cli { level as "--level" }
 Live is cli.Cli { level as "--level" }
 
 // Every tick is played with the reaction time, hand time and budget that the command line asked
-// for.
+// for, and with the teams lining up after goals if and only if it asked for that.
 claim before Game.run_tick(game) {
   any cli.read<Options>(_, _, _, _, _) returned options {
     match options.command {
       :map(_) => false
-      :play(_, _, asked) => are_as_asked(game.limits(), asked)
-      :live(_, asked) => are_as_asked(game.limits(), asked.for_play())
+      :play(_, _, asked) =>
+        are_as_asked(game.limits(), asked) and game.referee.lines_up == asked.line_up
+      :live(_, asked) =>
+        are_as_asked(game.limits(), asked.for_play()) and game.referee.lines_up == asked.line_up
     }
   }
 }

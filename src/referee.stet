@@ -1,7 +1,7 @@
 // The referee, who drops the puck, stops play and keeps the score.
 import random
 import ./geometry { Point, mm, unit }
-import ./layout { Layout, Lineup, Rod }
+import ./layout { Layout, Lineup, Rod, is_as_started }
 import ./puck { Puck, RodId, ticks_per_second }
 import ./rink { Side }
 
@@ -34,6 +34,7 @@ pub type Referee {
   claim if @puck is some(puck) { rink.has_room(puck.at, rink.puck_radius) }
   claim if @puck is some(puck) { rink.is_on_ice(puck.at) }
   claim if @puck is some(puck) { rink.is_clear_of_corners_and_frames(puck.at) }
+  claim if @is_lining_up { @lines_up and @puck is none }
 
 pub fn Referee.new(seed: Int, lines_up: Bool = false) -> Referee {
   Referee { lines_up, rng: random.new(seed) }
@@ -98,12 +99,24 @@ pub fn Referee.run_tick(edit self, layout: Layout, lineup: Lineup) -> Report {
   claim if result.call is some(call) and call is not :drop { @puck is none and @waited == 0 }
   claim if old @puck is not none and result.call is none { @puck is not none }
   claim if old @puck is none {
-    if old @waited + 1 >= 100 and (not old @is_lining_up or layout.is_lined_up(lineup)) {
+    if old @waited + 1 >= 100 and (not old @is_lining_up or is_as_started(layout, lineup)) {
       @puck?.at == geometry.millimetres(512, 256)
     } else {
       @puck is none and @waited == old @waited + 1
     }
   }
+
+  claim (result.call == :drop) == (old @puck is none and @puck is not none)
+
+  // If they're to line up at all, they do so from each goal until its face-off, and at no other
+  // time.
+  claim @lines_up == old @lines_up
+  claim @is_lining_up
+    == if result.call is some(:goal(_)) {
+      @lines_up
+    } else {
+      old @is_lining_up and result.call != :drop
+    }
 
   @waited += 1
   some(before) = @puck else return @prepare_face_off(layout, lineup)
