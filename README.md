@@ -20,6 +20,12 @@ blue, a rod that it's holding is red, and unreachable ice is yellow.
 `--ticks` adds a line for every tick, which is a hundredth of a second. It has the puck's `x,y`, how
 many ticks each hand is from the first rod, the planning steps used, and each player's `x,y,angle`.
 
+`--line-up` gives a fresh start after each goal. Every player goes back to how it started the game,
+and the puck is dropped once they're all there, but no sooner than a second after the goal. Meanwhile
+the clock runs, and a script's movements and the keys that move rods are skipped. The machine has to
+put its players back with its two hands, so on the classic table the wait is about 2.3 s on easy,
+1.7 s on medium and 1 s on hard. A longer `--reaction` or `--hand-time` makes it longer.
+
 ## Playing live
 
 `live` takes `play`'s options, except `--ticks` and `--watch`. Its screen is as in `--watch`, and fits
@@ -53,7 +59,7 @@ comments are as in a script.
 In 2,000 games on the classic table, a simulated child who sees the puck 0.4 s late and presses five
 keys a second won 45% and lost 33% against easy. She slides level with the puck and swings, and never
 uses Up or Down. She does know where she has put her own players. One who saw those 0.4 s late too
-won 32% and lost 41%.
+won 32% and lost 41%. With `--line-up`, the first child won 50% and lost 27%.
 
 ## The machine
 
@@ -115,8 +121,12 @@ and nothing proves that there's no panic.
   for the side that shoots at that net. It can only get in over the goal line, from the front and
   between the posts.
 - **Face-offs.** A puck is called unreachable in the very tick that it stops beyond everyone's reach,
-  and never while it's moving or a stick can reach it. Every stoppage brings a face-off at centre
-  ice, a second later. When a puck counts as frozen is only tested.
+  and never while it's moving or a stick can reach it. Unless the teams are lining up, every
+  stoppage brings a face-off at centre ice, a second later. When a puck counts as frozen is only tested.
+- **Lining up.** With `--line-up`, when the puck is dropped after a goal, every player is as it started
+  the game. It's dropped at centre ice, in the first tick that ends with them all back and at least a
+  second after the goal. No key starts a movement or is recorded meanwhile. The referee waits for
+  nobody at any other face-off, or without `--line-up`. That the players do get back is only tested.
 - **The puck.** In play, no part of it is ever in the boards or in a net's frame, and its centre
   isn't in a net. Near those, this is checked on every move, and a puck that would be squeezed into
   one stays where it was.
@@ -140,7 +150,13 @@ plays, that a child can beat it, the replay, the drawing for `--watch` and `live
 - **A recording plays the very same game.** A key acts by adding its line to the game's script, and
   those lines are the recording. The two games are compared tick for tick on generated tables and keys.
 - **Your rod and the goalie** are compared with a plain search, at the very edge of the sticks' reach.
-- **A child at the keys beats easy** more often than she loses, in 200 games.
+- **A child at the keys beats easy** more often than she loses, in 200 games, and in 200 with
+  `--line-up`.
+- **With `--line-up`, play goes on.** The machine's hands put every player back on generated tables. On
+  the classic table, at each level, that's within five seconds of the goal. That's tried in whole games,
+  and from each pair of handles, with each choice of rods as far out of place as they can be.
+- **Until its first goal, a game is the same with or without `--line-up`.** The two are compared tick for
+  tick on generated tables. Which of a script's movements are skipped is tried at both ends of the wait.
 - **However `live` ends,** it saves the game, restores the terminal and prints the score. That's tried
   with each key and signal, and test/live.py tries some on a real terminal, with a stall.
 - **A stick doesn't pass through the puck** on open ice. That's tried from its root to its end, up
