@@ -102,21 +102,20 @@ Each line starts one movement of a home rod, at a time in seconds.
 
 ## What's proved
 
-These hold in every tick of a game that `play` or `live` plays. They're about runs that don't panic,
-and nothing proves that there's no panic.
+These hold in every tick of a game that `play` or `live` plays. Nothing proves that the program never
+crashes. The proofs are about the game itself, so reading your files and options, and what's printed,
+drawn or recorded, are only tested.
 
 - **The settings.** The machine has the reaction time, hand time and budget that the options give,
-  or else the level's. Times are rounded up to whole ticks. Reading the options, and the levels'
-  numbers, are only tested.
+  or else the level's. Times are rounded up to whole ticks. The levels' numbers are only tested.
 - **Two hands.** The machine never moves more than two rods in a tick, and only rods that its hands
   hold. Each hand makes one move in a tick, and only pushes a rod whose handle it was already on. So
   between one rod and another, it spends the hand time for each handle on the way.
 - **Reaction.** Which rods the machine moves in a tick, and how far each slides and spins, was
   settled a whole reaction time before. Nothing that it has seen since can change that. It moves no
   rod until the game is that old.
-- **Slots.** Every player is always at a point of its slot's track, and every such point is on the
-  slot's lines, but for rounding. In a tick, a player moves at most 8 points along and spins at most
-  16°. That the points are a millimetre apart is only tested.
+- **Slots.** Every player is always on its slot's line, but for rounding. In a tick, it spins at most
+  16°, and slides at most 8 notches along the slot. That a notch is about a millimetre is only tested.
 - **Goals.** The score changes only when the puck's centre goes into a net, and then always, by one,
   for the side that shoots at that net. It can only get in over the goal line, from the front and
   between the posts.
@@ -128,19 +127,19 @@ and nothing proves that there's no panic.
   second after the goal. No key starts a movement or is recorded meanwhile. The referee waits for
   nobody at any other face-off, or without `--line-up`. That the players do get back is only tested.
 - **The puck.** In play, no part of it is ever in the boards or in a net's frame, and its centre
-  isn't in a net. Near those, this is checked on every move, and a puck that would be squeezed into
-  one stays where it was.
-- **The budget.** In a tick, the proposals that the machine makes and the ticks that it simulates
-  come to no more than the steps that it counts, and those to no more than its budget. The proof
-  counts the calls that do that work. For each step there's at most one look ahead, one tick's slide
-  and four substeps, and planning never allocates. Setting a trial up and rating it take no step,
-  and the proof says nothing about how long those or a step take.
-- **Pauses and stalls.** In `live`, the machine gets one turn for each tick of the game's clock. Each
-  time that the keyboard has been looked at, at most one tick is played, and none in a pause. After a
-  delay of over 0.1 s, the next one isn't due for a hundredth of a second. That Space pauses, and that
-  the game keeps real time, are only tested.
-- **Your files.** The program only fills or removes a file under a name that was free, and that it took
-  itself earlier in that run. What it writes there is only tested.
+  isn't in a net. Near the boards and nets this is checked on every move, and a puck that would be
+  squeezed into them stays where it was.
+- **The budget.** The machine never takes more planning steps in a tick than its budget. Each stroke
+  that it thinks up costs a step, and so does each tick that it simulates. Other work is free, such as
+  setting a simulation up, rating its result and lining up. Nothing is proved about how long any of
+  it takes.
+- **Pauses and stalls.** In `live`, the machine gets one turn for each tick of the game's clock, and
+  no tick is played in a pause. Your keys are read before every tick. After a delay of over 0.1 s, the
+  game doesn't rush to catch up. That Space pauses, and that the game keeps real time, are only tested.
+- **Your files.** The program only writes or removes a file whose name was free when it took it,
+  earlier in that run. That protects the files you already had. It doesn't protect one that you put
+  under the `--record` name while `live` is running: that file is overwritten or removed when the game
+  ends (REVIEWS.md, bug 1).
 
 ## What's only tested
 
@@ -158,7 +157,9 @@ plays, that a child can beat it, the replay, the drawing for `--watch` and `live
 - **Until its first goal, a game is the same with or without `--line-up`.** The two are compared tick for
   tick on generated tables. Which of a script's movements are skipped is tried at both ends of the wait.
 - **However `live` ends,** it saves the game, restores the terminal and prints the score. That's tried
-  with each key and signal, and test/live.py tries some on a real terminal, with a stall.
+  with each key and signal, and test/live.py tries some on a real terminal, with a stall. The game is
+  lost if the program is killed outright, or gets a signal while its terminal is frozen (REVIEWS.md,
+  bug 2).
 - **A stick doesn't pass through the puck** on open ice. That's tried from its root to its end, up
   to the longest stick at the fastest spin and slide.
 - **The machine's free hand goes to a rod that reaches the puck,** as NOTES.md sets out. That's tried
