@@ -134,8 +134,9 @@ drawn or recorded, are only tested.
   setting a simulation up, rating its result and lining up. Nothing is proved about how long any of
   it takes.
 - **Pauses and stalls.** In `live`, the machine gets one turn for each tick of the game's clock, and
-  no tick is played in a pause. Your keys are read before every tick. After a delay of over 0.1 s, the
-  game doesn't rush to catch up. That Space pauses, and that the game keeps real time, are only tested.
+  no tick is played in a pause. After a delay of over 0.1 s, the game doesn't rush to catch up. That
+  Space pauses, that your keys are read before each tick, and that the game keeps real time, are only
+  tested.
 - **Your files.** The program only writes or removes a file whose name was free when it took it,
   earlier in that run. That protects the files you already had. It doesn't protect one that you put
   under the `--record` name while `live` is running: that file is overwritten or removed when the game
