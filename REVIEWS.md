@@ -1,5 +1,65 @@
 # Reviews
 
+## 2027-01-09, second look, at eb6d7cc
+
+One small bug, in reading a table. The code hasn't changed since the review below, so its two bugs are
+still open, and both matter more than this one.
+
+### Bugs
+
+**3. A goalie's slot along the goal line is refused, though README.md allows it.**
+
+    sed 's/152,212 152,300/128,220 128,292/' tables/classic.txt > table.txt
+    rodhockey map table.txt
+
+- Right: the map. README.md says that a slot "has to keep 10 mm from the boards and the nets' frames,
+  though it may run across a goal mouth". This one runs right across the mouth, 24 mm from each post
+  and 40 mm from the back of the net.
+- Seen: `table.txt:7: goalie would hit the boards or a net at 128,220`, and exit code 2. The same slot
+  at x = 129 is accepted. At the machine's end, x = 896 is refused too, and so is a slot that dips into
+  a net well clear of its frame, such as `150,220 115,256 150,292`. If that's meant, neither README.md
+  nor NOTES.md says so.
+
+### For the owner to decide
+
+- **A puck can be called frozen just after it's been shot.** In `play tables/classic.txt
+  scripts/beginner.txt --level medium --seed 195`, the machine shoots at 1:34.77. At 1:34.80 the puck is
+  "frozen", while it's moving at 1 m/s. It hasn't yet left its patch, so NOTES.md allows it. In 3,000
+  games on the classic table with random scripts, that stopped 27 pucks at over 0.8 m/s. Two would have
+  gone in if everyone had stood still. Should the whistle wait for a puck that's on its way?
+- **A recording that's cut short between lines replays as another game, with no warning.** One that
+  ended 2 to 1 replayed as 1 to 1 from its first 200 lines. Its last line has the score, but to `play`
+  that's only a comment. Should `play` warn if that line is missing, or the score differs?
+- **NOTES.md says that a game where nobody reaches centre ice is "nothing but face-offs".** But the puck
+  can skid into reach. With only `both centre stick 56 slot 590,256 800,256` and an empty script, hard
+  won 7 to 0. The game seems right, and the line too strong.
+
+### What was tried, and held
+
+- The puck, a quarter of a tick at a time, in 12,000 whole games with random scripts. A quarter were on
+  the classic table, and the rest had slots of up to 8 corners and sticks of 10 to 150 mm. None
+  panicked. No stick passed through a puck that wasn't squeezed, and no fast puck stopped dead unless a
+  player met it. In 228 million glancing bounces at top speed, none left the puck too fast.
+- The same game everywhere: 300 generated tables gave the same `--ticks` in a `--dev` build, and 60 did
+  under valgrind, which has no AVX-512. No other processor was tried.
+- The map: all 4,124 dead pucks in 300 games were on ice that it shows as unreachable, or under a slot's
+  letter. Reaches that only just meet each other or the boards were mapped at once.
+- The machine's choice of rods, against exact distances, on 5,000 tables. Before a face-off, its free
+  hand always went to a rod that reached centre ice, if one did. It took the wrong rod for its goalie
+  by over 1 mm on 16 tables. The worst was 37 mm, on a table with a zigzag slot of 2.2 m.
+- Budgets from 1 to 5,000, reactions up to 5 s and hand times up to 3 s, in 40 games each. More budget
+  or speed broadly made it stronger. README.md's waits for lining up, and the season's time, are right.
+- `live` on a pseudo-terminal: some 17,000 keys at 150 a second, among resizes and stalls. Each was
+  recorded once and in order, and each recording replayed to its score. Without stalls it kept real time.
+- Ending `live` twice, 0 to 30 ms apart, with signals, Q, Ctrl-C or a closed terminal. The game was saved
+  in all 288 tries.
+- 262 key sequences, most from terminfo. Only the plain arrows' moved a rod, though rxvt lists the same
+  ones for Ctrl-Shift and an arrow. In rxvt, Shift-F11 and Shift-F12 swallow a key that comes half a
+  second later, even Space or Q. An Up whose bytes come 60 ms apart is taken for A.
+- `--watch` in tmux, with Ctrl-C, Ctrl-Z and typing. After Ctrl-Z it skips the time that it was stopped.
+- A full or closed output, odd ways to write times, and rods named in Cree syllabics, in emoji or after
+  a script's own words.
+
 ## 2027-01-09, at 8ed6e08
 
 Two bugs, both of which lose a recording in `live --record`. None was found in the game itself.
