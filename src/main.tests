@@ -806,6 +806,18 @@ test "however a live game ends, it's saved, and the screen gives way to the scor
   })
 }
 
+test "a game that's saved under the name meanwhile is neither removed nor replaced" with scenarios {
+  (keys, code) = each(("", 0), (" x", 3))
+  with_tool(() => {
+    process = start_live("small --record game")
+    press(process, keys, 105ms)
+    scenarios.remove_file("game")
+    other = run_command("live small --keys empty --length 1s --record game").stdout
+    press(process, "q", 1s)
+    expect read_file("game") == other and process.exit_code() == code
+  })
+}
+
 test "a recording that can't be written is reported, after the score" with scenarios {
   with_tool(() => {
     process = start_live("small --length 100ms --record game")
