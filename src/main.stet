@@ -81,10 +81,23 @@ claim before Game.run_tick(game) {
 // The machine has no other way to think or to act.
 claim never uses Machine.act except [Game.run_tick]
 
-// It only ever fills or removes a file that it has made itself, under a name that was free.
-claim before io.save(path, _, _) { io.create_new(path, _) returned _ }
-claim before io.remove(path, _) { io.create_new(path, _) returned _ }
-claim never uses files except [files.read, io.create_new, io.save, io.remove]
+// It only writes to a file that it has made, and only removes a name that it has taken. Before
+// either, it has seen that the name still leads straight to that file, as the program left it.
+claim before io.File.add(file, _) {
+  any io.create_new(path, _) returned made { made.name == file.name and is_as_left(path) }
+}
+
+claim before io.remove(path, _) { io.create_new(path, _) returned _ and is_as_left(path) }
+
+// `create_new` and `save_new` fail if anything has the name. There's no other way to open a file
+// for writing, or to replace one.
+claim never uses files except [
+  files.read, io.create_new, io.save_new, io.File.add, io.File.sync, io.sync_parent, io.remove,
+]
+
+spec fn is_as_left(path: Path) -> Bool {
+  last io.stat_no_follow(path) returned some(found) and io.File.stat(_) returned found
+}
 
 spec fn are_as_asked(limits: Limits, asked: Play) -> Bool {
   usual = asked.level.skill

@@ -1,4 +1,6 @@
 // These tests run the real main on a simulated machine.
+import file_details
+import sim
 import tasks
 import extra/tui
 import server/scenarios {
@@ -795,14 +797,7 @@ test "however a live game ends, it's saved, and the screen gives way to the scor
 
     expect process.wait_for_exit(1s) == 0
     expect screen_of(process).trim() == "Final score: home 0, machine 0"
-    recording = """
-      # --level easy --reaction 800ms --hand-time 400ms --budget 20 --seed 1 --length 100ms
-      0.00 centre spin 360
-      # Final score: home 0, machine 0
-
-      """
-
-    expect read_file("game") == if has_begun { recording } else { none }
+    expect read_file("game") == if has_begun { short_game } else { none }
   })
 }
 
@@ -815,6 +810,92 @@ test "a game that's saved under the name meanwhile is neither removed nor replac
     other = run_command("live small --keys empty --length 1s --record game").stdout
     press(process, "q", 1s)
     expect read_file("game") == other and process.exit_code() == code
+  })
+}
+
+const short_game = """
+  # --level easy --reaction 800ms --hand-time 400ms --budget 20 --seed 1 --length 100ms
+  0.00 centre spin 360
+  # Final score: home 0, machine 0
+
+  """
+
+// What someone else may do with the name "game" while it's being recorded.
+type Meddling =
+  | remove
+  | write
+  | empty
+  | move_aside
+  | move_back
+  | link_aside
+  | link_to_table
+  | make_folder
+
+// This fails if it can't be done just now.
+fn Meddling.apply(self) {
+  match self {
+    :remove => io.remove("game")
+    :write => io.open_to_write("game").add("theirs")
+    :empty => io.open_to_write("game").resize(0)
+    :move_aside => io.rename_new("game", "aside")
+    :move_back => io.rename("aside", "game")
+    :link_aside => file_details.make_symlink("aside", "game")
+    :link_to_table => file_details.make_symlink("strip", "game")
+    :make_folder => io.make_folders("game")
+  }
+}
+
+fn look_at(path: Path) -> io.Stat? { main_host().run_function(() => io.stat_no_follow(path)) }
+
+test "whatever is done with the name, live only uses it if it's free or as live left it" (
+  meddlings: [Meddling?; 4],
+  has_begun: Bool,
+) with scenarios {
+  with_tool(() => {
+    process = start_live("small --record game")
+    made = look_at("game")
+    press(process, if has_begun { " x" } else { "" }, 105ms)
+    if has_begun { process.type_text(" ") }
+    for meddling in meddlings {
+      _ = tasks.sleep(1s)
+      main_host().run_function(() => if meddling is some(it) {
+        it.apply() catch _ {}
+      })
+    }
+
+    (found, text) = (look_at("game"), read_file("game"))
+    others = (look_at("aside"), look_at("strip"))
+    press(process, "q", 1s)
+    expect (look_at("aside"), look_at("strip")) == others
+    if found is none or found == made {
+      expect read_file("game") == if has_begun { short_game } else { none }
+      expect process.exit_code() == 0
+    } else {
+      expect look_at("game") == found and read_file("game") == text
+      expect process.exit_code() == if has_begun { 3 } else { 0 }
+    }
+  })
+}
+
+test "a file that takes the name at any moment of the save is left alone" with scenarios {
+  (operation, is_free, theirs) = (each(1..=20), each(false, true), each("", "theirs"))
+  with_tool(() => {
+    process = start_live("small --record game")
+    if is_free { scenarios.remove_file("game") }
+    press(process, " x", 105ms)
+    (_, moved) = sim.pause_at_file_operation(
+      operation,
+      1m,
+      () => press(process, "q", 1s),
+      _ => {
+        scenarios.remove_file("game")
+        write_file("game", theirs)
+      },
+    )
+
+    if operation == 20 { expect moved is none }  // So no moment was left out.
+    expect process.wait_for_exit(1s) is some(0 | 3)
+    expect read_file("game") == if moved is none { short_game } else { theirs }
   })
 }
 
