@@ -24,6 +24,7 @@ None.
 14. On the classic table, at each level's own settings, that face-off comes within five seconds of the
     goal.
 15. Until its first goal, a game is the same with or without `--line-up`.
+16. `live` never changes or removes a file that it didn't make, or that someone else has written to.
 
 ## Other rules
 - A game lasts two minutes unless `--length` says otherwise. The clock never stops, and a tie stands.
@@ -106,7 +107,11 @@ None.
 - `--record` makes its file, empty, before the game, and exits with 2 if it's there already or can't be
   made. It fills it when the game ends. A game that ends before its first tick has no recording, and
   leaves no file. If the recording can't be written then, `live` says so and exits with 3. A
-  program that's killed outright leaves the file empty.
+  program that's killed outright leaves the file empty, or cut short if it was just being filled.
+- Whatever has taken the `--record` name when the game ends is left alone, and the recording can't be
+  saved. With no recording, that's no failure. A name that's free again is used. `live`'s own file
+  counts as taken once its size or its time of last change differs, even if it's empty again or was only
+  touched.
 - In a file of keys, lines may come in any order, and those with one time act in the file's order. The
   earliest `q` ends the game at its time. Keys at or after the end do nothing, but a mistake in one is
   still refused.

@@ -137,10 +137,10 @@ drawn or recorded, are only tested.
   no tick is played in a pause. After a delay of over 0.1 s, the game doesn't rush to catch up. That
   Space pauses, that your keys are read before each tick, and that the game keeps real time, are only
   tested.
-- **Your files.** The program only writes or removes a file whose name was free when it took it,
-  earlier in that run. That protects the files you already had. It doesn't protect one that you put
-  under the `--record` name while `live` is running: that file is overwritten or removed when the game
-  ends (REVIEWS.md, bug 1).
+- **Your files.** The program only makes a file under a name that's free. It only writes to or removes
+  one after seeing that the name it took leads straight to the file that it holds open. That it notices
+  someone else's writing there is only tested. The look and the act are two steps, so a change in the
+  instant between them can be missed.
 
 ## What's only tested
 
@@ -161,6 +161,9 @@ plays, that a child can beat it, the replay, the drawing for `--watch` and `live
   with each key and signal, and test/live.py tries some on a real terminal, with a stall. The game is
   lost if the program is killed outright, or gets a signal while its terminal is frozen (REVIEWS.md,
   bug 2).
+- **Whatever takes the `--record` name is left alone.** That's tried on generated series of removals,
+  writes, moves and links, and with a new file at each moment of the save. test/recordings.py tries a
+  real disk.
 - **A stick doesn't pass through the puck** on open ice. That's tried from its root to its end, up
   to the longest stick at the fastest spin and slide.
 - **The machine's free hand goes to a rod that reaches the puck,** as NOTES.md sets out. That's tried

@@ -13,6 +13,7 @@ import ./lines { FileError }
 import ./live { LiveGame }
 import ./machine { Machine }
 import ./puck { ticks_per_second }
+import ./record_file { RecordFile }
 import ./replay { Commentator, Remark }
 import ./screen { Screen }
 import ./script
@@ -92,7 +93,13 @@ claim before io.remove(path, _) { io.create_new(path, _) returned _ and is_as_le
 // `create_new` and `save_new` fail if anything has the name. There's no other way to open a file
 // for writing, or to replace one.
 claim never uses files except [
-  files.read, io.create_new, io.save_new, io.File.add, io.File.sync, io.sync_parent, io.remove,
+  files.read,
+  io.create_new,
+  io.save_new,
+  io.File.add,
+  io.File.sync,
+  io.sync_parent,
+  io.remove,
 ]
 
 spec fn is_as_left(path: Path) -> Bool {
@@ -205,10 +212,10 @@ fn play_live(table_file: cli.File, options: Live) {
     fail BadInput { message: "live needs a terminal for its input and output, or else --keys" }
   }
 
-  (record, ticks) = (options.record?.path(), to_ticks(options.length))
+  ticks = to_ticks(options.length)
   _ = sockets.until_signal([:int, :term, :hup, :quit], grace, () => {
-    if record is some(path) {
-      _ = io.create_new(path, none) catch e { fail BadInput { message: "{e.unquoted()}" } }
+    record = options.record.map(file => RecordFile(file.path())) catch e {
+      fail BadInput { message: "{e.unquoted()}" }
     }
 
     if keys is some(file) {
@@ -257,9 +264,9 @@ fn play_in(window: terminal.Screen, edit live: LiveGame, ticks: Int) {
 }
 
 // A file that can't be saved doesn't stop the printing, nor the other way round.
-fn finish(live: LiveGame, record: Path?, is_at_terminal: Bool) {
-  if record is some(path) {
-    keep(live.recording(), path) catch e {
+fn finish(live: LiveGame, record: RecordFile?, is_at_terminal: Bool) {
+  if record is some(file) {
+    file.keep(live.recording()) catch e {
       print_ending(live, is_at_terminal) catch _ {}  // `e` is the failure to report.
       fail e
     }
@@ -273,15 +280,6 @@ fn print_ending(live: LiveGame, is_at_terminal: Bool) {
 
   // If the terminal has been closed, there's nobody to tell.
   io.write_stdout("{replay.final_remark(live.game.referee.score).in_full()}\n") catch _ {}
-}
-
-// The file was made before the game, and is still empty.
-fn keep(recording: Text?, path: Path) {
-  text = recording else return io.remove(path)
-  io.save(path, text) catch e {
-    io.remove(path) catch _ {}  // `e` is the failure to report.
-    fail e
-  }
 }
 
 fn run(command: Command) {
