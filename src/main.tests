@@ -679,6 +679,13 @@ fn screen_of(process: HostProcess) -> Text {
   pane.frame(0).text()
 }
 
+// Returns what was printed once the terminal had been restored.
+fn after_screen(process: HostProcess) -> Text {
+  output = process.terminal_output()
+  (_, some(rest)) = output.cut_text("\u{1b}[?1049l") else panic("it left the full screen")
+  rest.replace("\r\n", "\n")
+}
+
 // Returns once the game is showing, paused.
 fn start_live(options: Str) -> HostProcess {
   process = start_command("live {options}", has_terminal: true)
@@ -899,14 +906,14 @@ test "a file that takes the name at any moment of the save is left alone" with s
   })
 }
 
-test "a recording that can't be written is reported, after the score" with scenarios {
+test "a recording that can't be written is printed in place of the score, and reported"
+    with scenarios {
   with_tool(() => {
     process = start_live("small --length 100ms --record game")
     scenarios.set_disk_fault(:full)
-    press(process, " ", 0s)
+    press(process, " x", 0s)
     expect process.wait_for_exit(1s) == 3 and read_file("game") is none
-    expect screen_of(process)
-      .starts_with("Final score: home 0, machine 0\nrodhockey: the output is incomplete")
+    expect after_screen(process).starts_with("{short_game}rodhockey: the output is incomplete")
   })
 }
 
