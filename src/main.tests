@@ -785,23 +785,28 @@ test "a live game doesn't rush after a stall" with scenarios {
   })
 }
 
+const endings: List<Text> = ["q", "Q", "\u{3}", "int", "term", "hup", "quit", "close"]
+
+fn end_game(process: HostProcess, ending: Str) {
+  match ending {
+    "int" => process.signal(:int)
+    "term" => process.signal(:term)
+    "hup" => process.signal(:hup)
+    "quit" => process.signal(:quit)
+    "close" => process.close_input()
+    else => process.type_text(ending)
+  }
+}
+
 test "however a live game ends, it's saved, and the screen gives way to the score" with scenarios {
-  ending = each("q", "Q", "\u{3}", "int", "term", "hup", "quit", "close")
+  ending = each(endings)
   (keys, has_begun) = each(("x", false), (" x", true))
   is_paused = has_begun and each(false, true)
   with_tool(() => {
     process = start_live("small --record game")
     press(process, keys, 105ms)
     if is_paused { press(process, " ", 1s) }
-    match ending {
-      "int" => process.signal(:int)
-      "term" => process.signal(:term)
-      "hup" => process.signal(:hup)
-      "quit" => process.signal(:quit)
-      "close" => process.close_input()
-      else => process.type_text(ending)
-    }
-
+    end_game(process, ending)
     expect process.wait_for_exit(1s) == 0
     expect screen_of(process).trim() == "Final score: home 0, machine 0"
     expect read_file("game") == if has_begun { short_game } else { none }
@@ -914,6 +919,39 @@ test "a recording that can't be written is printed in place of the score, and re
     press(process, " x", 0s)
     expect process.wait_for_exit(1s) == 3 and read_file("game") is none
     expect after_screen(process).starts_with("{short_game}rodhockey: the output is incomplete")
+  })
+}
+
+test "however it ends, and whatever stops the save, the game is printed once with exit code 3"
+    with scenarios {
+  (ending, trouble) =
+    (each(endings), each("full", "file's sync", "folder's sync", "taken", "moved"))
+  with_tool(() => {
+    main_host().run_function(() => io.make_folders("games"))
+    process = start_live("small --record games/game")
+    press(process, " x", 105ms)
+    match trouble {
+      "full" => scenarios.set_disk_fault(:full)
+      "file's sync" => scenarios.set_disk_fault(:error_after(0))
+      "folder's sync" => scenarios.set_disk_fault(:error_after(1))
+      "taken" => write_file("games/game", "theirs")
+      else => main_host().run_function(() => io.rename("games", "moved"))
+    }
+
+    end_game(process, ending)
+    expect process.wait_for_exit(1s) == 3
+    expect read_file("games/game") == if trouble == "taken" { "theirs" } else { none }
+    printed = after_screen(process)
+    expect printed.starts_with("{short_game}rodhockey: ") and printed.lines().size == 4
+  })
+}
+
+test "with --keys too, a game that can't be saved is printed just once" with scenarios {
+  with_tool(() => {
+    write_file("keys", "0 x")
+    scenarios.set_disk_fault(:error_after(0))
+    played = run_command("live small --keys keys --length 100ms --record game")
+    expect played.exit_code == 3 and played.stdout == short_game and played.stderr != ""
   })
 }
 

@@ -14,6 +14,9 @@ import time
 PROGRAM = os.environ["PROGRAM"]
 CLASSIC = os.path.join(os.path.dirname(os.path.abspath(__file__)), "..", "tables", "classic.txt")
 NAME = "games/game"
+SCORE = "Final score: home 0, machine 0"
+SIGNALS = [signal.SIGTERM, signal.SIGHUP, signal.SIGINT, signal.SIGQUIT]
+LEAVE_FULL_SCREEN = b"\x1b[?1049l"
 
 
 class Live:
@@ -28,7 +31,7 @@ class Live:
     @staticmethod
     def set_up():
         fcntl.ioctl(0, termios.TIOCSCTTY, 0)
-        for number in [signal.SIGINT, signal.SIGHUP, signal.SIGQUIT]:
+        for number in SIGNALS:
             signal.signal(number, signal.SIG_DFL)
 
     def press(self, keys, until):
@@ -39,6 +42,13 @@ class Live:
             assert select.select([self.terminal], [], [], max(deadline - time.monotonic(), 0))[0], until
             shown += os.read(self.terminal, 1 << 16)
         return shown
+
+    def check_ending(self, keys, is_printed):
+        """Checks that it restores the terminal, and then prints either the recording or the score."""
+        shown = self.press(keys, until=SCORE.encode() + b"\r\n").split(LEAVE_FULL_SCREEN)[-1].decode()
+        assert is_whole(shown) if is_printed else shown == SCORE + "\r\n", shown
+        assert self.process.wait(30) == (3 if is_printed else 0)
+        assert (NAME.encode() in self.process.stderr.read()) == is_printed
 
 
 @contextlib.contextmanager
@@ -58,8 +68,7 @@ def started(has_begun):
 
 def is_whole(recording):
     lines = recording.splitlines()
-    return lines[0].startswith("# --level") and lines[1:] == [
-        "0.00 centre spin 360", "# Final score: home 0, machine 0"]
+    return lines[0].startswith("# --level") and lines[1:] == ["0.00 centre spin 360", f"# {SCORE}"]
 
 
 def everything():
@@ -76,8 +85,7 @@ def meddle(command, is_usable, has_begun):
     with started(has_begun) as live:
         subprocess.run(["sh", "-ec", command], check=True)
         before = everything()
-        live.press(b"q", until=b"Final score")
-        assert live.process.wait(30) == (3 if has_begun and not is_usable else 0), command
+        live.check_ending(b"q", is_printed=has_begun and not is_usable)
         after = everything()
         if is_usable:
             assert is_whole(open(NAME).read()) if has_begun else not os.path.lexists(NAME), command
@@ -111,3 +119,10 @@ for has_begun in [False, True]:
         "mv games moved; mkdir games",
     ]:
         meddle(command, True, has_begun)
+
+# A signal doesn't take the place of exit code 3.
+for number in SIGNALS:
+    with started(True) as live:
+        os.rename("games", "moved")
+        live.process.send_signal(number)
+        live.check_ending(b"", is_printed=True)
