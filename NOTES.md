@@ -106,8 +106,8 @@ None.
   It ends with `--line-up` if that was given. Its movements are in the order pressed.
 - `--record` makes its file, empty, before the game, and exits with 2 if it's there already or can't be
   made. It fills it when the game ends. A game that ends before its first tick has no recording, and
-  leaves no file. If the recording can't be written then, `live` says so and exits with 3. A
-  program that's killed outright leaves the file empty, or cut short if it was just being filled.
+  leaves no file. A program that's killed outright leaves the file empty, or cut short if it was just
+  being filled.
 - Whatever has taken the `--record` name when the game ends is left alone, and the recording can't be
   saved. With no recording, that's no failure. A name that's free again is used. `live`'s own file
   counts as taken once its size or its time of last change differs, even if it's empty again or was only

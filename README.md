@@ -48,6 +48,9 @@ puck, or else just the nearest. The game starts paused.
     1.05 centre spin -30 speed 2
     # Final score: home 0, machine 0
 
+If the game can't be saved, as when the disk is full or something else has taken the name, `live`
+prints the recording in place of the final score, says why on standard error, and exits with 3.
+
 To see it again, give `play` the same table, and the options on its first line:
 
     ./rodhockey play tables/classic.txt game.txt $(head -1 game.txt | cut -c3-) --watch
@@ -161,6 +164,8 @@ plays, that a child can beat it, the replay, the drawing for `--watch` and `live
   with each key and signal, and test/live.py tries some on a real terminal, with a stall. The game is
   lost if the program is killed outright, or gets a signal while its terminal is frozen (REVIEWS.md,
   bug 2).
+- **A game that can't be saved is printed,** once. That's tried with each way of ending, on a disk
+  that's full or failing, with the name taken, and with the folder moved.
 - **Whatever takes the `--record` name is left alone.** That's tried on generated series of removals,
   writes, moves and links, and with a new file at each moment of the save. test/recordings.py tries a
   real disk.

@@ -213,7 +213,7 @@ fn play_live(table_file: cli.File, options: Live) {
   }
 
   ticks = to_ticks(options.length)
-  _ = sockets.until_signal([:int, :term, :hup, :quit], grace, () => {
+  (failure, _) = sockets.until_signal([:int, :term, :hup, :quit], grace, () => {
     record = options.record.map(file => RecordFile(file.path())) catch e {
       fail BadInput { message: "{e.unquoted()}" }
     }
@@ -224,8 +224,13 @@ fn play_live(table_file: cli.File, options: Live) {
       play_at_terminal(edit game, ticks)
     }
 
-    as_cleanup(() => finish(game, record, keys is none))
+    unsaved = save(game, record)
+    as_cleanup(() => print_ending(game, keys is none, unsaved is not none))
+    unsaved
   })
+
+  // Failing any sooner would let a signal take the place of the exit code.
+  if failure is some(e) { fail e }
 }
 
 fn play_keys(edit game: LiveGame, take keys: KeyFile, ticks: Int) {
@@ -263,19 +268,19 @@ fn play_in(window: terminal.Screen, edit live: LiveGame, ticks: Int) {
   }
 }
 
-// A file that can't be saved doesn't stop the printing, nor the other way round.
-fn finish(live: LiveGame, record: RecordFile?, is_at_terminal: Bool) {
-  if record is some(file) {
-    file.keep(live.recording()) catch e {
-      print_ending(live, is_at_terminal) catch _ {}  // `e` is the failure to report.
-      fail e
-    }
-  }
-
-  print_ending(live, is_at_terminal)
+// Returns its failure, which is reported once the game has been printed.
+fn save(live: LiveGame, record: RecordFile?) -> io.Error? {
+  file = try record
+  as_cleanup(() => file.keep(live.recording())) catch e { return e }
+  none
 }
 
-fn print_ending(live: LiveGame, is_at_terminal: Bool) {
+fn print_ending(live: LiveGame, is_at_terminal: Bool, has_save_failed: Bool) {
+  if has_save_failed and live.recording() is some(text) {
+    io.write_stdout(text) catch _ {}  // The save's is the failure to report.
+    return
+  }
+
   if not is_at_terminal { return io.write_stdout(live.recording() else "") }
 
   // If the terminal has been closed, there's nobody to tell.

@@ -930,6 +930,7 @@ test "however it ends, and whatever stops the save, the game is printed once wit
     main_host().run_function(() => io.make_folders("games"))
     process = start_live("small --record games/game")
     press(process, " x", 105ms)
+    press(process, " ", 1s)
     match trouble {
       "full" => scenarios.set_disk_fault(:full)
       "file's sync" => scenarios.set_disk_fault(:error_after(0))
