@@ -68,7 +68,7 @@ def started(has_begun):
 
 def is_whole(recording):
     lines = recording.splitlines()
-    return lines[0].startswith("# --level") and lines[1:] == ["0.00 centre spin 360", f"# {SCORE}"]
+    return recording.startswith("# --level") and lines[1:] == ["0.00 centre spin 360", f"# {SCORE}"]
 
 
 def everything():
@@ -126,3 +126,15 @@ for number in SIGNALS:
         os.rename("games", "moved")
         live.process.send_signal(number)
         live.check_ending(b"", is_printed=True)
+
+
+def signal_on_frozen_terminal(number):
+    with started(True) as live:
+        termios.tcflow(live.its_end, termios.TCOOFF)
+        time.sleep(0.5)
+        live.process.send_signal(number)
+        live.process.wait(30)
+        assert is_whole(open(NAME).read())
+
+
+signal_on_frozen_terminal(signal.SIGTERM)
