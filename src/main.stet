@@ -200,6 +200,10 @@ fn watch(edit game: Game, ticks: Int) {
 }
 
 fn play_live(table_file: cli.File, options: Live) {
+  // Restoring the terminal ends in a flush, which blocks if it's frozen, even after a signal. So
+  // there's none between a game's first tick and its save.
+  claim before Stdout.flush() { save called or not LiveGame.run_tick called }
+
   var game = LiveGame(
     load_layout(table_file),
     options.level,

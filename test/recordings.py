@@ -2,10 +2,13 @@
 """Tries to make the built program lose a recording or another file, on a real disk and terminal."""
 import contextlib
 import fcntl
+import itertools
+import multiprocessing
 import os
 import select
 import signal
 import stat
+import struct
 import subprocess
 import tempfile
 import termios
@@ -128,13 +131,41 @@ for number in SIGNALS:
         live.check_ending(b"", is_printed=True)
 
 
-def signal_on_frozen_terminal(number):
+def signal_on_frozen_terminal(state, numbers):
+    with started(has_begun=state != "not begun") as live:
+        if state in ["paused", "quit", "resized"]:
+            live.press(b" ", until=b"PAUSED")
+        if state == "unread":
+            time.sleep(3)  # The frames fill the terminal's buffer, which stops one part of the way.
+        termios.tcflow(live.its_end, termios.TCOOFF)
+        if state == "quit":
+            os.write(live.terminal, b"q")
+        if state == "resized":
+            fcntl.ioctl(live.terminal, termios.TIOCSWINSZ, struct.pack("4H", 30, 100, 0, 0))
+        for number in numbers:
+            time.sleep(1)
+            live.process.send_signal(number)
+
+        # It takes ten seconds to give up on the terminal.
+        live.process.wait(15)
+        assert not os.path.exists(NAME) if state == "not begun" else is_whole(open(NAME).read()), (state, numbers)
+
+
+# SIGCONT, which comes with a hang-up or from `timeout`, has the screen set up again. A second SIGINT
+# ends the program at once.
+cases = list(itertools.product(
+    ["not begun", "playing", "unread", "paused", "quit", "resized"],
+    [[number] for number in SIGNALS] + [[signal.SIGCONT, signal.SIGTERM], [signal.SIGINT, signal.SIGINT]]))
+with multiprocessing.get_context("fork").Pool(len(cases)) as pool:
+    pool.starmap(signal_on_frozen_terminal, cases, chunksize=1)
+
+# A terminal that comes back in time is restored as usual.
+for is_printed in [False, True]:
     with started(True) as live:
         termios.tcflow(live.its_end, termios.TCOOFF)
-        time.sleep(0.5)
-        live.process.send_signal(number)
-        live.process.wait(30)
-        assert is_whole(open(NAME).read())
-
-
-signal_on_frozen_terminal(signal.SIGTERM)
+        if is_printed:
+            os.rename("games", "moved")
+        live.process.terminate()
+        time.sleep(1)
+        termios.tcflow(live.its_end, termios.TCOON)
+        live.check_ending(b"", is_printed)
