@@ -102,6 +102,9 @@ None.
 - After a pause, or a stall of over 0.1 s, the game goes on at its usual pace from where it was. It
   does catch up after a shorter delay.
 - A signal to stop, or a terminal that closes, ends the game as Q does. So does Ctrl-C with `--keys`.
+- If the terminal has stopped taking output, a signal still saves the game at once. The program then
+  waits for the terminal, and dies of the signal after about ten seconds. If the terminal stopped before
+  `live` could set it up, there's no game, and the empty file stays.
 - A recording's first line has all six settings as played, so its length is the ticks that were played.
   It ends with `--line-up` if that was given. Its movements are in the order pressed.
 - `--record` makes its file, empty, before the game, and exits with 2 if it's there already or can't be

@@ -162,8 +162,9 @@ plays, that a child can beat it, the replay, the drawing for `--watch` and `live
   tick on generated tables. Which of a script's movements are skipped is tried at both ends of the wait.
 - **However `live` ends,** it saves the game, restores the terminal and prints the score. That's tried
   with each key and signal, and test/live.py tries some on a real terminal, with a stall. The game is
-  lost if the program is killed outright, or gets a signal while its terminal is frozen (REVIEWS.md,
-  bug 2).
+  lost if the program is killed outright.
+- **A signal saves the game even if the terminal is frozen.** test/recordings.py tries each signal in
+  each state of a game.
 - **A game that can't be saved is printed,** once. That's tried with each way of ending, on a disk
   that's full or failing, with the name taken, and with the folder moved.
 - **Whatever takes the `--record` name is left alone.** That's tried on generated series of removals,

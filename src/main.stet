@@ -1,10 +1,11 @@
-// The command line. This is the only module that reads files or prints.
+// The command line. Only this module, drawing and record_file use files or print.
 import cli
 import io
 import sockets
 import system
 import tasks
 import terminal
+import ./drawing
 import ./game { Game, Limits }
 import ./ice_map
 import ./key_file { KeyFile }
@@ -222,13 +223,13 @@ fn play_live(table_file: cli.File, options: Live) {
       fail BadInput { message: "{e.unquoted()}" }
     }
 
-    if keys is some(file) {
+    unsaved = if keys is some(file) {
       play_keys(edit game, file, ticks)
+      save(game, record)
     } else {
-      play_at_terminal(edit game, ticks)
+      play_at_terminal(edit game, ticks, record)
     }
 
-    unsaved = save(game, record)
     as_cleanup(() => print_ending(game, keys is none, unsaved is not none))
     unsaved
   })
@@ -244,30 +245,47 @@ fn play_keys(edit game: LiveGame, take keys: KeyFile, ticks: Int) {
   }
 }
 
-// A terminal that fails ends the game as Q does, so that it's still saved.
-fn play_at_terminal(edit live: LiveGame, ticks: Int) {
+// Plays the game and saves it, and returns the save's failure. A terminal that fails ends the game
+// as Q does.
+fn play_at_terminal(edit live: LiveGame, ticks: Int, record: RecordFile?) -> io.Error? {
   claim never uses Game.run_tick except [Session.advance]
 
-  _ = terminal.full_screen(grace, window => play_in(window, edit live, ticks)) catch e {
+  var has_screen = false, unsaved: io.Error? = none
+  _ = terminal.full_screen(grace, window => {
+    // The save comes first, since a frozen terminal can't be restored.
+    has_screen = true
+    play_in(window, edit live, ticks) catch e {
+      unsaved = save(live, record)
+      fail e
+    }
+
+    unsaved = save(live, record)
+  }) catch e {
     if not tasks.is_canceled() { Log.line("rodhockey: the terminal failed: {e}") }
   }
+
+  if has_screen { unsaved } else { save(live, record) }
 }
 
 fn play_in(window: terminal.Screen, edit live: LiveGame, ticks: Int) {
+  // Any other way to print would block on a frozen terminal.
+  claim never uses Stdout except [drawing.draw, drawing.wait_for_resize]
+
   (columns, rows) = window.size()
   display = Screen(live.game.layout, columns, rows)
   var session = Session(live.game, display, Clock.monotonic())
   var drawn: (Int, Bool)? = none
   while live.game.ticks_played < ticks and not session.has_quit {
     due = (live.game.ticks_played / ticks_per_frame, session.pace.is_paused())
-    if drawn is none { io.write_stdout(screen.clear) }
-    if drawn != due { io.write_stdout(session.frame(live, window.size().0)) }
-    (input, is_resized) = tasks.limit_waits(session.time_to_wait(Clock.monotonic()), () => {
-      tasks.race(() => Stdin.read(4096), () => window.wait_for_resize())
+    if drawn is none { drawing.draw(screen.clear) }
+    if drawn != due { drawing.draw(session.frame(live, window.size().0)) }
+    (input, redraw) = tasks.limit_waits(session.time_to_wait(Clock.monotonic()), () => {
+      tasks.race(() => Stdin.read(4096), () => drawing.wait_for_resize(window))
     })
 
     if input is :closed | :failed(_) or tasks.is_canceled() { return }
-    drawn = if is_resized { none } else { due }
+    if redraw is some(set_up) { drawing.draw(set_up) }
+    drawn = if redraw is none { due } else { none }
     session.advance(edit live, if input is :ok(typed) { typed } else { [] }, Clock.monotonic())
   }
 }
