@@ -673,6 +673,81 @@ test "while the teams line up, live drops keys and resets the targets, and its r
   })
 }
 
+const won_options =
+  "--level medium --reaction 500ms --hand-time 250ms --budget 60 --seed 1 --length 8000ms --line-up"
+
+const won_game = """
+  # {won_options}
+  0.30 centre slide 40
+  0.70 centre spin -360
+  1.80 centre slide 30
+  1.90 left-wing slide 40
+  2.10 left-defence spin 360
+  2.30 centre slide 20
+  2.80 left-defence spin 360
+  3.30 left-defence slide 40
+  # Final score: home 1, machine 0
+
+  """
+
+const cut_short = "rodhockey: warning: the recording is cut short, so this may be another game\n"
+
+fn other_options(options: Str) -> Text {
+  "rodhockey: warning: the game was recorded with other options: {options}\n"
+}
+
+fn other_score(score: Str) -> Text {
+  "rodhockey: warning: the recorded score was {score}, so the table or a movement has changed\n"
+}
+
+// Returns what `play` says on standard error. The rest is as if the script weren't a recording.
+fn warning_for(text: Str, options: Str) -> Text {
+  write_file("recording", text)
+  write_file("plain", "# a script\n{text}")
+  played = run_command("play table recording {options}")
+  expect run_command("play table plain {options}") == CommandResult { stdout: played.stdout }
+  expect played.exit_code == 0
+  played.stderr
+}
+
+test "a recording that's replayed whole, on its table and with its settings, gets no warning"
+    with scenarios {
+  with_tool(() => {
+    write_file("table", classic)
+    options = "--level medium --line-up --length 8s"
+    expect warning_for(won_game, options) == ""
+    expect remarks("table recording {options}") == [
+      "0:01.00  face-off",
+      "0:02.82  machine centre passes to right-wing",
+      "0:04.27  machine right-wing passes to right-defence",
+      "0:04.74  machine right-defence passes to right-wing",
+      "0:06.20  machine left-defence passes to centre",
+      "0:07.29  GOAL for home, off machine goalie: home 1, machine 0",
+      "Final score: home 1, machine 0",
+    ]
+  })
+}
+
+test "a recording that replays as another game gets a warning" with scenarios {
+  with_tool(() => {
+    write_file("table", classic)
+    expect warning_for(won_game, "--length 8s") == other_options(won_options)
+    expect remarks("table recording --length 8s") == [
+      "0:01.00  face-off",
+      "0:06.07  the puck is frozen at 924,73: still home 0, machine 0",
+      "0:07.07  face-off",
+      "Final score: home 0, machine 0",
+    ]
+
+    expect warning_for(won_game.cut_text("1.80").0, won_options) == cut_short
+    expect remarks("table recording {won_options}").last() == "Final score: home 0, machine 0"
+
+    write_file("table", classic.replace("470,270", "470,280"))
+    expect warning_for(won_game, won_options) == other_score("home 1, machine 0")
+    expect remarks("table recording {won_options}").last() == "Final score: home 0, machine 0"
+  })
+}
+
 fn screen_of(process: HostProcess) -> Text {
   var pane = tui.Pane.new(80, 24, 0)
   _ = pane.push(process.terminal_output().bytes)
