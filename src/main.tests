@@ -1,5 +1,6 @@
 // These tests run the real main on a simulated machine.
 import file_details
+import random
 import sim
 import tasks
 import extra/tui
@@ -745,6 +746,68 @@ test "a recording that replays as another game gets a warning" with scenarios {
     write_file("table", classic.replace("470,270", "470,280"))
     expect warning_for(won_game, won_options) == other_score("home 1, machine 0")
     expect remarks("table recording {won_options}").last() == "Final score: home 0, machine 0"
+  })
+}
+
+// Ways to give each setting, with some that come to the same.
+const spellings: List<List<Text>> = [
+  ["", "--level easy", "--level medium", "--level hard"],
+  ["", "--reaction 0.8s", "--reaction 791ms", "--reaction 500ms", "--reaction 0s"],
+  ["", "--hand-time 400ms", "--hand-time 401ms", "--hand-time 0.25s", "--hand-time 100000h"],
+  ["", "--budget 20", "--budget 60", "--budget 9223372036854775807"],
+  ["", "--seed 1", "--seed 2", "--seed -9223372036854775808"],
+  ["--length 30ms", "--length 0.03s", "--length 21ms", "--length 20ms"],
+  ["", "--line-up"],
+]
+
+test "play warns of other options just when live would have recorded others" (seed: u32)
+    with scenarios {
+  var rng = random.new(seed)
+  first = spellings.map(ways => "{ways[rng.below(ways.size)]}")
+  changed = each(0..spellings.size)
+  var second = copy first
+  second[changed] = spellings[changed][rng.below(spellings[changed].size)]
+  with_tool(() => {
+    write_file("table", classic)
+    recording = run_command("live table --keys empty {first.join(" ")}").stdout
+    options = recording.lines()[0].trim_prefix("# ")
+    is_same = run_command("live table --keys empty {second.join(" ")}").stdout == recording
+    expect warning_for(recording, second.join(" "))
+      == if is_same { "" } else { other_options(options) }
+    expect run_command("play table recording {options}").stderr == ""
+  })
+}
+
+test "only the first warning that applies is given, however the lines end" with scenarios {
+  (last_line, usual) = each(
+    ("# Final score: home 0, machine 0", ""),
+    ("# Final score: home 0, machine 0 \n\n \t\n", ""),
+    ("# Final score: home 0, machine 12\n", other_score("home 0, machine 12")),
+    ("# Final score: home 0, machine", cut_short),
+    ("# Final score: home 0, machine 0\n# a comment\n", cut_short),
+    ("", cut_short),
+  )
+
+  (line_end, seed) = (each("\n", "\r\n", "\r"), each(1, 2))
+  with_tool(() => {
+    write_file("table", classic)
+    text = "{short_game.cut_text("# Final").0}{last_line}".replace("\n", line_end)
+    options = short_game.lines()[0].trim_prefix("# ")
+    expect warning_for(text, "--length 100ms --seed {seed}")
+      == if seed == 1 or usual == cut_short { usual } else { other_options(options) }
+  })
+}
+
+test "the warning comes after the game, with --watch and --ticks too" with scenarios {
+  option = each("", "--watch", "--ticks")
+  with_tool(() => {
+    write_file("game", short_game.replace("home 0", "home 3"))
+    process = start_command("play small game --length 100ms {option}", has_terminal: true)
+    expect process.wait_for_exit(1m) == 0
+    (before, some(after)) = process.terminal_output().replace("\r", "").cut_text("rodhockey:")
+      else panic("there's a warning")
+    expect before.contains("Final score: home 0, machine 0")
+    expect "rodhockey:{after}" == other_score("home 3, machine 0")
   })
 }
 
