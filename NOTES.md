@@ -15,7 +15,7 @@ None.
 9. In `--watch` and `live`, a line of text is never cut in mid-word without `...`, and never wraps on
    a terminal of 32 columns or more.
 10. `play`, given a recording and the options on its first line, plays the very same game, tick for
-    tick.
+    tick, and gives no warning.
 11. In `live`, the machine has the same limits as in `play`, and gains nothing from a pause or a stall.
 12. On the classic table, a simulated child who is 0.4 s behind the puck, and presses at most five keys
     a second, beats easy more often than she loses. She's late on the puck and on the rod that it gives
@@ -115,6 +115,11 @@ None.
   saved. With no recording, that's no failure. A name that's free again is used. `live`'s own file
   counts as taken once its size or its time of last change differs, even if it's empty again or was only
   touched.
+- To `play`, a script is a recording if its first line has the words that `live` writes there, in that
+  order, with times in whole `ms`. It's cut short unless its last line that isn't blank is a whole
+  `# Final score` line. In both, spacing doesn't matter, and the last needs no line end.
+- Settings are compared as played, so in whole ticks, and with the level's numbers filled in. Two levels
+  always differ. The warning gives the recording's options, or its score.
 - In a file of keys, lines may come in any order, and those with one time act in the file's order. The
   earliest `q` ends the game at its time. Keys at or after the end do nothing, but a mistake in one is
   still refused.

@@ -55,6 +55,10 @@ To see it again, give `play` the same table, and the options on its first line:
 
     ./rodhockey play tables/classic.txt game.txt $(head -1 game.txt | cut -c3-) --watch
 
+After the game, `play` warns on standard error if the recording is cut short, or else if it was recorded
+with other options, or else if the score isn't the recorded one. A changed table or movement is noticed
+only if the score changes. A warning doesn't change the exit code, and other scripts never get one.
+
 `--keys FILE` plays with no terminal, at full speed, and prints only the recording. Each line is
 `SECONDS KEY`, and a key is `left`, `right`, `up`, `down`, `x`, `z`, `s`, `a` or `q`. Times and
 comments are as in a script.
@@ -152,6 +156,8 @@ plays, that a child can beat it, the replay, the drawing for `--watch` and `live
 
 - **A recording plays the very same game.** A key acts by adding its line to the game's script, and
   those lines are the recording. The two games are compared tick for tick on generated tables and keys.
+- **`play` warns of a replay that differs,** and of no other. That's tried on generated options in
+  several spellings, and on recordings that are cut at every byte after their first line.
 - **Your rod and the goalie** are compared with a plain search, at the very edge of the sticks' reach.
 - **A child at the keys beats easy** more often than she loses, in 200 games, and in 200 with
   `--line-up`.

@@ -17,6 +17,17 @@ pub fn each_line(text: Str, handle: fn([Str]) fails Mistake) {
   }
 }
 
+const line_ends = ascii_set("\r\n")
+
+pub fn first_line(text: Str) -> Str { text[..text.find_in(line_ends) else text.size] }
+
+// Returns the last line that isn't blank.
+pub fn last_line(text: Str) -> Str {
+  rest = text.trim_end()
+  end = rest.bytes.find_last_where(byte => line_ends.has(byte)) else return rest
+  rest[end + 1..]
+}
+
 pub fn number(word: Str, what: Str, low: Int, high: Int) -> Int {
   claim if succeeds { low <= result <= high }
 

@@ -3,8 +3,7 @@
 import ./controls { Controls, Key }
 import ./game { Game, Tick }
 import ./layout { Layout }
-import ./puck { ticks_per_second }
-import ./replay
+import ./recording { Settings }
 import ./script
 import ./skill { Level, Skill }
 
@@ -62,12 +61,5 @@ pub fn LiveGame.run_tick(edit self, keys: [Key]) -> Tick {
 // that short.
 pub fn LiveGame.recording(self) -> Text? {
   if @game.ticks_played == 0 { return none }
-  machine = @game.machine
-  line_up = if @game.referee.lines_up { " --line-up" } else { "" }
-  "# --level {@level.name} --reaction {in_ms(machine.reflex.ticks)}"
-    + " --hand-time {in_ms(machine.hands.travel)} --budget {machine.planner.budget}"
-    + " --seed {@seed} --length {in_ms(@game.ticks_played)}{line_up}\n"
-    + "{@movements}# {replay.final_remark(@game.referee.score).in_full()}\n"
+  recording.write(Settings.of(@game, @level, @seed), @movements, @game.referee.score)
 }
-
-fn in_ms(ticks: Int) -> Text { "{ticks * 1000 / ticks_per_second}ms" }

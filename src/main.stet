@@ -15,6 +15,7 @@ import ./live { LiveGame }
 import ./machine { Machine }
 import ./puck { ticks_per_second }
 import ./record_file { RecordFile }
+import ./recording { Settings }
 import ./replay { Commentator, Remark }
 import ./screen { Screen }
 import ./script
@@ -172,11 +173,20 @@ fn show_map(rods: Layout) { io.with_stdout(add => add(ice_map.draw(rods))) }
 
 fn play(table_file: cli.File, script_file: cli.File, options: Play) {
   rods = load_layout(table_file)
-  moves = load(script_file, text => script.parse(text, rods.home))
+  (moves, summary) =
+    load(script_file, text => (script.parse(text, rods.home), recording.read(text)))
   var game = Game(rods, moves, options.skill(), options.seed, options.line_up)
   ticks = to_ticks(options.length)
-  if options.watch { return watch(edit game, ticks) }
-  io.with_stdout(add => replay.write(edit game, ticks, options.ticks, add))
+  if options.watch {
+    watch(edit game, ticks)
+  } else {
+    io.with_stdout(add => replay.write(edit game, ticks, options.ticks, add))
+  }
+
+  played = Settings.of(game, options.level, options.seed)
+  if summary?.warning(played, game.referee.score) is some(warning) {
+    io.print_error("rodhockey: warning: {warning}")
+  }
 }
 
 fn terminal_size() -> (Int, Int) {

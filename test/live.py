@@ -17,10 +17,11 @@ LEAVE_FULL_SCREEN = b"\x1b[?1049l"
 
 
 def replayed(path):
-    """Checks that `play` gets the recording's score, and returns the recording's lines."""
+    """Checks that `play` gets the recording's score with no warning, and returns the recording's lines."""
     lines = open(path).read().splitlines()
-    replay = subprocess.check_output([PROGRAM, "play", CLASSIC, path, *lines[0].split()[1:]], text=True)
-    assert "# " + replay.splitlines()[-1] == lines[-1], path
+    replay = subprocess.run(
+        [PROGRAM, "play", CLASSIC, path, *lines[0].split()[1:]], check=True, capture_output=True, text=True)
+    assert "# " + replay.stdout.splitlines()[-1] == lines[-1] and replay.stderr == "", path
     return lines
 
 
