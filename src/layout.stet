@@ -137,7 +137,8 @@ fn add_rod(edit team: List<Rod>, name: Str, stick: Int, take corners: List<Point
   }
 
   rod = Rod { name, stick, slot: Slot(corners) }
-  if rod.slot.track.first_where(point => not rink.has_room(point, body_radius)) is some(point) {
+  if rod.slot.track.first_where(point => not rink.has_room_for_player(point, body_radius))
+      is some(point) {
     fail Mistake {
       message: "{name} would hit the boards or a net at {point.x / mm},{point.y / mm}",
     }

@@ -46,3 +46,26 @@ test "a slot can't run into the boards, or through a net between its corners" {
   expect complaint("both a stick 40 slot 100,100 100,400")
     == "1: a would hit the boards or a net at 100,187"
 }
+
+// Returns the square of the distance to the left net's sides or back, all in millimetres.
+fn from_frame(x: Int, y: Int) -> Int {
+  var least = Int.max_value()
+  for along in 88..=128 {
+    for side in [196, 316] { least = min(least, (x - along).pow(2) + (y - side).pow(2)) }
+  }
+
+  for along in 196..=316 { least = min(least, (x - 88).pow(2) + (y - along).pow(2)) }
+  least
+}
+
+test "in and around each net, a player is refused just where it's under 10 mm from the frame" {
+  for x in 76..=140 {
+    for y in 184..=328 {
+      is_clear = from_frame(x, y) >= 100
+      for place in ["{x},{y}", "{1024 - x},{y}"] {
+        table_text = "home a stick 20 slot {place}\nmachine a stick 20 slot 512,256"
+        expect (complaint(table_text) == "accepted") == is_clear
+      }
+    }
+  }
+}

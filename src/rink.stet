@@ -72,6 +72,20 @@ pub fn has_room(at: Point, radius: Int) -> Bool {
   is_inside_boards(at, radius) and not from_net(at).is_within(radius, geometry.zero)
 }
 
+// Whether a player's body here is inside the boards and clear of both nets' frames.
+pub fn has_room_for_player(at: Point, radius: Int) -> Bool {
+  claim if radius == 10 * mm {
+    result
+      == (is_inside_boards(at, radius) and every point: Point {
+        if is_on_frame(point) {
+          (at.x - point.x) * (at.x - point.x) + (at.y - point.y) * (at.y - point.y) >= 100 * mm * mm
+        }
+      })
+  }
+
+  has_room(at, radius)
+}
+
 pub fn is_inside_boards(at: Point, radius: Int) -> Bool {
   past_corner(at).is_within(corner_radius - radius + 1, geometry.zero)
 }
