@@ -95,8 +95,8 @@ rod, in the order of the handles, and `#` starts a comment.
     machine centre stick 40 slot 554,242 224,276
 
 `both` also gives the machine the same slot at the other end. A slot runs straight from each point to
-the next, and has to keep 10 mm from the boards and the nets' frames, though it may run across a goal
-mouth. A stick is 10 to 150 mm long.
+the next, and has to keep 10 mm from the boards and from each net's sides and back. It may lie on the
+goal line or inside a net. A stick is 10 to 150 mm long.
 
 ## A script
 

@@ -83,7 +83,35 @@ pub fn has_room_for_player(at: Point, radius: Int) -> Bool {
       })
   }
 
-  has_room(at, radius)
+  // These are the nearest points of a net's side and of its back.
+  offset = folded(at)
+  side = Point { x: offset.x.clamp(goal_line, net_back), y: net_side }
+  back = Point { x: net_back, y: min(offset.y, net_side) }
+  prove is_on_frame(centre.plus(unfolded(side, at)))
+    and is_on_frame(centre.plus(unfolded(back, at)))
+  prove every point: Point {
+    if is_on_frame(point) {
+      is_no_longer(offset.x - side.x, offset.y - side.y, at.x - point.x, at.y - point.y)
+        or is_no_longer(offset.x - back.x, offset.y - back.y, at.x - point.x, at.y - point.y)
+    }
+  } by {
+    squares_grow(offset.x - side.x, offset.y - side.y, at.x - point.x, at.y - point.y)
+    squares_grow(offset.x - back.x, offset.y - back.y, at.x - point.x, at.y - point.y)
+  }
+
+  is_inside_boards(at, radius)
+    and not offset.is_within(radius, side)
+    and not offset.is_within(radius, back)
+}
+
+spec fn is_no_longer(x: Int, y: Int, other_x: Int, other_y: Int) -> Bool {
+  x * x + y * y <= other_x * other_x + other_y * other_y
+}
+
+proof fn squares_grow(x: Int, y: Int, other_x: Int, other_y: Int) {
+  claim if x.abs() <= other_x.abs() and y.abs() <= other_y.abs() {
+    is_no_longer(x, y, other_x, other_y)
+  }
 }
 
 pub fn is_inside_boards(at: Point, radius: Int) -> Bool {
