@@ -10,7 +10,13 @@ pub fn any_table(edit rng: random.Rng) -> Text {
   var text = ""
   for side in ["home", "machine"] {
     for rod in 0..rng.between(1, most_rods) {
-      text.add(any_rod(edit rng, side, "r{rod}", if rod == 0 { 50 } else { 250 }))
+      text.add(
+        if rod > 0 and rng.below(8) == 0 {
+          rod_in_net(edit rng, side, "r{rod}")
+        } else {
+          any_rod(edit rng, side, "r{rod}", if rod == 0 { 50 } else { 250 })
+        }
+      )
     }
   }
 
@@ -31,6 +37,18 @@ fn any_rod(edit rng: random.Rng, side: Str, name: Str, spread: Int) -> Text {
     _ = layout.parse("both {name} stick {stick} slot{corners}") catch _ { continue }
     return "{side} {name} stick {stick} slot{corners}\n"
   }
+}
+
+// It starts inside either net or on its goal line, and may come out in front.
+pub fn rod_in_net(edit rng: random.Rng, side: Str, name: Str) -> Text {
+  is_left = rng.below(2) == 0
+  var corners = ""
+  for corner in 0..rng.between(1, 3) {
+    x = rng.between(98, if corner == 0 { 128 } else { 160 })
+    corners.add(" {if is_left { x } else { 1024 - x }},{rng.between(206, 306)}")
+  }
+
+  "{side} {name} stick {rng.between(10, 150)} slot{corners}\n"
 }
 
 // Returns a place that one player just fails to reach. Another may, and it may be off the ice.

@@ -191,8 +191,23 @@ test "among flailing players, the short cuts change nothing and the puck stays o
   var rng = random.new(seed)
   rods =
     layout.parse(if is_classic { classic.utf8_lossy() } else { odd_tables.any_table(edit rng) })
+  compare_among_flailing(edit rng, rods, rink.centre)
+}
+
+test "the same holds in front of a net and behind it, with players inside" (seed: u32) {
+  var rng = random.new(seed)
+  rods = layout.parse(
+    odd_tables.rod_in_net(edit rng, "both", "a") + odd_tables.rod_in_net(edit rng, "both", "b")
+  )
+
+  for x in [70, 145, 879, 954] {
+    compare_among_flailing(edit rng, rods, millimetres(x, rng.between(180, 332)))
+  }
+}
+
+fn compare_among_flailing(edit rng: random.Rng, rods: Layout, start: Point) {
   var lineup = rods.starting_lineup()
-  var puck = Puck { at: rink.centre, velocity: millimetres(rng.between(-4, 4), rng.between(-4, 4)) }
+  var puck = Puck { at: start, velocity: millimetres(rng.between(-4, 4), rng.between(-4, 4)) }
   for _ in 0..400 {
     flail(edit rng, rods.home, edit lineup.home)
     flail(edit rng, rods.machine, edit lineup.machine)

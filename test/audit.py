@@ -108,6 +108,12 @@ audit(CLASSIC, BEGINNER, 120, reaction=1, travel=1, budget=400)
 for reaction, travel, budget in [(80, 40, 20), (0, 1, 400), (300, 100, 1)]:
     audit(CLASSIC, BEGINNER, 300, reaction, travel, budget, "--line-up")
 
+# Goalies on the goal line and in the net change none of the rules.
+for slot in ["128,206 128,306", "150,240 98,240 98,272 150,272"]:
+    with open("deep", "w") as file:
+        file.write(open(CLASSIC).read().replace("152,212 152,300", slot))
+    audit("deep", BEGINNER, 120, 25, 12, 400, "--level", "hard")
+
 # Most of this table's ice is out of reach.
 with open("sparse", "w") as file:
     file.write("both centre stick 56 slot 400,270 700,240\n")
