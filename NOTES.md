@@ -33,7 +33,8 @@ None.
   direction that the seed chooses.
 - A puck that stays in one small patch of ice for four seconds is frozen. That brings a face-off too,
   with the score unchanged.
-- A table where nobody reaches centre ice is played, and the game is nothing but face-offs.
+- A table where nobody reaches centre ice is played. The puck can skid into reach as it's dropped, and
+  if it doesn't, there's another face-off.
 - A goal is the puck's centre crossing the goal line from the front. The net is 120 mm wide, and the
   puck can be played behind it.
 - A rod slides at most 8 mm and spins at most 16° in a tick. Times on the command line are rounded up

@@ -144,10 +144,10 @@ drawn or recorded, are only tested.
   no tick is played in a pause. After a delay of over 0.1 s, the game doesn't rush to catch up. That
   Space pauses, that your keys are read before each tick, and that the game keeps real time, are only
   tested.
-- **Your files.** The program only makes a file under a name that's free. It only writes to or removes
-  one after seeing that the name it took leads straight to the file that it holds open. That it notices
-  someone else's writing there is only tested. The look and the act are two steps, so a change in the
-  instant between them can be missed.
+- **Your files.** The program only makes a file under a name that's free, and only writes through a file
+  that it made. It only removes a name that it took. Before it writes or removes, it looks whether the
+  name leads straight to a file that it has opened. That this tells its own untouched file from any other
+  is only tested. The look and the act are two steps, so a change in the instant between can be missed.
 
 ## What's only tested
 
@@ -176,6 +176,8 @@ plays, that a child can beat it, the replay, the drawing for `--watch` and `live
 - **Whatever takes the `--record` name is left alone.** That's tried on generated series of removals,
   writes, moves and links, and with a new file at each moment of the save. test/recordings.py tries a
   real disk.
+- **A slot is refused just where it's too near a net's frame.** That's tried at each millimetre in and
+  around both nets. The rule for one place is proved, but reading a table isn't.
 - **A stick doesn't pass through the puck** on open ice. That's tried from its root to its end, up
   to the longest stick at the fastest spin and slide.
 - **The machine's free hand goes to a rod that reaches the puck,** as NOTES.md sets out. That's tried

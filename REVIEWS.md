@@ -1,5 +1,8 @@
 # Reviews
 
+Bugs 1 to 3 below have been fixed, and the owner has settled the questions. README.md and NOTES.md say
+what holds now.
+
 ## 2027-01-09, second look, at eb6d7cc
 
 One small bug, in reading a table. The code hasn't changed since the review below, so its two bugs are
