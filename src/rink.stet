@@ -87,6 +87,8 @@ pub fn has_room_for_player(at: Point, radius: Int) -> Bool {
   offset = folded(at)
   side = Point { x: offset.x.clamp(goal_line, net_back), y: net_side }
   back = Point { x: net_back, y: min(offset.y, net_side) }
+
+  // Both are on the frame, and no point of it is nearer than the nearer of them.
   prove is_on_frame(centre.plus(unfolded(side, at)))
     and is_on_frame(centre.plus(unfolded(back, at)))
   prove every point: Point {
@@ -94,9 +96,6 @@ pub fn has_room_for_player(at: Point, radius: Int) -> Bool {
       is_no_longer(offset.x - side.x, offset.y - side.y, at.x - point.x, at.y - point.y)
         or is_no_longer(offset.x - back.x, offset.y - back.y, at.x - point.x, at.y - point.y)
     }
-  } by {
-    squares_grow(offset.x - side.x, offset.y - side.y, at.x - point.x, at.y - point.y)
-    squares_grow(offset.x - back.x, offset.y - back.y, at.x - point.x, at.y - point.y)
   }
 
   is_inside_boards(at, radius)
@@ -106,12 +105,6 @@ pub fn has_room_for_player(at: Point, radius: Int) -> Bool {
 
 spec fn is_no_longer(x: Int, y: Int, other_x: Int, other_y: Int) -> Bool {
   x * x + y * y <= other_x * other_x + other_y * other_y
-}
-
-proof fn squares_grow(x: Int, y: Int, other_x: Int, other_y: Int) {
-  claim if x.abs() <= other_x.abs() and y.abs() <= other_y.abs() {
-    is_no_longer(x, y, other_x, other_y)
-  }
 }
 
 pub fn is_inside_boards(at: Point, radius: Int) -> Bool {
