@@ -45,8 +45,10 @@ test "on any table, the map shows no unreachable ice that isn't there" (seed: u3
   var rng = random.new(seed)
   rods = layout.parse(odd_tables.any_table(edit rng))
   map = map_of(rods)
-  for _ in 0..3 {
-    near = odd_tables.just_out_of_reach(edit rng, rods)
+
+  // A symbol at the edge of a stick's reach is seldom a #, so it tries a place anywhere too.
+  anywhere = Point { x: rng.below(rink.length), y: rng.below(rink.width) }
+  for near in List.filled_by(3, _ => odd_tables.just_out_of_reach(edit rng, rods)) + [anywhere] {
     if not rink.has_room(near, rink.puck_radius) { continue }
     corner = Point { x: near.x - near.x % (16 * mm), y: near.y - near.y % (32 * mm) }
     places = List.filled_by(16 * 32, index => {
