@@ -156,8 +156,8 @@ plays, that a child can beat it, the replay, the drawing for `--watch` and `live
 
 - **A recording plays the very same game.** A key acts by adding its line to the game's script, and
   those lines are the recording. The two games are compared tick for tick on generated tables and keys.
-- **`play` warns of a replay that differs,** and of no other. That's tried on generated options in
-  several spellings, and on recordings that are cut at every byte after their first line.
+- **`play`'s warnings.** They're tried on generated options in several spellings, and on recordings that
+  are cut at every byte after their first line. One that's whole, with its own settings, gets none.
 - **Your rod and the goalie** are compared with a plain search, at the very edge of the sticks' reach.
 - **A child at the keys beats easy** more often than she loses, in 200 games, and in 200 with
   `--line-up`.
