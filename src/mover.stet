@@ -2,7 +2,7 @@
 // It gives just what `Plan.follow` would, without going through the ticks before.
 import masks
 import cpu/simd
-import ./geometry { Point, mm, unit }
+import ./geometry { mm, unit }
 import ./glide { substeps }
 import ./layout { Rod }
 import ./path { Circle, Lanes, Path, Substeps, lanes, least }

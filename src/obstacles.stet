@@ -1,6 +1,6 @@
 // The players who are standing still, laid out so that vector code looks at 16 of them at once.
 import masks
-import ./geometry { Point, unit }
+import ./geometry { unit }
 import ./layout { Rod }
 import ./path { Lanes, Path, Ray, Row, blade_gap, body_gap, lanes, least, most }
 import ./slot { Player }

@@ -13,7 +13,7 @@ import ./jobs { Hand, Plan }
 import ./layout { Layout, Lineup }
 import ./mover { Mover, Moves, Packed }
 import ./obstacles { Obstacles }
-import ./path { Circle, Lanes, Path, Ray, Substeps, lanes }
+import ./path { Circle, Lanes, Ray, Substeps, lanes }
 import ./puck { Outcome, Puck, RodId, Substep }
 import ./reach { Mask }
 import ./rink

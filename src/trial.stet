@@ -1,8 +1,8 @@
 // The machine's imagination: a copy of the table, on which it tries a plan and rates the result.
 import ./geometry { Point, mm }
-import ./hands { Action, Hands, Intent }
+import ./hands { Hands, Intent }
 import ./jobs { Plan }
-import ./layout { Layout, Lineup, Rod }
+import ./layout { Layout }
 import ./puck { Outcome, Puck, RodId }
 import ./reach { Mask }
 import ./rink { Side }
