@@ -1,7 +1,7 @@
 // A whole game, one tick at a time.
 import ./geometry
 import ./hands { Action, HandMove }
-import ./layout { Layout, Lineup, are_in_slots, are_one_tick_apart, is_as_started }
+import ./layout { Layout, Positions, are_in_slots, are_one_tick_apart, is_as_started }
 import ./machine { Machine }
 import ./planner
 import ./puck { Puck }
@@ -13,14 +13,15 @@ import ./skill { Skill }
 
 pub type Game {
   pub readonly layout: Layout,
-  pub readonly lineup: Lineup,
+  pub readonly positions: Positions,
   pub readonly referee: Referee,
   pub readonly machine: Machine,
   pub readonly ticks_played: Size = 0,
   script: Script,
   last_holds: ProofOnly<[Hold?; 2]> = proof_only([none, none]),
 }
-  claim are_in_slots(@layout.home, @lineup.home) and are_in_slots(@layout.machine, @lineup.machine)
+  claim are_in_slots(@layout.home, @positions.home)
+    and are_in_slots(@layout.machine, @positions.machine)
 
   // The table, the machine's limits and whether the teams line up never change.
   claim every method {
@@ -78,11 +79,11 @@ pub fn Game.new(
 ) -> Game {
   claim result.limits()
     == Limits { reaction: skill.reaction, travel: skill.travel, budget: skill.budget }
-  claim result.referee.lines_up == lines_up and is_as_started(result.layout, result.lineup)
+  claim result.referee.lines_up == lines_up and is_as_started(result.layout, result.positions)
 
-  lineup = layout.starting_lineup()
+  positions = layout.starting_positions()
   machine = Machine(layout, skill, seed)
-  Game { layout, lineup, referee: Referee(seed, lines_up), machine, script }
+  Game { layout, positions, referee: Referee(seed, lines_up), machine, script }
 }
 
 // Starts a home rod's movement in the next tick, and returns its line of the script.
@@ -94,31 +95,36 @@ pub fn Game.add_movement(edit self, movement: Str) -> Text {
 
 pub fn Game.run_tick(edit self) -> Tick {
   // Of any three of the machine's rods, at least one stands still.
-  claim every a in 0..@lineup.machine.size {
+  claim every a in 0..@positions.machine.size {
     every b in 0..a {
       every c in 0..b {
-        not [a, b, c].all(rod => has_moved(old @lineup, @lineup, rod))
+        not [a, b, c].all(rod => has_moved(old @positions, @positions, rod))
       }
     }
   }
 
   // Its rods are only moved by an action that was settled a whole reaction time ago.
-  claim every rod in 0..@lineup.machine.size {
-    if has_moved(old @lineup, @lineup, rod) { hands.holds(result.action, rod) }
+  claim every rod in 0..@positions.machine.size {
+    if has_moved(old @positions, @positions, rod) { hands.holds(result.action, rod) }
   }
 
-  claim hands.is_carried_out(result.action, @layout.machine, old @lineup.machine, @lineup.machine)
+  claim hands.is_carried_out(
+    result.action,
+    @layout.machine,
+    old @positions.machine,
+    @positions.machine,
+  )
   claim if @machine.reflex.ticks > 0 { result.action == (old @machine.reflex).upcoming(0) }
   claim reflex.has_moved_up(old @machine.reflex, @machine.reflex)
 
   // So it moves nothing at all until a game is a reaction time old.
   claim if old @ticks_played < @machine.reflex.ticks {
-    every rod in 0..@lineup.machine.size { not has_moved(old @lineup, @lineup, rod) }
+    every rod in 0..@positions.machine.size { not has_moved(old @positions, @positions, rod) }
   }
 
   // No player of either side jumps along its slot, or gets two pushes in a tick.
-  claim are_one_tick_apart(old @lineup.home, @lineup.home)
-  claim are_one_tick_apart(old @lineup.machine, @lineup.machine)
+  claim are_one_tick_apart(old @positions.home, @positions.home)
+  claim are_one_tick_apart(old @positions.machine, @positions.machine)
 
   // Each hand makes one move, from where the last tick left it.
   claim hands.can_follow(old @machine.last_action, result.action, @machine.hands.travel)
@@ -158,15 +164,15 @@ pub fn Game.run_tick(edit self) -> Tick {
   // every player is as it started the game. There's no puck until then.
   claim if @referee.lines_up and @referee.score != old @referee.score { @referee.is_lining_up }
   claim if old @referee.is_lining_up {
-    if @referee.puck is none { @referee.is_lining_up } else { is_as_started(@layout, @lineup) }
+    if @referee.puck is none { @referee.is_lining_up } else { is_as_started(@layout, @positions) }
   }
 
   // It simulates no more ticks, and makes no more proposals, than its budget has steps.
   claim result.steps <= @machine.planner.budget and planner.is_paid_for(result.steps)
 
-  turn = @machine.act(@layout, @ticks_played, @referee.puck, @lineup, @referee.is_lining_up)
-  hands.apply(turn.action, @layout.machine, edit @lineup.machine)
-  @script.play(@layout.home, edit @lineup.home, @referee.is_lining_up)
+  turn = @machine.act(@layout, @ticks_played, @referee.puck, @positions, @referee.is_lining_up)
+  hands.apply(turn.action, @layout.machine, edit @positions.machine)
+  @script.play(@layout.home, edit @positions.home, @referee.is_lining_up)
   @ticks_played += 1
   @last_holds = proof_only(
     [
@@ -175,10 +181,10 @@ pub fn Game.run_tick(edit self) -> Tick {
     ]
   )
 
-  Tick { action: turn.action, steps: turn.steps, report: @referee.run_tick(@layout, @lineup) }
+  Tick { action: turn.action, steps: turn.steps, report: @referee.run_tick(@layout, @positions) }
 }
 
-spec fn has_moved(before: Lineup, after: Lineup, rod: Int) -> Bool {
+spec fn has_moved(before: Positions, after: Positions, rod: Int) -> Bool {
   0 <= rod < min(before.machine.size, after.machine.size)
     and hands.has_moved(before.machine[rod], after.machine[rod])
 }

@@ -16,10 +16,10 @@ fn classic_game(script_text: Str, skill: Skill, seed: Int, lines_up: Bool = fals
 
 // Returns which of the machine's rods look different after a tick.
 fn Game.moved_rods(edit self) -> List<Int> {
-  before = copy @lineup.machine
+  before = copy @positions.machine
   _ = @run_tick()
   var moved = List<Int>()
-  for rod, now in @lineup.machine {
+  for rod, now in @positions.machine {
     if now.position != before[rod].position or now.angle != before[rod].angle { moved.push(rod) }
   }
 
@@ -64,7 +64,7 @@ test "the machine can't answer a move before its reaction time" (reaction: React
   var lively = classic_game("1.05 centre slide 0\n1.05 centre spin 5000", skill, seed)
   for _ in 0..105 + reaction + 1 {
     expect quiet.run_tick().action == lively.run_tick().action
-    expect quiet.lineup.machine == lively.lineup.machine
+    expect quiet.positions.machine == lively.positions.machine
   }
 }
 
@@ -115,18 +115,18 @@ test "a damaged table or script is refused or played, and never panics" (
   damaged[damaged.size - 1 - Int(position) % damaged.size] = new_byte
   rods = layout.parse(table_text.utf8_lossy()) catch _ { return }
   var moves = script.parse(script_text.utf8_lossy(), rods.home) catch _ { return }
-  var players = rods.starting_lineup().home
+  var players = rods.starting_positions().home
   for _ in 0..320 { moves.play(rods.home, edit players) }
 }
 
 // Checks each tick from a goal to its face-off, and returns how many ticks those waits took.
 fn Game.waits_after_goals(edit self, ticks: Int) -> List<Int> {
-  start = (@lineup.home + @lineup.machine).map(player => player.pose())
+  start = (@positions.home + @positions.machine).map(player => player.pose())
   var waits = List<Int>(), waited: Int? = none
   for _ in 0..ticks {
     call = @run_tick().report.call
     if waited is some(before) {
-      are_back = (@lineup.home + @lineup.machine).map(player => player.pose()) == start
+      are_back = (@positions.home + @positions.machine).map(player => player.pose()) == start
       expect (call == :drop) == (are_back and before + 1 >= 100)
       waited = if call == :drop { none } else { before + 1 }
       if call == :drop { waits.push(before + 1) }
@@ -176,7 +176,7 @@ test "on any table, a game is the same until its first goal, and then the teams 
   var lining = odd_game(seed, reaction, travel, true), again = copy lining
   while plain.ticks_played < 1500 and plain.referee.score == Score {} {
     expect lining.run_tick() == plain.run_tick()
-    expect lining.lineup == plain.lineup and lining.referee.puck == plain.referee.puck
+    expect lining.positions == plain.positions and lining.referee.puck == plain.referee.puck
   }
 
   // The machine can't know of the goal, or of the lining up, before its reaction time.

@@ -7,7 +7,7 @@ import ./geometry { Point, mm, unit }
 import ./glide { max_speed }
 import ./hands { Hands }
 import ./jobs { Job, Plan, Stroke }
-import ./layout { Layout, Lineup, Rod }
+import ./layout { Layout, Positions, Rod }
 import ./mover
 import ./obstacles { Obstacles }
 import ./path { Substeps }
@@ -19,7 +19,7 @@ import ./scene { Scene }
 import ./slot { Player, Pose, Push }
 
 // The machine's only rod follows the plan for some ticks, and the puck starts with this velocity.
-data Play { lineup: Lineup, plan: Plan, ticks: Int, velocity: Point }
+data Play { positions: Positions, plan: Plan, ticks: Int, velocity: Point }
 
 // Returns a number up to `most` either way, and usually 0 or one of the limits.
 fn any_amount(edit rng: random.Rng, most: Int) -> Int {
@@ -58,7 +58,7 @@ fn any_play(edit rng: random.Rng, rods: Layout, most_ticks: Int) -> Play {
   begin = rng.below(most_ticks)
   stroke = Stroke { hand: 0, start: begin, end: begin + rng.between(1, 11), push }
   Play {
-    lineup: Lineup { home: [player], machine: [player] },
+    positions: Positions { home: [player], machine: [player] },
     plan: Plan { jobs: [job; 2], stroke: if rng.below(4) == 0 { none } else { stroke } },
     ticks: min(rng.between(1, 2 * most_ticks), most_ticks),
     velocity: any_vector(edit rng, [0, 400, 2000, max_speed][rng.below(4)]),
@@ -68,23 +68,23 @@ fn any_play(edit rng: random.Rng, rods: Layout, most_ticks: Int) -> Play {
 // Returns a start from which the puck is likely to pass the machine's player.
 fn Play.near_machine(self, edit rng: random.Rng, rods: Layout) -> Point {
   rod = rods.machine[0]
-  rod.slot.track[@lineup.machine[0].position].plus(any_vector(edit rng, rod.reach() + 20 * mm))
+  rod.slot.track[@positions.machine[0].position].plus(any_vector(edit rng, rod.reach() + 20 * mm))
     .minus(@velocity.scaled(rng.below(4 * @ticks), 1))
 }
 
 fn Play.standing_still(self) -> Play {
-  Play { ..self, plan: @plan.standing_still(@lineup.machine) }
+  Play { ..self, plan: @plan.standing_still(@positions.machine) }
 }
 
 // Returns the puck as the plain physics leaves it, and checks `Puck.advance` against that if asked.
 fn Play.run(self, rods: Layout, at: Point, checks_advance: Bool = false) -> Puck {
-  var plain = Puck { at, velocity: @velocity }, lineup = copy @lineup, pair = Hands(1, 0, 0)
+  var plain = Puck { at, velocity: @velocity }, positions = copy @positions, pair = Hands(1, 0, 0)
   for tick in 0..@ticks {
-    _ = @plan.follow(tick, rods.machine, edit pair, edit lineup.machine)
+    _ = @plan.follow(tick, rods.machine, edit pair, edit positions.machine)
     var fast = copy plain
-    outcome = plain_puck.advance(edit plain, rods, lineup)
+    outcome = plain_puck.advance(edit plain, rods, positions)
     if checks_advance {
-      expect fast.advance(rods, lineup) == outcome and fast == plain
+      expect fast.advance(rods, positions) == outcome and fast == plain
     }
 
     if outcome.scorer is not none { break }
@@ -141,7 +141,7 @@ test "a puck that barely touches a player or the rink goes where the plain physi
       at = edge(edit rng, near, at => play.run(rods, at) != play.slide(at)) else continue
       edges += 1
 
-      scene.set(rods, 0, Puck { at, velocity: play.velocity }, play.lineup)
+      scene.set(rods, 0, Puck { at, velocity: play.velocity }, play.positions)
       _ = scene.follow(rods, play.plan, Hands(1, 0, 0))
       scene.run_to(rods, play.ticks)
       expect scene.puck() == play.run(rods, at, checks_advance: true)
@@ -163,7 +163,7 @@ test "a trial leaves the trail in time for a move that barely changes the puck's
       edges += 1
 
       puck = Puck { at, velocity: play.velocity }
-      scene.set(rods, 0, puck, play.lineup)
+      scene.set(rods, 0, puck, play.positions)
       _ = scene.follow(rods, still.plan, Hands(1, 0, 0))
       scene.mark_trail()
       scene.run_to(rods, play.ticks + 1)

@@ -9,7 +9,7 @@ fn spin(rod: Size) -> Order { Order { rod, push: Push { spin: 1 } } }
 // Gives the same orders in each tick, and returns how far each rod has spun.
 fn spun(edit hands: Hands, ticks: Int, orders: [Order; 2]) -> List<Int> {
   rods = layout.parse(three_rods)
-  var players = rods.starting_lineup().machine
+  var players = rods.starting_positions().machine
   for _ in 0..ticks { apply(hands.obey(orders), rods.machine, edit players) }
   players.map(player => player.angle - 180)
 }

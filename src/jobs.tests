@@ -88,7 +88,7 @@ test "a tie goes to the first handle, and the goalie is left to mind the net" {
 
 // Returns how many ticks the hands take to put every player back. None that's back may move again.
 fn ticks_to_line_up(rods: Layout, take pair: Hands, take players: List<Player>) -> Int {
-  start = rods.starting_lineup().machine.map(player => player.pose())
+  start = rods.starting_positions().machine.map(player => player.pose())
   plan = covering(rods.machine, goalie(rods.machine), pair, rink.centre, rink.centre)
   for tick in 0..100_000 {
     before = players.map(player => player.pose())
@@ -106,7 +106,7 @@ fn ticks_to_line_up(rods: Layout, take pair: Hands, take players: List<Player>) 
 test "on any table, the hands put every player back, from wherever they are" (seed: u32) {
   var rng = random.new(seed)
   rods = layout.parse(odd_tables.any_table(edit rng))
-  var players = rods.starting_lineup().machine
+  var players = rods.starting_positions().machine
   for rod, edit player in players {
     if rng.below(2) == 0 {
       player.position = rng.below(rods.machine[rod].slot.track.size)
@@ -129,7 +129,7 @@ test "on the classic table, each level reacts and puts its players back within f
   set_time_limit(120s)
   (rods, skill) = (layout.parse(classic.utf8_lossy()), each(Level.all).skill)
   for strays in 0..1 << 6 {
-    var players = rods.starting_lineup().machine
+    var players = rods.starting_positions().machine
     for rod, edit player in players {
       if ((strays >> rod) & 1) == 1 {
         player = Player { position: rods.machine[rod].slot.last_position(), angle: 0 }

@@ -21,8 +21,8 @@ pub type Team = List<Rod> where it.size > 0
 
 pub data Layout { home: Team, machine: Team }
 
-// Every player on the table, in the same order as the rods.
-pub data Lineup { home: List<Player>, machine: List<Player> }
+// Where every player is in one tick, in the same order as the rods.
+pub data Positions { home: List<Player>, machine: List<Player> }
 
 // Each rod has a player, who's at a point of that rod's track.
 pub spec fn are_in_slots(rods: [Rod], players: [Player]) -> Bool {
@@ -37,8 +37,9 @@ pub spec fn are_one_tick_apart(before: [Player], after: [Player]) -> Bool {
 }
 
 // Every player is halfway along its slot, with its stick toward the other end.
-pub spec fn is_as_started(layout: Layout, lineup: Lineup) -> Bool {
-  are_halfway(layout.home, lineup.home, 0) and are_halfway(layout.machine, lineup.machine, 180)
+pub spec fn is_as_started(layout: Layout, positions: Positions) -> Bool {
+  are_halfway(layout.home, positions.home, 0)
+    and are_halfway(layout.machine, positions.machine, 180)
 }
 
 spec fn are_halfway(rods: [Rod], players: [Player], angle: Int) -> Bool {
@@ -63,21 +64,21 @@ pub fn Rod.starting_pose(self, side: Side) -> Pose {
   Pose { position: @slot.last_position() / 2, angle: if side is :home { 0 } else { 180 } }
 }
 
-pub fn Layout.starting_lineup(self) -> Lineup {
+pub fn Layout.starting_positions(self) -> Positions {
   claim are_in_slots(@home, result.home) and are_in_slots(@machine, result.machine)
   claim is_as_started(self, result)
 
-  Lineup {
+  Positions {
     home: @home.map(rod => rod.starting_pose(:home).player()),
     machine: @machine.map(rod => rod.starting_pose(:machine).player()),
   }
 }
 
 // Whether every player is in its starting pose, even if it has only just got there.
-pub fn Layout.is_lined_up(self, lineup: Lineup) -> Bool {
-  claim result == is_as_started(self, lineup)
+pub fn Layout.is_lined_up(self, positions: Positions) -> Bool {
+  claim result == is_as_started(self, positions)
 
-  is_back(@home, :home, lineup.home) and is_back(@machine, :machine, lineup.machine)
+  is_back(@home, :home, positions.home) and is_back(@machine, :machine, positions.machine)
 }
 
 fn is_back(rods: [Rod], side: Side, players: [Player]) -> Bool {

@@ -11,7 +11,7 @@ test "a rod for both sides is turned half way round for the machine" {
   expect layout.home[0].slot.track[0] == millimetres(500, 60)
   expect layout.machine[0].slot.track[0] == millimetres(524, 452)
   expect layout.machine[0].slot.track[300] == millimetres(224, 452)
-  expect layout.starting_lineup().machine == [Player { position: 150, angle: 180 }]
+  expect layout.starting_positions().machine == [Player { position: 150, angle: 180 }]
 }
 
 test "the sides may differ" {

@@ -39,9 +39,9 @@ test "a rod that you lose finishes its movement" {
   expect live.your_rod() == 0
   _ = live.run_tick([:s])
   for _ in 0..3 { _ = live.run_tick([]) }
-  expect live.your_rod() == 1 and live.game.lineup.home[0].angle == 16
+  expect live.your_rod() == 1 and live.game.positions.home[0].angle == 16
   for _ in 0..20 { _ = live.run_tick([]) }
-  expect live.game.lineup.home.map(player => Int(player.angle)) == [30, 0]
+  expect live.game.positions.home.map(player => Int(player.angle)) == [30, 0]
 }
 
 // Plays random keys, checks that the recording plays the same game, and returns the score.
@@ -56,13 +56,13 @@ fn compare_with_recording(
   var rng = random.stream(seed, 3), live = LiveGame(rods, level, skill, seed, lines_up)
   played = List.filled_by(ticks, _ => {
     keys = List.filled_by(max(rng.between(-12, 3), 0), _ => Key.all[rng.below(Key.all.size)])
-    (live.run_tick(keys), copy live.game.lineup, live.game.referee.puck)
+    (live.run_tick(keys), copy live.game.positions, live.game.referee.puck)
   })
 
   recording = live.recording() else panic("a tick was played")
   var again = Game(rods, script.parse(recording, rods.home), skill, seed, lines_up)
-  for (tick, lineup, puck) in played {
-    expect again.run_tick() == tick and again.lineup == lineup and again.referee.puck == puck
+  for (tick, positions, puck) in played {
+    expect again.run_tick() == tick and again.positions == positions and again.referee.puck == puck
   }
 
   again.referee.score
@@ -95,7 +95,7 @@ fn LiveGame.glance(self) -> Glance {
 // She slides toward the puck, and once she's level with it, swings at it toward the other end.
 fn Glance.key(self, game: Game) -> Key {
   slot = game.layout.home[@rod].slot
-  (at, wanted) = (slot.track[game.lineup.home[@rod].position], slot.track[slot.nearest(@puck)])
+  (at, wanted) = (slot.track[game.positions.home[@rod].position], slot.track[slot.nearest(@puck)])
   if at.is_within(40 * mm, wanted) {
     return if @puck.y < at.y { :x } else { :z }
   }

@@ -7,7 +7,7 @@ import ./geometry { Point, mm, unit }
 import ./glide
 import ./hands { Action, Hands }
 import ./jobs
-import ./layout { Layout, Lineup }
+import ./layout { Layout, Positions }
 import ./planner { Planner, View }
 import ./puck { Puck }
 import ./reflex { Reflex }
@@ -61,7 +61,7 @@ pub fn Machine.new(layout: Layout, skill: Skill, seed: Int) -> Machine {
     planner: Planner(layout, pair, skill, seed),
     hands: pair,
     last_action: proof_only(pair.at_rest()),
-    players: layout.starting_lineup().machine,
+    players: layout.starting_positions().machine,
     eyes: Eyes { blur: skill.blur, rng: random.stream(seed, 2) },
   }
 }
@@ -72,7 +72,7 @@ pub fn Machine.act(
   layout: Layout,
   tick: Int,
   puck: Puck?,
-  lineup: Lineup,
+  positions: Positions,
   is_lining_up: Bool = false,
 ) -> Turn {
   // Nothing that it sees can change what it does until its reaction time is up.
@@ -92,7 +92,8 @@ pub fn Machine.act(
   claim never uses Forecast.stroke except [Forecast.propose_one]
 
   seen = @eyes.see(tick, puck)
-  steps = @planner.think(layout, View { tick, puck: seen, lineup, reflex: @reflex, hands: @hands })
+  steps =
+    @planner.think(layout, View { tick, puck: seen, positions, reflex: @reflex, hands: @hands })
   plan = if is_lining_up {
     @planner.plan.lining_up(layout.machine, @hands, @players)
   } else {

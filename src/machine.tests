@@ -18,12 +18,12 @@ data Rally { scorer: Side? = none, most_steps: Int = 0, strokes: List<(Int, Inte
 
 // Leaves the machine alone with the puck, until there's a goal or the time is up.
 fn rally(rods: Layout, skill: Skill, seed: Int, take puck: Puck, ticks: Int) -> Rally {
-  var machine = Machine(rods, skill, seed), lineup = rods.starting_lineup(), seen = Rally {}
+  var machine = Machine(rods, skill, seed), positions = rods.starting_positions(), seen = Rally {}
   for tick in 0..ticks {
-    turn = machine.act(rods, tick, puck, lineup)
-    hands.apply(turn.action, rods.machine, edit lineup.machine)
+    turn = machine.act(rods, tick, puck, positions)
+    hands.apply(turn.action, rods.machine, edit positions.machine)
     seen.most_steps = max(seen.most_steps, turn.steps)
-    outcome = puck.advance(rods, lineup)
+    outcome = puck.advance(rods, positions)
     for move in turn.action {
       if move.order is some(order) and outcome.touched_by?.index == order.rod {
         seen.strokes.push_unique((order.rod, order.intent))
@@ -87,16 +87,16 @@ test "it starts to line up a reaction time after it's told to, and then waits on
   reaction: u8,
 ) {
   rods = table_with("machine centre stick 56 slot 250,256 550,256")
-  var machine = Machine(rods, Skill { ..sharp, reaction }, 1), lineup = rods.starting_lineup()
+  var machine = Machine(rods, Skill { ..sharp, reaction }, 1), positions = rods.starting_positions()
   var poses = List<List<Pose>>()
   for tick in 0..500 {
-    turn = machine.act(rods, tick, none, lineup, is_lining_up: tick >= 100)
-    hands.apply(turn.action, rods.machine, edit lineup.machine)
-    poses.push(lineup.machine.map(player => player.pose()))
+    turn = machine.act(rods, tick, none, positions, is_lining_up: tick >= 100)
+    hands.apply(turn.action, rods.machine, edit positions.machine)
+    poses.push(positions.machine.map(player => player.pose()))
   }
 
   // It had got ready for a face-off, which took the centre 150 mm along, or 19 ticks.
-  start = rods.starting_lineup().machine.map(player => player.pose())
+  start = rods.starting_positions().machine.map(player => player.pose())
   (ready, from) = (poses[50 + Int(reaction)], 100 + Int(reaction))
   expect ready != start and poses[from - 1] == ready and poses[from] != ready
   expect poses[from + 18..].all(now => now == start) and poses[from + 17] != start

@@ -4,7 +4,7 @@ import random
 import ./geometry { Point, mm }
 import ./hands { Action, Hands, Intent }
 import ./jobs { Job, Plan, Stroke }
-import ./layout { Layout, Lineup, Rod }
+import ./layout { Layout, Positions, Rod }
 import ./plain_puck
 import ./planner { View }
 import ./puck { Outcome, Puck, RodId }
@@ -54,7 +54,7 @@ pub fn Planner.new(layout: Layout, pair: Hands, skill: Skill, seed: Int) -> Plan
   scene = Scene {
     tick: 0,
     puck: Puck { at: rink.centre },
-    lineup: layout.starting_lineup(),
+    positions: layout.starting_positions(),
     hands: pair,
   }
 
@@ -109,8 +109,8 @@ fn Planner.step(edit self, layout: Layout, view: View) {
 // This runs a tick too, so that even on a budget of one the scene keeps up with the queue.
 fn Planner.look(edit self, layout: Layout, view: View) {
   puck = view.puck else return @await_face_off(layout, view.hands)
-  @scene.set(view.tick, puck, view.lineup, view.hands)
-  for edit player in @scene.lineup.home { player.motion = Push {} }
+  @scene.set(view.tick, puck, view.positions, view.hands)
+  for edit player in @scene.positions.home { player.motion = Push {} }
   @catch_up(layout, view, view.tick + view.reflex.ticks)
 }
 
@@ -131,7 +131,7 @@ fn Planner.catch_up(edit self, layout: Layout, view: View, queue_end: Int) {
   @phase = :catching_up(queue_end)
   if @scene.tick < @due { return }
 
-  @start.set(@scene.tick, @scene.puck, @scene.lineup, @scene.hands)
+  @start.set(@scene.tick, @scene.puck, @scene.positions, @scene.hands)
   @base = jobs.covering(
     layout.machine,
     jobs.goalie(layout.machine),
@@ -140,7 +140,7 @@ fn Planner.catch_up(edit self, layout: Layout, view: View, queue_end: Int) {
     @best.puck,
   )
   @forecast.size = 0
-  @phase = :forecasting(Trial { plan: @base.standing_still(@scene.lineup.machine), start: @due })
+  @phase = :forecasting(Trial { plan: @base.standing_still(@scene.positions.machine), start: @due })
 }
 
 fn Planner.extend_forecast(edit self, layout: Layout, take run: Trial) {
@@ -184,7 +184,7 @@ fn Planner.propose(edit self, layout: Layout) {
 }
 
 fn Planner.begin_trial(edit self, plan: Plan) -> Trial {
-  @scene.set(@start.tick, @start.puck, @start.lineup, @start.hands)
+  @scene.set(@start.tick, @start.puck, @start.positions, @start.hands)
   Trial { plan, start: @due }
 }
 
@@ -243,26 +243,26 @@ fn Masks.new(layout: Layout) -> Masks {
 }
 
 // The table as the machine expects it to be when a tick begins. The home players stand still.
-data Scene { tick: Int, puck: Puck, lineup: Lineup, hands: Hands }
+data Scene { tick: Int, puck: Puck, positions: Positions, hands: Hands }
 
 // This reuses the lists, so that planning doesn't allocate.
-fn Scene.set(edit self, tick: Int, puck: Puck, lineup: Lineup, pair: Hands) {
+fn Scene.set(edit self, tick: Int, puck: Puck, positions: Positions, pair: Hands) {
   (@tick, @puck, @hands) = (tick, puck, pair)
-  @lineup.home[..].copy_from(lineup.home)
-  @lineup.machine[..].copy_from(lineup.machine)
+  @positions.home[..].copy_from(positions.home)
+  @positions.machine[..].copy_from(positions.machine)
 }
 
 // Runs a tick whose action is already settled. The hands are set to where such actions leave them.
 fn Scene.run_action(edit self, layout: Layout, action: Action) -> Outcome {
-  hands.apply(action, layout.machine, edit @lineup.machine)
+  hands.apply(action, layout.machine, edit @positions.machine)
   @tick += 1
-  plain_puck.advance(edit @puck, layout, @lineup)
+  plain_puck.advance(edit @puck, layout, @positions)
 }
 
 fn Scene.run_plan(edit self, layout: Layout, plan: Plan) -> Outcome {
-  _ = plan.follow(@tick, layout.machine, edit @hands, edit @lineup.machine)
+  _ = plan.follow(@tick, layout.machine, edit @hands, edit @positions.machine)
   @tick += 1
-  plain_puck.advance(edit @puck, layout, @lineup)
+  plain_puck.advance(edit @puck, layout, @positions)
 }
 
 // A plan, how good it looks, and where it leaves the puck.
@@ -294,7 +294,7 @@ fn Trial.advance(edit self, edit scene: Scene, layout: Layout, masks: Masks) -> 
   }
 
   if scene.tick < stroke_end { return none }
-  is_over = scene.puck.is_stopped() and is_in_position(@plan, scene.lineup.machine)
+  is_over = scene.puck.is_stopped() and is_in_position(@plan, scene.positions.machine)
   if not is_over and scene.tick < stroke_end + longest_slide { return none }
   pass: Intent? = @receiver(scene.puck, masks).map(rod => Intent.pass(rod))
   points = @position_points(scene.puck, masks) + if pass is none { 0 } else { pass_points }
@@ -389,7 +389,7 @@ fn propose(
   pose = Pose { position, angle: geometry.turned(bearing, -backswing * spin.sign()) }
 
   hand = Int(start.hands.ticks_to_reach(1, rod) < start.hands.ticks_to_reach(0, rod))
-  ready = start.hands.ticks_to_reach(hand, rod) + start.lineup.machine[rod].ticks_to(pose)
+  ready = start.hands.ticks_to_reach(hand, rod) + start.positions.machine[rod].ticks_to(pose)
   on_time = moment - backswing * 2 / 3 / spin.abs()
   is_waiting = forecast.ends_at_rest and target.is_within(4 * mm, forecast.path[forecast.size - 1])
   if ready > (if is_waiting { horizon } else { on_time }) { return none }

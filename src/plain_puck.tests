@@ -1,7 +1,7 @@
 // The puck's physics with no short cuts, which the tests compare the fast code with. It takes every
 // substep, and tries the puck against every player.
 import ./geometry { Point, mm, unit, zero }
-import ./layout { Layout, Lineup, Rod, blade_radius, body_radius }
+import ./layout { Layout, Positions, Rod, blade_radius, body_radius }
 import ./puck { Outcome, Puck, RodId }
 import ./rink { Overlap, Side }
 import ./slot { Player }
@@ -16,7 +16,7 @@ const board_bounce = 70
 const player_bounce = 45
 const clearance = 4
 
-pub fn advance(edit puck: Puck, rods: Layout, lineup: Lineup) -> Outcome {
+pub fn advance(edit puck: Puck, rods: Layout, positions: Positions) -> Outcome {
   slow_down(edit puck)
   var outcome = Outcome {}
   for substeps_left in reverse 0..substeps {
@@ -25,7 +25,7 @@ pub fn advance(edit puck: Puck, rods: Layout, lineup: Lineup) -> Outcome {
     puck.at = puck.at.plus(puck.velocity)
     for side in Side.all {
       for index, rod in rods.team(side) {
-        player = if side is :home { lineup.home[index] } else { lineup.machine[index] }
+        player = if side is :home { positions.home[index] } else { positions.machine[index] }
         if meet_player(edit puck, rod, player, substeps_left, from, edit limit) {
           outcome.touched_by = RodId { side, index }
         }

@@ -6,7 +6,7 @@
 import random
 import ./hands { Action, HandMove, Hands }
 import ./jobs { Plan }
-import ./layout { Layout, Lineup }
+import ./layout { Layout, Positions }
 import ./mover
 import ./path { lanes }
 import ./puck { Puck }
@@ -33,7 +33,13 @@ const margin = 15
 const longest_stint = mover.lifetime / 2
 
 // What the machine knows as a tick begins. The hands are as they'll be after the queued actions.
-pub data View { tick: Int, puck: Puck?, lineup: read Lineup, reflex: read Reflex, hands: Hands }
+pub data View {
+  tick: Int,
+  puck: Puck?,
+  positions: read Positions,
+  reflex: read Reflex,
+  hands: Hands,
+}
 
 type Phase =
   | looking
@@ -137,7 +143,7 @@ fn Planner.work(edit self, layout: Layout, view: View, steps: Int) -> Int {
 
     // Looking takes no step of its own, so that even on a budget of one the scene keeps up with the
     // queue.
-    @scene.set(layout, view.tick, puck, view.lineup)
+    @scene.set(layout, view.tick, puck, view.positions)
     (@start.hands, @queue_end, @phase) = (view.hands, view.tick + view.reflex.ticks, :catching_up)
   }
 
@@ -199,7 +205,7 @@ fn Planner.catch_up(edit self, layout: Layout, view: View, until: Int) -> Int {
       @scene.puck().at,
       @best.rating.puck,
     )
-    @begin_trial(layout, :forecasting, @base.standing_still(@scene.lineup.machine))
+    @begin_trial(layout, :forecasting, @base.standing_still(@scene.positions.machine))
   }
 
   @scene.tick
@@ -265,7 +271,7 @@ fn Planner.propose(edit self, layout: Layout, steps: Int) -> Int {
     most,
     @base,
     @start,
-    @scene.lineup.machine,
+    @scene.positions.machine,
     layout.machine,
     @masks.sticks,
     @power,

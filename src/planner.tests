@@ -12,17 +12,17 @@ fn compare_with_plain(table_text: Str, script_text: Str, skill: Skill, seed: Int
   rods = layout.parse(table_text)
   var moves = script.parse(script_text, rods.home), referee = Referee(seed)
   var pair = Hands(skill.travel, 0, 0), queue = Reflex(skill.reaction, pair.at_rest())
-  var lineup = rods.starting_lineup(), ahead = rods.starting_lineup().machine
+  var positions = rods.starting_positions(), ahead = rods.starting_positions().machine
   var fast = Planner(rods, pair, skill, seed)
   var plain = plain_planner.Planner(rods, pair, skill, seed)
   for tick in 0..ticks {
-    view = View { tick, puck: referee.puck, lineup, reflex: queue, hands: pair }
+    view = View { tick, puck: referee.puck, positions, reflex: queue, hands: pair }
     expect (tick, fast.think(rods, view)) == (tick, plain.think(rods, view))
     expect (tick, fast.plan) == (tick, plain.plan)
     decided = fast.plan.follow(tick + skill.reaction, rods.machine, edit pair, edit ahead)
-    hands.apply(queue.pass(decided), rods.machine, edit lineup.machine)
-    moves.play(rods.home, edit lineup.home)
-    _ = referee.run_tick(rods, lineup)
+    hands.apply(queue.pass(decided), rods.machine, edit positions.machine)
+    moves.play(rods.home, edit positions.home)
+    _ = referee.run_tick(rods, positions)
   }
 }
 

@@ -1,7 +1,7 @@
 // How the puck slides and bounces. The game and the machine's planner both run this.
 import ./geometry { Point, mm, unit, zero }
 import ./glide { max_speed, substeps }
-import ./layout { Layout, Lineup, Rod, blade_radius, body_radius }
+import ./layout { Layout, Positions, Rod, blade_radius, body_radius }
 import ./path
 import ./rink { Overlap, Side }
 import ./slot { Player }
@@ -37,8 +37,8 @@ pub data Outcome { scorer: Side? = none, touched_by: RodId? = none }
 
 pub fn Puck.is_stopped(self) -> Bool { @velocity == zero }
 
-// Runs one tick, in which the players have made the moves that brought them to this lineup.
-pub fn Puck.advance(edit self, layout: Layout, lineup: Lineup) -> Outcome {
+// Runs one tick, in which the players have just moved to these positions.
+pub fn Puck.advance(edit self, layout: Layout, positions: Positions) -> Outcome {
   // The puck only leaves the ice by going into a goal.
   claim if rink.has_room(old @at, rink.puck_radius) and result.scorer is none {
     rink.has_room(@at, rink.puck_radius)
@@ -60,8 +60,8 @@ pub fn Puck.advance(edit self, layout: Layout, lineup: Lineup) -> Outcome {
   @velocity = glide.slowed(@velocity)
 
   // Until the puck is disturbed, only the players who are near its path need a look.
-  var home = near_path(layout.home, lineup.home, self)
-  var machine = near_path(layout.machine, lineup.machine, self)
+  var home = near_path(layout.home, positions.home, self)
+  var machine = near_path(layout.machine, positions.machine, self)
 
   // With nothing nearby, a whole tick is one addition.
   end = @at.plus(@velocity.scaled(substeps, 1))
@@ -80,12 +80,12 @@ pub fn Puck.advance(edit self, layout: Layout, lineup: Lineup) -> Outcome {
     var substep = Substep { from: @at, left }
     free = Puck { at: @at.plus(@velocity), velocity: @velocity }
     self = free
-    if @meet_team(layout.home, lineup.home, home, edit substep) is some(index) {
+    if @meet_team(layout.home, positions.home, home, edit substep) is some(index) {
       outcome.touched_by = RodId { side: :home, index }
     }
 
     if self != free { machine = everyone(layout.machine) }
-    if @meet_team(layout.machine, lineup.machine, machine, edit substep) is some(index) {
+    if @meet_team(layout.machine, positions.machine, machine, edit substep) is some(index) {
       outcome.touched_by = RodId { side: :machine, index }
     }
 

@@ -19,7 +19,7 @@ fn shoot(from: Point, x: Int, y: Int) -> (Puck, Outcome) {
   rods = open_table()
   var puck = Puck { at: from, velocity: millimetres(x, y) }
   loop {
-    outcome = puck.advance(rods, rods.starting_lineup())
+    outcome = puck.advance(rods, rods.starting_positions())
     if puck.is_stopped() or outcome.scorer is not none { return (puck, outcome) }
   }
 }
@@ -47,10 +47,10 @@ test "the boards send the puck back" {
 test "a spinning stick shoots the puck at right angles to itself" (is_clockwise: Bool) {
   rods = open_table()
   spin = if is_clockwise { 16 } else { -16 }
-  var lineup = rods.starting_lineup(), puck = Puck { at: millimetres(300, 125) }
-  lineup.home[0].angle = 90 - 2 * spin
-  lineup.home[0] = rods.home[0].slot.moved(lineup.home[0], Push { spin })
-  expect puck.advance(rods, lineup).touched_by == RodId { side: :home, index: 0 }
+  var positions = rods.starting_positions(), puck = Puck { at: millimetres(300, 125) }
+  positions.home[0].angle = 90 - 2 * spin
+  positions.home[0] = rods.home[0].slot.moved(positions.home[0], Push { spin })
+  expect puck.advance(rods, positions).touched_by == RodId { side: :home, index: 0 }
   expect 1500 < puck.speed() < 2000
   expect puck.velocity.x * spin < 0 and puck.velocity.x.abs() > 2 * puck.velocity.y.abs()
 }
@@ -59,7 +59,7 @@ test "the fastest shot doesn't pass through a stick" {
   rods = open_table()
   for start in 200..224 {
     var puck = Puck { at: millimetres(335, start), velocity: millimetres(0, -6) }
-    for _ in 0..10 { _ = puck.advance(rods, rods.starting_lineup()) }
+    for _ in 0..10 { _ = puck.advance(rods, rods.starting_positions()) }
     expect puck.at.y > 80 * mm and puck.velocity.y > 0
   }
 }
@@ -78,8 +78,8 @@ fn crosses_stick(from: Point, to: Point, stick: Int) -> Bool {
 }
 
 // Runs a tick with one player on open ice, a substep at a time. Returns whether it hit the puck.
-fn Puck.expect_no_jump(edit self, rods: Layout, lineup: Lineup) -> Bool {
-  (rod, player) = (rods.home[0], lineup.home[0])
+fn Puck.expect_no_jump(edit self, rods: Layout, positions: Positions) -> Bool {
+  (rod, player) = (rods.home[0], positions.home[0])
   var stepped = Puck { ..self, velocity: glide.slowed(@velocity) }
   for left in reverse 0..4 {
     var substep = Substep { from: stepped.at, left }
@@ -90,7 +90,7 @@ fn Puck.expect_no_jump(edit self, rods: Layout, lineup: Lineup) -> Bool {
     expect not crosses_stick(before, seen_from_stick(stepped.at, rod, player, left), rod.stick)
   }
 
-  outcome = @advance(rods, lineup)
+  outcome = @advance(rods, positions)
   expect self == stepped
   outcome.touched_by is not none
 }
@@ -107,9 +107,9 @@ fn swing_at_pucks(stick: Int, nearest: Int, farthest: Int, seed: Int) {
       spin: way * min(rng.below(48), 16),
     }
 
-    var lineup = rods.starting_lineup()
-    lineup.home[0].angle = rng.below(360)
-    along = geometry.direction(lineup.home[0].angle)
+    var positions = rods.starting_positions()
+    positions.home[0].angle = rng.below(360)
+    along = geometry.direction(positions.home[0].angle)
     at = rink.centre
       .plus(along.scaled(rng.between(nearest * mm, farthest * mm), unit))
       .plus(along.quarter_turn().scaled(way * rng.between(22 * mm, 60 * mm), unit))
@@ -118,8 +118,8 @@ fn swing_at_pucks(stick: Int, nearest: Int, farthest: Int, seed: Int) {
     var puck = Puck { at, velocity: geometry.direction(rng.below(360)).scaled(speed, unit) }
     var was_hit = false
     for _ in 0..5 {
-      lineup.home[0] = rods.home[0].slot.moved(lineup.home[0], push)
-      was_hit |= puck.expect_no_jump(rods, lineup)
+      positions.home[0] = rods.home[0].slot.moved(positions.home[0], push)
+      was_hit |= puck.expect_no_jump(rods, positions)
     }
 
     hits += Int(was_hit)
@@ -156,16 +156,16 @@ test "the longest stick can't sweep the puck into the boards, or through the sid
 
   rods = layout.parse("home a stick 150 slot {player_at}\nmachine a stick 10 slot 60,60")
   for angle in 0..16 {
-    var lineup = rods.starting_lineup(), puck = Puck { at: puck_at }, was_hit = false
-    lineup.home[0].angle = geometry.turned(
+    var positions = rods.starting_positions(), puck = Puck { at: puck_at }, was_hit = false
+    positions.home[0].angle = geometry.turned(
       puck_at.minus(rods.home[0].slot.track[0]).bearing(),
       -2 * spin - angle * spin.sign(),
     )
     for _ in 0..6 {
-      lineup.home[0] = rods.home[0].slot.moved(lineup.home[0], Push { spin })
+      positions.home[0] = rods.home[0].slot.moved(positions.home[0], Push { spin })
       var plain = copy puck
-      outcome = puck.advance(rods, lineup)
-      expect outcome == plain_puck.advance(edit plain, rods, lineup) and puck == plain
+      outcome = puck.advance(rods, positions)
+      expect outcome == plain_puck.advance(edit plain, rods, positions) and puck == plain
       expect outcome.scorer is none and rink.has_room(puck.at, rink.puck_radius)
       was_hit |= outcome.touched_by is not none
     }
@@ -206,14 +206,14 @@ test "the same holds in front of a net and behind it, with players inside" (seed
 }
 
 fn compare_among_flailing(edit rng: random.Rng, rods: Layout, start: Point) {
-  var lineup = rods.starting_lineup()
+  var positions = rods.starting_positions()
   var puck = Puck { at: start, velocity: millimetres(rng.between(-4, 4), rng.between(-4, 4)) }
   for _ in 0..400 {
-    flail(edit rng, rods.home, edit lineup.home)
-    flail(edit rng, rods.machine, edit lineup.machine)
+    flail(edit rng, rods.home, edit positions.home)
+    flail(edit rng, rods.machine, edit positions.machine)
     var plain = copy puck
-    outcome = puck.advance(rods, lineup)
-    expect outcome == plain_puck.advance(edit plain, rods, lineup)
+    outcome = puck.advance(rods, positions)
+    expect outcome == plain_puck.advance(edit plain, rods, positions)
     expect puck == plain
     if outcome.scorer is not none { return }
     expect rink.has_room(puck.at, rink.puck_radius) and puck.speed() <= 2400

@@ -1,7 +1,7 @@
 // The referee, who drops the puck, stops play and keeps the score.
 import random
 import ./geometry { Point, mm, unit }
-import ./layout { Layout, Lineup, Rod, is_as_started }
+import ./layout { Layout, Positions, Rod, is_as_started }
 import ./puck { Puck, RodId, ticks_per_second }
 import ./rink { Side }
 
@@ -65,8 +65,8 @@ pub spec fn has_stopped_at(at: Point) -> Bool {
   }
 }
 
-// Runs one tick of play, in which the players have made the moves that brought them to this lineup.
-pub fn Referee.run_tick(edit self, layout: Layout, lineup: Lineup) -> Report {
+// Runs one tick of play, in which the players have just moved to these positions.
+pub fn Referee.run_tick(edit self, layout: Layout, positions: Positions) -> Report {
   // Play never goes on with the puck stopped beyond everyone's reach.
   claim if old @puck is not none and @puck is some(puck) {
     not (puck.velocity == geometry.zero and is_beyond_reach(layout, puck.at))
@@ -99,7 +99,7 @@ pub fn Referee.run_tick(edit self, layout: Layout, lineup: Lineup) -> Report {
   claim if result.call is some(call) and call is not :drop { @puck is none and @waited == 0 }
   claim if old @puck is not none and result.call is none { @puck is not none }
   claim if old @puck is none {
-    if old @waited + 1 >= 100 and (not old @is_lining_up or is_as_started(layout, lineup)) {
+    if old @waited + 1 >= 100 and (not old @is_lining_up or is_as_started(layout, positions)) {
       @puck?.at == geometry.millimetres(512, 256)
     } else {
       @puck is none and @waited == old @waited + 1
@@ -119,9 +119,9 @@ pub fn Referee.run_tick(edit self, layout: Layout, lineup: Lineup) -> Report {
     }
 
   @waited += 1
-  some(before) = @puck else return @prepare_face_off(layout, lineup)
+  some(before) = @puck else return @prepare_face_off(layout, positions)
   var puck = copy before
-  outcome = puck.advance(layout, lineup)
+  outcome = puck.advance(layout, positions)
 
   // Only a goal takes the puck off the ice, and that stops play.
   prove if outcome.scorer is none { rink.has_room(puck.at, rink.puck_radius) }
@@ -172,9 +172,9 @@ fn find_reacher(team: [Rod], side: Side, at: Point) -> Reacher? {
 }
 
 // The puck lands at centre ice, and skids a little way in a direction that nobody can foresee.
-fn Referee.prepare_face_off(edit self, layout: Layout, lineup: Lineup) -> Report {
+fn Referee.prepare_face_off(edit self, layout: Layout, positions: Positions) -> Report {
   if @waited < face_off_ticks { return Report {} }
-  if @is_lining_up and not layout.is_lined_up(lineup) { return Report {} }
+  if @is_lining_up and not layout.is_lined_up(positions) { return Report {} }
   @is_lining_up = false
   velocity = geometry.direction(@rng.below(360)).scaled(@rng.between(mm / 4, 3 * mm / 4), unit)
   (@puck, @spot, @waited) = (Puck { at: rink.centre, velocity }, rink.centre, 0)

@@ -7,7 +7,7 @@ fn two_posts() -> Layout { layout.parse("both post stick 40 slot 300,100") }
 fn Referee.next_call(edit self) -> (Call, Int) {
   rods = two_posts()
   for tick in 1..=1000 {
-    if @run_tick(rods, rods.starting_lineup()).call is some(call) { return (call, tick) }
+    if @run_tick(rods, rods.starting_positions()).call is some(call) { return (call, tick) }
   }
 
   panic("the game has stalled")
@@ -65,7 +65,7 @@ test "a goal counts once, for the side that shoots at that net" {
 test "after a goal, the drop waits for a second and for each player's place and stick" {
   rods = layout.parse("both post stick 40 slot 300,100 320,100")
   (back_at, drop_at) = each((1, 100), (100, 100), (101, 101), (700, 700))
-  var astray = rods.starting_lineup()
+  var astray = rods.starting_positions()
   edit player = if each(Side.all) is :home { astray.home[0] } else { astray.machine[0] }
   if each(false, true) { player.position += 1 } else { player.angle += 1 }
 
@@ -73,7 +73,7 @@ test "after a goal, the drop waits for a second and for each player's place and 
   expect referee.next_call().0 == :goal(:machine)
   for tick in 1..=drop_at {
     expect referee.is_lining_up
-    report = referee.run_tick(rods, if tick < back_at { astray } else { rods.starting_lineup() })
+    report = referee.run_tick(rods, if tick < back_at { astray } else { rods.starting_positions() })
     expect (report.call == :drop) == (tick == drop_at)
   }
 
@@ -86,7 +86,7 @@ test "nobody lines up for the opening face-off, or for a dead or frozen puck" {
     expect referee.next_call().0 is :dead_puck(_) | :frozen_puck(_)
   }
 
-  var astray = two_posts().starting_lineup()
+  var astray = two_posts().starting_positions()
   astray.home[0].angle = 90
   for tick in 1..=100 {
     expect not referee.is_lining_up

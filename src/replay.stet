@@ -124,9 +124,9 @@ fn add_positions(edit line: List<u8>, game: Game, tick: Tick) {
   line.extend(" steps")
   add_number(edit line, ' ', tick.steps)
   line.extend(" home")
-  add_players(edit line, game.layout.home, game.lineup.home)
+  add_players(edit line, game.layout.home, game.positions.home)
   line.extend(" machine")
-  add_players(edit line, game.layout.machine, game.lineup.machine)
+  add_players(edit line, game.layout.machine, game.positions.machine)
   line.push('\n')
 }
 

@@ -10,7 +10,7 @@ import ./geometry { Point }
 import ./glide { Glide, friction, substeps }
 import ./hands { Action, Hands }
 import ./jobs { Hand, Plan }
-import ./layout { Layout, Lineup }
+import ./layout { Layout, Positions }
 import ./mover { Mover, Moves, Packed }
 import ./obstacles { Obstacles }
 import ./path { Circle, Lanes, Ray, Substeps, lanes }
@@ -23,8 +23,8 @@ import ./trail { Bounds, Mark, Trail }
 // This is the table as a tick begins.
 pub type Scene {
   pub readonly tick: Int = 0,
-  pub readonly lineup: Lineup,  // It can be out of date for a player who's moving.
-  obstacles: Obstacles,         // the players who aren't
+  pub readonly positions: Positions,  // They can be out of date for a player who's moving.
+  obstacles: Obstacles,               // the players who aren't
 
   // The puck, and how many of a trial's ticks have ended with it in a home player's reach, leaving
   // out the last.
@@ -48,11 +48,11 @@ pub type Scene {
 }
 
 pub fn Scene.new(layout: Layout, home_reach: Mask) -> Scene {
-  lineup = layout.starting_lineup()
+  positions = layout.starting_positions()
   Scene {
     obstacles: Obstacles(layout.home.size + layout.machine.size),
-    movers: [Mover.still(0, lineup.machine[0]); 2],
-    lineup,
+    movers: [Mover.still(0, positions.machine[0]); 2],
+    positions,
     tracks: layout.machine.map(rod => mover.packed_track(rod.slot)),
     home_reach,
   }
@@ -66,19 +66,19 @@ inline fn Scene.put(edit self, puck: Puck) { (@at, @glide) = (puck.at, Glide(puc
 pub inline fn Scene.exposed_ticks(self) -> Int { @exposure + Int(@home_reach.has(@at)) }
 
 // Copies the real table, with all the players standing still.
-pub fn Scene.set(edit self, layout: Layout, tick: Int, puck: Puck, lineup: Lineup) {
+pub fn Scene.set(edit self, layout: Layout, tick: Int, puck: Puck, positions: Positions) {
   (@tick, @is_moving, @is_marking, @on_trail_until) = (tick, [false; 2], false, tick)
   @put(puck)
-  for index, player in lineup.home {
-    @lineup.home[index] = Player { ..player, motion: Push {} }
+  for index, player in positions.home {
+    @positions.home[index] = Player { ..player, motion: Push {} }
     @obstacles.place(index, layout.home[index], player)
   }
 
-  for rod, player in lineup.machine { @stand(layout, rod, Player { ..player, motion: Push {} }) }
+  for rod, player in positions.machine { @stand(layout, rod, Player { ..player, motion: Push {} }) }
 }
 
 fn Scene.stand(edit self, layout: Layout, rod: Size, player: Player) {
-  @lineup.machine[rod] = player
+  @positions.machine[rod] = player
   @obstacles.place(layout.home.size + rod, layout.machine[rod], player)
 }
 
@@ -88,9 +88,9 @@ pub fn Scene.repeat(edit self, layout: Layout, action: Action, ticks: Int) {
 
   @movers_start = @tick
   for hand, move in action {
-    @movers[hand] = Mover.still(0, @lineup.machine[0])
+    @movers[hand] = Mover.still(0, @positions.machine[0])
     if move.order is some(order) and order.push != Push {} {
-      @movers[hand] = Mover.still(order.rod, @lineup.machine[order.rod])
+      @movers[hand] = Mover.still(order.rod, @positions.machine[order.rod])
       @movers[hand].swing(layout.machine[order.rod].slot, order.push, 0, ticks)
       @start_moving(layout, hand)
     }
@@ -104,7 +104,7 @@ pub fn Scene.follow(edit self, layout: Layout, plan: Plan, pair: Hands) -> Int {
   (@movers_start, @exposure) = (@tick, -Int(@home_reach.has(@at)))
   var settles = 0
   for hand, job in plan.jobs {
-    origin = @lineup.machine[job.rod]
+    origin = @positions.machine[job.rod]
     arrival = pair.ticks_to_reach(hand, job.rod)
     if hand == 1 and job.rod == plan.jobs[0].rod {
       // That's the machine's only rod. The first hand never leaves it, so the second never pushes.
@@ -168,7 +168,7 @@ pub simd fn Scene.join_trail(edit self, layout: Layout, most_ticks: Int) {
 inline fn Scene.start_moving(edit self, layout: Layout, hand: Hand) {
   @ranges[hand] = @movers[hand].range(layout.machine[@movers[hand].rod])
   @is_moving[hand] = true
-  @obstacles.lift(@lineup.home.size + @movers[hand].rod)
+  @obstacles.lift(@positions.home.size + @movers[hand].rod)
 }
 
 // Stands the moving players still, where they've got to.

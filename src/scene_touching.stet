@@ -55,7 +55,7 @@ simd fn Scene.collide(edit self, layout: Layout, start: Point, first: Touch, lan
   simd512.enable()
   for hand in 0..2 {
     if @is_moving[hand] {
-      @lineup.machine[@movers[hand].rod] = @movers[hand].during(@moves[hand], lane)
+      @positions.machine[@movers[hand].rod] = @movers[hand].during(@moves[hand], lane)
     }
   }
 
@@ -72,7 +72,12 @@ simd fn Scene.collide(edit self, layout: Layout, start: Point, first: Touch, lan
     var number = number_of(touch)
     while number != the_rink {
       id = rod_id(layout, number)
-      player = if id.side is :home { @lineup.home[id.index] } else { @lineup.machine[id.index] }
+      player = if id.side is :home {
+        @positions.home[id.index]
+      } else {
+        @positions.machine[id.index]
+      }
+
       if puck.meet_player(layout.team(id.side)[id.index], player, edit substep) is :hit {
         outcome.touched_by = id
       }
@@ -136,7 +141,7 @@ inline fn Scene.next_near(self, layout: Layout, at: Point, after: Size) -> Size 
 
 inline fn Scene.is_mover_near(self, layout: Layout, hand: Hand, at: Point, margin: Int) -> Bool {
   rod = @movers[hand].rod
-  @is_moving[hand] and puck.is_near(layout.machine[rod], @lineup.machine[rod], at, margin)
+  @is_moving[hand] and puck.is_near(layout.machine[rod], @positions.machine[rod], at, margin)
 }
 
 // The obstacles have the home players and then the machine's, which is the order that they meet the

@@ -78,15 +78,18 @@ pub fn Screen.frame(
   seat: Seat? = none,
 ) -> Text {
   var picture = copy @background
-  for index, player in game.lineup.home { picture.player(game.layout.home[index], player, :home) }
-  for index, player in game.lineup.machine {
+  for index, player in game.positions.home {
+    picture.player(game.layout.home[index], player, :home)
+  }
+
+  for index, player in game.positions.machine {
     is_held = tick.action.any(move => move.order?.rod == index)
     picture.player(game.layout.machine[index], player, if is_held { :held } else { :machine })
   }
 
   // No other player ever hides yours.
   if seat?.your_rod is some(rod) {
-    picture.player(game.layout.home[rod], game.lineup.home[rod], :yours)
+    picture.player(game.layout.home[rod], game.positions.home[rod], :yours)
   }
 
   if game.referee.puck is some(puck) { picture.disc(puck.at, rink.puck_radius, :puck) }

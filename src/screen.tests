@@ -159,11 +159,11 @@ test "on any table, each frame fits the terminal and shows the puck and the play
     // The puck is drawn over the players, and there's none before a face-off.
     expect shown.pixels.any(row => row.has('@')) == (game.referee.puck is not none)
     if game.referee.puck is some(puck) { expect shown.at(puck.at) == '@' }
-    for index, player in game.lineup.home {
+    for index, player in game.positions.home {
       expect "GBR@".has(shown.at(game.layout.home[index].slot.track[player.position]))
     }
 
-    for index, player in game.lineup.machine {
+    for index, player in game.positions.machine {
       expect "BR@".has(shown.at(game.layout.machine[index].slot.track[player.position]))
     }
   }

@@ -5,7 +5,7 @@ const two_rods = "both a stick 40 slot 300,100 400,100\nboth b stick 40 slot 300
 // times of the goal and the face-off.
 fn after(ticks: Int, text: Str, goal: Int = 0, face_off: Int = 0) -> List<(Int, Int)> {
   rods = layout.parse(two_rods)
-  var script = parse(text, rods.home), players = rods.starting_lineup().home
+  var script = parse(text, rods.home), players = rods.starting_positions().home
   for tick in 0..ticks {
     script.play(rods.home, edit players, goal <= tick < face_off)
   }
@@ -81,7 +81,8 @@ test "halfway along a slot is its middle, even if a part of it is drawn point by
   slant = List.filled_by(101, step => "{200 + step},{100 + step}").join(" ")
   rods = layout.parse("both a stick 20 slot {slant} 441,200")
   (track, middle) = (rods.home[0].slot.track[..], geometry.millimetres(300, 200))
-  var script = parse("0 a slide 0\n1 a slide 50", rods.home), players = rods.starting_lineup().home
+  var script = parse("0 a slide 0\n1 a slide 50", rods.home)
+  var players = rods.starting_positions().home
   expect track[players[0].position].is_within(2 * geometry.mm, middle)
   for _ in 0..200 { script.play(rods.home, edit players) }
   expect track[players[0].position].is_within(2 * geometry.mm, middle)

@@ -27,13 +27,13 @@ fn child_plays(puck: Point, rods: [Rod], edit players: [Player]) {
 fn child_against(level: Level, seed: Int, seconds: Int) -> Score {
   rods = layout.parse(classic.utf8_lossy())
   var machine = Machine(rods, level.skill, seed), referee = Referee(seed)
-  var lineup = rods.starting_lineup(), seen = List.filled(40, rink.centre)
+  var positions = rods.starting_positions(), seen = List.filled(40, rink.centre)
   for tick in 0..seconds * 100 {
-    turn = machine.act(rods, tick, referee.puck, lineup)
-    hands.apply(turn.action, rods.machine, edit lineup.machine)
+    turn = machine.act(rods, tick, referee.puck, positions)
+    hands.apply(turn.action, rods.machine, edit positions.machine)
     seen.push(referee.puck?.at else rink.centre)
-    child_plays(seen[tick], rods.home, edit lineup.home)
-    _ = referee.run_tick(rods, lineup)
+    child_plays(seen[tick], rods.home, edit positions.home)
+    _ = referee.run_tick(rods, positions)
   }
 
   referee.score
