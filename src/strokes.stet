@@ -26,14 +26,15 @@ data Chance {
   last_rod: Size = 0,
 }
 
-type Survey = out_of_reach | in_reach | studied
+// Whether a stick reaches one point of the forecast, and if so, whether its Chance is worked out.
+type ChanceStatus = out_of_reach | in_reach | studied
 
 // The puck's path if the machine stands still, with a point for the start of each tick.
 pub type Forecast {
   path: [Point; trial.horizon] = [geometry.zero; trial.horizon],
   size: Size = 0,
   ends_at_rest: Bool = false,
-  surveys: [Survey; trial.horizon] = [:out_of_reach; trial.horizon],
+  statuses: [ChanceStatus; trial.horizon] = [:out_of_reach; trial.horizon],
   chances: [Chance; trial.horizon] = [Chance {}; trial.horizon],
 }
 
@@ -45,11 +46,11 @@ pub fn Forecast.set(edit self, start: Point, trail: Trail, reach: Mask) {
   @ends_at_rest = trail.marks[trail.size - 1].puck.is_stopped()
   for moment in 0..@size {
     @path[moment] = if moment == 0 { start } else { trail.marks[moment - 1].puck.at }
-    @surveys[moment] = if reach.has(@path[moment]) { :in_reach } else { :out_of_reach }
+    @statuses[moment] = if reach.has(@path[moment]) { :in_reach } else { :out_of_reach }
   }
 }
 
-pub fn Forecast.has_chance(self) -> Bool { @surveys[..@size].has(:in_reach) }
+pub fn Forecast.has_chance(self) -> Bool { @statuses[..@size].has(:in_reach) }
 
 // Makes up to this many proposals, until one is worth a trial. Returns how many it made.
 pub fn Forecast.propose(
@@ -93,7 +94,7 @@ inline fn Forecast.propose_one(
   claim Forecast.stroke.calls.size <= 1
 
   (moment, first_rod) = (rng.below(@size), rng.below(rods.size))
-  if @surveys[moment] is :out_of_reach { return none }
+  if @statuses[moment] is :out_of_reach { return none }
   approach = @approach(moment, rods, masks, first_rod)
   @stroke(moment, approach, start, players, rods, power, edit rng)
 }
@@ -146,7 +147,7 @@ inline fn Forecast.approach(
   masks: [Mask],
   from: Size,
 ) -> Approach {
-  if @surveys[moment] is :in_reach { @study(moment, rods, masks) }
+  if @statuses[moment] is :in_reach { @study(moment, rods, masks) }
   edit chance = @chances[moment]
   if (from <= chance.first.rod) | (from > chance.last_rod) { return chance.first }
 
@@ -169,7 +170,7 @@ fn Forecast.study(edit self, moment: Size, rods: [Rod], masks: [Mask]) {
   }
 
   first = Approach { rod: first_rod, position: rods[first_rod].slot.nearest(target) }
-  (@surveys[moment], @chances[moment]) = (:studied, Chance { first, other: first, last_rod })
+  (@statuses[moment], @chances[moment]) = (:studied, Chance { first, other: first, last_rod })
 }
 
 // Picks somewhere in the slot to hit the target from. Each place sends the puck a different way.
