@@ -104,18 +104,16 @@ fn Play.slide(self, at: Point) -> Puck {
   puck
 }
 
-fn is_on_ice(at: Point) -> Bool { rink.has_room(at, rink.puck_radius) }
-
 // Returns a place on the ice where `is_touch` holds, and which is within a 1,024th of a millimetre
 // of one where it doesn't. It searches from `touch`, and is none if that isn't one or it finds no
 // miss.
 fn edge(edit rng: random.Rng, take touch: Point, is_touch: fn(Point) -> Bool) -> Point? {
   var miss = touch.plus(any_vector(edit rng, 200 * mm))
-  if not is_on_ice(touch) or not is_on_ice(miss) { return none }
+  if not rink.has_room_for_puck(touch) or not rink.has_room_for_puck(miss) { return none }
   if not is_touch(touch) or is_touch(miss) { return none }
   while not touch.is_within(2, miss) {
     middle = touch.plus(miss).scaled(1, 2)
-    if not is_on_ice(middle) { return none }
+    if not rink.has_room_for_puck(middle) { return none }
     if is_touch(middle) { touch = middle } else { miss = middle }
   }
 
@@ -217,10 +215,10 @@ test "the floats still see a touch of the boards or a net from a little further 
   for _ in 0..20_000 {
     var touch = anywhere(edit rng)
     var miss = touch.plus(any_vector(edit rng, 100 * mm))
-    if is_on_ice(touch) or not is_on_ice(miss) { continue }
+    if rink.has_room_for_puck(touch) or not rink.has_room_for_puck(miss) { continue }
     while not touch.is_within(2, miss) {
       middle = touch.plus(miss).scaled(1, 2)
-      if is_on_ice(middle) { miss = middle } else { touch = middle }
+      if rink.has_room_for_puck(middle) { miss = middle } else { touch = middle }
     }
 
     for ends in all_around(touch) { expect ends.near_rink() == 0b1111 }

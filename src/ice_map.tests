@@ -34,7 +34,7 @@ test "on any table, the map shows every place where a stopped puck would be out 
   map = map_of(rods)
   for _ in 0..300 {
     at = odd_tables.just_out_of_reach(edit rng, rods)
-    if rink.has_room(at, rink.puck_radius) and odd_tables.is_out_of_reach(rods, at, 0) {
+    if rink.has_room_for_puck(at) and odd_tables.is_out_of_reach(rods, at, 0) {
       expect "#:HM".has(symbol_at(map, at)) and percentage(map) > 0.0
     }
   }
@@ -49,7 +49,7 @@ test "on any table, the map shows no unreachable ice that isn't there" (seed: u3
   // A symbol at the edge of a stick's reach is seldom a #, so it tries a place anywhere too.
   anywhere = Point { x: rng.below(rink.length), y: rng.below(rink.width) }
   for near in List.filled_by(3, _ => odd_tables.just_out_of_reach(edit rng, rods)) + [anywhere] {
-    if not rink.has_room(near, rink.puck_radius) { continue }
+    if not rink.has_room_for_puck(near) { continue }
     corner = Point { x: near.x - near.x % (16 * mm), y: near.y - near.y % (32 * mm) }
     places = List.filled_by(16 * 32, index => {
       corner.plus(Point { x: index % 16 * mm + mm / 2, y: index / 16 * mm + mm / 2 })
@@ -57,10 +57,10 @@ test "on any table, the map shows no unreachable ice that isn't there" (seed: u3
 
     match symbol_at(map, near) {
       ':' => expect places.any(at => {
-        rink.has_room(at, rink.puck_radius - mm) and odd_tables.is_out_of_reach(rods, at, mm)
+        rink.has_room_for_smaller_puck(at) and odd_tables.is_out_of_reach(rods, at, mm)
       })
       '#' => expect places.all(at => {
-        not rink.has_room(at, rink.puck_radius) or odd_tables.is_out_of_reach(rods, at, mm)
+        not rink.has_room_for_puck(at) or odd_tables.is_out_of_reach(rods, at, mm)
       })
       else => {}
     }

@@ -6,7 +6,6 @@ import ./lines { FileError, Mistake }
 import ./rink { Side }
 import ./slot { Player, Pose, Slot }
 
-pub const body_radius = 10 * mm
 pub const blade_radius = 3 * mm
 
 // A shorter stick is inside the body. The tip of a longer one could jump over the puck.
@@ -138,8 +137,7 @@ fn add_rod(edit team: List<Rod>, name: Str, stick: Int, take corners: List<Point
   }
 
   rod = Rod { name, stick, slot: Slot(corners) }
-  if rod.slot.track.first_where(point => not rink.has_room_for_player(point, body_radius))
-      is some(point) {
+  if rod.slot.track.first_where(point => not rink.has_room_for_player(point)) is some(point) {
     fail Mistake {
       message: "{name} would hit the boards or a net at {point.x / mm},{point.y / mm}",
     }

@@ -117,5 +117,5 @@ fn Eyes.see(edit self, tick: Int, puck: Puck?) -> Puck? {
   // It knows that the puck isn't in the boards or a net.
   real = try puck
   at = real.at.plus(@error)
-  if rink.has_room(at, rink.puck_radius) { Puck { ..real, at } } else { real }
+  if rink.has_room_for_puck(at) { Puck { ..real, at } } else { real }
 }

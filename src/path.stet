@@ -5,7 +5,7 @@
 import masks
 import ./geometry { Point, mm }
 import ./glide { friction, substeps }
-import ./layout { blade_radius, body_radius }
+import ./layout { blade_radius }
 import ./rink
 
 pub const lanes = 16
@@ -22,7 +22,7 @@ pub const slack = mm / 16
 
 // The puck can only touch a blade or a body whose middle is this near to its own.
 pub const blade_gap = F32(blade_radius + rink.puck_radius + slack)
-pub const body_gap = F32(body_radius + rink.puck_radius + slack)
+pub const body_gap = F32(rink.body_radius + rink.puck_radius + slack)
 
 // This is rounded up.
 pub const radians_per_degree = F32(0.0175)

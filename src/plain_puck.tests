@@ -1,7 +1,7 @@
 // The puck's physics with no short cuts, which the tests compare the fast code with. It takes every
 // substep, and tries the puck against every player.
 import ./geometry { Point, mm, unit, zero }
-import ./layout { Layout, Positions, Rod, blade_radius, body_radius }
+import ./layout { Layout, Positions, Rod, blade_radius }
 import ./puck { Outcome, Puck, RodId }
 import ./rink { Overlap, Side }
 import ./slot { Player }
@@ -64,7 +64,7 @@ fn meet_player(
 
   along = (offset.dot(stick) / unit).clamp(0, rod.stick)
   from_blade = offset.minus(stick.scaled(along, unit))
-  on_body = overlap(offset, body_radius, stick)
+  on_body = overlap(offset, rink.body_radius, stick)
   var contact = on_body else overlap(from_blade, blade_radius, stick) else return false
 
   // A long stick may sweep the puck further. If any blade is at the puck's middle or past it, the
@@ -111,7 +111,7 @@ fn meet_rink(edit puck: Puck, from: Point, limit: Int) -> Side? {
   }
 
   // If it's been squeezed into something, it stays where it was, and the stick rides over it.
-  if not rink.has_room(puck.at, rink.puck_radius) { puck = Puck { at: from } }
+  if not rink.has_room_for_puck(puck.at) { puck = Puck { at: from } }
   none
 }
 

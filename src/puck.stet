@@ -1,7 +1,7 @@
 // How the puck slides and bounces. The game and the machine's planner both run this.
 import ./geometry { Point, mm, unit, zero }
 import ./glide { max_speed, substeps }
-import ./layout { Layout, Positions, Rod, blade_radius, body_radius }
+import ./layout { Layout, Positions, Rod, blade_radius }
 import ./path
 import ./rink { Overlap, Side }
 import ./slot { Player }
@@ -40,9 +40,7 @@ pub fn Puck.is_stopped(self) -> Bool { @velocity == zero }
 // Runs one tick, in which the players have just moved to these positions.
 pub fn Puck.advance(edit self, layout: Layout, positions: Positions) -> Outcome {
   // The puck only leaves the ice by going into a goal.
-  claim if rink.has_room(old @at, rink.puck_radius) and result.scorer is none {
-    rink.has_room(@at, rink.puck_radius)
-  }
+  claim if rink.has_room_for_puck(old @at) and result.scorer is none { rink.has_room_for_puck(@at) }
 
   // A side scores exactly when the tick ends with the puck in the other's net.
   claim if rink.is_on_ice(old @at) {
@@ -89,7 +87,7 @@ pub fn Puck.advance(edit self, layout: Layout, positions: Positions) -> Outcome 
       outcome.touched_by = RodId { side: :machine, index }
     }
 
-    if self != free or not rink.has_room(@at, rink.puck_radius) {
+    if self != free or not rink.has_room_for_puck(@at) {
       outcome.scorer = @meet_rink(substep)
       if outcome.scorer is not none { break }
       (home, machine) = (everyone(layout.home), everyone(layout.machine))
@@ -171,7 +169,7 @@ pub fn Puck.meet_player(edit self, rod: Rod, player: Player, edit substep: Subst
   motion = player.motion
   track = rod.slot.track[..]
   Bearings { offset, stick, along, from_blade } = bearings(@at, rod, player, substep.left)
-  on_body = overlap(offset, body_radius, stick)
+  on_body = overlap(offset, rink.body_radius, stick)
   var contact = on_body else overlap(from_blade, blade_radius, stick) else return :missed
   if on_body is none {
     substep.is_swept |= rod.stick > long_stick
@@ -226,7 +224,7 @@ inline fn overlap(gap: Point, radius: Int, stick: Point) -> Overlap? {
 
 // Ends a substep, and returns who scored.
 pub fn Puck.meet_rink(edit self, substep: Substep) -> Side? {
-  claim result is not none or @at == substep.from or rink.has_room(@at, rink.puck_radius)
+  claim result is not none or @at == substep.from or rink.has_room_for_puck(@at)
   claim result is not none or @at == substep.from or rink.is_on_ice(@at)
 
   // A goal is the puck's middle crossing the line from the front, and every such move is one.
@@ -248,7 +246,7 @@ pub fn Puck.meet_rink(edit self, substep: Substep) -> Side? {
   if rink.puck_overlap(@at) is some(contact) { _ = @bounce(contact, zero, board_bounce) }
 
   // If it's been squeezed into something, it stays where it was, and the stick rides over it.
-  if not rink.has_room(@at, rink.puck_radius) { self = Puck { at: from } }
+  if not rink.has_room_for_puck(@at) { self = Puck { at: from } }
   none
 }
 

@@ -166,7 +166,7 @@ test "the longest stick can't sweep the puck into the boards, or through the sid
       var plain = copy puck
       outcome = puck.advance(rods, positions)
       expect outcome == plain_puck.advance(edit plain, rods, positions) and puck == plain
-      expect outcome.scorer is none and rink.has_room(puck.at, rink.puck_radius)
+      expect outcome.scorer is none and rink.has_room_for_puck(puck.at)
       was_hit |= outcome.touched_by is not none
     }
 
@@ -216,6 +216,6 @@ fn compare_among_flailing(edit rng: random.Rng, rods: Layout, start: Point) {
     expect outcome == plain_puck.advance(edit plain, rods, positions)
     expect puck == plain
     if outcome.scorer is not none { return }
-    expect rink.has_room(puck.at, rink.puck_radius) and puck.speed() <= 2400
+    expect rink.has_room_for_puck(puck.at) and puck.speed() <= 2400
   }
 }

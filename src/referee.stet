@@ -31,7 +31,7 @@ pub type Referee {
   reacher: Reacher? = none,  // who last reached a stopped puck, and is tried first
   waited: Int = 0,           // the ticks since the whistle, or since the puck came to `spot`
 }
-  claim if @puck is some(puck) { rink.has_room(puck.at, rink.puck_radius) }
+  claim if @puck is some(puck) { rink.has_room_for_puck(puck.at) }
   claim if @puck is some(puck) { rink.is_on_ice(puck.at) }
   claim if @puck is some(puck) { rink.is_clear_of_corners_and_frames(puck.at) }
   claim if @is_lining_up { @lines_up and @puck is none }
@@ -124,7 +124,7 @@ pub fn Referee.run_tick(edit self, layout: Layout, positions: Positions) -> Repo
   outcome = puck.advance(layout, positions)
 
   // Only a goal takes the puck off the ice, and that stops play.
-  prove if outcome.scorer is none { rink.has_room(puck.at, rink.puck_radius) }
+  prove if outcome.scorer is none { rink.has_room_for_puck(puck.at) }
   if not puck.at.is_within(frozen_distance, @spot) { (@spot, @waited) = (puck.at, 0) }
 
   is_dead = puck.is_stopped() and not can_reach(layout, puck.at, edit @reacher)

@@ -14,7 +14,7 @@ fn Referee.next_call(edit self) -> (Call, Int) {
 }
 
 fn in_play(x: Int, y: Int, velocity: Point = geometry.zero) -> Referee {
-  require rink.has_room(millimetres(x, y), rink.puck_radius)
+  require rink.has_room_for_puck(millimetres(x, y))
 
   at = millimetres(x, y)
   Referee {

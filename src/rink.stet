@@ -5,6 +5,7 @@ pub const length = 1024 * mm
 pub const width = 512 * mm
 pub const centre = Point { x: length / 2, y: width / 2 }
 pub const puck_radius = 12 * mm
+pub const body_radius = 10 * mm  // of a player
 
 pub const corner_radius = 112 * mm
 
@@ -64,24 +65,23 @@ spec fn is_on_frame(at: Point) -> Bool {
     or ((at.x == 88 * mm or at.x == 936 * mm) and 196 * mm <= at.y <= 316 * mm)
 }
 
-// Whether a disc here is inside the boards and clear of both nets.
-pub fn has_room(at: Point, radius: Int) -> Bool {
-  claim if result and radius == puck_radius { is_on_ice(at) }
-  claim if result and radius == puck_radius { is_clear_of_corners_and_frames(at) }
+// Whether a puck here is inside the boards and clear of both nets, whose insides count too.
+pub fn has_room_for_puck(at: Point) -> Bool {
+  claim if result { is_on_ice(at) }
+  claim if result { is_clear_of_corners_and_frames(at) }
 
-  is_inside_boards(at, radius) and not from_net(at).is_within(radius, geometry.zero)
+  is_inside_boards(at, puck_radius) and not from_net(at).is_within(puck_radius, geometry.zero)
 }
 
-// Whether a player's body here is inside the boards and clear of both nets' frames.
-pub fn has_room_for_player(at: Point, radius: Int) -> Bool {
-  claim if radius == 10 * mm {
-    result
-      == (is_inside_boards(at, radius) and every point: Point {
-        if is_on_frame(point) {
-          (at.x - point.x) * (at.x - point.x) + (at.y - point.y) * (at.y - point.y) >= 100 * mm * mm
-        }
-      })
-  }
+// Whether a player's body here is inside the boards and clear of both nets' frames. Unlike the
+// puck, it may be inside a net.
+pub fn has_room_for_player(at: Point) -> Bool {
+  claim result
+    == (is_inside_boards(at, 10 * mm) and every point: Point {
+      if is_on_frame(point) {
+        (at.x - point.x) * (at.x - point.x) + (at.y - point.y) * (at.y - point.y) >= 100 * mm * mm
+      }
+    })
 
   // These are the nearest points of a net's side and of its back.
   offset = folded(at)
@@ -98,9 +98,9 @@ pub fn has_room_for_player(at: Point, radius: Int) -> Bool {
     }
   }
 
-  is_inside_boards(at, radius)
-    and not offset.is_within(radius, side)
-    and not offset.is_within(radius, back)
+  is_inside_boards(at, body_radius)
+    and not offset.is_within(body_radius, side)
+    and not offset.is_within(body_radius, back)
 }
 
 spec fn is_no_longer(x: Int, y: Int, other_x: Int, other_y: Int) -> Bool {

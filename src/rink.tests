@@ -1,6 +1,12 @@
 import ./geometry { millimetres }
 
-fn fits(x: Int, y: Int) -> Bool { has_room(millimetres(x, y), puck_radius) }
+fn fits(x: Int, y: Int) -> Bool { has_room_for_puck(millimetres(x, y)) }
+
+// Whether there would be room for a puck whose radius was a millimetre less.
+pub fn has_room_for_smaller_puck(at: Point) -> Bool {
+  radius = puck_radius - mm
+  is_inside_boards(at, radius) and not from_net(at).is_within(radius, geometry.zero)
+}
 
 test "the puck fits on open ice, along the boards, in the goal mouth and behind a net" {
   expect fits(512, 256) and fits(512, 12) and fits(512, 500) and fits(129, 256) and fits(50, 256)

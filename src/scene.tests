@@ -12,7 +12,7 @@ fn any_puck(edit rng: random.Rng, rods: Layout, positions: Positions) -> Puck {
       geometry.direction(rng.below(360)).scaled(rng.below(2 * rods.machine[rod].reach()), unit)
     at = rods.machine[rod].slot.track[positions.machine[rod].position].plus(offset)
     speed = rng.below([1, 60, 1000, glide.max_speed][rng.below(4)])
-    if rink.has_room(at, rink.puck_radius) {
+    if rink.has_room_for_puck(at) {
       return Puck { at, velocity: geometry.direction(rng.below(360)).scaled(speed, unit) }
     }
   }

@@ -174,7 +174,7 @@ fn Picture.disc(edit self, centre: Point, radius: Int, colour: Colour) {
 
 fn Picture.player(edit self, rod: Rod, player: Player, colour: Colour) {
   at = rod.slot.track[player.position]
-  @disc(at, layout.body_radius, colour)
+  @disc(at, rink.body_radius, colour)
   for along in 0..=rod.stick by 2 * mm {
     @dot(at.plus(geometry.direction(player.angle).scaled(along, unit)), colour)
   }

@@ -246,7 +246,7 @@ test "on any table, ice that's out of reach is yellow, unless a slot or a player
   shown = read_frame(Screen(game.layout, columns, 60).frame(game, holding(none), silence, columns))
   for _ in 0..100 {
     at = odd_tables.just_out_of_reach(edit rng, game.layout)
-    if rink.has_room(at, rink.puck_radius) and odd_tables.is_out_of_reach(game.layout, at, 0) {
+    if rink.has_room_for_puck(at) and odd_tables.is_out_of_reach(game.layout, at, 0) {
       expect "y-GB".has(shown.at(at))
     }
   }

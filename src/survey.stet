@@ -91,7 +91,7 @@ fn gather(square: Square, edit discs: [Disc]) -> Size? {
   near
 }
 
-fn is_ice(at: Point) -> Bool { rink.has_room(at, rink.puck_radius) }
+fn is_ice(at: Point) -> Bool { rink.has_room_for_puck(at) }
 
 // This is the last point that's in the square.
 pub fn Square.bottom_right(self) -> Point { @top_left.plus(Point { x: @size - 1, y: @size - 1 }) }
