@@ -27,9 +27,10 @@ pub type Referee {
   pub readonly lines_up: Bool,  // Whether the teams go back to how they started after each goal.
   pub readonly is_lining_up: Bool = false,  // from such a goal until its face-off
   rng: random.Rng,
-  spot: Point = rink.centre,
-  reacher: Reacher? = none,  // who last reached a stopped puck, and is tried first
-  waited: Int = 0,           // the ticks since the whistle, or since the puck came to `spot`
+  ticks_since_whistle: Int = 0,  // It runs while there's no puck, and times the face-off.
+  spot: Point = rink.centre,     // The puck has stayed near here lately.
+  ticks_near_spot: Int = 0,      // It runs while the puck is in play, and tells when it's frozen.
+  reacher: Reacher? = none,      // who last reached a stopped puck, and is tried first
 }
   claim if @puck is some(puck) { rink.has_room_for_puck(puck.at) }
   claim if @puck is some(puck) { rink.is_on_ice(puck.at) }
@@ -96,13 +97,17 @@ pub fn Referee.run_tick(edit self, layout: Layout, positions: Positions) -> Repo
 
   // Every stoppage brings a face-off. The puck is dropped at centre ice a second later, or if the
   // teams are lining up, as soon after that as they're all back.
-  claim if result.call is some(call) and call is not :drop { @puck is none and @waited == 0 }
+  claim if result.call is some(call) and call is not :drop {
+    @puck is none and @ticks_since_whistle == 0
+  }
+
   claim if old @puck is not none and result.call is none { @puck is not none }
   claim if old @puck is none {
-    if old @waited + 1 >= 100 and (not old @is_lining_up or is_as_started(layout, positions)) {
+    if old @ticks_since_whistle + 1 >= 100
+        and (not old @is_lining_up or is_as_started(layout, positions)) {
       @puck?.at == geometry.millimetres(512, 256)
     } else {
-      @puck is none and @waited == old @waited + 1
+      @puck is none and @ticks_since_whistle == old @ticks_since_whistle + 1
     }
   }
 
@@ -118,28 +123,28 @@ pub fn Referee.run_tick(edit self, layout: Layout, positions: Positions) -> Repo
       old @is_lining_up and result.call != :drop
     }
 
-  @waited += 1
   some(before) = @puck else return @prepare_face_off(layout, positions)
   var puck = copy before
   outcome = puck.advance(layout, positions)
 
   // Only a goal takes the puck off the ice, and that stops play.
   prove if outcome.scorer is none { rink.has_room_for_puck(puck.at) }
-  if not puck.at.is_within(frozen_distance, @spot) { (@spot, @waited) = (puck.at, 0) }
+  @ticks_near_spot += 1
+  if not puck.at.is_within(frozen_distance, @spot) { (@spot, @ticks_near_spot) = (puck.at, 0) }
 
   is_dead = puck.is_stopped() and not can_reach(layout, puck.at, edit @reacher)
-  call = stoppage(puck.at, outcome.scorer, is_dead, @waited)
-  if call is none { @puck = puck } else { (@puck, @waited) = (none, 0) }
+  call = stoppage(puck.at, outcome.scorer, is_dead, @ticks_near_spot)
+  if call is none { @puck = puck } else { (@puck, @ticks_since_whistle) = (none, 0) }
   if call == :goal(:home) { @score.home += 1 }
   if call == :goal(:machine) { @score.machine += 1 }
   @is_lining_up = @lines_up and outcome.scorer is not none
   Report { call, touched_by: outcome.touched_by }
 }
 
-fn stoppage(at: Point, scorer: Side?, is_dead: Bool, ticks_in_one_spot: Int) -> Call? {
+fn stoppage(at: Point, scorer: Side?, is_dead: Bool, ticks_near_spot: Int) -> Call? {
   if scorer is some(side) { return :goal(side) }
   if is_dead { return :dead_puck(at) }
-  if ticks_in_one_spot >= frozen_ticks { :frozen_puck(at) } else { none }
+  if ticks_near_spot >= frozen_ticks { :frozen_puck(at) } else { none }
 }
 
 // This measures to the puck itself, since a reach mask is only right at the centres of its cells.
@@ -173,10 +178,11 @@ fn find_reacher(team: [Rod], side: Side, at: Point) -> Reacher? {
 
 // The puck lands at centre ice, and skids a little way in a direction that nobody can foresee.
 fn Referee.prepare_face_off(edit self, layout: Layout, positions: Positions) -> Report {
-  if @waited < face_off_ticks { return Report {} }
+  @ticks_since_whistle += 1
+  if @ticks_since_whistle < face_off_ticks { return Report {} }
   if @is_lining_up and not layout.is_lined_up(positions) { return Report {} }
   @is_lining_up = false
   velocity = geometry.direction(@rng.below(360)).scaled(@rng.between(mm / 4, 3 * mm / 4), unit)
-  (@puck, @spot, @waited) = (Puck { at: rink.centre, velocity }, rink.centre, 0)
+  (@puck, @spot, @ticks_near_spot) = (Puck { at: rink.centre, velocity }, rink.centre, 0)
   Report { call: :drop }
 }
