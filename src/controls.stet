@@ -1,4 +1,8 @@
 // How someone at the keyboard works the home side's rods.
+//
+// Rods are chosen here by exact distance, so that the keys work the rod that really is nearest,
+// however long its slot is. The machine's choices in jobs.stet look alike, but are estimates on
+// purpose, and the two can disagree on a close call.
 import ./geometry { Point }
 import ./layout { Rod, Team }
 import ./rink { Side }
@@ -18,7 +22,7 @@ type Percent = Int where 0 <= it <= 100
 pub type Controls { goalie: Size, targets: List<Percent> }
 
 pub fn Controls.new(rods: Team) -> Controls {
-  Controls { goalie: goalie(rods), targets: List.filled(rods.size, halfway) }
+  Controls { goalie: exact_goalie(rods), targets: List.filled(rods.size, halfway) }
 }
 
 pub fn Controls.reset_targets(edit self) {
@@ -59,7 +63,7 @@ pub fn your_rod(rods: Team, puck: Point?) -> Size {
     else panic("a side has a rod")
 }
 
-// The goalie is whichever rod can get nearest to the net, whatever it's called.
-fn goalie(rods: Team) -> Size {
+// Returns the rod that can get nearest to home's net, whatever it's called.
+fn exact_goalie(rods: Team) -> Size {
   rods.find_min_by(rod => rod.slot.squared_distance(Side.home.net())) else panic("a side has a rod")
 }

@@ -34,7 +34,7 @@ test "the goalie is the rod that gets nearest to the home net, and it can be you
     home twin stick 20 slot 152,256 400,256
     """)
 
-  expect goalie(rods) == 1 and your_rod(rods, millimetres(140, 230)) == 1
+  expect exact_goalie(rods) == 1 and your_rod(rods, millimetres(140, 230)) == 1
 }
 
 // Tries each place where a player can stand, in the order of the handles.
@@ -54,7 +54,7 @@ fn plain_nearest(rods: [Rod], place: Point, must_reach: Bool) -> Size? {
 test "on any table, your rod and the goalie are what a plain search finds" (seed: u32) {
   var rng = random.new(seed)
   rods = layout.parse(odd_tables.any_table(edit rng))
-  expect goalie(rods.home) == plain_nearest(rods.home, millimetres(128, 256), false)
+  expect exact_goalie(rods.home) == plain_nearest(rods.home, millimetres(128, 256), false)
   for _ in 0..20 {
     edge = odd_tables.just_out_of_reach(edit rng, rods)
     at = edge.plus(Point { x: rng.between(-mm, mm), y: rng.between(-mm, mm) })

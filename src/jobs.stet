@@ -81,13 +81,19 @@ pub fn Plan.with_intent(self, intent: Intent?, rods: [Rod], puck: Point) -> Plan
   Plan { jobs, stroke: Stroke { ..stroke, intent } }
 }
 
-// The goalie is whichever rod can get nearest to the net, whatever it's called.
-pub fn goalie(rods: [Rod]) -> Size {
-  nearest_rod(rods, Side.machine.net(), _ => true) else panic("a side has a rod")
+// Returns the rod that the machine takes to be nearest to its net, whatever it's called. On a close
+// call, that isn't the one that `controls.exact_goalie` would choose.
+pub fn estimated_goalie(rods: [Rod]) -> Size {
+  estimated_nearest_rod(rods, Side.machine.net(), _ => true) else panic("a side has a rod")
 }
 
-// Of the rods that will do, returns the one that can get nearest to a point. The first wins a tie.
-fn nearest_rod(rods: [Rod], point: Point, will_do: fn(Size) -> Bool) -> Size? {
+// Of the rods that will do, returns the one that seems nearest to a point. The first wins a tie.
+//
+// The machine asks this in every round of planning, so it goes by a sample of each slot, which
+// costs the same however long the slot is. The keys' rods are measured exactly, in controls.stet.
+// Don't merge the two: the machine's misjudgements are part of its play, and without them some
+// recordings would replay as other games.
+fn estimated_nearest_rod(rods: [Rod], point: Point, will_do: fn(Size) -> Bool) -> Size? {
   var best: Size? = none, least = Int.max_value()
   for index, rod in rods {
     if not will_do(index) { continue }
@@ -98,22 +104,30 @@ fn nearest_rod(rods: [Rod], point: Point, will_do: fn(Size) -> Bool) -> Size? {
   best
 }
 
-// Returns the nearest rod whose stick reaches a point, or else just the nearest. It's only the
-// goalie if there's no other.
+// Returns the rod for the hand that isn't minding the net. It's only the goalie if there's no
+// other.
 fn rod_to_chase(rods: [Rod], keeper: Size, point: Point) -> Size {
-  nearest = nearest_rod(rods, point, index => index != keeper) else return keeper
-
-  // Among sticks of one length, distance alone decides, even where `Slot.nearest` is a little out.
-  if are_all_as_long(rods, keeper, rods[nearest].stick) { return nearest }
-  nearest_rod(rods, point, index => index != keeper and rods[index].reaches(point)) else nearest
+  nearest = estimated_nearest_rod(rods, point, index => index != keeper) else return keeper
+  if not does_reach_count(rods, keeper) { return nearest }
+  estimated_nearest_rod(rods, point, index => index != keeper and rods[index].reaches(point))
+    else nearest
 }
 
-fn are_all_as_long(rods: [Rod], keeper: Size, stick: Int) -> Bool {
+// A rod that reaches the puck is only preferred if the sticks but the goalie's differ in length,
+// since only then can a farther slot reach a puck that a nearer one can't.
+//
+// This is a rule, and not just a short cut. Reach is exact and nearness is an estimate, so even
+// among equal sticks, asking about reach would overrule the estimate on a close call, and change
+// games.
+fn does_reach_count(rods: [Rod], keeper: Size) -> Bool {
+  var last_stick: Int? = none
   for index, rod in rods {
-    if index != keeper and rod.stick != stick { return false }
+    if index == keeper { continue }
+    if last_stick is some(stick) and stick != rod.stick { return true }
+    last_stick = rod.stick
   }
 
-  true
+  false
 }
 
 // With nothing better to do, one hand minds the net and the other goes where the puck is heading.

@@ -1,4 +1,5 @@
 import random
+import ./controls
 import ./geometry { millimetres }
 import ./layout { Layout }
 import ./odd_tables
@@ -8,7 +9,7 @@ const classic: [u8] = embed "../tables/classic.txt"
 
 // Returns the rod that a hand waits on while the other minds the net.
 fn waiting_rod(rods: [Rod], expected_at: Point) -> Size {
-  keeper = goalie(rods)
+  keeper = estimated_goalie(rods)
   plan = covering(rods, keeper, Hands(1, keeper, keeper), rink.centre, expected_at)
   expect plan.jobs[0].rod == keeper
   plan.jobs[1].rod
@@ -19,7 +20,7 @@ fn waiting_rod(rods: [Rod], expected_at: Point) -> Size {
 fn skaters_by_distance(rods: [Rod], at: Point) -> List<Int> {
   List
     .filled_by(rods.size, index => index)
-    .filter(index => index != goalie(rods))
+    .filter(index => index != estimated_goalie(rods))
     .sorted_by(index => {
       gap = rods[index].slot.track[rods[index].slot.nearest(at)].minus(at)
       gap.dot(gap)
@@ -41,7 +42,7 @@ test "on any table, a hand waits on the nearest rod that reaches the puck, if th
   for _ in 0..50 {
     at = at_edge_of_reach(edit rng, both)
     skaters = skaters_by_distance(rods, at)
-    nearest = skaters.first() else goalie(rods)
+    nearest = skaters.first() else estimated_goalie(rods)
 
     // The next test has the tables whose sticks are all alike.
     if skaters.size > 1 and skaters.all(index => rods[index].stick == rods[nearest].stick) {
@@ -60,7 +61,7 @@ test "if the sticks but the goalie's are all one length, a hand waits on the nea
   seed: u32,
 ) {
   var rng = random.new(seed), both = layout.parse(odd_tables.any_table(edit rng))
-  (keeper, stick) = (goalie(both.machine), rng.between(10, 150) * mm)
+  (keeper, stick) = (estimated_goalie(both.machine), rng.between(10, 150) * mm)
   for index in 0..both.machine.size {
     if index != keeper { both.machine[index].stick = stick }
   }
@@ -86,10 +87,32 @@ test "a tie goes to the first handle, and the goalie is left to mind the net" {
   expect waiting_rod(rods[..1], rink.centre) == 0
 }
 
+// Both slots come as near to their net, but the sample of the long one misses its nearest point.
+test "the machine estimates which rod is its goalie, where the keys measure exactly" {
+  rods = layout.parse("both long stick 20 slot 164,21 164,491\nboth post stick 20 slot 164,256")
+  expect rods.machine[estimated_goalie(rods.machine)].name == "post"
+  expect controls.Controls(rods.home).press(:down, rods.home, 1) == "long slide 60"
+}
+
+// The loop passes 25 mm from centre ice, but its sample finds the side that's 33 mm away. The post
+// is 31 mm away, and neither of its sticks reaches.
+test "the machine only asks which rod reaches the puck if its sticks differ in length" {
+  (post_stick, chosen) = each((15, "post"), (14, "loop"))
+  rods = layout.parse("""
+    home idle stick 10 slot 950,70
+    machine loop stick 15 slot 200,223 690,223 690,281 200,281
+    machine goalie stick 20 slot 872,212 872,300
+    machine post stick {post_stick} slot 512,287
+    """).machine
+
+  expect rods[0].reaches(rink.centre) and not rods[2].reaches(rink.centre)
+  expect rods[waiting_rod(rods, rink.centre)].name == chosen
+}
+
 // Returns how many ticks the hands take to put every player back. None that's back may move again.
 fn ticks_to_line_up(rods: Layout, take pair: Hands, take players: List<Player>) -> Int {
   start = rods.starting_positions().machine.map(player => player.pose())
-  plan = covering(rods.machine, goalie(rods.machine), pair, rink.centre, rink.centre)
+  plan = covering(rods.machine, estimated_goalie(rods.machine), pair, rink.centre, rink.centre)
   for tick in 0..100_000 {
     before = players.map(player => player.pose())
     if before == start { return tick }

@@ -54,7 +54,7 @@ pub fn Machine.new(layout: Layout, skill: Skill, seed: Int) -> Machine {
   claim result.hands.travel == skill.travel
   claim every wait in 0..skill.reaction { hands.is_idle(result.reflex.upcoming(wait)) }
 
-  keeper = jobs.goalie(layout.machine)
+  keeper = jobs.estimated_goalie(layout.machine)
   pair = Hands(skill.travel, keeper, keeper)
   Machine {
     reflex: Reflex(skill.reaction, pair.at_rest()),

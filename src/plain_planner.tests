@@ -50,7 +50,13 @@ pub type Planner {
 }
 
 pub fn Planner.new(layout: Layout, pair: Hands, skill: Skill, seed: Int) -> Planner {
-  plan = jobs.covering(layout.machine, jobs.goalie(layout.machine), pair, rink.centre, rink.centre)
+  plan = jobs.covering(
+    layout.machine,
+    jobs.estimated_goalie(layout.machine),
+    pair,
+    rink.centre,
+    rink.centre,
+  )
   scene = Scene {
     tick: 0,
     puck: Puck { at: rink.centre },
@@ -115,7 +121,13 @@ fn Planner.look(edit self, layout: Layout, view: View) {
 }
 
 fn Planner.await_face_off(edit self, layout: Layout, pair: Hands) {
-  plan = jobs.covering(layout.machine, jobs.goalie(layout.machine), pair, rink.centre, rink.centre)
+  plan = jobs.covering(
+    layout.machine,
+    jobs.estimated_goalie(layout.machine),
+    pair,
+    rink.centre,
+    rink.centre,
+  )
   @best = Rated { plan, points: 0, puck: rink.centre }
   @phase = :resting
 }
@@ -134,7 +146,7 @@ fn Planner.catch_up(edit self, layout: Layout, view: View, queue_end: Int) {
   @start.set(@scene.tick, @scene.puck, @scene.positions, @scene.hands)
   @base = jobs.covering(
     layout.machine,
-    jobs.goalie(layout.machine),
+    jobs.estimated_goalie(layout.machine),
     @scene.hands,
     @scene.puck.at,
     @best.puck,
@@ -238,7 +250,7 @@ fn Masks.new(layout: Layout) -> Masks {
     receivers: layout.machine.map(rod => reach.of_rod(rod, edge)),
     playable: reach.union(layout.machine.map(rod => reach.of_rod(rod, edge))),
     home: reach.of_team(layout.home),
-    goalie: jobs.goalie(layout.machine),
+    goalie: jobs.estimated_goalie(layout.machine),
   }
 }
 

@@ -86,7 +86,8 @@ proof fn rounding_is_small(x: Int, y: Int, along: Int, length: Int) {
 
 pub fn Slot.last_position(self) -> Size { @track.size - 1 }
 
-// Returns the position that's about the nearest to a point.
+// Returns the position that's about the nearest to a point. It's an estimate, from a sample of the
+// track.
 pub fn Slot.nearest(self, point: Point) -> Size { @finder.nearest(point) }
 
 // Whether any point of the track is less than this far from a point. Unlike `nearest`, it's exact.

@@ -50,7 +50,7 @@ pub fn Masks.new(layout: Layout) -> Masks {
     playable: reach.union(receivers),
     receivers,
     home: reach.of_team(layout.home),
-    goalie: jobs.goalie(layout.machine),
+    goalie: jobs.estimated_goalie(layout.machine),
   }
 }
 
