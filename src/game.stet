@@ -44,18 +44,18 @@ pub type Game {
   // A hand is no further from the last rod that it held than it has had the time to go.
   claim every hand in 0..2 {
     if @last_holds[hand] is some(hold) {
-      (@machine.last_action[hand].place - hold.rod * @machine.hands.travel).abs()
+      (@machine.last_action[hand].place - hold.rod * @machine.hands.hand_time).abs()
         <= @ticks_played - hold.tick
     }
   }
 
 // What holds the machine back. The other claims in this file say how each of them does.
-pub spec data Limits { reaction: Int, travel: Int, budget: Int }
+pub spec data Limits { reaction: Int, hand_time: Int, budget: Int }
 
 pub spec fn Game.limits(self) -> Limits {
   Limits {
     reaction: @machine.reflex.ticks,
-    travel: @machine.hands.travel,
+    hand_time: @machine.hands.hand_time,
     budget: @machine.planner.budget,
   }
 }
@@ -78,7 +78,7 @@ pub fn Game.new(
   lines_up: Bool = false,
 ) -> Game {
   claim result.limits()
-    == Limits { reaction: skill.reaction, travel: skill.travel, budget: skill.budget }
+    == Limits { reaction: skill.reaction, hand_time: skill.hand_time, budget: skill.budget }
   claim result.referee.lines_up == lines_up and is_as_started(result.layout, result.positions)
 
   positions = layout.starting_positions()
@@ -127,13 +127,13 @@ pub fn Game.run_tick(edit self) -> Tick {
   claim are_one_tick_apart(old @positions.machine, @positions.machine)
 
   // Each hand makes one move, from where the last tick left it.
-  claim hands.can_follow(old @machine.last_action, result.action, @machine.hands.travel)
+  claim hands.can_follow(old @machine.last_action, result.action, @machine.hands.hand_time)
   claim @machine.last_action == result.action
 
   // So between holding one rod and another, it spends the hand time for each handle on the way.
   claim every hand in 0..2 {
     if result.action[hand].order is some(order) and (old @last_holds)[hand] is some(hold) {
-      old @ticks_played - hold.tick >= (order.rod - hold.rod).abs() * @machine.hands.travel
+      old @ticks_played - hold.tick >= (order.rod - hold.rod).abs() * @machine.hands.hand_time
     }
   }
 

@@ -7,7 +7,7 @@ const classic: [u8] = embed "../tables/classic.txt"
 const beginner: [u8] = embed "../scripts/beginner.txt"
 
 type Reaction = Int where 0 <= it <= 60
-type Travel = Int where 1 <= it <= 20
+type HandTime = Int where 1 <= it <= 20
 
 fn classic_game(script_text: Str, skill: Skill, seed: Int, lines_up: Bool = false) -> Game {
   rods = layout.parse(classic.utf8_lossy())
@@ -29,11 +29,11 @@ fn Game.moved_rods(edit self) -> List<Int> {
 // This goes only by how the rods move, as someone who was watching would.
 test "two hands, at their set speed, could have made all the machine's moves" (
   reaction: Reaction,
-  travel: Travel,
+  hand_time: HandTime,
   seed: u8,
 ) {
   var game =
-    classic_game(beginner.utf8_lossy(), Skill { reaction, travel, budget: 60, blur: 10 }, seed)
+    classic_game(beginner.utf8_lossy(), Skill { reaction, hand_time, budget: 60, blur: 10 }, seed)
   var last_moved: List<Int?> = List.filled(6, none), total = 0
   for tick in 0..500 {
     moved = game.moved_rods()
@@ -48,7 +48,7 @@ test "two hands, at their set speed, could have made all the machine's moves" (
           expect [(a, b), (a, c), (b, c)].any(((far, near)) => {
             first = last_moved[far] else return true
             second = last_moved[near] else return true
-            (first - second).abs() > (far - near) * travel
+            (first - second).abs() > (far - near) * hand_time
           })
         }
       }
@@ -59,7 +59,7 @@ test "two hands, at their set speed, could have made all the machine's moves" (
 }
 
 test "the machine can't answer a move before its reaction time" (reaction: Reaction, seed: u8) {
-  skill = Skill { reaction, travel: 5, budget: 60 }
+  skill = Skill { reaction, hand_time: 5, budget: 60 }
   var quiet = classic_game("", skill, seed)
   var lively = classic_game("1.05 centre slide 0\n1.05 centre spin 5000", skill, seed)
   for _ in 0..105 + reaction + 1 {
@@ -69,7 +69,7 @@ test "the machine can't answer a move before its reaction time" (reaction: React
 }
 
 test "the machine's first move comes when its reaction time is up" (reaction: Reaction) {
-  var game = classic_game("", Skill { reaction, travel: 5, budget: 60 }, 1)
+  var game = classic_game("", Skill { reaction, hand_time: 5, budget: 60 }, 1)
   for _ in 0..reaction { expect game.moved_rods().is_empty() }
   expect not game.moved_rods().is_empty()
 }
@@ -83,7 +83,7 @@ data OddRod { stick: Stick, x: X, y: Y, to_x: X, to_y: Y }
 test "the rules hold on any table" (
   odd: [OddRod; 3],
   reaction: Reaction,
-  travel: Travel,
+  hand_time: HandTime,
   seed: u8,
 ) {
   var text = "both centre stick 56 slot 470,270 560,250\n", moves = "0 centre spin 99999\n"
@@ -95,7 +95,7 @@ test "the rules hold on any table" (
   }
 
   rods = layout.parse(text)
-  skill = Skill { reaction, travel, budget: 50, blur: 30 }
+  skill = Skill { reaction, hand_time, budget: 50, blur: 30 }
   var game = Game(rods, script.parse(moves, rods.home), skill, seed)
   for _ in 0..400 {
     expect game.moved_rods().size <= 2
@@ -153,7 +153,7 @@ test "at each level, everyone is back for a face-off within five seconds of each
 }
 
 // Returns a game on a generated table, in which home's players never stop moving.
-fn odd_game(seed: Int, reaction: Reaction, travel: Travel, lines_up: Bool) -> Game {
+fn odd_game(seed: Int, reaction: Reaction, hand_time: HandTime, lines_up: Bool) -> Game {
   var rng = random.new(seed), moves = "repeat 2\n"
 
   // This stick sweeps the puck away from centre ice, which makes goals common enough to test.
@@ -163,17 +163,23 @@ fn odd_game(seed: Int, reaction: Reaction, travel: Travel, lines_up: Bool) -> Ga
     moves.add("0 {rod.name} slide {rng.below(50)}\n1 {rod.name} slide {rng.between(50, 100)}\n")
   }
 
-  Game(rods, script.parse(moves, rods.home), Skill { reaction, travel, budget: 20 }, seed, lines_up)
+  Game(
+    rods,
+    script.parse(moves, rods.home),
+    Skill { reaction, hand_time, budget: 20 },
+    seed,
+    lines_up,
+  )
 }
 
 test "on any table, a game is the same until its first goal, and then the teams line up" (
   seed: u32,
   reaction: Reaction,
-  travel: Travel,
+  hand_time: HandTime,
 ) {
   set_time_limit(120s)
-  var plain = odd_game(seed, reaction, travel, false)
-  var lining = odd_game(seed, reaction, travel, true), again = copy lining
+  var plain = odd_game(seed, reaction, hand_time, false)
+  var lining = odd_game(seed, reaction, hand_time, true), again = copy lining
   while plain.ticks_played < 1500 and plain.referee.score == Score {} {
     expect lining.run_tick() == plain.run_tick()
     expect lining.positions == plain.positions and lining.referee.puck == plain.referee.puck

@@ -13,13 +13,15 @@ pub data HandMove { place: Int, order: Order? = none }
 
 pub type Action = [HandMove; 2]
 
-pub type Travel = Int where it >= 1
+// The ticks that a hand takes from one rod to the next.
+pub type HandTime = Int where it >= 1
 
-// The handles are in a row, `travel` ticks apart. A place is measured in ticks from the first one.
-pub type Hands { pub readonly travel: Travel, pub readonly places: [Int; 2] }
+// The handles are in a row, `hand_time` ticks apart. A place is measured in ticks from the first
+// one.
+pub type Hands { pub readonly hand_time: HandTime, pub readonly places: [Int; 2] }
 
-pub fn Hands.new(travel: Travel, first_rod: Size, second_rod: Size) -> Hands {
-  Hands { travel, places: [first_rod * travel, second_rod * travel] }
+pub fn Hands.new(hand_time: HandTime, first_rod: Size, second_rod: Size) -> Hands {
+  Hands { hand_time, places: [first_rod * hand_time, second_rod * hand_time] }
 }
 
 pub fn Hands.at_rest(self) -> Action {
@@ -29,23 +31,26 @@ pub fn Hands.at_rest(self) -> Action {
 pub fn Hands.ticks_to_reach(self, hand: Int, rod: Size) -> Int {
   require 0 <= hand < 2
 
-  (rod * @travel - @places[hand]).abs()
+  (rod * @hand_time - @places[hand]).abs()
 }
 
 // Returns where the hands would be after heading for these rods for this many ticks.
 pub fn Hands.after(self, ticks: Size, rods: [Size; 2]) -> Hands {
   var places = @places
-  for hand, edit place in places { place += (rods[hand] * @travel - place).clamp(-ticks, ticks) }
+  for hand, edit place in places {
+    place += (rods[hand] * @hand_time - place).clamp(-ticks, ticks)
+  }
+
   Hands { ..self, places }
 }
 
 // Two hands can do one of these actions in the tick after the other. Each covers at most one tick's
 // distance, and only pushes a rod if it spends the whole tick on that rod's handle.
-pub spec fn can_follow(before: Action, after: Action, travel: Int) -> Bool {
+pub spec fn can_follow(before: Action, after: Action, hand_time: Int) -> Bool {
   has_one_hand_to_a_rod(after) and every hand in 0..2 {
     (after[hand].place - before[hand].place).abs() <= 1
       and if after[hand].order is some(order) {
-        before[hand].place == after[hand].place == order.rod * travel
+        before[hand].place == after[hand].place == order.rod * hand_time
       }
   }
 }
@@ -56,7 +61,7 @@ pub spec fn has_one_hand_to_a_rod(action: Action) -> Bool {
 
 // A hand that isn't on its rod moves toward it. If both are on one rod, only the first pushes it.
 pub fn Hands.obey(edit self, orders: [Order; 2]) -> Action {
-  claim @travel == old @travel
+  claim @hand_time == old @hand_time
   claim every hand in 0..2 {
     result[hand].place == @places[hand] and (@places[hand] - old @places[hand]).abs() <= 1
   }
@@ -64,21 +69,21 @@ pub fn Hands.obey(edit self, orders: [Order; 2]) -> Action {
   // A hand only pushes a rod if it spends the whole tick on that rod's handle.
   claim every hand in 0..2 {
     if result[hand].order is some(order) {
-      order == orders[hand] and old @places[hand] == @places[hand] == order.rod * @travel
+      order == orders[hand] and old @places[hand] == @places[hand] == order.rod * @hand_time
     }
   }
 
   claim has_one_hand_to_a_rod(result)
 
-  first = move_hand(@places[0], @travel, orders[0])
-  var second = move_hand(@places[1], @travel, orders[1])
+  first = move_hand(@places[0], @hand_time, orders[0])
+  var second = move_hand(@places[1], @hand_time, orders[1])
   if first.order is not none and orders[0].rod == orders[1].rod { second.order = none }
   @places = [first.place, second.place]
   [first, second]
 }
 
-fn move_hand(place: Int, travel: Travel, order: Order) -> HandMove {
-  distance = order.rod * travel - place
+fn move_hand(place: Int, hand_time: HandTime, order: Order) -> HandMove {
+  distance = order.rod * hand_time - place
   if distance == 0 {
     HandMove { place, order }
   } else {

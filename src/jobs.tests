@@ -138,13 +138,14 @@ test "on any table, the hands put every player back, from wherever they are" (se
     if rng.below(2) == 0 { player.angle = rng.below(360) }
   }
 
-  (travel, count) = (rng.between(1, 12), players.size)
-  pair = Hands(travel, rng.below(count), rng.below(count))
-    .after(rng.below(travel), [rng.below(count), rng.below(count)])
+  (hand_time, count) = (rng.between(1, 12), players.size)
+  pair = Hands(hand_time, rng.below(count), rng.below(count))
+    .after(rng.below(hand_time), [rng.below(count), rng.below(count)])
 
   // Even one hand alone could go to the first handle, and then work its way along.
   expect ticks_to_line_up(rods, pair, players)
-    <= 2 * (count - 1) * travel + rods.machine.sum(rod => max(rod.slot.track.size.ceil_div(16), 12))
+    <= 2 * (count - 1) * hand_time
+      + rods.machine.sum(rod => max(rod.slot.track.size.ceil_div(16), 12))
 }
 
 // This tries each choice of rods to be as far out of place as they can, from each pair of handles.
@@ -161,7 +162,7 @@ test "on the classic table, each level reacts and puts its players back within f
 
     for first in 0..6 {
       for second in 0..6 {
-        pair = Hands(skill.travel, first, second)
+        pair = Hands(skill.hand_time, first, second)
         expect skill.reaction + ticks_to_line_up(rods, pair, players) <= 500
       }
     }

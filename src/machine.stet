@@ -37,7 +37,7 @@ pub type Machine {
     hands.can_follow(
       action_before(wait, @last_action, @reflex),
       @reflex.upcoming(wait),
-      @hands.travel,
+      @hands.hand_time,
     )
   }
 
@@ -51,11 +51,11 @@ spec fn action_before(wait: Int, last: Action, queue: Reflex) -> Action {
 
 pub fn Machine.new(layout: Layout, skill: Skill, seed: Int) -> Machine {
   claim result.reflex.ticks == skill.reaction and result.planner.budget == skill.budget
-  claim result.hands.travel == skill.travel
+  claim result.hands.hand_time == skill.hand_time
   claim every wait in 0..skill.reaction { hands.is_idle(result.reflex.upcoming(wait)) }
 
   keeper = jobs.estimated_goalie(layout.machine)
-  pair = Hands(skill.travel, keeper, keeper)
+  pair = Hands(skill.hand_time, keeper, keeper)
   Machine {
     reflex: Reflex(skill.reaction, pair.at_rest()),
     planner: Planner(layout, pair, skill, seed),
@@ -79,8 +79,8 @@ pub fn Machine.act(
   claim reflex.has_moved_up(old @reflex, @reflex)
   claim if @reflex.ticks > 0 { result.action == (old @reflex).upcoming(0) }
 
-  claim hands.can_follow(old @last_action, result.action, @hands.travel)
-  claim @last_action == result.action and @hands.travel == old @hands.travel
+  claim hands.can_follow(old @last_action, result.action, @hands.hand_time)
+  claim @last_action == result.action and @hands.hand_time == old @hands.hand_time
 
   claim result.steps <= @planner.budget and @planner.budget == old @planner.budget
   claim planner.is_paid_for(result.steps)

@@ -5,7 +5,7 @@ import ./slot { Pose }
 
 type SmallBudget = Int where 1 <= it <= 40
 
-const sharp = Skill { reaction: 10, travel: 5, budget: 300 }
+const sharp = Skill { reaction: 10, hand_time: 5, budget: 300 }
 
 // The home player is out of the way in a corner. The machine has a goalie and these other rods.
 fn table_with(machine_rods: Str) -> Layout {
@@ -73,7 +73,7 @@ test "it uses its whole budget and no more, however small that is" (
   reaction: u8,
 ) {
   rods = table_with("machine centre stick 56 slot 250,256 550,256")
-  skill = Skill { reaction, travel: 5, budget }
+  skill = Skill { reaction, hand_time: 5, budget }
   expect rally(rods, skill, 1, Puck { at: millimetres(300, 290) }, 300).most_steps == budget
 }
 
@@ -100,5 +100,5 @@ test "it starts to line up a reaction time after it's told to, and then waits on
   (ready, from) = (poses[50 + Int(reaction)], 100 + Int(reaction))
   expect ready != start and poses[from - 1] == ready and poses[from] != ready
   expect poses[from + 18..].all(now => now == start) and poses[from + 17] != start
-  expect machine.hands.places == [0, sharp.travel]
+  expect machine.hands.places == [0, sharp.hand_time]
 }

@@ -111,7 +111,7 @@ spec fn is_as_left(path: Path) -> Bool {
 spec fn are_as_asked(limits: Limits, asked: Play) -> Bool {
   usual = asked.level.skill
   is_ticks_of(limits.reaction, asked.reaction, usual.reaction)
-    and is_ticks_of(limits.travel, asked.hand_time, usual.travel)
+    and is_ticks_of(limits.hand_time, asked.hand_time, usual.hand_time)
     and limits.budget == (asked.budget else usual.budget)
 }
 
@@ -146,7 +146,7 @@ fn Play.skill(self) -> Skill {
   Skill {
     ..usual,
     reaction: @reaction.map(time => to_ticks(time)) else usual.reaction,
-    travel: @hand_time.map(time => to_ticks(time)) else usual.travel,
+    hand_time: @hand_time.map(time => to_ticks(time)) else usual.hand_time,
     budget: @budget else usual.budget,
   }
 }

@@ -198,9 +198,9 @@ fn skill_for(options: Str) -> Skill { cli.parse<Play>("play", options.words().li
 
 test "an option replaces just its own part of the level, and is never rounded down" {
   options = cli.parse<Play>("play", ["--level", "medium", "--reaction", "301ms", "--budget", "7"])
-  expect options.skill() == Skill { reaction: 31, travel: 25, budget: 7, power: 12, blur: 15 }
+  expect options.skill() == Skill { reaction: 31, hand_time: 25, budget: 7, power: 12, blur: 15 }
   expect cli.parse<Play>("play", ["--hand-time", "1ms"]).skill()
-    == Skill { ..Level.easy.skill, travel: 1 }
+    == Skill { ..Level.easy.skill, hand_time: 1 }
 }
 
 test "each level is as README.md gives it, and easy is the default" {

@@ -11,7 +11,7 @@ const beginner: [u8] = embed "../scripts/beginner.txt"
 fn compare_with_plain(table_text: Str, script_text: Str, skill: Skill, seed: Int, ticks: Int) {
   rods = layout.parse(table_text)
   var moves = script.parse(script_text, rods.home), referee = Referee(seed)
-  var pair = Hands(skill.travel, 0, 0), queue = Reflex(skill.reaction, pair.at_rest())
+  var pair = Hands(skill.hand_time, 0, 0), queue = Reflex(skill.reaction, pair.at_rest())
   var positions = rods.starting_positions(), ahead = rods.starting_positions().machine
   var fast = Planner(rods, pair, skill, seed)
   var plain = plain_planner.Planner(rods, pair, skill, seed)
@@ -45,7 +45,7 @@ test "on any table and at any skill, it plans as the plain planner does" (seed: 
 
   skill = Skill {
     reaction: [0, 1, 10, 60][rng.below(4)],
-    travel: [1, 3, 12, 1 << 40][rng.below(4)],
+    hand_time: [1, 3, 12, 1 << 40][rng.below(4)],
     budget: rng.between(1, [10, 60, 150, 400][rng.below(4)]),
     power: rng.between(4, 16),
   }

@@ -28,7 +28,7 @@ pub fn Settings.of(game: Game, level: Level, seed: Int) -> Settings {
   Settings {
     level,
     reaction: game.machine.reflex.ticks,
-    hand_time: game.machine.hands.travel,
+    hand_time: game.machine.hands.hand_time,
     budget: game.machine.planner.budget,
     seed,
     length: game.ticks_played,

@@ -47,11 +47,11 @@ def starting_players(table):
     return [point(word) for word in line.split()[10:] if word != "machine"]
 
 
-def audit(table, script, seconds, reaction, travel, budget, *options):
-    """Returns how many dead pucks there were. The reaction and the travel are in ticks."""
+def audit(table, script, seconds, reaction, hand_time, budget, *options):
+    """Returns how many dead pucks there were. The reaction time and the hand time are in ticks."""
     home, machine = read_table(table)
     replay = play(table, script, "--ticks", "--length", f"{seconds}s", "--budget", str(budget),
-                  "--reaction", f"{reaction}0ms", "--hand-time", f"{travel}0ms", *options)
+                  "--reaction", f"{reaction}0ms", "--hand-time", f"{hand_time}0ms", *options)
     tick, before, goals, dead_pucks, drop_due = 0, None, {"home": 0, "machine": 0}, 0, 100
     puck, start, is_lining_up = None, starting_players(table), False
     for line in replay.splitlines():
@@ -71,7 +71,7 @@ def audit(table, script, seconds, reaction, travel, budget, *options):
                 assert len(moved) <= 2 and (tick > reaction or not moved), line
                 assert all(abs(a - b) <= 1 for a, b in zip(hands, before[1])), line
                 for rod in moved:
-                    assert any(a == b == rod * travel for a, b in zip(hands, before[1])), line
+                    assert any(a == b == rod * hand_time for a, b in zip(hands, before[1])), line
             before = now, hands
 
             # The drop is put off for as long as anyone isn't back.
@@ -101,12 +101,12 @@ def audit(table, script, seconds, reaction, travel, budget, *options):
     return dead_pucks
 
 
-audit(CLASSIC, BEGINNER, 120, reaction=80, travel=40, budget=20)
-audit(CLASSIC, BEGINNER, 120, reaction=1, travel=1, budget=400)
+audit(CLASSIC, BEGINNER, 120, reaction=80, hand_time=40, budget=20)
+audit(CLASSIC, BEGINNER, 120, reaction=1, hand_time=1, budget=400)
 
 # The machine has the same limits while the teams line up, even if it takes seconds to react.
-for reaction, travel, budget in [(80, 40, 20), (0, 1, 400), (300, 100, 1)]:
-    audit(CLASSIC, BEGINNER, 300, reaction, travel, budget, "--line-up")
+for reaction, hand_time, budget in [(80, 40, 20), (0, 1, 400), (300, 100, 1)]:
+    audit(CLASSIC, BEGINNER, 300, reaction, hand_time, budget, "--line-up")
 
 # Goalies on the goal line and in the net change none of the rules.
 for slot in ["128,206 128,306", "150,240 98,240 98,272 150,272"]:
@@ -119,14 +119,14 @@ with open("sparse", "w") as file:
     file.write("both centre stick 56 slot 400,270 700,240\n")
 with open("spinner", "w") as file:
     file.write("0 centre slide 25\n0 centre spin 9999999\n")
-assert audit("sparse", "spinner", 120, reaction=30, travel=10, budget=100) >= 10
+assert audit("sparse", "spinner", 120, reaction=30, hand_time=10, budget=100) >= 10
 
 # A crowded table, with 100 rods a side.
 with open("crowded", "w") as file:
     for rod in range(100):
         x, y = 200 + 60 * (rod % 10), 40 + 45 * (rod // 10)
         file.write(f"both {rod or 'centre'} stick 12 slot {x},{y} {x + 30},{y}\n")
-audit("crowded", "spinner", 10, reaction=30, travel=2, budget=400)
+audit("crowded", "spinner", 10, reaction=30, hand_time=2, budget=400)
 
 # An hour's game is the same each time, and another seed gives another game.
 hour = play(CLASSIC, BEGINNER, "--length", "1h")
