@@ -1,16 +1,14 @@
 import random
 import ./odd_tables
 import ./referee { Score }
+import ./samples
 import ./skill { Level }
-
-const classic: [u8] = embed "../tables/classic.txt"
-const beginner: [u8] = embed "../scripts/beginner.txt"
 
 type Reaction = Int where 0 <= it <= 60
 type HandTime = Int where 1 <= it <= 20
 
 fn classic_game(script_text: Str, skill: Skill, seed: Int, lines_up: Bool = false) -> Game {
-  rods = layout.parse(classic.utf8_lossy())
+  rods = samples.classic_layout()
   Game(rods, script.parse(script_text, rods.home), skill, seed, lines_up)
 }
 
@@ -33,7 +31,7 @@ test "two hands, at their set speed, could have made all the machine's moves" (
   seed: u8,
 ) {
   var game =
-    classic_game(beginner.utf8_lossy(), Skill { reaction, hand_time, budget: 60, blur: 10 }, seed)
+    classic_game(samples.beginner, Skill { reaction, hand_time, budget: 60, blur: 10 }, seed)
   var last_moved: List<Int?> = List.filled(6, none), total = 0
   for tick in 0..500 {
     moved = game.moved_rods()
@@ -110,7 +108,7 @@ test "a damaged table or script is refused or played, and never panics" (
   position: u16,
   new_byte: u8,
 ) {
-  var table_text = copy classic, script_text = copy beginner
+  var table_text = copy samples.classic.bytes, script_text = copy samples.beginner.bytes
   edit damaged = if is_table { table_text } else { script_text }
   damaged[damaged.size - 1 - Int(position) % damaged.size] = new_byte
   rods = layout.parse(table_text.utf8_lossy()) catch _ { return }
@@ -145,7 +143,7 @@ test "at each level, everyone is back for a face-off within five seconds of each
   skill = each(Level.all).skill
   var waits = List<Int>()
   for seed in 0..10 {
-    var game = classic_game(beginner.utf8_lossy(), skill, seed, lines_up: true)
+    var game = classic_game(samples.beginner, skill, seed, lines_up: true)
     waits.append(game.waits_after_goals(6000))
   }
 

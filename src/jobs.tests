@@ -3,9 +3,8 @@ import ./controls
 import ./geometry { millimetres }
 import ./layout { Layout }
 import ./odd_tables
+import ./samples
 import ./skill { Level }
-
-const classic: [u8] = embed "../tables/classic.txt"
 
 // Returns the rod that a hand waits on while the other minds the net.
 fn waiting_rod(rods: [Rod], expected_at: Point) -> Size {
@@ -94,8 +93,8 @@ test "the machine estimates which rod is its goalie, where the keys measure exac
   expect controls.Controls(rods.home).press(:down, rods.home, 1) == "long slide 60"
 }
 
-// The loop passes 25 mm from centre ice, but its sample finds the side that's 33 mm away. The post
-// is 31 mm away, and neither of its sticks reaches.
+// The loop passes 25 mm from centre ice, but its sample makes it seem farther than the post, which
+// is 31 mm away.
 test "the machine only asks which rod reaches the puck if its sticks differ in length" {
   (post_stick, chosen) = each((15, "post"), (14, "loop"))
   rods = layout.parse("""
@@ -151,7 +150,7 @@ test "on any table, the hands put every player back, from wherever they are" (se
 // This tries each choice of rods to be as far out of place as they can, from each pair of handles.
 test "on the classic table, each level reacts and puts its players back within five seconds" {
   set_time_limit(120s)
-  (rods, skill) = (layout.parse(classic.utf8_lossy()), each(Level.all).skill)
+  (rods, skill) = (samples.classic_layout(), each(Level.all).skill)
   for strays in 0..1 << 6 {
     var players = rods.starting_positions().machine
     for rod, edit player in players {

@@ -3,8 +3,7 @@ import ./geometry { Point, mm }
 import ./odd_tables
 import ./referee { Score }
 import ./rink
-
-const classic: [u8] = embed "../tables/classic.txt"
+import ./samples
 
 fn easy_game(table_text: Str, seed: Int = 1, lines_up: Bool = false) -> LiveGame {
   LiveGame(layout.parse(table_text), :easy, Level.easy.skill, seed, lines_up)
@@ -79,7 +78,7 @@ test "on any table, the recording's script plays the same game, tick for tick" (
 
 // Few of those games are long enough for a goal.
 test "a recording plays the same game through many line-ups" {
-  rods = layout.parse(classic.utf8_lossy())
+  rods = samples.classic_layout()
   scores =
     List.filled_by(18, seed => compare_with_recording(rods, Level.all[seed % 3], seed, true, 6000))
   expect scores.sum(score => score.home) >= 3 and scores.sum(score => score.machine) >= 3
@@ -106,7 +105,7 @@ fn Glance.key(self, game: Game) -> Key {
 // She presses a key every 0.2 s, going by a glance that's 0.4 s old. She knows where she has put
 // her own players.
 fn child_against_easy(seed: Int, lines_up: Bool) -> Score {
-  var live = easy_game(classic.utf8_lossy(), seed, lines_up), glances = Deque<Glance>()
+  var live = easy_game(samples.classic, seed, lines_up), glances = Deque<Glance>()
   for _ in 0..120 * 5 {
     glances.push_back(live.glance())
     var keys = List<Key>()

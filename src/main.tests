@@ -7,9 +7,7 @@ import extra/tui
 import server/scenarios {
   HostProcess, main_host, CommandResult, read_file, run_command, start_command, write_file,
 }
-
-const classic: [u8] = embed "../tables/classic.txt"
-const beginner: [u8] = embed "../scripts/beginner.txt"
+import ./samples
 
 const files = [
   ("small", "both centre stick 56 slot 400,256 700,256\n"),
@@ -240,8 +238,8 @@ test "--watch fits its frames to the terminal" with scenarios {
 test "--watch leaves the score off a remark that's too long for the terminal" with scenarios {
   (columns, ending) = each((80, ""), (100, ": still home 0, machine 0"))
   with_tool(() => {
-    write_file("classic", classic)
-    write_file("beginner", beginner)
+    write_file("classic", samples.classic)
+    write_file("beginner", samples.beginner)
     process = start_command("play classic beginner --length 17.2s --watch", has_terminal: true)
     process.resize(columns, 24)
     expect process.wait_for_exit(1m) == 0
@@ -279,7 +277,7 @@ test "a reader that goes away ends the tool with 141" with scenarios {
 
 test "each key starts a movement, and --keys prints the recording" with scenarios {
   with_tool(() => {
-    write_file("classic", classic)
+    write_file("classic", samples.classic)
     write_file(
       "keys",
       """
@@ -416,7 +414,7 @@ test "live has the same defaults as play" with scenarios {
 
 test "--record saves the game, and play gives the same game from it" with scenarios {
   with_tool(() => {
-    write_file("classic", classic)
+    write_file("classic", samples.classic)
     write_file(
       "keys",
       """
@@ -539,8 +537,8 @@ fn remarks(options: Str) -> List<Text> {
 
 test "--line-up puts the players back after each goal, and a repeat keeps its beat" with scenarios {
   with_tool(() => {
-    write_file("classic", classic)
-    write_file("beginner", beginner)
+    write_file("classic", samples.classic)
+    write_file("beginner", samples.beginner)
     expect remarks("classic beginner --line-up --reaction 60s --seed 14 --length 20s") == [
       "0:01.00  face-off",
       "0:03.69  GOAL for home, by centre: home 1, machine 0",
@@ -556,8 +554,8 @@ test "--line-up puts the players back after each goal, and a repeat keeps its be
 
 test "--line-up changes nothing in a game with no goal" with scenarios {
   with_tool(() => {
-    write_file("classic", classic)
-    write_file("beginner", beginner)
+    write_file("classic", samples.classic)
+    write_file("beginner", samples.beginner)
     expect remarks("classic beginner --line-up --seed 1 --length 25s") == [
       "0:01.00  face-off",
       "0:04.34  machine right-wing passes to centre",
@@ -588,7 +586,7 @@ const until_own_goal: List<Text> = [
 
 test "only --line-up skips the movements between a goal and its face-off" with scenarios {
   with_tool(() => {
-    write_file("classic", classic)
+    write_file("classic", samples.classic)
     write_file(
       "script",
       own_goal + """
@@ -622,7 +620,7 @@ test "the face-off waits for a player with a long way back, and the game may end
   with_tool(() => {
     rover =
       "home rover stick 10 slot 200,490 800,490 800,470 200,470 200,450 800,450 800,430 200,430"
-    write_file("table", "{classic.utf8_lossy()}{rover}")
+    write_file("table", "{samples.classic}{rover}")
     write_file("script", "{own_goal}0 rover slide 0")
     game = "table script --line-up --reaction 60s --seed 98"
     expect remarks("{game} --length 3530ms")
@@ -634,7 +632,7 @@ test "the face-off waits for a player with a long way back, and the game may end
 test "while the teams line up, live drops keys and resets the targets, and its recording replays"
     with scenarios {
   with_tool(() => {
-    write_file("classic", classic)
+    write_file("classic", samples.classic)
     write_file(
       "keys",
       """
@@ -734,7 +732,7 @@ fn warning_for(text: Str, options: Str) -> Text {
 test "a recording that's replayed whole, on its table and with its settings, gets no warning"
     with scenarios {
   with_tool(() => {
-    write_file("table", classic)
+    write_file("table", samples.classic)
     options = "--level medium --line-up --length 8s"
     expect warning_for(won_game, options) == ""
     expect remarks("table recording {options}") == [
@@ -751,7 +749,7 @@ test "a recording that's replayed whole, on its table and with its settings, get
 
 test "a recording that replays as another game gets a warning" with scenarios {
   with_tool(() => {
-    write_file("table", classic)
+    write_file("table", samples.classic)
     expect warning_for(won_game, "--length 8s") == other_options(won_options)
     expect remarks("table recording --length 8s") == [
       "0:01.00  face-off",
@@ -763,7 +761,7 @@ test "a recording that replays as another game gets a warning" with scenarios {
     expect warning_for(won_game.cut_text("1.80").0, won_options) == cut_short
     expect remarks("table recording {won_options}").last() == "Final score: home 0, machine 0"
 
-    write_file("table", classic.replace("470,270", "470,280"))
+    write_file("table", samples.classic.replace("470,270", "470,280"))
     expect warning_for(won_game, won_options) == other_score("home 1, machine 0")
     expect remarks("table recording {won_options}").last() == "Final score: home 0, machine 0"
   })
@@ -788,7 +786,7 @@ test "play warns of other options just when live would have recorded others" (se
   var second = copy first
   second[changed] = spellings[changed][rng.below(spellings[changed].size)]
   with_tool(() => {
-    write_file("table", classic)
+    write_file("table", samples.classic)
     recording = run_command("live table --keys empty {first.join(" ")}").stdout
     options = recording.lines()[0].trim_prefix("# ")
     is_same = run_command("live table --keys empty {second.join(" ")}").stdout == recording
@@ -810,7 +808,7 @@ test "only the first warning that applies is given, however the lines end" with 
 
   (line_end, seed) = (each("\n", "\r\n", "\r"), each(1, 2))
   with_tool(() => {
-    write_file("table", classic)
+    write_file("table", samples.classic)
     text = "{short_game.cut_text("# Final").0}{last_line}".replace("\n", line_end)
     options = short_game.lines()[0].trim_prefix("# ")
     expect warning_for(text, "--length 100ms --seed {seed}")
@@ -915,7 +913,7 @@ test "a key acts in the next tick, and a pause drops the keys that are pressed i
 test "Space, Q and Ctrl-C work while the teams line up" with scenarios {
   ending = each("q", "\u{3}")
   with_tool(() => {
-    write_file("classic", classic)
+    write_file("classic", samples.classic)
     process = start_live("classic --line-up --reaction 60s --seed 164 --record game")
     press(process, " ", 205ms)
     for arrow in ["D", "D", "D", "D", "B", "B"] { press(process, "\u{1b}[{arrow}", 100ms) }

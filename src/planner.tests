@@ -1,11 +1,9 @@
 import ./odd_tables
 import ./plain_planner
 import ./referee { Referee }
+import ./samples
 import ./script
 import ./skill { Level }
-
-const classic: [u8] = embed "../tables/classic.txt"
-const beginner: [u8] = embed "../scripts/beginner.txt"
 
 // Plays a game, and shows each tick of it to both planners.
 fn compare_with_plain(table_text: Str, script_text: Str, skill: Skill, seed: Int, ticks: Int) {
@@ -29,7 +27,7 @@ fn compare_with_plain(table_text: Str, script_text: Str, skill: Skill, seed: Int
 test "on the classic table, it plans as the plain planner does" {
   set_time_limit(120s)
   level = each(Level.all)
-  compare_with_plain(classic.utf8_lossy(), beginner.utf8_lossy(), level.skill, 7, 1500)
+  compare_with_plain(samples.classic, samples.beginner, level.skill, 7, 1500)
 }
 
 test "on any table and at any skill, it plans as the plain planner does" (seed: u32) {

@@ -2,9 +2,8 @@ import random
 import ./geometry { millimetres }
 import ./odd_tables
 import ./plain_puck
+import ./samples
 import ./slot { Push }
-
-const classic: [u8] = embed "../tables/classic.txt"
 
 // The players are out of the way, along the top of the rink.
 fn open_table() -> Layout {
@@ -189,8 +188,7 @@ test "among flailing players, the short cuts change nothing and the puck stays o
   is_classic: Bool,
 ) {
   var rng = random.new(seed)
-  rods =
-    layout.parse(if is_classic { classic.utf8_lossy() } else { odd_tables.any_table(edit rng) })
+  rods = layout.parse(if is_classic { samples.classic } else { odd_tables.any_table(edit rng) })
   compare_among_flailing(edit rng, rods, rink.centre)
 }
 

@@ -3,9 +3,8 @@ import ./layout { Rod }
 import ./machine { Machine }
 import ./referee { Referee, Score }
 import ./rink
+import ./samples
 import ./slot { Player, Push }
-
-const classic: [u8] = embed "../tables/classic.txt"
 
 // A child who watches the puck, as no script can, but is 0.4 s behind it and has no plan. She uses
 // one rod at a time: she slides the nearest player to the puck, and spins it to send the puck on.
@@ -25,7 +24,7 @@ fn child_plays(puck: Point, rods: [Rod], edit players: [Player]) {
 }
 
 fn child_against(level: Level, seed: Int, seconds: Int) -> Score {
-  rods = layout.parse(classic.utf8_lossy())
+  rods = samples.classic_layout()
   var machine = Machine(rods, level.skill, seed), referee = Referee(seed)
   var positions = rods.starting_positions(), seen = List.filled(40, rink.centre)
   for tick in 0..seconds * 100 {
