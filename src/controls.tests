@@ -56,8 +56,7 @@ test "on any table, your rod and the goalie are what a plain search finds" (seed
   rods = layout.parse(odd_tables.any_table(edit rng))
   expect exact_goalie(rods.home) == plain_nearest(rods.home, millimetres(128, 256), false)
   for _ in 0..20 {
-    edge = odd_tables.just_out_of_reach(edit rng, rods)
-    at = edge.plus(Point { x: rng.between(-mm, mm), y: rng.between(-mm, mm) })
+    at = odd_tables.at_edge_of_reach(edit rng, rods)
     expect your_rod(rods.home, at)
       == (plain_nearest(rods.home, at, true) else plain_nearest(rods.home, at, false))
   }

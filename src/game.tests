@@ -152,15 +152,11 @@ test "at each level, everyone is back for a face-off within five seconds of each
 
 // Returns a game on a generated table, in which home's players never stop moving.
 fn odd_game(seed: Int, reaction: Reaction, hand_time: HandTime, lines_up: Bool) -> Game {
-  var rng = random.new(seed), moves = "repeat 2\n"
+  var rng = random.new(seed)
 
   // This stick sweeps the puck away from centre ice, which makes goals common enough to test.
   rods = layout.parse("{odd_tables.any_table(edit rng)}home sweeper stick 90 slot 512,200 512,312")
-  for rod in rods.home {
-    moves.add("0 {rod.name} spin {rng.between(-3000, 3000)}\n")
-    moves.add("0 {rod.name} slide {rng.below(50)}\n1 {rod.name} slide {rng.between(50, 100)}\n")
-  }
-
+  moves = odd_tables.restless_script(edit rng, rods.home)
   Game(
     rods,
     script.parse(moves, rods.home),

@@ -35,7 +35,7 @@ fn anywhere(edit rng: random.Rng) -> Point {
 }
 
 // Each side has one rod, whose slot may run in any direction.
-fn any_table(edit rng: random.Rng) -> Layout {
+fn one_rod_table(edit rng: random.Rng) -> Layout {
   stick = [10, 56, 150, rng.between(10, 150)][rng.below(4)]
   corners = List.filled_by(2, _ => "{rng.between(200, 480)},{rng.between(60, 450)}")
   layout.parse("both a stick {stick} slot {corners.join(" ")}")
@@ -131,7 +131,7 @@ test "a puck that barely touches a player or the rink goes where the plain physi
   set_time_limit(120s)
   var rng = random.new(1)
   for _ in 0..tables {
-    rods = any_table(edit rng)
+    rods = one_rod_table(edit rng)
     var scene = Scene(rods, reach.of_team(rods.home)), edges = 0
     while edges < edges_a_table {
       play = any_play(edit rng, rods, if edges % 3 == 0 { 1 } else { 16 })
@@ -151,7 +151,7 @@ test "a trial leaves the trail in time for a move that barely changes the puck's
   set_time_limit(120s)
   var rng = random.new(2)
   for _ in 0..tables {
-    rods = any_table(edit rng)
+    rods = one_rod_table(edit rng)
     var scene = Scene(rods, reach.of_team(rods.home)), edges = 0
     while edges < edges_a_table {
       play = any_play(edit rng, rods, 20)
@@ -191,7 +191,7 @@ fn is_touching(at: Point, rod: Rod, player: Player) -> Bool {
 test "the floats still see a touch of a player from a little further off" {
   var rng = random.new(3)
   for _ in 0..tables {
-    rods = any_table(edit rng)
+    rods = one_rod_table(edit rng)
     rod = rods.machine[0]
     track = mover.packed_track(rod.slot)
     var standing = Obstacles(1), edges = 0

@@ -26,12 +26,6 @@ fn skaters_by_distance(rods: [Rod], at: Point) -> List<Int> {
     })
 }
 
-// Returns a place that's within 2 mm, either way, of the end of a stick's reach.
-fn at_edge_of_reach(edit rng: random.Rng, rods: Layout) -> Point {
-  odd_tables.just_out_of_reach(edit rng, rods)
-    .plus(Point { x: rng.between(-mm, mm), y: rng.between(-mm, mm) })
-}
-
 test "on any table, a hand waits on the nearest rod that reaches the puck, if there is one" (
   seed: u32,
 ) {
@@ -39,7 +33,7 @@ test "on any table, a hand waits on the nearest rod that reaches the puck, if th
   both = layout.parse(odd_tables.any_table(edit rng))
   rods = both.machine[..]
   for _ in 0..50 {
-    at = at_edge_of_reach(edit rng, both)
+    at = odd_tables.at_edge_of_reach(edit rng, both)
     skaters = skaters_by_distance(rods, at)
     nearest = skaters.first() else estimated_goalie(rods)
 
@@ -66,7 +60,7 @@ test "if the sticks but the goalie's are all one length, a hand waits on the nea
   }
 
   for _ in 0..50 {
-    at = at_edge_of_reach(edit rng, both)
+    at = odd_tables.at_edge_of_reach(edit rng, both)
     expect waiting_rod(both.machine, at)
       == (skaters_by_distance(both.machine, at).first() else keeper)
   }

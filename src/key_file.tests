@@ -1,7 +1,4 @@
-fn complaint(text: Str) -> Text {
-  _ = parse(text) catch e { return "{e.line_number else 0}: {e.message}" }
-  "accepted"
-}
+import ./lines { complaint }
 
 test "lines may come in any order and either case, and those with one time keep their order" {
   ending = each("\n", "\r\n", "\r")
@@ -14,12 +11,12 @@ test "lines may come in any order and either case, and those with one time keep 
 }
 
 test "a mistake is reported, even after a q" {
-  expect complaint("") == "accepted"
-  expect complaint("0 q\n\n1 Jump")
+  expect complaint(parse, "") == "accepted"
+  expect complaint(parse, "0 q\n\n1 Jump")
     == "3: a key has to be left, right, up, down, x, z, s, a or q, not 'Jump'"
-  for line in ["1", "x", "1 x x"] { expect complaint(line) == "1: expected SECONDS KEY" }
+  for line in ["1", "x", "1 x x"] { expect complaint(parse, line) == "1: expected SECONDS KEY" }
   for time in ["-1", "1.", "0.001", "repeat"] {
-    expect complaint("{time} 2")
+    expect complaint(parse, "{time} 2")
       == "1: expected seconds with up to two decimal places, not '{time}'"
   }
 }

@@ -1,9 +1,5 @@
 import ./geometry { millimetres }
-
-fn complaint(text: Str) -> Text {
-  _ = parse(text) catch e { return "{e.line_number else 0}: {e.message}" }
-  "accepted"
-}
+import ./lines { complaint }
 
 test "a rod for both sides is turned half way round for the machine" {
   layout = parse("# a comment\n\nboth wing stick 40 slot 500,60 800,60 # another\r\n")
@@ -24,26 +20,26 @@ test "the sides may differ" {
 }
 
 test "a mistake is reported with its line" {
-  expect complaint("\nboth a stick 40 slot")
+  expect complaint(parse, "\nboth a stick 40 slot")
     == "2: expected SIDE NAME stick LENGTH slot X,Y X,Y ..."
-  expect complaint("away a stick 40 slot 300,99")
+  expect complaint(parse, "away a stick 40 slot 300,99")
     == "1: the side has to be home, machine or both, not 'away'"
-  expect complaint("both a stick 151 slot 300,99")
+  expect complaint(parse, "both a stick 151 slot 300,99")
     == "1: a stick's length has to be a whole number from 10 to 150, not '151'"
-  expect complaint("both a stick 40 slot 300") == "1: expected X,Y, not '300'"
-  expect complaint("both a stick 40 slot 300,513")
+  expect complaint(parse, "both a stick 40 slot 300") == "1: expected X,Y, not '300'"
+  expect complaint(parse, "both a stick 40 slot 300,513")
     == "1: y has to be a whole number from 0 to 512, not '513'"
-  expect complaint("both a stick 40 slot 300,99\nmachine a stick 40 slot 400,99")
+  expect complaint(parse, "both a stick 40 slot 300,99\nmachine a stick 40 slot 400,99")
     == "2: that side already has a rod called a"
-  expect complaint("both a\u{1b} stick 40 slot 300,99")
+  expect complaint(parse, "both a\u{1b} stick 40 slot 300,99")
     == "1: a rod's name can't have control characters"
-  expect complaint("home a stick 40 slot 300,99") == "0: each side needs at least one rod"
+  expect complaint(parse, "home a stick 40 slot 300,99") == "0: each side needs at least one rod"
 }
 
 test "a slot can't run into the boards, or through a net between its corners" {
-  expect complaint("both a stick 40 slot 300,20 300,0")
+  expect complaint(parse, "both a stick 40 slot 300,20 300,0")
     == "1: a would hit the boards or a net at 300,9"
-  expect complaint("both a stick 40 slot 100,100 100,400")
+  expect complaint(parse, "both a stick 40 slot 100,100 100,400")
     == "1: a would hit the boards or a net at 100,187"
 }
 
@@ -64,7 +60,7 @@ test "in and around each net, a player is refused just where it's under 10 mm fr
       is_clear = from_frame(x, y) >= 100
       for place in ["{x},{y}", "{1024 - x},{y}"] {
         table_text = "home a stick 20 slot {place}\nmachine a stick 20 slot 512,256"
-        expect (complaint(table_text) == "accepted") == is_clear
+        expect (complaint(parse, table_text) == "accepted") == is_clear
       }
     }
   }

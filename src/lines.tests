@@ -1,3 +1,9 @@
+// Returns a parser's mistake with its line number, which is 0 for the whole file, or "accepted".
+pub fn complaint<T: Owned>(parse: fn(Str) -> T fails FileError, text: Str) -> Text {
+  _ = parse(text) catch e { return "{e.line_number else 0}: {e.message}" }
+  "accepted"
+}
+
 // A line that begins with "bad" is a mistake.
 table Line  | text: Str       | words: Str {
   empty     | ""              | ""

@@ -1,7 +1,7 @@
-// Generates tables, and places on them, for the tests that compare the fast code with the plain.
+// Generates tables, and scripts and places for them, for the tests that try any table.
 import random
 import ./geometry { Point, mm, unit }
-import ./layout { Layout }
+import ./layout { Layout, Rod }
 import ./rink { Side }
 
 // Each side has from one rod to more than a vector holds. They're called r0, r1 and so on.
@@ -51,6 +51,17 @@ pub fn rod_in_net(edit rng: random.Rng, side: Str, name: Str) -> Text {
   "{side} {name} stick {rng.between(10, 150)} slot{corners}\n"
 }
 
+// Returns a script in which these rods never stop moving.
+pub fn restless_script(edit rng: random.Rng, rods: [Rod]) -> Text {
+  var text = "repeat 2\n"
+  for rod in rods {
+    text.add("0 {rod.name} spin {rng.between(-3000, 3000)}\n")
+    text.add("0 {rod.name} slide {rng.below(50)}\n1 {rod.name} slide {rng.between(50, 100)}\n")
+  }
+
+  text
+}
+
 // Returns a place that one player just fails to reach. Another may, and it may be off the ice.
 pub fn just_out_of_reach(edit rng: random.Rng, rods: Layout) -> Point {
   team = rods.team(Side.all[rng.below(2)])
@@ -59,6 +70,11 @@ pub fn just_out_of_reach(edit rng: random.Rng, rods: Layout) -> Point {
   rod.slot.track[rng.below(rod.slot.track.size)].plus(
     geometry.direction(rng.below(360)).scaled(distance, unit)
   )
+}
+
+// Returns a place that's within 2 mm, either way, of the end of a stick's reach.
+pub fn at_edge_of_reach(edit rng: random.Rng, rods: Layout) -> Point {
+  just_out_of_reach(edit rng, rods).plus(Point { x: rng.between(-mm, mm), y: rng.between(-mm, mm) })
 }
 
 // Whether no stick could touch a puck here, if each were this much shorter.

@@ -32,15 +32,9 @@ test "on the classic table, it plans as the plain planner does" {
 
 test "on any table and at any skill, it plans as the plain planner does" (seed: u32) {
   set_time_limit(120s)
-  var rng = random.new(seed), script_text = "repeat 2\n"
+  var rng = random.new(seed)
   table_text = odd_tables.any_table(edit rng)
-  for rod in layout.parse(table_text).home {
-    script_text.add("0 {rod.name} spin {rng.between(-3000, 3000)}\n")
-    script_text.add(
-      "0 {rod.name} slide {rng.below(50)}\n1 {rod.name} slide {rng.between(50, 100)}\n"
-    )
-  }
-
+  script_text = odd_tables.restless_script(edit rng, layout.parse(table_text).home)
   skill = Skill {
     reaction: [0, 1, 10, 60][rng.below(4)],
     hand_time: [1, 3, 12, 1 << 40][rng.below(4)],

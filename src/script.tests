@@ -1,3 +1,5 @@
+import ./lines { complaint }
+
 // Both slots have positions from 0 to 100, and the players start at 50.
 const two_rods = "both a stick 40 slot 300,100 400,100\nboth b stick 40 slot 300,200 400,200"
 
@@ -13,11 +15,7 @@ fn after(ticks: Int, text: Str, goal: Int = 0, face_off: Int = 0) -> List<(Int, 
   players.map(player => (Int(player.position), Int(player.angle)))
 }
 
-fn complaint(text: Str) -> Text {
-  rods = layout.parse(two_rods)
-  _ = parse(text, rods.home) catch e { return "{e.line_number else 0}: {e.message}" }
-  "accepted"
-}
+fn parse_for_two_rods(text: Str) -> Script { parse(text, layout.parse(two_rods).home) }
 
 test "an empty script moves nothing" { expect after(10, "") == [(50, 0), (50, 0)] }
 
@@ -89,23 +87,27 @@ test "halfway along a slot is its middle, even if a part of it is drawn point by
 }
 
 test "a mistake is reported" {
-  expect complaint("\n0 c spin 1") == "2: the home side has no rod called c"
-  expect complaint("0 a spin") == "1: expected SECONDS ROD slide|spin|face AMOUNT [speed N]"
-  expect complaint("0 a jump 1") == "1: a movement has to be slide, spin or face, not 'jump'"
-  expect complaint("0 a spin x") == "1: a spin has to be a whole number of degrees, not 'x'"
-  expect complaint("0 a slide 101")
+  expect complaint(parse_for_two_rods, "\n0 c spin 1") == "2: the home side has no rod called c"
+  expect complaint(parse_for_two_rods, "0 a spin")
+    == "1: expected SECONDS ROD slide|spin|face AMOUNT [speed N]"
+  expect complaint(parse_for_two_rods, "0 a jump 1")
+    == "1: a movement has to be slide, spin or face, not 'jump'"
+  expect complaint(parse_for_two_rods, "0 a spin x")
+    == "1: a spin has to be a whole number of degrees, not 'x'"
+  expect complaint(parse_for_two_rods, "0 a slide 101")
     == "1: a slide has to be a whole number from 0 to 100, not '101'"
-  expect complaint("0 a face 360")
+  expect complaint(parse_for_two_rods, "0 a face 360")
     == "1: an angle has to be a whole number from 0 to 359, not '360'"
-  expect complaint("0 a spin 1 speed 0")
+  expect complaint(parse_for_two_rods, "0 a spin 1 speed 0")
     == "1: a speed has to be a whole number from 1 to 8, not '0'"
-  expect complaint("repeat 1\nrepeat 2") == "2: there's already a repeat"
+  expect complaint(parse_for_two_rods, "repeat 1\nrepeat 2") == "2: there's already a repeat"
   for text in ["repeat 0", "repeat 1\n1 a spin 1"] {
-    expect complaint(text) == "0: the repeat has to come after the start and after every movement"
+    expect complaint(parse_for_two_rods, text)
+      == "0: the repeat has to come after the start and after every movement"
   }
 
   for time in ["-1", "1.", ".5", "0.001", "1.-5", "9223372036854775807"] {
-    expect complaint("{time} a spin 1")
+    expect complaint(parse_for_two_rods, "{time} a spin 1")
       == "1: expected seconds with up to two decimal places, not '{time}'"
   }
 }
