@@ -1,13 +1,10 @@
 #!/usr/bin/env python3
 """Plays whole games with the built program, and checks the rules from their replays alone."""
 import math
-import os
 import re
 import subprocess
 
-PROJECT = os.path.join(os.path.dirname(os.path.abspath(__file__)), "..")
-CLASSIC = os.path.join(PROJECT, "tables", "classic.txt")
-BEGINNER = os.path.join(PROJECT, "scripts", "beginner.txt")
+from helpers import BEGINNER, CLASSIC, CROWDED, ONE_ROD, PROGRAM, SPINNER, write_file
 
 # A replay gives places to the nearest millimetre.
 ROUNDING = 0.75
@@ -36,13 +33,13 @@ def distance_to_slot(x, y, corners):
 
 
 def play(table, script, *options):
-    command = [os.environ["PROGRAM"], "play", table, script, *options]
+    command = [PROGRAM, "play", table, script, *options]
     return subprocess.run(command, check=True, capture_output=True, text=True).stdout
 
 
 def starting_players(table):
     """Nobody moves in the first tick of a game with an empty script."""
-    open("empty", "w").close()
+    write_file("empty", "")
     line = next(line for line in play(table, "empty", "--ticks", "--length", "10ms").splitlines() if "tick " in line)
     return [point(word) for word in line.split()[10:] if word != "machine"]
 
@@ -110,23 +107,12 @@ for reaction, hand_time, budget in [(80, 40, 20), (0, 1, 400), (300, 100, 1)]:
 
 # Goalies on the goal line and in the net change none of the rules.
 for slot in ["128,206 128,306", "150,240 98,240 98,272 150,272"]:
-    with open("deep", "w") as file:
-        file.write(open(CLASSIC).read().replace("152,212 152,300", slot))
-    audit("deep", BEGINNER, 120, 25, 12, 400, "--level", "hard")
+    deep = write_file("deep", open(CLASSIC).read().replace("152,212 152,300", slot))
+    audit(deep, BEGINNER, 120, 25, 12, 400, "--level", "hard")
 
-# Most of this table's ice is out of reach.
-with open("sparse", "w") as file:
-    file.write("both centre stick 56 slot 400,270 700,240\n")
-with open("spinner", "w") as file:
-    file.write("0 centre slide 25\n0 centre spin 9999999\n")
-assert audit("sparse", "spinner", 120, reaction=30, hand_time=10, budget=100) >= 10
-
-# A crowded table, with 100 rods a side.
-with open("crowded", "w") as file:
-    for rod in range(100):
-        x, y = 200 + 60 * (rod % 10), 40 + 45 * (rod // 10)
-        file.write(f"both {rod or 'centre'} stick 12 slot {x},{y} {x + 30},{y}\n")
-audit("crowded", "spinner", 10, reaction=30, hand_time=2, budget=400)
+spinner = write_file("spinner", SPINNER)
+assert audit(write_file("one-rod", ONE_ROD), spinner, 120, reaction=30, hand_time=10, budget=100) >= 10
+audit(write_file("crowded", CROWDED), spinner, 10, reaction=30, hand_time=2, budget=400)
 
 # An hour's game is the same each time, and another seed gives another game.
 hour = play(CLASSIC, BEGINNER, "--length", "1h")

@@ -1,72 +1,42 @@
 #!/usr/bin/env python3
 """Tries to make the built program lose a recording or another file, on a real disk and terminal."""
 import contextlib
-import fcntl
 import itertools
 import multiprocessing
 import os
-import select
 import signal
 import stat
-import struct
 import subprocess
 import tempfile
 import termios
 import time
 
-PROGRAM = os.environ["PROGRAM"]
-CLASSIC = os.path.join(os.path.dirname(os.path.abspath(__file__)), "..", "tables", "classic.txt")
+from helpers import LEAVE_FULL_SCREEN, STOP_SIGNALS, Terminal
+
 NAME = "games/game"
 SCORE = "Final score: home 0, machine 0"
-SIGNALS = [signal.SIGTERM, signal.SIGHUP, signal.SIGINT, signal.SIGQUIT]
-LEAVE_FULL_SCREEN = b"\x1b[?1049l"
-
-
-class Live:
-    """A game on a terminal of its own, which is recorded as NAME."""
-
-    def __init__(self):
-        self.terminal, self.its_end = os.openpty()
-        self.process = subprocess.Popen(
-            [PROGRAM, "live", CLASSIC, "--record", NAME], stdin=self.its_end, stdout=self.its_end,
-            stderr=subprocess.PIPE, start_new_session=True, preexec_fn=self.set_up)
-
-    @staticmethod
-    def set_up():
-        fcntl.ioctl(0, termios.TIOCSCTTY, 0)
-        for number in SIGNALS:
-            signal.signal(number, signal.SIG_DFL)
-
-    def press(self, keys, until):
-        """Returns what was shown up to the text that it waits for."""
-        os.write(self.terminal, keys)
-        shown, deadline = b"", time.monotonic() + 30
-        while until not in shown:
-            assert select.select([self.terminal], [], [], max(deadline - time.monotonic(), 0))[0], until
-            shown += os.read(self.terminal, 1 << 16)
-        return shown
-
-    def check_ending(self, keys, is_printed):
-        """Checks that it restores the terminal, and then prints either the recording or the score."""
-        shown = self.press(keys, until=SCORE.encode() + b"\r\n").split(LEAVE_FULL_SCREEN)[-1].decode()
-        assert is_whole(shown) if is_printed else shown == SCORE + "\r\n", shown
-        assert self.process.wait(30) == (3 if is_printed else 0)
-        assert (NAME.encode() in self.process.stderr.read()) == is_printed
 
 
 @contextlib.contextmanager
 def started(has_begun):
+    """Gives a terminal, and the process of a game on it that's recorded as NAME in a new folder."""
     os.chdir(tempfile.mkdtemp(dir=TOP))
     os.mkdir("games")
-    live = Live()
-    try:
-        live.press(b"", until=b"Q quit")
+    terminal = Terminal()
+    with terminal.live_game("--record", NAME, stderr=subprocess.PIPE) as process:
+        terminal.read_until(b"Q quit")
         if has_begun:
-            live.press(b" x", until=b"0:00.30")
-        yield live
-    finally:
-        live.process.kill()
-        live.process.wait()
+            terminal.press(b" x")
+            terminal.read_until(b"0:00.30")
+        yield terminal, process
+
+
+def check_ending(terminal, process, is_printed):
+    """Checks that it restores the terminal, and then prints either the recording or the score."""
+    shown = terminal.read_until(SCORE.encode() + b"\r\n").split(LEAVE_FULL_SCREEN)[-1].decode()
+    assert is_whole(shown) if is_printed else shown == SCORE + "\r\n", shown
+    assert process.wait(30) == (3 if is_printed else 0)
+    assert (NAME.encode() in process.stderr.read()) == is_printed
 
 
 def is_whole(recording):
@@ -85,10 +55,11 @@ def everything():
 
 
 def meddle(command, is_usable, has_begun):
-    with started(has_begun) as live:
+    with started(has_begun) as (terminal, process):
         subprocess.run(["sh", "-ec", command], check=True)
         before = everything()
-        live.check_ending(b"q", is_printed=has_begun and not is_usable)
+        terminal.press(b"q")
+        check_ending(terminal, process, is_printed=has_begun and not is_usable)
         after = everything()
         if is_usable:
             assert is_whole(open(NAME).read()) if has_begun else not os.path.lexists(NAME), command
@@ -124,30 +95,31 @@ for has_begun in [False, True]:
         meddle(command, True, has_begun)
 
 # A signal doesn't take the place of exit code 3.
-for number in SIGNALS:
-    with started(True) as live:
+for number in STOP_SIGNALS:
+    with started(True) as (terminal, process):
         os.rename("games", "moved")
-        live.process.send_signal(number)
-        live.check_ending(b"", is_printed=True)
+        process.send_signal(number)
+        check_ending(terminal, process, is_printed=True)
 
 
 def signal_on_frozen_terminal(state, numbers):
-    with started(has_begun=state != "not begun") as live:
+    with started(has_begun=state != "not begun") as (terminal, process):
         if state in ["paused", "quit", "resized"]:
-            live.press(b" ", until=b"PAUSED")
+            terminal.press(b" ")
+            terminal.read_until(b"PAUSED")
         if state == "unread":
             time.sleep(3)  # The frames fill the terminal's buffer, which stops one part of the way.
-        termios.tcflow(live.its_end, termios.TCOOFF)
+        termios.tcflow(terminal.its_end, termios.TCOOFF)
         if state == "quit":
-            os.write(live.terminal, b"q")
+            terminal.press(b"q")
         if state == "resized":
-            fcntl.ioctl(live.terminal, termios.TIOCSWINSZ, struct.pack("4H", 30, 100, 0, 0))
+            terminal.resize(100, 30)
         for number in numbers:
             time.sleep(1)
-            live.process.send_signal(number)
+            process.send_signal(number)
 
         # It takes ten seconds to give up on the terminal.
-        live.process.wait(15)
+        process.wait(15)
         assert not os.path.exists(NAME) if state == "not begun" else is_whole(open(NAME).read()), (state, numbers)
 
 
@@ -155,17 +127,17 @@ def signal_on_frozen_terminal(state, numbers):
 # ends the program at once.
 cases = list(itertools.product(
     ["not begun", "playing", "unread", "paused", "quit", "resized"],
-    [[number] for number in SIGNALS] + [[signal.SIGCONT, signal.SIGTERM], [signal.SIGINT, signal.SIGINT]]))
+    [[number] for number in STOP_SIGNALS] + [[signal.SIGCONT, signal.SIGTERM], [signal.SIGINT, signal.SIGINT]]))
 with multiprocessing.get_context("fork").Pool(len(cases)) as pool:
     pool.starmap(signal_on_frozen_terminal, cases, chunksize=1)
 
 # A terminal that comes back in time is restored as usual.
 for is_printed in [False, True]:
-    with started(True) as live:
-        termios.tcflow(live.its_end, termios.TCOOFF)
+    with started(True) as (terminal, process):
+        termios.tcflow(terminal.its_end, termios.TCOOFF)
         if is_printed:
             os.rename("games", "moved")
-        live.process.terminate()
+        process.terminate()
         time.sleep(1)
-        termios.tcflow(live.its_end, termios.TCOON)
-        live.check_ending(b"", is_printed)
+        termios.tcflow(terminal.its_end, termios.TCOON)
+        check_ending(terminal, process, is_printed)
