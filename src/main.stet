@@ -38,7 +38,8 @@ type Command =
 type Wait = Duration where it >= 0s, "can't be negative"
 type Span = Duration where it > 0s, "has to be more than 0s"
 
-data Play {
+// The options that `play` and `live` share.
+data GameOptions {
   level: Level = :easy,  // how good the machine is
   reaction: Wait?,       // its reaction time, in place of the level's
   hand_time: Span?,      // how long its hand takes from one rod to the next
@@ -46,26 +47,24 @@ data Play {
   length: Span = 120s,   // how long the game lasts
   seed: Int = 1,         // chooses how the face-offs fall
   line_up: Bool,         // after a goal, put every player back where it started
-  ticks: Bool,           // also print where everything is in every tick
-  watch: Bool,           // show the game on the terminal as it's played
+}
+
+data Play {
+  game: GameOptions,
+  ticks: Bool,  // also print where everything is in every tick
+  watch: Bool,  // show the game on the terminal as it's played
 } where not (ticks and watch), "--ticks and --watch can't be used together"
 
-// The first seven are Play's, since cli can't share fields between two commands.
 data Live {
-  level: Level = :easy,  // how good the machine is
-  reaction: Wait?,       // its reaction time, in place of the level's
-  hand_time: Span?,      // how long its hand takes from one rod to the next
-  budget: Budget?,       // how many steps it may plan in a tick
-  length: Span = 120s,   // how long the game lasts
-  seed: Int = 1,         // chooses how the face-offs fall
-  line_up: Bool,         // after a goal, put every player back where it started
-  record: cli.File?,     // save the game in this new file, as a script
-  keys: cli.File?,       // take the keys from this file, and print the recording
+  game: GameOptions,
+  record: cli.File?,  // save the game in this new file, as a script
+  keys: cli.File?,    // take the keys from this file, and print the recording
 }
 
 Options is cli.Cli { command as "COMMAND" }
-Play is cli.Cli { level as "--level" }
-Live is cli.Cli { level as "--level" }
+GameOptions is cli.Cli { level as "--level" }
+Play is cli.Cli {}
+Live is cli.Cli {}
 
 // Every tick is played with the reaction time, hand time and budget that the command line asked
 // for, and with the teams lining up after goals if and only if it asked for that.
@@ -74,9 +73,9 @@ claim before Game.run_tick(game) {
     match options.command {
       :map(_) => false
       :play(_, _, asked) =>
-        are_as_asked(game.limits(), asked) and game.referee.lines_up == asked.line_up
+        are_as_asked(game.limits(), asked.game) and game.referee.lines_up == asked.game.line_up
       :live(_, asked) =>
-        are_as_asked(game.limits(), asked.for_play()) and game.referee.lines_up == asked.line_up
+        are_as_asked(game.limits(), asked.game) and game.referee.lines_up == asked.game.line_up
     }
   }
 }
@@ -108,7 +107,7 @@ spec fn is_as_left(path: Path) -> Bool {
   last io.stat_no_follow(path) returned some(found) and io.File.stat(_) returned found
 }
 
-spec fn are_as_asked(limits: Limits, asked: Play) -> Bool {
+spec fn are_as_asked(limits: Limits, asked: GameOptions) -> Bool {
   usual = asked.level.skill
   is_ticks_of(limits.reaction, asked.reaction, usual.reaction)
     and is_ticks_of(limits.hand_time, asked.hand_time, usual.hand_time)
@@ -141,7 +140,7 @@ fn to_ticks(time: Duration) -> Int {
   time.micros().ceil_div(1_000_000 / ticks_per_second)
 }
 
-fn Play.skill(self) -> Skill {
+fn GameOptions.skill(self) -> Skill {
   usual = @level.skill
   Skill {
     ..usual,
@@ -151,39 +150,21 @@ fn Play.skill(self) -> Skill {
   }
 }
 
-// Returns the options that set up the same game in `play`.
-fn Live.for_play(self) -> Play {
-  claim result.level == @level and result.budget == @budget
-  claim result.reaction == @reaction and result.hand_time == @hand_time
-
-  Play {
-    level: @level,
-    reaction: @reaction,
-    hand_time: @hand_time,
-    budget: @budget,
-    length: @length,
-    seed: @seed,
-    line_up: @line_up,
-    ticks: false,
-    watch: false,
-  }
-}
-
 fn show_map(rods: Layout) { io.with_stdout(add => add(ice_map.draw(rods))) }
 
 fn play(table_file: cli.File, script_file: cli.File, options: Play) {
   rods = load_layout(table_file)
   (moves, summary) =
     load(script_file, text => (script.parse(text, rods.home), recording.read(text)))
-  var game = Game(rods, moves, options.skill(), options.seed, options.line_up)
-  ticks = to_ticks(options.length)
+  var game = Game(rods, moves, options.game.skill(), options.game.seed, options.game.line_up)
+  ticks = to_ticks(options.game.length)
   if options.watch {
     watch(edit game, ticks)
   } else {
     io.with_stdout(add => replay.write(edit game, ticks, options.ticks, add))
   }
 
-  played = Settings.of(game, options.level, options.seed)
+  played = Settings.of(game, options.game.level, options.game.seed)
   if summary?.warning(played, game.referee.score) is some(warning) {
     io.print_error("rodhockey: warning: {warning}")
   }
@@ -217,17 +198,17 @@ fn play_live(table_file: cli.File, options: Live) {
 
   var game = LiveGame(
     load_layout(table_file),
-    options.level,
-    options.for_play().skill(),
-    options.seed,
-    options.line_up,
+    options.game.level,
+    options.game.skill(),
+    options.game.seed,
+    options.game.line_up,
   )
   keys = options.keys.map(file => load(file, text => key_file.parse(text)))
   if keys is none and not (Terminal.is_terminal(:input) and Terminal.is_terminal(:output)) {
     fail BadInput { message: "live needs a terminal for its input and output, or else --keys" }
   }
 
-  ticks = to_ticks(options.length)
+  ticks = to_ticks(options.game.length)
   (failure, _) = sockets.until_signal([:int, :term, :hup, :quit], grace, () => {
     record = options.record.map(file => RecordFile(file.path())) catch e {
       fail BadInput { message: "{e.unquoted()}" }
