@@ -9,10 +9,11 @@ import ./referee { Referee, Report, Score }
 import ./reflex
 import ./rink
 import ./script { Script }
-import ./skill { Skill }
+import ./settings { Settings }
 
 pub type Game {
   pub readonly layout: Layout,
+  pub readonly settings: Settings,
   pub readonly positions: Positions,
   pub readonly referee: Referee,
   pub readonly machine: Machine,
@@ -23,12 +24,17 @@ pub type Game {
   claim are_in_slots(@layout.home, @positions.home)
     and are_in_slots(@layout.machine, @positions.machine)
 
-  // The table, the machine's limits and whether the teams line up never change.
+  // The table and the settings never change.
   claim every method {
-    @limits() == (old self).limits()
-      and identical(@layout, old @layout)
-      and @referee.lines_up == old @referee.lines_up
+    identical(@layout, old @layout) and @settings == old @settings
   }
+
+  // The machine and the referee keep to the settings. The other claims in this file say how each of
+  // these holds the machine back.
+  claim @machine.reflex.ticks == @settings.skill.reaction
+  claim @machine.hands.hand_time == @settings.skill.hand_time
+  claim @machine.planner.budget == @settings.skill.budget
+  claim @referee.lines_up == @settings.lines_up
 
   // Nobody lines up until there's been a goal.
   claim @referee.score.home >= 0 and @referee.score.machine >= 0
@@ -49,17 +55,6 @@ pub type Game {
     }
   }
 
-// What holds the machine back. The other claims in this file say how each of them does.
-pub spec data Limits { reaction: Int, hand_time: Int, budget: Int }
-
-pub spec fn Game.limits(self) -> Limits {
-  Limits {
-    reaction: @machine.reflex.ticks,
-    hand_time: @machine.hands.hand_time,
-    budget: @machine.planner.budget,
-  }
-}
-
 // The rod that one of the machine's hands held, and how many ticks had been played when it let go.
 data Hold { rod: Size, tick: Int }
 
@@ -70,21 +65,16 @@ spec fn latest_hold(earlier: Hold?, move: HandMove, tick: Int) -> Hold? {
 // What happened in a tick.
 pub data Tick { action: Action, steps: Int, report: Report }
 
-pub fn Game.new(
-  take layout: Layout,
-  take script: Script,
-  skill: Skill,
-  seed: Int,
-  lines_up: Bool = false,
-) -> Game {
-  claim result.limits()
-    == Limits { reaction: skill.reaction, hand_time: skill.hand_time, budget: skill.budget }
-  claim result.referee.lines_up == lines_up and is_as_started(result.layout, result.positions)
+pub fn Game.new(take layout: Layout, take script: Script, settings: Settings) -> Game {
+  claim result.settings == settings and is_as_started(result.layout, result.positions)
 
   positions = layout.starting_positions()
-  machine = Machine(layout, skill, seed)
-  Game { layout, positions, referee: Referee(seed, lines_up), machine, script }
+  machine = Machine(layout, settings.skill, settings.seed)
+  referee = Referee(settings.seed, settings.lines_up)
+  Game { layout, settings, positions, referee, machine, script }
 }
+
+pub fn Game.is_over(self) -> Bool { @ticks_played >= @settings.length }
 
 // Starts a home rod's movement in the next tick, and returns its line of the script.
 pub fn Game.add_movement(edit self, movement: Str) -> Text {

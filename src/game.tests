@@ -2,14 +2,14 @@ import random
 import ./odd_tables
 import ./referee { Score }
 import ./samples
-import ./skill { Level }
+import ./skill { Level, Skill }
 
 type Reaction = Int where 0 <= it <= 60
 type HandTime = Int where 1 <= it <= 20
 
 fn classic_game(script_text: Str, skill: Skill, seed: Int, lines_up: Bool = false) -> Game {
   rods = samples.classic_layout()
-  Game(rods, script.parse(script_text, rods.home), skill, seed, lines_up)
+  Game(rods, script.parse(script_text, rods.home), settings.with_skill(skill, seed, lines_up))
 }
 
 // Returns which of the machine's rods look different after a tick.
@@ -94,7 +94,7 @@ test "the rules hold on any table" (
 
   rods = layout.parse(text)
   skill = Skill { reaction, hand_time, budget: 50, blur: 30 }
-  var game = Game(rods, script.parse(moves, rods.home), skill, seed)
+  var game = Game(rods, script.parse(moves, rods.home), settings.with_skill(skill, seed))
   for _ in 0..400 {
     expect game.moved_rods().size <= 2
     if game.referee.puck is some(puck) {
@@ -114,7 +114,7 @@ test "a damaged table or script is refused or played, and never panics" (
   rods = layout.parse(table_text.utf8_lossy()) catch _ { return }
   var moves = script.parse(script_text.utf8_lossy(), rods.home) catch _ { return }
   var players = rods.starting_positions().home
-  for _ in 0..320 { moves.play(rods.home, edit players) }
+  for _ in 0..320 { moves.play(rods.home, edit players, is_lining_up: false) }
 }
 
 // Checks each tick from a goal to its face-off, and returns how many ticks those waits took.
@@ -157,13 +157,8 @@ fn odd_game(seed: Int, reaction: Reaction, hand_time: HandTime, lines_up: Bool) 
   // This stick sweeps the puck away from centre ice, which makes goals common enough to test.
   rods = layout.parse("{odd_tables.any_table(edit rng)}home sweeper stick 90 slot 512,200 512,312")
   moves = odd_tables.restless_script(edit rng, rods.home)
-  Game(
-    rods,
-    script.parse(moves, rods.home),
-    Skill { reaction, hand_time, budget: 20 },
-    seed,
-    lines_up,
-  )
+  skill = Skill { reaction, hand_time, budget: 20 }
+  Game(rods, script.parse(moves, rods.home), settings.with_skill(skill, seed, lines_up))
 }
 
 test "on any table, a game is the same until its first goal, and then the teams line up" (

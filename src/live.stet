@@ -3,28 +3,15 @@
 import ./controls { Controls, Key }
 import ./game { Game, Tick }
 import ./layout { Layout }
-import ./recording { Settings }
+import ./recording
 import ./script
-import ./skill { Level, Skill }
+import ./settings { Settings }
 
-pub type LiveGame {
-  pub readonly game: Game,
-  level: Level,
-  seed: Int,
-  controls: Controls,
-  movements: Text = "",
-}
+pub type LiveGame { pub readonly game: Game, controls: Controls, movements: Text = "" }
 
-// The skill is the level's, apart from what the options can change.
-pub fn LiveGame.new(
-  take layout: Layout,
-  level: Level,
-  skill: Skill,
-  seed: Int,
-  lines_up: Bool = false,
-) -> LiveGame {
+pub fn LiveGame.new(take layout: Layout, settings: Settings) -> LiveGame {
   (moves, keys) = (script.empty(layout.home), Controls(layout.home))
-  LiveGame { game: Game(layout, moves, skill, seed, lines_up), level, seed, controls: keys }
+  LiveGame { game: Game(layout, moves, settings), controls: keys }
 }
 
 // Returns the rod that the keys will work in the next tick.
@@ -36,8 +23,7 @@ pub fn LiveGame.your_rod(self) -> Size {
 pub fn LiveGame.run_tick(edit self, keys: [Key]) -> Tick {
   // The machine gets one turn for each tick of the game's clock, whatever is pressed.
   claim Game.run_tick.calls.size == 1 and @game.ticks_played == old @game.ticks_played + 1
-  claim @game.limits() == (old self).game.limits()
-  claim @game.referee.lines_up == old @game.referee.lines_up
+  claim @game.settings == old @game.settings
 
   // While the teams line up, no key starts a movement or gets into the recording.
   claim if old @game.referee.is_lining_up {
@@ -61,5 +47,6 @@ pub fn LiveGame.run_tick(edit self, keys: [Key]) -> Tick {
 // that short.
 pub fn LiveGame.recording(self) -> Text? {
   if @game.ticks_played == 0 { return none }
-  recording.write(Settings.of(@game, @level, @seed), @movements, @game.referee.score)
+  as_played = Settings { ..@game.settings, length: @game.ticks_played }
+  recording.write(as_played, @movements, @game.referee.score)
 }

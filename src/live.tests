@@ -4,9 +4,10 @@ import ./odd_tables
 import ./referee { Score }
 import ./rink
 import ./samples
+import ./skill { Level, Skill }
 
 fn easy_game(table_text: Str, seed: Int = 1, lines_up: Bool = false) -> LiveGame {
-  LiveGame(layout.parse(table_text), :easy, Level.easy.skill, seed, lines_up)
+  LiveGame(layout.parse(table_text), settings.with_skill(Level.easy.skill, seed, lines_up))
 }
 
 test "a recording has the settings, each movement in the order pressed, and the score" {
@@ -52,14 +53,15 @@ fn compare_with_recording(
   ticks: Int,
 ) -> Score {
   skill = Skill { ..level.skill, budget: 20 }
-  var rng = random.stream(seed, 3), live = LiveGame(rods, level, skill, seed, lines_up)
+  chosen = Settings { level, skill, seed, length: ticks, lines_up }
+  var rng = random.stream(seed, 3), live = LiveGame(rods, chosen)
   played = List.filled_by(ticks, _ => {
     keys = List.filled_by(max(rng.between(-12, 3), 0), _ => Key.all[rng.below(Key.all.size)])
     (live.run_tick(keys), copy live.game.positions, live.game.referee.puck)
   })
 
   recording = live.recording() else panic("a tick was played")
-  var again = Game(rods, script.parse(recording, rods.home), skill, seed, lines_up)
+  var again = Game(rods, script.parse(recording, rods.home), chosen)
   for (tick, positions, puck) in played {
     expect again.run_tick() == tick and again.positions == positions and again.referee.puck == puck
   }

@@ -73,7 +73,7 @@ pub fn Machine.act(
   tick: Int,
   puck: Puck?,
   positions: Positions,
-  is_lining_up: Bool = false,
+  is_lining_up: Bool,
 ) -> Turn {
   // Nothing that it sees can change what it does until its reaction time is up.
   claim reflex.has_moved_up(old @reflex, @reflex)

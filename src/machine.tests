@@ -20,7 +20,7 @@ data Rally { scorer: Side? = none, most_steps: Int = 0, strokes: List<(Int, Inte
 fn rally(rods: Layout, skill: Skill, seed: Int, take puck: Puck, ticks: Int) -> Rally {
   var machine = Machine(rods, skill, seed), positions = rods.starting_positions(), seen = Rally {}
   for tick in 0..ticks {
-    turn = machine.act(rods, tick, puck, positions)
+    turn = machine.act(rods, tick, puck, positions, is_lining_up: false)
     hands.apply(turn.action, rods.machine, edit positions.machine)
     seen.most_steps = max(seen.most_steps, turn.steps)
     outcome = puck.advance(rods, positions)

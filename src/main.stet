@@ -6,7 +6,7 @@ import system
 import tasks
 import terminal
 import ./drawing
-import ./game { Game, Limits }
+import ./game { Game }
 import ./ice_map
 import ./key_file { KeyFile }
 import ./layout { Layout }
@@ -15,11 +15,12 @@ import ./live { LiveGame }
 import ./machine { Machine }
 import ./puck { ticks_per_second }
 import ./record_file { RecordFile }
-import ./recording { Settings }
+import ./recording
 import ./replay { Commentator, Remark }
 import ./screen { Screen }
 import ./script
 import ./session { Session }
+import ./settings { Settings }
 import ./skill { Budget, Level, Skill }
 
 const ticks_per_frame = 3
@@ -66,16 +67,13 @@ GameOptions is cli.Cli { level as "--level" }
 Play is cli.Cli {}
 Live is cli.Cli {}
 
-// Every tick is played with the reaction time, hand time and budget that the command line asked
-// for, and with the teams lining up after goals if and only if it asked for that.
+// Every tick is played with the settings that the command line asked for.
 claim before Game.run_tick(game) {
   any cli.read<Options>(_, _, _, _, _) returned options {
     match options.command {
       :map(_) => false
-      :play(_, _, asked) =>
-        are_as_asked(game.limits(), asked.game) and game.referee.lines_up == asked.game.line_up
-      :live(_, asked) =>
-        are_as_asked(game.limits(), asked.game) and game.referee.lines_up == asked.game.line_up
+      :play(_, _, asked) => are_as_asked(game.settings, asked.game)
+      :live(_, asked) => are_as_asked(game.settings, asked.game)
     }
   }
 }
@@ -107,11 +105,12 @@ spec fn is_as_left(path: Path) -> Bool {
   last io.stat_no_follow(path) returned some(found) and io.File.stat(_) returned found
 }
 
-spec fn are_as_asked(limits: Limits, asked: GameOptions) -> Bool {
-  usual = asked.level.skill
-  is_ticks_of(limits.reaction, asked.reaction, usual.reaction)
-    and is_ticks_of(limits.hand_time, asked.hand_time, usual.hand_time)
-    and limits.budget == (asked.budget else usual.budget)
+spec fn are_as_asked(settings: Settings, asked: GameOptions) -> Bool {
+  (skill, usual) = (settings.skill, asked.level.skill)
+  is_ticks_of(skill.reaction, asked.reaction, usual.reaction)
+    and is_ticks_of(skill.hand_time, asked.hand_time, usual.hand_time)
+    and skill.budget == (asked.budget else usual.budget)
+    and settings.lines_up == asked.line_up
 }
 
 // These are the fewest hundredths of a second that last for the time, if one was given.
@@ -140,14 +139,16 @@ fn to_ticks(time: Duration) -> Int {
   time.micros().ceil_div(1_000_000 / ticks_per_second)
 }
 
-fn GameOptions.skill(self) -> Skill {
+fn GameOptions.settings(self) -> Settings {
   usual = @level.skill
-  Skill {
+  skill = Skill {
     ..usual,
     reaction: @reaction.map(time => to_ticks(time)) else usual.reaction,
     hand_time: @hand_time.map(time => to_ticks(time)) else usual.hand_time,
     budget: @budget else usual.budget,
   }
+
+  Settings { level: @level, skill, seed: @seed, length: to_ticks(@length), lines_up: @line_up }
 }
 
 fn show_map(rods: Layout) { io.with_stdout(add => add(ice_map.draw(rods))) }
@@ -156,16 +157,14 @@ fn play(table_file: cli.File, script_file: cli.File, options: Play) {
   rods = load_layout(table_file)
   (moves, summary) =
     load(script_file, text => (script.parse(text, rods.home), recording.read(text)))
-  var game = Game(rods, moves, options.game.skill(), options.game.seed, options.game.line_up)
-  ticks = to_ticks(options.game.length)
+  var game = Game(rods, moves, options.game.settings())
   if options.watch {
-    watch(edit game, ticks)
+    watch(edit game)
   } else {
-    io.with_stdout(add => replay.write(edit game, ticks, options.ticks, add))
+    io.with_stdout(add => replay.write(edit game, options.ticks, add))
   }
 
-  played = Settings.of(game, options.game.level, options.game.seed)
-  if summary?.warning(played, game.referee.score) is some(warning) {
+  if summary?.warning(game.settings, game.referee.score) is some(warning) {
     io.print_error("rodhockey: warning: {warning}")
   }
 }
@@ -174,18 +173,18 @@ fn terminal_size() -> (Int, Int) {
   if Terminal.size(:output) is :ok(columns, rows) { (columns, rows) } else { (80, 24) }
 }
 
-fn watch(edit game: Game, ticks: Int) {
+fn watch(edit game: Game) {
   (columns, rows) = terminal_size()
   display = Screen(game.layout, columns, rows)
   var commentator = Commentator(), remark = Remark { words: "" }
   began = Clock.monotonic()
   io.write_stdout(screen.clear)
-  for played in 1..=ticks {
+  while not game.is_over() {
     tick = game.run_tick()
     if commentator.remark(game, tick) is some(latest) { remark = latest }
-    if played == ticks { remark = replay.final_remark(game.referee.score) }
-    if played % ticks_per_frame == 0 or played == ticks {
-      _ = Timer.sleep(began + 1s * played / ticks_per_second - Clock.monotonic())
+    if game.is_over() { remark = replay.final_remark(game.referee.score) }
+    if game.ticks_played % ticks_per_frame == 0 or game.is_over() {
+      _ = Timer.sleep(began + 1s * game.ticks_played / ticks_per_second - Clock.monotonic())
       io.write_stdout(display.frame(game, tick, remark, terminal_size().0))
     }
   }
@@ -196,29 +195,22 @@ fn play_live(table_file: cli.File, options: Live) {
   // there's none between a game's first tick and its save.
   claim before Stdout.flush() { save called or not LiveGame.run_tick called }
 
-  var game = LiveGame(
-    load_layout(table_file),
-    options.game.level,
-    options.game.skill(),
-    options.game.seed,
-    options.game.line_up,
-  )
+  var game = LiveGame(load_layout(table_file), options.game.settings())
   keys = options.keys.map(file => load(file, text => key_file.parse(text)))
   if keys is none and not (Terminal.is_terminal(:input) and Terminal.is_terminal(:output)) {
     fail BadInput { message: "live needs a terminal for its input and output, or else --keys" }
   }
 
-  ticks = to_ticks(options.game.length)
   (failure, _) = sockets.until_signal([:int, :term, :hup, :quit], grace, () => {
     record = options.record.map(file => RecordFile(file.path())) catch e {
       fail BadInput { message: "{e.unquoted()}" }
     }
 
     unsaved = if keys is some(file) {
-      play_keys(edit game, file, ticks)
+      play_keys(edit game, file)
       save(game, record)
     } else {
-      play_at_terminal(edit game, ticks, record)
+      play_at_terminal(edit game, record)
     }
 
     as_cleanup(() => print_ending(game, keys is none, unsaved is not none))
@@ -229,7 +221,8 @@ fn play_live(table_file: cli.File, options: Live) {
   if failure is some(e) { fail e }
 }
 
-fn play_keys(edit game: LiveGame, take keys: KeyFile, ticks: Int) {
+fn play_keys(edit game: LiveGame, take keys: KeyFile) {
+  ticks = game.game.settings.length
   for tick in 0..min(ticks, keys.quit_tick else ticks) {
     _ = game.run_tick(keys.keys_due(tick))
     if tick % ticks_per_second == 0 and not tasks.yield_now() { return }
@@ -238,14 +231,14 @@ fn play_keys(edit game: LiveGame, take keys: KeyFile, ticks: Int) {
 
 // Plays the game and saves it, and returns the save's failure. A terminal that fails ends the game
 // as Q does.
-fn play_at_terminal(edit live: LiveGame, ticks: Int, record: RecordFile?) -> io.Error? {
+fn play_at_terminal(edit live: LiveGame, record: RecordFile?) -> io.Error? {
   claim never uses Game.run_tick except [Session.advance]
 
   var has_screen = false, unsaved: io.Error? = none
   _ = terminal.full_screen(grace, window => {
     // The save comes first, since a frozen terminal can't be restored.
     has_screen = true
-    play_in(window, edit live, ticks) catch e {
+    play_in(window, edit live) catch e {
       unsaved = save(live, record)
       fail e
     }
@@ -258,7 +251,7 @@ fn play_at_terminal(edit live: LiveGame, ticks: Int, record: RecordFile?) -> io.
   if has_screen { unsaved } else { save(live, record) }
 }
 
-fn play_in(window: terminal.Screen, edit live: LiveGame, ticks: Int) {
+fn play_in(window: terminal.Screen, edit live: LiveGame) {
   // Any other way to print would block on a frozen terminal.
   claim never uses Stdout except [drawing.draw, drawing.wait_for_resize]
 
@@ -266,7 +259,7 @@ fn play_in(window: terminal.Screen, edit live: LiveGame, ticks: Int) {
   display = Screen(live.game.layout, columns, rows)
   var session = Session(live.game, display, Clock.monotonic())
   var drawn: (Int, Bool)? = none
-  while live.game.ticks_played < ticks and not session.has_quit {
+  while not live.game.is_over() and not session.has_quit {
     due = (live.game.ticks_played / ticks_per_frame, session.pace.is_paused())
     if drawn is none { drawing.draw(screen.clear) }
     if drawn != due { drawing.draw(session.frame(live, window.size().0)) }

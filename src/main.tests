@@ -193,14 +193,15 @@ test "the easy machine plays a face-off that only a far rod's long stick reaches
 }
 
 fn skill_for(options: Str) -> Skill {
-  cli.parse<GameOptions>("play", options.words().list()).skill()
+  cli.parse<GameOptions>("play", options.words().list()).settings().skill
 }
 
 test "an option replaces just its own part of the level, and is never rounded down" {
   options =
     cli.parse<GameOptions>("play", ["--level", "medium", "--reaction", "301ms", "--budget", "7"])
-  expect options.skill() == Skill { reaction: 31, hand_time: 25, budget: 7, power: 12, blur: 15 }
-  expect cli.parse<GameOptions>("play", ["--hand-time", "1ms"]).skill()
+  expect options.settings().skill
+    == Skill { reaction: 31, hand_time: 25, budget: 7, power: 12, blur: 15 }
+  expect cli.parse<GameOptions>("play", ["--hand-time", "1ms"]).settings().skill
     == Skill { ..Level.easy.skill, hand_time: 1 }
 }
 

@@ -8,7 +8,7 @@ import ./skill { Level }
 // Plays a game, and shows each tick of it to both planners.
 fn compare_with_plain(table_text: Str, script_text: Str, skill: Skill, seed: Int, ticks: Int) {
   rods = layout.parse(table_text)
-  var moves = script.parse(script_text, rods.home), referee = Referee(seed)
+  var moves = script.parse(script_text, rods.home), referee = Referee(seed, lines_up: false)
   var pair = Hands(skill.hand_time, 0, 0), queue = Reflex(skill.reaction, pair.at_rest())
   var positions = rods.starting_positions(), ahead = rods.starting_positions().machine
   var fast = Planner(rods, pair, skill, seed)
@@ -19,7 +19,7 @@ fn compare_with_plain(table_text: Str, script_text: Str, skill: Skill, seed: Int
     expect (tick, fast.plan) == (tick, plain.plan)
     decided = fast.plan.follow(tick + skill.reaction, rods.machine, edit pair, edit ahead)
     hands.apply(queue.pass(decided), rods.machine, edit positions.machine)
-    moves.play(rods.home, edit positions.home)
+    moves.play(rods.home, edit positions.home, is_lining_up: false)
     _ = referee.run_tick(rods, positions)
   }
 }

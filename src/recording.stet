@@ -3,66 +3,42 @@
 //   # --level easy --reaction 800ms --hand-time 400ms --budget 20 --seed 1 --length 1500ms
 //   0.20 centre slide 40
 //   # Final score: home 0, machine 0
-import ./game { Game }
+import ./hands { HandTime }
 import ./lines
 import ./puck { ticks_per_second }
 import ./referee { Score }
 import ./replay
-import ./skill { Level }
+import ./settings { Settings }
+import ./skill { Budget, Level, Skill }
 
 const ms_per_tick = 1000 / ticks_per_second
 
-// How a game was played. The times are in ticks.
-pub data Settings {
-  level: Level,
-  reaction: Int,
-  hand_time: Int,
-  budget: Int,
-  seed: Int,
-  length: Int,
-  lines_up: Bool,
-}
-
-// Returns the settings of the game so far, which doesn't keep its level or its seed.
-pub fn Settings.of(game: Game, level: Level, seed: Int) -> Settings {
-  Settings {
-    level,
-    reaction: game.machine.reflex.ticks,
-    hand_time: game.machine.hands.hand_time,
-    budget: game.machine.planner.budget,
-    seed,
-    length: game.ticks_played,
-    lines_up: game.referee.lines_up,
-  }
-}
-
 pub fn write(settings: Settings, movements: Str, score: Score) -> Text {
+  skill = settings.skill
   line_up = if settings.lines_up { " --line-up" } else { "" }
-  "# --level {settings.level.name} --reaction {in_ms(settings.reaction)}"
-    + " --hand-time {in_ms(settings.hand_time)} --budget {settings.budget}"
+  "# --level {settings.level.name} --reaction {in_ms(skill.reaction)}"
+    + " --hand-time {in_ms(skill.hand_time)} --budget {skill.budget}"
     + " --seed {settings.seed} --length {in_ms(settings.length)}{line_up}\n"
     + "{movements}# {replay.final_remark(score).in_full()}\n"
 }
 
 fn in_ms(ticks: Int) -> Text { "{ticks * ms_per_tick}ms" }
 
-// What a recording says of its game. `options` is the settings as they're written, and there's no
-// score if it has been cut short.
-pub type Summary { options: Text, settings: Settings, score: Score? }
+// What a recording says of its game.
+pub type Summary {
+  options: Text,        // the settings as they're written
+  settings: Settings?,  // none if no game could have them, as with a budget of 0
+  score: Score?,        // none if the recording has been cut short
+}
 
 // Returns none for a script that isn't a recording.
 pub fn read(text: Str) -> Summary? {
   words = lines.first_line(text).words().list()
-  settings = try read_settings(words)
-  Summary { options: words[1..].join(" "), settings, score: read_score(lines.last_line(text)) }
-}
-
-fn read_settings(words: [Str]) -> Settings? {
   lines_up = words.last() == "--line-up"
   [
     "#",
     "--level",
-    level,
+    level_name,
     "--reaction",
     reaction,
     "--hand-time",
@@ -70,19 +46,33 @@ fn read_settings(words: [Str]) -> Settings? {
     "--budget",
     budget,
     "--seed",
-    seed,
+    seed_word,
     "--length",
-    length,
+    length_word,
   ] = words[..words.size - Int(lines_up)] else return none
 
-  Settings {
-    level: try Level.from_name(level),
-    reaction: try read_time(reaction),
-    hand_time: try read_time(hand_time),
-    budget: try budget.parse_digits(10),
-    seed: try seed.to_int(),
-    length: try read_time(length),
-    lines_up,
+  level = try Level.from_name(level_name)
+  (seed, length) = (try seed_word.to_int(), try read_time(length_word))
+  skill = skill_with(
+    level,
+    try read_time(reaction),
+    try read_time(hand_time),
+    try budget.parse_digits(10),
+  )
+  Summary {
+    options: words[1..].join(" "),
+    settings: skill.map(valid => Settings { level, skill: valid, seed, length, lines_up }),
+    score: read_score(lines.last_line(text)),
+  }
+}
+
+// Returns none if one of the numbers is out of range.
+fn skill_with(level: Level, reaction: Int, hand_time: Int, budget: Int) -> Skill? {
+  Skill {
+    ..level.skill,
+    reaction: try Size.of(reaction),
+    hand_time: try HandTime.of(hand_time),
+    budget: try Budget.of(budget),
   }
 }
 

@@ -37,7 +37,7 @@ pub type Referee {
   claim if @puck is some(puck) { rink.is_clear_of_corners_and_frames(puck.at) }
   claim if @is_lining_up { @lines_up and @puck is none }
 
-pub fn Referee.new(seed: Int, lines_up: Bool = false) -> Referee {
+pub fn Referee.new(seed: Int, lines_up: Bool) -> Referee {
   Referee { lines_up, rng: random.new(seed) }
 }
 

@@ -18,7 +18,7 @@ fn in_play(x: Int, y: Int, velocity: Point = geometry.zero) -> Referee {
 
   at = millimetres(x, y)
   Referee {
-    ..Referee(1),
+    ..Referee(1, lines_up: false),
     score: Score { home: 2, machine: 3 },
     puck: Puck { at, velocity },
     spot: at,
@@ -26,7 +26,7 @@ fn in_play(x: Int, y: Int, velocity: Point = geometry.zero) -> Referee {
 }
 
 test "a game opens with a face-off at centre ice" (seed: Int) {
-  var referee = Referee(seed)
+  var referee = Referee(seed, lines_up: false)
   expect referee.next_call() == (:drop, 100)
   expect referee.puck?.at == millimetres(512, 256)
 }
@@ -81,7 +81,12 @@ test "after a goal, the drop waits for a second and for each player's place and 
 }
 
 test "nobody lines up for the opening face-off, or for a dead or frozen puck" {
-  var referee = Referee { ..each(Referee(1), in_play(300, 155), in_play(300, 154)), lines_up: true }
+  var referee = each(
+    Referee(1, lines_up: true),
+    Referee { ..in_play(300, 155), lines_up: true },
+    Referee { ..in_play(300, 154), lines_up: true },
+  )
+
   if referee.puck is not none {
     expect referee.next_call().0 is :dead_puck(_) | :frozen_puck(_)
   }

@@ -88,12 +88,12 @@ pub fn clock(ticks: Int) -> Text {
 // Positions are written about this many bytes at a time, which saves calls to the system.
 const batch_bytes = 30_000
 
-// Plays the game for this many ticks, and writes it out as it goes.
-pub fn write(edit game: Game, ticks: Int, has_positions: Bool, add: fn([u8]) fails io.Error) {
+// Plays the game to its end, and writes it out as it goes.
+pub fn write(edit game: Game, has_positions: Bool, add: fn([u8]) fails io.Error) {
   add("{ice_map.draw(game.layout)}\n")
   var commentator = Commentator(), lines = List<u8>()
   lines.reserve(batch_bytes + 1024)
-  for _ in 0..ticks {
+  while not game.is_over() {
     tick = game.run_tick()
     if has_positions { add_positions(edit lines, game, tick) }
     if commentator.remark(game, tick) is some(remark) { lines.extend("{remark.in_full()}\n") }

@@ -2,6 +2,7 @@ import random
 import ./hands { HandMove, Intent, Order }
 import ./referee { Report }
 import ./script
+import ./settings
 import ./skill { Level }
 
 // The machine's first hand holds rod a, and one of its rods may touch the puck.
@@ -17,7 +18,7 @@ fn whistle(call: Call) -> Tick { Tick { ..stroke(none, none), report: Report { c
 
 fn remarks(ticks: [Tick]) -> List<Text> {
   rods = layout.parse("both a stick 40 slot 300,100\nboth b stick 40 slot 300,200")
-  still = Game(rods, script.parse("", rods.home), Level.easy.skill, 1)
+  still = Game(rods, script.parse("", rods.home), settings.with_skill(Level.easy.skill, 1))
   var commentator = Commentator(), said = List<Text>()
   for tick in ticks {
     if commentator.remark(still, tick) is some(line) {

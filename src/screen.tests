@@ -5,6 +5,7 @@ import ./puck { RodId }
 import ./referee { Call, Report, Score }
 import ./replay { Commentator }
 import ./script
+import ./settings
 import ./skill { Level }
 
 const two_rods =
@@ -67,7 +68,7 @@ fn Shown.at(self, point: Point) -> u8 {
 
 fn new_game(table_text: Str, script_text: Str, seed: Int) -> Game {
   rods = layout.parse(table_text)
-  Game(rods, script.parse(script_text, rods.home), Level.hard.skill, seed)
+  Game(rods, script.parse(script_text, rods.home), settings.with_skill(Level.hard.skill, seed))
 }
 
 // The first hand is on its way somewhere, and the second may be holding a rod.

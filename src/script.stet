@@ -117,7 +117,7 @@ pub fn Script.append(edit self, movement: Str, rods: [Rod]) -> Text {
 
 // Moves the home players through the next tick. While they're lining up, the script keeps time,
 // but its own movements are dropped.
-pub fn Script.play(edit self, rods: [Rod], edit players: [Player], is_lining_up: Bool = false) {
+pub fn Script.play(edit self, rods: [Rod], edit players: [Player], is_lining_up: Bool) {
   claim if layout.are_in_slots(rods, old players) { layout.are_in_slots(rods, players) }
   claim if players.size == rods.size { layout.are_one_tick_apart(old players, players) }
 

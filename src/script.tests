@@ -82,7 +82,7 @@ test "halfway along a slot is its middle, even if a part of it is drawn point by
   var script = parse("0 a slide 0\n1 a slide 50", rods.home)
   var players = rods.starting_positions().home
   expect track[players[0].position].is_within(2 * geometry.mm, middle)
-  for _ in 0..200 { script.play(rods.home, edit players) }
+  for _ in 0..200 { script.play(rods.home, edit players, is_lining_up: false) }
   expect track[players[0].position].is_within(2 * geometry.mm, middle)
 }
 

@@ -25,10 +25,10 @@ fn child_plays(puck: Point, rods: [Rod], edit players: [Player]) {
 
 fn child_against(level: Level, seed: Int, seconds: Int) -> Score {
   rods = samples.classic_layout()
-  var machine = Machine(rods, level.skill, seed), referee = Referee(seed)
+  var machine = Machine(rods, level.skill, seed), referee = Referee(seed, lines_up: false)
   var positions = rods.starting_positions(), seen = List.filled(40, rink.centre)
   for tick in 0..seconds * 100 {
-    turn = machine.act(rods, tick, referee.puck, positions)
+    turn = machine.act(rods, tick, referee.puck, positions, is_lining_up: false)
     hands.apply(turn.action, rods.machine, edit positions.machine)
     seen.push(referee.puck?.at else rink.centre)
     child_plays(seen[tick], rods.home, edit positions.home)
