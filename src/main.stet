@@ -5,12 +5,13 @@ import sockets
 import system
 import tasks
 import terminal
+import ./command_line { Command, GameOptions, Live, Options, Play }
 import ./drawing
 import ./game { Game }
 import ./ice_map
+import ./input_files { BadInput, load, load_layout }
 import ./key_file { KeyFile }
 import ./layout { Layout }
-import ./lines { FileError }
 import ./live { LiveGame }
 import ./machine { Machine }
 import ./puck { ticks_per_second }
@@ -21,51 +22,11 @@ import ./screen { Screen }
 import ./script
 import ./session { Session }
 import ./settings { Settings }
-import ./skill { Budget, Level, Skill }
 
 const ticks_per_frame = 3
 
 // After a signal to stop, a live game has this long to save its recording.
 const grace = 5s
-
-// Table hockey against a machine that has only two hands.
-data Options { command: Command }
-
-type Command =
-  | map(table_file: cli.File)  // show the ice that nobody can reach
-  | play(table_file: cli.File, script_file: cli.File, Play)  // play a script against the machine
-  | live(table_file: cli.File, Live)  // play against the machine from the keyboard
-
-type Wait = Duration where it >= 0s, "can't be negative"
-type Span = Duration where it > 0s, "has to be more than 0s"
-
-// The options that `play` and `live` share.
-data GameOptions {
-  level: Level = :easy,  // how good the machine is
-  reaction: Wait?,       // its reaction time, in place of the level's
-  hand_time: Span?,      // how long its hand takes from one rod to the next
-  budget: Budget?,       // how many steps it may plan in a tick
-  length: Span = 120s,   // how long the game lasts
-  seed: Int = 1,         // chooses how the face-offs fall
-  line_up: Bool,         // after a goal, put every player back where it started
-}
-
-data Play {
-  game: GameOptions,
-  ticks: Bool,  // also print where everything is in every tick
-  watch: Bool,  // show the game on the terminal as it's played
-} where not (ticks and watch), "--ticks and --watch can't be used together"
-
-data Live {
-  game: GameOptions,
-  record: cli.File?,  // save the game in this new file, as a script
-  keys: cli.File?,    // take the keys from this file, and print the recording
-}
-
-Options is cli.Cli { command as "COMMAND" }
-GameOptions is cli.Cli { level as "--level" }
-Play is cli.Cli {}
-Live is cli.Cli {}
 
 // Every tick is played with the settings that the command line asked for.
 claim before Game.run_tick(game) {
@@ -117,38 +78,6 @@ spec fn are_as_asked(settings: Settings, asked: GameOptions) -> Bool {
 spec fn is_ticks_of(ticks: Int, given: Duration?, usual: Int) -> Bool {
   time = given else return ticks == usual
   ticks * 10_000 >= time.micros() > (ticks - 1) * 10_000
-}
-
-// Holds the message for the user.
-data BadInput { message: Text }
-
-fn load<T: Owned>(file: cli.File, parse: fn(Str) -> T fails FileError) -> T {
-  text = io.read_text(file.path()) catch e { fail BadInput { message: "{e.unquoted()}" } }
-  parse(text) catch e {
-    line = if e.line_number is some(number) { ":{number}" } else { "" }
-    fail BadInput { message: "{file.text()}{line}: {e.message}" }
-  }
-}
-
-fn load_layout(file: cli.File) -> Layout { load(file, text => layout.parse(text)) }
-
-// This rounds up, so that the machine is never quicker than it was set to be.
-fn to_ticks(time: Duration) -> Int {
-  claim result * 10_000 >= time.micros() > (result - 1) * 10_000
-
-  time.micros().ceil_div(1_000_000 / ticks_per_second)
-}
-
-fn GameOptions.settings(self) -> Settings {
-  usual = @level.skill
-  skill = Skill {
-    ..usual,
-    reaction: @reaction.map(time => to_ticks(time)) else usual.reaction,
-    hand_time: @hand_time.map(time => to_ticks(time)) else usual.hand_time,
-    budget: @budget else usual.budget,
-  }
-
-  Settings { level: @level, skill, seed: @seed, length: to_ticks(@length), lines_up: @line_up }
 }
 
 fn show_map(rods: Layout) { io.with_stdout(add => add(ice_map.draw(rods))) }
