@@ -5,7 +5,7 @@ import sockets
 import system
 import tasks
 import terminal
-import ./command_line { Command, GameOptions, Live, Options, Play }
+import ./command_line { Command, GameOptions, Live, Options }
 import ./drawing
 import ./game { Game }
 import ./ice_map
@@ -14,16 +14,13 @@ import ./key_file { KeyFile }
 import ./layout { Layout }
 import ./live { LiveGame }
 import ./machine { Machine }
+import ./play_command
 import ./puck { ticks_per_second }
 import ./record_file { RecordFile }
-import ./recording
-import ./replay { Commentator, Remark }
-import ./screen { Screen }
-import ./script
+import ./replay
+import ./screen { Screen, ticks_per_frame }
 import ./session { Session }
 import ./settings { Settings }
-
-const ticks_per_frame = 3
 
 // After a signal to stop, a live game has this long to save its recording.
 const grace = 5s
@@ -81,43 +78,6 @@ spec fn is_ticks_of(ticks: Int, given: Duration?, usual: Int) -> Bool {
 }
 
 fn show_map(rods: Layout) { io.with_stdout(add => add(ice_map.draw(rods))) }
-
-fn play(table_file: cli.File, script_file: cli.File, options: Play) {
-  rods = load_layout(table_file)
-  (moves, summary) =
-    load(script_file, text => (script.parse(text, rods.home), recording.read(text)))
-  var game = Game(rods, moves, options.game.settings())
-  if options.watch {
-    watch(edit game)
-  } else {
-    io.with_stdout(add => replay.write(edit game, options.ticks, add))
-  }
-
-  if summary?.warning(game.settings, game.referee.score) is some(warning) {
-    io.print_error("rodhockey: warning: {warning}")
-  }
-}
-
-fn terminal_size() -> (Int, Int) {
-  if Terminal.size(:output) is :ok(columns, rows) { (columns, rows) } else { (80, 24) }
-}
-
-fn watch(edit game: Game) {
-  (columns, rows) = terminal_size()
-  display = Screen(game.layout, columns, rows)
-  var commentator = Commentator(), remark = Remark { words: "" }
-  began = Clock.monotonic()
-  io.write_stdout(screen.clear)
-  while not game.is_over() {
-    tick = game.run_tick()
-    if commentator.remark(game, tick) is some(latest) { remark = latest }
-    if game.is_over() { remark = replay.final_remark(game.referee.score) }
-    if game.ticks_played % ticks_per_frame == 0 or game.is_over() {
-      _ = Timer.sleep(began + 1s * game.ticks_played / ticks_per_second - Clock.monotonic())
-      io.write_stdout(display.frame(game, tick, remark, terminal_size().0))
-    }
-  }
-}
 
 fn play_live(table_file: cli.File, options: Live) {
   // Restoring the terminal ends in a flush, which blocks if it's frozen, even after a signal. So
@@ -225,7 +185,7 @@ fn print_ending(live: LiveGame, is_at_terminal: Bool, has_save_failed: Bool) {
 fn run(command: Command) {
   match command {
     :map(table_file) => show_map(load_layout(table_file))
-    :play(table_file, script_file, options) => play(table_file, script_file, options)
+    :play(table_file, script_file, options) => play_command.run(table_file, script_file, options)
     :live(table_file, options) => play_live(table_file, options)
   }
 }

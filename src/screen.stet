@@ -10,6 +10,7 @@ import ./slot { Player }
 import ./survey { Square }
 
 pub const clear = "\u{1b}[2J"
+pub const ticks_per_frame = 3
 
 // The rows of text around the rink, and one for the cursor or the keys.
 const text_rows = 4
