@@ -1,4 +1,4 @@
-// The command line. Only this module, drawing and record_file use files or print.
+// The command line.
 import cli
 import io
 import sockets
@@ -6,7 +6,7 @@ import system
 import tasks
 import terminal
 import ./command_line { Command, GameOptions, Live, Options }
-import ./drawing
+import ./terminal_output
 import ./game { Game }
 import ./ice_map
 import ./input_files { BadInput, load, load_layout }
@@ -142,7 +142,7 @@ fn play_at_terminal(edit live: LiveGame, record: RecordFile?) -> io.Error? {
 
 fn play_in(window: terminal.Screen, edit live: LiveGame) {
   // Any other way to print would block on a frozen terminal.
-  claim never uses Stdout except [drawing.draw, drawing.wait_for_resize]
+  claim never uses Stdout except [terminal_output.write, terminal_output.wait_for_resize]
 
   (columns, rows) = window.size()
   display = Screen(live.game.layout, columns, rows)
@@ -150,14 +150,14 @@ fn play_in(window: terminal.Screen, edit live: LiveGame) {
   var drawn: (Int, Bool)? = none
   while not live.game.is_over() and not session.has_quit {
     due = (live.game.ticks_played / ticks_per_frame, session.pace.is_paused())
-    if drawn is none { drawing.draw(screen.clear) }
-    if drawn != due { drawing.draw(session.frame(live, window.size().0)) }
+    if drawn is none { terminal_output.write(screen.clear) }
+    if drawn != due { terminal_output.write(session.frame(live, window.size().0)) }
     (input, redraw) = tasks.limit_waits(session.time_to_wait(Clock.monotonic()), () => {
-      tasks.race(() => Stdin.read(4096), () => drawing.wait_for_resize(window))
+      tasks.race(() => Stdin.read(4096), () => terminal_output.wait_for_resize(window))
     })
 
     if input is :closed | :failed(_) or tasks.is_canceled() { return }
-    if redraw is some(set_up) { drawing.draw(set_up) }
+    if redraw is some(set_up) { terminal_output.write(set_up) }
     drawn = if redraw is none { due } else { none }
     session.advance(edit live, if input is :ok(typed) { typed } else { [] }, Clock.monotonic())
   }

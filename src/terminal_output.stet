@@ -1,13 +1,13 @@
-// Output for a live game's screen. A terminal may freeze, and a signal still has to get the game
-// saved, so nothing here blocks.
+// Writes to a live game's terminal. That may freeze, and a signal still has to get the game saved,
+// so nothing here blocks.
 import system { FsError }
 import terminal
 
-// After a signal, a frame that's partly drawn has this long to finish. `io.write_stdout` would
+// After a signal, a frame that's partly written has this long to finish. `io.write_stdout` would
 // allow 2 s, in which a second SIGINT ends the program.
 const finishing_ms = 100
 
-pub fn draw(bytes: [u8]) {
+pub fn write(bytes: [u8]) {
   match Stdout.write_unbuffered(bytes, finishing_ms) {
     :done => {}
     :failed(reason) => fail reason
@@ -15,7 +15,7 @@ pub fn draw(bytes: [u8]) {
   }
 }
 
-// Waits as `window.wait_for_resize` does. If it returns anything, draw that, and then a new frame.
+// Waits as `window.wait_for_resize` does. If it returns anything, write that, and then a new frame.
 // It's what sets the screen up again after SIGCONT, which the window would block to print.
 pub fn wait_for_resize(window: terminal.Screen) -> List<u8>? {
   var held = HeldOutput {}
