@@ -10,6 +10,8 @@ import server/scenarios {
 import ./samples
 
 const files = [
+  ("classic", samples.classic),
+  ("beginner", samples.beginner),
   ("small", "both centre stick 56 slot 400,256 700,256\n"),
   ("strip", "both a stick 150 slot 20,88 1004,88\n"),
   ("broken", "# a table\nboth centre stick 5 slot 400,256\n"),
@@ -218,8 +220,6 @@ test "--watch fits its frames to the terminal" with scenarios {
 test "--watch leaves the score off a remark that's too long for the terminal" with scenarios {
   (columns, ending) = each((80, ""), (100, ": still home 0, machine 0"))
   with_tool(() => {
-    write_file("classic", samples.classic)
-    write_file("beginner", samples.beginner)
     process = start_command("play classic beginner --length 17.2s --watch", has_terminal: true)
     process.resize(columns, 24)
     expect process.wait_for_exit(1m) == 0
@@ -257,7 +257,6 @@ test "a reader that goes away ends the tool with 141" with scenarios {
 
 test "each key starts a movement, and --keys prints the recording" with scenarios {
   with_tool(() => {
-    write_file("classic", samples.classic)
     write_file(
       "keys",
       """
@@ -394,7 +393,6 @@ test "live has the same defaults as play" with scenarios {
 
 test "--record saves the game, and play gives the same game from it" with scenarios {
   with_tool(() => {
-    write_file("classic", samples.classic)
     write_file(
       "keys",
       """
@@ -517,8 +515,6 @@ fn remarks(options: Str) -> List<Text> {
 
 test "--line-up puts the players back after each goal, and a repeat keeps its beat" with scenarios {
   with_tool(() => {
-    write_file("classic", samples.classic)
-    write_file("beginner", samples.beginner)
     expect remarks("classic beginner --line-up --reaction 60s --seed 14 --length 20s") == [
       "0:01.00  face-off",
       "0:03.69  GOAL for home, by centre: home 1, machine 0",
@@ -534,8 +530,6 @@ test "--line-up puts the players back after each goal, and a repeat keeps its be
 
 test "--line-up changes nothing in a game with no goal" with scenarios {
   with_tool(() => {
-    write_file("classic", samples.classic)
-    write_file("beginner", samples.beginner)
     expect remarks("classic beginner --line-up --seed 1 --length 25s") == [
       "0:01.00  face-off",
       "0:04.34  machine right-wing passes to centre",
@@ -566,7 +560,6 @@ const until_own_goal: List<Text> = [
 
 test "only --line-up skips the movements between a goal and its face-off" with scenarios {
   with_tool(() => {
-    write_file("classic", samples.classic)
     write_file(
       "script",
       own_goal + """
@@ -612,7 +605,6 @@ test "the face-off waits for a player with a long way back, and the game may end
 test "while the teams line up, live drops keys and resets the targets, and its recording replays"
     with scenarios {
   with_tool(() => {
-    write_file("classic", samples.classic)
     write_file(
       "keys",
       """
@@ -703,8 +695,8 @@ fn other_score(score: Str) -> Text {
 fn warning_for(text: Str, options: Str) -> Text {
   write_file("recording", text)
   write_file("plain", "# a script\n{text}")
-  played = run_command("play table recording {options}")
-  expect run_command("play table plain {options}") == CommandResult { stdout: played.stdout }
+  played = run_command("play classic recording {options}")
+  expect run_command("play classic plain {options}") == CommandResult { stdout: played.stdout }
   expect played.exit_code == 0
   played.stderr
 }
@@ -712,10 +704,9 @@ fn warning_for(text: Str, options: Str) -> Text {
 test "a recording that's replayed whole, on its table and with its settings, gets no warning"
     with scenarios {
   with_tool(() => {
-    write_file("table", samples.classic)
     options = "--level medium --line-up --length 8s"
     expect warning_for(won_game, options) == ""
-    expect remarks("table recording {options}") == [
+    expect remarks("classic recording {options}") == [
       "0:01.00  face-off",
       "0:02.82  machine centre passes to right-wing",
       "0:04.27  machine right-wing passes to right-defence",
@@ -729,9 +720,8 @@ test "a recording that's replayed whole, on its table and with its settings, get
 
 test "a recording that replays as another game gets a warning" with scenarios {
   with_tool(() => {
-    write_file("table", samples.classic)
     expect warning_for(won_game, "--length 8s") == other_options(won_options)
-    expect remarks("table recording --length 8s") == [
+    expect remarks("classic recording --length 8s") == [
       "0:01.00  face-off",
       "0:06.07  the puck is frozen at 924,73: still home 0, machine 0",
       "0:07.07  face-off",
@@ -739,11 +729,11 @@ test "a recording that replays as another game gets a warning" with scenarios {
     ]
 
     expect warning_for(won_game.cut_text("1.80").0, won_options) == cut_short
-    expect remarks("table recording {won_options}").last() == "Final score: home 0, machine 0"
+    expect remarks("classic recording {won_options}").last() == "Final score: home 0, machine 0"
 
-    write_file("table", samples.classic.replace("470,270", "470,280"))
+    write_file("classic", samples.classic.replace("470,270", "470,280"))
     expect warning_for(won_game, won_options) == other_score("home 1, machine 0")
-    expect remarks("table recording {won_options}").last() == "Final score: home 0, machine 0"
+    expect remarks("classic recording {won_options}").last() == "Final score: home 0, machine 0"
   })
 }
 
@@ -766,13 +756,12 @@ test "play warns of other options just when live would have recorded others" (se
   var second = copy first
   second[changed] = spellings[changed][rng.below(spellings[changed].size)]
   with_tool(() => {
-    write_file("table", samples.classic)
-    recording = run_command("live table --keys empty {first.join(" ")}").stdout
+    recording = run_command("live classic --keys empty {first.join(" ")}").stdout
     options = recording.lines()[0].trim_prefix("# ")
-    is_same = run_command("live table --keys empty {second.join(" ")}").stdout == recording
+    is_same = run_command("live classic --keys empty {second.join(" ")}").stdout == recording
     expect warning_for(recording, second.join(" "))
       == if is_same { "" } else { other_options(options) }
-    expect run_command("play table recording {options}").stderr == ""
+    expect run_command("play classic recording {options}").stderr == ""
   })
 }
 
@@ -788,7 +777,6 @@ test "only the first warning that applies is given, however the lines end" with 
 
   (line_end, seed) = (each("\n", "\r\n", "\r"), each(1, 2))
   with_tool(() => {
-    write_file("table", samples.classic)
     text = "{short_game.cut_text("# Final").0}{last_line}".replace("\n", line_end)
     options = short_game.lines()[0].trim_prefix("# ")
     expect warning_for(text, "--length 100ms --seed {seed}")
@@ -893,7 +881,6 @@ test "a key acts in the next tick, and a pause drops the keys that are pressed i
 test "Space, Q and Ctrl-C work while the teams line up" with scenarios {
   ending = each("q", "\u{3}")
   with_tool(() => {
-    write_file("classic", samples.classic)
     process = start_live("classic --line-up --reaction 60s --seed 164 --record game")
     press(process, " ", 205ms)
     for arrow in ["D", "D", "D", "D", "B", "B"] { press(process, "\u{1b}[{arrow}", 100ms) }
