@@ -1,6 +1,5 @@
 // What the tests in end_to_end/ share. They run the real main on a simulated machine.
 import file_details
-import random
 import sim
 import tasks
 import extra/tui
@@ -29,141 +28,20 @@ pub fn refusal(message: Str) -> CommandResult {
   CommandResult { exit_code: 2, stderr: "rodhockey: {message}\n" }
 }
 
-test "each key starts a movement, and --keys prints the recording" with scenarios {
-  with_tool(() => {
-    write_file(
-      "keys",
-      """
-        0 left
-        0.1 left
-        0.2 left
-        0.3 left
-        0.4 left
-        0.5 left  # already at 0
-        0.55 right
-        0.6 up
-        0.7 down
-        0.7 down
-        0.8 a
-        0.85 S
-        0.9 Z
-        0.99 x
-        """,
-    )
-
-    expect run_command("live classic --keys keys --length 1s") == CommandResult {
-      stdout: """
-        # --level easy --reaction 800ms --hand-time 400ms --budget 20 --seed 1 --length 1000ms
-        0.00 centre slide 40
-        0.10 centre slide 30
-        0.20 centre slide 20
-        0.30 centre slide 10
-        0.40 centre slide 0
-        0.55 centre slide 10
-        0.60 goalie slide 40
-        0.70 goalie slide 50
-        0.70 goalie slide 60
-        0.80 centre spin -30 speed 2
-        0.85 centre spin 30 speed 2
-        0.90 centre spin -360
-        0.99 centre spin 360
-        # Final score: home 0, machine 0
-
-        """,
-    }
-  })
+// Returns a replay's lines after the map.
+pub fn remarks(options: Str) -> List<Text> {
+  played = run_command("play {options}")
+  expect played.exit_code == 0
+  played.stdout.lines()[21..].filter(line => line != "").map(line => "{line}")
 }
 
-test "your rod is chosen by reach, and the goalie and the arrows go by where the slots are"
-    with scenarios {
-  with_tool(() => {
-    write_file(
-      "table",
-      """
-        home stubby stick 10 slot 400,300 620,300
-        home backward stick 56 slot 620,196 400,196
-        home twin stick 56 slot 400,316 620,316
-        home goalie stick 20 slot 300,100 300,140
-        home minder stick 20 slot 152,300 152,212
-        machine goalie stick 20 slot 872,212 872,300
-        """,
-    )
+// The recording of a 100 ms game on easy, in which X is pressed at the start.
+pub const short_game = """
+  # --level easy --reaction 800ms --hand-time 400ms --budget 20 --seed 1 --length 100ms
+  0.00 centre spin 360
+  # Final score: home 0, machine 0
 
-    write_file("keys", "0.1 right\n0.2 right\n0.3 left\n0.4 down\n0.5 up\n0.6 up\n0.7 x\n")
-    expect run_command("live table --keys keys --length 900ms") == CommandResult {
-      stdout: """
-        # --level easy --reaction 800ms --hand-time 400ms --budget 20 --seed 1 --length 900ms
-        0.10 backward slide 40
-        0.20 backward slide 30
-        0.30 backward slide 40
-        0.40 minder slide 40
-        0.50 minder slide 50
-        0.60 minder slide 60
-        0.70 backward spin 360
-        # Final score: home 0, machine 0
-
-        """,
-    }
-  })
-}
-
-test "a q ends the game at its time, and the recording has the settings as played" with scenarios {
-  with_tool(() => {
-    write_file("table", "both solo stick 10 slot 300,300 400,200\n")
-    write_file(
-      "keys",
-      "# warm up\r0.75 x\r\n0.75 q\n0.9 z\r0.3 up\n0.3 z\n0.3 left\n0.05 right\n0.74 down\n",
-    )
-    options = "--level medium --reaction 333ms --budget 7 --seed 9"
-    expect run_command("live table --keys keys {options}") == CommandResult {
-      stdout: """
-        # --level medium --reaction 340ms --hand-time 250ms --budget 7 --seed 9 --length 750ms
-        0.05 solo slide 60
-        0.30 solo slide 50
-        0.30 solo spin -360
-        0.30 solo slide 40
-        0.74 solo slide 50
-        # Final score: home 0, machine 0
-
-        """,
-    }
-  })
-}
-
-test "keys at or after the end do nothing, and a q at the start leaves no recording"
-    with scenarios {
-  with_tool(() => {
-    write_file("late", "0.02 x\n0.03 x\n5 q")
-    expect run_command("live small --keys late --length 11ms --hand-time 1ms --reaction 0s").stdout
-      == "# --level easy --reaction 0ms --hand-time 10ms --budget 20 --seed 1 --length 20ms\n"
-        + "# Final score: home 0, machine 0\n"
-
-    write_file("early", "0 x\n0 q")
-    expect run_command("live small --keys early") == CommandResult {}
-  })
-}
-
-test "a bad key or setting is refused by live" with scenarios {
-  with_tool(() => {
-    write_file("keys", "# keys\n0.5 x\n1 jump\n")
-    expect run_command("live small --keys keys")
-      == refusal("keys:3: a key has to be left, right, up, down, x, z, s, a or q, not 'jump'")
-    expect run_command("live small --keys missing") == refusal("missing: no such file or folder")
-    for option in [
-      "--reaction=-1s", "--hand-time 0s", "--length 0s", "--budget 0", "--ticks", "--watch",
-    ] {
-      expect run_command("live small --keys empty {option}")
-        is CommandResult { exit_code: 2, stdout: "", .. }
-    }
-  })
-}
-
-test "live has the same defaults as play" with scenarios {
-  with_tool(() => {
-    expect run_command("live small --keys empty").stdout.lines()[0]
-      == "# --level easy --reaction 800ms --hand-time 400ms --budget 20 --seed 1 --length 120000ms"
-  })
-}
+  """
 
 test "--record saves the game, and play gives the same game from it" with scenarios {
   with_tool(() => {
@@ -278,13 +156,6 @@ test "of two games that are given one file at once, just one is played" with sce
     expect games.map(game => game.wait_for_exit(1m) else -1).sorted() == [0, 2]
     expect read_file("game") == games[0].stdout() + games[1].stdout()
   })
-}
-
-// Returns a replay's lines after the map.
-fn remarks(options: Str) -> List<Text> {
-  played = run_command("play {options}")
-  expect played.exit_code == 0
-  played.stdout.lines()[21..].filter(line => line != "").map(line => "{line}")
 }
 
 test "--line-up puts the players back after each goal, and a repeat keeps its beat" with scenarios {
@@ -438,139 +309,6 @@ test "while the teams line up, live drops keys and resets the targets, and its r
   })
 }
 
-const won_options =
-  "--level medium --reaction 500ms --hand-time 250ms --budget 60 --seed 1 --length 8000ms --line-up"
-
-const won_game = """
-  # {won_options}
-  0.30 centre slide 40
-  0.70 centre spin -360
-  1.80 centre slide 30
-  1.90 left-wing slide 40
-  2.10 left-defence spin 360
-  2.30 centre slide 20
-  2.80 left-defence spin 360
-  3.30 left-defence slide 40
-  # Final score: home 1, machine 0
-
-  """
-
-const cut_short = "rodhockey: warning: the recording is cut short, so this may be another game\n"
-
-fn other_options(options: Str) -> Text {
-  "rodhockey: warning: the game was recorded with other options: {options}\n"
-}
-
-fn other_score(score: Str) -> Text {
-  "rodhockey: warning: the recorded score was {score}, so the table or a movement has changed\n"
-}
-
-// Returns what `play` says on standard error. The rest is as if the script weren't a recording.
-fn warning_for(text: Str, options: Str) -> Text {
-  write_file("recording", text)
-  write_file("plain", "# a script\n{text}")
-  played = run_command("play classic recording {options}")
-  expect run_command("play classic plain {options}") == CommandResult { stdout: played.stdout }
-  expect played.exit_code == 0
-  played.stderr
-}
-
-test "a recording that's replayed whole, on its table and with its settings, gets no warning"
-    with scenarios {
-  with_tool(() => {
-    options = "--level medium --line-up --length 8s"
-    expect warning_for(won_game, options) == ""
-    expect remarks("classic recording {options}") == [
-      "0:01.00  face-off",
-      "0:02.82  machine centre passes to right-wing",
-      "0:04.27  machine right-wing passes to right-defence",
-      "0:04.74  machine right-defence passes to right-wing",
-      "0:06.20  machine left-defence passes to centre",
-      "0:07.29  GOAL for home, off machine goalie: home 1, machine 0",
-      "Final score: home 1, machine 0",
-    ]
-  })
-}
-
-test "a recording that replays as another game gets a warning" with scenarios {
-  with_tool(() => {
-    expect warning_for(won_game, "--length 8s") == other_options(won_options)
-    expect remarks("classic recording --length 8s") == [
-      "0:01.00  face-off",
-      "0:06.07  the puck is frozen at 924,73: still home 0, machine 0",
-      "0:07.07  face-off",
-      "Final score: home 0, machine 0",
-    ]
-
-    expect warning_for(won_game.cut_text("1.80").0, won_options) == cut_short
-    expect remarks("classic recording {won_options}").last() == "Final score: home 0, machine 0"
-
-    write_file("classic", samples.classic.replace("470,270", "470,280"))
-    expect warning_for(won_game, won_options) == other_score("home 1, machine 0")
-    expect remarks("classic recording {won_options}").last() == "Final score: home 0, machine 0"
-  })
-}
-
-// Ways to give each setting, with some that come to the same.
-const spellings: List<List<Text>> = [
-  ["", "--level easy", "--level medium", "--level hard"],
-  ["", "--reaction 0.8s", "--reaction 791ms", "--reaction 500ms", "--reaction 0s"],
-  ["", "--hand-time 400ms", "--hand-time 401ms", "--hand-time 0.25s", "--hand-time 100000h"],
-  ["", "--budget 20", "--budget 60", "--budget 9223372036854775807"],
-  ["", "--seed 1", "--seed 2", "--seed -9223372036854775808"],
-  ["--length 30ms", "--length 0.03s", "--length 21ms", "--length 20ms"],
-  ["", "--line-up"],
-]
-
-test "play warns of other options just when live would have recorded others" (seed: u32)
-    with scenarios {
-  var rng = random.new(seed)
-  first = spellings.map(ways => "{ways[rng.below(ways.size)]}")
-  changed = each(0..spellings.size)
-  var second = copy first
-  second[changed] = spellings[changed][rng.below(spellings[changed].size)]
-  with_tool(() => {
-    recording = run_command("live classic --keys empty {first.join(" ")}").stdout
-    options = recording.lines()[0].trim_prefix("# ")
-    is_same = run_command("live classic --keys empty {second.join(" ")}").stdout == recording
-    expect warning_for(recording, second.join(" "))
-      == if is_same { "" } else { other_options(options) }
-    expect run_command("play classic recording {options}").stderr == ""
-  })
-}
-
-test "only the first warning that applies is given, however the lines end" with scenarios {
-  (last_line, usual) = each(
-    ("# Final score: home 0, machine 0", ""),
-    ("# Final score: home 0, machine 0 \n\n \t\n", ""),
-    ("# Final score: home 0, machine 12\n", other_score("home 0, machine 12")),
-    ("# Final score: home 0, machine", cut_short),
-    ("# Final score: home 0, machine 0\n# a comment\n", cut_short),
-    ("", cut_short),
-  )
-
-  (line_end, seed) = (each("\n", "\r\n", "\r"), each(1, 2))
-  with_tool(() => {
-    text = "{short_game.cut_text("# Final").0}{last_line}".replace("\n", line_end)
-    options = short_game.lines()[0].trim_prefix("# ")
-    expect warning_for(text, "--length 100ms --seed {seed}")
-      == if seed == 1 or usual == cut_short { usual } else { other_options(options) }
-  })
-}
-
-test "the warning comes after the game, with --watch and --ticks too" with scenarios {
-  option = each("", "--watch", "--ticks")
-  with_tool(() => {
-    write_file("game", short_game.replace("home 0", "home 3"))
-    process = start_command("play small game --length 100ms {option}", has_terminal: true)
-    expect process.wait_for_exit(1m) == 0
-    (before, some(after)) = process.terminal_output().replace("\r", "").cut_text("rodhockey:")
-      else panic("there's a warning")
-    expect before.contains("Final score: home 0, machine 0")
-    expect "rodhockey:{after}" == other_score("home 3, machine 0")
-  })
-}
-
 fn screen_of(process: HostProcess) -> Text {
   var pane = tui.Pane.new(80, 24, 0)
   _ = pane.push(process.terminal_output().bytes)
@@ -721,13 +459,6 @@ test "a game that's saved under the name meanwhile is neither removed nor replac
     expect read_file("game") == other and process.exit_code() == code
   })
 }
-
-const short_game = """
-  # --level easy --reaction 800ms --hand-time 400ms --budget 20 --seed 1 --length 100ms
-  0.00 centre spin 360
-  # Final score: home 0, machine 0
-
-  """
 
 // What someone else may do with the name "game" while it's being recorded.
 type Meddling =
