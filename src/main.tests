@@ -2,10 +2,10 @@
 import file_details
 import sim
 import tasks
-import extra/tui
 import server/scenarios {
   CommandResult, HostProcess, main_host, read_file, run_command, start_command, write_file,
 }
+import ./end_to_end/terminal { after_screen, press, screen_of, start_live }
 import ./samples
 
 // Each test starts with these on its disk.
@@ -155,268 +155,6 @@ test "of two games that are given one file at once, just one is played" with sce
     )
     expect games.map(game => game.wait_for_exit(1m) else -1).sorted() == [0, 2]
     expect read_file("game") == games[0].stdout() + games[1].stdout()
-  })
-}
-
-test "--line-up puts the players back after each goal, and a repeat keeps its beat" with scenarios {
-  with_tool(() => {
-    expect remarks("classic beginner --line-up --reaction 60s --seed 14 --length 20s") == [
-      "0:01.00  face-off",
-      "0:03.69  GOAL for home, by centre: home 1, machine 0",
-      "0:04.69  face-off",
-      "0:12.00  the puck is frozen at 435,469: still home 1, machine 0",
-      "0:13.00  face-off",
-      "0:16.05  GOAL for machine, off home centre: home 1, machine 1",
-      "0:17.05  face-off",
-      "Final score: home 1, machine 1",
-    ]
-  })
-}
-
-test "--line-up changes nothing in a game with no goal" with scenarios {
-  with_tool(() => {
-    expect remarks("classic beginner --line-up --seed 1 --length 25s") == [
-      "0:01.00  face-off",
-      "0:04.34  machine right-wing passes to centre",
-      "0:09.19  machine left-wing passes to centre",
-      "0:17.07  the puck stops beyond everyone's reach at 505,148: still home 0, machine 0",
-      "0:18.07  face-off",
-      "0:23.09  the puck is frozen at 453,173: still home 0, machine 0",
-      "0:24.09  face-off",
-      "Final score: home 0, machine 0",
-    ]
-  })
-}
-
-// With seed 98 and a machine that's too slow to move, this lets in a goal at 1.94 s.
-const own_goal = """
-  0.2 centre slide 20
-  1.3 centre spin -360
-  0.5 goalie slide 0
-  0.5 right-wing slide 100
-  1.0 left-defence spin 3600 speed 1
-
-  """
-
-const until_own_goal: List<Text> = [
-  "0:01.00  face-off",
-  "0:01.94  GOAL for machine, off home goalie: home 0, machine 1",
-]
-
-test "only --line-up skips the movements between a goal and its face-off" with scenarios {
-  with_tool(() => {
-    write_file(
-      "script",
-      own_goal + """
-        1.94 centre spin 90
-        2.93 centre spin -70
-        2.94 centre slide 20
-        3.34 centre spin -360
-        """,
-    )
-
-    game = "classic script --reaction 60s --seed 98 --length 9s"
-    expect remarks("{game} --line-up")
-      == until_own_goal + [
-        "0:02.94  face-off",
-        "0:04.36  GOAL for machine, off home left-defence: home 0, machine 2",
-        "0:05.36  face-off",
-        "Final score: home 0, machine 2",
-      ]
-
-    expect remarks(game)
-      == until_own_goal + [
-        "0:02.94  face-off",
-        "0:08.33  the puck is frozen at 279,169: still home 0, machine 1",
-        "Final score: home 0, machine 1",
-      ]
-  })
-}
-
-test "the face-off waits for a player with a long way back, and the game may end first"
-    with scenarios {
-  with_tool(() => {
-    rover =
-      "home rover stick 10 slot 200,490 800,490 800,470 200,470 200,450 800,450 800,430 200,430"
-    write_file("table", "{samples.classic}{rover}")
-    write_file("script", "{own_goal}0 rover slide 0")
-    game = "table script --line-up --reaction 60s --seed 98"
-    expect remarks("{game} --length 3530ms")
-      == until_own_goal + ["0:03.48  face-off", "Final score: home 0, machine 1"]
-    expect remarks("{game} --length 3470ms") == until_own_goal + ["Final score: home 0, machine 1"]
-  })
-}
-
-test "while the teams line up, live drops keys and resets the targets, and its recording replays"
-    with scenarios {
-  with_tool(() => {
-    write_file(
-      "keys",
-      """
-        0.20 left
-        0.30 left
-        0.40 left
-        0.50 left
-        0.60 down
-        0.70 down
-        1.40 x
-        1.78 down
-        1.79 down
-        2.29 x
-        2.78 left
-        2.79 left
-        2.84 left
-        2.89 left
-        2.94 up
-        3.29 z
-        """,
-    )
-
-    played = run_command(
-      "live classic --keys keys --line-up --reaction 60s --seed 164 --length 7s --record game"
-    )
-    options = "--level easy --reaction 60000ms --hand-time 400ms --budget 20 --seed 164"
-      + " --length 7000ms --line-up"
-    expect played == CommandResult {
-      stdout: """
-        # {options}
-        0.20 centre slide 40
-        0.30 centre slide 30
-        0.40 centre slide 20
-        0.50 centre slide 10
-        0.60 goalie slide 60
-        0.70 goalie slide 70
-        1.40 centre spin 360
-        1.78 goalie slide 80
-        2.79 centre slide 40
-        2.84 centre slide 30
-        2.89 centre slide 20
-        2.94 goalie slide 40
-        3.29 centre spin -360
-        # Final score: home 1, machine 1
-
-        """,
-    }
-
-    expect remarks("classic game {options}") == [
-      "0:01.00  face-off",
-      "0:01.79  GOAL for home, off machine goalie: home 1, machine 0",
-      "0:02.79  face-off",
-      "0:03.92  GOAL for machine, off home centre: home 1, machine 1",
-      "0:04.92  face-off",
-      "Final score: home 1, machine 1",
-    ]
-  })
-}
-
-fn screen_of(process: HostProcess) -> Text {
-  var pane = tui.Pane.new(80, 24, 0)
-  _ = pane.push(process.terminal_output().bytes)
-  pane.frame(0).text()
-}
-
-// Returns what was printed once the terminal had been restored.
-fn after_screen(process: HostProcess) -> Text {
-  output = process.terminal_output()
-  (_, some(rest)) = output.cut_text("\u{1b}[?1049l") else panic("it left the full screen")
-  rest.replace("\r\n", "\n")
-}
-
-// Returns once the game is showing, paused.
-fn start_live(options: Str) -> HostProcess {
-  process = start_command("live {options}", has_terminal: true)
-  _ = tasks.sleep(1s)
-  process
-}
-
-// Types the keys, and then lets some time go by.
-fn press(process: HostProcess, keys: Str, time: Duration) {
-  process.type_text(keys)
-  _ = tasks.sleep(time)
-}
-
-fn recorded() -> List<Text> {
-  (read_file("game") else panic("there's a recording")).lines().map(line => "{line}")
-}
-
-test "live needs a terminal for both its input and its output" with scenarios {
-  with_tool(() => {
-    expect run_command("live small --record game")
-      == refusal("live needs a terminal for its input and output, or else --keys")
-    piped_in = start_command("live small --record game", piped_input: " ".bytes, has_terminal: true)
-    piped_out =
-      start_command("live small --record game", has_piped_output: true, has_terminal: true)
-    expect piped_in.wait_for_exit(1m) == 2 and piped_out.wait_for_exit(1m) == 2
-    expect read_file("game") is none
-  })
-}
-
-test "a live game starts paused, fills 80 by 24, and runs in real time to its end" with scenarios {
-  with_tool(() => {
-    process = start_live("small --length 1.5s --reaction 1h")
-    rows = screen_of(process).lines().map(line => "{line}")
-    expect rows.size == 24 and rows[0] == "0:00.00  home 0, machine 0  PAUSED  your rod: centre"
-    expect rows[1..21].all(row => row == "▀".repeat(80))
-    expect rows[22] == "Press Space to start" and rows[23].ends_with("Q quit")
-
-    press(process, " ", 1215ms)
-    expect screen_of(process).starts_with("0:01.20  home 0, machine 0  your rod: centre\n")
-    expect screen_of(process).lines()[22] == "0:01.00  face-off"
-    expect process.wait_for_exit(280ms) is none and process.wait_for_exit(20ms) == 0
-    expect screen_of(process).trim() == "Final score: home 0, machine 0"
-  })
-}
-
-test "a key acts in the next tick, and a pause drops the keys that are pressed in it"
-    with scenarios {
-  with_tool(() => {
-    process = start_live("small --record game")
-    press(process, "z ", 205ms)
-    press(process, "\u{1b}[DbX", 100ms)
-    press(process, "s a\u{1b}[D", 3s)
-    expect screen_of(process).starts_with("0:00.30  home 0, machine 0  PAUSED")
-    press(process, " ", 105ms)
-    press(process, "\u{1b}[D", 100ms)
-    press(process, "xq", 0s)
-    expect process.wait_for_exit(1s) == 0
-    expect recorded() == [
-      "# --level easy --reaction 800ms --hand-time 400ms --budget 20 --seed 1 --length 500ms",
-      "0.20 centre slide 40",
-      "0.20 centre spin 360",
-      "0.30 centre spin 30 speed 2",
-      "0.40 centre slide 30",
-      "# Final score: home 0, machine 0",
-    ]
-  })
-}
-
-test "Space, Q and Ctrl-C work while the teams line up" with scenarios {
-  ending = each("q", "\u{3}")
-  with_tool(() => {
-    process = start_live("classic --line-up --reaction 60s --seed 164 --record game")
-    press(process, " ", 205ms)
-    for arrow in ["D", "D", "D", "D", "B", "B"] { press(process, "\u{1b}[{arrow}", 100ms) }
-    press(process, "", 600ms)
-    press(process, "x", 700ms)
-    press(process, "z ", 3s)
-    expect screen_of(process).starts_with("0:02.10  home 1, machine 0  PAUSED")
-    press(process, " ", 105ms)
-    press(process, ending, 0s)
-    expect process.wait_for_exit(1s) == 0
-    expect recorded()[0].ends_with("--length 2200ms --line-up")
-    expect recorded()[7..] == ["1.40 centre spin 360", "# Final score: home 1, machine 0"]
-  })
-}
-
-test "a live game doesn't rush after a stall" with scenarios {
-  stall = each(110ms, 5s)
-  with_tool(() => {
-    process = start_live("small --record game")
-    press(process, " ", 205ms)
-    main_host().pause(stall)
-    _ = tasks.sleep(stall + 95ms)
-    press(process, "q", 0s)
-    expect process.wait_for_exit(1s) == 0 and recorded()[0].ends_with("--length 300ms")
   })
 }
 
@@ -581,15 +319,5 @@ test "with --keys too, a game that can't be saved is printed just once" with sce
     scenarios.set_disk_fault(:error_after(0))
     played = run_command("live small --keys keys --length 100ms --record game")
     expect played.exit_code == 3 and played.stdout == short_game and played.stderr != ""
-  })
-}
-
-test "a paused game's text follows a terminal that's resized" with scenarios {
-  with_tool(() => {
-    process = start_live("small")
-    process.resize(40, 24)
-    press(process, "", 1s)
-    expect process.terminal_output().ends_with("Left/Right slide  Up/Down goalie  Z/...\u{1b}[K")
-    press(process, "q", 1s)
   })
 }
