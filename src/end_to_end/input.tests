@@ -32,6 +32,12 @@ test "a bad script or setting is refused" with scenarios {
   })
 }
 
+test "--ticks and --watch are refused together" with scenarios {
+  with_tool(() => {
+    expect run_command("play small empty --ticks --watch").stderr.contains("together")
+  })
+}
+
 test "a script with CR line ends is played, though it begins with a comment" with scenarios {
   with_tool(() => {
     write_file("table", two_rod_lines.join("\n"))

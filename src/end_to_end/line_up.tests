@@ -49,6 +49,35 @@ test "--line-up changes nothing in a game with no goal" with scenarios {
   })
 }
 
+test "every option reaches the game at once, with goalies on the goal line" with scenarios {
+  with_tool(() => {
+    write_file("table", samples.classic.replace("152,212 152,300", "128,220 128,292"))
+    options = "--level medium --reaction 301ms --hand-time 0.15s --budget 150 --seed 144"
+    expect remarks("table beginner {options} --length 20s --line-up") == [
+      "0:01.00  face-off",
+      "0:01.48  machine centre passes to right-wing",
+      "0:02.95  machine right-wing passes to left-wing",
+      "0:03.49  machine right-wing passes to left-wing",
+      "0:04.99  machine left-defence shoots",
+      "0:06.68  machine left-defence shoots",
+      "0:09.31  machine centre shoots",
+      "0:09.37  GOAL for machine, by centre: home 0, machine 1",
+      "0:10.84  face-off",
+      "0:11.31  machine centre passes to right-wing",
+      "0:12.36  machine right-defence passes to right-wing",
+      "0:13.16  machine right-wing passes to left-wing",
+      "0:14.23  the puck stops beyond everyone's reach at 74,272: still home 0, machine 1",
+      "0:15.23  face-off",
+      "0:16.29  GOAL for home, off machine goalie: home 1, machine 1",
+      "0:17.56  face-off",
+      "0:18.06  machine centre passes to right-wing",
+      "0:18.81  machine right-wing passes to left-wing",
+      "0:19.96  GOAL for machine, by centre: home 1, machine 2",
+      "Final score: home 1, machine 2",
+    ]
+  })
+}
+
 test "only --line-up skips the movements between a goal and its face-off" with scenarios {
   with_tool(() => {
     write_file(

@@ -1,6 +1,6 @@
 // The replay that `play` prints.
 import server/scenarios { CommandResult, run_command, start_command, write_file }
-import /src/main { with_tool }
+import /src/main { remarks, with_tool }
 import ./map { small_map }
 
 const spinner_game = """
@@ -52,6 +52,37 @@ test "--ticks adds a line for each tick, and a time is rounded up to whole ticks
         Final score: home 0, machine 0
 
         """
+  })
+}
+
+test "a script's lines may come in any order, replace each other and repeat" with scenarios {
+  with_tool(() => {
+    write_file(
+      "table",
+      "both a stick 40 slot 300,100 400,100\nboth b stick 40 slot 300,200 400,200",
+    )
+    write_file(
+      "script",
+      """
+        0.02 a spin 5
+        0 a spin 9000
+        0 b slide 10
+        0 b slide 70 speed 6
+        repeat 0.05
+        0.01 b face 350 speed 2
+        """,
+    )
+
+    expect remarks("table script --length 70ms --ticks") == [
+      "tick 1 puck - hands 40 40 steps 1 home 350,100,16 356,200,0 machine 674,412,180 674,312,180",
+      "tick 2 puck - hands 40 40 steps 0 home 350,100,32 362,200,356 machine 674,412,180 674,312,180",
+      "tick 3 puck - hands 40 40 steps 0 home 350,100,37 368,200,352 machine 674,412,180 674,312,180",
+      "tick 4 puck - hands 40 40 steps 0 home 350,100,37 370,200,350 machine 674,412,180 674,312,180",
+      "tick 5 puck - hands 40 40 steps 0 home 350,100,37 370,200,350 machine 674,412,180 674,312,180",
+      "tick 6 puck - hands 40 40 steps 0 home 350,100,53 370,200,350 machine 674,412,180 674,312,180",
+      "tick 7 puck - hands 40 40 steps 0 home 350,100,69 370,200,350 machine 674,412,180 674,312,180",
+      "Final score: home 0, machine 0",
+    ]
   })
 }
 
