@@ -36,8 +36,8 @@ None.
 - A puck that stays in one small patch of ice for four seconds is frozen, which brings a face-off.
 - A net is 120 mm wide, and the puck can be played behind it.
 - Slots may cross. Players and sticks touch only the puck, and pass through each other, the nets and
-  the boards. A stick rides over a puck that's squeezed against the boards, a net or another player, and
-  its rod doesn't jam.
+  the boards. A stick only passes through the puck if that's squeezed against the boards, a net or
+  another player. It then rides over the puck, and its rod doesn't jam.
 
 ### The machine
 - A side's goalie is its rod that gets nearest to the middle of its own goal mouth. Both of the machine's
@@ -70,7 +70,8 @@ None.
 - In `--watch` and `live`, a line of text may use one column less than the terminal has, or than the
   rink has on a terminal of under 32. A remark that's too long first loses its closing score, even
   "Final score", since the top line has it. Any line that's still too long is cut to fit. A wide
-  character counts as two columns. The text follows a terminal that's resized, but the rink keeps its size.
+  character counts as two columns. The text follows a terminal that's resized, but the rink keeps
+  its size.
 
 ### Lining up
 - A player counts as back even if it's still moving. The game may end before they're all back.
